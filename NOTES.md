@@ -1,0 +1,15 @@
+# Notes
+
+## Open questions about the spec
+- **How is a match scored?** The spec doesn't say. The editors choose a table of points for each pair of answers, and the usual one, by distance, is built in. A skip earns nothing.
+- **How few answers are too few?** The editors choose. The default is fewer than half of the questions.
+- **When does the scoring "favor" a fence-sitter?** Here, when it's recommended more often than the average real candidate, or beats real candidates more often than it loses to them. The audit returns the counts, so editors can draw another line.
+- **In what order are tied candidates shown?** They share a rank and come in input order, which means nothing. A page that lists them should shuffle them.
+
+## Rules that must always hold
+1. My score for a candidate is exactly what the plain sum gives, however it's computed.
+2. Candidates with equal scores share a rank. Neither a name nor a place in the input changes a rank, or who is recommended.
+3. A candidate never gains by skipping a question: not in score, not in rank, and not by being recommended.
+4. If I answered too few questions I get no ranking, and if I answered enough I get one.
+5. I'm never told that I agree with a candidate who took another side, or who didn't answer.
+6. The audit reports what voters would really be shown, with that candidate added or that question removed.
