@@ -19,7 +19,7 @@ BadTable is Shown {
 }
 
 // There is a row for each choice of the voter, and a column for each choice of the candidate.
-pub type Scale { pub readonly choices: ChoiceCount, rows: List<List<u8>> }
+pub type Scale { pub readonly choices: ChoiceCount, pub readonly rows: List<List<u8>> }
   where rows.size == choices and rows.all(row => row.size == choices)
 
 // The usual scoring: full points for the same answer, and one fewer for each step apart.

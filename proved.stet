@@ -1,0 +1,103 @@
+// What a score and a rank mean, and the laws that follow. Nothing here is built into a program. The
+// fast code's claims refer to these definitions.
+import ./questionnaire { Answer, Candidate, Voter }
+import ./scale { Choice, Scale }
+
+// What one question adds to a score.
+spec fn earned(scale: Scale, answer: Answer?, choice: Choice?) -> Int {
+  claim result >= 0
+
+  given = answer else return 0
+  column = choice else return 0
+  row = scale.rows.get(given.choice) else return 0
+  Int(given.weight) * (row.get(column) else 0)
+}
+
+pub spec fn score(scale: Scale, voter: Voter, choices: [Choice?]) -> Int {
+  range_list(0, voter.answers.size).sum(question => {
+    earned(scale, voter.answers.get(question) else none, choices.get(question) else none)
+  })
+}
+
+// Tied candidates share the best of their places, as in 1, 2, 2, 4.
+pub spec fn rank(scale: Scale, voter: Voter, field: [Candidate], candidate: Candidate) -> Int {
+  own = score(scale, voter, candidate.choices)
+  1 + field.count(other => score(scale, voter, other.choices) > own)
+}
+
+// True if `evasive` has the answers of `candid`, apart from any that it skips.
+pub spec fn only_skips(candid: Candidate, evasive: Candidate) -> Bool {
+  evasive.choices.size == candid.choices.size and every question, choice in evasive.choices {
+    choice is none or choice == candid.choices[question]
+  }
+}
+
+pub proof fn skipping_never_raises_a_score(
+  scale: Scale,
+  voter: Voter,
+  candid: Candidate,
+  evasive: Candidate,
+) {
+  require only_skips(candid, evasive)
+
+  claim score(scale, voter, evasive.choices) <= score(scale, voter, candid.choices)
+}
+
+pub proof fn skipping_never_improves_a_rank(
+  scale: Scale,
+  voter: Voter,
+  rivals: [Candidate],
+  candid: Candidate,
+  evasive: Candidate,
+) {
+  require only_skips(candid, evasive)
+
+  claim rank(scale, voter, rivals + [evasive], evasive)
+    >= rank(scale, voter, rivals + [candid], candid)
+
+  skipping_never_raises_a_score(scale, voter, candid, evasive)
+}
+
+// Nor can a candidate push a rival down by skipping.
+pub proof fn skipping_never_hurts_a_rival(
+  scale: Scale,
+  voter: Voter,
+  rivals: [Candidate],
+  rival: Candidate,
+  candid: Candidate,
+  evasive: Candidate,
+) {
+  require only_skips(candid, evasive)
+
+  claim rank(scale, voter, rivals + [evasive], rival)
+    <= rank(scale, voter, rivals + [candid], rival)
+
+  skipping_never_raises_a_score(scale, voter, candid, evasive)
+}
+
+pub proof fn ranks_follow_scores(
+  scale: Scale,
+  voter: Voter,
+  field: [Candidate],
+  a: Candidate,
+  b: Candidate,
+) {
+  require field.has(a)
+
+  spec lead = score(scale, voter, a.choices) - score(scale, voter, b.choices)
+
+  claim if lead == 0 { rank(scale, voter, field, a) == rank(scale, voter, field, b) }
+  claim if lead > 0 { rank(scale, voter, field, a) < rank(scale, voter, field, b) }
+}
+
+pub proof fn input_order_is_ignored(
+  scale: Scale,
+  voter: Voter,
+  field: [Candidate],
+  shuffled: [Candidate],
+  candidate: Candidate,
+) {
+  require is_permutation(field, shuffled)
+
+  claim rank(scale, voter, field, candidate) == rank(scale, voter, shuffled, candidate)
+}
