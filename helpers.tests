@@ -1,6 +1,9 @@
-// Short ways to write answers in tests. Each character is a question: a digit, or "-" for a skip.
-import ./questionnaire { Answer, Candidate, Voter }
+// Short ways to write answers in tests, and whole elections that are drawn from a seed.
+import random
+import ./questionnaire { Answer, Candidate, Questionnaire, Voter }
+import ./scale { Scale }
 
+// Each character is a question: a digit, or "-" for a skip.
 pub fn candidate_of(choices: Str) -> Candidate {
   Candidate { choices: choices.bytes.map(digit => if digit == '-' { none } else { digit - '0' }) }
 }
@@ -14,3 +17,44 @@ pub fn voter_of(choices: Str, weights: [u8] = []) -> Voter {
 
   Voter { answers }
 }
+
+pub data Election { form: Questionnaire, field: List<Candidate>, voters: List<Voter> }
+
+// Short scales make ties, and heavy weights with large points overflow 16 bits. The fields' sizes
+// lie on both sides of a vector's width and of a tile's.
+pub fn any_election(seed: u32) -> Election {
+  var rng = random.new(seed)
+  choices = pick(edit rng, [2, 3, 4, 5, 7, 11])
+  scale = if rng.chance(0.5) { Scale.by_distance(choices) } else { any_scale(edit rng, choices) }
+  questions = rng.between(1, 8)
+  form = Questionnaire { scale, questions, min_answers: rng.between(1, questions) }
+
+  size = pick(edit rng, [0, 1, 2, 3, 5, 9, 20, 31, 32, 33, 64, 70, 127, 128, 129, 260])
+  field = List.filled_by(size, _ => any_candidate(edit rng, form))
+  max_weight = pick(edit rng, [1, 3, 255])
+  voters = List.filled_by(4, _ => {
+    answers = any_candidate(edit rng, form).choices.map(entry => {
+      entry.map(choice => Answer { choice, weight: u8(rng.between(1, max_weight)) })
+    })
+
+    Voter { answers }
+  })
+
+  Election { form, field, voters }
+}
+
+fn any_scale(edit rng: random.Rng, choices: Size) -> Scale {
+  top = pick(edit rng, [0, 2, 255])
+  rows = List.filled_by(choices, _ => List.filled_by(choices, _ => u8(rng.between(0, top))))
+  Scale.of_table(rows) catch _ { panic("the table is square") }
+}
+
+fn any_candidate(edit rng: random.Rng, form: Questionnaire) -> Candidate {
+  choices: List<u8?> = List.filled_by(form.questions, _ => {
+    if rng.chance(0.15) { none } else { u8(rng.below(form.scale.choices)) }
+  })
+
+  Candidate { choices }
+}
+
+fn pick(edit rng: random.Rng, options: [Int]) -> Int { options[rng.below(options.size)] }

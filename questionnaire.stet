@@ -73,3 +73,7 @@ pub spec fn Questionnaire.fits_candidate(self, candidate: Candidate) -> Bool {
     if entry is some(choice) { choice < @scale.choices }
   }
 }
+
+pub spec fn Questionnaire.is_too_few(self, voter: Voter) -> Bool {
+  voter.answers.count(entry => entry is not none) < @min_answers
+}

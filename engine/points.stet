@@ -1,0 +1,92 @@
+// Scores one voter against every candidate at once, with a candidate in each vector lane.
+import ../questionnaire { Answer, Candidate, Voter }
+import ../scale { Scale }
+
+// This many 16-bit sums stay in registers: eight of AVX2's sixteen.
+const tile = 128
+const lane_limit = 65_535
+
+// There's a row of `bytes` for each question and each choice that a voter could make. It holds the
+// points that every candidate would earn, so scoring is only a weighted sum of rows, with no test
+// for skips. Rows are padded with zeros to whole tiles.
+pub type PointsTable {
+  bytes: List<u8>,
+  row_size: Size,
+  candidates: Size,
+  best_points: List<u8>,  // By the voter's choice.
+}
+
+// One answered question's part in a voter's scores. `most` is the most that it can add to one.
+pub data Term { question: Size, row_start: Size, weight: u8, most: u16 }
+
+// The candidates have to fit the scale and the number of questions.
+pub fn PointsTable.new(scale: Scale, questions: Size, field: [Candidate]) -> PointsTable {
+  row_size = field.size.round_up(tile)
+  var bytes = List<u8>()
+  bytes.reserve(questions * scale.choices * row_size)
+  for question in 0..questions {
+    column = field.map(candidate => candidate.choices[question])
+    for voter_choice in 0..scale.choices {
+      for choice in column { bytes.push(scale.points(u8(voter_choice), choice)) }
+      bytes.grow_by(row_size - field.size, 0)
+    }
+  }
+
+  best_points = List.filled_by(scale.choices, choice => scale.best_points(u8(choice)))
+  PointsTable { bytes, row_size, candidates: field.size, best_points }
+}
+
+// Returns a term for each question that the voter answered, in order.
+pub fn PointsTable.terms(self, voter: Voter) -> List<Term> {
+  var terms = List<Term>()
+  terms.reserve(voter.answers.size)
+  for question, entry in voter.answers {
+    if entry is some(answer) { terms.push(@term(question, answer)) }
+  }
+
+  terms
+}
+
+fn PointsTable.term(self, question: Size, answer: Answer) -> Term {
+  Term {
+    question,
+    row_start: (question * @best_points.size + answer.choice) * @row_size,
+    weight: answer.weight,
+    most: u16(answer.weight) * u16(@best_points[answer.choice]),
+  }
+}
+
+// Returns each candidate's score. The terms are added in runs that can't overflow a 16-bit lane,
+// and an ordinary questionnaire needs only one run.
+pub fn PointsTable.scores(self, terms: [Term]) -> List<u32> {
+  var scores = List.filled(@row_size, u32(0)), run_start = 0, run_most = 0
+  for at, term in terms {
+    if run_most + term.most > lane_limit {
+      add_run(@bytes, terms[run_start..at], edit scores)
+      (run_start, run_most) = (at, 0)
+    }
+
+    run_most += term.most
+  }
+
+  add_run(@bytes, terms[run_start..], edit scores)
+  scores.truncate(@candidates)
+  scores
+}
+
+// Neither `+%` ever wraps. The caller keeps a run within 16 bits, and QuestionCount keeps a whole
+// score within 32. A plain `+` would test every lane.
+simd fn add_run(bytes: [u8], run: [Term], edit scores: [u32]) {
+  require scores.size % tile == 0
+
+  for start in 0..scores.size by tile {
+    var sums = [u16(0); tile]
+    for term in run {
+      points = bytes[term.row_start + start..][..tile]
+      for k in 0..tile { sums[k] = sums[k] +% u16(points[k]) * u16(term.weight) }
+    }
+
+    edit totals = scores[start..][..tile]
+    for k in 0..tile { totals[k] = totals[k] +% u32(sums[k]) }
+  }
+}
