@@ -3,6 +3,7 @@
 pub module
 
 import parallel
+import ./engine/leaders
 import ./engine/points { PointsTable }
 import ./proved
 import ./questionnaire { BadAnswers, Candidate, Questionnaire, Voter }
@@ -18,6 +19,17 @@ BadCandidate is Shown {
 BadVoter is Shown {
   fn text(self) -> Text { "voter {@voter}: {@problem}" }
 }
+
+// A voter is recommended the candidates whose rank is at most this. A tie for the last place is
+// kept whole, so there may be more candidates than places.
+pub type Places = Size where it >= 1
+
+// `rank` is 1 plus the number of candidates with a higher score, so ties go 1, 2, 2, 4.
+pub data Match { candidate: Size, rank: Size, score: u32 }
+
+// The best match is first. Tied ones are in the candidates' order, which says nothing about them.
+// `best_possible` is the score of an ideal candidate for this voter.
+pub data Ranking { matches: List<Match>, best_possible: u32 }
 
 // A questionnaire with its candidates' answers, laid out for scoring. It never changes.
 pub type Compass {
@@ -57,5 +69,38 @@ pub fn Compass.scores(self, voter: Voter) -> List<u32>? fails BadAnswers {
 pub fn Compass.score_all(self, voters: [Voter]) -> List<List<u32>?> fails BadVoter {
   parallel.filled_by(voters.size, at => {
     @scores(voters[at]) catch problem { fail BadVoter { voter: at, problem } }
+  })
+}
+
+// Returns the voter's best matches, or none for too few answers. To rank every candidate, ask for
+// as many places as there are candidates.
+pub fn Compass.rank(self, voter: Voter, places: Places = 10) -> Ranking? fails BadAnswers {
+  claim succeeds == @questionnaire.fits_voter(voter)
+  claim if succeeds { (result is none) == @questionnaire.is_too_few(voter) }
+  tested claim if succeeds and result is some(ranking) {
+    every found in ranking.matches {
+      found.rank
+        == proved.rank(@questionnaire.scale, voter, @candidates, @candidates[found.candidate])
+    }
+  }
+
+  @questionnaire.check_voter(voter)
+  if not @questionnaire.has_enough_answers(voter) { return none }
+
+  terms = @table.terms(voter)
+  entries = leaders.contenders(@table.scores(terms), places, 0)
+  var matches = List<Match>()
+  for at, rank in leaders.leading_ranks(entries, places) {
+    matches.push(Match { candidate: entries[at].candidate, rank, score: entries[at].score })
+  }
+
+  Ranking { matches, best_possible: u32(terms.sum(term => term.most)) }
+}
+
+// Ranks a batch on all cores.
+pub fn Compass.rank_all(self, voters: [Voter], places: Places = 10) -> List<Ranking?>
+    fails BadVoter {
+  parallel.filled_by(voters.size, at => {
+    @rank(voters[at], places) catch problem { fail BadVoter { voter: at, problem } }
   })
 }

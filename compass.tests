@@ -1,3 +1,4 @@
+import random
 import ./helpers { any_election, candidate_of, voter_of }
 import ./plain
 import ./questionnaire { Answer }
@@ -48,4 +49,89 @@ test "the largest possible score is exact" {
   compass = Compass.new(form, [Candidate { choices: List<u8?>.filled(65_535, 1) }])
   voter = Voter { answers: List<Answer?>.filled(65_535, Answer { choice: 1, weight: 255 }) }
   expect compass.scores(voter) == [4_261_413_375]
+}
+
+// Each match as its candidate and its rank.
+fn standings(ranking: Ranking?) -> List<(Int, Int)> {
+  found = ranking else panic("the voter has no ranking")
+  found.matches.map(entry => (Int(entry.candidate), Int(entry.rank)))
+}
+
+test "equal scores share a rank, and a tie for the last place is kept whole" {
+  compass = five_point(["02", "10", "00", "01", "44"])
+  voter = voter_of("00")
+  expect standings(compass.rank(voter)) == [(2, 1), (1, 2), (3, 2), (0, 4), (4, 5)]
+  expect standings(compass.rank(voter, 1)) == [(2, 1)]
+  expect standings(compass.rank(voter, each(2, 3))) == [(2, 1), (1, 2), (3, 2)]
+}
+
+test "the best possible score counts only what the voter answered" {
+  expect five_point(["444"]).rank(voter_of("0-2", [3, 9, 2]))?.best_possible == 20
+}
+
+test "a batch ranks each voter who has enough answers" {
+  compass = five_point(["0413"])
+  rankings = compass.rank_all([voter_of("----"), voter_of("0---"), voter_of("04--")])
+  expect rankings.map(ranking => ranking is none) == [true, true, false]
+  expect compass.rank_all([voter_of("5---")]) fails BadVoter { voter: 0, problem: :off_scale(0) }
+}
+
+test "the winner is found at every position in the field" {
+  size = each(31, 32, 33, 129)
+  for winner in 0..size {
+    field: List<Str> = List.filled_by(size, at => if at == winner { "0" } else { "1" })
+    expect standings(five_point(field).rank(voter_of("0"), 1)) == [(winner, 1)]
+  }
+}
+
+type SomePlaces = Int where 1 <= it <= 40
+
+test "rankings equal the plain version's" (seed: u32, places: SomePlaces) {
+  election = any_election(seed)
+  batch = Compass.new(election.form, election.field).rank_all(election.voters, places)
+  for at, voter in election.voters {
+    scores = plain.scores(election.form, election.field, voter) else {
+      expect batch[at] is none
+      continue
+    }
+
+    ranks = plain.ranks(scores)
+    expected = plain.recommended(scores, places)
+      .sorted_by(candidate => ranks[candidate])
+      .map(candidate => Match { candidate, rank: ranks[candidate], score: u32(scores[candidate]) })
+    expect batch[at]?.matches == expected
+  }
+}
+
+test "shuffling the candidates changes nobody's rank" (seed: u32, places: SomePlaces) {
+  election = any_election(seed)
+  var order = List.filled_by(election.field.size, at => at), rng = random.new(seed)
+  rng.shuffle(edit order)
+  original = Compass.new(election.form, election.field)
+  shuffled = Compass.new(election.form, order.map(at => election.field[at]))
+  for voter in election.voters.filter(voter => election.form.has_enough_answers(voter)) {
+    moved = standings(shuffled.rank(voter, places)).map(((at, rank)) => (order[at], rank))
+    expect moved.sorted() == standings(original.rank(voter, places)).sorted()
+  }
+}
+
+test "a candidate who skips a question gains nothing" (seed: u32, who: u16, which: u8) {
+  election = any_election(seed)
+  if election.field.is_empty() { return }
+
+  evader = who % election.field.size
+  var evasive = copy election.field
+  evasive[evader].choices[which % election.form.questions] = none
+  before = Compass.new(election.form, election.field).rank_all(election.voters, evasive.size)
+  after = Compass.new(election.form, evasive).rank_all(election.voters, evasive.size)
+  for at, ranking in before {
+    if ranking is some(was) and after[at] is some(now) {
+      expect match_of(now, evader).score <= match_of(was, evader).score
+      expect match_of(now, evader).rank >= match_of(was, evader).rank
+    }
+  }
+}
+
+fn match_of(ranking: Ranking, candidate: Size) -> Match {
+  ranking.matches.first_where(entry => entry.candidate == candidate) else panic("it isn't ranked")
 }

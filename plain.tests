@@ -15,3 +15,13 @@ pub fn scores(form: Questionnaire, field: [Candidate], voter: Voter) -> List<Int
     score
   })
 }
+
+pub fn ranks(all_scores: [Int]) -> List<Int> {
+  all_scores.map(own => 1 + all_scores.count(other => other > own))
+}
+
+// The candidates whose rank is at most `places`, in their input order.
+pub fn recommended(all_scores: [Int], places: Int) -> List<Int> {
+  all_ranks = ranks(all_scores)
+  List.filled_by(all_ranks.size, at => at).filter(at => all_ranks[at] <= places)
+}
