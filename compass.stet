@@ -3,8 +3,9 @@
 pub module
 
 import parallel
-import ./engine/leaders
+import ./engine/leaders { Entry }
 import ./engine/points { PointsTable }
+import ./engine/reasons
 import ./proved
 import ./questionnaire { BadAnswers, Candidate, Questionnaire, Voter }
 
@@ -24,8 +25,14 @@ BadVoter is Shown {
 // kept whole, so there may be more candidates than places.
 pub type Places = Size where it >= 1
 
+// How many places a ranking has, and how many reasons of each kind come with each match.
+pub data Options { places: Places = 10, reasons: Size = 3 }
+
+pub type Reason = reasons.Reason
+pub type Reasons = reasons.Reasons
+
 // `rank` is 1 plus the number of candidates with a higher score, so ties go 1, 2, 2, 4.
-pub data Match { candidate: Size, rank: Size, score: u32 }
+pub data Match { candidate: Size, rank: Size, score: u32, reasons: Reasons }
 
 // The best match is first. Tied ones are in the candidates' order, which says nothing about them.
 // `best_possible` is the score of an ideal candidate for this voter.
@@ -74,7 +81,8 @@ pub fn Compass.score_all(self, voters: [Voter]) -> List<List<u32>?> fails BadVot
 
 // Returns the voter's best matches, or none for too few answers. To rank every candidate, ask for
 // as many places as there are candidates.
-pub fn Compass.rank(self, voter: Voter, places: Places = 10) -> Ranking? fails BadAnswers {
+pub fn Compass.rank(self, voter: Voter, options: Options = Options {}) -> Ranking?
+    fails BadAnswers {
   claim succeeds == @questionnaire.fits_voter(voter)
   claim if succeeds { (result is none) == @questionnaire.is_too_few(voter) }
   tested claim if succeeds and result is some(ranking) {
@@ -88,19 +96,21 @@ pub fn Compass.rank(self, voter: Voter, places: Places = 10) -> Ranking? fails B
   if not @questionnaire.has_enough_answers(voter) { return none }
 
   terms = @table.terms(voter)
-  entries = leaders.contenders(@table.scores(terms), places, 0)
+  entries = leaders.contenders(@table.scores(terms), options.places, 0)
   var matches = List<Match>()
-  for at, rank in leaders.leading_ranks(entries, places) {
-    matches.push(Match { candidate: entries[at].candidate, rank, score: entries[at].score })
+  for at, rank in leaders.leading_ranks(entries, options.places) {
+    Entry { candidate, score } = entries[at]
+    why = reasons.explain(@questionnaire.scale, voter, @candidates[candidate], options.reasons)
+    matches.push(Match { candidate, rank, score, reasons: why })
   }
 
   Ranking { matches, best_possible: u32(terms.sum(term => term.most)) }
 }
 
 // Ranks a batch on all cores.
-pub fn Compass.rank_all(self, voters: [Voter], places: Places = 10) -> List<Ranking?>
+pub fn Compass.rank_all(self, voters: [Voter], options: Options = Options {}) -> List<Ranking?>
     fails BadVoter {
   parallel.filled_by(voters.size, at => {
-    @rank(voters[at], places) catch problem { fail BadVoter { voter: at, problem } }
+    @rank(voters[at], options) catch problem { fail BadVoter { voter: at, problem } }
   })
 }

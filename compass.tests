@@ -61,8 +61,8 @@ test "equal scores share a rank, and a tie for the last place is kept whole" {
   compass = five_point(["02", "10", "00", "01", "44"])
   voter = voter_of("00")
   expect standings(compass.rank(voter)) == [(2, 1), (1, 2), (3, 2), (0, 4), (4, 5)]
-  expect standings(compass.rank(voter, 1)) == [(2, 1)]
-  expect standings(compass.rank(voter, each(2, 3))) == [(2, 1), (1, 2), (3, 2)]
+  expect standings(compass.rank(voter, Options { places: 1 })) == [(2, 1)]
+  expect standings(compass.rank(voter, Options { places: each(2, 3) })) == [(2, 1), (1, 2), (3, 2)]
 }
 
 test "the best possible score counts only what the voter answered" {
@@ -80,7 +80,7 @@ test "the winner is found at every position in the field" {
   size = each(31, 32, 33, 129)
   for winner in 0..size {
     field: List<Str> = List.filled_by(size, at => if at == winner { "0" } else { "1" })
-    expect standings(five_point(field).rank(voter_of("0"), 1)) == [(winner, 1)]
+    expect standings(five_point(field).rank(voter_of("0"), Options { places: 1 })) == [(winner, 1)]
   }
 }
 
@@ -88,7 +88,7 @@ type SomePlaces = Int where 1 <= it <= 40
 
 test "rankings equal the plain version's" (seed: u32, places: SomePlaces) {
   election = any_election(seed)
-  batch = Compass.new(election.form, election.field).rank_all(election.voters, places)
+  batch = Compass.new(election.form, election.field).rank_all(election.voters, Options { places })
   for at, voter in election.voters {
     scores = plain.scores(election.form, election.field, voter) else {
       expect batch[at] is none
@@ -98,8 +98,9 @@ test "rankings equal the plain version's" (seed: u32, places: SomePlaces) {
     ranks = plain.ranks(scores)
     expected = plain.recommended(scores, places)
       .sorted_by(candidate => ranks[candidate])
-      .map(candidate => Match { candidate, rank: ranks[candidate], score: u32(scores[candidate]) })
-    expect batch[at]?.matches == expected
+      .map(candidate => (candidate, ranks[candidate], scores[candidate]))
+    ranking = batch[at] else panic("the voter has no ranking")
+    expect ranking.matches.map(m => (Int(m.candidate), Int(m.rank), Int(m.score))) == expected
   }
 }
 
@@ -110,8 +111,9 @@ test "shuffling the candidates changes nobody's rank" (seed: u32, places: SomePl
   original = Compass.new(election.form, election.field)
   shuffled = Compass.new(election.form, order.map(at => election.field[at]))
   for voter in election.voters.filter(voter => election.form.has_enough_answers(voter)) {
-    moved = standings(shuffled.rank(voter, places)).map(((at, rank)) => (order[at], rank))
-    expect moved.sorted() == standings(original.rank(voter, places)).sorted()
+    moved =
+      standings(shuffled.rank(voter, Options { places })).map(((at, rank)) => (order[at], rank))
+    expect moved.sorted() == standings(original.rank(voter, Options { places })).sorted()
   }
 }
 
@@ -122,8 +124,9 @@ test "a candidate who skips a question gains nothing" (seed: u32, who: u16, whic
   evader = who % election.field.size
   var evasive = copy election.field
   evasive[evader].choices[which % election.form.questions] = none
-  before = Compass.new(election.form, election.field).rank_all(election.voters, evasive.size)
-  after = Compass.new(election.form, evasive).rank_all(election.voters, evasive.size)
+  everyone = Options { places: evasive.size }
+  before = Compass.new(election.form, election.field).rank_all(election.voters, everyone)
+  after = Compass.new(election.form, evasive).rank_all(election.voters, everyone)
   for at, ranking in before {
     if ranking is some(was) and after[at] is some(now) {
       expect match_of(now, evader).score <= match_of(was, evader).score
@@ -134,4 +137,40 @@ test "a candidate who skips a question gains nothing" (seed: u32, who: u16, whic
 
 fn match_of(ranking: Ranking, candidate: Size) -> Match {
   ranking.matches.first_where(entry => entry.candidate == candidate) else panic("it isn't ranked")
+}
+
+fn listed(found: [Reason]) -> List<(Int, Int)> {
+  found.map(reason => (Int(reason.question), Int(reason.points)))
+}
+
+test "a match comes with its main agreements, disagreements and unanswered questions" {
+  voter = voter_of("0440124-", [1, 3, 1, 2, 1, 1, 2, 5])
+  ranking = five_point(["030422-4"]).rank(voter, Options { reasons: 2 }) else panic("no ranking")
+  why = ranking.matches[0].reasons
+  expect listed(why.agreements) == [(1, 9), (0, 4)]
+  expect listed(why.disagreements) == [(3, 8), (2, 4)]
+  expect listed(why.unanswered) == [(6, 8)]
+}
+
+test "a candidate in the middle doesn't agree with a voter who took a side" {
+  ranking = five_point(["22"]).rank(voter_of("13")) else panic("no ranking")
+  expect ranking.matches[0].reasons.agreements.is_empty()
+  expect listed(ranking.matches[0].reasons.disagreements) == [(0, 1), (1, 1)]
+}
+
+type FewReasons = Int where 0 <= it <= 9
+
+test "reasons equal the plain version's" (seed: u32, limit: FewReasons) {
+  election = any_election(seed)
+  compass = Compass.new(election.form, election.field)
+  for voter in election.voters {
+    ranking = compass.rank(voter, Options { places: 2, reasons: limit }) else continue
+    for found in ranking.matches {
+      (agreements, disagreements, unanswered) =
+        plain.reasons(election.form, voter, election.field[found.candidate])
+      expect listed(found.reasons.agreements) == agreements.first_items(limit)
+      expect listed(found.reasons.disagreements) == disagreements.first_items(limit)
+      expect listed(found.reasons.unanswered) == unanswered.first_items(limit)
+    }
+  }
 }

@@ -25,3 +25,38 @@ pub fn recommended(all_scores: [Int], places: Int) -> List<Int> {
   all_ranks = ranks(all_scores)
   List.filled_by(all_ranks.size, at => at).filter(at => all_ranks[at] <= places)
 }
+
+// Questions with their points, most points first.
+pub type Listed = List<(Int, Int)>
+
+// All the agreements, disagreements and unanswered questions.
+pub fn reasons(
+  form: Questionnaire,
+  voter: Voter,
+  candidate: Candidate,
+) -> (Listed, Listed, Listed) {
+  var agreements: Listed = [], disagreements: Listed = [], unanswered: Listed = []
+  middle = F64(form.scale.choices - 1) / 2.0
+  for question, entry in voter.answers {
+    answer = entry else continue
+    row = form.scale.rows[answer.choice].map(points => Int(points) * answer.weight)
+    ideal = row.sorted()[row.size - 1]
+    choice = candidate.choices[question] else {
+      unanswered.push((question, ideal))
+      continue
+    }
+
+    (mine, theirs) = (F64(answer.choice), F64(choice))
+    if mine == theirs or (mine - middle) * (theirs - middle) > 0.0 {
+      agreements.push((question, row[choice]))
+    } else {
+      disagreements.push((question, ideal - row[choice]))
+    }
+  }
+
+  (most_first(agreements), most_first(disagreements), most_first(unanswered))
+}
+
+fn most_first(found: Listed) -> Listed {
+  found.sorted_by(((question, points)) => (-points, question))
+}
