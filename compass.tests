@@ -1,12 +1,8 @@
 import random
-import ./helpers { any_election, candidate_of, voter_of }
+import ./helpers { any_election, candidate_of, five_point, voter_of }
 import ./plain
 import ./questionnaire { Answer }
 import ./scale { Scale }
-
-fn five_point(field: [Str]) -> Compass {
-  Compass.new(Questionnaire.new(Scale.by_distance(5), field[0].size), field.map(candidate_of))
-}
 
 test "a score is the weighted sum of points, and a skip on either side adds nothing" {
   compass = five_point(["0413", "4040", "0-1-", "----"])

@@ -1,5 +1,6 @@
 // Short ways to write answers in tests, and whole elections that are drawn from a seed.
 import random
+import ./compass { Compass }
 import ./questionnaire { Answer, Candidate, Questionnaire, Voter }
 import ./scale { Scale }
 
@@ -16,6 +17,11 @@ pub fn voter_of(choices: Str, weights: [u8] = []) -> Voter {
   }
 
   Voter { answers }
+}
+
+// A compass on a five-point scale, where a voter has to answer half of the questions.
+pub fn five_point(field: [Str]) -> Compass {
+  Compass.new(Questionnaire.new(Scale.by_distance(5), field[0].size), field.map(candidate_of))
 }
 
 pub data Election { form: Questionnaire, field: List<Candidate>, voters: List<Voter> }
