@@ -42,7 +42,7 @@ pub data Ranking { matches: List<Match>, best_possible: u32 }
 pub type Compass {
   pub readonly questionnaire: Questionnaire,
   pub readonly candidates: List<Candidate>,
-  table: PointsTable,
+  internal table: PointsTable,
 }
 
 pub fn Compass.new(take questionnaire: Questionnaire, take candidates: List<Candidate>) -> Compass

@@ -28,6 +28,17 @@ pub fn leading_ranks(entries: [Entry], places: Size) -> List<Size> {
   ranks
 }
 
+// Returns how many of the scores are higher than `own`, and how many are lower.
+pub simd fn count_around(scores: [u32], own: u32) -> (Int, Int) {
+  var higher = 0, lower = 0
+  for score in scores {
+    higher += Int(score > own)
+    lower += Int(score < own)
+  }
+
+  (higher, lower)
+}
+
 // Returns a number that the score in last place is sure to reach. Each lane's best score belongs to
 // a different candidate, so the nth best of those is no higher than the nth best of all.
 simd fn cutoff_bound(scores: [u32], places: Size) -> u32 {

@@ -1,0 +1,149 @@
+// Tells the editors whether the scoring favors fence-sitters.
+
+pub module
+
+import parallel
+import ./compass { BadCandidate, BadVoter, Compass, Places }
+import ./engine/leaders { Entry }
+import ./questionnaire { Candidate, Questionnaire, Voter }
+import ./scale { Choice }
+
+// A batch is split into this many parts for the cores to share.
+const parts = 64
+
+// An audit of nothing would find no bias, which would read as a clean result.
+pub type NothingToAudit = no_candidates | no_ranked_voters
+
+NothingToAudit is Shown {
+  fn text(self) -> Text {
+    match self {
+      :no_candidates => "there are no candidates to audit"
+      :no_ranked_voters => "none of the voters has enough answers to be ranked"
+    }
+  }
+}
+
+// How an artificial candidate fares when it alone is added to the real ones.
+pub data Trial {
+  voters: Int,  // Those with enough answers to be ranked. The others aren't counted anywhere.
+  rivals: Int,  // The real candidates.
+  first: Int = 0,  // The voters who rank it first, alone or tied.
+  recommended: Int = 0,  // The voters who are recommended it.
+  rivals_recommended: Int = 0,  // The same, added up over its rivals.
+  wins: Int = 0,  // The pairs of a voter and a rival in which it has the higher score.
+  losses: Int = 0,  // Those in which it has the lower.
+}
+
+pub fn Trial.is_recommended_more_than_average(self) -> Bool {
+  @recommended * @rivals > @rivals_recommended
+}
+
+// The average real candidate wins exactly as often as it loses.
+pub fn Trial.is_ranked_above_average(self) -> Bool { @wins > @losses }
+
+pub fn Trial.is_favored(self) -> Bool {
+  @is_recommended_more_than_average() or @is_ranked_above_average()
+}
+
+// A scale with no middle gets the two choices on either side of it. `skips_half` skips every second
+// question, and gives the middle, or the choice just below it, to the rest.
+pub type Tactic = always_middle | just_below_middle | just_above_middle | skips_half | skips_all
+
+pub data FenceSitter { tactic: Tactic, trial: Trial }
+
+// Tries each way of sitting on the fence that the scale allows.
+pub fn fence_sitters(compass: Compass, voters: [Voter], places: Places = 10) -> List<FenceSitter>
+    fails BadVoter | NothingToAudit {
+  form = compass.questionnaire
+  tactics: List<Tactic> = if form.scale.choices % 2 == 1 {
+    [:always_middle, :skips_half, :skips_all]
+  } else {
+    [:just_below_middle, :just_above_middle, :skips_half, :skips_all]
+  }
+
+  sitters = tactics.map(tactic => fence_sitter(form, tactic))
+  trials = try_candidates(compass, sitters, voters, places) catch BadCandidate(_) {
+    panic("a fence-sitter is made to fit the questionnaire")
+  }
+
+  List.filled_by(tactics.size, at => FenceSitter { tactic: tactics[at], trial: trials[at] })
+}
+
+fn fence_sitter(form: Questionnaire, tactic: Tactic) -> Candidate {
+  (below, above) = (u8((form.scale.choices - 1) / 2), u8(form.scale.choices / 2))
+  choices: List<Choice?> = List.filled_by(form.questions, question => {
+    match tactic {
+      :always_middle | :just_below_middle => below
+      :just_above_middle => above
+      :skips_half => if question % 2 == 0 { below } else { none }
+      :skips_all => none
+    }
+  })
+
+  Candidate { choices }
+}
+
+// Returns a trial for each of the editors' own artificial candidates. They don't meet each other.
+pub fn try_candidates(
+  compass: Compass,
+  artificial: [Candidate],
+  voters: [Voter],
+  places: Places = 10,
+) -> List<Trial> fails BadCandidate | BadVoter | NothingToAudit {
+  newcomers = Compass.new(compass.questionnaire, artificial)
+  blank = Trial { voters: count_ranked(compass, voters), rivals: compass.candidates.size }
+  parallel.fold(
+    voters.size,
+    parts,
+    List.filled(artificial.size, blank),
+    (edit trials, at) => {
+      voter = voters[at]
+      if not compass.questionnaire.has_enough_answers(voter) { return }
+
+      scores = compass.table.scores(compass.table.terms(voter))
+      own_scores = newcomers.table.scores(newcomers.table.terms(voter))
+      leading = leaders.contenders(scores, places, 0)
+      ranks = leaders.leading_ranks(leading, places)
+      for newcomer, own in own_scores {
+        trials[newcomer].record(own, scores, leading, ranks, places)
+      }
+    },
+    (edit trials, take more) => {
+      for newcomer, trial in more { trials[newcomer].add(trial) }
+    },
+  )
+}
+
+// Counts one voter. `ranks` are those of the leading rivals, before the newcomer joins them.
+fn Trial.record(edit self, own: u32, scores: [u32], leading: [Entry], ranks: [Size], places: Size) {
+  (higher, lower) = leaders.count_around(scores, own)
+  @first += Int(higher == 0)
+  @recommended += Int(higher < places)
+  @wins += lower
+  @losses += higher
+  for at, rank in ranks {
+    @rivals_recommended += Int(rank + Int(own > leading[at].score) <= places)
+  }
+}
+
+fn Trial.add(edit self, more: Trial) {
+  @first += more.first
+  @recommended += more.recommended
+  @rivals_recommended += more.rivals_recommended
+  @wins += more.wins
+  @losses += more.losses
+}
+
+// Checks every voter, and returns how many get a ranking.
+fn count_ranked(compass: Compass, voters: [Voter]) -> Int fails BadVoter | NothingToAudit {
+  if compass.candidates.is_empty() { fail NothingToAudit.no_candidates }
+
+  var ranked = 0
+  for at, voter in voters {
+    compass.questionnaire.check_voter(voter) catch problem { fail BadVoter { voter: at, problem } }
+    ranked += Int(compass.questionnaire.has_enough_answers(voter))
+  }
+
+  if ranked == 0 { fail NothingToAudit.no_ranked_voters }
+  ranked
+}

@@ -1,0 +1,140 @@
+import ./helpers { Election, any_election, candidate_of, five_point, voter_of }
+import ./made_up { Population }
+import ./plain
+import ./scale { Scale }
+
+type SomePlaces = Int where 1 <= it <= 40
+
+fn has_something_to_audit(election: Election) -> Bool {
+  not election.field.is_empty()
+    and election.voters.any(voter => election.form.has_enough_answers(voter))
+}
+
+test "a trial counts what the voters would be shown" {
+  compass = five_point(["00", "44", "11"])
+  voters = [voter_of("00"), voter_of("22"), voter_of("33"), voter_of("--")]
+  expect try_candidates(compass, [candidate_of("22")], voters, 2) == [
+    Trial {
+      voters: 3,
+      rivals: 3,
+      first: 2,
+      recommended: 2,
+      rivals_recommended: 4,
+      wins: 6,
+      losses: 2,
+    },
+  ]
+}
+
+test "being exactly average isn't being favored, and either advantage is" {
+  average = Trial {
+    voters: 9,
+    rivals: 4,
+    recommended: 2,
+    rivals_recommended: 8,
+    wins: 5,
+    losses: 5,
+  }
+
+  expect not average.is_favored()
+  expect Trial { ..average, recommended: 3 }.is_favored()
+  expect Trial { ..average, wins: 6 }.is_favored()
+}
+
+fn favored_tactics(scale: Scale, field: [Str], loyalty: made_up.Percent) -> List<Tactic> {
+  compass = Compass.new(Questionnaire.new(scale, field[0].size), field.map(candidate_of))
+  voters = made_up.voters(compass, Population { size: 400, loyalty })
+  fence_sitters(compass, voters, 1)
+    .filter(found => found.trial.is_favored())
+    .map(found => found.tactic)
+}
+
+test "scoring by distance favors the middle among polarized candidates, and another table doesn't" {
+  field = ["00440044", "44004400", "04040404", "40404040"]
+  expect favored_tactics(Scale.by_distance(5), field, 0) == [:always_middle]
+
+  by_side = Scale.of_table([
+    [4, 3, 0, 0, 0],
+    [3, 4, 0, 0, 0],
+    [1, 1, 2, 1, 1],
+    [0, 0, 0, 4, 3],
+    [0, 0, 0, 3, 4],
+  ])
+
+  expect favored_tactics(by_side, field, 0).is_empty()
+}
+
+test "a scale with no middle is tried on both sides of it" {
+  field = ["00330033", "33003300", "03030303", "30303030"]
+  expect favored_tactics(Scale.by_distance(4), field, 0) == [:just_below_middle, :just_above_middle]
+}
+
+test "each tactic gives its own answers" {
+  odd = Questionnaire.new(Scale.by_distance(5), 3)
+  expect fence_sitter(odd, :always_middle) == candidate_of("222")
+  expect fence_sitter(odd, :skips_half) == candidate_of("2-2")
+  expect fence_sitter(odd, :skips_all) == candidate_of("---")
+
+  even = Questionnaire.new(Scale.by_distance(4), 3)
+  expect fence_sitter(even, :just_below_middle) == candidate_of("111")
+  expect fence_sitter(even, :just_above_middle) == candidate_of("222")
+}
+
+test "an audit refuses bad input, and having nothing to count" {
+  compass = five_point(["04"])
+  nobody = Compass.new(compass.questionnaire, [])
+  expect fence_sitters(nobody, [voter_of("04")]) fails :no_candidates
+  expect fence_sitters(compass, []) fails :no_ranked_voters
+  expect fence_sitters(compass, [voter_of("--")]) fails :no_ranked_voters
+  expect fence_sitters(compass, [voter_of("04"), voter_of("9-")]) fails BadVoter { voter: 1, .. }
+  expect try_candidates(compass, [candidate_of("2")], [voter_of("04")]) fails BadCandidate { .. }
+}
+
+// Really adds the newcomer to the field, and ranks everyone again.
+fn plain_trial(election: Election, newcomer: Candidate, places: Int) -> Trial {
+  rivals = election.field.size
+  var trial = Trial { voters: 0, rivals }
+  for voter in election.voters {
+    scores = plain.scores(election.form, election.field + [newcomer], voter) else continue
+    ranks = plain.ranks(scores)
+    own = ranks[rivals]
+    trial.voters += 1
+    trial.first += Int(own == 1)
+    trial.recommended += Int(own <= places)
+    trial.rivals_recommended += ranks[..rivals].count(rank => rank <= places)
+    trial.wins += ranks.count(rank => rank > own)
+    trial.losses += ranks.count(rank => rank < own)
+  }
+
+  trial
+}
+
+test "trials equal the plain version's" (seed: u32, places: SomePlaces) {
+  election = any_election(seed)
+  if not has_something_to_audit(election) { return }
+
+  compass = Compass.new(election.form, election.field)
+  found = fence_sitters(compass, election.voters, places)
+  for sitter in found {
+    expect sitter.trial == plain_trial(election, fence_sitter(election.form, sitter.tactic), places)
+    if sitter.tactic is :skips_all { expect not sitter.trial.is_favored() }
+  }
+
+  twin = election.field[0]
+  expect try_candidates(compass, [twin], election.voters, places)
+    == [plain_trial(election, twin, places)]
+}
+
+// More voters than parts, so that each part adds up several.
+fn crowded_election() -> Election {
+  compass = five_point(["0044", "44-0", "0404", "1313", "3-31", "0044", "2104"])
+  voters = made_up.voters(compass, Population { size: 3 * parts + 1, skipping: 30 })
+  Election { form: compass.questionnaire, field: compass.candidates, voters }
+}
+
+test "trials add up over a large batch" {
+  election = crowded_election()
+  newcomer = candidate_of("2222")
+  found = try_candidates(Compass.new(election.form, election.field), [newcomer], election.voters, 3)
+  expect found == [plain_trial(election, newcomer, 3)]
+}
