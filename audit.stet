@@ -1,10 +1,11 @@
-// Tells the editors whether the scoring favors fence-sitters.
+// Tells the editors whether the scoring favors fence-sitters, and which questions sway it.
 
 pub module
 
 import parallel
 import ./compass { BadCandidate, BadVoter, Compass, Places }
 import ./engine/leaders { Entry }
+import ./engine/removal
 import ./questionnaire { Candidate, Questionnaire, Voter }
 import ./scale { Choice }
 
@@ -132,6 +133,64 @@ fn Trial.add(edit self, more: Trial) {
   @rivals_recommended += more.rivals_recommended
   @wins += more.wins
   @losses += more.losses
+}
+
+// What would change for the voters who get a ranking, if one question were removed.
+pub data Sway {
+  question: Size,
+  unranked: Int = 0,  // The voters left with too few answers. They're in no other count.
+  new_first: Int = 0,  // The voters whose first place goes to a different set of candidates.
+  new_recommendations: Int = 0,  // The voters who are recommended a different set.
+  dropped: Int = 0,  // The recommendations that would be withdrawn, over all voters.
+  added: Int = 0,  // Those that would be made. With ties, the two can differ.
+}
+
+// Removes each question in turn. The one that drops and adds the most recommendations comes first.
+pub fn question_sway(compass: Compass, voters: [Voter], places: Places = 10) -> List<Sway>
+    fails BadVoter | NothingToAudit {
+  _ = count_ranked(compass, voters)
+  form = compass.questionnaire
+
+  // If every question had to be answered, then every remaining one has to be.
+  still_needed = max(min(form.min_answers, form.questions - 1), 1)
+  var by_question = parallel.fold(
+    voters.size,
+    parts,
+    List.filled_by(form.questions, question => Sway { question }),
+    (edit sways, at) => {
+      if not form.has_enough_answers(voters[at]) { return }
+
+      terms = compass.table.terms(voters[at])
+      if terms.size - 1 < still_needed {
+        for term in terms { sways[term.question].unranked += 1 }
+      } else {
+        removal.each_change(compass.table, terms, places, (term, change) => {
+          sways[term.question].record(change)
+        })
+      }
+    },
+    (edit sways, take more) => {
+      for question, sway in more { sways[question].add(sway) }
+    },
+  )
+
+  by_question.sort_by_int(sway => -(sway.dropped + sway.added))
+  by_question
+}
+
+fn Sway.record(edit self, change: removal.Change) {
+  @new_first += Int(change.has_new_first)
+  @new_recommendations += Int(change.dropped + change.added > 0)
+  @dropped += change.dropped
+  @added += change.added
+}
+
+fn Sway.add(edit self, more: Sway) {
+  @unranked += more.unranked
+  @new_first += more.new_first
+  @new_recommendations += more.new_recommendations
+  @dropped += more.dropped
+  @added += more.added
 }
 
 // Checks every voter, and returns how many get a ranking.

@@ -85,6 +85,8 @@ test "an audit refuses bad input, and having nothing to count" {
   nobody = Compass.new(compass.questionnaire, [])
   expect fence_sitters(nobody, [voter_of("04")]) fails :no_candidates
   expect fence_sitters(compass, []) fails :no_ranked_voters
+  expect question_sway(nobody, [voter_of("04")]) fails :no_candidates
+  expect question_sway(compass, [voter_of("9-")]) fails BadVoter { voter: 0, .. }
   expect fence_sitters(compass, [voter_of("--")]) fails :no_ranked_voters
   expect fence_sitters(compass, [voter_of("04"), voter_of("9-")]) fails BadVoter { voter: 1, .. }
   expect try_candidates(compass, [candidate_of("2")], [voter_of("04")]) fails BadCandidate { .. }
@@ -137,4 +139,70 @@ test "trials add up over a large batch" {
   newcomer = candidate_of("2222")
   found = try_candidates(Compass.new(election.form, election.field), [newcomer], election.voters, 3)
   expect found == [plain_trial(election, newcomer, 3)]
+}
+
+test "the question that decides the winner comes first, and one that all agree on sways nothing" {
+  compass = five_point(["210", "204"])
+  expect question_sway(compass, [voter_of("214"), voter_of("21-"), voter_of("--4")], 1) == [
+    Sway { question: 2, new_first: 1, new_recommendations: 1, dropped: 1, added: 1 },
+    Sway { question: 0, unranked: 1 },
+    Sway { question: 1, unranked: 1 },
+  ]
+}
+
+test "if all questions have to be answered, removing one doesn't take every ranking away" {
+  form = Questionnaire { scale: Scale.by_distance(5), questions: 2, min_answers: 2 }
+  compass = Compass.new(form, [candidate_of("00"), candidate_of("04")])
+  expect question_sway(compass, [voter_of("00")], 1)
+    == [Sway { question: 1, new_first: 1, new_recommendations: 1, added: 1 }, Sway { question: 0 }]
+}
+
+test "removing the only question leaves nobody ranked" {
+  expect question_sway(five_point(["0"]), [voter_of("0")]) == [Sway { question: 0, unranked: 1 }]
+}
+
+// Really removes the question from everyone's answers, and ranks everyone again.
+fn plain_sway(election: Election, question: Size, places: Int) -> Sway {
+  questions = max(election.form.questions - 1, 1)
+  min_answers = min(election.form.min_answers, questions)
+  form = Questionnaire { scale: election.form.scale, questions, min_answers }
+  var field = copy election.field, sway = Sway { question }
+  for edit candidate in field { _ = candidate.choices.remove(question) }
+  for voter in election.voters {
+    before = plain.scores(election.form, election.field, voter) else continue
+    var shorter = copy voter
+    _ = shorter.answers.remove(question)
+    after = plain.scores(form, field, shorter) else {
+      sway.unranked += 1
+      continue
+    }
+
+    (was, now) = (plain.recommended(before, places), plain.recommended(after, places))
+    sway.new_first += Int(plain.recommended(before, 1) != plain.recommended(after, 1))
+    sway.new_recommendations += Int(was != now)
+    sway.dropped += was.count(candidate => not now.has(candidate))
+    sway.added += now.count(candidate => not was.has(candidate))
+  }
+
+  sway
+}
+
+fn plain_sways(election: Election, places: Int) -> List<Sway> {
+  List
+    .filled_by(election.form.questions, question => plain_sway(election, question, places))
+    .sorted_by(sway => (-(sway.dropped + sway.added), sway.question))
+}
+
+test "sways equal the plain version's" (seed: u32, places: SomePlaces) {
+  election = any_election(seed)
+  if not has_something_to_audit(election) { return }
+
+  compass = Compass.new(election.form, election.field)
+  expect question_sway(compass, election.voters, places) == plain_sways(election, places)
+}
+
+test "sways add up over a large batch" {
+  election = crowded_election()
+  compass = Compass.new(election.form, election.field)
+  expect question_sway(compass, election.voters, 3) == plain_sways(election, 3)
 }

@@ -56,6 +56,9 @@ fn PointsTable.term(self, question: Size, answer: Answer) -> Term {
   }
 }
 
+// Returns the points that each candidate earns in this term, before its weight.
+pub fn PointsTable.row(self, term: Term) -> [u8] { @bytes[term.row_start..][..@candidates] }
+
 // Returns each candidate's score. The terms are added in runs that can't overflow a 16-bit lane,
 // and an ordinary questionnaire needs only one run.
 pub fn PointsTable.scores(self, terms: [Term]) -> List<u32> {
