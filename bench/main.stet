@@ -1,0 +1,52 @@
+// Times each call on an election of national size.
+import compass { Compass, Options }
+import random
+import compass/audit
+import compass/made_up { Population }
+import compass/questionnaire { Candidate, Questionnaire }
+import compass/scale { Scale }
+
+const questions = 30
+const candidates = 2500
+const voter_count = 1_000_000
+const batch_size = 10_000
+
+fn national_compass() -> Compass {
+  var rng = random.new(1)
+  field = List.filled_by(candidates, _ => {
+    choices: List<u8?> = List.filled_by(questions, _ => {
+      if rng.chance(0.05) { none } else { u8(rng.below(5)) }
+    })
+
+    Candidate { choices }
+  })
+
+  Compass.new(Questionnaire.new(Scale.by_distance(5), questions), field)
+}
+
+// Prints what `work` returns too, so that the compiler can't drop it.
+fn time<E>(label: Str, work: fn() -> Int fails E) fails E {
+  start = Clock.monotonic()
+  checksum = work()
+  Console.print("{label.pad_end(24)} {(Clock.monotonic() - start).ms()} ms ({checksum})")
+}
+
+fn main() {
+  nation = national_compass()
+  voters = made_up.voters(nation, Population { size: voter_count })
+  batches = voters.chunks(batch_size).list()
+  time("scores", () => {
+    batches.sum(batch => nation.score_all(batch).sum(row => row?.first() else 0))
+  })
+
+  for reasons in [0, 3] {
+    time("top 10, {reasons} reasons", () => {
+      batches.sum(batch => {
+        nation.rank_all(batch, Options { reasons }).sum(ranking => ranking?.matches.size else 0)
+      })
+    })
+  }
+
+  time("fence-sitters", () => audit.fence_sitters(nation, voters).sum(sitter => sitter.trial.wins))
+  time("question sway", () => audit.question_sway(nation, voters).sum(sway => sway.dropped))
+}
