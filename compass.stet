@@ -100,7 +100,14 @@ pub fn Compass.rank(self, voter: Voter, options: Options = Options {}) -> Rankin
   var matches = List<Match>()
   for at, rank in leaders.leading_ranks(entries, options.places) {
     Entry { candidate, score } = entries[at]
-    why = reasons.explain(@questionnaire.scale, voter, @candidates[candidate], options.reasons)
+    why = reasons.explain(
+      @questionnaire.scale,
+      @table,
+      terms,
+      candidate,
+      @candidates[candidate],
+      options.reasons,
+    )
     matches.push(Match { candidate, rank, score, reasons: why })
   }
 

@@ -6,7 +6,6 @@ pub module
 pub type Choice = u8
 
 pub type ChoiceCount = Int where 2 <= it <= 256
-pub type Side = against | middle | in_favor
 pub type BadTable = wrong_size(Int) | not_square(Int)
 
 BadTable is Shown {
@@ -53,8 +52,8 @@ pub fn Scale.best_points(self, voter: Choice) -> u8 {
   @rows[voter].max() else panic("a scale has at least two choices")
 }
 
-// Only a scale with an odd number of choices has a middle.
-pub fn Scale.side(self, choice: Choice) -> Side {
-  lean = 2 * Int(choice) - (@choices - 1)
-  if lean < 0 { :against } else if lean == 0 { :middle } else { :in_favor }
+// True if both choices are below the middle, both above it, or both exactly on it. Only a scale
+// with an odd number of choices has a choice in the middle.
+pub fn Scale.is_same_side(self, a: Choice, b: Choice) -> Bool {
+  (2 * Int(a) - (@choices - 1)).sign() == (2 * Int(b) - (@choices - 1)).sign()
 }

@@ -29,10 +29,12 @@ test "a table has to be square, with 2 to 256 rows" {
   expect Scale.of_table([[1, 0], [1]]) fails :not_square(1)
 }
 
-fn sides(choices: ChoiceCount) -> List<Side> {
+// For each choice, the choices that are on its side.
+fn sides(choices: ChoiceCount) -> List<List<u8>> {
   scale = Scale.by_distance(choices)
-  List.filled_by(choices, choice => scale.side(u8(choice)))
+  all = List.filled_by(choices, choice => u8(choice))
+  all.map(own => all.filter(other => scale.is_same_side(own, other)))
 }
 
-expect sides(4) == [:against, :against, :in_favor, :in_favor]
-expect sides(5) == [:against, :against, :middle, :in_favor, :in_favor]
+expect sides(4) == [[0, 1], [0, 1], [2, 3], [2, 3]]
+expect sides(5) == [[0, 1], [0, 1], [2], [3, 4], [3, 4]]

@@ -17,7 +17,7 @@ pub type PointsTable {
 }
 
 // One answered question's part in a voter's scores. `most` is the most that it can add to one.
-pub data Term { question: Size, row_start: Size, weight: u8, most: u16 }
+pub data Term { question: Size, row_start: Size, choice: u8, weight: u8, most: u16 }
 
 // The candidates have to fit the scale and the number of questions.
 pub fn PointsTable.new(scale: Scale, questions: Size, field: [Candidate]) -> PointsTable {
@@ -51,6 +51,7 @@ fn PointsTable.term(self, question: Size, answer: Answer) -> Term {
   Term {
     question,
     row_start: (question * @best_points.size + answer.choice) * @row_size,
+    choice: answer.choice,
     weight: answer.weight,
     most: u16(answer.weight) * u16(@best_points[answer.choice]),
   }

@@ -1,6 +1,7 @@
-// Picks the questions that best explain one candidate's score for one voter.
-import ../questionnaire { Candidate, Voter }
+// Picks the questions that best explain a candidate's score for one voter.
+import ../questionnaire { Candidate }
 import ../scale { Scale }
+import ./points { PointsTable, Term }
 
 // `points` includes the voter's weight. For an agreement it's what the candidate earned, and
 // otherwise what the candidate lost against an ideal answer.
@@ -14,33 +15,71 @@ pub data Reasons {
   unanswered: List<Reason> = [],     // The voter answered, and the candidate skipped.
 }
 
-// Returns at most `limit` reasons of each kind. Both sets of answers have to fit the scale.
-pub fn explain(scale: Scale, voter: Voter, candidate: Candidate, limit: Size) -> Reasons {
-  var reasons = Reasons {}
-  if limit == 0 { return reasons }
+// A reason as one number, which is larger for more points and then for an earlier question. It's
+// never 0, since the last question is 65,534, and so 0 can stand for no reason.
+type Key = u32
 
-  for question, entry in voter.answers {
-    answer = entry else continue
-    theirs = candidate.choices[question]
-    earned = u16(answer.weight) * u16(scale.points(answer.choice, theirs))
-    lost = u16(answer.weight) * u16(scale.best_points(answer.choice)) - earned
-    match theirs {
-      none => keep_largest(edit reasons.unanswered, Reason { question, points: lost }, limit)
-      some(choice) if scale.side(choice) == scale.side(answer.choice) => {
-        keep_largest(edit reasons.agreements, Reason { question, points: earned }, limit)
-      }
-      some(_) => keep_largest(edit reasons.disagreements, Reason { question, points: lost }, limit)
-    }
-  }
+const lanes = 16
 
-  reasons
+fn key_of(question: Size, points: u16) -> Key { (u32(points) << 16) | u32(65_535 - question) }
+
+fn reason_of(key: Key) -> Reason {
+  Reason { question: 65_535 - (key & 0xffff), points: u16(key >> 16) }
 }
 
-fn keep_largest(edit kept: List<Reason>, reason: Reason, limit: Size) {
-  var at = kept.size
-  while at > 0 and kept[at - 1].points < reason.points { at -= 1 }
-  if at >= limit { return }
+// Returns at most `limit` reasons of each kind, for the candidate at position `at` in the table.
+// Which kind a question is can't be predicted, so the loop writes all three, and doesn't branch.
+pub fn explain(
+  scale: Scale,
+  table: PointsTable,
+  terms: [Term],
+  at: Size,
+  candidate: Candidate,
+  limit: Size,
+) -> Reasons {
+  if limit == 0 { return Reasons {} }
 
-  kept.truncate(limit - 1)
-  kept.insert(at, reason)
+  size = terms.size.round_up(lanes)
+  var keys = List.filled(3 * size, Key(0))
+  for i, term in terms {
+    theirs = candidate.choices[term.question]
+    is_answered = theirs is not none
+    agrees = is_answered & scale.is_same_side(term.choice, theirs else 0)
+    earned = u16(table.row(term)[at]) * u16(term.weight)
+    loss = key_of(term.question, term.most - earned)
+    keys[i] = key_of(term.question, earned) * u32(agrees)
+    keys[size + i] = loss * u32(is_answered & (not agrees))
+    keys[2 * size + i] = loss * u32(not is_answered)
+  }
+
+  Reasons {
+    agreements: largest(keys[..size], limit),
+    disagreements: largest(keys[size..2 * size], limit),
+    unanswered: largest(keys[2 * size..], limit),
+  }
+}
+
+// A few passes that each find the next largest key are much faster than a sort.
+simd fn largest(keys: [Key], limit: Size) -> List<Reason> {
+  require keys.size % lanes == 0
+
+  var found = List<Reason>(), ceiling = u32.max_value()
+  for _ in 0..limit {
+    var best = [u32(0); lanes]
+    for start in 0..keys.size by lanes {
+      block = keys[start..][..lanes]
+      for k in 0..lanes {
+        best[k] = max(best[k], if block[k] <= ceiling { block[k] } else { 0 })
+      }
+    }
+
+    var next = u32(0)
+    for key in best { next = max(next, key) }
+    if next == 0 { break }
+
+    found.push(reason_of(next))
+    ceiling = next - 1
+  }
+
+  found
 }
