@@ -1,6 +1,6 @@
-import ./helpers { Election, any_election, candidate_of, five_point, voter_of }
+import ./helpers { any_election, candidate_of, five_point, voter_of }
 import ./made_up { Population }
-import ./plain
+import ./test/plain { Election }
 import ./scale { Scale }
 
 type SomePlaces = Int where 1 <= it <= 40
@@ -92,25 +92,6 @@ test "an audit refuses bad input, and having nothing to count" {
   expect try_candidates(compass, [candidate_of("2")], [voter_of("04")]) fails BadCandidate { .. }
 }
 
-// Really adds the newcomer to the field, and ranks everyone again.
-fn plain_trial(election: Election, newcomer: Candidate, places: Int) -> Trial {
-  rivals = election.field.size
-  var trial = Trial { voters: 0, rivals }
-  for voter in election.voters {
-    scores = plain.scores(election.form, election.field + [newcomer], voter) else continue
-    ranks = plain.ranks(scores)
-    own = ranks[rivals]
-    trial.voters += 1
-    trial.first += Int(own == 1)
-    trial.recommended += Int(own <= places)
-    trial.rivals_recommended += ranks[..rivals].count(rank => rank <= places)
-    trial.wins += ranks.count(rank => rank > own)
-    trial.losses += ranks.count(rank => rank < own)
-  }
-
-  trial
-}
-
 test "trials equal the plain version's" (seed: u32, places: SomePlaces) {
   election = any_election(seed)
   if not has_something_to_audit(election) { return }
@@ -118,13 +99,13 @@ test "trials equal the plain version's" (seed: u32, places: SomePlaces) {
   compass = Compass.new(election.form, election.field)
   found = fence_sitters(compass, election.voters, places)
   for sitter in found {
-    expect sitter.trial == plain_trial(election, fence_sitter(election.form, sitter.tactic), places)
+    expect sitter.trial == plain.trial(election, fence_sitter(election.form, sitter.tactic), places)
     if sitter.tactic is :skips_all { expect not sitter.trial.is_favored() }
   }
 
   twin = election.field[0]
   expect try_candidates(compass, [twin], election.voters, places)
-    == [plain_trial(election, twin, places)]
+    == [plain.trial(election, twin, places)]
 }
 
 // More voters than parts, so that each part adds up several.
@@ -138,7 +119,7 @@ test "trials add up over a large batch" {
   election = crowded_election()
   newcomer = candidate_of("2222")
   found = try_candidates(Compass.new(election.form, election.field), [newcomer], election.voters, 3)
-  expect found == [plain_trial(election, newcomer, 3)]
+  expect found == [plain.trial(election, newcomer, 3)]
 }
 
 test "the question that decides the winner comes first, and one that all agree on sways nothing" {
@@ -161,48 +142,16 @@ test "removing the only question leaves nobody ranked" {
   expect question_sway(five_point(["0"]), [voter_of("0")]) == [Sway { question: 0, unranked: 1 }]
 }
 
-// Really removes the question from everyone's answers, and ranks everyone again.
-fn plain_sway(election: Election, question: Size, places: Int) -> Sway {
-  questions = max(election.form.questions - 1, 1)
-  min_answers = min(election.form.min_answers, questions)
-  form = Questionnaire { scale: election.form.scale, questions, min_answers }
-  var field = copy election.field, sway = Sway { question }
-  for edit candidate in field { _ = candidate.choices.remove(question) }
-  for voter in election.voters {
-    before = plain.scores(election.form, election.field, voter) else continue
-    var shorter = copy voter
-    _ = shorter.answers.remove(question)
-    after = plain.scores(form, field, shorter) else {
-      sway.unranked += 1
-      continue
-    }
-
-    (was, now) = (plain.recommended(before, places), plain.recommended(after, places))
-    sway.new_first += Int(plain.recommended(before, 1) != plain.recommended(after, 1))
-    sway.new_recommendations += Int(was != now)
-    sway.dropped += was.count(candidate => not now.has(candidate))
-    sway.added += now.count(candidate => not was.has(candidate))
-  }
-
-  sway
-}
-
-fn plain_sways(election: Election, places: Int) -> List<Sway> {
-  List
-    .filled_by(election.form.questions, question => plain_sway(election, question, places))
-    .sorted_by(sway => (-(sway.dropped + sway.added), sway.question))
-}
-
 test "sways equal the plain version's" (seed: u32, places: SomePlaces) {
   election = any_election(seed)
   if not has_something_to_audit(election) { return }
 
   compass = Compass.new(election.form, election.field)
-  expect question_sway(compass, election.voters, places) == plain_sways(election, places)
+  expect question_sway(compass, election.voters, places) == plain.sways(election, places)
 }
 
 test "sways add up over a large batch" {
   election = crowded_election()
   compass = Compass.new(election.form, election.field)
-  expect question_sway(compass, election.voters, 3) == plain_sways(election, 3)
+  expect question_sway(compass, election.voters, 3) == plain.sways(election, 3)
 }

@@ -1,6 +1,6 @@
 import random
 import ./helpers { any_election, candidate_of, five_point, voter_of }
-import ./plain
+import ./test/plain
 import ./questionnaire { Answer }
 import ./scale { Scale }
 

@@ -3,6 +3,7 @@ import random
 import ./compass { Compass }
 import ./questionnaire { Answer, Candidate, Questionnaire, Voter }
 import ./scale { Scale }
+import ./test/plain { Election }
 
 // Each character is a question: a digit, or "-" for a skip.
 pub fn candidate_of(choices: Str) -> Candidate {
@@ -23,8 +24,6 @@ pub fn voter_of(choices: Str, weights: [u8] = []) -> Voter {
 pub fn five_point(field: [Str]) -> Compass {
   Compass.new(Questionnaire.new(Scale.by_distance(5), field[0].size), field.map(candidate_of))
 }
-
-pub data Election { form: Questionnaire, field: List<Candidate>, voters: List<Voter> }
 
 // Short scales make ties, and heavy weights with large points overflow 16 bits. The fields' sizes
 // lie on both sides of a vector's width and of a tile's.

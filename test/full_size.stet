@@ -1,0 +1,80 @@
+// Compares the package with the plain version on elections of real size, and at the limits.
+import compass { Compass, Options, Reason }
+import random
+import compass/audit
+import compass/made_up { Population }
+import compass/questionnaire { Candidate, QuestionCount, Questionnaire, Weight }
+import compass/scale { ChoiceCount, Scale }
+import ./plain { Election }
+
+data Shape { choices: ChoiceCount, questions: QuestionCount, candidates: Size, max_weight: Weight }
+data Mismatch { what: Text }
+
+fn election_of(shape: Shape, voter_count: Size) -> Election {
+  var rng = random.new(7)
+  form = Questionnaire.new(Scale.by_distance(shape.choices), shape.questions)
+  field = List.filled_by(shape.candidates, _ => {
+    choices: List<u8?> = List.filled_by(shape.questions, _ => {
+      if rng.chance(0.05) { none } else { u8(rng.below(shape.choices)) }
+    })
+
+    Candidate { choices }
+  })
+
+  population = Population { size: voter_count, max_weight: shape.max_weight }
+  Election { form, field, voters: made_up.voters(Compass.new(form, field), population) }
+}
+
+fn check(is_same: Bool, what: Str) {
+  if not is_same { fail Mismatch { what } }
+}
+
+fn listed(found: [Reason]) -> plain.Listed {
+  found.map(reason => (Int(reason.question), Int(reason.points)))
+}
+
+fn check_rankings(election: Election) {
+  tested = Compass.new(election.form, election.field)
+  all_scores = tested.score_all(election.voters)
+  rankings = tested.rank_all(election.voters, Options { places: 10, reasons: 3 })
+  for at, voter in election.voters {
+    scores = plain.scores(election.form, election.field, voter) else panic("too few answers")
+    check(all_scores[at].map(row => row.map(score => Int(score))) == scores, "scores")
+
+    ranks = plain.ranks(scores)
+    expected =
+      plain.recommended(scores, 10).map(candidate => (ranks[candidate], candidate)).sorted()
+    ranking = rankings[at] else fail Mismatch { what: "a missing ranking" }
+    check(
+      ranking.matches.map(found => (Int(found.rank), Int(found.candidate))) == expected,
+      "ranks",
+    )
+
+    why = ranking.matches[0].reasons
+    (agreements, disagreements, unanswered) =
+      plain.reasons(election.form, voter, election.field[ranking.matches[0].candidate])
+    check(listed(why.agreements) == agreements.first_items(3), "agreements")
+    check(listed(why.disagreements) == disagreements.first_items(3), "disagreements")
+    check(listed(why.unanswered) == unanswered.first_items(3), "unanswered questions")
+  }
+}
+
+fn check_audit(election: Election) {
+  tested = Compass.new(election.form, election.field)
+  twin = election.field[0]
+  trials = audit.try_candidates(tested, [twin], election.voters)
+  check(trials == [plain.trial(election, twin, 10)], "trials")
+  check(audit.question_sway(tested, election.voters) == plain.sways(election, 10), "sways")
+}
+
+fn main() {
+  nation = Shape { choices: 5, questions: 30, candidates: 2500, max_weight: 3 }
+  sliders = Shape { choices: 256, questions: 40, candidates: 300, max_weight: 255 }
+  check_rankings(election_of(nation, 100))
+  check_audit(election_of(nation, 2))
+  check_rankings(election_of(sliders, 100))
+  check_audit(election_of(sliders, 20))
+  check_rankings(
+    election_of(Shape { ..nation, questions: 65_535, candidates: 40, max_weight: 255 }, 3)
+  )
+}

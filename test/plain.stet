@@ -1,0 +1,117 @@
+// The slow and obvious version that the package is compared with. It calls none of its code.
+import compass/audit { Sway, Trial }
+import compass/questionnaire { Candidate, Questionnaire, Voter }
+
+pub data Election { form: Questionnaire, field: List<Candidate>, voters: List<Voter> }
+
+pub fn scores(form: Questionnaire, field: [Candidate], voter: Voter) -> List<Int>? {
+  if voter.answers.filter_map(entry => entry).size < form.min_answers { return none }
+
+  field.map(candidate => {
+    var score = 0
+    for question, entry in voter.answers {
+      if entry is some(answer) and candidate.choices[question] is some(choice) {
+        score += Int(answer.weight) * form.scale.rows[answer.choice][choice]
+      }
+    }
+
+    score
+  })
+}
+
+pub fn ranks(all_scores: [Int]) -> List<Int> {
+  all_scores.map(own => 1 + all_scores.count(other => other > own))
+}
+
+// The candidates whose rank is at most `places`, in their input order.
+pub fn recommended(all_scores: [Int], places: Int) -> List<Int> {
+  all_ranks = ranks(all_scores)
+  List.filled_by(all_ranks.size, at => at).filter(at => all_ranks[at] <= places)
+}
+
+// Questions with their points, most points first.
+pub type Listed = List<(Int, Int)>
+
+// All the agreements, disagreements and unanswered questions.
+pub fn reasons(
+  form: Questionnaire,
+  voter: Voter,
+  candidate: Candidate,
+) -> (Listed, Listed, Listed) {
+  var agreements: Listed = [], disagreements: Listed = [], unanswered: Listed = []
+  middle = F64(form.scale.choices - 1) / 2.0
+  for question, entry in voter.answers {
+    answer = entry else continue
+    row = form.scale.rows[answer.choice].map(points => Int(points) * answer.weight)
+    ideal = row.sorted()[row.size - 1]
+    choice = candidate.choices[question] else {
+      unanswered.push((question, ideal))
+      continue
+    }
+
+    (mine, theirs) = (F64(answer.choice), F64(choice))
+    if mine == theirs or (mine - middle) * (theirs - middle) > 0.0 {
+      agreements.push((question, row[choice]))
+    } else {
+      disagreements.push((question, ideal - row[choice]))
+    }
+  }
+
+  (most_first(agreements), most_first(disagreements), most_first(unanswered))
+}
+
+fn most_first(found: Listed) -> Listed {
+  found.sorted_by(((question, points)) => (-points, question))
+}
+
+// Really adds the newcomer to the field, and ranks everyone again.
+pub fn trial(election: Election, newcomer: Candidate, places: Int) -> Trial {
+  rivals = election.field.size
+  field = election.field + [newcomer]
+  var counts = Trial { voters: 0, rivals }
+  for voter in election.voters {
+    all_scores = scores(election.form, field, voter) else continue
+    all_ranks = ranks(all_scores)
+    own = all_ranks[rivals]
+    counts.voters += 1
+    counts.first += Int(own == 1)
+    counts.recommended += Int(own <= places)
+    counts.rivals_recommended += all_ranks[..rivals].count(rank => rank <= places)
+    counts.wins += all_ranks.count(rank => rank > own)
+    counts.losses += all_ranks.count(rank => rank < own)
+  }
+
+  counts
+}
+
+// Really removes the question from everyone's answers, and ranks everyone again.
+fn sway(election: Election, question: Size, places: Int) -> Sway {
+  questions = max(election.form.questions - 1, 1)
+  min_answers = min(election.form.min_answers, questions)
+  form = Questionnaire { scale: election.form.scale, questions, min_answers }
+  var field = copy election.field, counts = Sway { question }
+  for edit candidate in field { _ = candidate.choices.remove(question) }
+  for voter in election.voters {
+    before = scores(election.form, election.field, voter) else continue
+    var shorter = copy voter
+    _ = shorter.answers.remove(question)
+    after = scores(form, field, shorter) else {
+      counts.unranked += 1
+      continue
+    }
+
+    (was, now) = (recommended(before, places), recommended(after, places))
+    counts.new_first += Int(recommended(before, 1) != recommended(after, 1))
+    counts.new_recommendations += Int(was != now)
+    counts.dropped += was.count(candidate => not now.has(candidate))
+    counts.added += now.count(candidate => not was.has(candidate))
+  }
+
+  counts
+}
+
+pub fn sways(election: Election, places: Int) -> List<Sway> {
+  List
+    .filled_by(election.form.questions, question => sway(election, question, places))
+    .sorted_by(found => (-(found.dropped + found.added), found.question))
+}
