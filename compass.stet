@@ -42,8 +42,10 @@ pub data Ranking { matches: List<Match>, best_possible: u32 }
 pub type Compass {
   pub readonly questionnaire: Questionnaire,
   pub readonly candidates: List<Candidate>,
-  internal table: PointsTable,
+  internal readonly table: PointsTable,
 }
+  claim every candidate in @candidates { @questionnaire.fits_candidate(candidate) }
+  claim @table == PointsTable.new(@questionnaire.scale, @questionnaire.questions, @candidates)
 
 pub fn Compass.new(take questionnaire: Questionnaire, take candidates: List<Candidate>) -> Compass
     fails BadCandidate {

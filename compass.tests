@@ -170,3 +170,10 @@ test "reasons equal the plain version's" (seed: u32, limit: FewReasons) {
     }
   }
 }
+
+test "a refusal says who is at fault, and where" {
+  candidate = BadCandidate { candidate: 4, problem: :off_scale(2) }
+  voter = BadVoter { voter: 7, problem: :wrong_size(3) }
+  expect "{candidate}" == "candidate 4: the answer to question 2 isn't on the scale"
+  expect "{voter}" == "voter 7: each question needs one answer or skip, but there are 3 in all"
+}
