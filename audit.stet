@@ -46,9 +46,10 @@ pub fn Trial.is_favored(self) -> Bool {
   @is_recommended_more_than_average() or @is_ranked_above_average()
 }
 
-// A scale with no middle gets the two choices on either side of it. `skips_half` skips every second
-// question, and gives the middle, or the choice just below it, to the rest.
-pub type Tactic = always_middle | just_below_middle | just_above_middle | skips_half | skips_all
+// A scale with no middle gets the two choices on either side of it. `middle_or_skip` skips every
+// second question, and gives the middle, or the choice just below it, to the rest. If it's favored,
+// that's for those answers, since it would do at least as well without its skips.
+pub type Tactic = always_middle | just_below_middle | just_above_middle | middle_or_skip | skips_all
 
 pub data FenceSitter { tactic: Tactic, trial: Trial }
 
@@ -57,9 +58,9 @@ pub fn fence_sitters(compass: Compass, voters: [Voter], places: Places = 10) -> 
     fails BadVoter | NothingToAudit {
   form = compass.questionnaire
   tactics: List<Tactic> = if form.scale.choices % 2 == 1 {
-    [:always_middle, :skips_half, :skips_all]
+    [:always_middle, :middle_or_skip, :skips_all]
   } else {
-    [:just_below_middle, :just_above_middle, :skips_half, :skips_all]
+    [:just_below_middle, :just_above_middle, :middle_or_skip, :skips_all]
   }
 
   sitters = tactics.map(tactic => fence_sitter(form, tactic))
@@ -76,7 +77,7 @@ fn fence_sitter(form: Questionnaire, tactic: Tactic) -> Candidate {
     match tactic {
       :always_middle | :just_below_middle => below
       :just_above_middle => above
-      :skips_half => if question % 2 == 0 { below } else { none }
+      :middle_or_skip => if question % 2 == 0 { below } else { none }
       :skips_all => none
     }
   })

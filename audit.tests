@@ -72,7 +72,7 @@ test "a scale with no middle is tried on both sides of it" {
 test "each tactic gives its own answers" {
   odd = Questionnaire.new(Scale.by_distance(5), 3)
   expect fence_sitter(odd, :always_middle) == candidate_of("222")
-  expect fence_sitter(odd, :skips_half) == candidate_of("2-2")
+  expect fence_sitter(odd, :middle_or_skip) == candidate_of("2-2")
   expect fence_sitter(odd, :skips_all) == candidate_of("---")
 
   even = Questionnaire.new(Scale.by_distance(4), 3)
