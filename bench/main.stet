@@ -5,6 +5,7 @@ import compass/audit
 import compass/made_up { Population }
 import compass/questionnaire { Candidate, Questionnaire }
 import compass/scale { Scale }
+import ../test/plain
 
 const questions = 30
 const candidates = 2500
@@ -35,6 +36,12 @@ fn main() {
   nation = national_compass()
   voters = made_up.voters(nation, Population { size: voter_count })
   batches = voters.chunks(batch_size).list()
+  time("plain scores, 1% of them", () => {
+    voters[..voter_count / 100].sum(voter => {
+      plain.scores(nation.questionnaire, nation.candidates, voter)?.first() else 0
+    })
+  })
+
   time("scores", () => {
     batches.sum(batch => nation.score_all(batch).sum(row => row?.first() else 0))
   })
