@@ -13,3 +13,13 @@
 4. If I answered too few questions I get no ranking, and if I answered enough I get one.
 5. I'm never told that I agree with a candidate who took another side, or who didn't answer.
 6. The audit reports what voters would really be shown, with that candidate added or that question removed.
+
+## Other rules
+- An agreement is a question where both answered on the same side of the middle, or both in the middle. Any other pair of answers is a disagreement, so the middle doesn't agree with a voter who took a side.
+- The main agreements are those that earned the most points. The main disagreements and unanswered questions are those that lost the most. Among equals, the earlier question comes first.
+- Only voters give weights, and weights don't count toward having enough answers.
+- A candidate who skipped everything is still ranked, with a score of 0.
+- One voter whose answers don't fit fails the whole batch, and the failure names the first such voter.
+- An audit leaves out voters with too few answers. It fails if that leaves none, or if there are no candidates.
+- Each artificial candidate is added to the real ones alone. A scale with no middle is tried with the choice on each side of it.
+- Removing a question keeps the minimum number of answers, unless that's more than the questions that remain. Voters who fall below it are counted apart.

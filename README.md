@@ -1,2 +1,84 @@
 # compass
-Matches voters' questionnaire answers to candidates, and audits whether the scoring is fair. SPEC.md says what it's for.
+A Stet package for an election questionnaire. It matches voters' answers to candidates, explains each match, and tells the editors whether the scoring favors fence-sitters and which questions sway the result. It does no input or output.
+
+## Using it
+Add this folder to your project with `stet add DIR vote/compass`.
+
+```stet
+import vote/compass { Compass }
+import vote/compass/audit
+import vote/compass/made_up { Population }
+import vote/compass/questionnaire { Answer, Candidate, Questionnaire, Voter }
+import vote/compass/scale { Scale }
+
+fn main() {
+  form = Questionnaire.new(Scale.by_distance(5), 3)  // Three questions, answered from 0 to 4.
+  town = Compass.new(form, [
+    Candidate { choices: [4, 0, 3] },
+    Candidate { choices: [0, 4, none] },  // none is a skip.
+  ])
+
+  voter = Voter { answers: [Answer { choice: 4, weight: 2 }, Answer { choice: 1 }, none] }
+  if town.rank(voter) is some(ranking) {
+    for found in ranking.matches {
+      Console.print("{found.rank}. candidate {found.candidate}, {found.score} points")
+    }
+  }
+
+  voters = made_up.voters(town, Population { size: 10_000 })
+  for sitter in audit.fence_sitters(town, voters, places: 1) {
+    Console.print("{sitter.tactic.name} is favored: {sitter.trial.is_favored()}")
+  }
+
+  Console.print("question {audit.question_sway(town, voters, places: 1)[0].question} sways most")
+}
+```
+
+demo/main.stet is a longer example, which also prints the reasons for each match. Build it with `stet build demo/main.stet -o tmp/demo`, and run `tmp/demo`.
+
+| Call | What it gives |
+|-|-|
+| `Scale.by_distance(n)`, `Scale.of_table(rows)` | The usual scoring on a scale of n choices, or your own points for each pair of answers |
+| `Questionnaire.new(scale, questions)` | A questionnaire where a voter has to answer half. Set `min_answers` for another limit |
+| `Compass.new(questionnaire, candidates)` | The candidates, ready for scoring. Make one for each district |
+| `rank(voter)`, `rank_all(voters)` | The top 10, each with its 3 main agreements, disagreements and unanswered questions. `Options` changes both numbers |
+| `scores(voter)`, `score_all(voters)` | Every candidate's score |
+| `made_up.voters(compass, population)` | Voters drawn from a seed, who lean toward a candidate as much as you choose |
+| `audit.fence_sitters(compass, voters)` | How a candidate who answers in the middle, skips, or does both would fare |
+| `audit.try_candidates(compass, artificial, voters)` | The same for artificial candidates of your own |
+| `audit.question_sway(compass, voters)` | What removing each question would change, with the largest change first |
+
+A score adds up the voter's weight times the scale's points, over the questions that both answered. Ranks go 1, 2, 2, 4, and a tie is never cut, so a top 10 may hold more than ten. A voter with too few answers gets `none`. Answers that don't fit the questionnaire make the call fail.
+
+Choices, questions and candidates are counted from 0, and the package never sees a name. Tied candidates come in input order, so shuffle them before you show them. A scale has 2 to 256 choices, a weight is 1 to 255, and there can be 65,535 questions.
+
+An audit is only as realistic as its voters, and its verdict has no margin for chance. So use a large batch, try several values of `loyalty`, and read the counts.
+
+## Speed
+Scoring puts a candidate in each vector lane, and batches use all cores. These are the times for a million voters, 2,500 candidates and 30 questions, on a 2.1 GHz Xeon with AVX-512. They vary by about a third between runs. To repeat them, run `stet build bench/main.stet -o tmp/bench` and then `tmp/bench`.
+
+| | One core | Four cores |
+|-|-:|-:|
+| All scores by the plain version, scaled up from 10,000 voters | 230 s | |
+| All scores | 4 s | 1.2 s |
+| Top 10, with reasons | 9 s | 3 s |
+| Fence-sitters | 6 s | 1.8 s |
+| Removing each question | 12 s | 3.9 s |
+
+A compass takes about questions × choices × candidates bytes, with the candidates rounded up to a multiple of 128.
+
+## What's proved, and what's tested
+Proved of the code:
+- `rank` and `scores` give no result exactly when the voter has too few answers. They fail exactly when the voter's answers are off the scale or of the wrong length.
+- A compass holds only candidates whose answers fit its questionnaire.
+
+Proved of the definitions of score and rank in proved.stet, for every table of points:
+- Skipping questions never raises a candidate's score, improves their rank or pushes a rival down.
+- Equal scores share a rank, a higher score gets a better one, and the candidates' order changes no rank.
+
+Only tested:
+- That the vector code gives exactly those scores and ranks, and that batches do.
+- Who makes the top places, the reasons, and every count in the audit. All are compared with test/plain.stet on generated elections, and at full size by test/full_size.stet. Build that one as you would the demo to compare them on your processor's own vector instructions.
+- The points of `Scale.by_distance`, and the made-up voters.
+
+Indexes and arithmetic that aren't proved safe are checked at run time. The exception is the two additions in the scoring loop, which the limits above keep from overflowing, and which are tested at those limits.
