@@ -55,6 +55,7 @@ pub proof fn skipping_never_improves_a_rank(
   claim rank(scale, voter, rivals + [evasive], evasive)
     >= rank(scale, voter, rivals + [candid], candid)
 
+  // A rival's score doesn't depend on this candidate, so only its own can move, and only down.
   skipping_never_raises_a_score(scale, voter, candid, evasive)
 }
 
