@@ -3,14 +3,12 @@
 pub module
 
 import parallel
-import ./compass { BadCandidate, BadVoter, Compass, Places }
+import ./compass { BadCandidate, BadVoter, Compass, Places, part_size }
 import ./engine/leaders { Entry }
 import ./engine/removal
+import ./engine/sheet { Sheet }
 import ./questionnaire { Candidate, Questionnaire, Voter }
 import ./scale { Choice }
-
-// A batch is split into this many parts for the cores to share.
-const parts = 64
 
 // An audit of nothing would find no bias, which would read as a clean result.
 pub type NothingToAudit = no_candidates | no_ranked_voters
@@ -93,17 +91,13 @@ pub fn try_candidates(
   places: Places = 10,
 ) -> List<Trial> fails BadCandidate | BadVoter | NothingToAudit {
   newcomers = Compass.new(compass.questionnaire, artificial)
-  blank = Trial { voters: count_ranked(compass, voters), rivals: compass.candidates.size }
-  parallel.fold(
-    voters.size,
-    parts,
-    List.filled(artificial.size, blank),
-    (edit trials, at) => {
-      voter = voters[at]
-      if not compass.questionnaire.has_enough_answers(voter) { return }
-
-      scores = compass.table.scores(compass.table.terms(voter))
-      own_scores = newcomers.table.scores(newcomers.table.terms(voter))
+  add_up(
+    compass,
+    voters,
+    List.filled(artificial.size, Trial { voters: 0, rivals: compass.candidates.size }),
+    (edit trials, sheet) => {
+      scores = compass.table.scores(compass.table.terms(sheet))
+      own_scores = newcomers.table.scores(newcomers.table.terms(sheet))
       leading = leaders.contenders(scores, places, 0)
       ranks = leaders.leading_ranks(leading, places)
       for newcomer, own in own_scores {
@@ -119,6 +113,7 @@ pub fn try_candidates(
 // Counts one voter. `ranks` are those of the leading rivals, before the newcomer joins them.
 fn Trial.record(edit self, own: u32, scores: [u32], leading: [Entry], ranks: [Size], places: Size) {
   (higher, lower) = leaders.count_around(scores, own)
+  @voters += 1
   @first += Int(higher == 0)
   @recommended += Int(higher < places)
   @wins += lower
@@ -129,6 +124,7 @@ fn Trial.record(edit self, own: u32, scores: [u32], leading: [Entry], ranks: [Si
 }
 
 fn Trial.add(edit self, more: Trial) {
+  @voters += more.voters
   @first += more.first
   @recommended += more.recommended
   @rivals_recommended += more.rivals_recommended
@@ -149,19 +145,16 @@ pub data Sway {
 // Removes each question in turn. The one that drops and adds the most recommendations comes first.
 pub fn question_sway(compass: Compass, voters: [Voter], places: Places = 10) -> List<Sway>
     fails BadVoter | NothingToAudit {
-  _ = count_ranked(compass, voters)
   form = compass.questionnaire
 
   // If every question had to be answered, then every remaining one has to be.
   still_needed = max(min(form.min_answers, form.questions - 1), 1)
-  var by_question = parallel.fold(
-    voters.size,
-    parts,
+  var by_question = add_up(
+    compass,
+    voters,
     List.filled_by(form.questions, question => Sway { question }),
-    (edit sways, at) => {
-      if not form.has_enough_answers(voters[at]) { return }
-
-      terms = compass.table.terms(voters[at])
+    (edit sways, sheet) => {
+      terms = compass.table.terms(sheet)
       if terms.size - 1 < still_needed {
         for term in terms { sways[term.question].unranked += 1 }
       } else {
@@ -194,16 +187,30 @@ fn Sway.add(edit self, more: Sway) {
   @added += more.added
 }
 
-// Checks every voter, and returns how many get a ranking.
-fn count_ranked(compass: Compass, voters: [Voter]) -> Int fails BadVoter | NothingToAudit {
+// Checks every voter, and counts those who get a ranking into a total, on all cores.
+inline fn add_up<Total: Owned + Copy>(
+  compass: Compass,
+  voters: [Voter],
+  blank: Total,
+  count: pure fn(edit Total, Sheet),
+  join: pure fn(edit Total, take Total),
+) -> Total fails BadVoter | NothingToAudit {
   if compass.candidates.is_empty() { fail NothingToAudit.no_candidates }
 
-  var ranked = 0
-  for at, voter in voters {
-    compass.questionnaire.check_voter(voter) catch problem { fail BadVoter { voter: at, problem } }
-    ranked += Int(compass.questionnaire.has_enough_answers(voter))
-  }
+  size = part_size(voters)
+  subtotals = parallel.filled_by(voters.size.ceil_div(size), part => {
+    var subtotal = copy blank, ranked = 0
+    compass.each_ranked(voters, part * size, min((part + 1) * size, voters.size), (_, sheet) => {
+      count(edit subtotal, sheet)
+      ranked += 1
+    })
 
-  if ranked == 0 { fail NothingToAudit.no_ranked_voters }
-  ranked
+    (subtotal, ranked)
+  })
+
+  if subtotals.all(((_, ranked)) => ranked == 0) { fail NothingToAudit.no_ranked_voters }
+
+  var total = copy blank
+  for (subtotal, _) in take subtotals { join(edit total, subtotal) }
+  total
 }

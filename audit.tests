@@ -1,3 +1,4 @@
+import ./compass { parts }
 import ./helpers { any_election, candidate_of, five_point, voter_of }
 import ./made_up { Population }
 import ./test/plain { Election }

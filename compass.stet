@@ -2,12 +2,15 @@
 
 pub module
 
-import parallel
 import ./engine/leaders { Entry }
 import ./engine/points { PointsTable }
 import ./engine/reasons
+import ./engine/sheet { Sheet }
 import ./proved
 import ./questionnaire { BadAnswers, Candidate, Questionnaire, Voter }
+
+// A batch is split into this many parts for the cores to share. Each part has its own buffers.
+internal const parts = 64
 
 // Each names the first one at fault, by its position in the list that was passed.
 pub data BadCandidate { candidate: Size, problem: BadAnswers }
@@ -61,32 +64,40 @@ pub fn Compass.new(take questionnaire: Questionnaire, take candidates: List<Cand
 
 // Returns every candidate's score, in the candidates' order, or none for too few answers.
 pub fn Compass.scores(self, voter: Voter) -> List<u32>? fails BadAnswers {
-  claim succeeds == @questionnaire.fits_voter(voter)
-  claim if succeeds { (result is none) == @questionnaire.is_too_few(voter) }
+  tested claim succeeds == @questionnaire.fits_voter(voter)
+  tested claim if succeeds { (result is none) == @questionnaire.is_too_few(voter) }
   tested claim if succeeds and result is some(scores) {
     scores.size == @candidates.size and every at, candidate in @candidates {
       scores[at] == proved.score(@questionnaire.scale, voter, candidate.choices)
     }
   }
 
-  @questionnaire.check_voter(voter)
-  if not @questionnaire.has_enough_answers(voter) { return none }
-  @table.scores(@table.terms(voter))
+  var sheet = Sheet.new(@questionnaire)
+  sheet.read(@questionnaire, voter)
+  if sheet.answered < @questionnaire.min_answers { return none }
+  @scores_of(sheet)
 }
+
+fn Compass.scores_of(self, sheet: Sheet) -> List<u32> { @table.scores(@table.terms(sheet)) }
 
 // Scores a batch on all cores. The result takes four bytes for each voter and candidate.
 pub fn Compass.score_all(self, voters: [Voter]) -> List<List<u32>?> fails BadVoter {
-  parallel.filled_by(voters.size, at => {
-    @scores(voters[at]) catch problem { fail BadVoter { voter: at, problem } }
+  var all = List<List<u32>?>.filled(voters.size, none)
+  all.parallel_chunks(part_size(voters), (start, edit part) => {
+    @each_ranked(voters, start, start + part.size, (at, sheet) => {
+      part[at - start] = @scores_of(sheet)
+    })
   })
+
+  all
 }
 
 // Returns the voter's best matches, or none for too few answers. To rank every candidate, ask for
 // as many places as there are candidates.
 pub fn Compass.rank(self, voter: Voter, options: Options = Options {}) -> Ranking?
     fails BadAnswers {
-  claim succeeds == @questionnaire.fits_voter(voter)
-  claim if succeeds { (result is none) == @questionnaire.is_too_few(voter) }
+  tested claim succeeds == @questionnaire.fits_voter(voter)
+  tested claim if succeeds { (result is none) == @questionnaire.is_too_few(voter) }
   tested claim if succeeds and result is some(ranking) {
     every found in ranking.matches {
       found.rank
@@ -94,10 +105,14 @@ pub fn Compass.rank(self, voter: Voter, options: Options = Options {}) -> Rankin
     }
   }
 
-  @questionnaire.check_voter(voter)
-  if not @questionnaire.has_enough_answers(voter) { return none }
+  var sheet = Sheet.new(@questionnaire)
+  sheet.read(@questionnaire, voter)
+  if sheet.answered < @questionnaire.min_answers { return none }
+  @ranking_of(sheet, options)
+}
 
-  terms = @table.terms(voter)
+fn Compass.ranking_of(self, sheet: Sheet, options: Options) -> Ranking {
+  terms = @table.terms(sheet)
   entries = leaders.contenders(@table.scores(terms), options.places, 0)
   var matches = List<Match>()
   for at, rank in leaders.leading_ranks(entries, options.places) {
@@ -119,7 +134,29 @@ pub fn Compass.rank(self, voter: Voter, options: Options = Options {}) -> Rankin
 // Ranks a batch on all cores.
 pub fn Compass.rank_all(self, voters: [Voter], options: Options = Options {}) -> List<Ranking?>
     fails BadVoter {
-  parallel.filled_by(voters.size, at => {
-    @rank(voters[at], options) catch problem { fail BadVoter { voter: at, problem } }
+  var all = List<Ranking?>.filled(voters.size, none)
+  all.parallel_chunks(part_size(voters), (start, edit part) => {
+    @each_ranked(voters, start, start + part.size, (at, sheet) => {
+      part[at - start] = @ranking_of(sheet, options)
+    })
   })
+
+  all
+}
+
+internal fn part_size(voters: [Voter]) -> Size { max(voters.size.ceil_div(parts), 1) }
+
+// Checks the voters from `start` up to `end`, and visits each one who has enough answers.
+internal inline fn Compass.each_ranked(
+  self,
+  voters: [Voter],
+  start: Size,
+  end: Size,
+  visit: fn(Size, Sheet),
+) fails BadVoter {
+  var sheet = Sheet.new(@questionnaire)
+  for at in start..end {
+    sheet.read(@questionnaire, voters[at]) catch problem { fail BadVoter { voter: at, problem } }
+    if sheet.answered >= @questionnaire.min_answers { visit(at, sheet) }
+  }
 }

@@ -22,6 +22,23 @@ test "answers that don't fit are refused, and the first at fault is named" {
   expect compass.score_all(voters) fails BadVoter { voter: 1, problem: :wrong_size(1) }
 }
 
+test "the first voter at fault is named, whichever parts of a batch the faults are in" {
+  compass = five_point(["04"])
+  var voters = List.filled(3 * parts, voter_of("04"))
+  first = each(0, 2, 3, 100)
+  for at in [first, first + 1, voters.size - 1] { voters[at] = voter_of("05") }
+  fault = BadVoter { voter: first, problem: :off_scale(1) }
+  expect (compass.score_all(voters) catch found {
+    expect found == fault
+    []
+  }).is_empty()
+
+  expect (compass.rank_all(voters) catch found {
+    expect found == fault
+    []
+  }).is_empty()
+}
+
 test "scores equal the plain version's" (seed: u32) {
   election = any_election(seed)
   batch = Compass.new(election.form, election.field).score_all(election.voters)

@@ -1,6 +1,7 @@
 // Scores one voter against every candidate at once, with a candidate in each vector lane.
-import ../questionnaire { Answer, Candidate, Voter }
+import ../questionnaire { Candidate }
 import ../scale { Scale }
+import ./sheet { Sheet }
 
 // This many 16-bit sums stay in registers: eight of AVX2's sixteen.
 const tile = 128
@@ -37,23 +38,23 @@ pub fn PointsTable.new(scale: Scale, questions: Size, field: [Candidate]) -> Poi
 }
 
 // Returns a term for each question that the voter answered, in order.
-pub fn PointsTable.terms(self, voter: Voter) -> List<Term> {
+pub fn PointsTable.terms(self, sheet: Sheet) -> List<Term> {
   var terms = List<Term>()
-  terms.reserve(voter.answers.size)
-  for question, entry in voter.answers {
-    if entry is some(answer) { terms.push(@term(question, answer)) }
+  terms.reserve(sheet.answered)
+  for question, weight in sheet.weights {
+    if weight > 0 { terms.push(@term(question, sheet.choices[question], weight)) }
   }
 
   terms
 }
 
-fn PointsTable.term(self, question: Size, answer: Answer) -> Term {
+fn PointsTable.term(self, question: Size, choice: u8, weight: u8) -> Term {
   Term {
     question,
-    row_start: (question * @best_points.size + answer.choice) * @row_size,
-    choice: answer.choice,
-    weight: answer.weight,
-    most: u16(answer.weight) * u16(@best_points[answer.choice]),
+    row_start: (question * @best_points.size + choice) * @row_size,
+    choice,
+    weight,
+    most: u16(weight) * u16(@best_points[choice]),
   }
 }
 
