@@ -4,9 +4,9 @@ pub module
 
 import parallel
 import ./compass { BadCandidate, BadVoter, Compass, Places, part_size }
-import ./engine/leaders { Entry }
+import ./engine/leaders { Cutoff }
 import ./engine/removal
-import ./engine/sheet { Sheet }
+import ./engine/scores { Scores }
 import ./questionnaire { Candidate, Questionnaire, Voter }
 import ./scale { Choice }
 
@@ -91,36 +91,39 @@ pub fn try_candidates(
   places: Places = 10,
 ) -> List<Trial> fails BadCandidate | BadVoter | NothingToAudit {
   newcomers = Compass.new(compass.questionnaire, artificial)
-  add_up(
-    compass,
-    voters,
-    List.filled(artificial.size, Trial { voters: 0, rivals: compass.candidates.size }),
-    (edit trials, sheet) => {
-      scores = compass.table.scores(compass.table.terms(sheet))
-      own_scores = newcomers.table.scores(newcomers.table.terms(sheet))
-      leading = leaders.contenders(scores, places, 0)
-      ranks = leaders.leading_ranks(leading, places)
-      for newcomer, own in own_scores {
-        trials[newcomer].record(own, scores, leading, ranks, places)
-      }
-    },
-    (edit trials, take more) => {
-      for newcomer, trial in more { trials[newcomer].add(trial) }
-    },
-  )
+  blank = Trial { voters: 0, rivals: compass.candidates.size }
+  subtotals = in_parts(compass, voters, (start, end) => {
+    var trials = List.filled(artificial.size, blank)
+    var rivals = Scores.new(compass.table), own = Scores.new(newcomers.table)
+    ranked = compass.each_ranked(voters, start, end, (_, sheet) => {
+      rivals.fill(compass.table, sheet)
+      own.fill(newcomers.table, sheet)
+      cutoff = leaders.cutoff(rivals, places)
+      for newcomer, edit trial in trials { trial.record(own.of(newcomer), rivals, cutoff, places) }
+    })
+
+    (ranked, trials)
+  })
+
+  var totals = List.filled(artificial.size, blank)
+  for trials in subtotals {
+    for newcomer, trial in trials { totals[newcomer].add(trial) }
+  }
+
+  totals
 }
 
-// Counts one voter. `ranks` are those of the leading rivals, before the newcomer joins them.
-fn Trial.record(edit self, own: u32, scores: [u32], leading: [Entry], ranks: [Size], places: Size) {
-  (higher, lower) = leaders.count_around(scores, own)
+// Counts one voter. `cutoff` is that of the rivals, before the newcomer joins them. A newcomer who
+// beats it moves those who are at it down by one rank, and can't push out anyone higher.
+fn Trial.record(edit self, own: u32, rivals: Scores, cutoff: Cutoff, places: Size) {
+  (higher, lower) = leaders.count_around(rivals, own)
+  pushes_out = (own > cutoff.score) & (cutoff.above + 1 == places)
   @voters += 1
   @first += Int(higher == 0)
   @recommended += Int(higher < places)
+  @rivals_recommended += if pushes_out { cutoff.above } else { cutoff.reaching }
   @wins += lower
   @losses += higher
-  for at, rank in ranks {
-    @rivals_recommended += Int(rank + Int(own > leading[at].score) <= places)
-  }
 }
 
 fn Trial.add(edit self, more: Trial) {
@@ -149,24 +152,28 @@ pub fn question_sway(compass: Compass, voters: [Voter], places: Places = 10) -> 
 
   // If every question had to be answered, then every remaining one has to be.
   still_needed = max(min(form.min_answers, form.questions - 1), 1)
-  var by_question = add_up(
-    compass,
-    voters,
-    List.filled_by(form.questions, question => Sway { question }),
-    (edit sways, sheet) => {
+  blank = List.filled_by(form.questions, question => Sway { question })
+  subtotals = in_parts(compass, voters, (start, end) => {
+    var sways = copy blank, scores = Scores.new(compass.table)
+    ranked = compass.each_ranked(voters, start, end, (_, sheet) => {
       terms = compass.table.terms(sheet)
       if terms.size - 1 < still_needed {
         for term in terms { sways[term.question].unranked += 1 }
       } else {
-        removal.each_change(compass.table, terms, places, (term, change) => {
+        scores.fill(compass.table, sheet)
+        removal.each_change(compass.table, terms, scores, places, (term, change) => {
           sways[term.question].record(change)
         })
       }
-    },
-    (edit sways, take more) => {
-      for question, sway in more { sways[question].add(sway) }
-    },
-  )
+    })
+
+    (ranked, sways)
+  })
+
+  var by_question = blank
+  for sways in subtotals {
+    for question, sway in sways { by_question[question].add(sway) }
+  }
 
   by_question.sort_by_int(sway => -(sway.dropped + sway.added))
   by_question
@@ -187,30 +194,25 @@ fn Sway.add(edit self, more: Sway) {
   @added += more.added
 }
 
-// Checks every voter, and counts those who get a ranking into a total, on all cores.
-inline fn add_up<Total: Owned + Copy>(
+// Shares the voters among the cores. `count` is given where a part starts and ends, and returns how
+// many of its voters get a ranking, and its subtotal.
+inline fn in_parts<Subtotal: Owned>(
   compass: Compass,
   voters: [Voter],
-  blank: Total,
-  count: pure fn(edit Total, Sheet),
-  join: pure fn(edit Total, take Total),
-) -> Total fails BadVoter | NothingToAudit {
+  count: pure fn(Size, Size) -> (Size, Subtotal) fails BadVoter,
+) -> List<Subtotal> fails BadVoter | NothingToAudit {
   if compass.candidates.is_empty() { fail NothingToAudit.no_candidates }
 
   size = part_size(voters)
-  subtotals = parallel.filled_by(voters.size.ceil_div(size), part => {
-    var subtotal = copy blank, ranked = 0
-    compass.each_ranked(voters, part * size, min((part + 1) * size, voters.size), (_, sheet) => {
-      count(edit subtotal, sheet)
-      ranked += 1
-    })
-
-    (subtotal, ranked)
+  counted = parallel.filled_by(voters.size.ceil_div(size), part => {
+    count(part * size, min((part + 1) * size, voters.size))
   })
 
-  if subtotals.all(((_, ranked)) => ranked == 0) { fail NothingToAudit.no_ranked_voters }
+  var subtotals = List<Subtotal>()
+  for (ranked, subtotal) in take counted {
+    if ranked > 0 { subtotals.push(subtotal) }
+  }
 
-  var total = copy blank
-  for (subtotal, _) in take subtotals { join(edit total, subtotal) }
-  total
+  if subtotals.is_empty() { fail NothingToAudit.no_ranked_voters }
+  subtotals
 }

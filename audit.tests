@@ -1,5 +1,5 @@
 import ./compass { parts }
-import ./helpers { any_election, candidate_of, five_point, voter_of }
+import ./helpers { any_election, any_long_election, candidate_of, five_point, voter_of }
 import ./made_up { Population }
 import ./test/plain { Election }
 import ./scale { Scale }
@@ -93,8 +93,8 @@ test "an audit refuses bad input, and having nothing to count" {
   expect try_candidates(compass, [candidate_of("2")], [voter_of("04")]) fails BadCandidate { .. }
 }
 
-test "trials equal the plain version's" (seed: u32, places: SomePlaces) {
-  election = any_election(seed)
+test "trials equal the plain version's" (seed: u32, places: SomePlaces, is_long: Bool) {
+  election = if is_long { any_long_election(seed) } else { any_election(seed) }
   if not has_something_to_audit(election) { return }
 
   compass = Compass.new(election.form, election.field)
@@ -143,8 +143,8 @@ test "removing the only question leaves nobody ranked" {
   expect question_sway(five_point(["0"]), [voter_of("0")]) == [Sway { question: 0, unranked: 1 }]
 }
 
-test "sways equal the plain version's" (seed: u32, places: SomePlaces) {
-  election = any_election(seed)
+test "sways equal the plain version's" (seed: u32, places: SomePlaces, is_long: Bool) {
+  election = if is_long { any_long_election(seed) } else { any_election(seed) }
   if not has_something_to_audit(election) { return }
 
   compass = Compass.new(election.form, election.field)

@@ -2,9 +2,10 @@
 
 pub module
 
-import ./engine/leaders { Entry }
+import ./engine/leaders { Leader, Picked }
 import ./engine/points { PointsTable }
 import ./engine/reasons
+import ./engine/scores { Scores }
 import ./engine/sheet { Sheet }
 import ./proved
 import ./questionnaire { BadAnswers, Candidate, Questionnaire, Voter }
@@ -75,17 +76,20 @@ pub fn Compass.scores(self, voter: Voter) -> List<u32>? fails BadAnswers {
   var sheet = Sheet.new(@questionnaire)
   sheet.read(@questionnaire, voter)
   if sheet.answered < @questionnaire.min_answers { return none }
-  @scores_of(sheet)
-}
 
-fn Compass.scores_of(self, sheet: Sheet) -> List<u32> { @table.scores(@table.terms(sheet)) }
+  var all = Scores.new(@table)
+  all.fill(@table, sheet)
+  all.list()
+}
 
 // Scores a batch on all cores. The result takes four bytes for each voter and candidate.
 pub fn Compass.score_all(self, voters: [Voter]) -> List<List<u32>?> fails BadVoter {
   var all = List<List<u32>?>.filled(voters.size, none)
   all.parallel_chunks(part_size(voters), (start, edit part) => {
+    var found = Scores.new(@table)
     @each_ranked(voters, start, start + part.size, (at, sheet) => {
-      part[at - start] = @scores_of(sheet)
+      found.fill(@table, sheet)
+      part[at - start] = found.list()
     })
   })
 
@@ -108,27 +112,41 @@ pub fn Compass.rank(self, voter: Voter, options: Options = Options {}) -> Rankin
   var sheet = Sheet.new(@questionnaire)
   sheet.read(@questionnaire, voter)
   if sheet.answered < @questionnaire.min_answers { return none }
-  @ranking_of(sheet, options)
+
+  var desk = Desk.new(self)
+  desk.rank(self, sheet, options)
 }
 
-fn Compass.ranking_of(self, sheet: Sheet, options: Options) -> Ranking {
-  terms = @table.terms(sheet)
-  entries = leaders.contenders(@table.scores(terms), options.places, 0)
-  var matches = List<Match>()
-  for at, rank in leaders.leading_ranks(entries, options.places) {
-    Entry { candidate, score } = entries[at]
-    why = reasons.explain(
-      @questionnaire.scale,
-      @table,
-      terms,
-      candidate,
-      @candidates[candidate],
-      options.reasons,
-    )
-    matches.push(Match { candidate, rank, score, reasons: why })
+// The buffers that a ranking is worked out in.
+type Desk { scores: Scores, picked: Picked, leaders: List<Leader> = [] }
+
+fn Desk.new(compass: Compass) -> Desk {
+  Desk { scores: Scores.new(compass.table), picked: Picked.new() }
+}
+
+fn Desk.rank(edit self, compass: Compass, sheet: Sheet, options: Options) -> Ranking {
+  if compass.candidates.is_empty() {
+    return Ranking { matches: [], best_possible: sheet.best_possible }
   }
 
-  Ranking { matches, best_possible: u32(terms.sum(term => term.most)) }
+  @scores.fill(compass.table, sheet)
+  @picked.fill(@scores, leaders.cutoff(@scores, options.places).score)
+  leaders.rank(@scores, @picked.candidates(), edit @leaders)
+  terms = compass.table.terms(sheet)
+  matches = @leaders.map(leader => {
+    Leader { candidate, rank, score } = leader
+    why = reasons.explain(
+      compass.questionnaire.scale,
+      compass.table,
+      terms,
+      candidate,
+      compass.candidates[candidate],
+      options.reasons,
+    )
+    Match { candidate, rank, score, reasons: why }
+  })
+
+  Ranking { matches, best_possible: sheet.best_possible }
 }
 
 // Ranks a batch on all cores.
@@ -136,8 +154,9 @@ pub fn Compass.rank_all(self, voters: [Voter], options: Options = Options {}) ->
     fails BadVoter {
   var all = List<Ranking?>.filled(voters.size, none)
   all.parallel_chunks(part_size(voters), (start, edit part) => {
+    var desk = Desk.new(self)
     @each_ranked(voters, start, start + part.size, (at, sheet) => {
-      part[at - start] = @ranking_of(sheet, options)
+      part[at - start] = desk.rank(self, sheet, options)
     })
   })
 
@@ -146,17 +165,23 @@ pub fn Compass.rank_all(self, voters: [Voter], options: Options = Options {}) ->
 
 internal fn part_size(voters: [Voter]) -> Size { max(voters.size.ceil_div(parts), 1) }
 
-// Checks the voters from `start` up to `end`, and visits each one who has enough answers.
+// Checks the voters from `start` up to `end`, and visits each one who has enough answers. Returns
+// how many did.
 internal inline fn Compass.each_ranked(
   self,
   voters: [Voter],
   start: Size,
   end: Size,
   visit: fn(Size, Sheet),
-) fails BadVoter {
-  var sheet = Sheet.new(@questionnaire)
+) -> ignorable Size fails BadVoter {
+  var sheet = Sheet.new(@questionnaire), ranked: Size = 0
   for at in start..end {
     sheet.read(@questionnaire, voters[at]) catch problem { fail BadVoter { voter: at, problem } }
-    if sheet.answered >= @questionnaire.min_answers { visit(at, sheet) }
+    if sheet.answered < @questionnaire.min_answers { continue }
+
+    visit(at, sheet)
+    ranked += 1
   }
+
+  ranked
 }

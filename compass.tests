@@ -1,5 +1,5 @@
 import random
-import ./helpers { any_election, candidate_of, five_point, voter_of }
+import ./helpers { any_election, any_long_election, candidate_of, five_point, voter_of }
 import ./test/plain
 import ./questionnaire { Answer }
 import ./scale { Scale }
@@ -39,12 +39,22 @@ test "the first voter at fault is named, whichever parts of a batch the faults a
   }).is_empty()
 }
 
-test "scores equal the plain version's" (seed: u32) {
-  election = any_election(seed)
+test "scores equal the plain version's" (seed: u32, is_long: Bool) {
+  election = if is_long { any_long_election(seed) } else { any_election(seed) }
   batch = Compass.new(election.form, election.field).score_all(election.voters)
   for at, voter in election.voters {
     scores = batch[at].map(row => row.map(score => Int(score)))
     expect scores == plain.scores(election.form, election.field, voter)
+  }
+}
+
+test "scores are exact on both sides of the 8-bit limit" {
+  // An ideal candidate earns 240 from the first four questions, and 12 to 20 from the last.
+  last_weight = u8(each(3, 4, 5))
+  voter = voter_of("00000", [15, 15, 15, 15, last_weight])
+  for theirs in 0..5 {
+    best = u32(240 + (4 - theirs) * last_weight)
+    expect five_point(["0000{theirs}", "44440"]).scores(voter) == [best, 4 * last_weight]
   }
 }
 
@@ -99,8 +109,8 @@ test "the winner is found at every position in the field" {
 
 type SomePlaces = Int where 1 <= it <= 40
 
-test "rankings equal the plain version's" (seed: u32, places: SomePlaces) {
-  election = any_election(seed)
+test "rankings equal the plain version's" (seed: u32, places: SomePlaces, is_long: Bool) {
+  election = if is_long { any_long_election(seed) } else { any_election(seed) }
   batch = Compass.new(election.form, election.field).rank_all(election.voters, Options { places })
   for at, voter in election.voters {
     scores = plain.scores(election.form, election.field, voter) else {
@@ -173,8 +183,8 @@ test "a candidate in the middle doesn't agree with a voter who took a side" {
 
 type FewReasons = Int where 0 <= it <= 9
 
-test "reasons equal the plain version's" (seed: u32, limit: FewReasons) {
-  election = any_election(seed)
+test "reasons equal the plain version's" (seed: u32, limit: FewReasons, is_long: Bool) {
+  election = if is_long { any_long_election(seed) } else { any_election(seed) }
   compass = Compass.new(election.form, election.field)
   for voter in election.voters {
     ranking = compass.rank(voter, Options { places: 2, reasons: limit }) else continue

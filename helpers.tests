@@ -1,7 +1,7 @@
 // Short ways to write answers in tests, and whole elections that are drawn from a seed.
 import random
 import ./compass { Compass }
-import ./questionnaire { Answer, Candidate, Questionnaire, Voter }
+import ./questionnaire { Answer, Candidate, QuestionCount, Questionnaire, Voter }
 import ./scale { Scale }
 import ./test/plain { Election }
 
@@ -25,19 +25,31 @@ pub fn five_point(field: [Str]) -> Compass {
   Compass.new(Questionnaire.new(Scale.by_distance(5), field[0].size), field.map(candidate_of))
 }
 
-// Short scales make ties, and heavy weights with large points overflow 16 bits. The fields' sizes
-// lie on both sides of a vector's width and of a tile's.
+// Short scales make ties, and heavy weights with large points overflow 8 or 16 bits. The fields'
+// sizes lie on both sides of a vector's width and of a tile's.
 pub fn any_election(seed: u32) -> Election {
   var rng = random.new(seed)
-  choices = pick(edit rng, [2, 3, 4, 5, 7, 11])
-  scale = if rng.chance(0.5) { Scale.by_distance(choices) } else { any_scale(edit rng, choices) }
   questions = rng.between(1, 8)
-  form = Questionnaire { scale, questions, min_answers: rng.between(1, questions) }
-
   size = pick(edit rng, [0, 1, 2, 3, 5, 9, 20, 31, 32, 33, 64, 70, 127, 128, 129, 260])
+  election_of(edit rng, questions, size)
+}
+
+// One with more questions, whose number lies on both sides of a vector's width, and fewer
+// candidates.
+pub fn any_long_election(seed: u32) -> Election {
+  var rng = random.new(seed)
+  questions = pick(edit rng, [15, 30, 31, 32, 33, 50, 65, 127, 128])
+  size = pick(edit rng, [1, 2, 7, 17, 24])
+  election_of(edit rng, questions, size)
+}
+
+fn election_of(edit rng: random.Rng, questions: QuestionCount, size: Size) -> Election {
+  choices = pick(edit rng, [2, 3, 4, 5, 7, 8, 11])
+  scale = if rng.chance(0.5) { Scale.by_distance(choices) } else { any_scale(edit rng, choices) }
+  form = Questionnaire { scale, questions, min_answers: rng.between(1, questions) }
   field = List.filled_by(size, _ => any_candidate(edit rng, form))
-  max_weight = pick(edit rng, [1, 3, 255])
   voters = List.filled_by(4, _ => {
+    max_weight = pick(edit rng, [1, 3, 16, 255])
     answers = any_candidate(edit rng, form).choices.map(entry => {
       entry.map(choice => Answer { choice, weight: u8(rng.between(1, max_weight)) })
     })
@@ -49,7 +61,7 @@ pub fn any_election(seed: u32) -> Election {
 }
 
 fn any_scale(edit rng: random.Rng, choices: Size) -> Scale {
-  top = pick(edit rng, [0, 2, 255])
+  top = pick(edit rng, [0, 2, 40, 127, 255])
   rows = List.filled_by(choices, _ => List.filled_by(choices, _ => u8(rng.between(0, top))))
   Scale.of_table(rows) catch _ { panic("the table is square") }
 }

@@ -1,6 +1,7 @@
 // Scores one voter against every candidate at once, with a candidate in each vector lane.
 import ../questionnaire { Candidate }
 import ../scale { Scale }
+import ./pairs { PairTable }
 import ./sheet { Sheet }
 
 // This many 16-bit sums stay in registers: eight of AVX2's sixteen.
@@ -13,8 +14,9 @@ const lane_limit = 65_535
 pub type PointsTable {
   bytes: List<u8>,
   row_size: Size,
-  candidates: Size,
-  best_points: List<u8>,  // By the voter's choice.
+  choices: Size,
+  pub readonly candidates: Size,
+  pub readonly by_pairs: PairTable?,  // A faster way, for a short scale and light weights.
 }
 
 // One answered question's part in a voter's scores. `most` is the most that it can add to one.
@@ -33,8 +35,8 @@ pub fn PointsTable.new(scale: Scale, questions: Size, field: [Candidate]) -> Poi
     }
   }
 
-  best_points = List.filled_by(scale.choices, choice => scale.best_points(u8(choice)))
-  PointsTable { bytes, row_size, candidates: field.size, best_points }
+  by_pairs = PairTable.new(scale, questions, field)
+  PointsTable { bytes, row_size, choices: scale.choices, candidates: field.size, by_pairs }
 }
 
 // Returns a term for each question that the voter answered, in order.
@@ -42,29 +44,25 @@ pub fn PointsTable.terms(self, sheet: Sheet) -> List<Term> {
   var terms = List<Term>()
   terms.reserve(sheet.answered)
   for question, weight in sheet.weights {
-    if weight > 0 { terms.push(@term(question, sheet.choices[question], weight)) }
+    if weight == 0 { continue }
+
+    choice = sheet.choices[question]
+    row_start = (question * @choices + choice) * @row_size
+    terms.push(Term { question, row_start, choice, weight, most: sheet.most[question] })
   }
 
   terms
 }
 
-fn PointsTable.term(self, question: Size, choice: u8, weight: u8) -> Term {
-  Term {
-    question,
-    row_start: (question * @best_points.size + choice) * @row_size,
-    choice,
-    weight,
-    most: u16(weight) * u16(@best_points[choice]),
-  }
-}
-
 // Returns the points that each candidate earns in this term, before its weight.
 pub fn PointsTable.row(self, term: Term) -> [u8] { @bytes[term.row_start..][..@candidates] }
 
-// Returns each candidate's score. The terms are added in runs that can't overflow a 16-bit lane,
-// and an ordinary questionnaire needs only one run.
-pub fn PointsTable.scores(self, terms: [Term]) -> List<u32> {
-  var scores = List.filled(@row_size, u32(0)), run_start = 0, run_most = 0
+// Gives each candidate's score, and then zeros up to a whole tile. The terms are added in runs that
+// can't overflow a 16-bit lane, and an ordinary questionnaire needs only one run.
+pub fn PointsTable.fill_scores(self, terms: [Term], edit scores: List<u32>) {
+  scores.clear()
+  scores.grow_by(@row_size, 0)
+  var run_start = 0, run_most = 0
   for at, term in terms {
     if run_most + term.most > lane_limit {
       add_run(@bytes, terms[run_start..at], edit scores)
@@ -75,8 +73,6 @@ pub fn PointsTable.scores(self, terms: [Term]) -> List<u32> {
   }
 
   add_run(@bytes, terms[run_start..], edit scores)
-  scores.truncate(@candidates)
-  scores
 }
 
 // Neither `+%` ever wraps. The caller keeps a run within 16 bits, and QuestionCount keeps a whole

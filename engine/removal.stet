@@ -3,17 +3,26 @@
 // Removing a question takes its term out of each score, and so lowers a score by at most the term's
 // `most`. A candidate who trails the last place by more than that can't catch up, so only a few
 // contenders have to be scored again.
-import ./leaders
+import ./leaders { Leader, Picked }
 import ./points { PointsTable, Term }
+import ./scores { Scores }
 
 pub data Change { has_new_first: Bool, dropped: Int, added: Int }
 
 // Calls `visit` for each term, with what would change without it. There has to be a candidate.
-pub fn each_change(table: PointsTable, terms: [Term], places: Size, visit: fn(Term, Change)) {
+pub fn each_change(
+  table: PointsTable,
+  terms: [Term],
+  scores: Scores,
+  places: Size,
+  visit: fn(Term, Change),
+) {
   require places >= 1
 
   margin = terms.map(term => term.most).max() else return
-  entries = leaders.contenders(table.scores(terms), places, margin)
+  var picked = Picked.new(), entries = List<Leader>()
+  picked.fill(scores, leaders.cutoff(scores, places).score.saturating_sub(margin))
+  leaders.rank(scores, picked.candidates(), edit entries)
   before = entries.map(entry => entry.score)
   filled = min(places, before.size)
   cutoff = before[filled - 1]

@@ -9,16 +9,27 @@ pub const block = 32
 pub type Sheet {
   pub readonly choices: List<u8>,
   pub readonly weights: List<u8>,
+  pub readonly most: List<u16>,  // The most that each question can add to a score.
   pub readonly answered: Size = 0,
+  pub readonly max_weight: u8 = 0,
+  pub readonly best_possible: u32 = 0,
+  best_points: List<u8>,  // By the voter's choice.
 }
 
 pub fn Sheet.new(form: Questionnaire) -> Sheet {
   size = form.questions.round_up(block)
-  Sheet { choices: List.filled(size, u8(0)), weights: List.filled(size, u8(0)) }
+  Sheet {
+    choices: List.filled(size, u8(0)),
+    weights: List.filled(size, u8(0)),
+    most: List.filled(size, u16(0)),
+    best_points: List.filled_by(form.scale.choices, choice => form.scale.best_points(u8(choice))),
+  }
 }
 
 // Does the work of `check_voter` and `answer_count` in the same pass.
 pub fn Sheet.read(edit self, form: Questionnaire, voter: Voter) fails BadAnswers {
+  require @best_points.size == form.scale.choices
+
   tested claim succeeds == form.fits_voter(voter)
   tested claim if succeeds { @answered == voter.answers.count(entry => entry is not none) }
 
@@ -26,16 +37,20 @@ pub fn Sheet.read(edit self, form: Questionnaire, voter: Voter) fails BadAnswers
 
   edit choices = @choices[..form.questions]
   edit weights = @weights[..form.questions]
-  var answered: Size = 0
+  edit most = @most[..form.questions]
+  var answered: Size = 0, max_weight = u8(0), best_possible = u32(0)
   for question, entry in voter.answers {
     if entry is some(answer) {
-      if answer.choice >= form.scale.choices { fail :off_scale(question) }
+      best = @best_points.get(answer.choice) else fail :off_scale(question)
       (choices[question], weights[question]) = (answer.choice, answer.weight)
+      most[question] = u16(best) * u16(answer.weight)
       answered += 1
+      max_weight = max(max_weight, answer.weight)
+      best_possible += most[question]
     } else {
-      (choices[question], weights[question]) = (0, 0)
+      (choices[question], weights[question], most[question]) = (0, 0, 0)
     }
   }
 
-  @answered = answered
+  (@answered, @max_weight, @best_possible) = (answered, max_weight, best_possible)
 }
