@@ -5,8 +5,9 @@ pub module
 import parallel
 import ./compass { BadCandidate, BadVoter, Compass, Places, part_size }
 import ./engine/leaders { Cutoff }
-import ./engine/removal
+import ./engine/removal { Removals }
 import ./engine/scores { Scores }
+import ./engine/sheet { block }
 import ./questionnaire { Candidate, Questionnaire, Voter }
 import ./scale { Choice }
 
@@ -155,18 +156,17 @@ pub fn question_sway(compass: Compass, voters: [Voter], places: Places = 10) -> 
   blank = List.filled_by(form.questions, question => Sway { question })
   subtotals = in_parts(compass, voters, (start, end) => {
     var sways = copy blank, scores = Scores.new(compass.table)
+    var removals = Removals.new(form.questions)
     ranked = compass.each_ranked(voters, start, end, (_, sheet) => {
-      terms = compass.table.terms(sheet)
-      if terms.size - 1 < still_needed {
-        for term in terms { sways[term.question].unranked += 1 }
+      if sheet.answered - 1 < still_needed {
+        for question, edit sway in sways { sway.unranked += Int(sheet.weights[question] > 0) }
       } else {
         scores.fill(compass.table, sheet)
-        removal.each_change(compass.table, terms, scores, places, (term, change) => {
-          sways[term.question].record(change)
-        })
+        removals.add(compass.table, sheet, scores, places)
       }
     })
 
+    for edit sway in sways { sway.record(removals) }
     (ranked, sways)
   })
 
@@ -179,11 +179,12 @@ pub fn question_sway(compass: Compass, voters: [Voter], places: Places = 10) -> 
   by_question
 }
 
-fn Sway.record(edit self, change: removal.Change) {
-  @new_first += Int(change.has_new_first)
-  @new_recommendations += Int(change.dropped + change.added > 0)
-  @dropped += change.dropped
-  @added += change.added
+fn Sway.record(edit self, removals: Removals) {
+  (changes, k) = (removals.changes[@question / block], @question % block)
+  @new_first += changes.new_first[k]
+  @new_recommendations += changes.new_recommendations[k]
+  @dropped += changes.dropped[k]
+  @added += changes.added[k]
 }
 
 fn Sway.add(edit self, more: Sway) {

@@ -151,6 +151,19 @@ test "sways equal the plain version's" (seed: u32, places: SomePlaces, is_long: 
   expect question_sway(compass, election.voters, places) == plain.sways(election, places)
 }
 
+test "sways are exact when more candidates move than a byte can count" {
+  size = each(254, 255, 256, 600)
+  compass = five_point(List<Str>.filled(size, "01") + ["10", "00"])
+  election = Election {
+    form: compass.questionnaire,
+    field: compass.candidates,
+    voters: [voter_of("00")],
+  }
+
+  places = each(1, 2, 256)
+  expect question_sway(compass, election.voters, places) == plain.sways(election, places)
+}
+
 test "sways add up over a large batch" {
   election = crowded_election()
   compass = Compass.new(election.form, election.field)

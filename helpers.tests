@@ -61,7 +61,7 @@ fn election_of(edit rng: random.Rng, questions: QuestionCount, size: Size) -> El
 }
 
 fn any_scale(edit rng: random.Rng, choices: Size) -> Scale {
-  top = pick(edit rng, [0, 2, 40, 127, 255])
+  top = pick(edit rng, [0, 2, 15, 16, 255])
   rows = List.filled_by(choices, _ => List.filled_by(choices, _ => u8(rng.between(0, top))))
   Scale.of_table(rows) catch _ { panic("the table is square") }
 }

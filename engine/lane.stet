@@ -3,14 +3,21 @@
 pub trait Lane: Number {
   from_score(score: u32) -> Self  // It has to fit.
   score(self) -> u32
+  plus_up_to_full(self, more: Self) -> Self
+  is_full(self) -> Bool  // If so, it stands for "at least this much".
 }
 
 pub u8 is Lane {
   fn from_score(score: u32) -> u8 { u8(score) }
   fn score(self) -> u32 { self }
+  fn plus_up_to_full(self, more: u8) -> u8 { @saturating_add(more) }
+  fn is_full(self) -> Bool { self == u8.max_value() }
 }
 
+// No score, and no count of candidates that fit in memory, fills one of these.
 pub u32 is Lane {
   fn from_score(score: u32) -> u32 { score }
   fn score(self) -> u32 { self }
+  fn plus_up_to_full(self, more: u32) -> u32 { self + more }
+  fn is_full(self) -> Bool { false }
 }

@@ -6,7 +6,8 @@
 import cpu/simd512
 import ../questionnaire { Candidate }
 import ../scale { Scale }
-import ./sheet { Sheet }
+import ./lane { Lane }
+import ./sheet { Sheet, block }
 
 pub const lanes = 64
 pub const full = 255
@@ -15,8 +16,9 @@ pub const full = 255
 pub const skipped = 7
 const codes = 8
 
-// Heavier weights would need larger tables, and leave room for few questions in a byte.
-const heaviest = 15
+// The points and the weight that this table is good for. Their product fits in a byte.
+const max_factor = 15
+type Factor = u8 where it <= max_factor
 
 type PairCode = u8 where it < codes * codes
 
@@ -30,11 +32,17 @@ pub type PairTable {
   // Each question's half of a Lookup, by the voter's weight and then choice.
   as_first: List<Lookup>,
   as_second: List<Lookup>,
+  // The same answers by candidate, in blocks of questions, and the points by voter's and
+  // candidate's.
+  by_candidate: List<List<[u8; block]>>,
+  points: [Factor; codes * codes],
 }
 
-// Returns none unless the scale is short. The candidates have to fit it.
+// Returns none unless the scale is short and its points are small. The candidates have to fit it.
 pub fn PairTable.new(scale: Scale, questions: Size, field: [Candidate]) -> PairTable? {
   if scale.choices > skipped { return none }
+  top_points = scale.rows.flatten().max() else panic("a scale has at least two choices")
+  if top_points > max_factor { return none }
 
   pairs = questions.ceil_div(2)
   var answers = List<[PairCode; lanes]>()
@@ -49,8 +57,7 @@ pub fn PairTable.new(scale: Scale, questions: Size, field: [Candidate]) -> PairT
     }
   }
 
-  top_points = scale.rows.flatten().max() else panic("a scale has at least two choices")
-  max_weight = min(heaviest, (full / 2) / max(top_points, 1))
+  max_weight = min(max_factor, (full / 2) / max(top_points, 1))
   var as_first = List.filled((max_weight + 1) * codes, [u8(0); codes * codes])
   var as_second = copy as_first
   for weight in 1..=max_weight {
@@ -65,7 +72,48 @@ pub fn PairTable.new(scale: Scale, questions: Size, field: [Candidate]) -> PairT
     }
   }
 
-  PairTable { max_weight, pairs, answers, as_first, as_second }
+  by_candidate = List.filled_by(questions.ceil_div(block), at => {
+    field.map(candidate => {
+      var row = [u8(0); block]
+      for k in 0..block { row[k] = code_of(candidate, at * block + k) }
+      row
+    })
+  })
+
+  var points = [Factor(0); codes * codes]
+  for choice, row in scale.rows {
+    for theirs, earned in row { points[choice * codes + theirs] = earned }
+  }
+
+  PairTable { max_weight, pairs, answers, as_first, as_second, by_candidate, points }
+}
+
+// See `PointsTable.each_two`.
+pub inline fn PairTable.each_two<T: Lane>(
+  self,
+  sheet: Sheet,
+  at: Size,
+  candidates: [Size],
+  visit: fn(Size, Size, Size, [T; 2 * block]),
+) {
+  (choices, weights) = (sheet.choices[at * block..][..block], sheet.weights[at * block..][..block])
+  var mine = [u8(0); 2 * block], factors = [Factor(0); 2 * block]
+  for k in 0..2 * block { mine[k] = choices[k % block].rotate_left(3) }
+  for k in 0..2 * block { factors[k] = weights[k % block] }
+
+  (answers, points) = (@by_candidate[at][..], copy @points)
+  for i in 0..candidates.size.ceil_div(2) {
+    (a, b) = (candidates[2 * i], candidates[min(2 * i + 1, candidates.size - 1)])
+    (of_a, of_b) = (answers[a], answers[b])
+    var theirs = [u8(0); 2 * block], earned = [T.from_score(0); 2 * block]
+    for k in 0..block { (theirs[k], theirs[block + k]) = (of_a[k], of_b[k]) }
+    for k in 0..2 * block {
+      product = points[(mine[k] | theirs[k]) % (codes * codes)] * factors[k]
+      earned[k] = T.from_score(product)
+    }
+
+    visit(i, a, b, earned)
+  }
 }
 
 // A question past the end counts as skipped.

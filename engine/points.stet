@@ -1,8 +1,9 @@
 // Scores one voter against every candidate at once, with a candidate in each vector lane.
 import ../questionnaire { Candidate }
 import ../scale { Scale }
+import ./lane { Lane }
 import ./pairs { PairTable }
-import ./sheet { Sheet }
+import ./sheet { Sheet, block }
 
 // This many 16-bit sums stay in registers: eight of AVX2's sixteen.
 const tile = 128
@@ -14,6 +15,7 @@ const lane_limit = 65_535
 pub type PointsTable {
   bytes: List<u8>,
   row_size: Size,
+  questions: Size,
   choices: Size,
   pub readonly candidates: Size,
   pub readonly by_pairs: PairTable?,  // A faster way, for a short scale and light weights.
@@ -36,7 +38,20 @@ pub fn PointsTable.new(scale: Scale, questions: Size, field: [Candidate]) -> Poi
   }
 
   by_pairs = PairTable.new(scale, questions, field)
-  PointsTable { bytes, row_size, choices: scale.choices, candidates: field.size, by_pairs }
+  PointsTable {
+    bytes,
+    row_size,
+    questions,
+    choices: scale.choices,
+    candidates: field.size,
+    by_pairs,
+  }
+}
+
+// Returns the faster table, if there is one and this voter's weights are light enough for it.
+pub inline fn PointsTable.pairs_for(self, sheet: Sheet) -> read PairTable? {
+  by_pairs = try @by_pairs
+  if sheet.max_weight <= by_pairs.max_weight { by_pairs } else { none }
 }
 
 // Returns a term for each question that the voter answered, in order.
@@ -56,6 +71,43 @@ pub fn PointsTable.terms(self, sheet: Sheet) -> List<Term> {
 
 // Returns the points that each candidate earns in this term, before its weight.
 pub fn PointsTable.row(self, term: Term) -> [u8] { @bytes[term.row_start..][..@candidates] }
+
+// Takes the candidates two at a time, and an odd one out twice. `visit` gets the pair's number, the
+// two, and the weighted points that one and then the other earns on a block of questions.
+pub inline fn PointsTable.each_two<T: Lane>(
+  self,
+  sheet: Sheet,
+  at: Size,
+  candidates: [Size],
+  visit: fn(Size, Size, Size, [T; 2 * block]),
+) {
+  if @pairs_for(sheet) is some(by_pairs) {
+    return by_pairs.each_two<T>(sheet, at, candidates, visit)
+  }
+
+  for i in 0..candidates.size.ceil_div(2) {
+    (a, b) = (candidates[2 * i], candidates[min(2 * i + 1, candidates.size - 1)])
+    visit(i, a, b, @earned_by_two<T>(sheet, at, a, b))
+  }
+}
+
+fn PointsTable.earned_by_two<T: Lane>(
+  self,
+  sheet: Sheet,
+  at: Size,
+  a: Size,
+  b: Size,
+) -> [T; 2 * block] {
+  var earned = [T.from_score(0); 2 * block]
+  for k in 0..min(block, @questions - at * block) {
+    question = at * block + k
+    row = @bytes[(question * @choices + sheet.choices[question]) * @row_size..]
+    weight = u32(sheet.weights[question])
+    (earned[k], earned[block + k]) = (T.from_score(row[a] * weight), T.from_score(row[b] * weight))
+  }
+
+  earned
+}
 
 // Gives each candidate's score, and then zeros up to a whole tile. The terms are added in runs that
 // can't overflow a 16-bit lane, and an ordinary questionnaire needs only one run.

@@ -1,75 +1,197 @@
-// Works out how one voter's recommendations change when a question is removed.
+// Works out how voters' recommendations change when each question is removed, with a question in
+// each vector lane.
 //
-// Removing a question takes its term out of each score, and so lowers a score by at most the term's
-// `most`. A candidate who trails the last place by more than that can't catch up, so only a few
-// contenders have to be scored again.
-import ./leaders { Leader, Picked }
-import ./points { PointsTable, Term }
+// Removing a question takes its points out of each score, and so lowers a score by at most the
+// voter's `margin`. A candidate who trails the last place by more than that can't catch up, so only
+// a few contenders have to be scored again.
+import masks
+import cpu/simd512
+import ./lane { Lane }
+import ./leaders { Picked }
+import ./points { PointsTable }
 import ./scores { Scores }
+import ./sheet { Sheet, block }
 
-pub data Change { has_new_first: Bool, dropped: Int, added: Int }
+// The counts that `audit.Sway` describes, for one block of questions.
+pub data Changes {
+  new_first: [Int; block] = [0; block],
+  new_recommendations: [Int; block] = [0; block],
+  dropped: [Int; block] = [0; block],
+  added: [Int; block] = [0; block],
+}
 
-// Calls `visit` for each term, with what would change without it. There has to be a candidate.
-pub fn each_change(
-  table: PointsTable,
-  terms: [Term],
-  scores: Scores,
+// Two candidates' scores, with a lane for each question of a block. They're counted from a `base`
+// that usually makes them fit in bytes and always leaves them above 0, so that 0 stands for nobody.
+type Row<T> = [T; 2 * block]
+
+// The contenders' scores with all the questions, and without each lane's.
+type Rows<T> { before: List<Row<T>> = [], after: List<Row<T>> = [] }
+
+// Rows are padded to a multiple of this, so that loops over them have no odd ones to finish.
+const stride = 4
+
+// Adds up the changes over many voters.
+pub type Removals {
+  pub readonly changes: List<Changes>,
+  contenders: Picked,
+  narrow: Rows<u8> = Rows {},
+  wide: Rows<u32> = Rows {},
+}
+
+pub fn Removals.new(questions: Size) -> Removals {
+  Removals { changes: List.filled(questions.ceil_div(block), Changes {}), contenders: Picked.new() }
+}
+
+// One voter, with all the questions.
+type Case {
+  table: read PointsTable,
+  sheet: read Sheet,
+  scores: read Scores,
+  contenders: [Size],
   places: Size,
-  visit: fn(Term, Change),
-) {
+  cutoff: u32,
+  base: Int,
+}
+
+// Counts one voter. There has to be a candidate.
+pub fn Removals.add(edit self, table: PointsTable, sheet: Sheet, scores: Scores, places: Size) {
   require places >= 1
 
-  margin = terms.map(term => term.most).max() else return
-  var picked = Picked.new(), entries = List<Leader>()
-  picked.fill(scores, leaders.cutoff(scores, places).score.saturating_sub(margin))
-  leaders.rank(scores, picked.candidates(), edit entries)
-  before = entries.map(entry => entry.score)
-  filled = min(places, before.size)
-  cutoff = before[filled - 1]
-  var after = List.filled(before.size, u32(0))
-  for term in terms {
-    floor = cutoff.saturating_sub(term.most)
-    in_reach = before.partition_point(score => score >= floor)
-    points = table.row(term)
-    for at, entry in entries[..in_reach] {
-      after[at] = entry.score - u32(points[entry.candidate]) * u32(term.weight)
+  cutoff = leaders.cutoff(scores, places).score
+  @contenders.fill(scores, cutoff.saturating_sub(sheet.margin))
+  case = Case {
+    table,
+    sheet,
+    scores,
+    contenders: @contenders.candidates(),
+    places: min(places, scores.size),
+    cutoff,
+    base: Int(cutoff) - 2 * Int(sheet.margin) - 1,
+  }
+
+  // A lane also has to hold a guess that's a margin too high.
+  may_fit_bytes = max(scores.best - case.base + sheet.margin, case.places) <= u8.max_value()
+  for at, edit changes in @changes {
+    is_counted = may_fit_bytes and case.count(at, edit @narrow, edit changes)
+    if not is_counted { _ = case.count(at, edit @wide, edit changes) }
+  }
+}
+
+inline fn Case.lane_of<T: Lane>(self, score: u32) -> T { T.from_score(u32(score - @base)) }
+
+// Counts one block of questions. Returns false, and counts nothing, if a count fills its lane.
+simd fn Case.count<T: Lane>(self, at: Size, edit rows: Rows<T>, edit changes: Changes) -> Bool {
+  simd512.enable()
+  (zero, one) = (T.from_score(0), T.from_score(1))
+  size = @contenders.size.ceil_div(2).round_up(stride)
+  rows.before.grow_to(size + stride, [zero; 2 * block])
+  rows.after.grow_to(size + stride, [zero; 2 * block])
+  new_best = @rescore(at, edit rows.before, edit rows.after)
+
+  (before, after) = (rows.before[..size], rows.after[..size])
+  new_cutoff = nth_best(after, @places, u32(@sheet.margin) + 1, @sheet.margin)
+  (old_best, old_cutoff) = (@lane_of<T>(@scores.best), @lane_of<T>(@cutoff))
+  var dropped = [zero; 2 * block], added = [zero; 2 * block], moved_at_first = [zero; 2 * block]
+  for i in 0..size {
+    (was, now) = (before[i], after[i])
+    for k in 0..2 * block {
+      (was_in, is_in) = (was[k] >= old_cutoff, now[k] >= new_cutoff[k])
+      dropped[k] = if was_in & (not is_in) { dropped[k].plus_up_to_full(one) } else { dropped[k] }
+      added[k] = if is_in & (not was_in) { added[k].plus_up_to_full(one) } else { added[k] }
+      moved_at_first[k] = if (was[k] == old_best) != (now[k] == new_best[k]) {
+        one
+      } else {
+        moved_at_first[k]
+      }
+    }
+  }
+
+  (all_dropped, all_added, all_moved) =
+    (both_halves(dropped), both_halves(added), both_halves(moved_at_first))
+  if masks.bitmask_x32(k => max(all_dropped[k], all_added[k]).is_full()) != 0 { return false }
+
+  for k in 0..block {
+    changes.dropped[k] += all_dropped[k].score()
+    changes.added[k] += all_added[k].score()
+    changes.new_recommendations[k] += Int(max(all_dropped[k], all_added[k]) != zero)
+    changes.new_first[k] += Int(all_moved[k] != zero)
+  }
+
+  true
+}
+
+// Fills the rows and their padding, and returns the best score without each question.
+inline fn Case.rescore<T: Lane>(
+  self,
+  at: Size,
+  edit before: [Row<T>],
+  edit after: [Row<T>],
+) -> Row<T> {
+  zero = T.from_score(0)
+  var best = [zero; 2 * block]
+  @table.each_two<T>(@sheet, at, @contenders, (i, a, b, earned) => {
+    (of_a, of_b) = (@lane_of<T>(@scores.of(a)), @lane_of<T>(@scores.of(b)))
+    var was = [zero; 2 * block], now = [zero; 2 * block]
+    for k in 0..2 * block {
+      was[k] = if k < block { of_a } else { of_b }
     }
 
-    visit(term, compare(before[..in_reach], after[..in_reach], filled, floor))
+    for k in 0..2 * block { now[k] = was[k] - earned[k] }
+    for k in 0..2 * block { best[k] = max(best[k], now[k]) }
+    (before[i], after[i]) = (was, now)
+  })
+
+  // An odd one out was paired with itself.
+  whole = @contenders.size / 2
+  if @contenders.size % 2 == 1 {
+    for k in block..2 * block { (before[whole][k], after[whole][k]) = (zero, zero) }
   }
+
+  for j in 0..stride - 1 {
+    (before[@contenders.size - whole + j], after[@contenders.size - whole + j]) =
+      ([zero; 2 * block], [zero; 2 * block])
+  }
+
+  var both = [zero; 2 * block]
+  for k in 0..2 * block { both[k] = max(best[k], best[k ^ block]) }
+  both
 }
 
-// `before` falls from left to right, and the score in last place is at least `floor` afterward.
-simd fn compare(before: [u32], after: [u32], places: Size, floor: u32) -> Change {
-  require before.size == after.size, 1 <= places <= before.size
+// Finds each question's nth best score a bit at a time, given that it's from `low` to
+// `low + range`.
+inline fn nth_best<T: Lane>(rows: [Row<T>], n: Size, low: u32, range: u16) -> Row<T> {
+  (zero, one, enough) = (T.from_score(0), T.from_score(1), T.from_score(u32(n)))
+  var found = [T.from_score(low); 2 * block]
+  for bit in reverse 0..range.bit_width() {
+    step = T.from_score(u32(1) << bit)
+    var guess = [zero; 2 * block], counts = [[zero; 2 * block]; 2]
+    for k in 0..2 * block { guess[k] = found[k] + step }
+    for start in 0..rows.size - stride + 1 by stride {
+      for j in 0..stride {
+        row = rows[start + j]
+        for k in 0..2 * block {
+          counts[j % 2][k] = if row[k] >= guess[k] {
+            counts[j % 2][k].plus_up_to_full(one)
+          } else {
+            counts[j % 2][k]
+          }
+        }
+      }
+    }
 
-  (old_best, old_cutoff) = (before[0], before[places - 1])
-  new_cutoff = nth_best(after, places, floor, old_cutoff)
-  var new_best = u32(0)
-  for score in after { new_best = max(new_best, score) }
-
-  var moved_at_first = 0, dropped = 0, added = 0
-  for at in 0..before.size {
-    moved_at_first += Int((before[at] == old_best) != (after[at] == new_best))
-    dropped += Int((before[at] >= old_cutoff) & (after[at] < new_cutoff))
-    added += Int((before[at] < old_cutoff) & (after[at] >= new_cutoff))
+    for k in 0..2 * block { counts[0][k] = counts[0][k].plus_up_to_full(counts[1][k]) }
+    reaching = both_halves(counts[0])
+    for k in 0..2 * block {
+      found[k] = if reaching[k] >= enough { guess[k] } else { found[k] }
+    }
   }
 
-  Change { has_new_first: moved_at_first > 0, dropped, added }
+  found
 }
 
-// Finds the nth best score, which is known to be from `floor` to `ceiling`, by bisecting that
-// range. It's usually only a few points wide.
-inline fn nth_best(scores: [u32], n: Size, floor: u32, ceiling: u32) -> u32 {
-  var low = floor, high = ceiling
-  while low < high {
-    decreases high - low
-
-    guess = high - (high - low) / 2
-    var as_good = 0
-    for score in scores { as_good += Int(score >= guess) }
-    (low, high) = if as_good >= n { (guess, high) } else { (low, guess - 1) }
-  }
-
-  low
+// Adds up each question's two counts, and gives the sum in both halves.
+inline fn both_halves<T: Lane>(counts: Row<T>) -> Row<T> {
+  var sums = [T.from_score(0); 2 * block]
+  for k in 0..2 * block { sums[k] = counts[k].plus_up_to_full(counts[k ^ block]) }
+  sums
 }

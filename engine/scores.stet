@@ -29,7 +29,7 @@ pub fn Scores.new(table: PointsTable) -> Scores {
 
 // `table` has to be the one that these were made for.
 pub fn Scores.fill(edit self, table: PointsTable, sheet: Sheet) {
-  if table.by_pairs is some(by_pairs) and sheet.max_weight <= by_pairs.max_weight {
+  if table.pairs_for(sheet) is some(by_pairs) {
     by_pairs.prepare(sheet, edit @lookups)
     if sheet.best_possible <= worth_trying {
       @best = by_pairs.add_up(0, @lookups, edit @narrow)

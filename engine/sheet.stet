@@ -12,6 +12,7 @@ pub type Sheet {
   pub readonly most: List<u16>,  // The most that each question can add to a score.
   pub readonly answered: Size = 0,
   pub readonly max_weight: u8 = 0,
+  pub readonly margin: u16 = 0,  // The largest of `most`.
   pub readonly best_possible: u32 = 0,
   best_points: List<u8>,  // By the voter's choice.
 }
@@ -38,7 +39,7 @@ pub fn Sheet.read(edit self, form: Questionnaire, voter: Voter) fails BadAnswers
   edit choices = @choices[..form.questions]
   edit weights = @weights[..form.questions]
   edit most = @most[..form.questions]
-  var answered: Size = 0, max_weight = u8(0), best_possible = u32(0)
+  var answered: Size = 0, max_weight = u8(0), margin = u16(0), best_possible = u32(0)
   for question, entry in voter.answers {
     if entry is some(answer) {
       best = @best_points.get(answer.choice) else fail :off_scale(question)
@@ -46,11 +47,12 @@ pub fn Sheet.read(edit self, form: Questionnaire, voter: Voter) fails BadAnswers
       most[question] = u16(best) * u16(answer.weight)
       answered += 1
       max_weight = max(max_weight, answer.weight)
+      margin = max(margin, most[question])
       best_possible += most[question]
     } else {
       (choices[question], weights[question], most[question]) = (0, 0, 0)
     }
   }
 
-  (@answered, @max_weight, @best_possible) = (answered, max_weight, best_possible)
+  (@answered, @max_weight, @margin, @best_possible) = (answered, max_weight, margin, best_possible)
 }
