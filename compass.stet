@@ -132,19 +132,24 @@ fn Desk.rank(edit self, compass: Compass, sheet: Sheet, options: Options) -> Ran
   @scores.fill(compass.table, sheet)
   @picked.fill(@scores, leaders.cutoff(@scores, options.places).score)
   leaders.rank(@scores, @picked.candidates(), edit @leaders)
-  terms = compass.table.terms(sheet)
-  matches = @leaders.map(leader => {
-    Leader { candidate, rank, score } = leader
-    why = reasons.explain(
-      compass.questionnaire.scale,
-      compass.table,
-      terms,
-      candidate,
-      compass.candidates[candidate],
-      options.reasons,
-    )
-    Match { candidate, rank, score, reasons: why }
-  })
+  var matches = List<Match>()
+  matches.reserve_exact(@leaders.size)
+  reasons.explain_all(
+    compass.questionnaire.scale,
+    compass.table,
+    compass.candidates,
+    sheet,
+    @leaders,
+    options.reasons,
+    (leader, take why) => {
+      matches.push(Match {
+        candidate: leader.candidate,
+        rank: leader.rank,
+        score: leader.score,
+        reasons: why,
+      })
+    },
+  )
 
   Ranking { matches, best_possible: sheet.best_possible }
 }

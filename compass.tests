@@ -198,6 +198,30 @@ test "reasons equal the plain version's" (seed: u32, limit: FewReasons, is_long:
   }
 }
 
+test "reasons are exact for every match, at the limits of the quick way to find them" {
+  questions = each(126, 127, 128)
+  weight = u8(each(8, 9))
+  limit = each(1, 3, 4, 200)
+  form = Questionnaire.new(Scale.of_table([[15, 0], [3, 0]]), questions)
+  field = List.filled_by(17, at => {
+    candidate_of(
+      List<Text>
+        .filled_by(questions, question => ["0", "1", "-"][(question * at / 4 + at) % 3])
+        .join("")
+    )
+  })
+
+  voter = voter_of("0110".repeat(32)[..questions], List.filled(questions, weight))
+  ranking = Compass.new(form, field).rank(voter, Options { places: 17, reasons: limit })
+    else panic("no ranking")
+  for found in ranking.matches {
+    (agreements, disagreements, unanswered) = plain.reasons(form, voter, field[found.candidate])
+    expect listed(found.reasons.agreements) == agreements.first_items(limit)
+    expect listed(found.reasons.disagreements) == disagreements.first_items(limit)
+    expect listed(found.reasons.unanswered) == unanswered.first_items(limit)
+  }
+}
+
 test "a refusal says who is at fault, and where" {
   candidate = BadCandidate { candidate: 4, problem: :off_scale(2) }
   voter = BadVoter { voter: 7, problem: :wrong_size(3) }

@@ -14,7 +14,7 @@ pub const full = 255
 
 // A candidate's answer is its choice, or `skipped`. So a short scale has at most 7 choices.
 pub const skipped = 7
-const codes = 8
+pub const codes = 8
 
 // The points and the weight that this table is good for. Their product fits in a byte.
 const max_factor = 15

@@ -3,6 +3,7 @@ import ../questionnaire { Candidate }
 import ../scale { Scale }
 import ./lane { Lane }
 import ./pairs { PairTable }
+import ./quick_reasons { ReasonTable }
 import ./sheet { Sheet, block }
 
 // This many 16-bit sums stay in registers: eight of AVX2's sixteen.
@@ -18,7 +19,8 @@ pub type PointsTable {
   questions: Size,
   choices: Size,
   pub readonly candidates: Size,
-  pub readonly by_pairs: PairTable?,  // A faster way, for a short scale and light weights.
+  pub readonly by_pairs: PairTable?,         // A faster way, for a short scale and light weights.
+  pub readonly quick_reasons: ReasonTable?,  // The same for reasons. It needs `by_pairs` to apply.
 }
 
 // One answered question's part in a voter's scores. `most` is the most that it can add to one.
@@ -38,6 +40,12 @@ pub fn PointsTable.new(scale: Scale, questions: Size, field: [Candidate]) -> Poi
   }
 
   by_pairs = PairTable.new(scale, questions, field)
+  quick_reasons = if by_pairs is some(pairs) {
+    ReasonTable.new(scale, pairs.max_weight, questions, field)
+  } else {
+    none
+  }
+
   PointsTable {
     bytes,
     row_size,
@@ -45,6 +53,7 @@ pub fn PointsTable.new(scale: Scale, questions: Size, field: [Candidate]) -> Poi
     choices: scale.choices,
     candidates: field.size,
     by_pairs,
+    quick_reasons,
   }
 }
 

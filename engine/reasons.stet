@@ -1,7 +1,9 @@
 // Picks the questions that best explain a candidate's score for one voter.
 import ../questionnaire { Candidate }
 import ../scale { Scale }
+import ./leaders { Leader }
 import ./points { PointsTable, Term }
+import ./sheet { Sheet }
 
 // `points` includes the voter's weight. For an agreement it's what the candidate earned, and
 // otherwise what the candidate lost against an ideal answer.
@@ -27,9 +29,31 @@ fn reason_of(key: Key) -> Reason {
   Reason { question: 65_535 - (key & 0xffff), points: u16(key >> 16) }
 }
 
+// Calls `visit` for each leader in turn, with at most `limit` reasons of each kind.
+pub inline fn explain_all(
+  scale: Scale,
+  table: PointsTable,
+  field: [Candidate],
+  sheet: Sheet,
+  leaders: [Leader],
+  limit: Size,
+  visit: fn(Leader, take Reasons),
+) {
+  if limit == 0 {
+    for leader in leaders { visit(leader, Reasons {}) }
+  } else if table.pairs_for(sheet) is not none and table.quick_reasons is some(quick) {
+    quick.explain(sheet, leaders, limit, visit)
+  } else {
+    terms = table.terms(sheet)
+    for leader in leaders {
+      visit(leader, explain(scale, table, terms, leader.candidate, field[leader.candidate], limit))
+    }
+  }
+}
+
 // Returns at most `limit` reasons of each kind, for the candidate at position `at` in the table.
 // Which kind a question is can't be predicted, so the loop writes all three, and doesn't branch.
-pub fn explain(
+fn explain(
   scale: Scale,
   table: PointsTable,
   terms: [Term],
@@ -37,8 +61,6 @@ pub fn explain(
   candidate: Candidate,
   limit: Size,
 ) -> Reasons {
-  if limit == 0 { return Reasons {} }
-
   size = terms.size.round_up(lanes)
   var keys = List.filled(3 * size, Key(0))
   for i, term in terms {
