@@ -2,10 +2,11 @@
 
 pub module
 
-import parallel
 import random
+import cpu/simd512
 import ./compass { Compass }
-import ./questionnaire { Answer, Candidate, Voter, Weight }
+import ./engine/streams { Streams, lanes }
+import ./questionnaire { Answer, Candidate, Questionnaire, Voter, Weight }
 
 pub type Percent = Int where 0 <= it <= 100
 
@@ -23,22 +24,50 @@ pub data Population {
 // The same population always gives the same voters, whatever order the candidates are in. Some of
 // them may have too few answers to be ranked, as real ones do.
 pub fn voters(compass: Compass, population: Population) -> List<Voter> {
-  field = compass.candidates.sorted_by(sort_key)
-  choices = compass.questionnaire.scale.choices
-  parallel.filled_by(population.size, at => {
-    var rng = random.stream(population.seed, at)
-    favorite = if field.is_empty() { none } else { rng.below(field.size) }
-    answers = List.filled_by(compass.questionnaire.questions, question => {
-      lead = if favorite is some(candidate) { field[candidate].choices[question] } else { none }
-      any_answer(edit rng, population, choices, lead)
-    })
-
-    Voter { answers }
+  // Sorting them is what makes their order not matter.
+  field = compass.candidates.map(leads_of).sorted()
+  var all = List.filled(population.size, Voter { answers: [] })
+  all.parallel_chunks(part_size, (start, edit part) => {
+    var drawn = List.filled(compass.questionnaire.questions, [u16(0); lanes])
+    for at in 0..part.size by lanes {
+      fill_group(
+        compass.questionnaire,
+        field,
+        population,
+        start + at,
+        edit drawn,
+        edit part[at..min(at + lanes, part.size)],
+      )
+    }
   })
+
+  all
 }
 
-fn sort_key(candidate: Candidate) -> List<Int> {
-  candidate.choices.map(entry => if entry is some(choice) { Int(choice) } else { -1 })
+const part_size = 16 * lanes
+
+// A candidate's answers, where 0 is a skip and anything else is one more than the choice.
+type Leads = List<u16>
+
+fn leads_of(candidate: Candidate) -> Leads {
+  candidate.choices.map(entry => if entry is some(choice) { u16(choice) + 1 } else { 0 })
+}
+
+// This defines the voter at each position. `fill_group` is a faster way to the same ones.
+fn one_voter(form: Questionnaire, field: [Leads], population: Population, at: Size) -> Voter {
+  var rng = random.stream(population.seed, at)
+  favorite = if field.is_empty() { none } else { rng.below(field.size) }
+  answers = List.filled_by(form.questions, question => {
+    lead = if favorite is some(candidate) {
+      u8.of(Int(field[candidate][question]) - 1)
+    } else {
+      none
+    }
+
+    any_answer(edit rng, population, form.scale.choices, lead)
+  })
+
+  Voter { answers }
 }
 
 fn any_answer(edit rng: random.Rng, population: Population, choices: Size, lead: u8?) -> Answer? {
@@ -47,4 +76,61 @@ fn any_answer(edit rng: random.Rng, population: Population, choices: Size, lead:
   is_loyal = rng.below(100) < population.loyalty
   choice = if is_loyal and lead is some(copied) { copied } else { u8(rng.below(choices)) }
   Answer { choice, weight: u8(rng.between(1, population.max_weight)) }
+}
+
+// Makes up the voters from position `start` on, with one in each vector lane. `drawn` has a row for
+// each question. It holds the favorites' leads at first, and then the answers.
+simd fn fill_group(
+  form: Questionnaire,
+  field: [Leads],
+  population: Population,
+  start: Size,
+  edit drawn: [[u16; lanes]],
+  edit group: [Voter],
+) {
+  require group.size <= lanes
+
+  simd512.enable()
+  var generators = [random.new(0); lanes]
+  for k in 0..lanes {
+    generators[k] = random.stream(population.seed, start + k)
+    if field.is_empty() {
+      for edit row in drawn { row[k] = 0 }
+    } else {
+      favorite = field[generators[k].below(field.size)][..drawn.size]
+      for question, edit row in drawn { row[k] = favorite[question] }
+    }
+  }
+
+  var draws = Streams.new(generators)
+  (skipping, loyalty) = (u64(population.skipping), u64(population.loyalty))
+  for edit row in drawn {
+    leads = copy row
+    skips = draws.below(100, _ => true)
+    loyal = draws.below(100, k => skips[k] >= skipping)
+    own = draws.below(
+      u64(form.scale.choices),
+      k => (skips[k] >= skipping) & ((loyal[k] >= loyalty) | (u64(leads[k]) == 0)),
+    )
+    weights = draws.below(u64(population.max_weight), k => skips[k] >= skipping)
+    for k in 0..lanes {
+      lead = u64(leads[k])
+      choice = if (loyal[k] < loyalty) & (lead > 0) { max(lead, 1) - 1 } else { own[k] }
+      row[k] = u16(if skips[k] < skipping { 0 } else { ((weights[k] + 1) << 8) | choice })
+    }
+  }
+
+  for k, edit voter in group {
+    voter = if draws.is_in_doubt(k) {
+      one_voter(form, field, population, start + k)
+    } else {
+      Voter { answers: drawn.map(row => answer_of(row[k])) }
+    }
+  }
+}
+
+// The high byte is the weight, or 0 for a skip, and the low byte is the choice.
+inline fn answer_of(drawn: u16) -> Answer? {
+  (choice, weight) = (u8(drawn & 0xff), u8(drawn >> 8))
+  if weight == 0 { none } else { Answer { choice, weight } }
 }

@@ -1,4 +1,6 @@
 import ./helpers { any_election, five_point, voter_of }
+import ./scale { Scale }
+import ./test/plain
 
 test "made-up voters fit their questionnaire" (seed: u32, loyalty: Percent, max_weight: Weight) {
   election = any_election(seed)
@@ -35,4 +37,25 @@ test "voters with no loyalty use the whole scale, and skip as often as asked" {
   for weight in 1..=3 {
     expect 900 < answers.count(answer => answer.weight == weight) < 1100
   }
+}
+
+test "made-up voters equal the plain version's" (seed: u32, size: u8, shape: Population) {
+  election = any_election(seed)
+  population = Population { ..shape, size: size % (3 * lanes) }
+  expect voters(Compass.new(election.form, election.field), population)
+    == plain.voters(election.form, election.field, population)
+}
+
+test "they do so across the parts of a batch, and on the longest scale" {
+  form = Questionnaire.new(Scale.by_distance(256), 2)
+  field = [Candidate { choices: [255, none] }, Candidate { choices: [0, 254] }]
+  population = Population { size: 2 * part_size + 1, max_weight: u8(each(1, 255)) }
+  expect voters(Compass.new(form, field), population) == plain.voters(form, field, population)
+}
+
+test "they do so when a draw's low bits decide the answer" {
+  // This seed was searched for. The second voter's choice is one more than the top 32 bits give.
+  form = Questionnaire.new(Scale.by_distance(255), 1)
+  population = Population { size: 3, seed: 58236053, skipping: 0 }
+  expect voters(Compass.new(form, []), population) == plain.voters(form, [], population)
 }

@@ -1,6 +1,8 @@
 // The slow and obvious version that the package is compared with. It calls none of its code.
+import random
 import compass/audit { Sway, Trial }
-import compass/questionnaire { Candidate, Questionnaire, Voter }
+import compass/made_up { Population }
+import compass/questionnaire { Answer, Candidate, Questionnaire, Voter }
 
 pub data Election { form: Questionnaire, field: List<Candidate>, voters: List<Voter> }
 
@@ -114,4 +116,28 @@ pub fn sways(election: Election, places: Int) -> List<Sway> {
   List
     .filled_by(election.form.questions, question => sway(election, question, places))
     .sorted_by(found => (-(found.dropped + found.added), found.question))
+}
+
+// Draws each voter's answers one after another.
+pub fn voters(form: Questionnaire, field: [Candidate], population: Population) -> List<Voter> {
+  sorted = field.sorted_by(candidate => {
+    candidate.choices.map(entry => if entry is some(choice) { Int(choice) } else { -1 })
+  })
+
+  List.filled_by(population.size, at => {
+    var rng = random.stream(population.seed, at), answers = List<Answer?>()
+    leads = if sorted.is_empty() { [] } else { sorted[rng.below(sorted.size)].choices }
+    for question in 0..form.questions {
+      if rng.below(100) < population.skipping {
+        answers.push(none)
+        continue
+      }
+
+      lead = if rng.below(100) < population.loyalty { leads.get(question) else none } else { none }
+      choice = lead else u8(rng.below(form.scale.choices))
+      answers.push(Answer { choice, weight: u8(rng.between(1, population.max_weight)) })
+    }
+
+    Voter { answers }
+  })
 }
