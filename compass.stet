@@ -181,6 +181,11 @@ internal inline fn Compass.each_ranked(
 ) -> ignorable Size fails BadVoter {
   var sheet = Sheet.new(@questionnaire), ranked: Size = 0
   for at in start..end {
+    if voters.get(at + 4) is some(later) {
+      later.answers.prefetch(0)
+      later.answers.prefetch(later.answers.size - 1)
+    }
+
     sheet.read(@questionnaire, voters[at]) catch problem { fail BadVoter { voter: at, problem } }
     if sheet.answered < @questionnaire.min_answers { continue }
 

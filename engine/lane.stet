@@ -1,22 +1,22 @@
 // Lets one text of vector code run on bytes, which is four times as fast, and on whole scores.
 
 pub trait Lane: Number {
-  from_score(score: u32) -> Self  // It has to fit.
+  from_score(score: Int) -> Self  // It has to fit.
   score(self) -> u32
   plus_up_to_full(self, more: Self) -> Self
   is_full(self) -> Bool  // If so, it stands for "at least this much".
 }
 
 pub u8 is Lane {
-  fn from_score(score: u32) -> u8 { u8(score) }
+  fn from_score(score: Int) -> u8 { u8(score) }
   fn score(self) -> u32 { self }
   fn plus_up_to_full(self, more: u8) -> u8 { @saturating_add(more) }
   fn is_full(self) -> Bool { self == u8.max_value() }
 }
 
-// No score, and no count of candidates that fit in memory, fills one of these.
+// This is the lane of last resort, so a sum that didn't fit would panic.
 pub u32 is Lane {
-  fn from_score(score: u32) -> u32 { score }
+  fn from_score(score: Int) -> u32 { u32(score) }
   fn score(self) -> u32 { self }
   fn plus_up_to_full(self, more: u32) -> u32 { self + more }
   fn is_full(self) -> Bool { false }

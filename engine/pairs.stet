@@ -20,6 +20,7 @@ pub const codes = 8
 const max_factor = 15
 type Factor = u8 where it <= max_factor
 
+pub type Code = u8 where it < codes
 type PairCode = u8 where it < codes * codes
 
 // The weighted points for each PairCode.
@@ -34,7 +35,7 @@ pub type PairTable {
   as_second: List<Lookup>,
   // The same answers by candidate, in blocks of questions, and the points by voter's and
   // candidate's.
-  by_candidate: List<List<[u8; block]>>,
+  by_candidate: List<List<[Code; block]>>,
   points: [Factor; codes * codes],
 }
 
@@ -74,7 +75,7 @@ pub fn PairTable.new(scale: Scale, questions: Size, field: [Candidate]) -> PairT
 
   by_candidate = List.filled_by(questions.ceil_div(block), at => {
     field.map(candidate => {
-      var row = [u8(0); block]
+      var row = [Code(0); block]
       for k in 0..block { row[k] = code_of(candidate, at * block + k) }
       row
     })
@@ -97,18 +98,18 @@ pub inline fn PairTable.each_two<T: Lane>(
   visit: fn(Size, Size, Size, [T; 2 * block]),
 ) {
   (choices, weights) = (sheet.choices[at * block..][..block], sheet.weights[at * block..][..block])
-  var mine = [u8(0); 2 * block], factors = [Factor(0); 2 * block]
-  for k in 0..2 * block { mine[k] = choices[k % block].rotate_left(3) }
-  for k in 0..2 * block { factors[k] = weights[k % block] }
+  var mine = [Code(0); 2 * block], factors = [Factor(0); 2 * block]
+  for k in 0..block { (mine[k], mine[block + k]) = (choices[k], choices[k]) }
+  for k in 0..block { (factors[k], factors[block + k]) = (weights[k], weights[k]) }
 
   (answers, points) = (@by_candidate[at][..], copy @points)
   for i in 0..candidates.size.ceil_div(2) {
     (a, b) = (candidates[2 * i], candidates[min(2 * i + 1, candidates.size - 1)])
     (of_a, of_b) = (answers[a], answers[b])
-    var theirs = [u8(0); 2 * block], earned = [T.from_score(0); 2 * block]
+    var theirs = [Code(0); 2 * block], earned = [T.from_score(0); 2 * block]
     for k in 0..block { (theirs[k], theirs[block + k]) = (of_a[k], of_b[k]) }
     for k in 0..2 * block {
-      product = points[(mine[k] | theirs[k]) % (codes * codes)] * factors[k]
+      product = points[mine[k] * codes + theirs[k]] * factors[k]
       earned[k] = T.from_score(product)
     }
 
@@ -117,7 +118,7 @@ pub inline fn PairTable.each_two<T: Lane>(
 }
 
 // A question past the end counts as skipped.
-pub fn code_of(candidate: Candidate, question: Size) -> u8 {
+pub fn code_of(candidate: Candidate, question: Size) -> Code {
   (candidate.choices.get(question) else none) else skipped
 }
 

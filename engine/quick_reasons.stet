@@ -192,7 +192,7 @@ simd fn ReasonTable.pass(self, sheet: Sheet, group: [Leader], previous: read Pas
     }
   }
 
-  var found = Pass { counts: [[0; lanes]; 3], keys: nearest }
+  var found = Pass { counts: [[0; lanes]; 3], keys: [[[0; lanes]; per_pass]; 3] }
   for kind in 0..3 {
     for i in 0..per_pass {
       for k in 0..lanes {

@@ -50,7 +50,7 @@ type Case {
   contenders: [Size],
   places: Size,
   cutoff: u32,
-  base: Int,
+  base: Int where -(1 << 32) < it < 1 << 32,
 }
 
 // Counts one voter. There has to be a candidate.
@@ -77,7 +77,7 @@ pub fn Removals.add(edit self, table: PointsTable, sheet: Sheet, scores: Scores,
   }
 }
 
-inline fn Case.lane_of<T: Lane>(self, score: u32) -> T { T.from_score(u32(score - @base)) }
+inline fn Case.lane_of<T: Lane>(self, score: u32) -> T { T.from_score(score - @base) }
 
 // Counts one block of questions. Returns false, and counts nothing, if a count fills its lane.
 simd fn Case.count<T: Lane>(self, at: Size, edit rows: Rows<T>, edit changes: Changes) -> Bool {
@@ -132,10 +132,7 @@ inline fn Case.rescore<T: Lane>(
   @table.each_two<T>(@sheet, at, @contenders, (i, a, b, earned) => {
     (of_a, of_b) = (@lane_of<T>(@scores.of(a)), @lane_of<T>(@scores.of(b)))
     var was = [zero; 2 * block], now = [zero; 2 * block]
-    for k in 0..2 * block {
-      was[k] = if k < block { of_a } else { of_b }
-    }
-
+    for k in 0..block { (was[k], was[block + k]) = (of_a, of_b) }
     for k in 0..2 * block { now[k] = was[k] - earned[k] }
     for k in 0..2 * block { best[k] = max(best[k], now[k]) }
     (before[i], after[i]) = (was, now)
@@ -160,10 +157,10 @@ inline fn Case.rescore<T: Lane>(
 // Finds each question's nth best score a bit at a time, given that it's from `low` to
 // `low + range`.
 inline fn nth_best<T: Lane>(rows: [Row<T>], n: Size, low: u32, range: u16) -> Row<T> {
-  (zero, one, enough) = (T.from_score(0), T.from_score(1), T.from_score(u32(n)))
+  (zero, one, enough) = (T.from_score(0), T.from_score(1), T.from_score(n))
   var found = [T.from_score(low); 2 * block]
   for bit in reverse 0..range.bit_width() {
-    step = T.from_score(u32(1) << bit)
+    step = T.from_score(1 << bit)
     var guess = [zero; 2 * block], counts = [[zero; 2 * block]; 2]
     for k in 0..2 * block { guess[k] = found[k] + step }
     for start in 0..rows.size - stride + 1 by stride {
