@@ -129,12 +129,7 @@ inline fn listed(first: Pass, later: [Pass], kind: Size, k: Size, limit: Size) -
   size = min(Int(first.counts[kind][k]), limit)
   if size == 0 { return [] }
 
-  var found: List<Reason> = [
-    reason_of(first.keys[kind][0][k]),
-    reason_of(first.keys[kind][1][k]),
-    reason_of(first.keys[kind][2][k]),
-  ]
-
+  var found = List.filled_by(per_pass, i => reason_of(first.keys[kind][i][k]))
   found.truncate(size)
   for pass in later {
     for i in 0..min(Int(pass.counts[kind][k]), limit - found.size) {
