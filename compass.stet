@@ -65,15 +65,15 @@ pub fn Compass.new(take questionnaire: Questionnaire, take candidates: List<Cand
 
 // Returns every candidate's score, in the candidates' order, or none for too few answers.
 pub fn Compass.scores(self, voter: Voter) -> List<u32>? fails BadAnswers {
-  tested claim succeeds == @questionnaire.fits_voter(voter)
-  tested claim if succeeds { (result is none) == @questionnaire.is_too_few(voter) }
+  claim succeeds == @questionnaire.fits_voter(voter)
+  claim if succeeds { (result is none) == @questionnaire.is_too_few(voter) }
   tested claim if succeeds and result is some(scores) {
     scores.size == @candidates.size and every at, candidate in @candidates {
       scores[at] == proved.score(@questionnaire.scale, voter, candidate.choices)
     }
   }
 
-  var sheet = Sheet.new(@questionnaire)
+  var sheet = @table.blank_sheet()
   sheet.read(@questionnaire, voter)
   if sheet.answered < @questionnaire.min_answers { return none }
 
@@ -100,8 +100,8 @@ pub fn Compass.score_all(self, voters: [Voter]) -> List<List<u32>?> fails BadVot
 // as many places as there are candidates.
 pub fn Compass.rank(self, voter: Voter, options: Options = Options {}) -> Ranking?
     fails BadAnswers {
-  tested claim succeeds == @questionnaire.fits_voter(voter)
-  tested claim if succeeds { (result is none) == @questionnaire.is_too_few(voter) }
+  claim succeeds == @questionnaire.fits_voter(voter)
+  claim if succeeds { (result is none) == @questionnaire.is_too_few(voter) }
   tested claim if succeeds and result is some(ranking) {
     every found in ranking.matches {
       found.rank
@@ -109,7 +109,7 @@ pub fn Compass.rank(self, voter: Voter, options: Options = Options {}) -> Rankin
     }
   }
 
-  var sheet = Sheet.new(@questionnaire)
+  var sheet = @table.blank_sheet()
   sheet.read(@questionnaire, voter)
   if sheet.answered < @questionnaire.min_answers { return none }
 
@@ -179,7 +179,7 @@ internal inline fn Compass.each_ranked(
   end: Size,
   visit: fn(Size, Sheet),
 ) -> ignorable Size fails BadVoter {
-  var sheet = Sheet.new(@questionnaire), ranked: Size = 0
+  var sheet = @table.blank_sheet(), ranked: Size = 0
   for at in start..end {
     if voters.get(at + 4) is some(later) {
       later.answers.prefetch(0)

@@ -18,6 +18,7 @@ pub type PointsTable {
   row_size: Size,
   questions: Size,
   choices: Size,
+  best_points: List<u8>,  // By the voter's choice.
   pub readonly candidates: Size,
   pub readonly by_pairs: PairTable?,         // A faster way, for a short scale and light weights.
   pub readonly quick_reasons: ReasonTable?,  // The same for reasons. It needs `by_pairs` to apply.
@@ -51,11 +52,14 @@ pub fn PointsTable.new(scale: Scale, questions: Size, field: [Candidate]) -> Poi
     row_size,
     questions,
     choices: scale.choices,
+    best_points: List.filled_by(scale.choices, choice => scale.best_points(u8(choice))),
     candidates: field.size,
     by_pairs,
     quick_reasons,
   }
 }
+
+pub fn PointsTable.blank_sheet(self) -> Sheet { Sheet.new(@questions, @best_points) }
 
 // Returns the faster table, if there is one and this voter's weights are light enough for it.
 pub inline fn PointsTable.pairs_for(self, sheet: Sheet) -> read PairTable? {

@@ -4,7 +4,7 @@ import ../questionnaire { BadAnswers, Questionnaire, Voter }
 // Vector code takes this many questions at a time.
 pub const block = 32
 
-// One voter's answers, by question. A skip has a weight of 0, and so does the padding that fills
+// One voter's answers, by question. A skip is all zeros, and so is the padding that fills
 // the last block. A batch reads one voter after another into the same sheet.
 pub type Sheet {
   pub readonly choices: List<u8>,
@@ -17,13 +17,14 @@ pub type Sheet {
   best_points: List<u8>,  // By the voter's choice.
 }
 
-pub fn Sheet.new(form: Questionnaire) -> Sheet {
-  size = form.questions.round_up(block)
+// `best_points` has an entry for each choice on the scale.
+pub fn Sheet.new(questions: Size, take best_points: List<u8>) -> Sheet {
+  size = questions.round_up(block)
   Sheet {
     choices: List.filled(size, u8(0)),
     weights: List.filled(size, u8(0)),
     most: List.filled(size, u16(0)),
-    best_points: List.filled_by(form.scale.choices, choice => form.scale.best_points(u8(choice))),
+    best_points,
   }
 }
 
@@ -31,8 +32,8 @@ pub fn Sheet.new(form: Questionnaire) -> Sheet {
 pub fn Sheet.read(edit self, form: Questionnaire, voter: Voter) fails BadAnswers {
   require @best_points.size == form.scale.choices
 
-  tested claim succeeds == form.fits_voter(voter)
-  tested claim if succeeds { @answered == voter.answers.count(entry => entry is not none) }
+  claim succeeds == form.fits_voter(voter)
+  claim if succeeds { @answered == voter.answers.count(entry => entry is not none) }
 
   if voter.answers.size != form.questions { fail :wrong_size(voter.answers.size) }
 
