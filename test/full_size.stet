@@ -1,5 +1,5 @@
 // Compares the package with the plain version on elections of real size, and at the limits.
-import compass { Compass, Options, Reason }
+import compass { BadVoter, Compass, Options, Reason }
 import random
 import compass/audit
 import compass/made_up { Population }
@@ -67,11 +67,40 @@ fn check_audit(election: Election) {
   check(audit.question_sway(tested, election.voters) == plain.sways(election, 10), "sways")
 }
 
+// Only a built program shares a batch among threads, where a later part can fail first.
+fn check_large_batch(shape: Shape) {
+  election = election_of(shape, 0)
+  tested = Compass.new(election.form, election.field)
+  population = Population { size: 5000, max_weight: shape.max_weight }
+  var voters = made_up.voters(tested, population)
+  check(voters == plain.voters(election.form, election.field, population), "made-up voters")
+  check(tested.rank_all(voters) == voters.map(voter => tested.rank(voter)), "a batch's rankings")
+
+  first = 1263  // The last voter of a part.
+  for at in first..voters.size { voters[at].answers.clear() }
+  check(at_fault(() => tested.score_all(voters).size) == first, "the fault in scores")
+  check(at_fault(() => tested.rank_all(voters).size) == first, "the fault in rankings")
+  check(at_fault(() => audit.fence_sitters(tested, voters).size) == first, "the fault in trials")
+  check(at_fault(() => audit.question_sway(tested, voters).size) == first, "the fault in sways")
+}
+
+fn at_fault<E>(call: fn() -> Size fails BadVoter | E) -> Size? fails E {
+  _ = call() catch BadVoter { voter, .. } { return voter }
+  none
+}
+
 fn main() {
   nation = Shape { choices: 5, questions: 30, candidates: 2500, max_weight: 3 }
   sliders = Shape { choices: 256, questions: 40, candidates: 300, max_weight: 255 }
   check_rankings(election_of(nation, 100))
   check_audit(election_of(nation, 2))
+  check_large_batch(nation)
+
+  // Its scores don't fit in bytes, and its questions take two blocks.
+  longer = Shape { choices: 7, questions: 60, candidates: 200, max_weight: 10 }
+  check_rankings(election_of(longer, 100))
+  check_audit(election_of(longer, 10))
+
   check_rankings(election_of(sliders, 100))
   check_audit(election_of(sliders, 20))
   check_rankings(
