@@ -55,17 +55,24 @@ Choices, questions and candidates are counted from 0, and the package never sees
 An audit is only as realistic as its voters, and its verdict has no margin for chance. So use a large batch, try several values of `loyalty`, and read the counts.
 
 ## Speed
-Scoring puts a candidate in each vector lane, and batches use all cores. These are the times for a million voters, 2,500 candidates and 30 questions, on a 2.1 GHz Xeon with AVX-512. They vary by about a third between runs. To repeat them, run `stet build bench/main.stet -o tmp/bench` and then `tmp/bench`.
+Scoring puts a candidate in each vector lane, and batches use all cores. These times are for four cores of a 2.7 GHz Xeon with AVX-512, and vary by about a third between runs. To repeat them, build a file in bench/, as in `stet build bench/election.stet -o tmp/election`, and run it.
 
-| | One core | Four cores |
+| A million voters, 30 questions | 2,500 candidates (bench/main.stet) | 14 fields of 100 to 2,500 (bench/election.stet), in all |
 |-|-:|-:|
-| All scores by the plain version, scaled up from 10,000 voters | 230 s | |
-| All scores | 4 s | 1.2 s |
-| Top 10, with reasons | 9 s | 3 s |
-| Fence-sitters | 6 s | 1.8 s |
-| Removing each question | 12 s | 3.9 s |
+| All scores by the plain version, on one core | 190 s | |
+| Making up the voters | | 0.6 s |
+| All scores | 0.6 s | 1.8 s |
+| Top 10, with reasons | 0.8 s | 8 s |
+| Fence-sitters | 0.3 s | 1.2 s |
+| Removing each question | 0.4 s | 2.2 s |
 
-A compass takes about questions × choices × candidates bytes, with the candidates rounded up to a multiple of 128.
+The whole election takes 14 s, and about twice that without AVX-512. It peaks at 237 MB, nearly all of which is the caller's million voters and one batch of scores.
+
+Most of the time for rankings goes on freeing their many small lists, which the caller does on one core. If you only need a summary of each, `parallel.map(voters, voter => summary(compass.rank(voter)))` frees them on all cores, and takes about half as long as `rank_all`.
+
+The fastest code is for a scale of up to 7 choices, with points and weights of up to 15 whose product is at most 127. Its reasons are for up to 127 questions. Anything else gets the same answers from more general code, which takes several times as long. bench/shapes.stet times such elections, and tiny ones.
+
+A compass takes about questions × (choices + 2) × candidates bytes, with the candidates rounded up to a multiple of 128, and up to 20 KB for tables.
 
 ## What's proved, and what's tested
 Proved of the code:
@@ -77,8 +84,12 @@ Proved of the definitions of score and rank in proved.stet, for every table of p
 - Equal scores share a rank, a higher score gets a better one, and the candidates' order changes no rank.
 
 Only tested:
-- That the vector code gives exactly those scores and ranks, and that batches do.
+- That the vector code gives exactly those scores and ranks.
+- That a batch gives each voter the same result as a single call, and names the first voter at fault.
 - Who makes the top places, the reasons, and every count in the audit. All are compared with test/plain.stet on generated elections, and at full size by test/full_size.stet. Build that one as you would the demo to compare them on your processor's own vector instructions.
-- The points of `Scale.by_distance`, and the made-up voters.
+- The points of `Scale.by_distance`, and the made-up voters, who are compared with ones drawn one at a time from `random`.
 
-Indexes and arithmetic that aren't proved safe are checked at run time. The exception is the two additions in the scoring loop, which the limits above keep from overflowing, and which are tested at those limits.
+Indexes and arithmetic that aren't proved safe are checked at run time, with these exceptions, which are tested at their limits:
+- The two additions in the general scoring loop, which the limits above keep from overflowing.
+- Scores and counts that are kept in bytes. They stop at 255, and a result that needs more is worked out again in 32 bits.
+- The random numbers, and the distances between reasons' keys, which are meant to wrap.
