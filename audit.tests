@@ -1,5 +1,8 @@
 import ./compass { parts }
-import ./helpers { any_election, any_long_election, candidate_of, five_point, voter_of }
+import ./helpers {
+  any_election, any_long_election, candidate_of, each_pair_of_kinds, five_point, in_one_part,
+  voter_of,
+}
 import ./made_up { Population }
 import ./test/plain { Election }
 import ./scale { Scale }
@@ -94,7 +97,7 @@ test "an audit refuses bad input, and having nothing to count" {
 }
 
 test "trials equal the plain version's" (seed: u32, places: SomePlaces, is_long: Bool) {
-  election = if is_long { any_long_election(seed) } else { any_election(seed) }
+  election = in_one_part(if is_long { any_long_election(seed) } else { any_election(seed) })
   if not has_something_to_audit(election) { return }
 
   compass = Compass.new(election.form, election.field)
@@ -144,7 +147,7 @@ test "removing the only question leaves nobody ranked" {
 }
 
 test "sways equal the plain version's" (seed: u32, places: SomePlaces, is_long: Bool) {
-  election = if is_long { any_long_election(seed) } else { any_election(seed) }
+  election = in_one_part(if is_long { any_long_election(seed) } else { any_election(seed) })
   if not has_something_to_audit(election) { return }
 
   compass = Compass.new(election.form, election.field)
@@ -168,4 +171,15 @@ test "sways add up over a large batch" {
   election = crowded_election()
   compass = Compass.new(election.form, election.field)
   expect question_sway(compass, election.voters, 3) == plain.sways(election, 3)
+}
+
+test "what a voter adds to an audit doesn't depend on who came before" {
+  election = each_pair_of_kinds()
+  if not has_something_to_audit(election) { return }
+
+  compass = Compass.new(election.form, election.field)
+  (newcomer, places) = (candidate_of("00440-44"), each(1, 3))
+  expect try_candidates(compass, [newcomer], election.voters, places)
+    == [plain.trial(election, newcomer, places)]
+  expect question_sway(compass, election.voters, places) == plain.sways(election, places)
 }

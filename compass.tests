@@ -1,5 +1,8 @@
 import random
-import ./helpers { any_election, any_long_election, candidate_of, five_point, voter_of }
+import ./helpers {
+  any_election, any_long_election, candidate_of, each_pair_of_kinds, five_point, in_one_part,
+  voter_of,
+}
 import ./test/plain
 import ./questionnaire { Answer }
 import ./scale { Scale }
@@ -40,12 +43,22 @@ test "the first voter at fault is named, whichever parts of a batch the faults a
 }
 
 test "scores equal the plain version's" (seed: u32, is_long: Bool) {
-  election = if is_long { any_long_election(seed) } else { any_election(seed) }
+  election = in_one_part(if is_long { any_long_election(seed) } else { any_election(seed) })
   batch = Compass.new(election.form, election.field).score_all(election.voters)
   for at, voter in election.voters {
     scores = batch[at].map(row => row.map(score => Int(score)))
     expect scores == plain.scores(election.form, election.field, voter)
   }
+}
+
+test "a voter's results in a batch don't depend on who came before" {
+  election = each_pair_of_kinds()
+  compass = Compass.new(election.form, election.field)
+  options = Options { places: each(1, 3) }
+  expect compass.score_all(election.voters).map(row => row.map(all => all.map(score => Int(score))))
+    == election.voters.map(voter => plain.scores(election.form, election.field, voter))
+  expect compass.rank_all(election.voters, options)
+    == election.voters.map(voter => compass.rank(voter, options))
 }
 
 test "scores are exact on both sides of the 8-bit limit" {
@@ -110,7 +123,7 @@ test "the winner is found at every position in the field" {
 type SomePlaces = Int where 1 <= it <= 40
 
 test "rankings equal the plain version's" (seed: u32, places: SomePlaces, is_long: Bool) {
-  election = if is_long { any_long_election(seed) } else { any_election(seed) }
+  election = in_one_part(if is_long { any_long_election(seed) } else { any_election(seed) })
   batch = Compass.new(election.form, election.field).rank_all(election.voters, Options { places })
   for at, voter in election.voters {
     scores = plain.scores(election.form, election.field, voter) else {
@@ -186,8 +199,11 @@ type FewReasons = Int where 0 <= it <= 9
 test "reasons equal the plain version's" (seed: u32, limit: FewReasons, is_long: Bool) {
   election = if is_long { any_long_election(seed) } else { any_election(seed) }
   compass = Compass.new(election.form, election.field)
-  for voter in election.voters {
-    ranking = compass.rank(voter, Options { places: 2, reasons: limit }) else continue
+  options = Options { places: 2, reasons: limit }
+  batch = compass.rank_all(in_one_part(election).voters, options)
+  for at, voter in election.voters {
+    expect batch[at] == compass.rank(voter, options)
+    ranking = batch[at] else continue
     for found in ranking.matches {
       (agreements, disagreements, unanswered) =
         plain.reasons(election.form, voter, election.field[found.candidate])

@@ -1,6 +1,6 @@
 // Short ways to write answers in tests, and whole elections that are drawn from a seed.
 import random
-import ./compass { Compass }
+import ./compass { Compass, parts }
 import ./questionnaire { Answer, Candidate, QuestionCount, Questionnaire, Voter }
 import ./scale { Scale }
 import ./test/plain { Election }
@@ -23,6 +23,35 @@ pub fn voter_of(choices: Str, weights: [u8] = []) -> Voter {
 // A compass on a five-point scale, where a voter has to answer half of the questions.
 pub fn five_point(field: [Str]) -> Compass {
   Compass.new(Questionnaire.new(Scale.by_distance(5), field[0].size), field.map(candidate_of))
+}
+
+// A batch gives each of its parts fresh buffers. So this adds voters who skip everything, until the
+// election's own are all in the first part, and each gets the buffers that the one before it left.
+pub fn in_one_part(election: Election) -> Election {
+  blank = Voter { answers: List<Answer?>.filled(election.form.questions, none) }
+  padding = List.filled((parts - 1) * election.voters.size, blank)
+  Election { ..election, voters: election.voters + padding }
+}
+
+// A voter for each way of scoring, on a five-point scale with eight questions.
+fn voters_of_each_kind() -> List<Voter> {
+  [
+    voter_of("01234012"),                                     // The scores fit in bytes.
+    voter_of("4-3-2-0-", [2, 1, 3]),                          // So do these, with skips.
+    voter_of("00440044", List.filled(8, u8(9))),              // Bytes are tried, and fill up.
+    voter_of("13131313", List.filled(8, u8(9))),              // Bytes are tried, and are enough.
+    voter_of("44004400", List.filled(8, u8(15))),             // They're added up in runs of bytes.
+    voter_of("04040404", [255, 1, 200, 16, 255, 255, 3, 9]),  // They need the general code.
+    voter_of("2------4", [255]),                              // There are too few answers.
+  ]
+}
+
+// Two of those voters in a row, for every choice of the two.
+pub fn each_pair_of_kinds() -> Election {
+  compass = five_point(["00440044", "44004400", "0404-404", "22222222", "01234012", "3-1-3-1-"])
+  kinds = voters_of_each_kind()
+  voters = [kinds[each(0..kinds.size)], kinds[each(0..kinds.size)]]
+  in_one_part(Election { form: compass.questionnaire, field: compass.candidates, voters })
 }
 
 // Short scales make ties, and heavy weights with large points overflow 8 or 16 bits. The fields'
