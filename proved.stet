@@ -3,14 +3,35 @@
 import ./questionnaire { Answer, Candidate, Voter }
 import ./scale { Choice, Scale }
 
+// What a candidate's answer is worth to a voter who chose `mine`, before the weight.
+pub spec fn points(scale: Scale, mine: Int, theirs: Choice?) -> Int {
+  claim 0 <= result <= 255
+
+  column = theirs else return 0
+  row = scale.rows.get(mine) else return 0
+  row.get(column) else 0
+}
+
+// The same for the best answer that a candidate could give.
+pub spec fn ideal_points(scale: Scale, mine: Int) -> Int {
+  claim 0 <= result <= 255
+
+  row = scale.rows.get(mine) else return 0
+  row.max() else 0
+}
+
 // What one question adds to a score.
-spec fn earned(scale: Scale, answer: Answer?, choice: Choice?) -> Int {
+pub spec fn earned(scale: Scale, answer: Answer?, choice: Choice?) -> Int {
   claim result >= 0
 
   given = answer else return 0
-  column = choice else return 0
-  row = scale.rows.get(given.choice) else return 0
-  Int(given.weight) * (row.get(column) else 0)
+  Int(given.weight) * points(scale, given.choice, choice)
+}
+
+// What it adds to an ideal candidate's.
+pub spec fn at_stake(scale: Scale, answer: Answer?) -> Int {
+  given = answer else return 0
+  Int(given.weight) * ideal_points(scale, given.choice)
 }
 
 pub spec fn score(scale: Scale, voter: Voter, choices: [Choice?]) -> Int {

@@ -1,5 +1,7 @@
 // Checks a voter's answers, and lays them out for vector code.
+import ../proved
 import ../questionnaire { BadAnswers, Questionnaire, Voter }
+import ../scale { Choice, Scale }
 
 // Vector code takes this many questions at a time.
 pub const block = 32
@@ -17,8 +19,72 @@ pub type Sheet {
   best_points: List<u8>,  // By the voter's choice.
 }
 
+// True if it was made for this scale and this many questions, whatever has been read into it.
+pub spec fn Sheet.is_for(self, scale: Scale, questions: Int) -> Bool {
+  1 <= questions <= 65_535
+    and questions <= @weights.size < questions + block
+    and @weights.size % block == 0
+    and @choices.size == @weights.size
+    and @most.size == @weights.size
+    and are_best_points(@best_points, scale)
+    and every question in questions..@weights.size {
+      @choices[question] == 0 and @weights[question] == 0 and @most[question] == 0
+    }
+}
+
+pub spec fn are_best_points(best_points: [u8], scale: Scale) -> Bool {
+  best_points.size == scale.choices
+    and every choice, best in best_points { best == proved.ideal_points(scale, choice) }
+}
+
+// True after a voter has been read without fault. It's all that the vector code relies on.
+pub spec fn Sheet.is_filled(self, scale: Scale, questions: Int) -> Bool {
+  @is_for(scale, questions) and every question in 0..@weights.size {
+    @choices[question] < scale.choices
+      and @weights[question] <= @max_weight
+      and @most[question] == @weights[question] * proved.ideal_points(scale, @choices[question])
+      and @most[question] <= @margin
+  }
+}
+
+// True if that was this voter.
+pub spec fn Sheet.holds(self, scale: Scale, voter: Voter) -> Bool {
+  @is_filled(scale, voter.answers.size)
+    and @answered == voter.answers.count(entry => entry is not none)
+    and @best_possible == voter.answers.sum(entry => proved.at_stake(scale, entry))
+    and every question, entry in voter.answers {
+      @choices[question] == (entry?.choice else 0) and @weights[question] == (entry?.weight else 0)
+    }
+}
+
+// What one question adds to the score of a candidate who made `theirs` choices.
+pub spec fn Sheet.earned(self, scale: Scale, theirs: [Choice?], question: Int) -> Int {
+  claim 0 <= result <= 255 * 255
+
+  Int(@weights.get(question) else 0)
+    * proved.points(scale, @choices.get(question) else 0, theirs.get(question) else none)
+}
+
+// What the questions before `end` add up to.
+pub spec fn Sheet.subtotal(self, scale: Scale, theirs: [Choice?], end: Int) -> Int {
+  decreases end
+  claim 0 <= result <= 255 * 255 * max(end, 0)
+
+  if end <= 0 {
+    0
+  } else {
+    @subtotal(scale, theirs, end - 1) + @earned(scale, theirs, end - 1)
+  }
+}
+
 // `best_points` has an entry for each choice on the scale.
 pub fn Sheet.new(questions: Size, take best_points: List<u8>) -> Sheet {
+  claim every scale: Scale {
+    if 1 <= questions <= 65_535 and are_best_points(best_points, scale) {
+      result.is_for(scale, questions)
+    }
+  }
+
   size = questions.round_up(block)
   Sheet {
     choices: List.filled(size, u8(0)),
@@ -34,6 +100,8 @@ pub fn Sheet.read(edit self, form: Questionnaire, voter: Voter) fails BadAnswers
 
   claim succeeds == form.fits_voter(voter)
   claim if succeeds { @answered == voter.answers.count(entry => entry is not none) }
+  claim if (old self).is_for(form.scale, form.questions) { @is_for(form.scale, form.questions) }
+  claim if (old self).is_for(form.scale, form.questions) and succeeds { @holds(form.scale, voter) }
 
   if voter.answers.size != form.questions { fail :wrong_size(voter.answers.size) }
 
@@ -42,6 +110,19 @@ pub fn Sheet.read(edit self, form: Questionnaire, voter: Voter) fails BadAnswers
   edit most = @most[..form.questions]
   var answered: Size = 0, max_weight = u8(0), margin = u16(0), best_possible = u32(0)
   for question, entry in voter.answers {
+    invariant if are_best_points(@best_points, form.scale) {
+      best_possible == voter.answers[..question].sum(done => proved.at_stake(form.scale, done))
+    }
+
+    invariant every done in 0..question {
+      choices[done] == (voter.answers[done]?.choice else 0)
+        and weights[done] == (voter.answers[done]?.weight else 0)
+        and choices[done] < @best_points.size
+        and most[done] == weights[done] * @best_points[choices[done]]
+        and weights[done] <= max_weight
+        and most[done] <= margin
+    }
+
     if entry is some(answer) {
       best = @best_points.get(answer.choice) else fail :off_scale(question)
       (choices[question], weights[question]) = (answer.choice, answer.weight)
@@ -56,4 +137,32 @@ pub fn Sheet.read(edit self, form: Questionnaire, voter: Voter) fails BadAnswers
   }
 
   (@answered, @max_weight, @margin, @best_possible) = (answered, max_weight, margin, best_possible)
+}
+
+// The sheet's subtotals lead up to the voter's score.
+pub proof fn adds_up_to_score(sheet: Sheet, scale: Scale, voter: Voter, theirs: [Choice?]) {
+  require sheet.holds(scale, voter)
+
+  claim sheet.subtotal(scale, theirs, voter.answers.size) == proved.score(scale, voter, theirs)
+
+  prove every end in 0..voter.answers.size + 1 {
+    sheet.subtotal(scale, theirs, end) == range_list(0, end).sum(question => {
+      proved.earned(scale, voter.answers.get(question) else none, theirs.get(question) else none)
+    })
+  }
+}
+
+pub proof fn earns_at_most(
+  sheet: Sheet,
+  scale: Scale,
+  questions: Int,
+  theirs: [Choice?],
+  question: Int,
+) {
+  require sheet.is_filled(scale, questions), 0 <= question < sheet.most.size
+
+  claim sheet.earned(scale, theirs, question) <= sheet.most[question]
+
+  prove proved.points(scale, sheet.choices[question], theirs.get(question) else none)
+    <= proved.ideal_points(scale, sheet.choices[question])
 }
