@@ -96,12 +96,16 @@ pub fn try_candidates(
   subtotals = in_parts(compass, voters, (start, end) => {
     var trials = List.filled(artificial.size, blank)
     var rivals = Scores.new(compass.table), own = Scores.new(newcomers.table)
-    ranked = compass.each_ranked(voters, start, end, (_, sheet) => {
+    var sheet = compass.table.blank_sheet(), ranked: Size = 0
+    for at in start..end {
+      if not compass.read_voter(voters, at, edit sheet) { continue }
+
+      ranked += 1
       rivals.fill(compass.table, sheet)
       own.fill(newcomers.table, sheet)
       cutoff = leaders.cutoff(rivals, places)
       for newcomer, edit trial in trials { trial.record(own.of(newcomer), rivals, cutoff, places) }
-    })
+    }
 
     (ranked, trials)
   })
@@ -157,14 +161,18 @@ pub fn question_sway(compass: Compass, voters: [Voter], places: Places = 10) -> 
   subtotals = in_parts(compass, voters, (start, end) => {
     var sways = copy blank, scores = Scores.new(compass.table)
     var removals = Removals.new(form.questions)
-    ranked = compass.each_ranked(voters, start, end, (_, sheet) => {
+    var sheet = compass.table.blank_sheet(), ranked: Size = 0
+    for at in start..end {
+      if not compass.read_voter(voters, at, edit sheet) { continue }
+
+      ranked += 1
       if sheet.answered - 1 < still_needed {
         for question, edit sway in sways { sway.unranked += Int(sheet.weights[question] > 0) }
       } else {
         scores.fill(compass.table, sheet)
         removals.add(compass.table, sheet, scores, places)
       }
-    })
+    }
 
     for edit sway in sways { sway.record(removals) }
     (ranked, sways)

@@ -2,6 +2,9 @@
 
 pub module
 
+part batches
+
+import parallel
 import ./engine/leaders { Leader, Picked }
 import ./engine/points { PointsTable }
 import ./engine/reasons
@@ -9,9 +12,6 @@ import ./engine/scores { Scores }
 import ./engine/sheet { Sheet }
 import ./proved
 import ./questionnaire { BadAnswers, Candidate, Questionnaire, Voter }
-
-// A batch is split into this many parts for the cores to share. Each part has its own buffers.
-internal const parts = 64
 
 // Each names the first one at fault, by its position in the list that was passed.
 pub data BadCandidate { candidate: Size, problem: BadAnswers }
@@ -82,18 +82,14 @@ pub fn Compass.scores(self, voter: Voter) -> List<u32>? fails BadAnswers {
   all.list()
 }
 
-// Scores a batch on all cores. The result takes four bytes for each voter and candidate.
-pub fn Compass.score_all(self, voters: [Voter]) -> List<List<u32>?> fails BadVoter {
-  var all = List<List<u32>?>.filled(voters.size, none)
-  all.parallel_chunks(part_size(voters), (start, edit part) => {
-    var found = Scores.new(@table)
-    @each_ranked(voters, start, start + part.size, (at, sheet) => {
-      found.fill(@table, sheet)
-      part[at - start] = found.list()
-    })
-  })
+pub spec fn Compass.are_scores(self, voter: Voter, scores: List<u32>?) -> Bool {
+  opaque
+  (scores is none) == @questionnaire.is_too_few(voter)
+}
 
-  all
+pub spec fn Compass.is_ranking(self, voter: Voter, ranking: Ranking?) -> Bool {
+  opaque
+  (ranking is none) == @questionnaire.is_too_few(voter)
 }
 
 // Returns the voter's best matches, or none for too few answers. To rank every candidate, ask for
@@ -152,46 +148,4 @@ fn Desk.rank(edit self, compass: Compass, sheet: Sheet, options: Options) -> Ran
   )
 
   Ranking { matches, best_possible: sheet.best_possible }
-}
-
-// Ranks a batch on all cores.
-pub fn Compass.rank_all(self, voters: [Voter], options: Options = Options {}) -> List<Ranking?>
-    fails BadVoter {
-  var all = List<Ranking?>.filled(voters.size, none)
-  all.parallel_chunks(part_size(voters), (start, edit part) => {
-    var desk = Desk.new(self)
-    @each_ranked(voters, start, start + part.size, (at, sheet) => {
-      part[at - start] = desk.rank(self, sheet, options)
-    })
-  })
-
-  all
-}
-
-internal fn part_size(voters: [Voter]) -> Size { max(voters.size.ceil_div(parts), 1) }
-
-// Checks the voters from `start` up to `end`, and visits each one who has enough answers. Returns
-// how many did.
-internal inline fn Compass.each_ranked(
-  self,
-  voters: [Voter],
-  start: Size,
-  end: Size,
-  visit: fn(Size, Sheet),
-) -> ignorable Size fails BadVoter {
-  var sheet = @table.blank_sheet(), ranked: Size = 0
-  for at in start..end {
-    if voters.get(at + 4) is some(later) {
-      later.answers.prefetch(0)
-      later.answers.prefetch(later.answers.size - 1)
-    }
-
-    sheet.read(@questionnaire, voters[at]) catch problem { fail BadVoter { voter: at, problem } }
-    if sheet.answered < @questionnaire.min_answers { continue }
-
-    visit(at, sheet)
-    ranked += 1
-  }
-
-  ranked
 }
