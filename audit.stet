@@ -98,6 +98,8 @@ pub fn try_candidates(
     var rivals = Scores.new(compass.table), own = Scores.new(newcomers.table)
     var sheet = compass.table.blank_sheet(), ranked: Size = 0
     for at in start..end {
+      invariant sheet.is_for(compass.table.scale, compass.table.questions)
+
       if not compass.read_voter(voters, at, edit sheet) { continue }
 
       ranked += 1
@@ -163,6 +165,8 @@ pub fn question_sway(compass: Compass, voters: [Voter], places: Places = 10) -> 
     var removals = Removals.new(form.questions)
     var sheet = compass.table.blank_sheet(), ranked: Size = 0
     for at in start..end {
+      invariant sheet.is_for(compass.table.scale, compass.table.questions)
+
       if not compass.read_voter(voters, at, edit sheet) { continue }
 
       ranked += 1

@@ -44,7 +44,7 @@ fn Compass.score_part(self, voters: [Voter], start: Size, edit part: [List<u32>?
 
   var sheet = @table.blank_sheet(), found = Scores.new(@table)
   for at in 0..part.size {
-    invariant @fits(voters, start, start + at)
+    invariant sheet.is_for(@table.scale, @table.questions), @fits(voters, start, start + at)
     invariant every done in 0..at { @are_scores(voters[start + done], part[done]) }
 
     if @read_voter(voters, start + at, edit sheet) {
@@ -98,7 +98,7 @@ fn Compass.rank_part(self, voters: [Voter], start: Size, options: Options, edit 
 
   var sheet = @table.blank_sheet(), desk = Desk.new(self)
   for at in 0..part.size {
-    invariant @fits(voters, start, start + at)
+    invariant sheet.is_for(@table.scale, @table.questions), @fits(voters, start, start + at)
     invariant every done in 0..at { @is_ranking(voters[start + done], part[done]) }
 
     if @read_voter(voters, start + at, edit sheet) {
@@ -168,6 +168,12 @@ internal fn Compass.refuse_first(self, voters: [Voter], size: Size, faults: [Bad
 internal inline fn Compass.read_voter(self, voters: [Voter], at: Size, edit sheet: Sheet) -> Bool
     fails BadVoter {
   require at < voters.size
+  proved require sheet.is_for(@table.scale, @table.questions)
+
+  claim sheet.is_for(@table.scale, @table.questions)
+  claim if succeeds {
+    sheet.holds(@table.scale, voters[at]) and @table.takes(sheet)
+  }
 
   claim succeeds == @questionnaire.fits_voter(voters[at])
   claim if fails fault { fault.voter == at }

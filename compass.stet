@@ -50,6 +50,8 @@ pub type Compass {
 }
   claim every candidate in @candidates { @questionnaire.fits_candidate(candidate) }
   claim @table == PointsTable.new(@questionnaire.scale, @questionnaire.questions, @candidates)
+  claim @table.scale == @questionnaire.scale, @table.questions == @questionnaire.questions
+  claim @table.field == @candidates
 
 pub fn Compass.new(take questionnaire: Questionnaire, take candidates: List<Candidate>) -> Compass
     fails BadCandidate {
@@ -121,6 +123,8 @@ fn Desk.new(compass: Compass) -> Desk {
 }
 
 fn Desk.rank(edit self, compass: Compass, sheet: Sheet, options: Options) -> Ranking {
+  proved require compass.table.takes(sheet)
+
   if compass.candidates.is_empty() {
     return Ranking { matches: [], best_possible: sheet.best_possible }
   }

@@ -1,10 +1,13 @@
 // Scores one voter against every candidate at once, with a candidate in each vector lane.
+part proofs/points
+
+import ../proved
 import ../questionnaire { Candidate }
 import ../scale { Scale }
 import ./lane { Lane }
 import ./pairs { PairTable }
 import ./quick_reasons { ReasonTable }
-import ./sheet { Sheet, block }
+import ./sheet { Sheet, are_best_points, block, choices_at, earns_at_most, skips_add_nothing }
 
 // This many 16-bit sums stay in registers: eight of AVX2's sixteen.
 const tile = 128
@@ -16,27 +19,79 @@ const lane_limit = 65_535
 pub type PointsTable {
   bytes: List<u8>,
   row_size: Size,
-  questions: Size,
+  pub readonly questions: Size,
   choices: Size,
   best_points: List<u8>,  // By the voter's choice.
   pub readonly candidates: Size,
   pub readonly by_pairs: PairTable?,         // A faster way, for a short scale and light weights.
   pub readonly quick_reasons: ReasonTable?,  // The same for reasons. It needs `by_pairs` to apply.
+  pub readonly scale: ProofOnly<Scale>,
+  pub readonly field: ProofOnly<List<Candidate>>,
 }
+  claim 1 <= @questions <= 65_535, @choices == @scale.choices, @candidates == @field.size
+  claim @candidates <= @row_size < @candidates + tile, @row_size % tile == 0
+  claim are_best_points(@best_points, @scale)
+  claim has_rows(@bytes, @row_size, @scale, @field, @questions * @choices)
+
+// True if `bytes` is the first `rows` rows of the table.
+spec fn has_rows(bytes: [u8], row_size: Int, scale: Scale, field: [Candidate], rows: Int) -> Bool {
+  opaque
+  bytes.size == rows * row_size and every row in 0..rows {
+    is_row(bytes, row * row_size, row_size, scale, field, row / scale.choices, row % scale.choices)
+  }
+}
+
+spec fn is_row(
+  bytes: [u8],
+  start: Int,
+  row_size: Int,
+  scale: Scale,
+  field: [Candidate],
+  question: Int,
+  choice: Int,
+) -> Bool {
+  0 <= start <= bytes.size - row_size and every at in 0..row_size {
+    bytes[start + at] == proved.points(scale, choice, choices_at(field, at).get(question) else none)
+  }
+}
+
+// What the table and a voter's sheet say that a candidate has earned before the question `end`.
+pub spec fn PointsTable.subtotal(self, sheet: Sheet, at: Int, end: Int) -> Int {
+  sheet.subtotal(@scale, choices_at(@field, at), end)
+}
+
+pub spec fn PointsTable.takes(self, sheet: Sheet) -> Bool { sheet.is_filled(@scale, @questions) }
 
 // One answered question's part in a voter's scores. `most` is the most that it can add to one.
 pub data Term { question: Size, row_start: Size, choice: u8, weight: u8, most: u16 }
 
 // The candidates have to fit the scale and the number of questions.
 pub fn PointsTable.new(scale: Scale, questions: Size, field: [Candidate]) -> PointsTable {
+  proved require 1 <= questions <= 65_535
+  claim result.scale == scale, result.field == field, result.questions == questions
+
   row_size = field.size.round_up(tile)
   var bytes = List<u8>()
   bytes.reserve(questions * scale.choices * row_size)
   for question in 0..questions {
+    invariant has_rows(bytes, row_size, scale, field, question * scale.choices)
+
     column = field.map(candidate => candidate.choices[question])
     for voter_choice in 0..scale.choices {
-      for choice in column { bytes.push(scale.points(u8(voter_choice), choice)) }
+      invariant has_rows(bytes, row_size, scale, field, question * scale.choices + voter_choice)
+
+      spec before = bytes
+      for done, choice in column {
+        invariant bytes.size == before.size + done, before.is_prefix_of(bytes)
+        invariant every at in 0..done {
+          bytes[before.size + at] == proved.points(scale, voter_choice, column[at])
+        }
+
+        bytes.push(scale.points(u8(voter_choice), choice))
+      }
+
       bytes.grow_by(row_size - field.size, 0)
+      proof one_more_row(before, bytes, row_size, scale, field, question, voter_choice)
     }
   }
 
@@ -56,10 +111,16 @@ pub fn PointsTable.new(scale: Scale, questions: Size, field: [Candidate]) -> Poi
     candidates: field.size,
     by_pairs,
     quick_reasons,
+    scale: proof_only(scale),
+    field: proof_only(field),
   }
 }
 
-pub fn PointsTable.blank_sheet(self) -> Sheet { Sheet.new(@questions, @best_points) }
+pub fn PointsTable.blank_sheet(self) -> Sheet {
+  claim result.is_for(@scale, @questions)
+
+  Sheet.new(@questions, @best_points)
+}
 
 // Returns the faster table, if there is one and this voter's weights are light enough for it.
 pub inline fn PointsTable.pairs_for(self, sheet: Sheet) -> read PairTable? {
@@ -67,11 +128,35 @@ pub inline fn PointsTable.pairs_for(self, sheet: Sheet) -> read PairTable? {
   if sheet.max_weight <= by_pairs.max_weight { by_pairs } else { none }
 }
 
+// The question that follows the first `count` terms.
+pub spec fn end_of(terms: [Term], count: Int) -> Int {
+  if 0 < count <= terms.size { terms[count - 1].question + 1 } else { 0 }
+}
+
+// True if there's a term for each question before `end` that the voter answered, in order.
+pub spec fn PointsTable.has_terms(self, sheet: Sheet, terms: [Term], end: Int) -> Bool {
+  end_of(terms, terms.size) <= end
+    and sheet.skips(end_of(terms, terms.size), end)
+    and every i, term in terms {
+      end_of(terms, i) <= term.question < @questions
+        and sheet.skips(end_of(terms, i), term.question)
+        and sheet.choices.get(term.question) == term.choice
+        and sheet.weights.get(term.question) == term.weight
+        and sheet.most.get(term.question) == term.most
+        and term.weight > 0
+        and term.row_start == (term.question * @choices + term.choice) * @row_size
+    }
+}
+
 // Returns a term for each question that the voter answered, in order.
 pub fn PointsTable.terms(self, sheet: Sheet) -> List<Term> {
+  claim if @takes(sheet) { @has_terms(sheet, result, sheet.weights.size) }
+
   var terms = List<Term>()
   terms.reserve(sheet.answered)
   for question, weight in sheet.weights {
+    invariant if @takes(sheet) { @has_terms(sheet, terms, question) }
+
     if weight == 0 { continue }
 
     choice = sheet.choices[question]
@@ -124,31 +209,85 @@ fn PointsTable.earned_by_two<T: Lane>(
 
 // Gives each candidate's score, and then zeros up to a whole tile. The terms are added in runs that
 // can't overflow a 16-bit lane, and an ordinary questionnaire needs only one run.
-pub fn PointsTable.fill_scores(self, terms: [Term], edit scores: List<u32>) {
+pub fn PointsTable.fill_scores(self, sheet: Sheet, edit scores: List<u32>) {
+  proved require @takes(sheet)
+  claim scores.size >= @candidates, scores.size % tile == 0
+  claim every at, score in scores { score == @subtotal(sheet, at, @questions) }
+
+  terms = @terms(sheet)
   scores.clear()
   scores.grow_by(@row_size, 0)
   var run_start = 0, run_most = 0
-  for at, term in terms {
+  for next, term in terms {
+    invariant 0 <= run_start <= next, scores.size == @row_size
+    invariant run_most == most_of(terms[run_start..next]), run_most <= lane_limit
+    invariant every at, score in scores { score == sum_of(@bytes, terms[..run_start], at) }
+
     if run_most + term.most > lane_limit {
-      add_run(@bytes, terms[run_start..at], edit scores)
-      (run_start, run_most) = (at, 0)
+      proof run_fits(self, sheet, terms, run_start, next)
+      add_run(@bytes, terms[run_start..next], edit scores)
+      (run_start, run_most) = (next, 0)
     }
 
     run_most += term.most
   }
 
+  proof run_fits(self, sheet, terms, run_start, terms.size)
   add_run(@bytes, terms[run_start..], edit scores)
+  prove every at in 0..scores.size {
+    sum_of(@bytes, terms, at) == @subtotal(sheet, at, @questions)
+  } by {
+    terms_add_up(self, sheet, terms, terms.size, at)
+    skips_add_nothing(sheet, @scale, choices_at(@field, at), end_of(terms, terms.size), @questions)
+  }
 }
 
-// Neither `+%` ever wraps. The caller keeps a run within 16 bits, and QuestionCount keeps a whole
-// score within 32. A plain `+` would test every lane.
+spec fn most_of(terms: [Term]) -> Int { terms.sum(term => term.most) }
+
+spec fn Term.earned(self, bytes: [u8], at: Int) -> Int {
+  claim result >= 0
+
+  Int(bytes.get(@row_start + at) else 0) * @weight
+}
+
+spec fn sum_of(bytes: [u8], terms: [Term], at: Int) -> Int {
+  claim result >= 0
+
+  terms.sum(term => term.earned(bytes, at))
+}
+
+// The claim's sum is exact, so neither `+%` ever wraps. A plain `+` would test every lane.
 simd fn add_run(bytes: [u8], run: [Term], edit scores: [u32]) {
   require scores.size % tile == 0
+  proved require every at, score in scores {
+    sum_of(bytes, run, at) <= lane_limit and score + sum_of(bytes, run, at) < 1 << 32
+  }
+
+  claim scores.size == old scores.size
+  claim every at, score in scores { score == (old scores)[at] + sum_of(bytes, run, at) }
 
   for start in 0..scores.size by tile {
+    invariant every at, score in scores {
+      score == (old scores)[at] + if at < start { sum_of(bytes, run, at) } else { 0 }
+    }
+
+    prove start % tile == 0, start + tile <= scores.size
+    prove every k in 0..tile { sum_of(bytes, run, start + k) <= lane_limit } by {
+      prove (old scores)[start + k] >= 0
+    }
+
     var sums = [u16(0); tile]
-    for term in run {
+    for done, term in run {
+      invariant every k in 0..tile { sums[k] == sum_of(bytes, run[..done], start + k) }
+
       points = bytes[term.row_start + start..][..tile]
+      prove every k in 0..tile {
+        sums[k] + Int(points[k]) * term.weight == sum_of(bytes, run[..done + 1], start + k)
+          and sum_of(bytes, run[..done + 1], start + k) <= lane_limit
+      } by {
+        prefix_is_less(bytes, run, done + 1, start + k)
+      }
+
       for k in 0..tile { sums[k] = sums[k] +% u16(points[k]) * u16(term.weight) }
     }
 

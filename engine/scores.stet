@@ -29,6 +29,8 @@ pub fn Scores.new(table: PointsTable) -> Scores {
 
 // `table` has to be the one that these were made for.
 pub fn Scores.fill(edit self, table: PointsTable, sheet: Sheet) {
+  proved require table.takes(sheet)
+
   if table.pairs_for(sheet) is some(by_pairs) {
     by_pairs.prepare(sheet, edit @lookups)
     if sheet.best_possible <= worth_trying {
@@ -39,7 +41,7 @@ pub fn Scores.fill(edit self, table: PointsTable, sheet: Sheet) {
 
     @add_in_runs(by_pairs, sheet)
   } else {
-    table.fill_scores(table.terms(sheet), edit @wide)
+    table.fill_scores(sheet, edit @wide)
   }
 
   (@is_narrow, @best) = (false, highest(@wide))

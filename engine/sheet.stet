@@ -1,6 +1,6 @@
 // Checks a voter's answers, and lays them out for vector code.
 import ../proved
-import ../questionnaire { BadAnswers, Questionnaire, Voter }
+import ../questionnaire { BadAnswers, Candidate, Questionnaire, Voter }
 import ../scale { Choice, Scale }
 
 // Vector code takes this many questions at a time.
@@ -55,6 +55,15 @@ pub spec fn Sheet.holds(self, scale: Scale, voter: Voter) -> Bool {
     and every question, entry in voter.answers {
       @choices[question] == (entry?.choice else 0) and @weights[question] == (entry?.weight else 0)
     }
+}
+
+pub spec fn Sheet.skips(self, start: Int, end: Int) -> Bool {
+  every question in start..end { (@weights.get(question) else 0) == 0 }
+}
+
+// The choices of the candidate in a lane. Those in the padding skip everything.
+pub spec fn choices_at(field: [Candidate], at: Int) -> [Choice?] {
+  if 0 <= at < field.size { field[at].choices } else { [] }
 }
 
 // What one question adds to the score of a candidate who made `theirs` choices.
@@ -165,4 +174,19 @@ pub proof fn earns_at_most(
 
   prove proved.points(scale, sheet.choices[question], theirs.get(question) else none)
     <= proved.ideal_points(scale, sheet.choices[question])
+}
+
+pub proof fn skips_add_nothing(
+  sheet: Sheet,
+  scale: Scale,
+  theirs: [Choice?],
+  start: Int,
+  end: Int,
+) {
+  require 0 <= start <= end, sheet.skips(start, end)
+  decreases end - start
+
+  claim sheet.subtotal(scale, theirs, end) == sheet.subtotal(scale, theirs, start)
+
+  if start < end { skips_add_nothing(sheet, scale, theirs, start, end - 1) }
 }
