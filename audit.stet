@@ -99,6 +99,7 @@ pub fn try_candidates(
     var sheet = compass.table.blank_sheet(), ranked: Size = 0
     for at in start..end {
       invariant sheet.is_for(compass.table.scale, compass.table.questions)
+      invariant rivals.is_for(compass.table), own.is_for(newcomers.table)
 
       if not compass.read_voter(voters, at, edit sheet) { continue }
 
@@ -166,6 +167,7 @@ pub fn question_sway(compass: Compass, voters: [Voter], places: Places = 10) -> 
     var sheet = compass.table.blank_sheet(), ranked: Size = 0
     for at in start..end {
       invariant sheet.is_for(compass.table.scale, compass.table.questions)
+      invariant scores.is_for(compass.table)
 
       if not compass.read_voter(voters, at, edit sheet) { continue }
 

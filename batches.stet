@@ -45,10 +45,12 @@ fn Compass.score_part(self, voters: [Voter], start: Size, edit part: [List<u32>?
   var sheet = @table.blank_sheet(), found = Scores.new(@table)
   for at in 0..part.size {
     invariant sheet.is_for(@table.scale, @table.questions), @fits(voters, start, start + at)
+    invariant found.is_for(@table)
     invariant every done in 0..at { @are_scores(voters[start + done], part[done]) }
 
     if @read_voter(voters, start + at, edit sheet) {
       found.fill(@table, sheet)
+      proof sheet_gives_scores(self, voters[start + at], sheet)
       part[at] = found.list()
     } else {
       part[at] = none
@@ -99,6 +101,7 @@ fn Compass.rank_part(self, voters: [Voter], start: Size, options: Options, edit 
   var sheet = @table.blank_sheet(), desk = Desk.new(self)
   for at in 0..part.size {
     invariant sheet.is_for(@table.scale, @table.questions), @fits(voters, start, start + at)
+    invariant desk.scores.is_for(@table)
     invariant every done in 0..at { @is_ranking(voters[start + done], part[done]) }
 
     if @read_voter(voters, start + at, edit sheet) {

@@ -9,7 +9,7 @@ import ./engine/leaders { Leader, Picked }
 import ./engine/points { PointsTable }
 import ./engine/reasons
 import ./engine/scores { Scores }
-import ./engine/sheet { Sheet }
+import ./engine/sheet { Sheet, adds_up_to_score }
 import ./proved
 import ./questionnaire { BadAnswers, Candidate, Questionnaire, Voter }
 
@@ -69,11 +69,7 @@ pub fn Compass.new(take questionnaire: Questionnaire, take candidates: List<Cand
 pub fn Compass.scores(self, voter: Voter) -> List<u32>? fails BadAnswers {
   claim succeeds == @questionnaire.fits_voter(voter)
   claim if succeeds { (result is none) == @questionnaire.is_too_few(voter) }
-  tested claim if succeeds and result is some(scores) {
-    scores.size == @candidates.size and every at, candidate in @candidates {
-      scores[at] == proved.score(@questionnaire.scale, voter, candidate.choices)
-    }
-  }
+  claim if succeeds { @are_scores(voter, result) }
 
   var sheet = @table.blank_sheet()
   sheet.read(@questionnaire, voter)
@@ -81,12 +77,33 @@ pub fn Compass.scores(self, voter: Voter) -> List<u32>? fails BadAnswers {
 
   var all = Scores.new(@table)
   all.fill(@table, sheet)
+  proof sheet_gives_scores(self, voter, sheet)
   all.list()
 }
 
+// True if `scores` is what this voter has to be given.
 pub spec fn Compass.are_scores(self, voter: Voter, scores: List<u32>?) -> Bool {
   opaque
-  (scores is none) == @questionnaire.is_too_few(voter)
+  found = scores else return @questionnaire.is_too_few(voter)
+  not @questionnaire.is_too_few(voter)
+    and found.size == @candidates.size
+    and every at, score in found {
+      score == proved.score(@questionnaire.scale, voter, @candidates[at].choices)
+    }
+}
+
+internal proof fn sheet_gives_scores(compass: Compass, voter: Voter, sheet: Sheet) {
+  require sheet.holds(compass.table.scale, voter), compass.questionnaire.fits_voter(voter)
+
+  claim compass.table.scores(sheet)
+    == proved.scores(compass.questionnaire.scale, voter, compass.candidates)
+
+  prove every at, candidate in compass.candidates {
+    compass.table.scores(sheet)[at]
+      == proved.score(compass.questionnaire.scale, voter, candidate.choices)
+  } by {
+    adds_up_to_score(sheet, compass.table.scale, voter, candidate.choices)
+  }
 }
 
 pub spec fn Compass.is_ranking(self, voter: Voter, ranking: Ranking?) -> Bool {
@@ -123,7 +140,8 @@ fn Desk.new(compass: Compass) -> Desk {
 }
 
 fn Desk.rank(edit self, compass: Compass, sheet: Sheet, options: Options) -> Ranking {
-  proved require compass.table.takes(sheet)
+  proved require @scores.is_for(compass.table), compass.table.takes(sheet)
+  claim @scores.is_for(compass.table)
 
   if compass.candidates.is_empty() {
     return Ranking { matches: [], best_possible: sheet.best_possible }

@@ -40,6 +40,10 @@ pub spec fn score(scale: Scale, voter: Voter, choices: [Choice?]) -> Int {
   })
 }
 
+pub spec fn scores(scale: Scale, voter: Voter, field: [Candidate]) -> [Int] {
+  field.map(candidate => score(scale, voter, candidate.choices))
+}
+
 // Tied candidates share the best of their places, as in 1, 2, 2, 4.
 pub spec fn rank(scale: Scale, voter: Voter, field: [Candidate], candidate: Candidate) -> Int {
   own = score(scale, voter, candidate.choices)

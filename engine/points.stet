@@ -7,7 +7,9 @@ import ../scale { Scale }
 import ./lane { Lane }
 import ./pairs { PairTable }
 import ./quick_reasons { ReasonTable }
-import ./sheet { Sheet, are_best_points, block, choices_at, earns_at_most, skips_add_nothing }
+import ./sheet {
+  Sheet, are_best_points, block, choices_at, earns_at_most, is_on_scale, skips_add_nothing,
+}
 
 // This many 16-bit sums stay in registers: eight of AVX2's sixteen.
 const tile = 128
@@ -31,6 +33,9 @@ pub type PointsTable {
   claim 1 <= @questions <= 65_535, @choices == @scale.choices, @candidates == @field.size
   claim @candidates <= @row_size < @candidates + tile, @row_size % tile == 0
   claim are_best_points(@best_points, @scale)
+  claim if @by_pairs is some(pairs) {
+    pairs.scale == @scale and pairs.field == @field and pairs.pairs == @questions.ceil_div(2)
+  }
   claim has_rows(@bytes, @row_size, @scale, @field, @questions * @choices)
 
 // True if `bytes` is the first `rows` rows of the table.
@@ -60,14 +65,23 @@ pub spec fn PointsTable.subtotal(self, sheet: Sheet, at: Int, end: Int) -> Int {
   sheet.subtotal(@scale, choices_at(@field, at), end)
 }
 
+pub spec fn PointsTable.scores(self, sheet: Sheet) -> [Int] {
+  opaque
+
+  claim result.size == @candidates
+  claim every at, score in result { score == @subtotal(sheet, at, @questions) }
+
+  range_list(0, @candidates).map(at => @subtotal(sheet, at, @questions))
+}
+
 pub spec fn PointsTable.takes(self, sheet: Sheet) -> Bool { sheet.is_filled(@scale, @questions) }
 
 // One answered question's part in a voter's scores. `most` is the most that it can add to one.
 pub data Term { question: Size, row_start: Size, choice: u8, weight: u8, most: u16 }
 
-// The candidates have to fit the scale and the number of questions.
+// The candidates have to fit the number of questions.
 pub fn PointsTable.new(scale: Scale, questions: Size, field: [Candidate]) -> PointsTable {
-  proved require 1 <= questions <= 65_535
+  proved require 1 <= questions <= 65_535, is_on_scale(field, scale)
   claim result.scale == scale, result.field == field, result.questions == questions
 
   row_size = field.size.round_up(tile)

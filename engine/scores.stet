@@ -1,8 +1,11 @@
 // Holds one voter's score for every candidate, and picks the fastest way to work them out.
+part proofs/scores
+
 import cpu/simd512
+import ./lane { Lane }
 import ./pairs { Lookup, PairTable, full, lanes }
 import ./points { PointsTable }
-import ./sheet { Sheet }
+import ./sheet { Sheet, choices_at, earns_at_most, skips_add_nothing }
 
 // A batch scores one voter after another into the same buffers.
 pub type Scores {
@@ -14,12 +17,36 @@ pub type Scores {
   pub readonly narrow: List<u8>,
   pub readonly wide: List<u32> = [],
   lookups: List<Lookup>,
+  pub readonly all: ProofOnly<List<Int>> = proof_only([]),
+}
+
+// True if these were made for this table, whatever they've been filled with since.
+pub spec fn Scores.is_for(self, table: PointsTable) -> Bool {
+  @size == table.candidates
+    and @narrow.size == @size.round_up(lanes)
+    and if table.by_pairs is some(by_pairs) { @lookups.size == by_pairs.pairs } else { true }
+}
+
+// True if the buffer that's in use has the scores in `all`, and `best` is the highest of them.
+pub spec fn Scores.is_filled(self) -> Bool {
+  @all.size == @size
+    and (if @is_narrow { is_padded(@narrow, @all) } else { is_padded(@wide, @all) })
+    and (every score in @all { 0 <= score <= @best })
+    and (@best == 0 or @all.has(@best))
+}
+
+pub spec fn is_padded<T: Lane>(buffer: [T], all: [Int]) -> Bool {
+  buffer.size >= all.size
+    and buffer.size % lanes == 0
+    and every at, lane in buffer { lane.score() == (all.get(at) else 0) }
 }
 
 // Hardly any candidate is ideal, so bytes are worth a try up to this best possible score.
 const worth_trying = 320
 
 pub fn Scores.new(table: PointsTable) -> Scores {
+  claim result.is_for(table)
+
   Scores {
     size: table.candidates,
     narrow: List.filled(table.candidates.round_up(lanes), u8(0)),
@@ -27,62 +54,151 @@ pub fn Scores.new(table: PointsTable) -> Scores {
   }
 }
 
-// `table` has to be the one that these were made for.
 pub fn Scores.fill(edit self, table: PointsTable, sheet: Sheet) {
-  proved require table.takes(sheet)
+  proved require @is_for(table), table.takes(sheet)
+  claim @is_for(table), @is_filled(), @all == table.scores(sheet)
 
+  @all = proof_only(table.scores(sheet))
+  proof padding_scores_nothing(table, sheet)
   if table.pairs_for(sheet) is some(by_pairs) {
     by_pairs.prepare(sheet, edit @lookups)
     if sheet.best_possible <= worth_trying {
       @best = by_pairs.add_up(0, @lookups, edit @narrow)
+      prove every at in 0..@narrow.size {
+        @narrow[at] == min(table.subtotal(sheet, at, table.questions), full)
+      } by {
+        prove @lookups[0..@lookups.size] == @lookups
+        by_pairs.totals_are_scores(sheet, @lookups, 0, @lookups.size, @lookups.size, at)
+        skips_add_nothing(
+          sheet,
+          table.scale,
+          choices_at(table.field, at),
+          table.questions,
+          2 * @lookups.size,
+        )
+      }
+
       @is_narrow = @best < full
       if @is_narrow { return }
     }
 
-    @add_in_runs(by_pairs, sheet)
+    add_in_runs(by_pairs, sheet, @lookups, edit @narrow, edit @wide, proof_only(table.questions))
   } else {
     table.fill_scores(sheet, edit @wide)
   }
 
+  prove every at, score in @wide { score == table.subtotal(sheet, at, table.questions) }
   (@is_narrow, @best) = (false, highest(@wide))
 }
 
-// Adds up the pairs in runs that can't exceed a byte.
-fn Scores.add_in_runs(edit self, by_pairs: PairTable, sheet: Sheet) {
-  @wide.clear()
-  @wide.grow_by(@narrow.size, 0)
+// Adds up the pairs in runs that can't exceed a byte. `sums` is only a place to work in.
+fn add_in_runs(
+  by_pairs: PairTable,
+  sheet: Sheet,
+  lookups: [Lookup],
+  edit sums: [u8],
+  edit scores: List<u32>,
+  questions: ProofOnly<Size>,
+) {
+  proved require sheet.is_filled(by_pairs.scale, questions), by_pairs.takes(sheet)
+  proved require by_pairs.is_prepared(sheet, lookups), lookups.size == by_pairs.pairs
+  proved require lookups.size == questions.ceil_div(2),
+    sums.size == by_pairs.field.size.round_up(lanes)
+  claim sums.size == old sums.size, scores.size == sums.size
+  claim every at, score in scores { score == earned_before(by_pairs, sheet, at, questions) }
+
+  scores.clear()
+  scores.grow_by(sums.size, 0)
   var start: Size = 0, run_most = 0
-  for pair in 0..@lookups.size {
+  for pair in 0..lookups.size {
+    invariant start <= pair, run_most <= full, scores.size == sums.size, sums.size == old sums.size
+    invariant every at, score in scores { score == earned_before(by_pairs, sheet, at, 2 * start) }
+    invariant every at in 0..sums.size {
+      earned_before(by_pairs, sheet, at, 2 * pair) - earned_before(by_pairs, sheet, at, 2 * start)
+        <= run_most
+    }
+
     most = Int(sheet.most[2 * pair]) + sheet.most[2 * pair + 1]
+    proof pair_fits(by_pairs, sheet, questions, pair, sums.size)
     if run_most + most > full {
-      @add_run(by_pairs, start, pair)
+      add_run(by_pairs, lookups, start, pair, edit sums, edit scores, proof_only(sheet))
       (start, run_most) = (pair, 0)
     }
 
     run_most += most
   }
 
-  @add_run(by_pairs, start, @lookups.size)
+  add_run(by_pairs, lookups, start, lookups.size, edit sums, edit scores, proof_only(sheet))
+  prove every at in 0..scores.size {
+    earned_before(by_pairs, sheet, at, 2 * lookups.size)
+      == earned_before(by_pairs, sheet, at, questions)
+  } by {
+    skips_add_nothing(
+      sheet,
+      by_pairs.scale,
+      choices_at(by_pairs.field, at),
+      questions,
+      2 * lookups.size,
+    )
+  }
 }
 
-simd fn Scores.add_run(edit self, by_pairs: PairTable, start: Size, end: Size) {
+spec fn earned_before(by_pairs: PairTable, sheet: Sheet, at: Int, end: Int) -> Int {
+  sheet.subtotal(by_pairs.scale, choices_at(by_pairs.field, at), end)
+}
+
+simd fn add_run(
+  by_pairs: PairTable,
+  lookups: [Lookup],
+  start: Size,
+  end: Size,
+  edit sums: [u8],
+  edit scores: [u32],
+  sheet: ProofOnly<Sheet>,
+) {
+  proved require by_pairs.is_prepared(sheet, lookups),
+    start <= end <= lookups.size,
+    lookups.size == by_pairs.pairs
+  proved require sums.size == by_pairs.field.size.round_up(lanes), scores.size == sums.size
+  proved require every at, score in scores {
+    score == earned_before(by_pairs, sheet, at, 2 * start)
+      and earned_before(by_pairs, sheet, at, 2 * end) - score <= full
+  }
+
+  claim sums.size == old sums.size, scores.size == sums.size
+  claim every at, score in scores { score == earned_before(by_pairs, sheet, at, 2 * end) }
+
   simd512.enable()
-  _ = by_pairs.add_up(start, @lookups[start..end], edit @narrow)
-  edit totals = @wide[..@narrow.size]
-  for at, sum in @narrow { totals[at] += sum }
+  _ = by_pairs.add_up(start, lookups[start..end], edit sums)
+  prove every at in 0..sums.size {
+    scores[at] + sums[at] == earned_before(by_pairs, sheet, at, 2 * end)
+  } by {
+    by_pairs.totals_are_scores(sheet, lookups, start, end, end - start, at)
+  }
+
+  edit totals = scores[..sums.size]
+  for at, sum in sums { totals[at] += sum }
 }
 
 simd fn highest(scores: [u32]) -> u32 {
+  claim every score in scores { score <= result }
+  claim result == 0 or scores.has(result)
+
   var best = u32(0)
   for score in scores { best = max(best, score) }
   best
 }
 
 pub inline fn Scores.of(self, candidate: Size) -> u32 {
+  claim if @is_filled() and candidate < @size { result == @all[candidate] }
+
   if @is_narrow { @narrow[candidate] } else { @wide[candidate] }
 }
 
 pub simd fn Scores.list(self) -> List<u32> {
+  proved require @is_filled()
+  claim result.size == @all.size, every at, score in result { score == @all[at] }
+
   simd512.enable()
   if @is_narrow { @narrow[..@size].map(score => u32(score)) } else { copy @wide[..@size] }
 }

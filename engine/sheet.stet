@@ -61,6 +61,14 @@ pub spec fn Sheet.skips(self, start: Int, end: Int) -> Bool {
   every question in start..end { (@weights.get(question) else 0) == 0 }
 }
 
+pub spec fn is_on_scale(field: [Candidate], scale: Scale) -> Bool {
+  every candidate in field {
+    every entry in candidate.choices {
+      if entry is some(choice) { choice < scale.choices }
+    }
+  }
+}
+
 // The choices of the candidate in a lane. Those in the padding skip everything.
 pub spec fn choices_at(field: [Candidate], at: Int) -> [Choice?] {
   if 0 <= at < field.size { field[at].choices } else { [] }
