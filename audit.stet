@@ -124,6 +124,8 @@ pub fn try_candidates(
 // Counts one voter. `cutoff` is that of the rivals, before the newcomer joins them. A newcomer who
 // beats it moves those who are at it down by one rank, and can't push out anyone higher.
 fn Trial.record(edit self, own: u32, rivals: Scores, cutoff: Cutoff, places: Size) {
+  proved require rivals.is_filled()
+
   (higher, lower) = leaders.count_around(rivals, own)
   pushes_out = (own > cutoff.score) & (cutoff.above + 1 == places)
   @voters += 1

@@ -143,13 +143,8 @@ fn Desk.rank(edit self, compass: Compass, sheet: Sheet, options: Options) -> Ran
   proved require @scores.is_for(compass.table), compass.table.takes(sheet)
   claim @scores.is_for(compass.table)
 
-  if compass.candidates.is_empty() {
-    return Ranking { matches: [], best_possible: sheet.best_possible }
-  }
-
   @scores.fill(compass.table, sheet)
-  @picked.fill(@scores, leaders.cutoff(@scores, options.places).score)
-  leaders.rank(@scores, @picked.candidates(), edit @leaders)
+  leaders.find(@scores, options.places, edit @picked, edit @leaders)
   var matches = List<Match>()
   matches.reserve_exact(@leaders.size)
   reasons.explain_all(

@@ -44,6 +44,8 @@ pub spec fn scores(scale: Scale, voter: Voter, field: [Candidate]) -> [Int] {
   field.map(candidate => score(scale, voter, candidate.choices))
 }
 
+pub spec fn count_above(all: [Int], own: Int) -> Int { all.count(other => other > own) }
+
 // Tied candidates share the best of their places, as in 1, 2, 2, 4.
 pub spec fn rank(scale: Scale, voter: Voter, field: [Candidate], candidate: Candidate) -> Int {
   own = score(scale, voter, candidate.choices)

@@ -56,6 +56,7 @@ type Case {
 // Counts one voter. There has to be a candidate.
 pub fn Removals.add(edit self, table: PointsTable, sheet: Sheet, scores: Scores, places: Size) {
   require places >= 1
+  proved require scores.is_filled()
 
   cutoff = leaders.cutoff(scores, places).score
   @contenders.fill(scores, cutoff.saturating_sub(sheet.margin))
