@@ -64,7 +64,8 @@ pub fn Compass.rank_all(self, voters: [Voter], options: Options = Options {}) ->
   claim succeeds == @fits(voters, 0, voters.size)
   claim if fails fault { @is_first_fault(voters, 0, voters.size, fault) }
   claim if succeeds {
-    result.size == voters.size and every at, voter in voters { @is_ranking(voter, result[at]) }
+    result.size == voters.size
+      and every at, voter in voters { @is_ranking(voter, options, result[at]) }
   }
 
   size = part_size(voters)
@@ -75,7 +76,7 @@ pub fn Compass.rank_all(self, voters: [Voter], options: Options = Options {}) ->
 
     invariant all.size == voters.size, @are_faults(voters, size, faults, part)
     invariant if @fits(voters, 0, done) {
-      every at in 0..done { @is_ranking(voters[at], all[at]) }
+      every at in 0..done { @is_ranking(voters[at], options, all[at]) }
     }
 
     @rank_part(voters, part * size, options, edit all.chunk_up_to(part, size)) catch fault {
@@ -95,17 +96,17 @@ fn Compass.rank_part(self, voters: [Voter], start: Size, options: Options, edit 
   claim succeeds == @fits(voters, start, start + part.size)
   claim if fails fault { @is_first_fault(voters, start, start + part.size, fault) }
   claim if succeeds {
-    every at, ranking in part { @is_ranking(voters[start + at], ranking) }
+    every at, ranking in part { @is_ranking(voters[start + at], options, ranking) }
   }
 
   var sheet = @table.blank_sheet(), desk = Desk.new(self)
   for at in 0..part.size {
     invariant sheet.is_for(@table.scale, @table.questions), @fits(voters, start, start + at)
     invariant desk.scores.is_for(@table)
-    invariant every done in 0..at { @is_ranking(voters[start + done], part[done]) }
+    invariant every done in 0..at { @is_ranking(voters[start + done], options, part[done]) }
 
     if @read_voter(voters, start + at, edit sheet) {
-      part[at] = desk.rank(self, sheet, options)
+      part[at] = desk.rank(self, sheet, options, proof_only(voters[start + at]))
     } else {
       part[at] = none
     }

@@ -2,7 +2,7 @@
 
 pub module
 
-part batches
+part batches, proofs/compass
 
 import parallel
 import ./engine/leaders { Leader, Picked }
@@ -35,8 +35,9 @@ pub data Options { places: Places = 10, reasons: Size = 3 }
 pub type Reason = reasons.Reason
 pub type Reasons = reasons.Reasons
 
-// `rank` is 1 plus the number of candidates with a higher score, so ties go 1, 2, 2, 4.
-pub data Match { candidate: Size, rank: Size, score: u32, reasons: Reasons }
+// A candidate, their rank and score, and the reasons. The rank is 1 plus the number of candidates
+// with a higher score, so ties go 1, 2, 2, 4.
+pub type Match = reasons.Match
 
 // The best match is first. Tied ones are in the candidates' order, which says nothing about them.
 // `best_possible` is the score of an ideal candidate for this voter.
@@ -92,44 +93,53 @@ pub spec fn Compass.are_scores(self, voter: Voter, scores: List<u32>?) -> Bool {
     }
 }
 
-internal proof fn sheet_gives_scores(compass: Compass, voter: Voter, sheet: Sheet) {
-  require sheet.holds(compass.table.scale, voter), compass.questionnaire.fits_voter(voter)
-
-  claim compass.table.scores(sheet)
-    == proved.scores(compass.questionnaire.scale, voter, compass.candidates)
-
-  prove every at, candidate in compass.candidates {
-    compass.table.scores(sheet)[at]
-      == proved.score(compass.questionnaire.scale, voter, candidate.choices)
-  } by {
-    adds_up_to_score(sheet, compass.table.scale, voter, candidate.choices)
-  }
-}
-
-pub spec fn Compass.is_ranking(self, voter: Voter, ranking: Ranking?) -> Bool {
-  opaque
-  (ranking is none) == @questionnaire.is_too_few(voter)
-}
-
 // Returns the voter's best matches, or none for too few answers. To rank every candidate, ask for
 // as many places as there are candidates.
 pub fn Compass.rank(self, voter: Voter, options: Options = Options {}) -> Ranking?
     fails BadAnswers {
   claim succeeds == @questionnaire.fits_voter(voter)
   claim if succeeds { (result is none) == @questionnaire.is_too_few(voter) }
-  tested claim if succeeds and result is some(ranking) {
-    every found in ranking.matches {
-      found.rank
-        == proved.rank(@questionnaire.scale, voter, @candidates, @candidates[found.candidate])
-    }
-  }
+  claim if succeeds { @is_ranking(voter, options, result) }
 
   var sheet = @table.blank_sheet()
   sheet.read(@questionnaire, voter)
   if sheet.answered < @questionnaire.min_answers { return none }
 
   var desk = Desk.new(self)
-  desk.rank(self, sheet, options)
+  desk.rank(self, sheet, options, proof_only(voter))
+}
+
+// True if `ranking` is what this voter has to be given.
+pub spec fn Compass.is_ranking(self, voter: Voter, options: Options, ranking: Ranking?) -> Bool {
+  opaque
+  found = ranking else return @questionnaire.is_too_few(voter)
+  not @questionnaire.is_too_few(voter)
+    and found.best_possible
+      == voter.answers.sum(entry => proved.at_stake(@questionnaire.scale, entry))
+    and @are_best(voter, options.places, found.matches)
+}
+
+// True if `matches` has everyone within the places and nobody else, with their own score and rank.
+// The order is strict, so nobody comes twice.
+pub spec fn Compass.are_best(self, voter: Voter, places: Int, matches: [Match]) -> Bool {
+  scale = @questionnaire.scale
+  (every found in matches {
+    @candidates.get(found.candidate) is some(candidate)
+      and found.score == proved.score(scale, voter, candidate.choices)
+      and found.rank == proved.rank(scale, voter, @candidates, candidate)
+      and found.rank <= places
+  })
+    and (every at, candidate in @candidates {
+      if proved.rank(scale, voter, @candidates, candidate) <= places {
+        any found in matches { found.candidate == at }
+      }
+    })
+    and every j, later in matches {
+      every earlier in matches[..j] {
+        earlier.score > later.score
+          or (earlier.score == later.score and earlier.candidate < later.candidate)
+      }
+    }
 }
 
 // The buffers that a ranking is worked out in.
@@ -139,30 +149,26 @@ fn Desk.new(compass: Compass) -> Desk {
   Desk { scores: Scores.new(compass.table), picked: Picked.new() }
 }
 
-fn Desk.rank(edit self, compass: Compass, sheet: Sheet, options: Options) -> Ranking {
-  proved require @scores.is_for(compass.table), compass.table.takes(sheet)
-  claim @scores.is_for(compass.table)
+fn Desk.rank(
+  edit self,
+  compass: Compass,
+  sheet: Sheet,
+  options: Options,
+  voter: ProofOnly<Voter>,
+) -> Ranking {
+  proved require @scores.is_for(compass.table), sheet.holds(compass.table.scale, voter)
+  proved require compass.questionnaire.fits_voter(voter),
+    not compass.questionnaire.is_too_few(voter)
+  claim @scores.is_for(compass.table), compass.is_ranking(voter, options, result)
 
   @scores.fill(compass.table, sheet)
   leaders.find(@scores, options.places, edit @picked, edit @leaders)
-  var matches = List<Match>()
-  matches.reserve_exact(@leaders.size)
-  reasons.explain_all(
-    compass.questionnaire.scale,
-    compass.table,
-    compass.candidates,
-    sheet,
-    @leaders,
+  matches = reasons.explain_all(
+    compass.questionnaire.scale, compass.table, compass.candidates, sheet, @leaders,
     options.reasons,
-    (leader, take why) => {
-      matches.push(Match {
-        candidate: leader.candidate,
-        rank: leader.rank,
-        score: leader.score,
-        reasons: why,
-      })
-    },
   )
 
+  proof sheet_gives_scores(compass, voter, sheet)
+  proof leaders_are_best(compass, voter, options.places, @leaders, matches)
   Ranking { matches, best_possible: sheet.best_possible }
 }

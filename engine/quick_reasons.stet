@@ -4,7 +4,7 @@ import ../questionnaire { Candidate }
 import ../scale { Scale }
 import ./leaders { Leader }
 import ./pairs { code_of, codes, skipped }
-import ./reasons { Reason, Reasons }
+import ./reasons { Match, Reason, Reasons, are_of, match_of }
 import ./sheet { Sheet }
 
 const lanes = 16
@@ -88,25 +88,36 @@ inline fn reason_of(key: Key) -> Reason {
 // What one pass found for each kind: how many reasons, and their keys from the best down.
 type Pass { counts: [[u16; lanes]; 3], keys: [[Keys; per_pass]; 3] }
 
-// Calls `visit` for each leader in turn, with at most `limit` reasons of each kind.
+// Returns a match for each leader, with at most `limit` reasons of each kind.
 pub inline fn ReasonTable.explain(
   self,
   sheet: Sheet,
   leaders: [Leader],
   limit: Size,
-  visit: fn(Leader, take Reasons),
-) {
-  for group in leaders.chunks(lanes) {
+) -> List<Match> {
+  claim are_of(result, leaders, leaders.size)
+
+  var matches = List<Match>()
+  matches.reserve_exact(leaders.size)
+  while matches.size < leaders.size {
+    invariant are_of(matches, leaders, matches.size)
+
+    spec start = matches.size
+    group = leaders[matches.size..].first_items(lanes)
     first = @pass(sheet, group, none)
     later = if limit > per_pass { @later_passes(sheet, group, first, limit) } else { [] }
     for k, leader in group {
-      visit(leader, Reasons {
+      invariant are_of(matches, leaders, start + k)
+
+      matches.push(match_of(leader, Reasons {
         agreements: listed(first, later, 0, k, limit),
         disagreements: listed(first, later, 1, k, limit),
         unanswered: listed(first, later, 2, k, limit),
-      })
+      }))
     }
   }
+
+  matches
 }
 
 fn ReasonTable.later_passes(

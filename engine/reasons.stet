@@ -17,6 +17,12 @@ pub data Reasons {
   unanswered: List<Reason> = [],     // The voter answered, and the candidate skipped.
 }
 
+pub data Match { candidate: Size, rank: Size, score: u32, reasons: Reasons }
+
+pub inline fn match_of(leader: Leader, take reasons: Reasons) -> Match {
+  Match { candidate: leader.candidate, rank: leader.rank, score: leader.score, reasons }
+}
+
 // A reason as one number, which is larger for more points and then for an earlier question. It's
 // never 0, since the last question is 65,534, and so 0 can stand for no reason.
 type Key = u32
@@ -29,7 +35,16 @@ fn reason_of(key: Key) -> Reason {
   Reason { question: 65_535 - (key & 0xffff), points: u16(key >> 16) }
 }
 
-// Calls `visit` for each leader in turn, with at most `limit` reasons of each kind.
+// True if `matches` is the first `count` leaders.
+pub spec fn are_of(matches: [Match], leaders: [Leader], count: Int) -> Bool {
+  matches.size == count and count <= leaders.size and every at, found in matches {
+    found.candidate == leaders[at].candidate
+      and found.rank == leaders[at].rank
+      and found.score == leaders[at].score
+  }
+}
+
+// Returns a match for each leader, with at most `limit` reasons of each kind.
 pub inline fn explain_all(
   scale: Scale,
   table: PointsTable,
@@ -37,18 +52,18 @@ pub inline fn explain_all(
   sheet: Sheet,
   leaders: [Leader],
   limit: Size,
-  visit: fn(Leader, take Reasons),
-) {
-  if limit == 0 {
-    for leader in leaders { visit(leader, Reasons {}) }
-  } else if table.pairs_for(sheet) is not none and table.quick_reasons is some(quick) {
-    quick.explain(sheet, leaders, limit, visit)
-  } else {
-    terms = table.terms(sheet)
-    for leader in leaders {
-      visit(leader, explain(scale, table, terms, leader.candidate, field[leader.candidate], limit))
-    }
+) -> List<Match> {
+  claim are_of(result, leaders, leaders.size)
+
+  if limit == 0 { return leaders.map(leader => match_of(leader, Reasons {})) }
+  if table.pairs_for(sheet) is not none and table.quick_reasons is some(quick) {
+    return quick.explain(sheet, leaders, limit)
   }
+
+  terms = table.terms(sheet)
+  leaders.map(leader => {
+    match_of(leader, explain(scale, table, terms, leader.candidate, field[leader.candidate], limit))
+  })
 }
 
 // Returns at most `limit` reasons of each kind, for the candidate at position `at` in the table.
