@@ -52,6 +52,43 @@ pub spec fn rank(scale: Scale, voter: Voter, field: [Candidate], candidate: Cand
   1 + field.count(other => score(scale, voter, other.choices) > own)
 }
 
+// -1 below the middle of the scale, 0 exactly on it, and 1 above it.
+pub spec fn side(scale: Scale, choice: Int) -> Int {
+  (steps_down, steps_up) = (choice, scale.choices - 1 - choice)
+  if steps_down < steps_up { -1 } else if steps_down == steps_up { 0 } else { 1 }
+}
+
+// What a question that the voter answered can be a reason for.
+pub spec type Kind = agreement | disagreement | unanswered
+
+pub spec fn kind_of(scale: Scale, mine: Int, theirs: Choice?) -> Kind {
+  choice = theirs else return :unanswered
+  if side(scale, mine) == side(scale, choice) { :agreement } else { :disagreement }
+}
+
+// An agreement counts for what it earned, and the others for what they lost.
+pub spec fn reason_points(scale: Scale, weight: Int, mine: Int, theirs: Choice?) -> Int {
+  won = weight * points(scale, mine, theirs)
+  if kind_of(scale, mine, theirs) is :agreement {
+    won
+  } else {
+    weight * ideal_points(scale, mine) - won
+  }
+}
+
+// A question's points as a reason of this kind, or none if it isn't one.
+pub spec fn reason(scale: Scale, answer: Answer?, choice: Choice?, kind: Kind) -> Int? {
+  given = answer else return none
+  if kind_of(scale, given.choice, choice) != kind { return none }
+  reason_points(scale, given.weight, given.choice, choice)
+}
+
+pub spec fn reasons(scale: Scale, voter: Voter, choices: [Choice?], kind: Kind) -> [Int?] {
+  range_list(0, voter.answers.size).map(question => {
+    reason(scale, voter.answers.get(question) else none, choices.get(question) else none, kind)
+  })
+}
+
 // True if `evasive` has the answers of `candid`, apart from any that it skips.
 pub spec fn only_skips(candid: Candidate, evasive: Candidate) -> Bool {
   evasive.choices.size == candid.choices.size and every question, choice in evasive.choices {

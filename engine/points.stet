@@ -152,14 +152,24 @@ pub spec fn PointsTable.has_terms(self, sheet: Sheet, terms: [Term], end: Int) -
   end_of(terms, terms.size) <= end
     and sheet.skips(end_of(terms, terms.size), end)
     and every i, term in terms {
-      end_of(terms, i) <= term.question < @questions
+      end_of(terms, i) <= term.question
         and sheet.skips(end_of(terms, i), term.question)
-        and sheet.choices.get(term.question) == term.choice
-        and sheet.weights.get(term.question) == term.weight
-        and sheet.most.get(term.question) == term.most
-        and term.weight > 0
-        and term.row_start == (term.question * @choices + term.choice) * @row_size
+        and @is_term(sheet, term)
     }
+}
+
+pub spec fn PointsTable.is_term(self, sheet: Sheet, term: Term) -> Bool {
+  @has_row_for(term)
+    and sheet.choices.get(term.question) == term.choice
+    and sheet.weights.get(term.question) == term.weight
+    and sheet.most.get(term.question) == term.most
+    and term.weight > 0
+}
+
+pub spec fn PointsTable.has_row_for(self, term: Term) -> Bool {
+  term.question < @questions
+    and term.choice < @choices
+    and term.row_start == (term.question * @choices + term.choice) * @row_size
 }
 
 // Returns a term for each question that the voter answered, in order.
@@ -181,8 +191,15 @@ pub fn PointsTable.terms(self, sheet: Sheet) -> List<Term> {
   terms
 }
 
-// Returns the points that each candidate earns in this term, before its weight.
-pub fn PointsTable.row(self, term: Term) -> [u8] { @bytes[term.row_start..][..@candidates] }
+// Returns the points that a candidate earns in this term, before its weight.
+pub inline fn PointsTable.points(self, term: Term, at: Size) -> u8 {
+  proved require at < @candidates, @has_row_for(term)
+  claim result
+    == proved.points(@scale, term.choice, @field[at].choices.get(term.question) else none)
+
+  proof row_is_right(self, term.question, term.choice, at)
+  @bytes[term.row_start..][..@candidates][at]
+}
 
 // Takes the candidates two at a time, and an odd one out twice. `visit` gets the pair's number, the
 // two, and the weighted points that one and then the other earns on a block of questions.

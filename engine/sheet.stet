@@ -1,5 +1,5 @@
 // Checks a voter's answers, and lays them out for vector code.
-import ../proved
+import ../proved { Kind }
 import ../questionnaire { BadAnswers, Candidate, Questionnaire, Voter }
 import ../scale { Choice, Scale }
 
@@ -80,6 +80,29 @@ pub spec fn Sheet.earned(self, scale: Scale, theirs: [Choice?], question: Int) -
 
   Int(@weights.get(question) else 0)
     * proved.points(scale, @choices.get(question) else 0, theirs.get(question) else none)
+}
+
+// A question's points as a reason of this kind, or none if it isn't one.
+pub spec fn Sheet.reason(self, scale: Scale, theirs: [Choice?], kind: Kind, question: Int) -> Int? {
+  (weight, mine) = (@weights.get(question) else 0, @choices.get(question) else 0)
+  choice = theirs.get(question) else none
+  if weight == 0 or proved.kind_of(scale, mine, choice) != kind { return none }
+  proved.reason_points(scale, weight, mine, choice)
+}
+
+pub spec fn Sheet.reasons(
+  self,
+  scale: Scale,
+  theirs: [Choice?],
+  kind: Kind,
+  questions: Int,
+) -> [Int?] {
+  opaque
+
+  claim result.size == max(questions, 0)
+  claim every question, points in result { points == @reason(scale, theirs, kind, question) }
+
+  range_list(0, questions).map(question => @reason(scale, theirs, kind, question))
 }
 
 // What the questions before `end` add up to.
