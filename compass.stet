@@ -9,7 +9,7 @@ import ./engine/leaders { Leader, Picked }
 import ./engine/points { PointsTable }
 import ./engine/reasons
 import ./engine/scores { Scores }
-import ./engine/sheet { Sheet, adds_up_to_score }
+import ./engine/sheet { Sheet, adds_up_to_score, has_the_reasons }
 import ./proved
 import ./questionnaire { BadAnswers, Candidate, Questionnaire, Voter }
 
@@ -117,6 +117,19 @@ pub spec fn Compass.is_ranking(self, voter: Voter, options: Options, ranking: Ra
     and found.best_possible
       == voter.answers.sum(entry => proved.at_stake(@questionnaire.scale, entry))
     and @are_best(voter, options.places, found.matches)
+    and every entry in found.matches { @has_main_reasons(voter, options.reasons, entry) }
+}
+
+pub spec fn Compass.has_main_reasons(self, voter: Voter, limit: Int, found: Match) -> Bool {
+  candidate = @candidates.get(found.candidate) else return false
+  (scale, theirs, why) = (@questionnaire.scale, candidate.choices, found.reasons)
+  reasons.are_main(why.agreements, proved.reasons(scale, voter, theirs, :agreement), limit)
+    and reasons.are_main(
+      why.disagreements,
+      proved.reasons(scale, voter, theirs, :disagreement),
+      limit,
+    )
+    and reasons.are_main(why.unanswered, proved.reasons(scale, voter, theirs, :unanswered), limit)
 }
 
 // True if `matches` has everyone within the places and nobody else, with their own score and rank.
@@ -170,5 +183,9 @@ fn Desk.rank(
 
   proof sheet_gives_scores(compass, voter, sheet)
   proof leaders_are_best(compass, voter, options.places, @leaders, matches)
+  prove every found in matches { compass.has_main_reasons(voter, options.reasons, found) } by {
+    sheet_gives_reasons(compass, voter, sheet, options.reasons, found)
+  }
+
   Ranking { matches, best_possible: sheet.best_possible }
 }

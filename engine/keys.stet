@@ -63,6 +63,22 @@ pub proof fn takes_the_next(keys: [Int], base: Int, next: Int, ceiling: Int) {
   skips_a_gap(keys, base, next, ceiling)
 }
 
+// A ceiling just below one of the keys leaves those that follow it.
+pub proof fn goes_on_after(keys: [Int], base: Int, ceiling: Int, at: Int) {
+  spec all = descending(keys, base, ceiling)
+
+  require 0 <= at < all.size
+  decreases ceiling - base
+
+  claim descending(keys, base, all[at] - 1) == all[at + 1..]
+
+  if not keys.has(ceiling) {
+    goes_on_after(keys, base, ceiling - 1, at)
+  } else if at > 0 {
+    goes_on_after(keys, base, ceiling - 1, at - 1)
+  }
+}
+
 proof fn descending_is(keys: [Int], base: Int, ceiling: Int) {
   decreases ceiling - base
 

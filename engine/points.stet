@@ -36,6 +36,12 @@ pub type PointsTable {
   claim if @by_pairs is some(pairs) {
     pairs.scale == @scale and pairs.field == @field and pairs.pairs == @questions.ceil_div(2)
   }
+  claim if @quick_reasons is some(quick) {
+    quick.scale == @scale
+      and quick.field == @field
+      and quick.questions == @questions
+      and @by_pairs?.max_weight == quick.max_weight
+  }
   claim has_rows(@bytes, @row_size, @scale, @field, @questions * @choices)
 
 // True if `bytes` is the first `rows` rows of the table.

@@ -1,11 +1,15 @@
 // Picks the same reasons as reasons.stet, for 16 matches at once, with one in each vector lane.
+part proofs/quick_reasons
+
 import cpu/simd512
+import ../proved { Kind }
 import ../questionnaire { Candidate }
-import ../scale { Scale }
+import ../scale { Choice, Scale }
+import ./keys { Coding, descending, goes_on_after, largest_are_main, skips_a_gap, takes_the_next }
 import ./leaders { Leader }
 import ./pairs { code_of, codes, skipped }
-import ./reasons { Match, Reason, Reasons, are_of, match_of }
-import ./sheet { Sheet }
+import ./reasons { Match, Reason, Reasons, are_explained, are_main, are_of, explains, match_of }
+import ./sheet { Sheet, choices_at, earns_at_most, is_on_scale }
 
 const lanes = 16
 
@@ -35,58 +39,116 @@ pub type ReasonTable {
   answers: List<u16>,  // The words of each candidate in turn.
   // Without the question, by the voter's weight and choice, then the candidate's.
   keys: List<Keys>,
+  pub readonly scale: ProofOnly<Scale>,
+  pub readonly field: ProofOnly<List<Candidate>>,
+  pub readonly questions: ProofOnly<Size>,
+  pub readonly max_weight: ProofOnly<u8>,
 }
+  claim 1 <= @questions <= max_questions, @words == @questions.ceil_div(per_word)
+  claim @scale.choices <= skipped, is_on_scale(@field, @scale)
+  claim are_words(@answers, @field, @words), are_keys(@keys, @scale, (@max_weight + 1) * codes)
 
-// Returns none if there are too many questions. The scale has to be one that a PairTable takes, and
-// `max_weight` is that table's.
+// Returns none if there are too many questions. `max_weight` is that of the scale's PairTable.
 pub fn ReasonTable.new(
   scale: Scale,
   max_weight: u8,
   questions: Size,
   field: [Candidate],
 ) -> ReasonTable? {
+  proved require questions >= 1, scale.choices <= skipped, is_on_scale(field, scale)
+  claim if result is some(table) {
+    table.scale == scale
+      and table.field == field
+      and table.questions == questions
+      and table.max_weight == max_weight
+  }
+
   if questions > max_questions { return none }
 
   words = questions.ceil_div(per_word)
-  var answers = List.filled(field.size * words, u16(0))
+  var answers = List<u16>()
+  answers.reserve_exact(field.size * words)
   for at, candidate in field {
-    for question in 0..words * per_word {
-      answers[at * words + question / per_word] |= u16(code_of(candidate, question))
-        << (4 * (question % per_word))
+    invariant answers.size == at * words, begins_words(answers, field, words)
+
+    for word in 0..words {
+      invariant answers.size == at * words + word, begins_words(answers, field, words)
+
+      prove answers.size / words == at, answers.size % words == word
+      answers.push(word_of(candidate, word))
     }
   }
 
-  var keys = List.filled((max_weight + 1) * codes, [Key(0); lanes])
-  for weight in 1..=max_weight {
-    for mine, row in scale.rows {
-      most = scale.best_points(u8(mine)) * weight
-      edit by_theirs = keys[weight * codes + mine]
-      by_theirs[skipped] = key_of(unanswered, most)
-      for theirs, points in row {
-        by_theirs[theirs] = if scale.is_same_side(u8(mine), u8(theirs)) {
-          key_of(agreement, points * weight)
-        } else {
-          key_of(disagreement, most - points * weight)
-        }
-      }
+  keys = List.filled_by(
+    (Int(max_weight) + 1) * codes,
+    at => keys_for(scale, u8(at / codes), u8(at % codes)),
+  )
+  ReasonTable {
+    words,
+    answers,
+    keys,
+    scale: proof_only(scale),
+    field: proof_only(field),
+    questions: proof_only(questions),
+    max_weight: proof_only(max_weight),
+  }
+}
+
+inline fn word_of(candidate: Candidate, word: Size) -> u16 {
+  claim is_word(result, candidate.choices, word)
+
+  first = word * per_word
+  u16(code_of(candidate, first))
+    + 16 * u16(code_of(candidate, first + 1))
+    + 256 * u16(code_of(candidate, first + 2))
+    + 4096 * u16(code_of(candidate, first + 3))
+}
+
+// A voter's keys for one question, by the candidate's Code.
+inline fn keys_for(scale: Scale, weight: u8, mine: Choice) -> Keys {
+  require scale.choices <= skipped
+
+  claim if mine < scale.choices { are_keys_for(result, scale, weight, mine) }
+
+  var by_theirs = [Key(0); lanes]
+  if weight == 0 or mine >= scale.choices { return by_theirs }
+
+  most = scale.best_points(mine) * weight
+  by_theirs[skipped] = key_of(unanswered, most)
+  for theirs, points in scale.rows[mine] {
+    invariant by_theirs[skipped] == bare_key(scale, weight, mine, none)
+    invariant every done in 0..theirs { by_theirs[done] == bare_key(scale, weight, mine, u8(done)) }
+
+    by_theirs[theirs] = if scale.is_same_side(mine, u8(theirs)) {
+      key_of(agreement, points * weight)
+    } else {
+      key_of(disagreement, most - points * weight)
     }
   }
 
-  ReasonTable { words, answers, keys }
+  by_theirs
 }
 
 fn key_of(kind: Key, points: u8) -> Key {
   require points <= max_points
 
+  claim if kind % (kind_span + 1) == 0 { result == kind + 128 * points }
+
   kind | (Key(points) << 7)
 }
 
 inline fn reason_of(key: Key) -> Reason {
+  claim result.question == max_questions - key % 128, result.points == key / 128 % 128
+
   Reason { question: max_questions - (key & 127), points: (key >> 7) & max_points }
 }
 
 // What one pass found for each kind: how many reasons, and their keys from the best down.
 type Pass { counts: [[u16; lanes]; 3], keys: [[Keys; per_pass]; 3] }
+
+pub spec fn ReasonTable.takes(self, sheet: Sheet) -> Bool {
+  sheet.is_filled(@scale, @questions) and sheet.max_weight <= @max_weight
+}
 
 // Returns a match for each leader, with at most `limit` reasons of each kind.
 pub inline fn ReasonTable.explain(
@@ -95,31 +157,36 @@ pub inline fn ReasonTable.explain(
   leaders: [Leader],
   limit: Size,
 ) -> List<Match> {
+  proved require @takes(sheet),
+    limit >= 1,
+    every leader in leaders { leader.candidate < @field.size }
   claim are_of(result, leaders, leaders.size)
+  claim are_explained(result, @scale, sheet, @field, @questions, limit)
 
   var matches = List<Match>()
   matches.reserve_exact(leaders.size)
   while matches.size < leaders.size {
     invariant are_of(matches, leaders, matches.size)
+    invariant are_explained(matches, @scale, sheet, @field, @questions, limit)
 
     spec start = matches.size
     group = leaders[matches.size..].first_items(lanes)
-    first = @pass(sheet, group, none)
+    first = @pass(sheet, group, none, proof_only(0))
     later = if limit > per_pass { @later_passes(sheet, group, first, limit) } else { [] }
+    prove @are_passes(sheet, group, first, later, limit)
     for k, leader in group {
       invariant are_of(matches, leaders, start + k)
+      invariant are_explained(matches, @scale, sheet, @field, @questions, limit)
 
-      matches.push(match_of(leader, Reasons {
-        agreements: listed(first, later, 0, k, limit),
-        disagreements: listed(first, later, 1, k, limit),
-        unanswered: listed(first, later, 2, k, limit),
-      }))
+      why = @reasons_of(first, later, k, limit, proof_only(sheet), proof_only(group))
+      matches.push(match_of(leader, why))
     }
   }
 
   matches
 }
 
+// Goes on until there are `limit` reasons of each kind, or no more.
 fn ReasonTable.later_passes(
   self,
   sheet: Sheet,
@@ -127,23 +194,94 @@ fn ReasonTable.later_passes(
   first: Pass,
   limit: Size,
 ) -> List<Pass> {
+  proved require @takes(sheet), every leader in group { leader.candidate < @field.size }
+  proved require @is_pass(sheet, group, first, 0)
+  claim @are_passes(sheet, group, first, result, limit)
+
   var passes = List<Pass>()
-  for _ in 1..min(limit, sheet.answered).ceil_div(per_pass) {
-    passes.push(@pass(sheet, group, passes.last() else first))
+  loop {
+    invariant every at, pass in passes { @is_pass(sheet, group, pass, at + 1) }
+
+    last = passes.last() else first
+    if (passes.size + 1) * per_pass >= limit or not last.may_have_more() { return passes }
+    passes.push(@pass(sheet, group, last, proof_only(passes.size + 1)))
+  }
+}
+
+fn Pass.may_have_more(self) -> Bool {
+  claim if not result {
+    every kind in 0..3 {
+      every k in 0..lanes { @counts[kind][k] != per_pass }
+    }
   }
 
-  passes
+  @counts.any(counts => counts.has(per_pass))
+}
+
+inline fn ReasonTable.reasons_of(
+  self,
+  first: Pass,
+  later: [Pass],
+  k: Size,
+  limit: Size,
+  sheet: ProofOnly<Sheet>,
+  group: ProofOnly<List<Leader>>,
+) -> Reasons {
+  proved require @takes(sheet),
+    limit >= 1,
+    k < group.size <= lanes,
+    group[k].candidate < @field.size
+  proved require @are_passes(sheet, group, first, later, limit)
+  claim explains(result, @scale, sheet, choices_at(@field, group[k].candidate), @questions, limit)
+
+  spec at = group[k].candidate
+  proof {
+    passes_cover(self, sheet, group, first, later, limit, 0, k)
+    passes_cover(self, sheet, group, first, later, limit, 1, k)
+    passes_cover(self, sheet, group, first, later, limit, 2, k)
+  }
+
+  why = Reasons {
+    agreements: listed(first, later, 0, k, limit, proof_only(@ranked(sheet, at, 0))),
+    disagreements: listed(first, later, 1, k, limit, proof_only(@ranked(sheet, at, 1))),
+    unanswered: listed(first, later, 2, k, limit, proof_only(@ranked(sheet, at, 2))),
+  }
+
+  proof {
+    keys_give_main(self, sheet, at, 0, why.agreements, limit)
+    keys_give_main(self, sheet, at, 1, why.disagreements, limit)
+    keys_give_main(self, sheet, at, 2, why.unanswered, limit)
+  }
+
+  why
 }
 
 // Making all of a pass's reasons and cutting the list short avoids a loop that can't be predicted.
-inline fn listed(first: Pass, later: [Pass], kind: Size, k: Size, limit: Size) -> List<Reason> {
+inline fn listed(
+  first: Pass,
+  later: [Pass],
+  kind: Size,
+  k: Size,
+  limit: Size,
+  all: ProofOnly<List<Int>>,
+) -> List<Reason> {
+  proved require kind < 3, k < lanes, limit >= 1, covers(first, later, kind, k, all, limit)
+  claim coding(kind).spells(result, all, min(limit, all.size))
+
   size = min(Int(first.counts[kind][k]), limit)
   if size == 0 { return [] }
 
   var found = List.filled_by(per_pass, i => reason_of(first.keys[kind][i][k]))
   found.truncate(size)
-  for pass in later {
+  for done, pass in later {
+    invariant coding(kind).spells(found, all, min(min(limit, all.size), (done + 1) * per_pass))
+
+    spec start = found.size
+    prove pass.has_keys(kind, k, all, done + 1)
     for i in 0..min(Int(pass.counts[kind][k]), limit - found.size) {
+      invariant coding(kind).spells(found, all, start + i)
+
+      prove pass.keys[kind][i][k] == all[start + i]
       found.push(reason_of(pass.keys[kind][i][k]))
     }
   }
@@ -153,60 +291,187 @@ inline fn listed(first: Pass, later: [Pass], kind: Size, k: Size, limit: Size) -
 
 // Finds each kind's next best keys. They're the nearest below a ceiling, and distances are measured
 // around the circle of 16-bit numbers, so that any key above the ceiling is far away.
-simd fn ReasonTable.pass(self, sheet: Sheet, group: [Leader], previous: read Pass?) -> Pass {
+simd fn ReasonTable.pass(
+  self,
+  sheet: Sheet,
+  group: [Leader],
+  previous: read Pass?,
+  number: ProofOnly<Int>,
+) -> Pass {
   require group.size <= lanes
+  proved require @takes(sheet), every leader in group { leader.candidate < @field.size }
+  proved require if previous is some(last) {
+    number >= 1 and @is_pass(sheet, group, last, number - 1)
+  } else {
+    number == 0
+  }
+
+  claim @is_pass(sheet, group, result, number)
 
   simd512.enable()
+  ceilings = ceilings_after(previous)
+  nearest = @nearest_to(ceilings, sheet, group)
+  found = pass_of(ceilings, nearest)
+  prove every k in 0..group.size {
+    every kind in 0..3 {
+      found.has_keys(kind, k, @ranked(sheet, group[k].candidate, kind), number)
+    }
+  } by {
+    keys = @keys_of(sheet, group[k].candidate)
+    keys_fit(self, sheet, group[k].candidate)
+    if previous is some(last) { ceiling_follows(last, keys, kind, k, number - 1) }
+    nearest_are_next(keys, kind, k, number, ceilings[kind][k], nearest[kind], found)
+  }
+
+  found
+}
+
+inline fn ceilings_after(previous: read Pass?) -> [Keys; 3] {
+  claim every kind in 0..3 {
+    every k in 0..lanes {
+      result[kind][k]
+        == if previous is some(last) { last.ceiling(kind, k) } else { coding(kind).top }
+    }
+  }
+
   var ceilings = [[Key(0); lanes]; 3]
   for kind in 0..3 { ceilings[kind] = [kinds[kind] + kind_span; lanes] }
   if previous is some(last) {
     for kind in 0..3 {
+      invariant every done in 0..kind {
+        every k in 0..lanes { ceilings[done][k] == last.ceiling(done, k) }
+      }
+
+      var row = [Key(0); lanes]
       for k in 0..lanes {
-        ceilings[kind][k] = if last.counts[kind][k] == per_pass {
+        row[k] = if last.counts[kind][k] == per_pass {
           last.keys[kind][per_pass - 1][k] - 1
         } else {
           kinds[kind]
         }
       }
+
+      ceilings[kind] = row
     }
   }
+
+  ceilings
+}
+
+// The three smallest distances in each lane, for each kind.
+type Nearest = [Keys; per_pass]
+
+inline fn ReasonTable.nearest_to(
+  self,
+  ceilings: [Keys; 3],
+  sheet: Sheet,
+  group: [Leader],
+) -> [Nearest; 3] {
+  require group.size <= lanes
+  proved require @takes(sheet), every leader in group { leader.candidate < @field.size }
+
+  claim @have_seen(result, ceilings, sheet, group, @words * per_word)
 
   var nearest = [[[Key.max_value(); lanes]; per_pass]; 3]
   var words = [[u16(0); lanes]; 32]
   for k, leader in group {
+    invariant every m in 0..k { @has_words(words, m, group[m].candidate, @words) }
+
     for word, answers in @answers[leader.candidate * @words..][..@words] {
+      invariant every m in 0..k { @has_words(words, m, group[m].candidate, @words) }
+      invariant @has_words(words, k, leader.candidate, word)
+
+      proof word_is_right(self, leader.candidate, word)
       words[word][k] = answers
     }
   }
 
   (choices, weights) = (sheet.choices[..@words * per_word], sheet.weights[..@words * per_word])
   for word in 0..@words {
+    invariant @have_seen(nearest, ceilings, sheet, group, word * per_word)
+
     answers = words[word]
     for j in 0..per_word {
+      invariant @have_seen(nearest, ceilings, sheet, group, word * per_word + j)
+
       question = word * per_word + j
       by_theirs = @keys[Int(weights[question]) * codes + choices[question]]
       order = Key(max_questions - question)
-      for kind in 0..3 {
-        for k in 0..lanes {
-          key = by_theirs[(answers[k] >> (4 * j)) & 15] | order
-          distance = ceilings[kind][k] -% key
-          nearest[kind][2][k] = min(nearest[kind][2][k], max(nearest[kind][1][k], distance))
-          nearest[kind][1][k] = min(nearest[kind][1][k], max(nearest[kind][0][k], distance))
-          nearest[kind][0][k] = min(nearest[kind][0][k], distance)
+      var keys = [Key(0); lanes]
+      for k in 0..lanes { keys[k] = by_theirs[(answers[k] >> (4 * j)) & 15] | order }
+      prove every k in 0..group.size {
+        keys[k] == @keys_of(sheet, group[k].candidate)[question]
+      } by {
+        key_is_right(self, sheet, group[k].candidate, word, j, answers[k])
+      }
+
+      spec before = nearest
+      nearest = [
+        with_keys(nearest[0], ceilings[0], keys),
+        with_keys(nearest[1], ceilings[1], keys),
+        with_keys(nearest[2], ceilings[2], keys),
+      ]
+      prove every k in 0..group.size {
+        every kind in 0..3 {
+          lane_of(nearest[kind], k)
+            == smallest(@keys_of(sheet, group[k].candidate), ceilings[kind][k], question + 1)
         }
+      } by {
+        prove lane_of(nearest[kind], k)
+          == with_distance(lane_of(before[kind], k), distance(ceilings[kind][k], keys[k]))
       }
     }
   }
 
-  var found = Pass { counts: [[0; lanes]; 3], keys: [[[0; lanes]; per_pass]; 3] }
-  for kind in 0..3 {
-    for i in 0..per_pass {
-      for k in 0..lanes {
-        found.keys[kind][i][k] = ceilings[kind][k] -% nearest[kind][i][k]
-        found.counts[kind][k] += u16(nearest[kind][i][k] <= (ceilings[kind][k] & kind_span))
-      }
-    }
+  nearest
+}
+
+inline fn with_keys(nearest: Nearest, ceilings: Keys, keys: Keys) -> Nearest {
+  claim every k in 0..lanes {
+    lane_of(result, k) == with_distance(lane_of(nearest, k), distance(ceilings[k], keys[k]))
   }
 
-  found
+  var first = [Key(0); lanes], second = [Key(0); lanes], third = [Key(0); lanes]
+  for k in 0..lanes {
+    away = ceilings[k] -% keys[k]
+    third[k] = min(nearest[2][k], max(nearest[1][k], away))
+    second[k] = min(nearest[1][k], max(nearest[0][k], away))
+    first[k] = min(nearest[0][k], away)
+  }
+
+  [first, second, third]
+}
+
+inline fn pass_of(ceilings: [Keys; 3], nearest: [Nearest; 3]) -> Pass {
+  claim every kind in 0..3 {
+    every k in 0..lanes { result.is_from(kind, k, ceilings[kind][k], nearest[kind]) }
+  }
+
+  (a, b, c) = (
+    keys_at(ceilings[0], nearest[0]),
+    keys_at(ceilings[1], nearest[1]),
+    keys_at(ceilings[2], nearest[2]),
+  )
+  Pass { counts: [a.0, b.0, c.0], keys: [a.1, b.1, c.1] }
+}
+
+// Returns how many of the distances lead to a key of the ceiling's kind, and where they lead.
+inline fn keys_at(ceilings: Keys, nearest: Nearest) -> ([u16; lanes], [Keys; per_pass]) {
+  claim every k in 0..lanes {
+    result.0[k] == count_within(lane_of(nearest, k), ceilings[k] % (kind_span + 1))
+      and every i in 0..per_pass { result.1[i][k] == distance(ceilings[k], nearest[i][k]) }
+  }
+
+  var counts = [u16(0); lanes]
+  var first = [Key(0); lanes], second = [Key(0); lanes], third = [Key(0); lanes]
+  for k in 0..lanes {
+    reach = ceilings[k] & kind_span
+    counts[k] =
+      u16(nearest[0][k] <= reach) + u16(nearest[1][k] <= reach) + u16(nearest[2][k] <= reach)
+    first[k] = ceilings[k] -% nearest[0][k]
+    second[k] = ceilings[k] -% nearest[1][k]
+    third[k] = ceilings[k] -% nearest[2][k]
+  }
+
+  (counts, [first, second, third])
 }

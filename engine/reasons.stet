@@ -7,7 +7,7 @@ import ../scale { Choice, Scale }
 import ./keys { Coding, descending, largest_are_main, skips_a_gap, takes_the_next }
 import ./leaders { Leader }
 import ./points { PointsTable, Term, end_of }
-import ./sheet { Sheet, earns_at_most }
+import ./sheet { Sheet, choices_at, earns_at_most }
 
 // `points` includes the voter's weight. For an agreement it's what the candidate earned, and
 // otherwise what the candidate lost against an ideal answer.
@@ -90,6 +90,19 @@ pub spec fn are_of(matches: [Match], leaders: [Leader], count: Int) -> Bool {
   }
 }
 
+pub spec fn are_explained(
+  matches: [Match],
+  scale: Scale,
+  sheet: Sheet,
+  field: [Candidate],
+  questions: Int,
+  limit: Int,
+) -> Bool {
+  every found in matches {
+    explains(found.reasons, scale, sheet, choices_at(field, found.candidate), questions, limit)
+  }
+}
+
 // Returns a match for each leader, with at most `limit` reasons of each kind.
 pub inline fn explain_all(
   scale: Scale,
@@ -100,7 +113,9 @@ pub inline fn explain_all(
   limit: Size,
 ) -> List<Match> {
   proved require scale == table.scale, field == table.field, table.takes(sheet)
+  proved require every leader in leaders { leader.candidate < field.size }
   claim are_of(result, leaders, leaders.size)
+  claim are_explained(result, scale, sheet, field, table.questions, limit)
 
   if limit == 0 { return leaders.map(leader => match_of(leader, Reasons {})) }
   if table.pairs_for(sheet) is not none and table.quick_reasons is some(quick) {
@@ -112,6 +127,7 @@ pub inline fn explain_all(
   matches.reserve_exact(leaders.size)
   for done, leader in leaders {
     invariant are_of(matches, leaders, done)
+    invariant are_explained(matches, scale, sheet, field, table.questions, limit)
 
     at = leader.candidate
     why = explain(scale, table, terms, at, field[at], limit, proof_only(sheet))

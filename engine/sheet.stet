@@ -192,6 +192,24 @@ pub proof fn adds_up_to_score(sheet: Sheet, scale: Scale, voter: Voter, theirs: 
   }
 }
 
+pub proof fn has_the_reasons(
+  sheet: Sheet,
+  scale: Scale,
+  voter: Voter,
+  theirs: [Choice?],
+  kind: Kind,
+) {
+  require sheet.holds(scale, voter)
+
+  claim sheet.reasons(scale, theirs, kind, voter.answers.size)
+    == proved.reasons(scale, voter, theirs, kind)
+
+  prove every question, entry in voter.answers {
+    sheet.reason(scale, theirs, kind, question)
+      == proved.reason(scale, entry, theirs.get(question) else none, kind)
+  }
+}
+
 pub proof fn earns_at_most(
   sheet: Sheet,
   scale: Scale,

@@ -35,3 +35,30 @@ proof fn leaders_are_best(
         == 1 + proved.count_above(all, all[at])
   }
 }
+
+proof fn sheet_gives_reasons(
+  compass: Compass,
+  voter: Voter,
+  sheet: Sheet,
+  limit: Int,
+  found: Match,
+) {
+  spec scale = compass.questionnaire.scale
+
+  require sheet.holds(scale, voter), found.candidate < compass.candidates.size
+  require reasons.explains(
+    found.reasons,
+    scale,
+    sheet,
+    compass.candidates[found.candidate].choices,
+    voter.answers.size,
+    limit,
+  )
+
+  claim compass.has_main_reasons(voter, limit, found)
+
+  theirs = compass.candidates[found.candidate].choices
+  has_the_reasons(sheet, scale, voter, theirs, :agreement)
+  has_the_reasons(sheet, scale, voter, theirs, :disagreement)
+  has_the_reasons(sheet, scale, voter, theirs, :unanswered)
+}
