@@ -2,14 +2,17 @@
 
 pub module
 
+part proofs/audit
+
 import parallel
-import ./compass { BadCandidate, BadVoter, Compass, Places, part_size }
-import ./engine/leaders { Cutoff }
+import ./compass { BadCandidate, BadVoter, Compass, Places, part_size, sheet_gives_scores }
+import ./engine/leaders { Cutoff, reaching_is_placing }
 import ./engine/removal { Removals }
 import ./engine/scores { Scores }
 import ./engine/sheet { block }
+import ./proved { TrialCounts, count_above }
 import ./questionnaire { Candidate, Questionnaire, Voter }
-import ./scale { Choice }
+import ./scale { Choice, Scale }
 
 // An audit of nothing would find no bias, which would read as a clean result.
 pub type NothingToAudit = no_candidates | no_ranked_voters
@@ -34,6 +37,33 @@ pub data Trial {
   losses: Int = 0,  // Those in which it has the lower.
 }
 
+// True if these are the counts for what these voters would be shown, with the newcomer added.
+pub spec fn Trial.is_of(
+  self,
+  compass: Compass,
+  newcomer: Candidate,
+  voters: [Voter],
+  places: Int,
+) -> Bool {
+  opaque
+  (form, field) = (compass.questionnaire, compass.candidates)
+  @rivals == field.size
+    and @voters == voters.sum(voter => proved.trial(form, field, newcomer, places, voter).voters)
+    and @first == voters.sum(voter => proved.trial(form, field, newcomer, places, voter).first)
+    and @recommended
+      == voters.sum(voter => proved.trial(form, field, newcomer, places, voter).recommended)
+    and @rivals_recommended
+      == voters.sum(voter => proved.trial(form, field, newcomer, places, voter).rivals_recommended)
+    and @wins == voters.sum(voter => proved.trial(form, field, newcomer, places, voter).wins)
+    and @losses == voters.sum(voter => proved.trial(form, field, newcomer, places, voter).losses)
+}
+
+pub spec fn can_audit(compass: Compass, voters: [Voter]) -> Bool {
+  not compass.candidates.is_empty()
+    and compass.fits(voters, 0, voters.size)
+    and any voter in voters { not compass.questionnaire.is_too_few(voter) }
+}
+
 pub fn Trial.is_recommended_more_than_average(self) -> Bool {
   @recommended * @rivals > @rivals_recommended
 }
@@ -50,11 +80,33 @@ pub fn Trial.is_favored(self) -> Bool {
 // that's for those answers, since it would do at least as well without its skips.
 pub type Tactic = always_middle | just_below_middle | just_above_middle | middle_or_skip | skips_all
 
+pub spec fn Tactic.suits(self, scale: Scale) -> Bool {
+  has_middle = any choice in 0..scale.choices { proved.side(scale, choice) == 0 }
+  match self {
+    :always_middle => has_middle
+    :just_below_middle | :just_above_middle => not has_middle
+    :middle_or_skip | :skips_all => true
+  }
+}
+
 pub data FenceSitter { tactic: Tactic, trial: Trial }
 
 // Tries each way of sitting on the fence that the scale allows.
 pub fn fence_sitters(compass: Compass, voters: [Voter], places: Places = 10) -> List<FenceSitter>
     fails BadVoter | NothingToAudit {
+  claim succeeds == can_audit(compass, voters)
+  claim if succeeds {
+    every found in result {
+      found.trial.is_of(compass, fence_sitter(compass.questionnaire, found.tactic), voters, places)
+    }
+  }
+
+  claim if succeeds {
+    every tactic: Tactic {
+      result.any(found => found.tactic == tactic) == tactic.suits(compass.questionnaire.scale)
+    }
+  }
+
   form = compass.questionnaire
   tactics: List<Tactic> = if form.scale.choices % 2 == 1 {
     [:always_middle, :middle_or_skip, :skips_all]
@@ -62,6 +114,7 @@ pub fn fence_sitters(compass: Compass, voters: [Voter], places: Places = 10) -> 
     [:just_below_middle, :just_above_middle, :middle_or_skip, :skips_all]
   }
 
+  prove (proved.side(form.scale, form.scale.choices / 2) == 0) == (form.scale.choices % 2 == 1)
   sitters = tactics.map(tactic => fence_sitter(form, tactic))
   trials = try_candidates(compass, sitters, voters, places) catch BadCandidate(_) {
     panic("a fence-sitter is made to fit the questionnaire")
@@ -71,6 +124,8 @@ pub fn fence_sitters(compass: Compass, voters: [Voter], places: Places = 10) -> 
 }
 
 fn fence_sitter(form: Questionnaire, tactic: Tactic) -> Candidate {
+  claim form.fits_candidate(result)
+
   (below, above) = (u8((form.scale.choices - 1) / 2), u8(form.scale.choices / 2))
   choices: List<Choice?> = List.filled_by(form.questions, question => {
     match tactic {
@@ -91,41 +146,159 @@ pub fn try_candidates(
   voters: [Voter],
   places: Places = 10,
 ) -> List<Trial> fails BadCandidate | BadVoter | NothingToAudit {
+  claim succeeds
+    == (can_audit(compass, voters)
+      and every newcomer in artificial { compass.questionnaire.fits_candidate(newcomer) })
+  claim if fails BadCandidate(_) {
+    any newcomer in artificial { not compass.questionnaire.fits_candidate(newcomer) }
+  }
+
+  claim if fails BadVoter(fault) { compass.is_first_fault(voters, 0, voters.size, fault) }
+  claim if succeeds { are_trials(result, compass, artificial, voters, places) }
+
   newcomers = Compass.new(compass.questionnaire, artificial)
-  blank = Trial { voters: 0, rivals: compass.candidates.size }
-  subtotals = in_parts(compass, voters, (start, end) => {
-    var trials = List.filled(artificial.size, blank)
-    var rivals = Scores.new(compass.table), own = Scores.new(newcomers.table)
-    var sheet = compass.table.blank_sheet(), ranked: Size = 0
-    for at in start..end {
-      invariant sheet.is_for(compass.table.scale, compass.table.questions)
-      invariant rivals.is_for(compass.table), own.is_for(newcomers.table)
+  if compass.candidates.is_empty() { fail NothingToAudit.no_candidates }
 
-      if not compass.read_voter(voters, at, edit sheet) { continue }
-
-      ranked += 1
-      rivals.fill(compass.table, sheet)
-      own.fill(newcomers.table, sheet)
-      cutoff = leaders.cutoff(rivals, places)
-      for newcomer, edit trial in trials { trial.record(own.of(newcomer), rivals, cutoff, places) }
+  size = part_size(voters)
+  var faults = List<BadVoter?>.filled(voters.size.ceil_div(size), none)
+  var subtotals = List.filled(faults.size, List<Trial>())
+  parallel.each_index(faults.size, part => {
+    invariant subtotals.size == faults.size, compass.are_faults(voters, size, faults, part)
+    invariant every done in 0..part {
+      faults[done] is not none
+        or are_trials(subtotals[done], compass, artificial, part_of(voters, size, done), places)
     }
 
-    (ranked, trials)
+    (start, end) = (part * size, min(part * size + size, voters.size))
+    subtotals[part] = try_part(compass, newcomers, voters, start, end, places) catch fault {
+      faults[part] = fault
+      []
+    }
   })
 
-  var totals = List.filled(artificial.size, blank)
-  for trials in subtotals {
-    for newcomer, trial in trials { totals[newcomer].add(trial) }
+  compass.refuse_first(voters, size, faults)
+  refuse_if_none_is_ranked(compass.questionnaire, voters)
+  var totals = blank_trials(compass, newcomers, proof_only(places))
+  for part, trials in subtotals {
+    spec done = voters[..min(part * size, voters.size)]
+
+    invariant are_trials(totals, compass, artificial, done, places)
+
+    spec more = part_of(voters, size, part)
+    prove faults[part] is none, done + more == voters[..min(part * size + size, voters.size)]
+    for newcomer, trial in trials {
+      invariant totals.size == artificial.size
+      invariant every at, total in totals {
+        total.is_of(compass, artificial[at], if at < newcomer { done + more } else { done }, places)
+      }
+
+      spec before = totals[newcomer]
+      totals[newcomer].add(trial)
+      proof trials_add_up(
+        before,
+        trial,
+        totals[newcomer],
+        compass,
+        artificial[newcomer],
+        done,
+        more,
+        places,
+      )
+    }
   }
 
   totals
 }
 
+pub spec fn are_trials(
+  trials: [Trial],
+  compass: Compass,
+  artificial: [Candidate],
+  voters: [Voter],
+  places: Int,
+) -> Bool {
+  trials.size == artificial.size
+    and every at, trial in trials { trial.is_of(compass, artificial[at], voters, places) }
+}
+
+fn blank_trials(compass: Compass, newcomers: Compass, places: ProofOnly<Int>) -> List<Trial> {
+  claim are_trials(result, compass, newcomers.candidates, [], places)
+
+  List.filled(newcomers.candidates.size, Trial { voters: 0, rivals: compass.candidates.size })
+}
+
+// Counts the voters from `start` up to `end`.
+fn try_part(
+  compass: Compass,
+  newcomers: Compass,
+  voters: [Voter],
+  start: Size,
+  end: Size,
+  places: Places,
+) -> List<Trial> fails BadVoter {
+  require start <= end <= voters.size
+  proved require newcomers.questionnaire == compass.questionnaire
+
+  claim succeeds == compass.fits(voters, start, end)
+  claim if fails fault { compass.is_first_fault(voters, start, end, fault) }
+  claim if succeeds {
+    are_trials(result, compass, newcomers.candidates, voters[start..end], places)
+  }
+
+  var trials = blank_trials(compass, newcomers, proof_only(places))
+  var sheet = compass.table.blank_sheet()
+  var rivals = Scores.new(compass.table), own = Scores.new(newcomers.table)
+  for at in start..end {
+    invariant sheet.is_for(compass.table.scale, compass.table.questions),
+      compass.fits(voters, start, at)
+    invariant rivals.is_for(compass.table), own.is_for(newcomers.table)
+    invariant are_trials(trials, compass, newcomers.candidates, voters[start..at], places)
+
+    spec (done, voter) = (voters[start..at], voters[at])
+    prove voters[start..at + 1] == done + [voter]
+    if not compass.read_voter(voters, at, edit sheet) {
+      prove every newcomer, trial in trials {
+        trial.is_of(compass, newcomers.candidates[newcomer], done + [voter], places)
+      } by {
+        counts_one_more(trial, trial, compass, newcomers.candidates[newcomer], done, voter, places)
+      }
+
+      continue
+    }
+
+    rivals.fill(compass.table, sheet)
+    own.fill(newcomers.table, sheet)
+    proof sheet_gives_scores(compass, voter, sheet)
+    proof sheet_gives_scores(newcomers, voter, sheet)
+    cutoff = leaders.cutoff(rivals, places)
+    for newcomer in 0..trials.size {
+      invariant trials.size == newcomers.candidates.size
+      invariant every i, trial in trials {
+        trial.is_of(
+          compass,
+          newcomers.candidates[i],
+          if i < newcomer { done + [voter] } else { done },
+          places,
+        )
+      }
+
+      spec (before, candidate) = (trials[newcomer], newcomers.candidates[newcomer])
+      trials[newcomer].record(own.of(newcomer), rivals, cutoff, places)
+      proof scores_give_trial(compass, candidate, places, voter)
+      proof counts_one_more(before, trials[newcomer], compass, candidate, done, voter, places)
+    }
+  }
+
+  trials
+}
+
 // Counts one voter. `cutoff` is that of the rivals, before the newcomer joins them. A newcomer who
 // beats it moves those who are at it down by one rank, and can't push out anyone higher.
 fn Trial.record(edit self, own: u32, rivals: Scores, cutoff: Cutoff, places: Size) {
-  proved require rivals.is_filled()
+  proved require rivals.is_filled(), cutoff.is_last_place(rivals.all, places)
+  claim @adds(old self, trial_by_scores(rivals.all, own, places))
 
+  proof pushes_out_the_last(rivals.all, own, cutoff, places)
   (higher, lower) = leaders.count_around(rivals, own)
   pushes_out = (own > cutoff.score) & (cutoff.above + 1 == places)
   @voters += 1
@@ -137,12 +310,20 @@ fn Trial.record(edit self, own: u32, rivals: Scores, cutoff: Cutoff, places: Siz
 }
 
 fn Trial.add(edit self, more: Trial) {
+  claim @adds(old self, more.counts())
+
   @voters += more.voters
   @first += more.first
   @recommended += more.recommended
   @rivals_recommended += more.rivals_recommended
   @wins += more.wins
   @losses += more.losses
+}
+
+fn refuse_if_none_is_ranked(form: Questionnaire, voters: [Voter]) fails NothingToAudit {
+  claim succeeds == any voter in voters { not form.is_too_few(voter) }
+
+  if not voters.any(voter => form.has_enough_answers(voter)) { fail :no_ranked_voters }
 }
 
 // What would change for the voters who get a ranking, if one question were removed.

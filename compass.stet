@@ -56,6 +56,11 @@ pub type Compass {
 
 pub fn Compass.new(take questionnaire: Questionnaire, take candidates: List<Candidate>) -> Compass
     fails BadCandidate {
+  claim succeeds == every candidate in candidates { questionnaire.fits_candidate(candidate) }
+  claim if succeeds {
+    result.questionnaire == questionnaire and result.candidates == candidates
+  }
+
   for at, candidate in candidates {
     questionnaire.check_candidate(candidate) catch problem {
       fail BadCandidate { candidate: at, problem }

@@ -1,6 +1,6 @@
 // What a score and a rank mean, and the laws that follow. Nothing here is built into a program. The
 // fast code's claims refer to these definitions.
-import ./questionnaire { Answer, Candidate, Voter }
+import ./questionnaire { Answer, Candidate, Questionnaire, Voter }
 import ./scale { Choice, Scale }
 
 // What a candidate's answer is worth to a voter who chose `mine`, before the weight.
@@ -50,6 +50,39 @@ pub spec fn count_above(all: [Int], own: Int) -> Int { all.count(other => other 
 pub spec fn rank(scale: Scale, voter: Voter, field: [Candidate], candidate: Candidate) -> Int {
   own = score(scale, voter, candidate.choices)
   1 + field.count(other => score(scale, voter, other.choices) > own)
+}
+
+// What one voter adds to the trial of a newcomer. audit.stet says what each count is.
+pub spec data TrialCounts {
+  voters: Int = 0,
+  first: Int = 0,
+  recommended: Int = 0,
+  rivals_recommended: Int = 0,
+  wins: Int = 0,
+  losses: Int = 0,
+}
+
+// Really adds the newcomer to the field, and ranks everyone again.
+pub spec fn trial(
+  form: Questionnaire,
+  field: [Candidate],
+  newcomer: Candidate,
+  places: Int,
+  voter: Voter,
+) -> TrialCounts {
+  opaque
+  if form.is_too_few(voter) { return TrialCounts {} }
+
+  (scale, joined) = (form.scale, field + [newcomer])
+  own = score(scale, voter, newcomer.choices)
+  TrialCounts {
+    voters: 1,
+    first: Int(rank(scale, voter, joined, newcomer) == 1),
+    recommended: Int(rank(scale, voter, joined, newcomer) <= places),
+    rivals_recommended: field.count(rival => rank(scale, voter, joined, rival) <= places),
+    wins: field.count(rival => score(scale, voter, rival.choices) < own),
+    losses: field.count(rival => score(scale, voter, rival.choices) > own),
+  }
 }
 
 // -1 below the middle of the scale, 0 exactly on it, and 1 above it.
