@@ -45,7 +45,8 @@ pub type PairTable {
 }
   claim @scale.choices <= skipped, is_on_scale(@field, @scale), @max_weight <= max_factor
   claim are_light(@scale, @max_weight)
-  claim are_answers(@answers, @field, @pairs)
+  claim are_answers(@answers, @field, @pairs), are_blocks(@by_candidate, @field)
+  claim are_points(@points, @scale, @scale.choices)
   claim are_halves(@as_first, @as_second, @scale, (@max_weight + 1) * codes)
 
 // True if no answer earns more than half of a byte with this weight.
@@ -100,6 +101,24 @@ spec fn are_halves(as_first: [Lookup], as_second: [Lookup], scale: Scale, size: 
   }
 }
 
+spec fn are_blocks(by_candidate: [List<[Code; block]>], field: [Candidate]) -> Bool {
+  opaque
+  every at, rows in by_candidate { is_block(rows, field, at) }
+}
+
+spec fn is_block(rows: [[Code; block]], field: [Candidate], at: Int) -> Bool {
+  every candidate, row in rows {
+    every k in 0..block { row[k] == code_at(field, candidate, at * block + k) }
+  }
+}
+
+// True if it has the first `rows` rows of the scale, and zeros for the rest.
+spec fn are_points(points: [Factor; codes * codes], scale: Scale, rows: Int) -> Bool {
+  every at in 0..codes * codes {
+    points[at] == if at / codes < rows { weighted(scale, 1, at / codes, at % codes) } else { 0 }
+  }
+}
+
 // Returns none unless the scale is short and its points are small.
 pub fn PairTable.new(scale: Scale, questions: Size, field: [Candidate]) -> PairTable? {
   proved require questions >= 1, is_on_scale(field, scale)
@@ -119,19 +138,8 @@ pub fn PairTable.new(scale: Scale, questions: Size, field: [Candidate]) -> PairT
   max_weight = min(max_factor, (full / 2) / max(top_points, 1))
   proof is_light(scale, top_points, max_weight)
   (as_first, as_second) = all_halves(scale, max_weight)
-  by_candidate = List.filled_by(questions.ceil_div(block), at => {
-    field.map(candidate => {
-      var row = [Code(0); block]
-      for k in 0..block { row[k] = code_of(candidate, at * block + k) }
-      row
-    })
-  })
-
-  var points = [Factor(0); codes * codes]
-  for choice, row in scale.rows {
-    for theirs, earned in row { points[choice * codes + theirs] = earned }
-  }
-
+  by_candidate = List.filled_by(questions.ceil_div(block), at => block_of(field, at))
+  points = points_of(scale)
   PairTable {
     max_weight,
     pairs,
@@ -143,6 +151,45 @@ pub fn PairTable.new(scale: Scale, questions: Size, field: [Candidate]) -> PairT
     scale: proof_only(scale),
     field: proof_only(field),
   }
+}
+
+fn block_of(field: [Candidate], at: Size) -> List<[Code; block]> {
+  claim is_block(result, field, at)
+
+  field.map(candidate => codes_of(candidate, at))
+}
+
+inline fn codes_of(candidate: Candidate, at: Size) -> [Code; block] {
+  claim every k in 0..block {
+    result[k] == ((candidate.choices.get(at * block + k) else none) else skipped)
+  }
+
+  var row = [Code(0); block]
+  for k in 0..block { row[k] = code_of(candidate, at * block + k) }
+  row
+}
+
+fn points_of(scale: Scale) -> [Factor; codes * codes] {
+  require scale.choices <= skipped
+
+  claim are_points(result, scale, scale.choices)
+
+  var points = [Factor(0); codes * codes]
+  for choice, row in scale.rows {
+    invariant are_points(points, scale, choice)
+
+    spec before = points
+    for theirs, earned in row {
+      invariant every at in 0..codes * codes {
+        points[at]
+          == if at / codes == choice and at % codes < theirs { row[at % codes] } else { before[at] }
+      }
+
+      points[choice * codes + theirs] = earned
+    }
+  }
+
+  points
 }
 
 fn top_points_of(scale: Scale) -> u8 {
@@ -223,31 +270,71 @@ inline fn halves(scale: Scale, weight: u8, choice: Size) -> (Lookup, Lookup) {
   (first, second)
 }
 
-// See `PointsTable.each_two`.
-pub inline fn PairTable.each_two<T: Lane>(
+// One voter's side of a block of questions, twice over, to score two candidates at a time with.
+pub type VoterBlock {
+  mine: [Code; 2 * block],
+  factors: [Factor; 2 * block],
+  points: [Factor; codes * codes],
+  answers: [[Code; block]],
+}
+
+pub spec fn VoterBlock.is_for(
   self,
+  scale: Scale,
+  field: [Candidate],
   sheet: Sheet,
-  at: Size,
-  candidates: [Size],
-  visit: fn(Size, Size, Size, [T; 2 * block]),
-) {
+  at: Int,
+) -> Bool {
+  opaque
+  scale.choices <= skipped
+    and are_points(@points, scale, scale.choices)
+    and is_block(@answers, field, at)
+    and every k in 0..2 * block {
+      sheet.choices.get(at * block + k % block) == @mine[k]
+        and sheet.weights.get(at * block + k % block) == @factors[k]
+    }
+}
+
+pub inline fn PairTable.voter_block(self, sheet: Sheet, at: Size) -> VoterBlock {
+  claim result.is_for(@scale, @field, sheet, at)
+
   (choices, weights) = (sheet.choices[at * block..][..block], sheet.weights[at * block..][..block])
   var mine = [Code(0); 2 * block], factors = [Factor(0); 2 * block]
   for k in 0..block { (mine[k], mine[block + k]) = (choices[k], choices[k]) }
   for k in 0..block { (factors[k], factors[block + k]) = (weights[k], weights[k]) }
+  VoterBlock { mine, factors, points: copy @points, answers: @by_candidate[at][..] }
+}
 
-  (answers, points) = (@by_candidate[at][..], copy @points)
-  for i in 0..candidates.size.ceil_div(2) {
-    (a, b) = (candidates[2 * i], candidates[min(2 * i + 1, candidates.size - 1)])
-    (of_a, of_b) = (answers[a], answers[b])
-    var theirs = [Code(0); 2 * block], earned = [T.from_score(0); 2 * block]
-    for k in 0..block { (theirs[k], theirs[block + k]) = (of_a[k], of_b[k]) }
-    for k in 0..2 * block {
-      product = points[mine[k] * codes + theirs[k]] * factors[k]
-      earned[k] = T.from_score(product)
-    }
+// A faster `PointsTable.earned_by_two`.
+pub inline fn VoterBlock.earned_by_two<T: Lane>(self, a: Size, b: Size) -> [T; 2 * block] {
+  claim @gives(result, a, b)
 
-    visit(i, a, b, earned)
+  (of_a, of_b) = (@answers[a], @answers[b])
+  var theirs = [Code(0); 2 * block], earned = [T.from_score(0); 2 * block]
+  for k in 0..block { (theirs[k], theirs[block + k]) = (of_a[k], of_b[k]) }
+  prove every k in 0..2 * block {
+    theirs[k] == if k < block { of_a[k] } else { of_b[k - block] }
+  }
+
+  for k in 0..2 * block {
+    invariant every j in 0..k { earned[j].score() == @product(j, theirs[j]) }
+
+    product = @points[@mine[k] * codes + theirs[k]] * @factors[k]
+    earned[k] = T.from_score(product)
+  }
+
+  earned
+}
+
+spec fn VoterBlock.product(self, k: Int, theirs: Int) -> Int {
+  Int(@points.get((@mine.get(k) else 0) * codes + theirs) else 0) * (@factors.get(k) else 0)
+}
+
+pub spec fn VoterBlock.gives<T: Lane>(self, earned: [T; 2 * block], a: Int, b: Int) -> Bool {
+  opaque
+  0 <= a < @answers.size and 0 <= b < @answers.size and every k in 0..block {
+    earned[k].score() == @product(k, @answers[a][k])
+      and earned[block + k].score() == @product(block + k, @answers[b][k])
   }
 }
 

@@ -80,6 +80,20 @@ pub spec fn PointsTable.scores(self, sheet: Sheet) -> [Int] {
   range_list(0, @candidates).map(at => @subtotal(sheet, at, @questions))
 }
 
+// The scores without what one question adds.
+pub spec fn PointsTable.scores_without(self, sheet: Sheet, question: Int) -> [Int] {
+  opaque
+
+  claim result.size == @candidates
+  claim every at, score in result {
+    score == @scores(sheet)[at] - sheet.earned(@scale, choices_at(@field, at), question)
+  }
+
+  range_list(0, @candidates).map(at => {
+    (@scores(sheet).get(at) else 0) - sheet.earned(@scale, choices_at(@field, at), question)
+  })
+}
+
 pub spec fn PointsTable.takes(self, sheet: Sheet) -> Bool { sheet.is_filled(@scale, @questions) }
 
 // One answered question's part in a voter's scores. `most` is the most that it can add to one.
@@ -207,35 +221,29 @@ pub inline fn PointsTable.points(self, term: Term, at: Size) -> u8 {
   @bytes[term.row_start..][..@candidates][at]
 }
 
-// Takes the candidates two at a time, and an odd one out twice. `visit` gets the pair's number, the
-// two, and the weighted points that one and then the other earns on a block of questions.
-pub inline fn PointsTable.each_two<T: Lane>(
-  self,
-  sheet: Sheet,
-  at: Size,
-  candidates: [Size],
-  visit: fn(Size, Size, Size, [T; 2 * block]),
-) {
-  if @pairs_for(sheet) is some(by_pairs) {
-    return by_pairs.each_two<T>(sheet, at, candidates, visit)
-  }
-
-  for i in 0..candidates.size.ceil_div(2) {
-    (a, b) = (candidates[2 * i], candidates[min(2 * i + 1, candidates.size - 1)])
-    visit(i, a, b, @earned_by_two<T>(sheet, at, a, b))
-  }
-}
-
-fn PointsTable.earned_by_two<T: Lane>(
+// Returns the weighted points that one candidate and then another earns on a block of questions.
+pub fn PointsTable.earned_by_two<T: Lane>(
   self,
   sheet: Sheet,
   at: Size,
   a: Size,
   b: Size,
 ) -> [T; 2 * block] {
+  proved require @takes(sheet), a < @candidates, b < @candidates
+  claim sheet.is_earned(result, @scale, @field, at, a, b)
+
   var earned = [T.from_score(0); 2 * block]
   for k in 0..min(block, @questions - at * block) {
+    invariant every j in 0..block {
+      earned[j].score()
+          == (if j < k { sheet.earned(@scale, choices_at(@field, a), at * block + j) } else { 0 })
+        and earned[block + j].score()
+          == (if j < k { sheet.earned(@scale, choices_at(@field, b), at * block + j) } else { 0 })
+    }
+
     question = at * block + k
+    proof row_is_right(self, question, sheet.choices[question], a)
+    proof row_is_right(self, question, sheet.choices[question], b)
     row = @bytes[(question * @choices + sheet.choices[question]) * @row_size..]
     weight = u32(sheet.weights[question])
     (earned[k], earned[block + k]) = (T.from_score(row[a] * weight), T.from_score(row[b] * weight))

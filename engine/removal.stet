@@ -4,10 +4,13 @@
 // Removing a question takes its points out of each score, and so lowers a score by at most the
 // voter's `margin`. A candidate who trails the last place by more than that can't catch up, so only
 // a few contenders have to be scored again.
+part proofs/removal
+
 import masks
 import cpu/simd512
+import ../proved { count_above }
 import ./lane { Lane }
-import ./leaders { Picked }
+import ./leaders { Picked, picks }
 import ./points { PointsTable }
 import ./scores { Scores }
 import ./sheet { Sheet, block }
@@ -53,10 +56,22 @@ type Case {
   base: Int where -(1 << 32) < it < 1 << 32,
 }
 
+// The lowest score that makes a contender.
+spec fn Case.floor(self) -> Int { max(Int(@cutoff) - @sheet.margin, 0) }
+
+spec fn Case.is_valid(self) -> Bool {
+  @table.takes(@sheet)
+    and @scores.is_filled()
+    and @scores.all == @table.scores(@sheet)
+    and count_above(@scores.all, @cutoff) < @places <= count_above(@scores.all, Int(@cutoff) - 1)
+    and @contenders == picks(@scores.all, @floor(), @scores.size)
+    and @base == Int(@cutoff) - 2 * @sheet.margin - 1
+}
+
 // Counts one voter. There has to be a candidate.
 pub fn Removals.add(edit self, table: PointsTable, sheet: Sheet, scores: Scores, places: Size) {
   require places >= 1
-  proved require scores.is_filled()
+  proved require table.takes(sheet), scores.is_filled(), scores.all == table.scores(sheet)
 
   cutoff = leaders.cutoff(scores, places).score
   @contenders.fill(scores, cutoff.saturating_sub(sheet.margin))
@@ -70,6 +85,8 @@ pub fn Removals.add(edit self, table: PointsTable, sheet: Sheet, scores: Scores,
     base: Int(cutoff) - 2 * Int(sheet.margin) - 1,
   }
 
+  prove case.is_valid()
+
   // A lane also has to hold a guess that's a margin too high.
   may_fit_bytes = max(scores.best - case.base + sheet.margin, case.places) <= u8.max_value()
   for at, edit changes in @changes {
@@ -82,6 +99,8 @@ inline fn Case.lane_of<T: Lane>(self, score: u32) -> T { T.from_score(score - @b
 
 // Counts one block of questions. Returns false, and counts nothing, if a count fills its lane.
 simd fn Case.count<T: Lane>(self, at: Size, edit rows: Rows<T>, edit changes: Changes) -> Bool {
+  proved require @is_valid()
+
   simd512.enable()
   (zero, one) = (T.from_score(0), T.from_score(1))
   size = @contenders.size.ceil_div(2).round_up(stride)
@@ -128,31 +147,106 @@ inline fn Case.rescore<T: Lane>(
   edit before: [Row<T>],
   edit after: [Row<T>],
 ) -> Row<T> {
+  spec size = @contenders.size.ceil_div(2).round_up(stride)
+
+  proved require @is_valid()
+  claim before.size == old before.size, after.size == old after.size
+  claim size <= before.size
+    and size <= after.size
+    and @are_laid_out(at, before[..size], after[..size])
+  claim every k in 0..block {
+    result[k] == result[block + k] and is_highest(result[k].score(), column(after[..size], k))
+  }
+
   zero = T.from_score(0)
   var best = [zero; 2 * block]
-  @table.each_two<T>(@sheet, at, @contenders, (i, a, b, earned) => {
-    (of_a, of_b) = (@lane_of<T>(@scores.of(a)), @lane_of<T>(@scores.of(b)))
-    var was = [zero; 2 * block], now = [zero; 2 * block]
-    for k in 0..block { (was[k], was[block + k]) = (of_a, of_b) }
-    for k in 0..2 * block { now[k] = was[k] - earned[k] }
-    for k in 0..2 * block { best[k] = max(best[k], now[k]) }
-    (before[i], after[i]) = (was, now)
-  })
+  pairs = @contenders.size.ceil_div(2)
+  if @table.pairs_for(@sheet) is some(by_pairs) {
+    voter = by_pairs.voter_block(@sheet, at)
+    for i in 0..pairs {
+      invariant before.size == old before.size,
+        after.size == old after.size,
+        @has_rescored(at, i, before, after, best)
 
-  // An odd one out was paired with itself.
-  whole = @contenders.size / 2
-  if @contenders.size % 2 == 1 {
-    for k in block..2 * block { (before[whole][k], after[whole][k]) = (zero, zero) }
+      (a, b) = @pair(i)
+      earned = voter.earned_by_two<T>(a, b)
+      proof voter.gives_what_is_earned(earned, @table.scale, @table.field, @sheet, at, a, b)
+      @rescore_pair(at, i, earned, edit before, edit after, edit best)
+    }
+  } else {
+    for i in 0..pairs {
+      invariant before.size == old before.size,
+        after.size == old after.size,
+        @has_rescored(at, i, before, after, best)
+
+      (a, b) = @pair(i)
+      earned = @table.earned_by_two<T>(@sheet, at, a, b)
+      @rescore_pair(at, i, earned, edit before, edit after, edit best)
+    }
   }
 
-  for j in 0..stride - 1 {
-    (before[@contenders.size - whole + j], after[@contenders.size - whole + j]) =
-      ([zero; 2 * block], [zero; 2 * block])
-  }
-
+  spec (paired_before, paired_after) = (before, after)
+  pad(@contenders.size, edit before)
+  pad(@contenders.size, edit after)
   var both = [zero; 2 * block]
-  for k in 0..2 * block { both[k] = max(best[k], best[k ^ block]) }
+  for k in 0..block {
+    (both[k], both[block + k]) = (max(best[k], best[block + k]), max(best[k], best[block + k]))
+  }
+
+  proof padded_are_laid_out(self, at, paired_before, paired_after, before, after, best)
   both
+}
+
+// The contenders go two at a time, and an odd one out is paired with itself.
+inline fn Case.pair(self, i: Size) -> (Size, Size) {
+  (@contenders[2 * i], @contenders[min(2 * i + 1, @contenders.size - 1)])
+}
+
+inline fn Case.rescore_pair<T: Lane>(
+  self,
+  at: Size,
+  i: Size,
+  earned: Row<T>,
+  edit before: [Row<T>],
+  edit after: [Row<T>],
+  edit best: Row<T>,
+) {
+  proved require @is_valid(), 2 * i < @contenders.size, @has_rescored(at, i, before, after, best)
+  proved require @sheet.is_earned(
+    earned,
+    @table.scale,
+    @table.field,
+    at,
+    @contender(2 * i),
+    @contender(2 * i + 1),
+  )
+  claim before.size == old before.size,
+    after.size == old after.size,
+    @has_rescored(at, i + 1, before, after, best)
+
+  (a, b) = @pair(i)
+  (of_a, of_b) = (@lane_of<T>(@scores.of(a)), @lane_of<T>(@scores.of(b)))
+  zero = T.from_score(0)
+  var was = [zero; 2 * block], now = [zero; 2 * block]
+  for k in 0..block { (was[k], was[block + k]) = (of_a, of_b) }
+  for k in 0..2 * block { now[k] = was[k] - earned[k] }
+  prove @is_pair(at, i, was, now)
+  for k in 0..2 * block { best[k] = max(best[k], now[k]) }
+  (before[i], after[i]) = (was, now)
+}
+
+// Clears the second half of an odd one out's row, and the rows up to a whole stride.
+inline fn pad<T: Lane>(contenders: Size, edit rows: [Row<T>]) {
+  claim is_padded(rows, old rows, contenders)
+
+  zero = T.from_score(0)
+  whole = contenders / 2
+  if contenders % 2 == 1 {
+    edit row = rows[whole]
+    for k in block..2 * block { row[k] = zero }
+  }
+
+  for j in 0..stride - 1 { rows[contenders - whole + j] = [zero; 2 * block] }
 }
 
 // Finds each question's nth best score a bit at a time, given that it's from `low` to

@@ -2,6 +2,7 @@
 import ../proved { Kind }
 import ../questionnaire { BadAnswers, Candidate, Questionnaire, Voter }
 import ../scale { Choice, Scale }
+import ./lane { Lane }
 
 // Vector code takes this many questions at a time.
 pub const block = 32
@@ -80,6 +81,22 @@ pub spec fn Sheet.earned(self, scale: Scale, theirs: [Choice?], question: Int) -
 
   Int(@weights.get(question) else 0)
     * proved.points(scale, @choices.get(question) else 0, theirs.get(question) else none)
+}
+
+// True if `row` has what the candidates `a` and then `b` earn on each question of a block.
+pub spec fn Sheet.is_earned<T: Lane>(
+  self,
+  row: [T; 2 * block],
+  scale: Scale,
+  field: [Candidate],
+  at: Int,
+  a: Int,
+  b: Int,
+) -> Bool {
+  every k in 0..block {
+    row[k].score() == @earned(scale, choices_at(field, a), at * block + k)
+      and row[block + k].score() == @earned(scale, choices_at(field, b), at * block + k)
+  }
 }
 
 // A question's points as a reason of this kind, or none if it isn't one.

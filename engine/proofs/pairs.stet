@@ -82,3 +82,47 @@ pub proof fn PairTable.stays_light(self, weight: Int, choice: Int) {
 
   prove weight * ideal <= @max_weight * ideal
 }
+
+proof fn product_is_earned(
+  voter: VoterBlock,
+  scale: Scale,
+  field: [Candidate],
+  sheet: Sheet,
+  at: Int,
+  a: Int,
+  k: Int,
+) {
+  require voter.is_for(scale, field, sheet, at), 0 <= a < voter.answers.size, 0 <= k < 2 * block
+
+  claim voter.product(k, voter.answers[a][k % block])
+    == sheet.earned(scale, choices_at(field, a), at * block + k % block)
+
+  (mine, theirs) = (voter.mine[k], voter.answers[a][k % block])
+  prove theirs == code_at(field, a, at * block + k % block)
+  prove (Int(mine) * codes + theirs) / codes == mine, (Int(mine) * codes + theirs) % codes == theirs
+  prove voter.points[Int(mine) * codes + theirs]
+    == proved.points(scale, mine, choices_at(field, a).get(at * block + k % block) else none)
+}
+
+pub proof fn VoterBlock.gives_what_is_earned<T: Lane>(
+  self,
+  earned: [T; 2 * block],
+  scale: Scale,
+  field: [Candidate],
+  sheet: Sheet,
+  at: Int,
+  a: Int,
+  b: Int,
+) {
+  require @is_for(scale, field, sheet, at), @gives(earned, a, b)
+
+  claim sheet.is_earned(earned, scale, field, at, a, b)
+
+  prove every k in 0..block {
+    earned[k].score() == sheet.earned(scale, choices_at(field, a), at * block + k)
+      and earned[block + k].score() == sheet.earned(scale, choices_at(field, b), at * block + k)
+  } by {
+    product_is_earned(self, scale, field, sheet, at, a, k)
+    product_is_earned(self, scale, field, sheet, at, b, block + k)
+  }
+}
