@@ -18,8 +18,12 @@ pub spec fn Cutoff.counts(self, all: [Int]) -> Bool {
 }
 
 // With more places than candidates, the last candidate is last.
+pub spec fn is_last_score(all: [Int], score: Int, places: Int) -> Bool {
+  count_above(all, score) < min(places, all.size) <= count_above(all, score - 1)
+}
+
 pub spec fn Cutoff.is_last_place(self, all: [Int], places: Int) -> Bool {
-  @counts(all) and @above < min(places, all.size) <= @reaching
+  @counts(all) and is_last_score(all, @score, places)
 }
 
 // There has to be a candidate.

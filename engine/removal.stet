@@ -10,10 +10,10 @@ import masks
 import cpu/simd512
 import ../proved { count_above }
 import ./lane { Lane }
-import ./leaders { Picked, picks }
+import ./leaders { Picked, is_last_score, picks }
 import ./points { PointsTable }
 import ./scores { Scores }
-import ./sheet { Sheet, block }
+import ./sheet { Sheet, block, choices_at, earns_at_most }
 
 // The counts that `audit.Sway` describes, for one block of questions.
 pub data Changes {
@@ -63,7 +63,7 @@ spec fn Case.is_valid(self) -> Bool {
   @table.takes(@sheet)
     and @scores.is_filled()
     and @scores.all == @table.scores(@sheet)
-    and count_above(@scores.all, @cutoff) < @places <= count_above(@scores.all, Int(@cutoff) - 1)
+    and is_last_score(@scores.all, @cutoff, @places)
     and @contenders == picks(@scores.all, @floor(), @scores.size)
     and @base == Int(@cutoff) - 2 * @sheet.margin - 1
 }
@@ -80,20 +80,21 @@ pub fn Removals.add(edit self, table: PointsTable, sheet: Sheet, scores: Scores,
     sheet,
     scores,
     contenders: @contenders.candidates(),
-    places: min(places, scores.size),
+    places,
     cutoff,
     base: Int(cutoff) - 2 * Int(sheet.margin) - 1,
   }
 
-  prove case.is_valid()
-
   // A lane also has to hold a guess that's a margin too high.
-  may_fit_bytes = max(scores.best - case.base + sheet.margin, case.places) <= u8.max_value()
+  may_fit_bytes = max(scores.best - case.base + sheet.margin, case.filled()) <= u8.max_value()
   for at, edit changes in @changes {
     is_counted = may_fit_bytes and case.count(at, edit @narrow, edit changes)
     if not is_counted { _ = case.count(at, edit @wide, edit changes) }
   }
 }
+
+// How many places there are candidates for.
+inline fn Case.filled(self) -> Size { min(@places, @scores.size) }
 
 inline fn Case.lane_of<T: Lane>(self, score: u32) -> T { T.from_score(score - @base) }
 
@@ -109,7 +110,14 @@ simd fn Case.count<T: Lane>(self, at: Size, edit rows: Rows<T>, edit changes: Ch
   new_best = @rescore(at, edit rows.before, edit rows.after)
 
   (before, after) = (rows.before[..size], rows.after[..size])
-  new_cutoff = nth_best(after, @places, u32(@sheet.margin) + 1, @sheet.margin)
+  prove every k in 0..block {
+    is_nth_best_within(column(after, k), @filled(), Int(@sheet.margin) + 1, @sheet.margin)
+      and is_at_most(column(before, k), @scores.best - @base)
+  } by {
+    columns_are_in_range(self, at, k, column(before, k), column(after, k))
+  }
+
+  new_cutoff = nth_best(after, @filled(), u32(@sheet.margin) + 1, @sheet.margin)
   (old_best, old_cutoff) = (@lane_of<T>(@scores.best), @lane_of<T>(@cutoff))
   var dropped = [zero; 2 * block], added = [zero; 2 * block], moved_at_first = [zero; 2 * block]
   for i in 0..size {
@@ -252,27 +260,33 @@ inline fn pad<T: Lane>(contenders: Size, edit rows: [Row<T>]) {
 // Finds each question's nth best score a bit at a time, given that it's from `low` to
 // `low + range`.
 inline fn nth_best<T: Lane>(rows: [Row<T>], n: Size, low: u32, range: u16) -> Row<T> {
-  (zero, one, enough) = (T.from_score(0), T.from_score(1), T.from_score(n))
+  proved require rows.size % stride == 0,
+    every k in 0..block { is_nth_best_within(column(rows, k), n, low, range) }
+  claim is_doubled(result)
+  claim every k in 0..block {
+    result[k].score() >= low and is_nth_best_within(column(rows, k), n, result[k].score(), 0)
+  }
+
+  (zero, enough) = (T.from_score(0), T.from_score(n))
   var found = [T.from_score(low); 2 * block]
+  prove (1 << range.bit_width()) > range
+  prove every k in 0..block {
+    count_above(column(rows, k), low + (1 << range.bit_width()) - 1)
+      <= count_above(column(rows, k), Int(low) + range)
+  }
+
   for bit in reverse 0..range.bit_width() {
-    step = T.from_score(1 << bit)
-    var guess = [zero; 2 * block], counts = [[zero; 2 * block]; 2]
-    for k in 0..2 * block { guess[k] = found[k] + step }
-    for start in 0..rows.size - stride + 1 by stride {
-      for j in 0..stride {
-        row = rows[start + j]
-        for k in 0..2 * block {
-          counts[j % 2][k] = if row[k] >= guess[k] {
-            counts[j % 2][k].plus_up_to_full(one)
-          } else {
-            counts[j % 2][k]
-          }
-        }
-      }
+    invariant is_doubled(found)
+    invariant every k in 0..block {
+      found[k].score() >= low
+        and is_nth_best_within(column(rows, k), n, found[k].score(), (1 << bit) - 1)
     }
 
-    for k in 0..2 * block { counts[0][k] = counts[0][k].plus_up_to_full(counts[1][k]) }
-    reaching = both_halves(counts[0])
+    step = T.from_score(1 << bit)
+    prove 1 << (bit + 1) == 2 * step.score()
+    var guess = [zero; 2 * block]
+    for k in 0..2 * block { guess[k] = found[k] + step }
+    reaching = count_reaching(rows, guess)
     for k in 0..2 * block {
       found[k] = if reaching[k] >= enough { guess[k] } else { found[k] }
     }
@@ -281,9 +295,68 @@ inline fn nth_best<T: Lane>(rows: [Row<T>], n: Size, low: u32, range: u16) -> Ro
   found
 }
 
+// Counts each question's scores that are at least its `floor`.
+inline fn count_reaching<T: Lane>(rows: [Row<T>], floor: Row<T>) -> Row<T> {
+  proved require rows.size % stride == 0, is_doubled(floor)
+  claim is_doubled(result)
+  claim every k in 0..block {
+    result[k].score() == up_to_full<T>(count_above(column(rows, k), floor[k].score() - 1))
+  }
+
+  zero = T.from_score(0)
+  var even = [zero; 2 * block], odd = [zero; 2 * block]
+  for group in 0..rows.size / stride {
+    invariant have_reached(even, odd, rows, floor, group * stride)
+
+    four = rows[group * stride..][..stride]
+    for j in 0..stride / 2 {
+      invariant have_reached(even, odd, rows, floor, group * stride + 2 * j)
+
+      spec (i, even_before, odd_before) = (group * stride + 2 * j, even, odd)
+      even = with_row(even, four[2 * j], floor)
+      odd = with_row(odd, four[2 * j + 1], floor)
+      proof two_more_reach(even_before, odd_before, even, odd, rows, floor, i)
+    }
+  }
+
+  var counts = [zero; 2 * block]
+  for k in 0..2 * block { counts[k] = even[k].plus_up_to_full(odd[k]) }
+  prove every k in 0..2 * block {
+    counts[k].score() == up_to_full<T>(lane_reaching(rows, floor[k].score(), k, rows.size))
+  }
+
+  prove every k in 0..block {
+    lane_reaching(rows, floor[k].score(), k, rows.size)
+        + lane_reaching(rows, floor[k].score(), block + k, rows.size)
+      == count_above(column(rows, k), floor[k].score() - 1)
+  } by {
+    halves_reach(rows, floor[k].score(), k, rows.size)
+  }
+
+  both_halves(counts)
+}
+
+inline fn with_row<T: Lane>(counts: Row<T>, row: Row<T>, floor: Row<T>) -> Row<T> {
+  claim is_with_row(result, counts, row, floor)
+
+  one = T.from_score(1)
+  var more = [one; 2 * block]
+  for k in 0..2 * block {
+    more[k] = if row[k] >= floor[k] { counts[k].plus_up_to_full(one) } else { counts[k] }
+  }
+
+  more
+}
+
 // Adds up each question's two counts, and gives the sum in both halves.
 inline fn both_halves<T: Lane>(counts: Row<T>) -> Row<T> {
+  claim is_doubled(result)
+  claim every k in 0..block {
+    result[k].score() == up_to_full<T>(counts[k].score() + counts[block + k].score())
+  }
+
   var sums = [T.from_score(0); 2 * block]
   for k in 0..2 * block { sums[k] = counts[k].plus_up_to_full(counts[k ^ block]) }
+  prove every k in 0..block { k ^ block == block + k and (block + k) ^ block == k }
   sums
 }

@@ -137,7 +137,7 @@ proof fn pushes_out_the_last(all: [Int], own: Int, last: Cutoff, places: Int) {
   prove every at, score in all {
     (count_above(all, score) + Int(own > score) < places) == (score > floor - 1)
   } by {
-    reaching_is_placing(all, last, places, at)
+    reaching_is_placing(all, last.score, places, at)
     if score > last.score { beats_the_last(all, last.score, at) }
   }
 }

@@ -258,17 +258,17 @@ proof fn picks_keep_counts(all: [Int], floor: Int, end: Int, own: Int) {
 }
 
 // A candidate is within the places exactly when their score reaches that of the last place.
-pub proof fn reaching_is_placing(all: [Int], last: Cutoff, places: Int, at: Int) {
-  require last.is_last_place(all, places), 0 <= at < all.size
+pub proof fn reaching_is_placing(all: [Int], last: Int, places: Int, at: Int) {
+  require is_last_score(all, last, places), 0 <= at < all.size
 
-  claim (count_above(all, all[at]) < places) == (all[at] >= last.score)
+  claim (count_above(all, all[at]) < places) == (all[at] >= last)
 
   prove count_above(all, all[at]) < all.size
 
-  if all[at] >= last.score {
-    prove count_above(all, all[at]) <= count_above(all, last.score)
+  if all[at] >= last {
+    prove count_above(all, all[at]) <= count_above(all, last)
   } else {
-    prove count_above(all, all[at]) >= count_above(all, last.score - 1)
+    prove count_above(all, all[at]) >= count_above(all, last - 1)
   }
 }
 
@@ -288,7 +288,7 @@ proof fn ranked_are_leaders(
   prove every at in 0..all.size {
     (count_above(all, all[at]) < places) == (all[at] >= last.score)
   } by {
-    reaching_is_placing(all, last, places, at)
+    reaching_is_placing(all, last.score, places, at)
   }
 
   prove every leader in leaders {

@@ -165,3 +165,257 @@ proof fn padded_are_laid_out<T: Lane>(
     column_is_laid_out(case, at, paired_before, paired_after, before, after, best, k)
   }
 }
+
+// Counting in lanes.
+
+spec fn is_byte<T: Lane>() -> Bool { T.from_score(255).is_full() }
+
+// What a lane holds for a count.
+spec fn up_to_full<T: Lane>(count: Int) -> Int {
+  if is_byte<T>() { min(count, 255) } else { count }
+}
+
+spec fn is_doubled<T: Lane>(row: Row<T>) -> Bool {
+  every k in 0..block { row[k] == row[block + k] }
+}
+
+spec fn is_at_most(all: [Int], best: Int) -> Bool {
+  every score in all { score <= best }
+}
+
+spec fn is_nth_best_within(all: [Int], n: Int, low: Int, range: Int) -> Bool {
+  count_above(all, low + range) < n <= count_above(all, low - 1)
+}
+
+spec fn lane_at<T: Lane>(rows: [Row<T>], i: Int, k: Int) -> Int {
+  row = rows.get(i) else return 0
+  lane = row.get(k) else return 0
+  lane.score()
+}
+
+spec fn lane_reaching<T: Lane>(rows: [Row<T>], floor: Int, k: Int, end: Int) -> Int {
+  decreases end
+  claim result >= 0
+
+  if end <= 0 {
+    0
+  } else {
+    lane_reaching(rows, floor, k, end - 1) + Int(lane_at(rows, end - 1, k) >= floor)
+  }
+}
+
+spec fn is_with_row<T: Lane>(more: Row<T>, counts: Row<T>, row: Row<T>, floor: Row<T>) -> Bool {
+  every k in 0..2 * block {
+    more[k].score() == up_to_full<T>(counts[k].score() + Int(row[k] >= floor[k]))
+  }
+}
+
+spec fn have_reached<T: Lane>(
+  even: Row<T>,
+  odd: Row<T>,
+  rows: [Row<T>],
+  floor: Row<T>,
+  end: Int,
+) -> Bool {
+  every k in 0..2 * block {
+    up_to_full<T>(even[k].score() + odd[k].score())
+      == up_to_full<T>(lane_reaching(rows, floor[k].score(), k, end))
+  }
+}
+
+proof fn two_more_reach<T: Lane>(
+  even_before: Row<T>,
+  odd_before: Row<T>,
+  even: Row<T>,
+  odd: Row<T>,
+  rows: [Row<T>],
+  floor: Row<T>,
+  i: Int,
+) {
+  require 0 <= i, i + 2 <= rows.size, have_reached(even_before, odd_before, rows, floor, i)
+  require is_with_row(even, even_before, rows[i], floor),
+    is_with_row(odd, odd_before, rows[i + 1], floor)
+
+  claim have_reached(even, odd, rows, floor, i + 2)
+
+  prove every k in 0..2 * block {
+    lane_reaching(rows, floor[k].score(), k, i + 2)
+      == lane_reaching(rows, floor[k].score(), k, i)
+        + Int(rows[i][k] >= floor[k])
+        + Int(rows[i + 1][k] >= floor[k])
+  } by {
+    unfold lane_reaching(rows, floor[k].score(), k, i + 2) 2
+  }
+}
+
+proof fn halves_reach<T: Lane>(rows: [Row<T>], floor: Int, k: Int, end: Int) {
+  require 0 <= k < block, 0 <= end <= rows.size
+  decreases end
+
+  claim lane_reaching(rows, floor, k, end) + lane_reaching(rows, floor, block + k, end)
+    == count_above(column(rows, k)[..2 * end], floor - 1)
+
+  if end > 0 {
+    halves_reach(rows, floor, k, end - 1)
+    prove column(rows, k)[..2 * end]
+      == column(rows, k)[..2 * end - 2]
+        + [lane_at(rows, end - 1, k), lane_at(rows, end - 1, block + k)]
+  }
+}
+
+// Why the contenders are enough.
+
+// How many of the first `end` entries reach `a_floor` in `a`, and don't reach `b_floor` in `b`.
+spec fn crossing(a: [Int], a_floor: Int, b: [Int], b_floor: Int, end: Int) -> Int {
+  decreases end
+  claim result >= 0
+
+  if end <= 0 { return 0 }
+  crossing(a, a_floor, b, b_floor, end - 1) + Int(crosses(a, a_floor, b, b_floor, end - 1))
+}
+
+spec fn crosses(a: [Int], a_floor: Int, b: [Int], b_floor: Int, at: Int) -> Bool {
+  (a.get(at) else 0) >= a_floor and (b.get(at) else 0) < b_floor
+}
+
+// True if no score in `lower` is higher than in `all`, or more than `margin` lower.
+spec fn is_within(lower: [Int], all: [Int], margin: Int) -> Bool {
+  lower.size == all.size and every at, score in lower { all[at] - margin <= score <= all[at] }
+}
+
+proof fn loses_at_most_the_margin(case: Case, at: Int, k: Int) {
+  require case.is_valid()
+
+  claim is_within(case.without(at, k), case.scores.all, case.sheet.margin)
+
+  (table, question) = (case.table, at * block + k)
+  prove every candidate in 0..table.candidates {
+    case.sheet.earned(table.scale, choices_at(table.field, candidate), question)
+      <= case.sheet.margin
+  } by {
+    if 0 <= question < case.sheet.most.size {
+      earns_at_most(
+        case.sheet,
+        table.scale,
+        table.questions,
+        choices_at(table.field, candidate),
+        question,
+      )
+    }
+  }
+}
+
+proof fn counts_are_within(lower: [Int], all: [Int], margin: Int, score: Int, end: Int) {
+  require is_within(lower, all, margin), 0 <= end <= all.size
+  decreases end
+
+  claim count_above(lower[..end], score) <= count_above(all[..end], score)
+  claim count_above(all[..end], score - 1) <= count_above(lower[..end], score - 1 - margin)
+
+  if end > 0 { counts_are_within(lower, all, margin, score, end - 1) }
+}
+
+proof fn picks_cross(
+  all: [Int],
+  floor: Int,
+  a: [Int],
+  a_floor: Int,
+  b: [Int],
+  b_floor: Int,
+  end: Int,
+) {
+  require 0 <= end <= all.size, a.size == all.size
+  require every at, score in a { score < a_floor or all[at] >= floor }
+  decreases end
+
+  claim picks(all, floor, end).count(at => crosses(a, a_floor, b, b_floor, at))
+    == crossing(a, a_floor, b, b_floor, end)
+
+  if end > 0 { picks_cross(all, floor, a, a_floor, b, b_floor, end - 1) }
+}
+
+proof fn columns_cross(
+  a_column: [Int],
+  a: [Int],
+  a_floor: Int,
+  b_column: [Int],
+  b: [Int],
+  b_floor: Int,
+  contenders: [Size],
+  base: Int,
+  end: Int,
+) {
+  require is_column(a_column, a, contenders, base), is_column(b_column, b, contenders, base)
+  require 0 <= end <= a_column.size, a_column.size == b_column.size, a_floor > base
+  decreases end
+
+  claim crossing(a_column, a_floor - base, b_column, b_floor - base, end)
+    == contenders[..min(end, contenders.size)].count(at => crosses(a, a_floor, b, b_floor, at))
+
+  if end > 0 {
+    columns_cross(a_column, a, a_floor, b_column, b, b_floor, contenders, base, end - 1)
+  }
+}
+
+// Nobody else comes within the margin of the last place, with or without a question.
+proof fn contenders_cross(
+  case: Case,
+  a_column: [Int],
+  a: [Int],
+  a_floor: Int,
+  b_column: [Int],
+  b: [Int],
+  b_floor: Int,
+) {
+  require case.is_valid(),
+    is_within(a, case.scores.all, case.sheet.margin),
+    a_floor >= Int(case.cutoff) - case.sheet.margin
+  require is_column(a_column, a, case.contenders, case.base),
+    is_column(b_column, b, case.contenders, case.base)
+  require a_column.size == b_column.size
+
+  claim crossing(a_column, a_floor - case.base, b_column, b_floor - case.base, a_column.size)
+    == crossing(a, a_floor, b, b_floor, a.size)
+
+  columns_cross(
+    a_column, a, a_floor, b_column, b, b_floor, case.contenders, case.base, a_column.size,
+  )
+  picks_cross(case.scores.all, case.floor(), a, a_floor, b, b_floor, a.size)
+}
+
+proof fn crossing_is_reaching(a: [Int], floor: Int, ceiling: Int, end: Int) {
+  require is_at_most(a, ceiling - 1), 0 <= end <= a.size
+  decreases end
+
+  claim crossing(a, floor, a, ceiling, end) == count_above(a[..end], floor - 1)
+
+  if end > 0 { crossing_is_reaching(a, floor, ceiling, end - 1) }
+}
+
+proof fn contenders_reach(case: Case, lanes: [Int], a: [Int], floor: Int) {
+  require case.is_valid(),
+    is_within(a, case.scores.all, case.sheet.margin),
+    floor >= Int(case.cutoff) - case.sheet.margin
+  require is_column(lanes, a, case.contenders, case.base)
+
+  claim count_above(lanes, floor - case.base - 1) == count_above(a, floor - 1)
+
+  contenders_cross(case, lanes, a, floor, lanes, a, 1 << 32)
+  crossing_is_reaching(a, floor, 1 << 32, a.size)
+  crossing_is_reaching(lanes, floor - case.base, (1 << 32) - case.base, lanes.size)
+}
+
+proof fn columns_are_in_range(case: Case, at: Int, k: Int, before: [Int], after: [Int]) {
+  spec margin = Int(case.sheet.margin)
+
+  require case.is_valid(), is_column(before, case.scores.all, case.contenders, case.base)
+  require is_column(after, case.without(at, k), case.contenders, case.base)
+
+  claim is_nth_best_within(after, min(case.places, case.scores.size), margin + 1, margin)
+  claim case.scores.best >= case.cutoff, is_at_most(before, case.scores.best - case.base)
+
+  loses_at_most_the_margin(case, at, k)
+  counts_are_within(case.without(at, k), case.scores.all, margin, case.cutoff, case.scores.size)
+  contenders_reach(case, after, case.without(at, k), case.cutoff - margin)
+  contenders_reach(case, after, case.without(at, k), case.cutoff + 1)
+}
