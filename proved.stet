@@ -85,6 +85,48 @@ pub spec fn trial(
   }
 }
 
+// What one voter adds to the sway of a question. audit.stet says what each count is.
+pub spec data SwayCounts {
+  unranked: Int = 0,
+  new_first: Int = 0,
+  new_recommendations: Int = 0,
+  dropped: Int = 0,
+  added: Int = 0,
+}
+
+pub spec fn SwayCounts.plus(self, more: SwayCounts) -> SwayCounts {
+  SwayCounts {
+    unranked: @unranked + more.unranked,
+    new_first: @new_first + more.new_first,
+    new_recommendations: @new_recommendations + more.new_recommendations,
+    dropped: @dropped + more.dropped,
+    added: @added + more.added,
+  }
+}
+
+// True if the rank of the score at `at` is within the places.
+pub spec fn is_placed(all: [Int], places: Int, at: Int) -> Bool {
+  1 + count_above(all, all.get(at) else 0) <= places
+}
+
+// How many candidates are within the places by the first scores, and not by the second.
+pub spec fn count_leaving(before: [Int], after: [Int], places: Int) -> Int {
+  range_list(0, before.size)
+    .count(at => is_placed(before, places, at) and not is_placed(after, places, at))
+}
+
+// What changes for a voter whose scores do.
+pub spec fn change(before: [Int], after: [Int], places: Int) -> SwayCounts {
+  opaque
+  (dropped, added) = (count_leaving(before, after, places), count_leaving(after, before, places))
+  SwayCounts {
+    new_first: Int(count_leaving(before, after, 1) + count_leaving(after, before, 1) > 0),
+    new_recommendations: Int(dropped + added > 0),
+    dropped,
+    added,
+  }
+}
+
 // -1 below the middle of the scale, 0 exactly on it, and 1 above it.
 pub spec fn side(scale: Scale, choice: Int) -> Int {
   (steps_down, steps_up) = (choice, scale.choices - 1 - choice)

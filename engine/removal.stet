@@ -8,9 +8,9 @@ part proofs/removal
 
 import masks
 import cpu/simd512
-import ../proved { count_above }
+import ../proved { SwayCounts, count_above, count_leaving, is_placed }
 import ./lane { Lane }
-import ./leaders { Picked, is_last_score, picks }
+import ./leaders { Picked, is_last_score, picks, reaching_is_placing }
 import ./points { PointsTable }
 import ./scores { Scores }
 import ./sheet { Sheet, block, choices_at, earns_at_most }
@@ -21,6 +21,15 @@ pub data Changes {
   new_recommendations: [Int; block] = [0; block],
   dropped: [Int; block] = [0; block],
   added: [Int; block] = [0; block],
+}
+
+pub spec fn Changes.of(self, k: Int) -> SwayCounts {
+  SwayCounts {
+    new_first: @new_first.get(k) else 0,
+    new_recommendations: @new_recommendations.get(k) else 0,
+    dropped: @dropped.get(k) else 0,
+    added: @added.get(k) else 0,
+  }
 }
 
 // Two candidates' scores, with a lane for each question of a block. They're counted from a `base`
@@ -41,7 +50,15 @@ pub type Removals {
   wide: Rows<u32> = Rows {},
 }
 
+pub spec fn Removals.of(self, question: Int) -> SwayCounts {
+  changes = @changes.get(question / block) else return SwayCounts {}
+  changes.of(question % block)
+}
+
 pub fn Removals.new(questions: Size) -> Removals {
+  claim result.changes.size == questions.ceil_div(block)
+  claim every question in 0..questions { result.of(question) == SwayCounts {} }
+
   Removals { changes: List.filled(questions.ceil_div(block), Changes {}), contenders: Picked.new() }
 }
 
@@ -73,6 +90,12 @@ pub fn Removals.add(edit self, table: PointsTable, sheet: Sheet, scores: Scores,
   require places >= 1
   proved require table.takes(sheet), scores.is_filled(), scores.all == table.scores(sheet)
 
+  claim @changes.size == old @changes.size
+  claim every question in 0..@changes.size * block {
+    @of(question) == (old self).of(question)
+      .plus(proved.change(scores.all, table.scores_without(sheet, question), places))
+  }
+
   cutoff = leaders.cutoff(scores, places).score
   @contenders.fill(scores, cutoff.saturating_sub(sheet.margin))
   case = Case {
@@ -87,9 +110,22 @@ pub fn Removals.add(edit self, table: PointsTable, sheet: Sheet, scores: Scores,
 
   // A lane also has to hold a guess that's a margin too high.
   may_fit_bytes = max(scores.best - case.base + sheet.margin, case.filled()) <= u8.max_value()
-  for at, edit changes in @changes {
+  spec earlier = @changes
+  for at in 0..@changes.size {
+    invariant @changes.size == earlier.size
+    invariant every i, counted in @changes {
+      if i < at { case.is_counted(i, earlier[i], counted) } else { counted == earlier[i] }
+    }
+
+    edit changes = @changes[at]
     is_counted = may_fit_bytes and case.count(at, edit @narrow, edit changes)
     if not is_counted { _ = case.count(at, edit @wide, edit changes) }
+  }
+
+  prove every question in 0..@changes.size * block {
+    @changes[question / block].of(question % block)
+      == earlier[question / block].of(question % block)
+        .plus(case.change(question / block, question % block))
   }
 }
 
@@ -101,9 +137,14 @@ inline fn Case.lane_of<T: Lane>(self, score: u32) -> T { T.from_score(score - @b
 // Counts one block of questions. Returns false, and counts nothing, if a count fills its lane.
 simd fn Case.count<T: Lane>(self, at: Size, edit rows: Rows<T>, edit changes: Changes) -> Bool {
   proved require @is_valid()
+  claim if result {
+    @is_counted(at, old changes, changes)
+  } else {
+    changes == old changes and is_byte<T>()
+  }
 
   simd512.enable()
-  (zero, one) = (T.from_score(0), T.from_score(1))
+  zero = T.from_score(0)
   size = @contenders.size.ceil_div(2).round_up(stride)
   rows.before.grow_to(size + stride, [zero; 2 * block])
   rows.after.grow_to(size + stride, [zero; 2 * block])
@@ -119,33 +160,142 @@ simd fn Case.count<T: Lane>(self, at: Size, edit rows: Rows<T>, edit changes: Ch
 
   new_cutoff = nth_best(after, @filled(), u32(@sheet.margin) + 1, @sheet.margin)
   (old_best, old_cutoff) = (@lane_of<T>(@scores.best), @lane_of<T>(@cutoff))
-  var dropped = [zero; 2 * block], added = [zero; 2 * block], moved_at_first = [zero; 2 * block]
-  for i in 0..size {
+  (dropped, added, moved) = count_moves(before, after, old_cutoff, new_cutoff, old_best, new_best)
+  prove every k in 0..block { are_counts(dropped[k], added[k], moved[k], @change(at, k)) } by {
+    columns_give_change(
+      self,
+      at,
+      k,
+      column(before, k),
+      column(after, k),
+      new_cutoff[k].score(),
+      new_best[k].score(),
+    )
+  }
+
+  if masks.bitmask_x32(k => max(dropped[k], added[k]).is_full()) != 0 { return false }
+
+  prove every k in 0..block { not max(dropped[k], added[k]).is_full() }
+  for k in 0..block {
+    invariant every j in 0..block {
+      changes.of(j)
+        == if j < k { (old changes).of(j).plus(@change(at, j)) } else { (old changes).of(j) }
+    }
+
+    changes.dropped[k] += dropped[k].score()
+    changes.added[k] += added[k].score()
+    changes.new_recommendations[k] += Int(max(dropped[k], added[k]) != zero)
+    changes.new_first[k] += Int(moved[k] != zero)
+  }
+
+  true
+}
+
+// Returns how many contenders each question's removal drops and adds, and whether it moves any into
+// or out of first place.
+inline fn count_moves<T: Lane>(
+  before: [Row<T>],
+  after: [Row<T>],
+  old_cutoff: T,
+  new_cutoff: Row<T>,
+  old_best: T,
+  new_best: Row<T>,
+) -> (Row<T>, Row<T>, Row<T>) {
+  proved require before.size == after.size, is_doubled(new_cutoff), is_doubled(new_best)
+  proved require every k in 0..block {
+    is_at_most(column(before, k), old_best.score())
+      and is_at_most(column(after, k), new_best[k].score())
+  }
+
+  claim every k in 0..block {
+    are_counts(
+      result.0[k],
+      result.1[k],
+      result.2[k],
+      moves(
+        column(before, k),
+        column(after, k),
+        old_cutoff.score(),
+        new_cutoff[k].score(),
+        old_best.score(),
+        new_best[k].score(),
+      ),
+    )
+  }
+
+  (zero, one) = (T.from_score(0), T.from_score(1))
+  var dropped = [zero; 2 * block], added = [zero; 2 * block], moved = [zero; 2 * block]
+  for i in 0..before.size {
+    invariant every k in 0..2 * block {
+      are_lane_counts(
+        dropped[k],
+        added[k],
+        moved[k],
+        before,
+        after,
+        old_cutoff,
+        new_cutoff[k],
+        old_best,
+        new_best[k],
+        k,
+        i,
+      )
+    }
+
     (was, now) = (before[i], after[i])
+    prove every k in 0..2 * block { was[k] <= old_best and now[k] <= new_best[k] } by {
+      prove column(before, k % block)[2 * i + k / block] == was[k].score()
+      prove column(after, k % block)[2 * i + k / block] == now[k].score()
+    }
+
     for k in 0..2 * block {
+      invariant every j in 0..2 * block {
+        are_lane_counts(
+          dropped[j],
+          added[j],
+          moved[j],
+          before,
+          after,
+          old_cutoff,
+          new_cutoff[j],
+          old_best,
+          new_best[j],
+          j,
+          if j < k { i + 1 } else { i },
+        )
+      }
+
       (was_in, is_in) = (was[k] >= old_cutoff, now[k] >= new_cutoff[k])
       dropped[k] = if was_in & (not is_in) { dropped[k].plus_up_to_full(one) } else { dropped[k] }
       added[k] = if is_in & (not was_in) { added[k].plus_up_to_full(one) } else { added[k] }
-      moved_at_first[k] = if (was[k] == old_best) != (now[k] == new_best[k]) {
-        one
-      } else {
-        moved_at_first[k]
-      }
+      moved[k] = if (was[k] == old_best) != (now[k] == new_best[k]) { one } else { moved[k] }
     }
   }
 
   (all_dropped, all_added, all_moved) =
-    (both_halves(dropped), both_halves(added), both_halves(moved_at_first))
-  if masks.bitmask_x32(k => max(all_dropped[k], all_added[k]).is_full()) != 0 { return false }
-
-  for k in 0..block {
-    changes.dropped[k] += all_dropped[k].score()
-    changes.added[k] += all_added[k].score()
-    changes.new_recommendations[k] += Int(max(all_dropped[k], all_added[k]) != zero)
-    changes.new_first[k] += Int(all_moved[k] != zero)
+    (both_halves(dropped), both_halves(added), both_halves(moved))
+  prove every k in 0..block {
+    are_counts(
+      all_dropped[k],
+      all_added[k],
+      all_moved[k],
+      moves(
+        column(before, k),
+        column(after, k),
+        old_cutoff.score(),
+        new_cutoff[k].score(),
+        old_best.score(),
+        new_best[k].score(),
+      ),
+    )
+  } by {
+    halves_cross(before, old_cutoff.score(), after, new_cutoff[k].score(), k, before.size)
+    halves_cross(after, new_cutoff[k].score(), before, old_cutoff.score(), k, before.size)
+    halves_cross(before, old_best.score(), after, new_best[k].score(), k, before.size)
+    halves_cross(after, new_best[k].score(), before, old_best.score(), k, before.size)
   }
 
-  true
+  (all_dropped, all_added, all_moved)
 }
 
 // Fills the rows and their padding, and returns the best score without each question.

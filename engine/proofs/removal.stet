@@ -419,3 +419,187 @@ proof fn columns_are_in_range(case: Case, at: Int, k: Int, before: [Int], after:
   contenders_reach(case, after, case.without(at, k), case.cutoff - margin)
   contenders_reach(case, after, case.without(at, k), case.cutoff + 1)
 }
+
+// Who is dropped and added.
+
+spec fn lane_crossing<T: Lane>(
+  a: [Row<T>],
+  a_floor: Int,
+  b: [Row<T>],
+  b_floor: Int,
+  k: Int,
+  end: Int,
+) -> Int {
+  decreases end
+  claim result >= 0
+
+  if end <= 0 { return 0 }
+  lane_crossing(a, a_floor, b, b_floor, k, end - 1)
+    + Int(lane_at(a, end - 1, k) >= a_floor and lane_at(b, end - 1, k) < b_floor)
+}
+
+proof fn halves_cross<T: Lane>(
+  a: [Row<T>],
+  a_floor: Int,
+  b: [Row<T>],
+  b_floor: Int,
+  k: Int,
+  end: Int,
+) {
+  require 0 <= k < block, 0 <= end <= a.size, a.size == b.size
+  decreases end
+
+  claim lane_crossing(a, a_floor, b, b_floor, k, end)
+      + lane_crossing(a, a_floor, b, b_floor, block + k, end)
+    == crossing(column(a, k), a_floor, column(b, k), b_floor, 2 * end)
+
+  if end > 0 {
+    halves_cross(a, a_floor, b, b_floor, k, end - 1)
+    prove column(a, k)[2 * end - 2] == lane_at(a, end - 1, k),
+      column(a, k)[2 * end - 1] == lane_at(a, end - 1, block + k)
+    prove column(b, k)[2 * end - 2] == lane_at(b, end - 1, k),
+      column(b, k)[2 * end - 1] == lane_at(b, end - 1, block + k)
+    unfold crossing(column(a, k), a_floor, column(b, k), b_floor, 2 * end) 2
+  }
+}
+
+spec fn are_lane_counts<T: Lane>(
+  dropped: T,
+  added: T,
+  moved: T,
+  before: [Row<T>],
+  after: [Row<T>],
+  old_cutoff: T,
+  new_cutoff: T,
+  old_best: T,
+  new_best: T,
+  k: Int,
+  end: Int,
+) -> Bool {
+  dropped.score()
+      == up_to_full<T>(lane_crossing(before, old_cutoff.score(), after, new_cutoff.score(), k, end))
+    and added.score()
+      == up_to_full<T>(lane_crossing(after, new_cutoff.score(), before, old_cutoff.score(), k, end))
+    and (moved.score() > 0)
+      == (lane_crossing(before, old_best.score(), after, new_best.score(), k, end)
+          + lane_crossing(after, new_best.score(), before, old_best.score(), k, end)
+        > 0)
+}
+
+// The same as `proved.change`, given the scores in first and last place.
+spec fn moves(
+  before: [Int],
+  after: [Int],
+  old_cutoff: Int,
+  new_cutoff: Int,
+  old_best: Int,
+  new_best: Int,
+) -> SwayCounts {
+  dropped = crossing(before, old_cutoff, after, new_cutoff, before.size)
+  added = crossing(after, new_cutoff, before, old_cutoff, before.size)
+  at_first = crossing(before, old_best, after, new_best, before.size)
+    + crossing(after, new_best, before, old_best, before.size)
+  SwayCounts {
+    new_first: Int(at_first > 0),
+    new_recommendations: Int(dropped + added > 0),
+    dropped,
+    added,
+  }
+}
+
+spec fn are_counts<T: Lane>(dropped: T, added: T, moved: T, counts: SwayCounts) -> Bool {
+  dropped.score() == up_to_full<T>(counts.dropped)
+    and added.score() == up_to_full<T>(counts.added)
+    and counts.new_first == Int(moved.score() > 0)
+    and counts.new_recommendations == Int(counts.dropped + counts.added > 0)
+    and counts.unranked == 0
+}
+
+spec fn Case.change(self, at: Int, k: Int) -> SwayCounts {
+  proved.change(@scores.all, @without(at, k), @places)
+}
+
+spec fn Case.is_counted(self, at: Int, earlier: Changes, changes: Changes) -> Bool {
+  every k in 0..block { changes.of(k) == earlier.of(k).plus(@change(at, k)) }
+}
+
+proof fn crossing_is_leaving(a: [Int], a_last: Int, b: [Int], b_last: Int, places: Int, end: Int) {
+  require is_last_score(a, a_last, places), is_last_score(b, b_last, places)
+  require a.size == b.size, 0 <= end <= a.size
+  decreases end
+
+  claim crossing(a, a_last, b, b_last, end)
+    == range_list(0, end).count(at => is_placed(a, places, at) and not is_placed(b, places, at))
+
+  if end > 0 {
+    crossing_is_leaving(a, a_last, b, b_last, places, end - 1)
+    reaching_is_placing(a, a_last, places, end - 1)
+    reaching_is_placing(b, b_last, places, end - 1)
+  }
+}
+
+proof fn columns_leave(
+  case: Case,
+  before: [Int],
+  after: [Int],
+  lower: [Int],
+  places: Int,
+  old_last: Int,
+  new_last: Int,
+) {
+  spec (all, base) = (case.scores.all, case.base)
+
+  require case.is_valid(), is_within(lower, all, case.sheet.margin), before.size == after.size
+  require is_column(before, all, case.contenders, base),
+    is_column(after, lower, case.contenders, base)
+  require old_last >= case.cutoff, is_last_score(all, old_last, places)
+  require new_last > case.sheet.margin,
+    is_nth_best_within(after, min(places, all.size), new_last, 0)
+
+  claim crossing(before, old_last - base, after, new_last, before.size)
+    == count_leaving(all, lower, places)
+  claim crossing(after, new_last, before, old_last - base, before.size)
+    == count_leaving(lower, all, places)
+
+  contenders_reach(case, after, lower, new_last + base)
+  contenders_reach(case, after, lower, new_last + base + 1)
+  prove is_last_score(lower, new_last + base, places)
+  contenders_cross(case, before, all, old_last, after, lower, new_last + base)
+  contenders_cross(case, after, lower, new_last + base, before, all, old_last)
+  crossing_is_leaving(all, old_last, lower, new_last + base, places, all.size)
+  crossing_is_leaving(lower, new_last + base, all, old_last, places, all.size)
+}
+
+proof fn columns_give_change(
+  case: Case,
+  at: Int,
+  k: Int,
+  before: [Int],
+  after: [Int],
+  new_cutoff: Int,
+  new_best: Int,
+) {
+  require case.is_valid(),
+    before.size == after.size,
+    is_column(before, case.scores.all, case.contenders, case.base)
+  require is_column(after, case.without(at, k), case.contenders, case.base),
+    is_highest(new_best, after)
+  require new_cutoff > case.sheet.margin,
+    is_nth_best_within(after, min(case.places, case.scores.size), new_cutoff, 0)
+
+  claim moves(
+    before,
+    after,
+    case.cutoff - case.base,
+    new_cutoff,
+    case.scores.best - case.base,
+    new_best,
+  ) == case.change(at, k)
+
+  loses_at_most_the_margin(case, at, k)
+  columns_are_in_range(case, at, k, before, after)
+  prove new_best >= new_cutoff, is_nth_best_within(after, 1, new_best, 0)
+  prove is_last_score(case.scores.all, case.scores.best, 1)
+  columns_leave(case, before, after, case.without(at, k), case.places, case.cutoff, new_cutoff)
+  columns_leave(case, before, after, case.without(at, k), 1, case.scores.best, new_best)
+}
