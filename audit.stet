@@ -9,9 +9,9 @@ import ./compass { BadCandidate, BadVoter, Compass, Places, part_size, sheet_giv
 import ./engine/leaders { Cutoff, reaching_is_placing }
 import ./engine/removal { Removals }
 import ./engine/scores { Scores }
-import ./engine/sheet { block }
-import ./proved { TrialCounts, count_above }
-import ./questionnaire { Candidate, Questionnaire, Voter }
+import ./engine/sheet { Sheet, block }
+import ./proved { SwayCounts, TrialCounts, count_above, omitting }
+import ./questionnaire { Answer, Candidate, Questionnaire, Voter }
 import ./scale { Choice, Scale }
 
 // An audit of nothing would find no bias, which would read as a clean result.
@@ -336,47 +336,188 @@ pub data Sway {
   added: Int = 0,  // Those that would be made. With ties, the two can differ.
 }
 
+// True if these are the counts for what these voters would be shown, with the question removed.
+pub spec fn Sway.is_of(self, compass: Compass, voters: [Voter], places: Int) -> Bool {
+  @counts() == total_sway(compass, voters, @question, places)
+}
+
+spec fn total_sway(compass: Compass, voters: [Voter], question: Int, places: Int) -> SwayCounts {
+  opaque
+  (form, field) = (compass.questionnaire, compass.candidates)
+  SwayCounts {
+    unranked: voters.sum(voter => proved.sway(form, field, question, places, voter).unranked),
+    new_first: voters.sum(voter => proved.sway(form, field, question, places, voter).new_first),
+    new_recommendations: voters.sum(
+      voter => proved.sway(form, field, question, places, voter).new_recommendations
+    ),
+    dropped: voters.sum(voter => proved.sway(form, field, question, places, voter).dropped),
+    added: voters.sum(voter => proved.sway(form, field, question, places, voter).added),
+  }
+}
+
+pub spec fn is_largest_first(sways: [Sway]) -> Bool {
+  every at in 1..sways.size {
+    sways[at - 1].dropped + sways[at - 1].added >= sways[at].dropped + sways[at].added
+  }
+}
+
 // Removes each question in turn. The one that drops and adds the most recommendations comes first.
 pub fn question_sway(compass: Compass, voters: [Voter], places: Places = 10) -> List<Sway>
     fails BadVoter | NothingToAudit {
+  claim succeeds == can_audit(compass, voters)
+  claim if fails BadVoter(fault) { compass.is_first_fault(voters, 0, voters.size, fault) }
+  claim if succeeds {
+    every sway in result { sway.is_of(compass, voters, places) }
+  }
+
+  claim if succeeds {
+    result.size == compass.questionnaire.questions and every question in 0..result.size {
+      any sway in result { sway.question == question }
+    }
+  }
+
+  claim if succeeds { is_largest_first(result) }
+
+  if compass.candidates.is_empty() { fail NothingToAudit.no_candidates }
+
+  size = part_size(voters)
+  var faults = List<BadVoter?>.filled(voters.size.ceil_div(size), none)
+  var subtotals = List.filled(faults.size, List<Sway>())
+  parallel.each_index(faults.size, part => {
+    invariant subtotals.size == faults.size, compass.are_faults(voters, size, faults, part)
+    invariant every done in 0..part {
+      faults[done] is not none
+        or are_sways(subtotals[done], compass, part_of(voters, size, done), places)
+    }
+
+    (start, end) = (part * size, min(part * size + size, voters.size))
+    subtotals[part] = sway_part(compass, voters, start, end, places) catch fault {
+      faults[part] = fault
+      []
+    }
+  })
+
+  compass.refuse_first(voters, size, faults)
+  refuse_if_none_is_ranked(compass.questionnaire, voters)
+  var totals = blank_sways(compass, proof_only(places))
+  for part, sways in subtotals {
+    spec done = voters[..min(part * size, voters.size)]
+
+    invariant are_sways(totals, compass, done, places)
+
+    spec more = part_of(voters, size, part)
+    prove faults[part] is none, done + more == voters[..min(part * size + size, voters.size)]
+    for question, sway in sways {
+      invariant totals.size == sways.size
+      invariant every at, total in totals {
+        total.question == at
+          and total.is_of(compass, if at < question { done + more } else { done }, places)
+      }
+
+      proof sways_add_up(compass, done, more, question, places)
+      totals[question].add(sway)
+    }
+  }
+
+  largest_first(totals)
+}
+
+fn largest_first(take sways: List<Sway>) -> List<Sway> {
+  proved require every question, sway in sways { sway.question == question }
+  claim result.size == sways.size, every sway in result { sways.has(sway) }
+  claim every question in 0..result.size {
+    any sway in result { sway.question == question }
+  }
+
+  claim is_largest_first(result)
+
+  spec by_question = sways
+  sways.sort_by(sway => -(i128(sway.dropped) + i128(sway.added)))
+  prove every question, sway in by_question { sways.has(sway) and sway.question == question }
+  sways
+}
+
+fn blank_sways(compass: Compass, places: ProofOnly<Int>) -> List<Sway> {
+  claim are_sways(result, compass, [], places)
+
+  List.filled_by(compass.questionnaire.questions, question => Sway { question })
+}
+
+// Counts the voters from `start` up to `end`.
+fn sway_part(
+  compass: Compass,
+  voters: [Voter],
+  start: Size,
+  end: Size,
+  places: Places,
+) -> List<Sway> fails BadVoter {
+  require start <= end <= voters.size
+
+  claim succeeds == compass.fits(voters, start, end)
+  claim if fails fault { compass.is_first_fault(voters, start, end, fault) }
+  claim if succeeds { are_sways(result, compass, voters[start..end], places) }
+
   form = compass.questionnaire
 
   // If every question had to be answered, then every remaining one has to be.
   still_needed = max(min(form.min_answers, form.questions - 1), 1)
-  blank = List.filled_by(form.questions, question => Sway { question })
-  subtotals = in_parts(compass, voters, (start, end) => {
-    var sways = copy blank, scores = Scores.new(compass.table)
-    var removals = Removals.new(form.questions)
-    var sheet = compass.table.blank_sheet(), ranked: Size = 0
-    for at in start..end {
-      invariant sheet.is_for(compass.table.scale, compass.table.questions)
-      invariant scores.is_for(compass.table)
+  var sways = blank_sways(compass, proof_only(places)), removals = Removals.new(form.questions)
+  var sheet = compass.table.blank_sheet(), scores = Scores.new(compass.table)
+  for at in start..end {
+    invariant sheet.is_for(compass.table.scale, compass.table.questions),
+      compass.fits(voters, start, at)
+    invariant scores.is_for(compass.table), removals.changes.size == form.questions.ceil_div(block)
+    invariant are_split(sways, removals, compass, voters[start..at], places)
 
-      if not compass.read_voter(voters, at, edit sheet) { continue }
+    spec (done, voter) = (voters[start..at], voters[at])
+    prove voters[start..at + 1] == done + [voter]
+    proof one_more_sways(compass, done, voter, places)
+    if not compass.read_voter(voters, at, edit sheet) {
+      proof too_few_sway_nothing(compass, voter, places)
+      continue
+    }
 
-      ranked += 1
-      if sheet.answered - 1 < still_needed {
-        for question, edit sway in sways { sway.unranked += Int(sheet.weights[question] > 0) }
+    proof sheet_gives_sways(compass, voter, sheet, still_needed, places)
+    if sheet.answered - 1 < still_needed {
+      count_unranked(sheet, edit sways)
+    } else {
+      scores.fill(compass.table, sheet)
+      removals.add(compass.table, sheet, scores, places)
+    }
+  }
+
+  spec unranked = sways
+  for question in 0..sways.size {
+    invariant sways.size == unranked.size
+    invariant every i, sway in sways {
+      if i < question {
+        sway.question == i and sway.is_of(compass, voters[start..end], places)
       } else {
-        scores.fill(compass.table, sheet)
-        removals.add(compass.table, sheet, scores, places)
+        sway == unranked[i]
       }
     }
 
-    for edit sway in sways { sway.record(removals) }
-    (ranked, sways)
-  })
-
-  var by_question = blank
-  for sways in subtotals {
-    for question, sway in sways { by_question[question].add(sway) }
+    sways[question].record(removals)
   }
 
-  by_question.sort_by_int(sway => -(sway.dropped + sway.added))
-  by_question
+  sways
+}
+
+// Counts a voter who has no answer to spare.
+fn count_unranked(sheet: Sheet, edit sways: [Sway]) {
+  claim sways.size == old sways.size
+  claim every question, sway in sways {
+    sway.question == (old sways)[question].question
+      and sway.counts() == (old sways)[question].counts()
+        .plus(SwayCounts { unranked: Int((sheet.weights.get(question) else 0) > 0) })
+  }
+
+  for question, edit sway in sways { sway.unranked += Int(sheet.weights[question] > 0) }
 }
 
 fn Sway.record(edit self, removals: Removals) {
+  claim @question == old @question, @counts() == (old self).counts().plus(removals.of(@question))
+
   (changes, k) = (removals.changes[@question / block], @question % block)
   @new_first += changes.new_first[k]
   @new_recommendations += changes.new_recommendations[k]
@@ -385,32 +526,11 @@ fn Sway.record(edit self, removals: Removals) {
 }
 
 fn Sway.add(edit self, more: Sway) {
+  claim @question == old @question, @counts() == (old self).counts().plus(more.counts())
+
   @unranked += more.unranked
   @new_first += more.new_first
   @new_recommendations += more.new_recommendations
   @dropped += more.dropped
   @added += more.added
-}
-
-// Shares the voters among the cores. `count` is given where a part starts and ends, and returns how
-// many of its voters get a ranking, and its subtotal.
-inline fn in_parts<Subtotal: Owned>(
-  compass: Compass,
-  voters: [Voter],
-  count: pure fn(Size, Size) -> (Size, Subtotal) fails BadVoter,
-) -> List<Subtotal> fails BadVoter | NothingToAudit {
-  if compass.candidates.is_empty() { fail NothingToAudit.no_candidates }
-
-  size = part_size(voters)
-  counted = parallel.filled_by(voters.size.ceil_div(size), part => {
-    count(part * size, min((part + 1) * size, voters.size))
-  })
-
-  var subtotals = List<Subtotal>()
-  for (ranked, subtotal) in take counted {
-    if ranked > 0 { subtotals.push(subtotal) }
-  }
-
-  if subtotals.is_empty() { fail NothingToAudit.no_ranked_voters }
-  subtotals
 }

@@ -50,7 +50,6 @@ pub type Compass {
   internal readonly table: PointsTable,
 }
   claim every candidate in @candidates { @questionnaire.fits_candidate(candidate) }
-  claim @table == PointsTable.new(@questionnaire.scale, @questionnaire.questions, @candidates)
   claim @table.scale == @questionnaire.scale, @table.questions == @questionnaire.questions
   claim @table.field == @candidates
 

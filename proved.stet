@@ -127,6 +127,32 @@ pub spec fn change(before: [Int], after: [Int], places: Int) -> SwayCounts {
   }
 }
 
+pub spec fn omitting<T: Exact>(entries: [T], question: Int) -> [T] {
+  if 0 <= question < entries.size { entries[..question] + entries[question + 1..] } else { entries }
+}
+
+// Really removes the question from everyone's answers, and ranks everyone again. If every question
+// had to be answered, then every remaining one has to be.
+pub spec fn sway(
+  form: Questionnaire,
+  field: [Candidate],
+  question: Int,
+  places: Int,
+  voter: Voter,
+) -> SwayCounts {
+  opaque
+  if form.is_too_few(voter) { return SwayCounts {} }
+
+  shorter = Voter { answers: omitting(voter.answers, question) }
+  remaining = max(form.questions - 1, 1)
+  if shorter.answers.count(entry => entry is not none) < min(form.min_answers, remaining) {
+    return SwayCounts { unranked: 1 }
+  }
+
+  after = field.map(candidate => score(form.scale, shorter, omitting(candidate.choices, question)))
+  change(scores(form.scale, voter, field), after, places)
+}
+
 // -1 below the middle of the scale, 0 exactly on it, and 1 above it.
 pub spec fn side(scale: Scale, choice: Int) -> Int {
   (steps_down, steps_up) = (choice, scale.choices - 1 - choice)
