@@ -40,6 +40,8 @@ pub fn Questionnaire.new(take scale: Scale, questions: QuestionCount) -> Questio
 pub fn Voter.answer_count(self) -> Size { @answers.count(answer => answer is not none) }
 
 pub fn Questionnaire.has_enough_answers(self, voter: Voter) -> Bool {
+  claim result != @is_too_few(voter)
+
   voter.answer_count() >= @min_answers
 }
 

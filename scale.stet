@@ -23,6 +23,11 @@ pub type Scale { pub readonly choices: ChoiceCount, pub readonly rows: List<List
 
 // The usual scoring: full points for the same answer, and one fewer for each step apart.
 pub fn Scale.by_distance(choices: ChoiceCount) -> Scale {
+  claim result.choices == choices
+  claim every mine, row in result.rows {
+    every theirs, points in row { points == choices - 1 - max(mine - theirs, theirs - mine) }
+  }
+
   rows = List.filled_by(choices, voter => {
     List.filled_by(choices, candidate => u8(choices - 1 - (voter - candidate).abs()))
   })
@@ -33,6 +38,9 @@ pub fn Scale.by_distance(choices: ChoiceCount) -> Scale {
 // Any other scoring, where a candidate earns `rows[voter's choice][candidate's choice]`. Points
 // can't be negative, so no table can make an answer worth less than a skip.
 pub fn Scale.of_table(take rows: List<List<u8>>) -> Scale fails BadTable {
+  claim succeeds == (2 <= rows.size <= 256 and every row in rows { row.size == rows.size })
+  claim if succeeds { result.rows == rows }
+
   choices = ChoiceCount.of(rows.size) else fail :wrong_size(rows.size)
   if rows.find_where(row => row.size != choices) is some(row) { fail :not_square(row) }
   Scale { choices, rows }
