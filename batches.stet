@@ -12,6 +12,9 @@ pub fn Compass.score_all(self, voters: [Voter]) -> List<List<u32>?> fails BadVot
     result.size == voters.size and every at, voter in voters { @are_scores(voter, result[at]) }
   }
 
+  claim never panics
+  claim terminates
+
   size = part_size(voters)
   var all = List<List<u32>?>.filled(voters.size, none)
   var faults = List<BadVoter?>.filled(voters.size.ceil_div(size), none)
@@ -67,6 +70,9 @@ pub fn Compass.rank_all(self, voters: [Voter], options: Options = Options {}) ->
     result.size == voters.size
       and every at, voter in voters { @is_ranking(voter, options, result[at]) }
   }
+
+  claim never panics
+  claim terminates
 
   size = part_size(voters)
   var all = List<Ranking?>.filled(voters.size, none)

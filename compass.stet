@@ -75,6 +75,8 @@ pub fn Compass.scores(self, voter: Voter) -> List<u32>? fails BadAnswers {
   claim succeeds == @questionnaire.fits_voter(voter)
   claim if succeeds { (result is none) == @questionnaire.is_too_few(voter) }
   claim if succeeds { @are_scores(voter, result) }
+  claim never panics
+  claim terminates
 
   var sheet = @table.blank_sheet()
   sheet.read(@questionnaire, voter)
@@ -104,6 +106,8 @@ pub fn Compass.rank(self, voter: Voter, options: Options = Options {}) -> Rankin
   claim succeeds == @questionnaire.fits_voter(voter)
   claim if succeeds { (result is none) == @questionnaire.is_too_few(voter) }
   claim if succeeds { @is_ranking(voter, options, result) }
+  claim terminates
+  claim never panics
 
   var sheet = @table.blank_sheet()
   sheet.read(@questionnaire, voter)

@@ -32,6 +32,7 @@ pub spec fn descending(keys: [Int], base: Int, ceiling: Int) -> [Int] {
   opaque
 
   decreases ceiling - base
+  claim result.size <= max(ceiling - base, 0)
   claim every key in result { base < key <= ceiling and keys.has(key) }
 
   if ceiling <= base { return [] }

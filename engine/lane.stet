@@ -21,3 +21,9 @@ pub u32 is Lane {
   fn plus_up_to_full(self, more: u32) -> u32 { self + more }
   fn is_full(self) -> Bool { false }
 }
+
+pub spec fn is_byte<T: Lane>() -> Bool { T.from_score(255).is_full() }
+
+pub spec fn fits<T: Lane>(score: Int) -> Bool {
+  0 <= score < if is_byte<T>() { 256 } else { 1 << 32 }
+}

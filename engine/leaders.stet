@@ -4,7 +4,7 @@ part proofs/leaders
 import masks
 import cpu/simd512
 import ../proved { count_above }
-import ./lane { Lane }
+import ./lane { Lane, fits }
 import ./pairs { lanes }
 import ./scores { Scores }
 
@@ -31,7 +31,7 @@ pub fn cutoff(scores: Scores, places: Size) -> Cutoff {
   require places >= 1, scores.size >= 1
   proved require scores.is_filled()
 
-  claim result.is_last_place(scores.all, places)
+  claim result.is_last_place(scores.all, places), result.score <= scores.best
 
   proof counts_skip_padding(scores)
   filled = min(places, scores.size)
@@ -57,7 +57,7 @@ spec fn values<T: Lane>(buffer: [T]) -> [Int] {
 // answer doesn't rest on that guess.
 simd fn cutoff_in<T: Lane>(scores: [T], best: u32, places: Size) -> Cutoff {
   proved require scores.size % lanes == 0, 1 <= places <= scores.size
-  proved require count_above(values(scores), best) == 0
+  proved require count_above(values(scores), best) == 0, fits<T>(best)
   claim result.is_last_place(values(scores), places)
 
   simd512.enable()
@@ -69,6 +69,7 @@ simd fn cutoff_in<T: Lane>(scores: [T], best: u32, places: Size) -> Cutoff {
   prove count_above(values(scores), -1) == scores.size
   while low < high {
     invariant count_above(values(scores), high) < places <= count_above(values(scores), low - 1)
+    invariant high <= best
 
     middle = high - (high - low) / 2
     if count_from(scores, middle).reaching >= places { low = middle } else { high = middle - 1 }
@@ -79,6 +80,9 @@ simd fn cutoff_in<T: Lane>(scores: [T], best: u32, places: Size) -> Cutoff {
 }
 
 inline fn guess_cutoff<T: Lane>(scores: [T], best: u32, places: Size) -> u32 {
+  proved require fits<T>(best)
+  claim result <= best
+
   var top = [[T.from_score(0); lanes]; 2]
   for start in 0..scores.size - lanes + 1 by lanes {
     group = scores[start..][..lanes]
@@ -100,6 +104,8 @@ inline fn guess_cutoff<T: Lane>(scores: [T], best: u32, places: Size) -> u32 {
 inline fn last_where(low: u32, high: u32, passes: fn(u32) -> Bool) -> u32 {
   var found = low, choices = Int(high - low) + 1
   while choices > 1 {
+    invariant choices >= 1, found + choices - 1 <= high
+
     half = choices / 2
     guess = u32(found + half)
     found = if passes(guess) { guess } else { found }
@@ -111,7 +117,7 @@ inline fn last_where(low: u32, high: u32, passes: fn(u32) -> Bool) -> u32 {
 
 // The padding counts as reaching a score of 0.
 inline fn count_from<T: Lane>(scores: [T], score: u32) -> Cutoff {
-  proved require scores.size % lanes == 0
+  proved require scores.size % lanes == 0, fits<T>(score)
   claim result.score == score, result.counts(values(scores))
 
   floor = T.from_score(score)
@@ -179,7 +185,7 @@ spec fn begins(room: [Size], picked: [Int]) -> Bool {
 
 // Picks everyone whose score is at least `floor`, which can't be above the best.
 pub fn Picked.fill(edit self, scores: Scores, floor: u32) {
-  proved require scores.is_filled()
+  proved require scores.is_filled(), floor <= scores.best
   claim @holds(picks(scores.all, floor, scores.size))
 
   found = if scores.is_narrow {
@@ -196,7 +202,7 @@ pub fn Picked.fill(edit self, scores: Scores, floor: u32) {
 // How many a group holds can't be predicted. So this writes four at a time, whether or not there
 // are that many, and the next group overwrites the rest.
 simd fn pick<T: Lane>(scores: [T], score: u32, edit room: List<Size>) -> Size {
-  proved require scores.size % lanes == 0
+  proved require scores.size % lanes == 0, fits<T>(score)
   claim result == picks(values(scores), score, scores.size).size
   claim begins(room, picks(values(scores), score, scores.size))
 
@@ -214,15 +220,19 @@ simd fn pick<T: Lane>(scores: [T], score: u32, edit room: List<Size>) -> Size {
     row = scores[start..][..lanes]
     var found = masks.bitmask_x64(k => row[k] >= floor), at = size
     spec var next = 0
+    spec first = size
     proof mask_counts(found, all, start, score - 1)
     proof picks_size(all, score, start)
     proof picks_size(all, score, start + lanes)
     size += found.count_ones()
     loop {
       invariant is_picking(all, score, start, next, found, room, at)
+      invariant at <= first + next, room.size >= first + lanes + 4
+      decreases first + lanes - at
 
       for j in 0..4 {
         invariant is_picking(all, score, start, next, found, room, at + j)
+        invariant found == 0 or at + j <= first + next, room.size >= first + lanes + 4
 
         spec before = room
         room[at + j] = start + masks.first_set_bit(found)

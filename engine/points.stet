@@ -194,16 +194,18 @@ pub spec fn PointsTable.has_row_for(self, term: Term) -> Bool {
 
 // Returns a term for each question that the voter answered, in order.
 pub fn PointsTable.terms(self, sheet: Sheet) -> List<Term> {
-  claim if @takes(sheet) { @has_terms(sheet, result, sheet.weights.size) }
+  proved require @takes(sheet)
+  claim @has_terms(sheet, result, sheet.weights.size)
 
   var terms = List<Term>()
   terms.reserve(sheet.answered)
   for question, weight in sheet.weights {
-    invariant if @takes(sheet) { @has_terms(sheet, terms, question) }
+    invariant @has_terms(sheet, terms, question)
 
     if weight == 0 { continue }
 
     choice = sheet.choices[question]
+    proof row_is_there(self, question, choice)
     row_start = (question * @choices + choice) * @row_size
     terms.push(Term { question, row_start, choice, weight, most: sheet.most[question] })
   }
@@ -217,6 +219,7 @@ pub inline fn PointsTable.points(self, term: Term, at: Size) -> u8 {
   claim result
     == proved.points(@scale, term.choice, @field[at].choices.get(term.question) else none)
 
+  proof row_is_there(self, term.question, term.choice)
   proof row_is_right(self, term.question, term.choice, at)
   @bytes[term.row_start..][..@candidates][at]
 }
@@ -260,6 +263,10 @@ pub fn PointsTable.fill_scores(self, sheet: Sheet, edit scores: List<u32>) {
   claim every at, score in scores { score == @subtotal(sheet, at, @questions) }
 
   terms = @terms(sheet)
+  prove every term in terms { term.row_start + @row_size <= @bytes.size } by {
+    row_is_there(self, term.question, term.choice)
+  }
+
   scores.clear()
   scores.grow_by(@row_size, 0)
   var run_start = 0, run_most = 0
@@ -304,6 +311,7 @@ spec fn sum_of(bytes: [u8], terms: [Term], at: Int) -> Int {
 // The claim's sum is exact, so neither `+%` ever wraps. A plain `+` would test every lane.
 simd fn add_run(bytes: [u8], run: [Term], edit scores: [u32]) {
   require scores.size % tile == 0
+  proved require every term in run { term.row_start + scores.size <= bytes.size }
   proved require every at, score in scores {
     sum_of(bytes, run, at) <= lane_limit and score + sum_of(bytes, run, at) < 1 << 32
   }

@@ -195,27 +195,32 @@ fn ReasonTable.later_passes(
   limit: Size,
 ) -> List<Pass> {
   proved require @takes(sheet), every leader in group { leader.candidate < @field.size }
-  proved require @is_pass(sheet, group, first, 0)
+  proved require @is_pass(sheet, group, first, 0), group.size <= lanes
   claim @are_passes(sheet, group, first, result, limit)
 
   var passes = List<Pass>()
   loop {
     invariant every at, pass in passes { @is_pass(sheet, group, pass, at + 1) }
+    invariant passes.size <= kind_span
+    decreases kind_span - passes.size
 
     last = passes.last() else first
-    if (passes.size + 1) * per_pass >= limit or not last.may_have_more() { return passes }
+    if (passes.size + 1) * per_pass >= limit or not last.may_have_more(group.size) { return passes }
+    prove @is_pass(sheet, group, last, passes.size)
+    prove passes.size < kind_span
     passes.push(@pass(sheet, group, last, proof_only(passes.size + 1)))
   }
 }
 
-fn Pass.may_have_more(self) -> Bool {
-  claim if not result {
-    every kind in 0..3 {
-      every k in 0..lanes { @counts[kind][k] != per_pass }
-    }
-  }
+// True if any list of the first `size` matches got all that a pass can give.
+fn Pass.may_have_more(self, size: Size) -> Bool {
+  require size <= lanes
 
-  @counts.any(counts => counts.has(per_pass))
+  claim result != @is_last(size)
+
+  @counts[0][..size].has(per_pass)
+    or @counts[1][..size].has(per_pass)
+    or @counts[2][..size].has(per_pass)
 }
 
 inline fn ReasonTable.reasons_of(
@@ -345,7 +350,7 @@ inline fn ceilings_after(previous: read Pass?) -> [Keys; 3] {
       var row = [Key(0); lanes]
       for k in 0..lanes {
         row[k] = if last.counts[kind][k] == per_pass {
-          last.keys[kind][per_pass - 1][k] - 1
+          last.keys[kind][per_pass - 1][k] -% 1
         } else {
           kinds[kind]
         }

@@ -70,6 +70,7 @@ type Key = u32
 const lanes = 16
 
 fn key_of(question: Size, points: u16) -> Key {
+  proved require question < 65_535
   claim result == coding().key(question, points)
 
   (u32(points) << 16) | u32(65_535 - question)
@@ -224,6 +225,7 @@ inline fn keys_of(
   claim result.1 == key_at(scale, sheet, candidate.choices, term.question, :disagreement)
   claim result.2 == key_at(scale, sheet, candidate.choices, term.question, :unanswered)
 
+  proof earns_at_most(sheet, scale, table.questions, candidate.choices, term.question)
   theirs = candidate.choices[term.question]
   is_answered = theirs is not none
   agrees = is_answered & scale.is_same_side(term.choice, theirs else 0)

@@ -9,7 +9,7 @@ part proofs/removal
 import masks
 import cpu/simd512
 import ../proved { SwayCounts, count_above, count_leaving, is_placed }
-import ./lane { Lane }
+import ./lane { Lane, is_byte }
 import ./leaders { Picked, is_last_score, picks, reaching_is_placing }
 import ./points { PointsTable }
 import ./scores { Scores }

@@ -24,6 +24,16 @@ proof fn one_more_row(
   claim has_rows(bytes, row_size, scale, field, question * scale.choices + choice + 1)
 }
 
+proof fn row_is_there(table: PointsTable, question: Int, choice: Int) {
+  require 0 <= question < table.questions, 0 <= choice < table.choices
+
+  spec row = question * table.choices + choice
+
+  claim 0 <= row * table.row_size <= table.bytes.size - table.row_size
+
+  prove 0 <= row < table.questions * table.choices
+}
+
 proof fn row_is_right(table: PointsTable, question: Int, choice: Int, at: Int) {
   require 0 <= question < table.questions, 0 <= choice < table.choices, 0 <= at < table.row_size
 

@@ -288,7 +288,11 @@ spec fn Pass.has_keys(self, kind: Int, k: Int, all: [Int], number: Int) -> Bool 
 spec fn Pass.ceiling(self, kind: Int, k: Int) -> Int {
   require 0 <= kind < 3, 0 <= k < lanes
 
-  if @counts[kind][k] == per_pass { @keys[kind][per_pass - 1][k] - 1 } else { coding(kind).base }
+  if @counts[kind][k] == per_pass {
+    distance(@keys[kind][per_pass - 1][k], 1)
+  } else {
+    coding(kind).base
+  }
 }
 
 spec fn ReasonTable.is_pass(self, sheet: Sheet, group: [Leader], pass: Pass, number: Int) -> Bool {
@@ -296,6 +300,12 @@ spec fn ReasonTable.is_pass(self, sheet: Sheet, group: [Leader], pass: Pass, num
     every kind in 0..3 {
       pass.has_keys(kind, k, @ranked(sheet, group[k].candidate, kind), number)
     }
+  }
+}
+
+spec fn Pass.is_last(self, size: Int) -> Bool {
+  every k in 0..min(size, lanes) {
+    @counts[0][k] != per_pass and @counts[1][k] != per_pass and @counts[2][k] != per_pass
   }
 }
 
@@ -308,12 +318,9 @@ spec fn ReasonTable.are_passes(
   limit: Int,
 ) -> Bool {
   opaque
-  last = later.last() else first
   @is_pass(sheet, group, first, 0)
     and (every at, pass in later { @is_pass(sheet, group, pass, at + 1) })
-    and ((later.size + 1) * per_pass >= limit or every kind in 0..3 {
-      every k in 0..lanes { last.counts[kind][k] != per_pass }
-    })
+    and ((later.size + 1) * per_pass >= limit or (later.last() else first).is_last(group.size))
 }
 
 // True if the passes have the first `limit` of `all`.

@@ -168,8 +168,6 @@ proof fn padded_are_laid_out<T: Lane>(
 
 // Counting in lanes.
 
-spec fn is_byte<T: Lane>() -> Bool { T.from_score(255).is_full() }
-
 // What a lane holds for a count.
 spec fn up_to_full<T: Lane>(count: Int) -> Int {
   if is_byte<T>() { min(count, 255) } else { count }
