@@ -183,3 +183,30 @@ test "what a voter adds to an audit doesn't depend on who came before" {
     == [plain.trial(election, newcomer, places)]
   expect question_sway(compass, election.voters, places) == plain.sways(election, places)
 }
+
+// The audits aren't proved never to panic, so these try the edges of the lanes that they count in.
+test "sways are exact on both sides of the limit for counting in bytes" {
+  // A lane has to hold three margins and the winner's lead. A margin is the heaviest weight here.
+  (margin, lead) = (u8(each(63, 64, 65, 84, 85)), u8(each(1, 2, 3, 61, 62, 63)))
+  form = Questionnaire { scale: Scale.by_distance(2), questions: 4, min_answers: 1 }
+  field = ["0000", "0001", "1001", "0101", "1100", "1111"].map(candidate_of)
+  election = Election { form, field, voters: [voter_of("0000", [margin, margin, 1, lead])] }
+  places = each(1, 2, 3, 6)
+  expect question_sway(Compass.new(form, field), election.voters, places)
+    == plain.sways(election, places)
+}
+
+test "the audits are exact at the largest possible score" {
+  form = Questionnaire.new(Scale.of_table([[255, 0], [0, 255]]), 65_535)
+  ideal = Candidate { choices: List<u8?>.filled(65_535, 1) }
+  var close = copy ideal
+  close.choices[65_534] = 0
+  compass = Compass.new(form, [ideal, close])
+  voters = [Voter { answers: List<Answer?>.filled(65_535, Answer { choice: 1, weight: 255 }) }]
+  expect try_candidates(compass, [ideal], voters, 1)
+    == [Trial { voters: 1, rivals: 2, first: 1, recommended: 1, rivals_recommended: 1, wins: 1 }]
+  expect question_sway(compass, voters, 1).first_items(2) == [
+    Sway { question: 65_534, new_first: 1, new_recommendations: 1, added: 1 },
+    Sway { question: 0 },
+  ]
+}

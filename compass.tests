@@ -15,6 +15,7 @@ test "a score is the weighted sum of points, and a skip on either side adds noth
 test "a voter with too few answers gets no scores" {
   compass = five_point(["0413"])
   expect compass.score_all([voter_of("0---"), voter_of("04--")]) == [none, [8]]
+  expect compass.scores(voter_of("0---")) is none
 }
 
 test "answers that don't fit are refused, and the first at fault is named" {

@@ -59,3 +59,12 @@ test "they do so when a draw's low bits decide the answer" {
   population = Population { size: 3, seed: 58236053, skipping: 0 }
   expect voters(Compass.new(form, []), population) == plain.voters(form, [], population)
 }
+
+// That takes about one voter in a hundred thousand, so the tests above hardly ever get there.
+test "a voter who has to be drawn again is the plain version's too" (seed: u32, shape: Population) {
+  election = any_election(seed)
+  population = Population { ..shape, size: 3 }
+  field = election.field.map(leads_of).sorted()
+  expect List.filled_by(3, at => one_voter(election.form, field, population, at))
+    == plain.voters(election.form, election.field, population)
+}
