@@ -95,6 +95,7 @@ pub data FenceSitter { tactic: Tactic, trial: Trial }
 pub fn fence_sitters(compass: Compass, voters: [Voter], places: Places = 10) -> List<FenceSitter>
     fails BadVoter | NothingToAudit {
   claim succeeds == can_audit(compass, voters)
+  claim if fails BadVoter(fault) { compass.is_first_fault(voters, 0, voters.size, fault) }
   claim if succeeds {
     every found in result {
       found.trial.is_of(compass, fence_sitter(compass.questionnaire, found.tactic), voters, places)
@@ -249,13 +250,9 @@ fn try_part(
   var sheet = compass.table.blank_sheet()
   var rivals = Scores.new(compass.table), own = Scores.new(newcomers.table)
   for at in start..end {
-    invariant sheet.is_for(compass.table.scale, compass.table.questions),
-      compass.fits(voters, start, at)
-    invariant rivals.is_for(compass.table), own.is_for(newcomers.table)
     invariant are_trials(trials, compass, newcomers.candidates, voters[start..at], places)
 
     spec (done, voter) = (voters[start..at], voters[at])
-    prove voters[start..at + 1] == done + [voter]
     if not compass.read_voter(voters, at, edit sheet) {
       prove every newcomer, trial in trials {
         trial.is_of(compass, newcomers.candidates[newcomer], done + [voter], places)
@@ -268,11 +265,9 @@ fn try_part(
 
     rivals.fill(compass.table, sheet)
     own.fill(newcomers.table, sheet)
-    proof sheet_gives_scores(compass, voter, sheet)
     proof sheet_gives_scores(newcomers, voter, sheet)
     cutoff = leaders.cutoff(rivals, places)
     for newcomer in 0..trials.size {
-      invariant trials.size == newcomers.candidates.size
       invariant every i, trial in trials {
         trial.is_of(
           compass,
@@ -384,7 +379,6 @@ pub fn question_sway(compass: Compass, voters: [Voter], places: Places = 10) -> 
   var faults = List<BadVoter?>.filled(voters.size.ceil_div(size), none)
   var subtotals = List.filled(faults.size, List<Sway>())
   parallel.each_index(faults.size, part => {
-    invariant subtotals.size == faults.size, compass.are_faults(voters, size, faults, part)
     invariant every done in 0..part {
       faults[done] is not none
         or are_sways(subtotals[done], compass, part_of(voters, size, done), places)
@@ -408,7 +402,6 @@ pub fn question_sway(compass: Compass, voters: [Voter], places: Places = 10) -> 
     spec more = part_of(voters, size, part)
     prove faults[part] is none, done + more == voters[..min(part * size + size, voters.size)]
     for question, sway in sways {
-      invariant totals.size == sways.size
       invariant every at, total in totals {
         total.question == at
           and total.is_of(compass, if at < question { done + more } else { done }, places)
@@ -431,9 +424,7 @@ fn largest_first(take sways: List<Sway>) -> List<Sway> {
 
   claim is_largest_first(result)
 
-  spec by_question = sways
   sways.sort_by(sway => -(i128(sway.dropped) + i128(sway.added)))
-  prove every question, sway in by_question { sways.has(sway) and sway.question == question }
   sways
 }
 
@@ -464,9 +455,6 @@ fn sway_part(
   var sways = blank_sways(compass, proof_only(places)), removals = Removals.new(form.questions)
   var sheet = compass.table.blank_sheet(), scores = Scores.new(compass.table)
   for at in start..end {
-    invariant sheet.is_for(compass.table.scale, compass.table.questions),
-      compass.fits(voters, start, at)
-    invariant scores.is_for(compass.table), removals.changes.size == form.questions.ceil_div(block)
     invariant are_split(sways, removals, compass, voters[start..at], places)
 
     spec (done, voter) = (voters[start..at], voters[at])
@@ -486,19 +474,7 @@ fn sway_part(
     }
   }
 
-  spec unranked = sways
-  for question in 0..sways.size {
-    invariant sways.size == unranked.size
-    invariant every i, sway in sways {
-      if i < question {
-        sway.question == i and sway.is_of(compass, voters[start..end], places)
-      } else {
-        sway == unranked[i]
-      }
-    }
-
-    sways[question].record(removals)
-  }
+  for edit sway in sways { sway.record(removals) }
 
   sways
 }

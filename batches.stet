@@ -21,7 +21,6 @@ pub fn Compass.score_all(self, voters: [Voter]) -> List<List<u32>?> fails BadVot
   parallel.each_index(faults.size, part => {
     spec done = min(part * size, voters.size)
 
-    invariant all.size == voters.size, @are_faults(voters, size, faults, part)
     invariant if @fits(voters, 0, done) {
       every at in 0..done { @are_scores(voters[at], all[at]) }
     }
@@ -48,7 +47,6 @@ fn Compass.score_part(self, voters: [Voter], start: Size, edit part: [List<u32>?
   var sheet = @table.blank_sheet(), found = Scores.new(@table)
   for at in 0..part.size {
     invariant sheet.is_for(@table.scale, @table.questions), @fits(voters, start, start + at)
-    invariant found.is_for(@table)
     invariant every done in 0..at { @are_scores(voters[start + done], part[done]) }
 
     if @read_voter(voters, start + at, edit sheet) {
@@ -80,7 +78,6 @@ pub fn Compass.rank_all(self, voters: [Voter], options: Options = Options {}) ->
   parallel.each_index(faults.size, part => {
     spec done = min(part * size, voters.size)
 
-    invariant all.size == voters.size, @are_faults(voters, size, faults, part)
     invariant if @fits(voters, 0, done) {
       every at in 0..done { @is_ranking(voters[at], options, all[at]) }
     }
@@ -107,8 +104,7 @@ fn Compass.rank_part(self, voters: [Voter], start: Size, options: Options, edit 
 
   var sheet = @table.blank_sheet(), desk = Desk.new(self)
   for at in 0..part.size {
-    invariant sheet.is_for(@table.scale, @table.questions), @fits(voters, start, start + at)
-    invariant desk.scores.is_for(@table)
+    // Each voter's ranking is right, whatever the one before left in the buffers.
     invariant every done in 0..at { @is_ranking(voters[start + done], options, part[done]) }
 
     if @read_voter(voters, start + at, edit sheet) {

@@ -66,16 +66,12 @@ pub proof fn skipping_gains_nothing(
   }
 
   (scale, was, now) = (candid.questionnaire.scale, candid.candidates, evasive.candidates)
-  rivals = was[..who] + was[who + 1..]
   prove was == was[..who] + [was[who]] + was[who + 1..],
     now == was[..who] + [now[who]] + was[who + 1..]
   proved.skipping_never_raises_a_score(scale, voter, was[who], now[who])
-  proved.skipping_never_improves_a_rank(scale, voter, rivals, was[who], now[who])
   prove proved.rank(scale, voter, now, now[who]) >= proved.rank(scale, voter, was, was[who])
   prove every rival in was {
     proved.rank(scale, voter, now, rival) <= proved.rank(scale, voter, was, rival)
-  } by {
-    proved.skipping_never_hurts_a_rival(scale, voter, rivals, rival, was[who], now[who])
   }
 }
 
@@ -94,19 +90,12 @@ pub proof fn rankings_follow_scores(
     every b in ranking.matches {
       (a.score == b.score) == (a.rank == b.rank) and (a.score > b.score) == (a.rank < b.rank)
     }
-  } by {
-    (scale, field) = (compass.questionnaire.scale, compass.candidates)
-    proved.ranks_follow_scores(scale, voter, field, field[a.candidate], field[b.candidate])
-    proved.ranks_follow_scores(scale, voter, field, field[b.candidate], field[a.candidate])
   }
 
   claim every found in ranking.matches {
     every at, score in scores {
       if score >= found.score { does_as_well(ranking, at, found) }
     }
-  } by {
-    (scale, field) = (compass.questionnaire.scale, compass.candidates)
-    proved.ranks_follow_scores(scale, voter, field, field[at], field[found.candidate])
   }
 }
 
@@ -132,10 +121,6 @@ pub proof fn rankings_ignore_input_order(
         }
       }
     }
-  } by {
-    proved.input_order_is_ignored(
-      compass.questionnaire.scale, voter, compass.candidates, shuffled.candidates, candidate,
-    )
   }
 }
 

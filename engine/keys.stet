@@ -60,8 +60,6 @@ pub proof fn takes_the_next(keys: [Int], base: Int, next: Int, ceiling: Int) {
   require base < next <= ceiling, keys.has(next), every key in keys { key <= next or key > ceiling }
 
   claim descending(keys, base, ceiling) == [next] + descending(keys, base, next - 1)
-
-  skips_a_gap(keys, base, next, ceiling)
 }
 
 // A ceiling just below one of the keys leaves those that follow it.
@@ -114,27 +112,5 @@ pub proof fn largest_are_main(
     offered.get(reason.question) is some(some(points)) and points == reason.points
   } by {
     prove keys.has(all[at]), coding.base < all[at] <= coding.top
-  }
-
-  prove every j in 0..found.size {
-    every i in 0..j { beats(found[i], found[j].question, found[j].points) }
-  }
-
-  prove every question, entry in offered {
-    if entry is some(points) {
-      (any reason in found { reason.question == question })
-        or (found.size == limit and every reason in found { beats(reason, question, points) })
-    }
-  } by {
-    if entry is some(worth) {
-      prove all.has(coding.key(question, worth))
-      if all.find(coding.key(question, worth)) is some(at) {
-        if at < found.size {
-          prove found[at].question == question
-        } else {
-          prove every i in 0..found.size { all[i] > all[at] and beats(found[i], question, worth) }
-        }
-      }
-    }
   }
 }

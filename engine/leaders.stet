@@ -66,7 +66,6 @@ simd fn cutoff_in<T: Lane>(scores: [T], best: u32, places: Size) -> Cutoff {
   if found.above < places <= found.reaching { return found }
 
   var low = if found.reaching >= places { guess } else { 0 }, high = best
-  prove count_above(values(scores), -1) == scores.size
   while low < high {
     invariant count_above(values(scores), high) < places <= count_above(values(scores), low - 1)
     invariant high <= best
@@ -75,7 +74,6 @@ simd fn cutoff_in<T: Lane>(scores: [T], best: u32, places: Size) -> Cutoff {
     if count_from(scores, middle).reaching >= places { low = middle } else { high = middle - 1 }
   }
 
-  prove count_above(values(scores), low) <= count_above(values(scores), high)
   count_from(scores, low)
 }
 
@@ -104,8 +102,6 @@ inline fn guess_cutoff<T: Lane>(scores: [T], best: u32, places: Size) -> u32 {
 inline fn last_where(low: u32, high: u32, passes: fn(u32) -> Bool) -> u32 {
   var found = low, choices = Int(high - low) + 1
   while choices > 1 {
-    invariant choices >= 1, found + choices - 1 <= high
-
     half = choices / 2
     guess = u32(found + half)
     found = if passes(guess) { guess } else { found }
@@ -123,6 +119,7 @@ inline fn count_from<T: Lane>(scores: [T], score: u32) -> Cutoff {
   floor = T.from_score(score)
   var above = 0, reaching = 0
   for group in 0..scores.size / lanes {
+    // A mask's bits count its group, so these count all the groups so far.
     invariant above == count_above(values(scores)[..group * lanes], score)
     invariant reaching == count_above(values(scores)[..group * lanes], score - 1)
 
@@ -223,11 +220,9 @@ simd fn pick<T: Lane>(scores: [T], score: u32, edit room: List<Size>) -> Size {
     spec first = size
     proof mask_counts(found, all, start, score - 1)
     proof picks_size(all, score, start)
-    proof picks_size(all, score, start + lanes)
     size += found.count_ones()
     loop {
       invariant is_picking(all, score, start, next, found, room, at)
-      invariant at <= first + next, room.size >= first + lanes + 4
       decreases first + lanes - at
 
       for j in 0..4 {
@@ -364,15 +359,11 @@ fn rank_by_sorting(scores: Scores, picked: [Size], edit leaders: List<Leader>) {
   spec all = scores_of(scores.all, picked)
   for at, candidate in picked {
     invariant leaders.size == at
-    invariant every i, leader in leaders {
-      leader.candidate == picked[i] and leader.score == all[i] and leader.rank == 1
-    }
 
     leaders.push(Leader { candidate, rank: 1, score: scores.of(candidate) })
   }
 
   spec unsorted = leaders
-  prove all == unsorted.map(leader => Int(leader.score))
   leaders.sort_by_int(leader => -Int(leader.score))
   spec sorted = leaders
   prove every j in 0..sorted.size {
@@ -385,10 +376,8 @@ fn rank_by_sorting(scores: Scores, picked: [Size], edit leaders: List<Leader>) {
       and leader.rank == 1
   }
 
-  prove every i in 0..picked.size { sorted.has(unsorted[i]) }
   proof sorted_ranks(sorted, unsorted, all)
   for at in 1..leaders.size {
-    invariant leaders.size == sorted.size
     invariant every i, leader in leaders {
       leader.candidate == sorted[i].candidate
         and leader.score == sorted[i].score

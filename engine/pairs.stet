@@ -136,7 +136,6 @@ pub fn PairTable.new(scale: Scale, questions: Size, field: [Candidate]) -> PairT
     at => pair_row(field, at / pairs, at % pairs),
   )
   max_weight = min(max_factor, (full / 2) / max(top_points, 1))
-  proof is_light(scale, top_points, max_weight)
   (as_first, as_second) = all_halves(scale, max_weight)
   by_candidate = List.filled_by(questions.ceil_div(block), at => block_of(field, at))
   points = points_of(scale)
@@ -176,17 +175,7 @@ fn points_of(scale: Scale) -> [Factor; codes * codes] {
 
   var points = [Factor(0); codes * codes]
   for choice, row in scale.rows {
-    invariant are_points(points, scale, choice)
-
-    spec before = points
-    for theirs, earned in row {
-      invariant every at in 0..codes * codes {
-        points[at]
-          == if at / codes == choice and at % codes < theirs { row[at % codes] } else { before[at] }
-      }
-
-      points[choice * codes + theirs] = earned
-    }
+    for theirs, earned in row { points[choice * codes + theirs] = earned }
   }
 
   points
@@ -206,10 +195,6 @@ fn pair_row(field: [Candidate], group: Size, pair: Size) -> [PairCode; lanes] {
 
   var row = [PairCode(skipped * codes + skipped); lanes]
   for k, candidate in field[group * lanes..].first_items(lanes) {
-    invariant every j in 0..lanes {
-      row[j] == if j < k { pair_code_at(field, group * lanes + j, pair) } else { 63 }
-    }
-
     row[k] = code_of(candidate, 2 * pair) * codes + code_of(candidate, 2 * pair + 1)
   }
 
@@ -225,15 +210,7 @@ fn all_halves(scale: Scale, max_weight: u8) -> (List<Lookup>, List<Lookup>) {
   var as_first = List.filled(size, [u8(0); codes * codes])
   var as_second = copy as_first
   for weight in 1..Int(max_weight) + 1 {
-    invariant as_first.size == size, as_second.size == size
-    invariant every at in 0..weight * codes {
-      if at % codes < scale.choices {
-        are_halves_for(as_first[at], as_second[at], scale, at / codes, at % codes)
-      }
-    }
-
     for choice in 0..scale.choices {
-      invariant as_first.size == size, as_second.size == size
       invariant every at in 0..weight * codes + choice {
         if at % codes < scale.choices {
           are_halves_for(as_first[at], as_second[at], scale, at / codes, at % codes)
@@ -254,13 +231,7 @@ inline fn halves(scale: Scale, weight: u8, choice: Size) -> (Lookup, Lookup) {
   claim are_halves_for(result.0, result.1, scale, weight, choice)
 
   var by_code = [u8(0); codes]
-  for theirs, points in scale.rows[choice] {
-    invariant every code in 0..codes {
-      by_code[code] == if code < theirs { weighted(scale, weight, choice, code) } else { 0 }
-    }
-
-    by_code[theirs] = points * weight
-  }
+  for theirs, points in scale.rows[choice] { by_code[theirs] = points * weight }
 
   var first = [u8(0); codes * codes], second = [u8(0); codes * codes]
   for k in 0..codes * codes {
@@ -317,8 +288,6 @@ pub inline fn VoterBlock.earned_by_two<T: Lane>(self, a: Size, b: Size) -> [T; 2
   }
 
   for k in 0..2 * block {
-    invariant every j in 0..k { earned[j].score() == @product(j, theirs[j]) }
-
     product = @points[@mine[k] * codes + theirs[k]] * @factors[k]
     earned[k] = T.from_score(product)
   }
@@ -382,7 +351,6 @@ pub simd fn PairTable.prepare(self, sheet: Sheet, edit lookups: [Lookup]) {
     proof halves_are_right(self, weights[2 * pair + 1], choices[2 * pair + 1])
     var both = [u8(0); codes * codes]
     for k in 0..codes * codes { both[k] = first[k].saturating_add(second[k]) }
-    prove is_lookup(both, @scale, sheet, pair)
     lookups[pair] = both
   }
 }
@@ -557,7 +525,5 @@ pub proof fn PairTable.totals_are_scores(
 
   if count > 0 {
     @totals_are_scores(sheet, lookups, start, end, count - 1, at)
-    lookup_is_right(self, sheet, lookups[start + count - 1], start + count - 1, at)
-    unfold sheet.subtotal(@scale, choices_at(@field, at), 2 * (start + count)) 2
   }
 }

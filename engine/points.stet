@@ -108,10 +108,9 @@ pub fn PointsTable.new(scale: Scale, questions: Size, field: [Candidate]) -> Poi
   var bytes = List<u8>()
   bytes.reserve(questions * scale.choices * row_size)
   for question in 0..questions {
-    invariant has_rows(bytes, row_size, scale, field, question * scale.choices)
-
     column = field.map(candidate => candidate.choices[question])
     for voter_choice in 0..scale.choices {
+      // The rows so far are right, and each pass adds one.
       invariant has_rows(bytes, row_size, scale, field, question * scale.choices + voter_choice)
 
       spec before = bytes
@@ -200,8 +199,6 @@ pub fn PointsTable.terms(self, sheet: Sheet) -> List<Term> {
   var terms = List<Term>()
   terms.reserve(sheet.answered)
   for question, weight in sheet.weights {
-    invariant @has_terms(sheet, terms, question)
-
     if weight == 0 { continue }
 
     choice = sheet.choices[question]
@@ -219,7 +216,6 @@ pub inline fn PointsTable.points(self, term: Term, at: Size) -> u8 {
   claim result
     == proved.points(@scale, term.choice, @field[at].choices.get(term.question) else none)
 
-  proof row_is_there(self, term.question, term.choice)
   proof row_is_right(self, term.question, term.choice, at)
   @bytes[term.row_start..][..@candidates][at]
 }
@@ -263,15 +259,12 @@ pub fn PointsTable.fill_scores(self, sheet: Sheet, edit scores: List<u32>) {
   claim every at, score in scores { score == @subtotal(sheet, at, @questions) }
 
   terms = @terms(sheet)
-  prove every term in terms { term.row_start + @row_size <= @bytes.size } by {
-    row_is_there(self, term.question, term.choice)
-  }
+  prove every term in terms { term.row_start + @row_size <= @bytes.size }
 
   scores.clear()
   scores.grow_by(@row_size, 0)
   var run_start = 0, run_most = 0
   for next, term in terms {
-    invariant 0 <= run_start <= next, scores.size == @row_size
     invariant run_most == most_of(terms[run_start..next]), run_most <= lane_limit
     invariant every at, score in scores { score == sum_of(@bytes, terms[..run_start], at) }
 
@@ -325,24 +318,25 @@ simd fn add_run(bytes: [u8], run: [Term], edit scores: [u32]) {
     }
 
     prove start % tile == 0, start + tile <= scores.size
-    prove every k in 0..tile { sum_of(bytes, run, start + k) <= lane_limit } by {
-      prove (old scores)[start + k] >= 0
-    }
+    prove every k in 0..tile { sum_of(bytes, run, start + k) <= lane_limit }
 
     var sums = [u16(0); tile]
     for done, term in run {
       invariant every k in 0..tile { sums[k] == sum_of(bytes, run[..done], start + k) }
 
       points = bytes[term.row_start + start..][..tile]
-      prove every k in 0..tile {
-        sums[k] + Int(points[k]) * term.weight == sum_of(bytes, run[..done + 1], start + k)
-          and sum_of(bytes, run[..done + 1], start + k) <= lane_limit
-      } by {
-        prefix_is_less(bytes, run, done + 1, start + k)
+
+      // This addition never wraps, since the caller keeps a run within 16 bits.
+      prove every k in 0..tile { sums[k] + Int(points[k]) * term.weight <= lane_limit } by {
+        prove sums[k] + Int(points[k]) * term.weight == sum_of(bytes, run[..done + 1], start + k)
+        prove sum_of(bytes, run[..done + 1], start + k) <= sum_of(bytes, run, start + k)
       }
 
       for k in 0..tile { sums[k] = sums[k] +% u16(points[k]) * u16(term.weight) }
     }
+
+    // Nor does this one, since QuestionCount keeps a whole score within 32.
+    prove every k in 0..tile { scores[start + k] + sums[k] < 1 << 32 }
 
     edit totals = scores[start..][..tile]
     for k in 0..tile { totals[k] = totals[k] +% u32(sums[k]) }

@@ -116,9 +116,6 @@ inline fn keys_for(scale: Scale, weight: u8, mine: Choice) -> Keys {
   most = scale.best_points(mine) * weight
   by_theirs[skipped] = key_of(unanswered, most)
   for theirs, points in scale.rows[mine] {
-    invariant by_theirs[skipped] == bare_key(scale, weight, mine, none)
-    invariant every done in 0..theirs { by_theirs[done] == bare_key(scale, weight, mine, u8(done)) }
-
     by_theirs[theirs] = if scale.is_same_side(mine, u8(theirs)) {
       key_of(agreement, points * weight)
     } else {
@@ -166,17 +163,14 @@ pub inline fn ReasonTable.explain(
   var matches = List<Match>()
   matches.reserve_exact(leaders.size)
   while matches.size < leaders.size {
-    invariant are_of(matches, leaders, matches.size)
     invariant are_explained(matches, @scale, sheet, @field, @questions, limit)
 
     spec start = matches.size
     group = leaders[matches.size..].first_items(lanes)
     first = @pass(sheet, group, none, proof_only(0))
     later = if limit > per_pass { @later_passes(sheet, group, first, limit) } else { [] }
-    prove @are_passes(sheet, group, first, later, limit)
     for k, leader in group {
       invariant are_of(matches, leaders, start + k)
-      invariant are_explained(matches, @scale, sheet, @field, @questions, limit)
 
       why = @reasons_of(first, later, k, limit, proof_only(sheet), proof_only(group))
       matches.push(match_of(leader, why))
@@ -201,13 +195,10 @@ fn ReasonTable.later_passes(
   var passes = List<Pass>()
   loop {
     invariant every at, pass in passes { @is_pass(sheet, group, pass, at + 1) }
-    invariant passes.size <= kind_span
     decreases kind_span - passes.size
 
     last = passes.last() else first
     if (passes.size + 1) * per_pass >= limit or not last.may_have_more(group.size) { return passes }
-    prove @is_pass(sheet, group, last, passes.size)
-    prove passes.size < kind_span
     passes.push(@pass(sheet, group, last, proof_only(passes.size + 1)))
   }
 }
@@ -286,7 +277,6 @@ inline fn listed(
     for i in 0..min(Int(pass.counts[kind][k]), limit - found.size) {
       invariant coding(kind).spells(found, all, start + i)
 
-      prove pass.keys[kind][i][k] == all[start + i]
       found.push(reason_of(pass.keys[kind][i][k]))
     }
   }
@@ -343,10 +333,6 @@ inline fn ceilings_after(previous: read Pass?) -> [Keys; 3] {
   for kind in 0..3 { ceilings[kind] = [kinds[kind] + kind_span; lanes] }
   if previous is some(last) {
     for kind in 0..3 {
-      invariant every done in 0..kind {
-        every k in 0..lanes { ceilings[done][k] == last.ceiling(done, k) }
-      }
-
       var row = [Key(0); lanes]
       for k in 0..lanes {
         row[k] = if last.counts[kind][k] == per_pass {
@@ -383,18 +369,12 @@ inline fn ReasonTable.nearest_to(
     invariant every m in 0..k { @has_words(words, m, group[m].candidate, @words) }
 
     for word, answers in @answers[leader.candidate * @words..][..@words] {
-      invariant every m in 0..k { @has_words(words, m, group[m].candidate, @words) }
-      invariant @has_words(words, k, leader.candidate, word)
-
-      proof word_is_right(self, leader.candidate, word)
       words[word][k] = answers
     }
   }
 
   (choices, weights) = (sheet.choices[..@words * per_word], sheet.weights[..@words * per_word])
   for word in 0..@words {
-    invariant @have_seen(nearest, ceilings, sheet, group, word * per_word)
-
     answers = words[word]
     for j in 0..per_word {
       invariant @have_seen(nearest, ceilings, sheet, group, word * per_word + j)

@@ -126,10 +126,7 @@ pub inline fn explain_all(
   terms = table.terms(sheet)
   var matches = List<Match>()
   matches.reserve_exact(leaders.size)
-  for done, leader in leaders {
-    invariant are_of(matches, leaders, done)
-    invariant are_explained(matches, scale, sheet, field, table.questions, limit)
-
+  for leader in leaders {
     at = leader.candidate
     why = explain(scale, table, terms, at, field[at], limit, proof_only(sheet))
     matches.push(match_of(leader, why))
@@ -156,7 +153,6 @@ fn explain(
   size = terms.size.round_up(lanes)
   var keys = List.filled(3 * size, Key(0))
   for i, term in terms {
-    invariant keys.size == 3 * size
     invariant every j in 0..size {
       keys[j] == key_for(scale, sheet, candidate.choices, terms[..i], j, :agreement)
         and keys[size + j] == key_for(scale, sheet, candidate.choices, terms[..i], j, :disagreement)
@@ -258,7 +254,6 @@ simd fn largest(keys: [Key], limit: Size) -> List<Reason> {
     }
 
     proof takes_the_next(numbers(keys), 0, next, ceiling)
-    prove all[count] == next, all[count + 1..] == all[count..][1..]
     found.push(reason_of(next))
     ceiling = next - 1
   }
@@ -274,11 +269,6 @@ inline fn largest_up_to(keys: [Key], ceiling: Key) -> Key {
 
   var best = [u32(0); lanes]
   for start in 0..keys.size by lanes {
-    invariant every k in 0..lanes { best[k] <= ceiling and (best[k] == 0 or keys.has(best[k])) }
-    invariant every at in 0..min(start, keys.size) {
-      keys[at] <= best[at % lanes] or keys[at] > ceiling
-    }
-
     block = keys[start..][..lanes]
     for k in 0..lanes {
       best[k] = max(best[k], if block[k] <= ceiling { block[k] } else { 0 })

@@ -112,7 +112,6 @@ pub fn Removals.add(edit self, table: PointsTable, sheet: Sheet, scores: Scores,
   may_fit_bytes = max(scores.best - case.base + sheet.margin, case.filled()) <= u8.max_value()
   spec earlier = @changes
   for at in 0..@changes.size {
-    invariant @changes.size == earlier.size
     invariant every i, counted in @changes {
       if i < at { case.is_counted(i, earlier[i], counted) } else { counted == earlier[i] }
     }
@@ -120,12 +119,6 @@ pub fn Removals.add(edit self, table: PointsTable, sheet: Sheet, scores: Scores,
     edit changes = @changes[at]
     is_counted = may_fit_bytes and case.count(at, edit @narrow, edit changes)
     if not is_counted { _ = case.count(at, edit @wide, edit changes) }
-  }
-
-  prove every question in 0..@changes.size * block {
-    @changes[question / block].of(question % block)
-      == earlier[question / block].of(question % block)
-        .plus(case.change(question / block, question % block))
   }
 }
 
@@ -175,13 +168,7 @@ simd fn Case.count<T: Lane>(self, at: Size, edit rows: Rows<T>, edit changes: Ch
 
   if masks.bitmask_x32(k => max(dropped[k], added[k]).is_full()) != 0 { return false }
 
-  prove every k in 0..block { not max(dropped[k], added[k]).is_full() }
   for k in 0..block {
-    invariant every j in 0..block {
-      changes.of(j)
-        == if j < k { (old changes).of(j).plus(@change(at, j)) } else { (old changes).of(j) }
-    }
-
     changes.dropped[k] += dropped[k].score()
     changes.added[k] += added[k].score()
     changes.new_recommendations[k] += Int(max(dropped[k], added[k]) != zero)
@@ -245,26 +232,9 @@ inline fn count_moves<T: Lane>(
     (was, now) = (before[i], after[i])
     prove every k in 0..2 * block { was[k] <= old_best and now[k] <= new_best[k] } by {
       prove column(before, k % block)[2 * i + k / block] == was[k].score()
-      prove column(after, k % block)[2 * i + k / block] == now[k].score()
     }
 
     for k in 0..2 * block {
-      invariant every j in 0..2 * block {
-        are_lane_counts(
-          dropped[j],
-          added[j],
-          moved[j],
-          before,
-          after,
-          old_cutoff,
-          new_cutoff[j],
-          old_best,
-          new_best[j],
-          j,
-          if j < k { i + 1 } else { i },
-        )
-      }
-
       (was_in, is_in) = (was[k] >= old_cutoff, now[k] >= new_cutoff[k])
       dropped[k] = if was_in & (not is_in) { dropped[k].plus_up_to_full(one) } else { dropped[k] }
       added[k] = if is_in & (not was_in) { added[k].plus_up_to_full(one) } else { added[k] }
@@ -322,10 +292,6 @@ inline fn Case.rescore<T: Lane>(
   if @table.pairs_for(@sheet) is some(by_pairs) {
     voter = by_pairs.voter_block(@sheet, at)
     for i in 0..pairs {
-      invariant before.size == old before.size,
-        after.size == old after.size,
-        @has_rescored(at, i, before, after, best)
-
       (a, b) = @pair(i)
       earned = voter.earned_by_two<T>(a, b)
       proof voter.gives_what_is_earned(earned, @table.scale, @table.field, @sheet, at, a, b)
@@ -333,10 +299,6 @@ inline fn Case.rescore<T: Lane>(
     }
   } else {
     for i in 0..pairs {
-      invariant before.size == old before.size,
-        after.size == old after.size,
-        @has_rescored(at, i, before, after, best)
-
       (a, b) = @pair(i)
       earned = @table.earned_by_two<T>(@sheet, at, a, b)
       @rescore_pair(at, i, earned, edit before, edit after, edit best)
@@ -456,24 +418,17 @@ inline fn count_reaching<T: Lane>(rows: [Row<T>], floor: Row<T>) -> Row<T> {
   zero = T.from_score(0)
   var even = [zero; 2 * block], odd = [zero; 2 * block]
   for group in 0..rows.size / stride {
-    invariant have_reached(even, odd, rows, floor, group * stride)
-
     four = rows[group * stride..][..stride]
     for j in 0..stride / 2 {
       invariant have_reached(even, odd, rows, floor, group * stride + 2 * j)
 
-      spec (i, even_before, odd_before) = (group * stride + 2 * j, even, odd)
       even = with_row(even, four[2 * j], floor)
       odd = with_row(odd, four[2 * j + 1], floor)
-      proof two_more_reach(even_before, odd_before, even, odd, rows, floor, i)
     }
   }
 
   var counts = [zero; 2 * block]
   for k in 0..2 * block { counts[k] = even[k].plus_up_to_full(odd[k]) }
-  prove every k in 0..2 * block {
-    counts[k].score() == up_to_full<T>(lane_reaching(rows, floor[k].score(), k, rows.size))
-  }
 
   prove every k in 0..block {
     lane_reaching(rows, floor[k].score(), k, rows.size)

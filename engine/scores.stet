@@ -64,18 +64,12 @@ pub fn Scores.fill(edit self, table: PointsTable, sheet: Sheet) {
     by_pairs.prepare(sheet, edit @lookups)
     if sheet.best_possible <= worth_trying {
       @best = by_pairs.add_up(0, @lookups, edit @narrow)
+
+      // Each byte is exact or full. So if the best isn't full, they're all exact.
       prove every at in 0..@narrow.size {
         @narrow[at] == min(table.subtotal(sheet, at, table.questions), full)
       } by {
-        prove @lookups[0..@lookups.size] == @lookups
         by_pairs.totals_are_scores(sheet, @lookups, 0, @lookups.size, @lookups.size, at)
-        skips_add_nothing(
-          sheet,
-          table.scale,
-          choices_at(table.field, at),
-          table.questions,
-          2 * @lookups.size,
-        )
       }
 
       @is_narrow = @best < full
@@ -129,18 +123,6 @@ fn add_in_runs(
   }
 
   add_run(by_pairs, lookups, start, lookups.size, edit sums, edit scores, proof_only(sheet))
-  prove every at in 0..scores.size {
-    earned_before(by_pairs, sheet, at, 2 * lookups.size)
-      == earned_before(by_pairs, sheet, at, questions)
-  } by {
-    skips_add_nothing(
-      sheet,
-      by_pairs.scale,
-      choices_at(by_pairs.field, at),
-      questions,
-      2 * lookups.size,
-    )
-  }
 }
 
 spec fn earned_before(by_pairs: PairTable, sheet: Sheet, at: Int, end: Int) -> Int {

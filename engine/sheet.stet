@@ -201,12 +201,6 @@ pub proof fn adds_up_to_score(sheet: Sheet, scale: Scale, voter: Voter, theirs: 
   require sheet.holds(scale, voter)
 
   claim sheet.subtotal(scale, theirs, voter.answers.size) == proved.score(scale, voter, theirs)
-
-  prove every end in 0..voter.answers.size + 1 {
-    sheet.subtotal(scale, theirs, end) == range_list(0, end).sum(question => {
-      proved.earned(scale, voter.answers.get(question) else none, theirs.get(question) else none)
-    })
-  }
 }
 
 pub proof fn has_the_reasons(
@@ -220,11 +214,6 @@ pub proof fn has_the_reasons(
 
   claim sheet.reasons(scale, theirs, kind, voter.answers.size)
     == proved.reasons(scale, voter, theirs, kind)
-
-  prove every question, entry in voter.answers {
-    sheet.reason(scale, theirs, kind, question)
-      == proved.reason(scale, entry, theirs.get(question) else none, kind)
-  }
 }
 
 pub proof fn earns_at_most(
@@ -237,9 +226,6 @@ pub proof fn earns_at_most(
   require sheet.is_filled(scale, questions), 0 <= question < sheet.most.size
 
   claim sheet.earned(scale, theirs, question) <= sheet.most[question]
-
-  prove proved.points(scale, sheet.choices[question], theirs.get(question) else none)
-    <= proved.ideal_points(scale, sheet.choices[question])
 }
 
 pub proof fn skips_add_nothing(

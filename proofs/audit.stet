@@ -105,21 +105,7 @@ proof fn scores_give_trial(compass: Compass, newcomer: Candidate, places: Int, v
       == (count_above(all, proved.score(form.scale, voter, rival.choices))
           + Int(own > proved.score(form.scale, voter, rival.choices))
         < places)
-  } by {
-    ranks_with_newcomer(form.scale, voter, field, newcomer, rival)
   }
-
-  prove field.count(rival => proved.rank(form.scale, voter, field + [newcomer], rival) <= places)
-    == all.count(score => count_above(all, score) + Int(own > score) < places)
-  prove field.count(rival => proved.score(form.scale, voter, rival.choices) < own)
-    == all.size - count_above(all, own - 1)
-}
-
-// Whoever beats the last place has fewer above them than it has.
-proof fn beats_the_last(all: [Int], last: Int, at: Int) {
-  require 0 <= at < all.size, all[at] > last
-
-  claim count_above(all, all[at]) < count_above(all, last)
 }
 
 proof fn pushes_out_the_last(all: [Int], own: Int, last: Cutoff, places: Int) {
@@ -138,7 +124,6 @@ proof fn pushes_out_the_last(all: [Int], own: Int, last: Cutoff, places: Int) {
     (count_above(all, score) + Int(own > score) < places) == (score > floor - 1)
   } by {
     reaching_is_placing(all, last.score, places, at)
-    if score > last.score { beats_the_last(all, last.score, at) }
   }
 }
 
@@ -248,8 +233,6 @@ proof fn sheet_gives_sway(
 
   sheet_gives_scores(compass, voter, sheet)
   shorter = Voter { answers: omitting(voter.answers, question) }
-  prove voter.answers
-    == voter.answers[..question] + [voter.answers[question]] + voter.answers[question + 1..]
   prove shorter.answers.count(entry => entry is not none)
     == sheet.answered - Int(sheet.weights[question] > 0)
   prove every at, candidate in compass.candidates {

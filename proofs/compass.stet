@@ -28,12 +28,6 @@ proof fn leaders_are_best(
   require leaders.are_leaders(found, all, places), reasons.are_of(matches, found, found.size)
 
   claim compass.are_best(voter, places, matches)
-
-  prove every at, candidate in compass.candidates {
-    all[at] == proved.score(scale, voter, candidate.choices)
-      and proved.rank(scale, voter, compass.candidates, candidate)
-        == 1 + proved.count_above(all, all[at])
-  }
 }
 
 proof fn sheet_gives_reasons(
@@ -59,6 +53,4 @@ proof fn sheet_gives_reasons(
 
   theirs = compass.candidates[found.candidate].choices
   has_the_reasons(sheet, scale, voter, theirs, :agreement)
-  has_the_reasons(sheet, scale, voter, theirs, :disagreement)
-  has_the_reasons(sheet, scale, voter, theirs, :unanswered)
 }

@@ -6,9 +6,6 @@ proof fn padding_counts(padded: [Int], all: [Int], own: Int) {
   require own >= 0
 
   claim count_above(padded, own) == count_above(all, own)
-
-  prove padded == all + padded[all.size..]
-  prove count_above(padded[all.size..], own) == 0
 }
 
 proof fn counts_skip_padding(scores: Scores) {
@@ -30,9 +27,6 @@ proof fn bits_are_counted(mask: u64, row: [Int], own: Int) {
   claim mask.count_ones() == count_above(row, own)
 
   prove mask.count_ones() == range_list(0, lanes).count(k => has_bit(mask, k))
-  prove every n in 0..lanes + 1 {
-    range_list(0, n).count(k => has_bit(mask, k)) == count_above(row[..n], own)
-  }
 }
 
 proof fn mask_counts(mask: u64, all: [Int], start: Int, own: Int) {
@@ -104,10 +98,6 @@ proof fn picks_one(
   )
 
   first = masks.first_set_bit(found)
-  prove next <= first
-  prove every i in start + next..start + first { all[i] < floor } by {
-    prove not has_bit(found, i - start)
-  }
 
   picks_none(all, floor, start + next, start + first)
   if found != 0 {
@@ -241,9 +231,7 @@ proof fn sorted_ranks(sorted: [Leader], unsorted: [Leader], all: [Int]) {
   } by {
     own = sorted[at].score
     prove count_above(all, own) == unsorted.count(leader => leader.score > own)
-    prove unsorted.count(leader => leader.score > own) == sorted.count(leader => leader.score > own)
     prove sorted[..at].count(leader => leader.score > own) == at
-    prove sorted[at..].count(leader => leader.score > own) == 0
   }
 }
 
@@ -262,14 +250,6 @@ pub proof fn reaching_is_placing(all: [Int], last: Int, places: Int, at: Int) {
   require is_last_score(all, last, places), 0 <= at < all.size
 
   claim (count_above(all, all[at]) < places) == (all[at] >= last)
-
-  prove count_above(all, all[at]) < all.size
-
-  if all[at] >= last {
-    prove count_above(all, all[at]) <= count_above(all, last)
-  } else {
-    prove count_above(all, all[at]) >= count_above(all, last - 1)
-  }
 }
 
 proof fn ranked_are_leaders(
@@ -284,11 +264,8 @@ proof fn ranked_are_leaders(
 
   claim are_leaders(leaders, all, places)
 
-  picks_are(all, last.score, all.size)
   prove every at in 0..all.size {
     (count_above(all, all[at]) < places) == (all[at] >= last.score)
-  } by {
-    reaching_is_placing(all, last.score, places, at)
   }
 
   prove every leader in leaders {

@@ -1,12 +1,6 @@
 // Why the table's rows, added up in runs, are the voter's scores.
 part of points
 
-proof fn prefix_is_less(bytes: [u8], terms: [Term], count: Int, at: Int) {
-  require 0 <= count <= terms.size
-
-  claim sum_of(bytes, terms[..count], at) <= sum_of(bytes, terms, at)
-}
-
 proof fn one_more_row(
   before: [u8],
   bytes: [u8],
@@ -30,8 +24,6 @@ proof fn row_is_there(table: PointsTable, question: Int, choice: Int) {
   spec row = question * table.choices + choice
 
   claim 0 <= row * table.row_size <= table.bytes.size - table.row_size
-
-  prove 0 <= row < table.questions * table.choices
 }
 
 proof fn row_is_right(table: PointsTable, question: Int, choice: Int, at: Int) {
@@ -41,8 +33,6 @@ proof fn row_is_right(table: PointsTable, question: Int, choice: Int, at: Int) {
     == proved.points(table.scale, choice, choices_at(table.field, at).get(question) else none)
 
   row = question * table.choices + choice
-  prove 0 <= row < table.questions * table.choices
-  prove row / table.choices == question, row % table.choices == choice
   prove is_row(
     table.bytes,
     row * table.row_size,
@@ -101,7 +91,6 @@ proof fn run_fits(table: PointsTable, sheet: Sheet, terms: [Term], start: Int, e
       term_is_right(table, sheet, terms, i, at)
     }
 
-    sum_le(terms[start..end], term => term.earned(table.bytes, at), term => term.most)
     terms_add_up(table, sheet, terms, end, at)
   }
 }

@@ -70,17 +70,6 @@ spec fn ReasonTable.has_words(
     and every word in 0..count { is_word(words[word][k], choices_at(@field, at), word) }
 }
 
-proof fn word_is_right(table: ReasonTable, at: Int, word: Int) {
-  require 0 <= at < table.field.size, 0 <= word < table.words
-
-  spec place = at * table.words + word
-
-  claim 0 <= place < table.answers.size
-    and is_word(table.answers[place], choices_at(table.field, at), word)
-
-  prove place / table.words == at, place % table.words == word
-}
-
 // A candidate's keys.
 
 spec fn ReasonTable.key_at(self, sheet: Sheet, at: Int, question: Int) -> Int {
@@ -114,9 +103,6 @@ proof fn points_fit(table: ReasonTable, sheet: Sheet, at: Int, question: Int) {
   claim question < sheet.weights.size, row < table.keys.size
   claim are_keys_for(table.keys[row], table.scale, weight, mine)
   claim 0 <= proved.reason_points(table.scale, weight, mine, theirs) <= max_points
-
-  prove row / codes == weight, row % codes == mine
-  earns_at_most(sheet, table.scale, table.questions, choices_at(table.field, at), question)
 }
 
 proof fn adds_the_question(bare: Key, order: Key) {
@@ -138,9 +124,7 @@ proof fn key_is_right(table: ReasonTable, sheet: Sheet, at: Int, word: Int, j: I
 
   points_fit(table, sheet, at, question)
   theirs = choices_at(table.field, at).get(question) else none
-  prove (bits >> (4 * j)) & 15 == (theirs else skipped)
   bare = table.keys[row][theirs else skipped]
-  prove bare == bare_key(table.scale, sheet.weights[question], sheet.choices[question], theirs)
   adds_the_question(bare, Key(max_questions - question))
 }
 
@@ -255,12 +239,7 @@ proof fn smallest_are(keys: [Int], ceiling: Int, count: Int) {
       or distance(ceiling, keys[at]) >= c
   }
 
-  if count > 0 {
-    smallest_are(keys, ceiling, count - 1)
-    prove every at in 0..count - 1 {
-      distance(ceiling, keys[at]) != distance(ceiling, keys[count - 1])
-    }
-  }
+  if count > 0 { smallest_are(keys, ceiling, count - 1) }
 }
 
 // What the passes find.
@@ -344,13 +323,6 @@ proof fn passes_cover(
   require table.are_passes(sheet, group, first, later, limit), 0 <= kind < 3, 0 <= k < group.size
 
   claim covers(first, later, kind, k, table.ranked(sheet, group[k].candidate, kind), limit)
-
-  prove (later.last() else first).has_keys(
-    kind,
-    k,
-    table.ranked(sheet, group[k].candidate, kind),
-    later.size,
-  )
 }
 
 // True if the keys up to `ceiling` are those that the first `number` passes left.
@@ -369,7 +341,6 @@ proof fn ceiling_follows(last: Pass, keys: [Int], kind: Int, k: Int, number: Int
   claim leaves(keys, kind, last.ceiling(kind, k), number + 1)
 
   if last.counts[kind][k] == per_pass {
-    prove last.keys[kind][2][k] == all[number * per_pass + 2]
     goes_on_after(keys, coding(kind).base, coding(kind).top, number * per_pass + 2)
   }
 }
@@ -391,12 +362,8 @@ proof fn nearest_are_next(
   claim found.has_keys(kind, k, descending(keys, coding(kind).base, coding(kind).top), number)
 
   base = coding(kind).base
-  prove ceiling % (kind_span + 1) == ceiling - base
   (a, b, c) = lane_of(nearest, k)
   smallest_come_first(keys, base, ceiling, a, b, c)
-  prove found.keys[kind][0][k] == distance(ceiling, a),
-    found.keys[kind][1][k] == distance(ceiling, b),
-    found.keys[kind][2][k] == distance(ceiling, c)
 }
 
 proof fn smallest_come_first(keys: [Int], base: Int, ceiling: Int, a: Int, b: Int, c: Int) {
@@ -411,14 +378,11 @@ proof fn smallest_come_first(keys: [Int], base: Int, ceiling: Int, a: Int, b: In
   claim if rest.size > 2 { rest[2] == ceiling - c }
 
   smallest_are(keys, ceiling, keys.size)
-  prove not keys.has(base)
   prove every key in keys {
     key > ceiling or key == ceiling - a or key == ceiling - b or key <= ceiling - c
   }
 
-  if a > ceiling - base {
-    skips_a_gap(keys, base, base, ceiling)
-  } else {
+  if a > ceiling - base {} else {
     takes_the_next(keys, base, ceiling - a, ceiling)
     if b > ceiling - base {
       skips_a_gap(keys, base, base, ceiling - a - 1)

@@ -64,13 +64,7 @@ proof fn terms_give_main(
       points >= 0 and numbers(keys).has(coding().key(question, points))
     }
   } by {
-    earns_at_most(sheet, table.scale, table.questions, theirs, question)
-    if entry is not none {
-      has_a_term(table, sheet, terms, terms.size, question)
-      if terms.find_where(term => term.question == question) is some(at) {
-        prove numbers(keys)[at] == key_at(table.scale, sheet, theirs, question, kind)
-      }
-    }
+    if entry is not none { has_a_term(table, sheet, terms, terms.size, question) }
   }
 
   prove every at, key in numbers(keys) {

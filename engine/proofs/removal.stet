@@ -115,24 +115,7 @@ proof fn column_is_laid_out<T: Lane>(
   claim is_column(column(after[..size], k), case.without(at, k), case.contenders, case.base)
   claim is_highest(max(best[k].score(), best[block + k].score()), column(after[..size], k))
 
-  padded_column(before, paired_before, count, k)
   padded_column(after, paired_after, count, k)
-  prove every j in 0..count {
-    paired_before[j / 2][k + block * (j % 2)].score()
-        == (case.scores.all.get(case.contenders[j]) else 0) - case.base
-      and paired_after[j / 2][k + block * (j % 2)].score()
-        == (case.without(at, k).get(case.contenders[j]) else 0) - case.base
-  } by {
-    prove case.is_pair(at, j / 2, paired_before[j / 2], paired_after[j / 2])
-    cases j % 2 == 0
-  }
-
-  prove every i in 0..count.ceil_div(2) {
-    column(after[..size], k)[2 * i] == paired_after[i][k].score()
-      and column(after[..size], k)[min(2 * i + 1, count - 1)] == paired_after[i][block + k].score()
-  } by {
-    prove case.is_pair(at, i, paired_before[i], paired_after[i])
-  }
 }
 
 proof fn padded_are_laid_out<T: Lane>(
@@ -221,31 +204,6 @@ spec fn have_reached<T: Lane>(
   }
 }
 
-proof fn two_more_reach<T: Lane>(
-  even_before: Row<T>,
-  odd_before: Row<T>,
-  even: Row<T>,
-  odd: Row<T>,
-  rows: [Row<T>],
-  floor: Row<T>,
-  i: Int,
-) {
-  require 0 <= i, i + 2 <= rows.size, have_reached(even_before, odd_before, rows, floor, i)
-  require is_with_row(even, even_before, rows[i], floor),
-    is_with_row(odd, odd_before, rows[i + 1], floor)
-
-  claim have_reached(even, odd, rows, floor, i + 2)
-
-  prove every k in 0..2 * block {
-    lane_reaching(rows, floor[k].score(), k, i + 2)
-      == lane_reaching(rows, floor[k].score(), k, i)
-        + Int(rows[i][k] >= floor[k])
-        + Int(rows[i + 1][k] >= floor[k])
-  } by {
-    unfold lane_reaching(rows, floor[k].score(), k, i + 2) 2
-  }
-}
-
 proof fn halves_reach<T: Lane>(rows: [Row<T>], floor: Int, k: Int, end: Int) {
   require 0 <= k < block, 0 <= end <= rows.size
   decreases end
@@ -253,12 +211,7 @@ proof fn halves_reach<T: Lane>(rows: [Row<T>], floor: Int, k: Int, end: Int) {
   claim lane_reaching(rows, floor, k, end) + lane_reaching(rows, floor, block + k, end)
     == count_above(column(rows, k)[..2 * end], floor - 1)
 
-  if end > 0 {
-    halves_reach(rows, floor, k, end - 1)
-    prove column(rows, k)[..2 * end]
-      == column(rows, k)[..2 * end - 2]
-        + [lane_at(rows, end - 1, k), lane_at(rows, end - 1, block + k)]
-  }
+  if end > 0 { halves_reach(rows, floor, k, end - 1) }
 }
 
 // Why the contenders are enough.
@@ -279,28 +232,6 @@ spec fn crosses(a: [Int], a_floor: Int, b: [Int], b_floor: Int, at: Int) -> Bool
 // True if no score in `lower` is higher than in `all`, or more than `margin` lower.
 spec fn is_within(lower: [Int], all: [Int], margin: Int) -> Bool {
   lower.size == all.size and every at, score in lower { all[at] - margin <= score <= all[at] }
-}
-
-proof fn loses_at_most_the_margin(case: Case, at: Int, k: Int) {
-  require case.is_valid()
-
-  claim is_within(case.without(at, k), case.scores.all, case.sheet.margin)
-
-  (table, question) = (case.table, at * block + k)
-  prove every candidate in 0..table.candidates {
-    case.sheet.earned(table.scale, choices_at(table.field, candidate), question)
-      <= case.sheet.margin
-  } by {
-    if 0 <= question < case.sheet.most.size {
-      earns_at_most(
-        case.sheet,
-        table.scale,
-        table.questions,
-        choices_at(table.field, candidate),
-        question,
-      )
-    }
-  }
 }
 
 proof fn counts_are_within(lower: [Int], all: [Int], margin: Int, score: Int, end: Int) {
@@ -399,7 +330,6 @@ proof fn contenders_reach(case: Case, lanes: [Int], a: [Int], floor: Int) {
   claim count_above(lanes, floor - case.base - 1) == count_above(a, floor - 1)
 
   contenders_cross(case, lanes, a, floor, lanes, a, 1 << 32)
-  crossing_is_reaching(a, floor, 1 << 32, a.size)
   crossing_is_reaching(lanes, floor - case.base, (1 << 32) - case.base, lanes.size)
 }
 
@@ -412,7 +342,6 @@ proof fn columns_are_in_range(case: Case, at: Int, k: Int, before: [Int], after:
   claim is_nth_best_within(after, min(case.places, case.scores.size), margin + 1, margin)
   claim case.scores.best >= case.cutoff, is_at_most(before, case.scores.best - case.base)
 
-  loses_at_most_the_margin(case, at, k)
   counts_are_within(case.without(at, k), case.scores.all, margin, case.cutoff, case.scores.size)
   contenders_reach(case, after, case.without(at, k), case.cutoff - margin)
   contenders_reach(case, after, case.without(at, k), case.cutoff + 1)
@@ -451,14 +380,7 @@ proof fn halves_cross<T: Lane>(
       + lane_crossing(a, a_floor, b, b_floor, block + k, end)
     == crossing(column(a, k), a_floor, column(b, k), b_floor, 2 * end)
 
-  if end > 0 {
-    halves_cross(a, a_floor, b, b_floor, k, end - 1)
-    prove column(a, k)[2 * end - 2] == lane_at(a, end - 1, k),
-      column(a, k)[2 * end - 1] == lane_at(a, end - 1, block + k)
-    prove column(b, k)[2 * end - 2] == lane_at(b, end - 1, k),
-      column(b, k)[2 * end - 1] == lane_at(b, end - 1, block + k)
-    unfold crossing(column(a, k), a_floor, column(b, k), b_floor, 2 * end) 2
-  }
+  if end > 0 { halves_cross(a, a_floor, b, b_floor, k, end - 1) }
 }
 
 spec fn are_lane_counts<T: Lane>(
@@ -561,7 +483,6 @@ proof fn columns_leave(
 
   contenders_reach(case, after, lower, new_last + base)
   contenders_reach(case, after, lower, new_last + base + 1)
-  prove is_last_score(lower, new_last + base, places)
   contenders_cross(case, before, all, old_last, after, lower, new_last + base)
   contenders_cross(case, after, lower, new_last + base, before, all, old_last)
   crossing_is_leaving(all, old_last, lower, new_last + base, places, all.size)
@@ -594,7 +515,6 @@ proof fn columns_give_change(
     new_best,
   ) == case.change(at, k)
 
-  loses_at_most_the_margin(case, at, k)
   columns_are_in_range(case, at, k, before, after)
   prove new_best >= new_cutoff, is_nth_best_within(after, 1, new_best, 0)
   prove is_last_score(case.scores.all, case.scores.best, 1)

@@ -3,8 +3,6 @@ part of scores
 
 proof fn padding_scores_nothing(table: PointsTable, sheet: Sheet) {
   claim every at in table.candidates..1 << 64 { table.subtotal(sheet, at, table.questions) == 0 }
-
-  prove every end in 0..table.questions + 1 { sheet.subtotal(table.scale, [], end) == 0 }
 }
 
 proof fn pair_fits(by_pairs: PairTable, sheet: Sheet, questions: Int, pair: Int, size: Int) {
@@ -17,10 +15,6 @@ proof fn pair_fits(by_pairs: PairTable, sheet: Sheet, questions: Int, pair: Int,
   claim every at in 0..size {
     earned_before(by_pairs, sheet, at, 2 * pair + 2) - earned_before(by_pairs, sheet, at, 2 * pair)
       <= most
-  } by {
-    earns_at_most(sheet, by_pairs.scale, questions, choices_at(by_pairs.field, at), 2 * pair)
-    earns_at_most(sheet, by_pairs.scale, questions, choices_at(by_pairs.field, at), 2 * pair + 1)
-    unfold sheet.subtotal(by_pairs.scale, choices_at(by_pairs.field, at), 2 * pair + 2) 2
   }
 
   by_pairs.stays_light(sheet.weights[2 * pair], sheet.choices[2 * pair])
