@@ -193,14 +193,16 @@ fn ReasonTable.later_passes(
   claim @are_passes(sheet, group, first, result, limit)
 
   var passes = List<Pass>()
-  loop {
+  for number in 1..limit.ceil_div(per_pass) {
+    invariant passes.size == number - 1, passes.size <= kind_span
     invariant every at, pass in passes { @is_pass(sheet, group, pass, at + 1) }
-    decreases kind_span - passes.size
 
     last = passes.last() else first
-    if (passes.size + 1) * per_pass >= limit or not last.may_have_more(group.size) { return passes }
-    passes.push(@pass(sheet, group, last, proof_only(passes.size + 1)))
+    if not last.may_have_more(group.size) { break }
+    passes.push(@pass(sheet, group, last, proof_only(number)))
   }
+
+  passes
 }
 
 // True if any list of the first `size` matches got all that a pass can give.
