@@ -75,21 +75,37 @@ The fastest code is for a scale of up to 7 choices, with points and weights of u
 A compass takes about questions × (choices + 2) × candidates bytes, with the candidates rounded up to a multiple of 128, and up to 20 KB for tables.
 
 ## What's proved, and what's tested
-Proved of the code:
-- `rank` and `scores` give no result exactly when the voter has too few answers. They fail exactly when the voter's answers are off the scale or of the wrong length.
-- A compass holds only candidates whose answers fit its questionnaire.
+The proofs are about the vector code itself, for every scale, field and voter, and for single calls and batches alike. They tie it to the plain definitions in proved.stet, so those are what to read.
 
-Proved of the definitions of score and rank in proved.stet, for every table of points:
-- Skipping questions never raises a candidate's score, improves their rank or pushes a rival down.
-- Equal scores share a rank, a higher score gets a better one, and the candidates' order changes no rank.
+Proved of `scores`, `score_all`, `rank` and `rank_all`:
+- Every score is exactly the plain sum. No addition wraps, and a sum that fills a byte is worked out again.
+- A ranking lists everyone within the places and nobody else, once each and best first, with their own score and rank. Its `best_possible` is an ideal candidate's score.
+- Each match has its main reasons of each kind, with the right points and in order, and as many as were asked for if there are that many.
+- A voter gets no result exactly when they have too few answers.
+- A call fails exactly when a voter's answers are off the scale or of the wrong length, and a batch names the first such voter.
+- These calls always end and never panic, unless memory runs out.
+
+Proved of those results, in laws.stet:
+- By skipping questions, a candidate never gets a higher score, a better rank or a recommendation, and never pushes a rival down or off the list.
+- Equal scores share a rank, a higher score gets a better one, and a tie is never cut.
+- The candidates' order changes nobody's score or rank, or who is listed.
+- An agreement is always a question that both answered, on the same side or both in the middle.
+- A ranking is never empty if there's a candidate.
+
+Proved of the audits, for the calls that return:
+- Every count is what you'd get by really adding the candidate or removing the question, and ranking everyone again.
+- Each tactic that suits the scale is tried. Each question is reported once, with the largest change first.
+- An audit fails exactly when someone's answers don't fit, or there are no candidates or no ranked voters. It names the first voter at fault.
+
+It's also proved that a compass is refused exactly when a candidate's answers don't fit, and that a scale has the points that it was asked for.
 
 Only tested:
-- That the vector code gives exactly those scores and ranks.
-- That a batch gives each voter the same result as a single call, and names the first voter at fault.
-- Who makes the top places, the reasons, and every count in the audit. All are compared with test/plain.stet on generated elections, and at full size by test/full_size.stet. Build that one as you would the demo to compare them on your processor's own vector instructions.
-- The points of `Scale.by_distance`, and the made-up voters, who are compared with ones drawn one at a time from `random`.
+- The answers that each fence-sitting tactic gives, and the verdict that `is_favored` draws from the counts.
+- The rest of what a refusal says: which candidate, what was wrong with the answers, and why there's nothing to audit.
+- That questions which sway equally come in the questionnaire's order, and that the default minimum is half of the questions.
+- The made-up voters, who are compared with ones drawn one at a time from `random`.
+- That the compiled vector instructions and real threads do what the source says. test/optimized.sh compares them with test/plain.stet at full size, with and without AVX-512.
 
-Indexes and arithmetic that aren't proved safe are checked at run time, with these exceptions, which are tested at their limits:
-- The two additions in the general scoring loop, which the limits above keep from overflowing.
-- Scores and counts that are kept in bytes. They stop at 255, and a result that needs more is worked out again in 32 bits.
-- The random numbers, and the distances between reasons' keys, which are meant to wrap.
+The audits, the made-up voters and making a compass aren't proved never to panic. Their indexes and arithmetic are checked at run time wherever they aren't proved safe, and the audits' byte and 32-bit limits are tested. The random numbers are meant to wrap.
+
+The lemmas are in proofs/ and engine/proofs/. The tests also compare all the results with test/plain.stet on generated elections, whose voters share a batch's buffers.
