@@ -135,6 +135,16 @@ test "the question that decides the winner comes first, and one that all agree o
   ]
 }
 
+test "the question that decides the winner comes first when everyone is recommended anyway" {
+  // There are fewer candidates than places, so nobody can be dropped or added.
+  expect question_sway(five_point(["2220", "2224"]), [voter_of("2220"), voter_of("-22-")]) == [
+    Sway { question: 3, new_first: 1 },
+    Sway { question: 1, unranked: 1 },
+    Sway { question: 2, unranked: 1 },
+    Sway { question: 0 },
+  ]
+}
+
 test "if all questions have to be answered, removing one doesn't take every ranking away" {
   form = Questionnaire { scale: Scale.by_distance(5), questions: 2, min_answers: 2 }
   compass = Compass.new(form, [candidate_of("00"), candidate_of("04")])
