@@ -356,6 +356,24 @@ pub spec fn is_largest_first(sways: [Sway]) -> Bool {
   }
 }
 
+// True if removing this question changes more than removing the other in some way, and less in
+// none.
+pub spec fn Sway.outdoes(self, other: Sway) -> Bool {
+  @counts() != other.counts()
+    and @unranked >= other.unranked
+    and @new_first >= other.new_first
+    and @new_recommendations >= other.new_recommendations
+    and @dropped >= other.dropped
+    and @added >= other.added
+}
+
+// An editor who reads from the top never meets a question before one that plainly matters more.
+pub spec fn buries_none(sways: [Sway]) -> Bool {
+  every at, later in sways {
+    every earlier in sways[..at] { not later.outdoes(earlier) }
+  }
+}
+
 // Removes each question in turn. The one that drops and adds the most recommendations comes first.
 pub fn question_sway(compass: Compass, voters: [Voter], places: Places = 10) -> List<Sway>
     fails BadVoter | NothingToAudit {
@@ -371,7 +389,7 @@ pub fn question_sway(compass: Compass, voters: [Voter], places: Places = 10) -> 
     }
   }
 
-  claim if succeeds { is_largest_first(result) }
+  claim if succeeds { is_largest_first(result) and buries_none(result) }
 
   if compass.candidates.is_empty() { fail NothingToAudit.no_candidates }
 
@@ -422,7 +440,7 @@ fn largest_first(take sways: List<Sway>) -> List<Sway> {
     any sway in result { sway.question == question }
   }
 
-  claim is_largest_first(result)
+  claim is_largest_first(result), buries_none(result)
 
   sways.sort_by(sway => -(i128(sway.dropped) + i128(sway.added)))
   sways
