@@ -23,3 +23,4 @@
 - An audit leaves out voters with too few answers. It fails if that leaves none, or if there are no candidates.
 - Each artificial candidate is added to the real ones alone. A scale with no middle is tried with the choice on each side of it.
 - Removing a question keeps the minimum number of answers, unless that's more than the questions that remain. Voters who fall below it are counted apart.
+- Questions are listed by the recommendations that their removal drops and adds. Among equals, the one that changes more first places comes first, then more voters' recommendations, then more unranked voters, and then the earlier question.

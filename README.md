@@ -94,7 +94,7 @@ Proved of those results, in laws.stet:
 
 Proved of the audits, for the calls that return:
 - Every count is what you'd get by really adding the candidate or removing the question, and ranking everyone again.
-- Each tactic that suits the scale is tried. Each question is reported once, with the largest change first.
+- Each tactic that suits the scale is tried. Each question is reported once. They're in order of the recommendations dropped and added, and none comes below one that it beats on some count and matches or beats on all.
 - An audit fails exactly when someone's answers don't fit, or there are no candidates or no ranked voters. It names the first voter at fault.
 
 It's also proved that a compass is refused exactly when a candidate's answers don't fit, and that a scale has the points that it was asked for.

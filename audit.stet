@@ -375,6 +375,8 @@ pub spec fn buries_none(sways: [Sway]) -> Bool {
 }
 
 // Removes each question in turn. The one that drops and adds the most recommendations comes first.
+// If everyone is within the places, none does. So among equals it's the one that changes the most
+// first places, then the most voters' recommendations, and then leaves the most voters unranked.
 pub fn question_sway(compass: Compass, voters: [Voter], places: Places = 10) -> List<Sway>
     fails BadVoter | NothingToAudit {
   claim succeeds == can_audit(compass, voters)
@@ -442,7 +444,11 @@ fn largest_first(take sways: List<Sway>) -> List<Sway> {
 
   claim is_largest_first(result), buries_none(result)
 
-  sways.sort_by(sway => -(i128(sway.dropped) + i128(sway.added)))
+  sways.sort_by(sway => {
+    moves = i128(sway.dropped) + i128(sway.added)
+    (-moves, -i128(sway.new_first), -i128(sway.new_recommendations), -i128(sway.unranked))
+  })
+
   sways
 }
 

@@ -115,7 +115,15 @@ fn sway(election: Election, question: Size, places: Int) -> Sway {
 pub fn sways(election: Election, places: Int) -> List<Sway> {
   List
     .filled_by(election.form.questions, question => sway(election, question, places))
-    .sorted_by(found => (-(found.dropped + found.added), found.question))
+    .sorted_by(found => {
+      sizes = [
+        found.dropped + found.added,
+        found.new_first,
+        found.new_recommendations,
+        found.unranked,
+      ]
+      (sizes.map(size => -size), found.question)
+    })
 }
 
 // Draws each voter's answers one after another.
