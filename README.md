@@ -82,7 +82,7 @@ Proved of `scores`, `score_all`, `rank` and `rank_all`:
 - A ranking lists everyone within the places and nobody else, once each and best first, with their own score and rank. Its `best_possible` is an ideal candidate's score.
 - Each match has its main reasons of each kind, with the right points and in order, and as many as were asked for if there are that many.
 - A voter gets no result exactly when they have too few answers.
-- A call fails exactly when a voter's answers are off the scale or of the wrong length, and a batch names the first such voter.
+- A call fails exactly when a voter's answers are off the scale or of the wrong length, and a batch names the first such voter. The failure gives the real length, or the first question that's off the scale.
 - These calls always end and never panic, unless memory runs out.
 
 Proved of those results, in laws.stet:
@@ -95,13 +95,13 @@ Proved of those results, in laws.stet:
 Proved of the audits, for the calls that return:
 - Every count is what you'd get by really adding the candidate or removing the question, and ranking everyone again.
 - Each tactic that suits the scale is tried. Each question is reported once. They're in order of the recommendations dropped and added, and none comes below one that it beats on some count and matches or beats on all.
-- An audit fails exactly when someone's answers don't fit, or there are no candidates or no ranked voters. It names the first voter at fault.
+- An audit fails exactly when someone's answers don't fit, or there are no candidates or no ranked voters. The reason that it gives is true, and a voter or an artificial candidate that it names is the first at fault.
 
-It's also proved that a compass is refused exactly when a candidate's answers don't fit, and that a scale has the points that it was asked for.
+It's also proved that a compass is refused exactly when a candidate's answers don't fit, naming the first and what's wrong, and that a scale has the points that it was asked for.
 
 Only tested:
 - The answers that each fence-sitting tactic gives, and the verdict that `is_favored` draws from the counts.
-- The rest of what a refusal says: which candidate, what was wrong with the answers, and why there's nothing to audit.
+- The wording of a refusal.
 - That questions which sway equally come in the questionnaire's order, and that the default minimum is half of the questions.
 - The made-up voters, who are compared with ones drawn one at a time from `random`.
 - That the compiled vector instructions and real threads do what the source says. test/optimized.sh compares them with test/plain.stet at full size, with and without AVX-512.

@@ -26,6 +26,15 @@ NothingToAudit is Shown {
   }
 }
 
+// Voters whose answers don't fit are never passed off as having too few.
+pub spec fn NothingToAudit.is_true_of(self, compass: Compass, voters: [Voter]) -> Bool {
+  match self {
+    :no_candidates => compass.candidates.is_empty()
+    :no_ranked_voters => compass.fits(voters, 0, voters.size)
+      and every voter in voters { compass.questionnaire.is_too_few(voter) }
+  }
+}
+
 // How an artificial candidate fares when it alone is added to the real ones.
 pub data Trial {
   voters: Int,  // Those with enough answers to be ranked. The others aren't counted anywhere.
@@ -96,6 +105,7 @@ pub fn fence_sitters(compass: Compass, voters: [Voter], places: Places = 10) -> 
     fails BadVoter | NothingToAudit {
   claim succeeds == can_audit(compass, voters)
   claim if fails BadVoter(fault) { compass.is_first_fault(voters, 0, voters.size, fault) }
+  claim if fails NothingToAudit(why) { why.is_true_of(compass, voters) }
   claim if succeeds {
     every found in result {
       found.trial.is_of(compass, fence_sitter(compass.questionnaire, found.tactic), voters, places)
@@ -150,11 +160,9 @@ pub fn try_candidates(
   claim succeeds
     == (can_audit(compass, voters)
       and every newcomer in artificial { compass.questionnaire.fits_candidate(newcomer) })
-  claim if fails BadCandidate(_) {
-    any newcomer in artificial { not compass.questionnaire.fits_candidate(newcomer) }
-  }
-
+  claim if fails BadCandidate(fault) { fault.is_first_in(artificial, compass.questionnaire) }
   claim if fails BadVoter(fault) { compass.is_first_fault(voters, 0, voters.size, fault) }
+  claim if fails NothingToAudit(why) { why.is_true_of(compass, voters) }
   claim if succeeds { are_trials(result, compass, artificial, voters, places) }
 
   newcomers = Compass.new(compass.questionnaire, artificial)
@@ -317,6 +325,7 @@ fn Trial.add(edit self, more: Trial) {
 
 fn refuse_if_none_is_ranked(form: Questionnaire, voters: [Voter]) fails NothingToAudit {
   claim succeeds == any voter in voters { not form.is_too_few(voter) }
+  claim if fails why { why is :no_ranked_voters }
 
   if not voters.any(voter => form.has_enough_answers(voter)) { fail :no_ranked_voters }
 }
@@ -381,6 +390,7 @@ pub fn question_sway(compass: Compass, voters: [Voter], places: Places = 10) -> 
     fails BadVoter | NothingToAudit {
   claim succeeds == can_audit(compass, voters)
   claim if fails BadVoter(fault) { compass.is_first_fault(voters, 0, voters.size, fault) }
+  claim if fails NothingToAudit(why) { why.is_true_of(compass, voters) }
   claim if succeeds {
     every sway in result { sway.is_of(compass, voters, places) }
   }

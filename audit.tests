@@ -93,6 +93,8 @@ test "an audit refuses bad input, and having nothing to count" {
   expect question_sway(compass, [voter_of("9-")]) fails BadVoter { voter: 0, .. }
   expect fence_sitters(compass, [voter_of("--")]) fails :no_ranked_voters
   expect fence_sitters(compass, [voter_of("04"), voter_of("9-")]) fails BadVoter { voter: 1, .. }
+  expect fence_sitters(compass, [voter_of("")]) fails BadVoter { voter: 0, problem: :wrong_size(0) }
+  expect question_sway(compass, [voter_of("")]) fails BadVoter { voter: 0, problem: :wrong_size(0) }
   expect try_candidates(compass, [candidate_of("2")], [voter_of("04")]) fails BadCandidate { .. }
 }
 

@@ -135,6 +135,7 @@ pub spec fn Compass.is_first_fault(
     and fault.voter < voters.size
     and @fits(voters, start, fault.voter)
     and not @questionnaire.fits_voter(voters[fault.voter])
+    and @questionnaire.is_problem(voters[fault.voter].choices(), fault.problem)
 }
 
 // True if the first `count` parts of a batch have each noted their first fault, if they had one.
@@ -182,7 +183,10 @@ internal inline fn Compass.read_voter(self, voters: [Voter], at: Size, edit shee
   }
 
   claim succeeds == @questionnaire.fits_voter(voters[at])
-  claim if fails fault { fault.voter == at }
+  claim if fails fault {
+    fault.voter == at and @questionnaire.is_problem(voters[at].choices(), fault.problem)
+  }
+
   claim if succeeds { result != @questionnaire.is_too_few(voters[at]) }
 
   if voters.get(at + 4) is some(later) {

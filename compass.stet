@@ -25,6 +25,12 @@ BadVoter is Shown {
   fn text(self) -> Text { "voter {@voter}: {@problem}" }
 }
 
+pub spec fn BadCandidate.is_first_in(self, field: [Candidate], form: Questionnaire) -> Bool {
+  @candidate < field.size
+    and form.is_problem(field[@candidate].choices, @problem)
+    and every earlier in 0..@candidate { form.fits_candidate(field[earlier]) }
+}
+
 // A voter is recommended the candidates whose rank is at most this. A tie for the last place is
 // kept whole, so there may be more candidates than places.
 pub type Places = Size where it >= 1
@@ -56,6 +62,7 @@ pub type Compass {
 pub fn Compass.new(take questionnaire: Questionnaire, take candidates: List<Candidate>) -> Compass
     fails BadCandidate {
   claim succeeds == every candidate in candidates { questionnaire.fits_candidate(candidate) }
+  claim if fails fault { fault.is_first_in(candidates, questionnaire) }
   claim if succeeds {
     result.questionnaire == questionnaire and result.candidates == candidates
   }
@@ -73,6 +80,7 @@ pub fn Compass.new(take questionnaire: Questionnaire, take candidates: List<Cand
 // Returns every candidate's score, in the candidates' order, or none for too few answers.
 pub fn Compass.scores(self, voter: Voter) -> List<u32>? fails BadAnswers {
   claim succeeds == @questionnaire.fits_voter(voter)
+  claim if fails problem { @questionnaire.is_problem(voter.choices(), problem) }
   claim if succeeds { (result is none) == @questionnaire.is_too_few(voter) }
   claim if succeeds { @are_scores(voter, result) }
   claim never panics
@@ -104,6 +112,7 @@ pub spec fn Compass.are_scores(self, voter: Voter, scores: List<u32>?) -> Bool {
 pub fn Compass.rank(self, voter: Voter, options: Options = Options {}) -> Ranking?
     fails BadAnswers {
   claim succeeds == @questionnaire.fits_voter(voter)
+  claim if fails problem { @questionnaire.is_problem(voter.choices(), problem) }
   claim if succeeds { (result is none) == @questionnaire.is_too_few(voter) }
   claim if succeeds { @is_ranking(voter, options, result) }
   claim terminates

@@ -47,6 +47,7 @@ pub fn Questionnaire.has_enough_answers(self, voter: Voter) -> Bool {
 
 pub fn Questionnaire.check_voter(self, voter: Voter) fails BadAnswers {
   claim succeeds == @fits_voter(voter)
+  claim if fails problem { @is_problem(voter.choices(), problem) }
 
   if voter.answers.size != @questions { fail :wrong_size(voter.answers.size) }
   stray =
@@ -56,6 +57,7 @@ pub fn Questionnaire.check_voter(self, voter: Voter) fails BadAnswers {
 
 pub fn Questionnaire.check_candidate(self, candidate: Candidate) fails BadAnswers {
   claim succeeds == @fits_candidate(candidate)
+  claim if fails problem { @is_problem(candidate.choices, problem) }
 
   if candidate.choices.size != @questions { fail :wrong_size(candidate.choices.size) }
   stray = candidate.choices.find_where(entry => entry is some(choice) and not @has_choice(choice))
@@ -73,6 +75,19 @@ pub spec fn Questionnaire.fits_voter(self, voter: Voter) -> Bool {
 pub spec fn Questionnaire.fits_candidate(self, candidate: Candidate) -> Bool {
   candidate.choices.size == @questions and every entry in candidate.choices {
     if entry is some(choice) { choice < @scale.choices }
+  }
+}
+
+pub spec fn Voter.choices(self) -> [Choice?] { @answers.map(entry => entry?.choice) }
+
+// True if this is the first thing that's wrong with a voter's or a candidate's choices.
+pub spec fn Questionnaire.is_problem(self, choices: [Choice?], problem: BadAnswers) -> Bool {
+  match problem {
+    :wrong_size(size) => size == choices.size and size != @questions
+    :off_scale(question) => choices.size == @questions
+      and 0 <= question < choices.size
+      and (choices[question] else 0) >= @scale.choices
+      and every earlier in 0..question { (choices[earlier] else 0) < @scale.choices }
   }
 }
 

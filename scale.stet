@@ -40,6 +40,12 @@ pub fn Scale.by_distance(choices: ChoiceCount) -> Scale {
 pub fn Scale.of_table(take rows: List<List<u8>>) -> Scale fails BadTable {
   claim succeeds == (2 <= rows.size <= 256 and every row in rows { row.size == rows.size })
   claim if succeeds { result.rows == rows }
+  claim if fails problem {
+    match problem {
+      :wrong_size(size) => size == rows.size and not (2 <= size <= 256)
+      :not_square(at) => rows.get(at) is some(row) and row.size != rows.size
+    }
+  }
 
   choices = ChoiceCount.of(rows.size) else fail :wrong_size(rows.size)
   if rows.find_where(row => row.size != choices) is some(row) { fail :not_square(row) }

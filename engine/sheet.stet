@@ -156,6 +156,7 @@ pub fn Sheet.read(edit self, form: Questionnaire, voter: Voter) fails BadAnswers
   require @best_points.size == form.scale.choices
 
   claim succeeds == form.fits_voter(voter)
+  claim if fails problem { form.is_problem(voter.choices(), problem) }
   claim if succeeds { @answered == voter.answers.count(entry => entry is not none) }
   claim if (old self).is_for(form.scale, form.questions) { @is_for(form.scale, form.questions) }
   claim if (old self).is_for(form.scale, form.questions) and succeeds { @holds(form.scale, voter) }
