@@ -98,6 +98,20 @@ pub spec fn Tactic.suits(self, scale: Scale) -> Bool {
   }
 }
 
+// True if this is the tactic's answer to a question, on a scale that it suits.
+pub spec fn Tactic.gives(self, scale: Scale, question: Int, entry: Choice?) -> Bool {
+  skips = self is :skips_all or (self is :middle_or_skip and question % 2 == 1)
+  choice = entry else return skips
+  (lower, own, higher) =
+    (proved.side(scale, choice - 1), proved.side(scale, choice), proved.side(scale, choice + 1))
+  not skips and match self {
+    :always_middle => own == 0
+    :just_below_middle => own < 0 < higher
+    :just_above_middle => lower < 0 < own
+    :middle_or_skip | :skips_all => own <= 0 < higher
+  }
+}
+
 pub data FenceSitter { tactic: Tactic, trial: Trial }
 
 // Tries each way of sitting on the fence that the scale allows.
@@ -114,7 +128,8 @@ pub fn fence_sitters(compass: Compass, voters: [Voter], places: Places = 10) -> 
 
   claim if succeeds {
     every tactic: Tactic {
-      result.any(found => found.tactic == tactic) == tactic.suits(compass.questionnaire.scale)
+      result.count(found => found.tactic == tactic)
+        == Int(tactic.suits(compass.questionnaire.scale))
     }
   }
 
@@ -136,6 +151,9 @@ pub fn fence_sitters(compass: Compass, voters: [Voter], places: Places = 10) -> 
 
 fn fence_sitter(form: Questionnaire, tactic: Tactic) -> Candidate {
   claim form.fits_candidate(result)
+  claim if tactic.suits(form.scale) {
+    every question, entry in result.choices { tactic.gives(form.scale, question, entry) }
+  }
 
   (below, above) = (u8((form.scale.choices - 1) / 2), u8(form.scale.choices / 2))
   choices: List<Choice?> = List.filled_by(form.questions, question => {
@@ -361,7 +379,9 @@ spec fn total_sway(compass: Compass, voters: [Voter], question: Int, places: Int
 
 pub spec fn is_largest_first(sways: [Sway]) -> Bool {
   every at in 1..sways.size {
-    sways[at - 1].dropped + sways[at - 1].added >= sways[at].dropped + sways[at].added
+    (earlier, later) = (sways[at - 1], sways[at])
+    earlier.dropped + earlier.added >= later.dropped + later.added
+      and (earlier.counts() != later.counts() or earlier.question < later.question)
   }
 }
 

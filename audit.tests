@@ -82,6 +82,7 @@ test "each tactic gives its own answers" {
   even = Questionnaire.new(Scale.by_distance(4), 3)
   expect fence_sitter(even, :just_below_middle) == candidate_of("111")
   expect fence_sitter(even, :just_above_middle) == candidate_of("222")
+  expect fence_sitter(even, :middle_or_skip) == candidate_of("1-1")
 }
 
 test "an audit refuses bad input, and having nothing to count" {

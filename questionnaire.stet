@@ -34,6 +34,9 @@ BadAnswers is Shown {
 
 // Makes a questionnaire on which a voter has to answer at least half of the questions.
 pub fn Questionnaire.new(take scale: Scale, questions: QuestionCount) -> Questionnaire {
+  claim result.scale == scale, result.questions == questions
+  claim 2 * (result.min_answers - 1) < questions <= 2 * result.min_answers
+
   Questionnaire { scale, questions, min_answers: questions.ceil_div(2) }
 }
 
