@@ -96,12 +96,13 @@ Proved of the audits, for the calls that return:
 - Every count is what you'd get by really adding the candidate or removing the question, and ranking everyone again.
 - Each tactic that suits the scale is tried once, with the answers that its name says.
 - Each question is reported once. They're in order of the recommendations dropped and added, and none comes below one that it beats on some count and matches or beats on all. Those with the same counts come in the questionnaire's order.
+- A candidate who answers nothing is never called favored, and skipping never turns one who isn't into one who is. One who beats every real candidate for every ranked voter always is.
 - An audit fails exactly when someone's answers don't fit, or there are no candidates or no ranked voters. The reason that it gives is true, and a voter or an artificial candidate that it names is the first at fault.
 
 It's also proved that a compass is refused exactly when a candidate's answers don't fit, naming the first and what's wrong, that a scale has the points that it was asked for, and that the default minimum is half of the questions, rounded up.
 
 Only tested:
-- The verdict that `is_favored` draws from the counts.
+- Just where `is_favored` draws its line between those cases.
 - The wording of a refusal.
 - The made-up voters, who are compared with ones drawn one at a time from `random`.
 - That the compiled vector instructions and real threads do what the source says. test/optimized.sh compares them with test/plain.stet at full size, with and without AVX-512.

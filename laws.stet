@@ -1,8 +1,11 @@
-// The rules in NOTES.md, for the rankings that a caller gets. `rank` and `rank_all` both claim
-// `is_ranking` of each one. Nothing here is built into a program.
+// The rules in NOTES.md, for the rankings and the trials that a caller gets. The calls claim
+// `is_ranking` or `Trial.is_of` of each one. Nothing here is built into a program.
+part proofs/laws
+
+import ./audit { Trial }
 import ./compass { Compass, Match, Options, Ranking }
-import ./proved { only_skips }
-import ./questionnaire { Voter }
+import ./proved { TrialCounts, only_skips }
+import ./questionnaire { Candidate, Voter }
 
 // True if the two differ only in that the candidate at `who` skips more questions in `evasive`.
 pub spec fn evades(candid: Compass, evasive: Compass, who: Int) -> Bool {
@@ -171,4 +174,100 @@ pub proof fn agreements_are_real(
         and (2 * Int(mine.choice) > top) == (2 * Int(theirs) > top)
     }
   }
+}
+
+// An audit never says that the scoring favors a candidate who answers nothing.
+pub proof fn silence_is_never_favored(
+  compass: Compass,
+  silent: Candidate,
+  voters: [Voter],
+  places: Int,
+  trial: Trial,
+) {
+  require every choice in silent.choices { choice is none }
+  require trial.is_of(compass, silent, voters, places)
+
+  claim not trial.is_favored()
+
+  (form, field) = (compass.questionnaire, compass.candidates)
+  prove every voter in voters {
+    counts = proved.trial(form, field, silent, places, voter)
+    counts.wins == 0
+      and counts.losses >= 0
+      and counts.recommended * field.size <= counts.rivals_recommended
+  } by {
+    silence_wins_nothing(compass, silent, places, voter)
+  }
+
+  sum_le(
+    voters,
+    voter => proved.trial(form, field, silent, places, voter).recommended * field.size,
+    voter => proved.trial(form, field, silent, places, voter).rivals_recommended,
+  )
+  prove trial.wins <= trial.losses
+  prove trial.recommended * trial.rivals <= trial.rivals_recommended
+}
+
+// Nor is a candidate ever favored because of its skips. It would be favored without them too.
+pub proof fn skipping_earns_no_favor(
+  compass: Compass,
+  candid: Candidate,
+  evasive: Candidate,
+  voters: [Voter],
+  places: Int,
+  before: Trial,
+  after: Trial,
+) {
+  require only_skips(candid, evasive)
+  require before.is_of(compass, candid, voters, places),
+    after.is_of(compass, evasive, voters, places)
+
+  claim if after.is_favored() { before.is_favored() }
+
+  (form, field) = (compass.questionnaire, compass.candidates)
+  prove every voter in voters {
+    (was, now) = (
+      proved.trial(form, field, candid, places, voter),
+      proved.trial(form, field, evasive, places, voter),
+    )
+    now.wins <= was.wins
+      and now.losses >= was.losses
+      and now.recommended <= was.recommended
+      and now.rivals_recommended >= was.rivals_recommended
+  } by {
+    skipping_wins_no_more(compass, candid, evasive, places, voter)
+  }
+
+  prove after.wins <= before.wins, after.losses >= before.losses
+  prove after.recommended <= before.recommended,
+    after.rivals_recommended >= before.rivals_recommended
+}
+
+// And an audit never clears a candidate whom every ranked voter puts ahead of all the real ones.
+pub proof fn a_sure_winner_is_favored(
+  compass: Compass,
+  winner: Candidate,
+  voters: [Voter],
+  places: Int,
+  trial: Trial,
+) {
+  spec form = compass.questionnaire
+
+  require audit.can_audit(compass, voters), trial.is_of(compass, winner, voters, places)
+  require every voter in voters {
+    form.is_too_few(voter) or every rival in compass.candidates {
+      proved.score(form.scale, voter, rival.choices)
+        < proved.score(form.scale, voter, winner.choices)
+    }
+  }
+
+  claim trial.is_favored()
+
+  prove every voter in voters {
+    counts = proved.trial(form, compass.candidates, winner, places, voter)
+    counts.losses == 0
+      and counts.wins == if form.is_too_few(voter) { 0 } else { compass.candidates.size }
+  }
+
+  prove trial.losses == 0, trial.wins > 0
 }

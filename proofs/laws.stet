@@ -1,0 +1,50 @@
+// What one voter adds to a trial, for the laws about its verdict.
+part of laws
+
+spec fn trial_of(compass: Compass, newcomer: Candidate, places: Int, voter: Voter) -> TrialCounts {
+  proved.trial(compass.questionnaire, compass.candidates, newcomer, places, voter)
+}
+
+// A newcomer with no points beats nobody, and is only recommended if everyone is.
+proof fn silence_wins_nothing(compass: Compass, silent: Candidate, places: Int, voter: Voter) {
+  spec counts = trial_of(compass, silent, places, voter)
+
+  require every choice in silent.choices { choice is none }
+
+  claim counts.wins == 0, counts.losses >= 0
+  claim counts.recommended * compass.candidates.size <= counts.rivals_recommended
+
+  (scale, joined) = (compass.questionnaire.scale, compass.candidates + [silent])
+  prove proved.score(scale, voter, silent.choices) == 0
+  prove every rival in compass.candidates { proved.score(scale, voter, rival.choices) >= 0 }
+  prove every rival in compass.candidates {
+    proved.rank(scale, voter, joined, rival) <= proved.rank(scale, voter, joined, silent)
+  }
+}
+
+proof fn skipping_wins_no_more(
+  compass: Compass,
+  candid: Candidate,
+  evasive: Candidate,
+  places: Int,
+  voter: Voter,
+) {
+  spec before = trial_of(compass, candid, places, voter)
+  spec after = trial_of(compass, evasive, places, voter)
+
+  require only_skips(candid, evasive)
+
+  claim after.wins <= before.wins, after.losses >= before.losses
+  claim after.recommended <= before.recommended,
+    after.rivals_recommended >= before.rivals_recommended
+
+  (scale, field) = (compass.questionnaire.scale, compass.candidates)
+  proved.skipping_never_raises_a_score(scale, voter, candid, evasive)
+  proved.skipping_never_improves_a_rank(scale, voter, field, candid, evasive)
+  prove every rival in field {
+    proved.rank(scale, voter, field + [evasive], rival)
+      <= proved.rank(scale, voter, field + [candid], rival)
+  } by {
+    proved.skipping_never_hurts_a_rival(scale, voter, field, rival, candid, evasive)
+  }
+}
