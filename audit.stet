@@ -264,13 +264,16 @@ fn try_part(
   places: Places,
 ) -> List<Trial> fails BadVoter {
   require start <= end <= voters.size
-  proved require newcomers.questionnaire == compass.questionnaire
+  proved require newcomers.questionnaire == compass.questionnaire, not compass.candidates.is_empty()
 
   claim succeeds == compass.fits(voters, start, end)
   claim if fails fault { compass.is_first_fault(voters, start, end, fault) }
   claim if succeeds {
     are_trials(result, compass, newcomers.candidates, voters[start..end], places)
   }
+
+  claim never panics except [Trial.record]  // Its counts hold 2^63 pairs of a voter and a rival.
+  claim terminates
 
   var trials = blank_trials(compass, newcomers, proof_only(places))
   var sheet = compass.table.blank_sheet()

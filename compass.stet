@@ -9,7 +9,7 @@ import ./engine/leaders { Leader, Picked }
 import ./engine/points { PointsTable }
 import ./engine/reasons
 import ./engine/scores { Scores }
-import ./engine/sheet { Sheet, adds_up_to_score, has_the_reasons }
+import ./engine/sheet { Sheet, adds_up_to_score, has_the_reasons, table_size }
 import ./proved
 import ./questionnaire { BadAnswers, Candidate, Questionnaire, Voter }
 
@@ -66,6 +66,9 @@ pub fn Compass.new(take questionnaire: Questionnaire, take candidates: List<Cand
   claim if succeeds {
     result.questionnaire == questionnaire and result.candidates == candidates
   }
+
+  claim never panics except [table_size]
+  claim terminates
 
   for at, candidate in candidates {
     questionnaire.check_candidate(candidate) catch problem {

@@ -10,7 +10,7 @@ import ../proved
 import ../questionnaire { Candidate }
 import ../scale { Scale }
 import ./lane { Lane }
-import ./sheet { Sheet, block, choices_at, is_on_scale }
+import ./sheet { Sheet, block, choices_at, is_on_scale, table_size }
 
 pub const lanes = 64
 pub const full = 255
@@ -132,7 +132,7 @@ pub fn PairTable.new(scale: Scale, questions: Size, field: [Candidate]) -> PairT
 
   pairs = questions.ceil_div(2)
   answers = List.filled_by(
-    field.size.ceil_div(lanes) * pairs,
+    table_size(field.size.ceil_div(lanes), pairs),
     at => pair_row(field, at / pairs, at % pairs),
   )
   max_weight = min(max_factor, (full / 2) / max(top_points, 1))

@@ -9,6 +9,7 @@ import ./pairs { PairTable }
 import ./quick_reasons { ReasonTable }
 import ./sheet {
   Sheet, are_best_points, block, choices_at, earns_at_most, is_on_scale, skips_add_nothing,
+  table_size,
 }
 
 // This many 16-bit sums stay in registers: eight of AVX2's sixteen.
@@ -99,14 +100,14 @@ pub spec fn PointsTable.takes(self, sheet: Sheet) -> Bool { sheet.is_filled(@sca
 // One answered question's part in a voter's scores. `most` is the most that it can add to one.
 pub data Term { question: Size, row_start: Size, choice: u8, weight: u8, most: u16 }
 
-// The candidates have to fit the number of questions.
 pub fn PointsTable.new(scale: Scale, questions: Size, field: [Candidate]) -> PointsTable {
   proved require 1 <= questions <= 65_535, is_on_scale(field, scale)
+  proved require every candidate in field { candidate.choices.size == questions }
   claim result.scale == scale, result.field == field, result.questions == questions
 
   row_size = field.size.round_up(tile)
   var bytes = List<u8>()
-  bytes.reserve(questions * scale.choices * row_size)
+  bytes.reserve(table_size(questions * scale.choices, row_size))
   for question in 0..questions {
     column = field.map(candidate => candidate.choices[question])
     for voter_choice in 0..scale.choices {

@@ -7,6 +7,9 @@ import ./lane { Lane }
 // Vector code takes this many questions at a time.
 pub const block = 32
 
+// This only overflows for a table that no memory could hold.
+pub fn table_size(rows: Size, row_size: Size) -> Size { rows * row_size }
+
 // One voter's answers, by question. A skip is all zeros, and so is the padding that fills
 // the last block. A batch reads one voter after another into the same sheet.
 pub type Sheet {
