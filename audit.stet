@@ -6,6 +6,7 @@ part proofs/audit
 
 import parallel
 import ./compass { BadCandidate, BadVoter, Compass, Places, part_size, sheet_gives_scores }
+import ./engine/lane
 import ./engine/leaders { Cutoff, reaching_is_placing }
 import ./engine/removal { Removals }
 import ./engine/scores { Scores }
@@ -500,10 +501,21 @@ fn sway_part(
   places: Places,
 ) -> List<Sway> fails BadVoter {
   require start <= end <= voters.size
+  proved require not compass.candidates.is_empty()
 
   claim succeeds == compass.fits(voters, start, end)
   claim if fails fault { compass.is_first_fault(voters, start, end, fault) }
   claim if succeeds { are_sways(result, compass, voters[start..end], places) }
+
+  // Only a count can overflow, and that takes 2^32 candidates, or 2^63 pairs of one and a voter.
+  claim never panics except [
+    count_unranked,
+    Sway.record,
+    removal.Changes.add,
+    lane.as_count,
+    lane.add_counts,
+  ]
+  claim terminates
 
   form = compass.questionnaire
 

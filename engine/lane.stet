@@ -18,9 +18,13 @@ pub u8 is Lane {
 pub u32 is Lane {
   fn from_score(score: Int) -> u32 { u32(score) }
   fn score(self) -> u32 { self }
-  fn plus_up_to_full(self, more: u32) -> u32 { self + more }
+  fn plus_up_to_full(self, more: u32) -> u32 { add_counts(self, more) }
   fn is_full(self) -> Bool { false }
 }
+
+// These count candidates, so they only panic in a field of 2^32 or more.
+pub inline fn as_count(candidates: Size) -> u32 { u32(candidates) }
+pub inline fn add_counts(a: u32, b: u32) -> u32 { a + b }
 
 pub spec fn is_byte<T: Lane>() -> Bool { T.from_score(255).is_full() }
 

@@ -46,6 +46,7 @@ pub type PairTable {
   claim @scale.choices <= skipped, is_on_scale(@field, @scale), @max_weight <= max_factor
   claim are_light(@scale, @max_weight)
   claim are_answers(@answers, @field, @pairs), are_blocks(@by_candidate, @field)
+  claim @by_candidate.size == (2 * @pairs).ceil_div(block)
   claim are_points(@points, @scale, @scale.choices)
   claim are_halves(@as_first, @as_second, @scale, (@max_weight + 1) * codes)
 
@@ -107,7 +108,7 @@ spec fn are_blocks(by_candidate: [List<[Code; block]>], field: [Candidate]) -> B
 }
 
 spec fn is_block(rows: [[Code; block]], field: [Candidate], at: Int) -> Bool {
-  every candidate, row in rows {
+  rows.size == field.size and every candidate, row in rows {
     every k in 0..block { row[k] == code_at(field, candidate, at * block + k) }
   }
 }
@@ -249,6 +250,8 @@ pub type VoterBlock {
   answers: [[Code; block]],
 }
 
+pub spec fn VoterBlock.candidates(self) -> Int { @answers.size }
+
 pub spec fn VoterBlock.is_for(
   self,
   scale: Scale,
@@ -267,7 +270,8 @@ pub spec fn VoterBlock.is_for(
 }
 
 pub inline fn PairTable.voter_block(self, sheet: Sheet, at: Size) -> VoterBlock {
-  claim result.is_for(@scale, @field, sheet, at)
+  proved require at * block < 2 * @pairs
+  claim result.is_for(@scale, @field, sheet, at), result.candidates() == @field.size
 
   (choices, weights) = (sheet.choices[at * block..][..block], sheet.weights[at * block..][..block])
   var mine = [Code(0); 2 * block], factors = [Factor(0); 2 * block]
@@ -278,6 +282,7 @@ pub inline fn PairTable.voter_block(self, sheet: Sheet, at: Size) -> VoterBlock 
 
 // A faster `PointsTable.earned_by_two`.
 pub inline fn VoterBlock.earned_by_two<T: Lane>(self, a: Size, b: Size) -> [T; 2 * block] {
+  proved require a < @candidates(), b < @candidates()
   claim @gives(result, a, b)
 
   (of_a, of_b) = (@answers[a], @answers[b])

@@ -4,7 +4,7 @@ part proofs/points
 import ../proved
 import ../questionnaire { Candidate }
 import ../scale { Scale }
-import ./lane { Lane }
+import ./lane { Lane, fits }
 import ./pairs { PairTable }
 import ./quick_reasons { ReasonTable }
 import ./sheet {
@@ -229,7 +229,7 @@ pub fn PointsTable.earned_by_two<T: Lane>(
   a: Size,
   b: Size,
 ) -> [T; 2 * block] {
-  proved require @takes(sheet), a < @candidates, b < @candidates
+  proved require @takes(sheet), a < @candidates, b < @candidates, fits<T>(sheet.margin)
   claim sheet.is_earned(result, @scale, @field, at, a, b)
 
   var earned = [T.from_score(0); 2 * block]

@@ -9,7 +9,7 @@ part proofs/removal
 import masks
 import cpu/simd512
 import ../proved { SwayCounts, count_above, count_leaving, is_placed }
-import ./lane { Lane, is_byte }
+import ./lane { Lane, as_count, fits, is_byte }
 import ./leaders { Picked, is_last_score, picks, reaching_is_placing }
 import ./points { PointsTable }
 import ./scores { Scores }
@@ -85,10 +85,17 @@ spec fn Case.is_valid(self) -> Bool {
     and @base == Int(@cutoff) - 2 * @sheet.margin - 1
 }
 
-// Counts one voter. There has to be a candidate.
+// True if these lanes hold all that's worked out in them, apart from the counts.
+spec fn Case.suits<T: Lane>(self) -> Bool {
+  fits<T>(@scores.best - @base + @sheet.margin)
+    and (not is_byte<T>() or min(@places, @scores.size) <= 255)
+}
+
+// Counts one voter.
 pub fn Removals.add(edit self, table: PointsTable, sheet: Sheet, scores: Scores, places: Size) {
   require places >= 1
   proved require table.takes(sheet), scores.is_filled(), scores.all == table.scores(sheet)
+  proved require scores.size >= 1, @changes.size == table.questions.ceil_div(block)
 
   claim @changes.size == old @changes.size
   claim every question in 0..@changes.size * block {
@@ -125,11 +132,15 @@ pub fn Removals.add(edit self, table: PointsTable, sheet: Sheet, scores: Scores,
 // How many places there are candidates for.
 inline fn Case.filled(self) -> Size { min(@places, @scores.size) }
 
-inline fn Case.lane_of<T: Lane>(self, score: u32) -> T { T.from_score(score - @base) }
+inline fn Case.lane_of<T: Lane>(self, score: u32) -> T {
+  proved require fits<T>(score - @base)
+
+  T.from_score(score - @base)
+}
 
 // Counts one block of questions. Returns false, and counts nothing, if a count fills its lane.
 simd fn Case.count<T: Lane>(self, at: Size, edit rows: Rows<T>, edit changes: Changes) -> Bool {
-  proved require @is_valid()
+  proved require @is_valid(), @suits<T>(), at * block < @table.questions
   claim if result {
     @is_counted(at, old changes, changes)
   } else {
@@ -151,7 +162,7 @@ simd fn Case.count<T: Lane>(self, at: Size, edit rows: Rows<T>, edit changes: Ch
     columns_are_in_range(self, at, k, column(before, k), column(after, k))
   }
 
-  new_cutoff = nth_best(after, @filled(), u32(@sheet.margin) + 1, @sheet.margin)
+  new_cutoff = nth_best(after, as_count(@filled()), u32(@sheet.margin) + 1, @sheet.margin)
   (old_best, old_cutoff) = (@lane_of<T>(@scores.best), @lane_of<T>(@cutoff))
   (dropped, added, moved) = count_moves(before, after, old_cutoff, new_cutoff, old_best, new_best)
   prove every k in 0..block { are_counts(dropped[k], added[k], moved[k], @change(at, k)) } by {
@@ -168,14 +179,18 @@ simd fn Case.count<T: Lane>(self, at: Size, edit rows: Rows<T>, edit changes: Ch
 
   if masks.bitmask_x32(k => max(dropped[k], added[k]).is_full()) != 0 { return false }
 
-  for k in 0..block {
-    changes.dropped[k] += dropped[k].score()
-    changes.added[k] += added[k].score()
-    changes.new_recommendations[k] += Int(max(dropped[k], added[k]) != zero)
-    changes.new_first[k] += Int(moved[k] != zero)
-  }
-
+  changes.add(dropped, added, moved)
   true
+}
+
+pub inline fn Changes.add<T: Lane>(edit self, dropped: Row<T>, added: Row<T>, moved: Row<T>) {
+  zero = T.from_score(0)
+  for k in 0..block {
+    @dropped[k] += dropped[k].score()
+    @added[k] += added[k].score()
+    @new_recommendations[k] += Int(max(dropped[k], added[k]) != zero)
+    @new_first[k] += Int(moved[k] != zero)
+  }
 }
 
 // Returns how many contenders each question's removal drops and adds, and whether it moves any into
@@ -277,7 +292,8 @@ inline fn Case.rescore<T: Lane>(
 ) -> Row<T> {
   spec size = @contenders.size.ceil_div(2).round_up(stride)
 
-  proved require @is_valid()
+  proved require @is_valid(), @suits<T>(), at * block < @table.questions
+  proved require before.size >= size + stride, after.size >= size + stride
   claim before.size == old before.size, after.size == old after.size
   claim size <= before.size
     and size <= after.size
@@ -331,6 +347,7 @@ inline fn Case.rescore_pair<T: Lane>(
   edit after: [Row<T>],
   edit best: Row<T>,
 ) {
+  proved require @suits<T>(), i < before.size, i < after.size
   proved require @is_valid(), 2 * i < @contenders.size, @has_rescored(at, i, before, after, best)
   proved require @sheet.is_earned(
     earned,
@@ -349,6 +366,10 @@ inline fn Case.rescore_pair<T: Lane>(
   zero = T.from_score(0)
   var was = [zero; 2 * block], now = [zero; 2 * block]
   for k in 0..block { (was[k], was[block + k]) = (of_a, of_b) }
+  prove every k in 0..2 * block {
+    earned[k].score() <= @sheet.margin and was[k].score() > @sheet.margin
+  }
+
   for k in 0..2 * block { now[k] = was[k] - earned[k] }
   prove @is_pair(at, i, was, now)
   for k in 0..2 * block { best[k] = max(best[k], now[k]) }
@@ -357,6 +378,7 @@ inline fn Case.rescore_pair<T: Lane>(
 
 // Clears the second half of an odd one out's row, and the rows up to a whole stride.
 inline fn pad<T: Lane>(contenders: Size, edit rows: [Row<T>]) {
+  proved require rows.size >= contenders.ceil_div(2) + stride
   claim is_padded(rows, old rows, contenders)
 
   zero = T.from_score(0)
@@ -374,6 +396,7 @@ inline fn pad<T: Lane>(contenders: Size, edit rows: [Row<T>]) {
 inline fn nth_best<T: Lane>(rows: [Row<T>], n: Size, low: u32, range: u16) -> Row<T> {
   proved require rows.size % stride == 0,
     every k in 0..block { is_nth_best_within(column(rows, k), n, low, range) }
+  proved require fits<T>(n), fits<T>(low + 2 * range)
   claim is_doubled(result)
   claim every k in 0..block {
     result[k].score() >= low and is_nth_best_within(column(rows, k), n, result[k].score(), 0)
@@ -381,7 +404,7 @@ inline fn nth_best<T: Lane>(rows: [Row<T>], n: Size, low: u32, range: u16) -> Ro
 
   (zero, enough) = (T.from_score(0), T.from_score(n))
   var found = [T.from_score(low); 2 * block]
-  prove (1 << range.bit_width()) > range
+  prove (1 << range.bit_width()) > range, (1 << range.bit_width()) <= 2 * range + 1
   prove every k in 0..block {
     count_above(column(rows, k), low + (1 << range.bit_width()) - 1)
       <= count_above(column(rows, k), Int(low) + range)
@@ -389,6 +412,10 @@ inline fn nth_best<T: Lane>(rows: [Row<T>], n: Size, low: u32, range: u16) -> Ro
 
   for bit in reverse 0..range.bit_width() {
     invariant is_doubled(found)
+    invariant every k in 0..2 * block {
+      found[k].score() + (1 << bit) <= low + (1 << range.bit_width())
+    }
+
     invariant every k in 0..block {
       found[k].score() >= low
         and is_nth_best_within(column(rows, k), n, found[k].score(), (1 << bit) - 1)
