@@ -24,6 +24,11 @@ pub data Population {
 // The same population always gives the same voters, whatever order the candidates are in. Some of
 // them may have too few answers to be ranked, as real ones do.
 pub fn voters(compass: Compass, population: Population) -> List<Voter> {
+  claim result.size == population.size
+  claim every voter in result { compass.questionnaire.fits_voter(voter) }
+  claim never panics
+  claim terminates
+
   // Sorting them is what makes their order not matter.
   field = compass.candidates.map(leads_of).sorted()
   var all = List.filled(population.size, Voter { answers: [] })
@@ -49,12 +54,21 @@ const part_size = 16 * lanes
 // A candidate's answers, where 0 is a skip and anything else is one more than the choice.
 type Leads = List<u16>
 
+spec fn are_on_scale(field: [Leads], form: Questionnaire) -> Bool {
+  every leads in field {
+    leads.size == form.questions and every lead in leads { lead <= form.scale.choices }
+  }
+}
+
 fn leads_of(candidate: Candidate) -> Leads {
   candidate.choices.map(entry => if entry is some(choice) { u16(choice) + 1 } else { 0 })
 }
 
 // This defines the voter at each position. `fill_group` is a faster way to the same ones.
 fn one_voter(form: Questionnaire, field: [Leads], population: Population, at: Size) -> Voter {
+  proved require are_on_scale(field, form)
+  claim form.fits_voter(result)
+
   var rng = random.stream(population.seed, at)
   favorite = if field.is_empty() { none } else { rng.below(field.size) }
   answers = List.filled_by(form.questions, question => {
@@ -89,10 +103,19 @@ simd fn fill_group(
   edit group: [Voter],
 ) {
   require group.size <= lanes
+  proved require start + lanes <= 1 << 56
+  proved require are_on_scale(field, form), drawn.size == form.questions
+
+  claim drawn.size == old drawn.size, group.size == old group.size
+  claim every voter in group { form.fits_voter(voter) }
 
   simd512.enable()
   var generators = [random.new(0); lanes]
   for k in 0..lanes {
+    invariant every row in drawn {
+      every j in 0..k { row[j] <= form.scale.choices }
+    }
+
     generators[k] = random.stream(population.seed, start + k)
     if field.is_empty() {
       for edit row in drawn { row[k] = 0 }
@@ -104,7 +127,17 @@ simd fn fill_group(
 
   var draws = Streams.new(generators)
   (skipping, loyalty) = (u64(population.skipping), u64(population.loyalty))
-  for edit row in drawn {
+  for question, edit row in drawn {
+    invariant every at, held in drawn {
+      every k in 0..lanes {
+        if at < question {
+          held[k] % 256 < form.scale.choices
+        } else {
+          held[k] <= form.scale.choices
+        }
+      }
+    }
+
     leads = copy row
     skips = draws.below(100, _ => true)
     loyal = draws.below(100, k => skips[k] >= skipping)
@@ -114,13 +147,19 @@ simd fn fill_group(
     )
     weights = draws.below(u64(population.max_weight), k => skips[k] >= skipping)
     for k in 0..lanes {
+      invariant every j in 0..k { row[j] % 256 < form.scale.choices }
+
       lead = u64(leads[k])
       choice = if (loyal[k] < loyalty) & (lead > 0) { max(lead, 1) - 1 } else { own[k] }
+      prove choice < form.scale.choices
+      prove (((weights[k] + 1) << 8) | choice) == (weights[k] + 1) * 256 + choice
       row[k] = u16(if skips[k] < skipping { 0 } else { ((weights[k] + 1) << 8) | choice })
     }
   }
 
   for k, edit voter in group {
+    invariant every done in 0..k { form.fits_voter(group[done]) }
+
     voter = if draws.is_in_doubt(k) {
       one_voter(form, field, population, start + k)
     } else {
@@ -131,6 +170,8 @@ simd fn fill_group(
 
 // The high byte is the weight, or 0 for a skip, and the low byte is the choice.
 inline fn answer_of(drawn: u16) -> Answer? {
+  claim if result is some(answer) { answer.choice == drawn % 256 }
+
   (choice, weight) = (u8(drawn & 0xff), u8(drawn >> 8))
   if weight == 0 { none } else { Answer { choice, weight } }
 }

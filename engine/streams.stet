@@ -34,6 +34,8 @@ pub inline fn Streams.is_in_doubt(self, lane: Size) -> Bool { @nearest[lane] <= 
 
 // Draws a number below `n` in each lane that wants one. The other lanes' numbers mean nothing.
 pub inline fn Streams.below(edit self, n: Bound, is_wanted: fn(Size) -> Bool) -> Row {
+  claim every k in 0..lanes { result[k] < n }
+
   var numbers = [u64(0); lanes]
   for k in 0..lanes {
     (a, b, c, d) = (@state[0][k], @state[1][k], @state[2][k], @state[3][k])
