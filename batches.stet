@@ -46,7 +46,6 @@ fn Compass.score_part(self, voters: [Voter], start: Size, edit part: [List<u32>?
 
   var sheet = @table.blank_sheet(), found = Scores.new(@table)
   for at in 0..part.size {
-    invariant sheet.is_for(@table.scale, @table.questions), @fits(voters, start, start + at)
     invariant every done in 0..at { @are_scores(voters[start + done], part[done]) }
 
     if @read_voter(voters, start + at, edit sheet) {

@@ -121,6 +121,8 @@ inline fn count_from<T: Lane>(scores: [T], score: u32) -> Cutoff {
   for group in 0..scores.size / lanes {
     // A mask's bits count its group, so these count all the groups so far.
     invariant above == count_above(values(scores)[..group * lanes], score)
+
+    // To reach a score is to beat the one below it.
     invariant reaching == count_above(values(scores)[..group * lanes], score - 1)
 
     row = scores[group * lanes..][..lanes]

@@ -330,7 +330,6 @@ simd fn add_run(bytes: [u8], run: [Term], edit scores: [u32]) {
       // This addition never wraps, since the caller keeps a run within 16 bits.
       prove every k in 0..tile { sums[k] + Int(points[k]) * term.weight <= lane_limit } by {
         prove sums[k] + Int(points[k]) * term.weight == sum_of(bytes, run[..done + 1], start + k)
-        prove sum_of(bytes, run[..done + 1], start + k) <= sum_of(bytes, run, start + k)
       }
 
       for k in 0..tile { sums[k] = sums[k] +% u16(points[k]) * u16(term.weight) }

@@ -195,6 +195,8 @@ fn ReasonTable.later_passes(
   var passes = List<Pass>()
   for number in 1..limit.ceil_div(per_pass) {
     invariant passes.size == number - 1, passes.size <= kind_span
+
+    // Each pass takes up where the one before it stopped.
     invariant every at, pass in passes { @is_pass(sheet, group, pass, at + 1) }
 
     last = passes.last() else first

@@ -233,8 +233,6 @@ proof fn sheet_gives_sway(
 
   sheet_gives_scores(compass, voter, sheet)
   shorter = Voter { answers: omitting(voter.answers, question) }
-  prove shorter.answers.count(entry => entry is not none)
-    == sheet.answered - Int(sheet.weights[question] > 0)
   prove every at, candidate in compass.candidates {
     table.scores_without(sheet, question)[at]
       == proved.score(form.scale, shorter, omitting(candidate.choices, question))

@@ -40,11 +40,8 @@ proof fn skipping_wins_no_more(
 
   (scale, field) = (compass.questionnaire.scale, compass.candidates)
   proved.skipping_never_raises_a_score(scale, voter, candid, evasive)
-  proved.skipping_never_improves_a_rank(scale, voter, field, candid, evasive)
   prove every rival in field {
     proved.rank(scale, voter, field + [evasive], rival)
       <= proved.rank(scale, voter, field + [candid], rival)
-  } by {
-    proved.skipping_never_hurts_a_rival(scale, voter, field, rival, candid, evasive)
   }
 }
