@@ -4,6 +4,8 @@
 - **How is a match scored?** The spec doesn't say. The editors choose a table of points for each pair of answers, and the usual one, by distance, is built in. A skip earns nothing.
 - **How few answers are too few?** The editors choose. The default is fewer than half of the questions.
 - **When does the scoring "favor" a fence-sitter?** Here, when it's recommended more often than the average real candidate, or beats real candidates more often than it loses to them. The audit returns the counts, so editors can draw another line.
+- **Should first places count toward that verdict?** They don't. With fewer candidates than places, everyone is recommended, so only wins and losses decide. Against three like-minded candidates, a fence-sitter who is first for 45% of the voters and last for the rest is "not favored" with the default ten places, and "favored" with one. The alternative is to also compare its first places with the average candidate's.
+- **Is there a fence on a yes-or-no scale?** The choices on each side of the middle are tried there too, so the audit's fence-sitters always say no or always say yes. The alternative is to try only skipping.
 - **In what order are tied candidates shown?** They share a rank and come in input order, which means nothing. A page that lists them should shuffle them.
 
 ## Rules that must always hold

@@ -50,9 +50,11 @@ demo/main.stet is a longer example, which also prints the reasons for each match
 
 A score adds up the voter's weight times the scale's points, over the questions that both answered. Ranks go 1, 2, 2, 4, and a tie is never cut, so a top 10 may hold more than ten. A voter with too few answers gets `none`. Answers that don't fit the questionnaire make the call fail.
 
+Stet doesn't interpolate another package's records if they hold lists, so print the fields of a `Ranking` or a `Match`, or use `trace` while you debug.
+
 Choices, questions and candidates are counted from 0, and the package never sees a name. Tied candidates come in input order, so shuffle them before you show them. A scale has 2 to 256 choices, a weight is 1 to 255, and there can be 65,535 questions.
 
-An audit is only as realistic as its voters, and its verdict has no margin for chance. So use a large batch, try several values of `loyalty`, and read the counts.
+An audit is only as realistic as its voters, and its verdict has no margin for chance. So use a large batch, try several values of `loyalty`, and read the counts. Give it the number of `places` that voters really heed. The default is 10, and in a smaller field everyone is recommended, so the verdict rests on wins and losses alone. A skip earns nothing, so if `middle_or_skip` is favored, that's for its middle answers.
 
 ## Speed
 Scoring puts a candidate in each vector lane, and batches use all cores. These times are for four cores of a 2.7 GHz Xeon with AVX-512, and vary by about a third between runs. To repeat them, build a file in bench/, as in `stet build bench/election.stet -o tmp/election`, and run it.
@@ -70,12 +72,12 @@ The whole election takes 14 s, and about twice that without AVX-512. It peaks at
 
 Most of the time for rankings goes on freeing their many small lists, which the caller does on one core. If you only need a summary of each, `parallel.map(voters, voter => summary(compass.rank(voter)))` frees them on all cores, and takes about half as long as `rank_all`.
 
-The fastest code is for a scale of up to 7 choices, with points and weights of up to 15 whose product is at most 127. Its reasons are for up to 127 questions. Anything else gets the same answers from more general code, which takes several times as long. bench/shapes.stet times such elections, and tiny ones.
+The fastest code is for a scale of up to 7 choices, with points and weights of up to 15 whose product is at most 127. Its reasons are for up to 127 questions. Anything else gets the same answers from more general code, which takes several times as long. bench/shapes.stet times such elections, and tiny ones. A match's reasons take time in proportion to the questions times the reasons asked for, so all the reasons for 65,535 questions take 0.15 s a match.
 
 A compass takes about questions × (choices + 2) × candidates bytes, with the candidates rounded up to a multiple of 128, and up to 20 KB for tables.
 
 ## What's proved, and what's tested
-The proofs are about the vector code itself, for every scale, field and voter, and for single calls and batches alike. They tie it to the plain definitions in proved.stet, so those are what to read.
+The proofs are about the vector code itself, for every scale, field and voter, and for single calls and batches alike. They tie it to the plain definitions in proved.stet, by way of the spec functions that the public calls' claims name, such as `is_ranking`. Those are what to read.
 
 Proved of `scores`, `score_all`, `rank` and `rank_all`:
 - Every score is exactly the plain sum. No addition wraps, and a sum that fills a byte is worked out again.
@@ -96,17 +98,18 @@ Proved of the audits, for the calls that return:
 - Every count is what you'd get by really adding the candidate or removing the question, and ranking everyone again.
 - Each tactic that suits the scale is tried once, with the answers that its name says.
 - Each question is reported once. They're in order of the recommendations dropped and added, and none comes below one that it beats on some count and matches or beats on all. Those with the same counts come in the questionnaire's order.
-- A candidate who answers nothing is never called favored, and skipping never turns one who isn't into one who is. One who beats every real candidate for every ranked voter always is.
+- An artificial candidate who answers nothing is never called favored, and no candidate becomes favored by skipping. One who beats every real candidate for every ranked voter is always called favored.
 - An audit fails exactly when someone's answers don't fit, or there are no candidates or no ranked voters. The reason that it gives is true, and a voter or an artificial candidate that it names is the first at fault.
 
-It's also proved that a compass is refused exactly when a candidate's answers don't fit, naming the first and what's wrong, that a scale has the points that it was asked for, and that the default minimum is half of the questions, rounded up.
+It's also proved that a compass is refused exactly when a candidate's answers don't fit, naming the first and what's wrong, that a scale has the points that it was asked for, and that the default minimum is half of the questions, rounded up. The made-up voters are as many as were asked for, their answers fit the questionnaire, and making them always ends and never panics.
 
 Only tested:
 - Just where `is_favored` draws its line between those cases.
 - The wording of a refusal.
-- The made-up voters, who are compared with ones drawn one at a time from `random`.
+- Which answers and weights the made-up voters give. They're compared with ones drawn one at a time from `random`.
+- The order of two questions that drop and add equally, where each is ahead on some count.
 - That the compiled vector instructions and real threads do what the source says. test/optimized.sh compares them with test/plain.stet at full size, with and without AVX-512.
 
-The audits, the made-up voters and making a compass aren't proved never to panic. Their indexes and arithmetic are checked at run time wherever they aren't proved safe, and the audits' byte and 32-bit limits are tested. The random numbers are meant to wrap.
+Making a compass, and the vector code that counts each part of an audit's batch, are proved to end. They're also proved not to panic, outside the few small functions that work out a table's size or add to a count. To overflow those takes billions of candidates or about 2^63 pairs of a voter and a candidate. That isn't proved of the code that splits an audit's batch and adds up its parts, or of `is_favored`, whose indexes and arithmetic are checked at run time. The random numbers are meant to wrap.
 
 The lemmas are in proofs/ and engine/proofs/. The tests also compare all the results with test/plain.stet on generated elections, whose voters share a batch's buffers.

@@ -111,7 +111,7 @@ pub spec fn Compass.are_scores(self, voter: Voter, scores: List<u32>?) -> Bool {
 }
 
 // Returns the voter's best matches, or none for too few answers. To rank every candidate, ask for
-// as many places as there are candidates.
+// at least as many places as there are candidates, and at least one.
 pub fn Compass.rank(self, voter: Voter, options: Options = Options {}) -> Ranking?
     fails BadAnswers {
   claim succeeds == @questionnaire.fits_voter(voter)
