@@ -1,6 +1,7 @@
 // Short ways to write answers in tests, and whole elections that are drawn from a seed.
 import random
 import ./compass { Compass, parts }
+import ./parties { Parties }
 import ./questionnaire { Answer, Candidate, QuestionCount, Questionnaire, Voter }
 import ./scale { Scale }
 import ./test/plain { Election }
@@ -104,3 +105,10 @@ fn any_candidate(edit rng: random.Rng, form: Questionnaire) -> Candidate {
 }
 
 fn pick(edit rng: random.Rng, options: [Int]) -> Int { options[rng.below(options.size)] }
+
+// The town that the parties are tried on. Candidate 4 is an independent, and party 3 has nobody.
+pub fn town(field: [Str] = town_field) -> Parties {
+  Parties.new(five_point(field), 4, [0, 0, 1, 2, none, 0, 2])
+}
+
+const town_field: [Str; 7] = ["403", "41-", "041", "302", "413", "233", "4-0"]
