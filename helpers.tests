@@ -5,6 +5,7 @@ import ./parties { Parties }
 import ./questionnaire { Answer, Candidate, QuestionCount, Questionnaire, Voter }
 import ./scale { Scale }
 import ./test/plain { Election }
+import ./test/plain_parties { Lineup }
 
 // Each character is a question: a digit, or "-" for a skip.
 pub fn candidate_of(choices: Str) -> Candidate {
@@ -112,3 +113,27 @@ pub fn town(field: [Str] = town_field) -> Parties {
 }
 
 const town_field: [Str; 7] = ["403", "41-", "041", "302", "413", "233", "4-0"]
+
+pub fn voter_a() -> Voter { voter_of("413", [2]) }
+
+// Few parties make large ones, and many make ties and parties that have nobody.
+pub fn any_lineup(seed: u32, candidates: Size) -> Lineup {
+  var rng = random.stream(seed, 1)
+  count = pick(edit rng, [1, 2, 3, 5, 12, 40])
+  party_of: List<Int?> =
+    List.filled_by(candidates, _ => if rng.chance(0.15) { none } else { rng.below(count) })
+  Lineup { count, party_of }
+}
+
+pub fn parties_of(election: Election, lineup: Lineup) -> Parties {
+  Parties.new(Compass.new(election.form, election.field), lineup.count, lineup.party_of)
+}
+
+// Every question is worth the most that one can be, and candidate 3 alone gets one wrong.
+pub fn largest_parties() -> (Parties, Voter) {
+  form = Questionnaire.new(Scale.of_table([[255, 0], [0, 255]]), 65_535)
+  var field = List.filled(4, Candidate { choices: List<u8?>.filled(65_535, 1) })
+  field[3].choices[0] = 0
+  voter = Voter { answers: List<Answer?>.filled(65_535, Answer { choice: 1, weight: 255 }) }
+  (Parties.new(Compass.new(form, field), 2, [1, 1, 0, 0]), voter)
+}

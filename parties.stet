@@ -2,8 +2,11 @@
 
 pub module
 
-import ./compass { Compass }
+import ./compass { Compass, Places }
+import ./engine/sheet { Sheet }
 import ./engine/slate { Slate }
+import ./engine/standings
+import ./questionnaire { BadAnswers, Voter }
 
 pub type PartyCount = Size where it >= 1
 
@@ -18,6 +21,17 @@ BadParties is Shown {
     }
   }
 }
+
+// How many places a ranking of parties has.
+pub data PartyOptions { places: Places = 10 }
+
+// A party's score is the average of its candidates' scores, which is `total` over `candidates`. The
+// rank is 1 plus the number of parties with a higher average, so ties go 1, 2, 2, 4.
+pub data PartyMatch { party: Size, rank: Size, total: Int, candidates: Size }
+
+// The best match is first, and tied ones are in number order. `best_possible` is the score of an
+// ideal candidate for this voter, and so the highest that an average can be.
+pub data PartyRanking { matches: List<PartyMatch>, best_possible: u32 }
 
 // A compass with each candidate's party, laid out for scoring. It never changes.
 pub type Parties {
@@ -34,6 +48,31 @@ pub fn Parties.new(take compass: Compass, count: PartyCount, take party_of: List
   stray = party_of.find_where(entry => entry is some(party) and not (0 <= party < count))
   if stray is some(candidate) { fail :out_of_range(candidate) }
 
-  slates = slate.group(party_of)
+  slates = slate.group(compass.questionnaire, compass.candidates, party_of)
   Parties { compass, count, party_of, slates }
+}
+
+// Returns the voter's best parties, or none for too few answers.
+pub fn Parties.rank(self, voter: Voter, options: PartyOptions = PartyOptions {}) -> PartyRanking?
+    fails BadAnswers {
+  var sheet = @compass.table.blank_sheet()
+  sheet.read(@compass.questionnaire, voter)
+  if sheet.answered < @compass.questionnaire.min_answers { return none }
+
+  @rank_sheet(sheet, options)
+}
+
+fn Parties.rank_sheet(self, sheet: Sheet, options: PartyOptions) -> PartyRanking {
+  averages = standings.averages(@slates, sheet)
+  matches = standings.find(averages, options.places).map(standing => {
+    (slate, average) = (@slates[standing.at], averages[standing.at])
+    PartyMatch {
+      party: slate.party,
+      rank: standing.rank,
+      total: average.total,
+      candidates: average.candidates,
+    }
+  })
+
+  PartyRanking { matches, best_possible: sheet.best_possible }
 }

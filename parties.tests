@@ -1,4 +1,10 @@
-import ./helpers { town }
+import random
+import ./helpers {
+  any_election, any_lineup, any_long_election, five_point, largest_parties, parties_of, town,
+  voter_a, voter_of,
+}
+import ./test/plain { Election }
+import ./test/plain_parties { Lineup }
 
 test "candidates are grouped by party, without independents or parties that have nobody" {
   expect town().slates.map(slate => (slate.party, slate.members))
@@ -17,4 +23,132 @@ test "a refusal says what's wrong with the list" {
   expect "{BadParties.wrong_size(6)}"
     == "each candidate needs a party or none, but there are 6 in all"
   expect "{BadParties.out_of_range(2)}" == "candidate 2: there is no such party"
+}
+
+fn matches_of(ranking: PartyRanking?) -> List<PartyMatch> {
+  ranking?.matches else panic("the voter has no ranking")
+}
+
+// Each match as its party, rank, total and number of candidates.
+fn table_of(ranking: PartyRanking?) -> List<(Int, Int, Int, Int)> {
+  matches_of(ranking).map(m => (Int(m.party), Int(m.rank), m.total, Int(m.candidates)))
+}
+
+test "parties are ranked by their candidates' average, and one that has nobody isn't" {
+  ranking = town().rank(voter_a())
+  expect ranking?.best_possible == 16
+  expect table_of(ranking) == [(0, 1, 37, 3), (2, 2, 21, 2), (1, 3, 3, 1)]
+}
+
+fn town_with_a_silent_candidate() -> Parties {
+  town(["403", "---", "041", "302", "413", "233", "4-0"])
+}
+
+test "a candidate who skipped everything still counts toward the average" {
+  expect table_of(town_with_a_silent_candidate().rank(voter_a()))
+    == [(2, 1, 21, 2), (0, 2, 25, 3), (1, 3, 3, 1)]
+}
+
+fn tied_parties() -> Parties {
+  compass = five_point(["3", "3", "4", "4", "3", "4", "3", "4", "3"])
+  Parties.new(compass, 3, [0, 0, 0, 1, 1, 2, 2, 2, 2])
+}
+
+test "equal averages share a rank, and a tie for the last place is kept whole" {
+  (parties, voter) = (tied_parties(), voter_of("4"))
+  expect table_of(parties.rank(voter)) == [(1, 1, 7, 2), (2, 1, 14, 4), (0, 3, 10, 3)]
+  expect table_of(parties.rank(voter, PartyOptions { places: each(1, 2) }))
+    == [(1, 1, 7, 2), (2, 1, 14, 4)]
+}
+
+test "too few answers give no ranking, and answers that don't fit fail" {
+  expect town().rank(voter_of("4--")) is none
+  expect town().rank(voter_of("453")) fails :off_scale(1)
+  expect town().rank(voter_of("41")) fails :wrong_size(2)
+}
+
+test "if no party has a candidate, the ranking is empty" {
+  empty = PartyRanking { matches: [], best_possible: 16 }
+  compass = town().compass
+  expect Parties.new(compass, 4, List<Int?>.filled(7, none)).rank(voter_a()) == empty
+  expect Parties.new(Compass.new(compass.questionnaire, []), 1, []).rank(voter_a()) == empty
+}
+
+test "parties that have nobody take no room, however many there are" {
+  count = 1 << 50
+  parties = Parties.new(five_point(["4", "4"]), count, [count - 1, 7])
+  expect table_of(parties.rank(voter_of("4"))) == [(7, 1, 4, 1), (count - 1, 1, 4, 1)]
+}
+
+test "totals are exact beyond 32 bits" {
+  (parties, voter) = largest_parties()
+  expect table_of(parties.rank(voter)) == [(1, 1, 8_522_826_750, 2), (0, 2, 8_522_761_725, 2)]
+}
+
+test "averages are compared exactly, where floats would tie and 64 bits would overflow" {
+  // Both are a hair over 4 billion, by one part in a million and in a million and one.
+  higher = standings.Average { total: 4_000_000_000_000_001, candidates: 1_000_000 }
+  lower = standings.Average { total: 4_000_004_000_000_001, candidates: 1_000_001 }
+  expect higher.beats(lower) and not lower.beats(higher)
+}
+
+type SomePlaces = Int where 1 <= it <= 12
+
+test "rankings equal the plain version's" (seed: u32, places: SomePlaces, is_long: Bool) {
+  election = if is_long { any_long_election(seed) } else { any_election(seed) }
+  lineup = any_lineup(seed, election.field.size)
+  (parties, options) = (parties_of(election, lineup), PartyOptions { places })
+  for voter in election.voters {
+    expect parties.rank(voter, options)
+      == plain_parties.ranking(election.form, election.field, lineup, voter, options)
+  }
+}
+
+test "reordering candidates and renumbering parties changes no rank" (
+  seed: u32,
+  places: SomePlaces,
+) {
+  election = any_election(seed)
+  lineup = any_lineup(seed, election.field.size)
+  var order = List.filled_by(election.field.size, at => at), rng = random.new(seed)
+  var numbers = List.filled_by(lineup.count, party => party)
+  rng.shuffle(edit order)
+  rng.shuffle(edit numbers)
+  original = parties_of(election, lineup)
+  shuffled = parties_of(
+    Election { ..election, field: order.map(at => election.field[at]) },
+    Lineup { ..lineup, party_of: order.map(at => lineup.party_of[at].map(was => numbers[was])) },
+  )
+
+  for voter in election.voters.filter(voter => election.form.has_enough_answers(voter)) {
+    renumbered = table_of(original.rank(voter, PartyOptions { places }))
+      .map(((party, rank, total, size)) => (numbers[party], rank, total, size))
+    expect renumbered.sorted() == table_of(shuffled.rank(voter, PartyOptions { places })).sorted()
+  }
+}
+
+test "a party gains nothing when one of its candidates skips a question" (
+  seed: u32,
+  places: SomePlaces,
+  who: u16,
+  which: u8,
+) {
+  election = any_election(seed)
+  if election.field.is_empty() { return }
+
+  (lineup, evader) = (any_lineup(seed, election.field.size), who % election.field.size)
+  var evasive = copy election
+  evasive.field[evader].choices[which % election.form.questions] = none
+  (before, after) = (parties_of(election, lineup), parties_of(evasive, lineup))
+  for voter in election.voters.filter(voter => election.form.has_enough_answers(voter)) {
+    now = matches_of(after.rank(voter, PartyOptions { places }))
+        .first_where(found => found.party == lineup.party_of[evader])
+      else continue
+    expect matches_of(before.rank(voter, PartyOptions { places })).any(was => {
+      was.party == now.party
+        and was.rank <= now.rank
+        and was.total >= now.total
+        and was.candidates == now.candidates
+    })
+  }
 }

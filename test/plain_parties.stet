@@ -1,0 +1,56 @@
+// The slow and obvious version of parties. It calls none of the package's code.
+import compass/parties { PartyCount, PartyMatch, PartyOptions, PartyRanking }
+import compass/questionnaire { Candidate, Questionnaire, Voter }
+import ./plain
+
+pub data Lineup { count: PartyCount, party_of: List<Int?> }
+
+fn members(lineup: Lineup, party: Int) -> List<Int> {
+  List.filled_by(lineup.party_of.size, at => at).filter(at => lineup.party_of[at] == party)
+}
+
+// The whole part and the remainder are compared apart, which isn't how the package does it.
+fn is_higher(a: [Int], b: [Int]) -> Bool {
+  (a.sum() / a.size, a.sum() % a.size * b.size) > (b.sum() / b.size, b.sum() % b.size * a.size)
+}
+
+// Each party's rank, or none if it has no candidates.
+fn ranks(lineup: Lineup, all_scores: [Int]) -> List<Int?> {
+  by_party = List.filled_by(lineup.count, party => members(lineup, party).map(at => all_scores[at]))
+  by_party.map(own => {
+    if own.is_empty() { return none }
+    1 + by_party.count(other => not other.is_empty() and is_higher(other, own))
+  })
+}
+
+pub fn ranking(
+  form: Questionnaire,
+  field: [Candidate],
+  lineup: Lineup,
+  voter: Voter,
+  options: PartyOptions,
+) -> PartyRanking? {
+  all_scores = try plain.scores(form, field, voter)
+  var matches = List<PartyMatch>()
+  for party, entry in ranks(lineup, all_scores) {
+    rank = entry else continue
+    if rank > options.places { continue }
+
+    own = members(lineup, party)
+    matches.push(PartyMatch {
+      party,
+      rank,
+      total: own.sum(at => all_scores[at]),
+      candidates: own.size,
+    })
+  }
+
+  best_possible = voter.answers.filter_map(entry => entry).sum(answer => {
+    Int(answer.weight) * form.scale.rows[answer.choice].sorted()[form.scale.choices - 1]
+  })
+
+  PartyRanking {
+    matches: matches.sorted_by(found => (found.rank, found.party)),
+    best_possible: u32(best_possible),
+  }
+}
