@@ -3,6 +3,8 @@
 pub module
 
 import ./compass { Compass, Places }
+import ./engine/leaders { Leader, Picked }
+import ./engine/scores { Scores }
 import ./engine/sheet { Sheet }
 import ./engine/slate { Slate }
 import ./engine/standings
@@ -22,12 +24,21 @@ BadParties is Shown {
   }
 }
 
-// How many places a ranking of parties has.
-pub data PartyOptions { places: Places = 10 }
+// How many places a ranking of parties has, and how many each party's closest candidates have.
+pub data PartyOptions { places: Places = 10, closest: Places = 3 }
+
+// A candidate, their rank within their party, and their score.
+pub type Member = Leader
 
 // A party's score is the average of its candidates' scores, which is `total` over `candidates`. The
 // rank is 1 plus the number of parties with a higher average, so ties go 1, 2, 2, 4.
-pub data PartyMatch { party: Size, rank: Size, total: Int, candidates: Size }
+pub data PartyMatch {
+  party: Size,
+  rank: Size,
+  total: Int,
+  candidates: Size,
+  closest: List<Member>,  // The best is first, and tied ones are in the candidates' order.
+}
 
 // The best match is first, and tied ones are in number order. `best_possible` is the score of an
 // ideal candidate for this voter, and so the highest that an average can be.
@@ -59,20 +70,45 @@ pub fn Parties.rank(self, voter: Voter, options: PartyOptions = PartyOptions {})
   sheet.read(@compass.questionnaire, voter)
   if sheet.answered < @compass.questionnaire.min_answers { return none }
 
-  @rank_sheet(sheet, options)
+  var desk = Desk.new(self)
+  desk.rank(self, sheet, options)
 }
 
-fn Parties.rank_sheet(self, sheet: Sheet, options: PartyOptions) -> PartyRanking {
-  averages = standings.averages(@slates, sheet)
-  matches = standings.find(averages, options.places).map(standing => {
-    (slate, average) = (@slates[standing.at], averages[standing.at])
-    PartyMatch {
+// The buffers that a ranking is worked out in.
+type Desk { everyone: Scores, members: Scores, picked: Picked }
+
+fn Desk.new(parties: Parties) -> Desk {
+  Desk {
+    everyone: Scores.new(parties.compass.table),
+    members: Scores.empty(),
+    picked: Picked.new(),
+  }
+}
+
+fn Desk.rank(edit self, parties: Parties, sheet: Sheet, options: PartyOptions) -> PartyRanking {
+  @everyone.fill(parties.compass.table, sheet)
+  averages = standings.averages(parties.slates, sheet)
+  listed = standings.find(averages, options.places)
+  var matches = List<PartyMatch>()
+  matches.reserve_exact(listed.size)
+  for standing in listed {
+    (slate, average) = (parties.slates[standing.at], averages[standing.at])
+    matches.push(PartyMatch {
       party: slate.party,
       rank: standing.rank,
       total: average.total,
       candidates: average.candidates,
-    }
-  })
+      closest: @closest(slate, options.closest),
+    })
+  }
 
   PartyRanking { matches, best_possible: sheet.best_possible }
+}
+
+fn Desk.closest(edit self, slate: Slate, places: Places) -> List<Member> {
+  @members.select(@everyone, slate.members)
+  var found = List<Member>()
+  leaders.find(@members, places, edit @picked, edit found)
+  for edit member in found { member.candidate = slate.members[member.candidate] }
+  found
 }

@@ -61,6 +61,25 @@ test "equal averages share a rank, and a tie for the last place is kept whole" {
     == [(1, 1, 7, 2), (2, 1, 14, 4)]
 }
 
+// Each party's closest candidates, with their ranks and scores.
+fn closest_of(ranking: PartyRanking?) -> List<List<(Int, Int, Int)>> {
+  matches_of(ranking).map(found => {
+    found.closest.map(member => (Int(member.candidate), Int(member.rank), Int(member.score)))
+  })
+}
+
+test "a party comes with its closest candidates, and an independent appears nowhere" {
+  expect closest_of(town().rank(voter_a()))
+    == [[(0, 1, 15), (1, 2, 12), (5, 3, 10)], [(3, 1, 12), (6, 2, 9)], [(2, 1, 3)]]
+  expect closest_of(town_with_a_silent_candidate().rank(voter_a()))[1]
+    == [(0, 1, 15), (5, 2, 10), (1, 3, 0)]
+}
+
+test "a tie among the closest candidates is kept whole" {
+  expect closest_of(tied_parties().rank(voter_of("4"), PartyOptions { places: 1, closest: 1 }))
+    == [[(3, 1, 4)], [(5, 1, 4), (7, 1, 4)]]
+}
+
 test "too few answers give no ranking, and answers that don't fit fail" {
   expect town().rank(voter_of("4--")) is none
   expect town().rank(voter_of("453")) fails :off_scale(1)
@@ -93,11 +112,17 @@ test "averages are compared exactly, where floats would tie and 64 bits would ov
 }
 
 type SomePlaces = Int where 1 <= it <= 12
+type SomeClosest = Int where 1 <= it <= 40
 
-test "rankings equal the plain version's" (seed: u32, places: SomePlaces, is_long: Bool) {
+test "rankings equal the plain version's" (
+  seed: u32,
+  places: SomePlaces,
+  closest: SomeClosest,
+  is_long: Bool,
+) {
   election = if is_long { any_long_election(seed) } else { any_election(seed) }
   lineup = any_lineup(seed, election.field.size)
-  (parties, options) = (parties_of(election, lineup), PartyOptions { places })
+  (parties, options) = (parties_of(election, lineup), PartyOptions { places, closest })
   for voter in election.voters {
     expect parties.rank(voter, options)
       == plain_parties.ranking(election.form, election.field, lineup, voter, options)

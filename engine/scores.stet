@@ -85,6 +85,31 @@ pub fn Scores.fill(edit self, table: PointsTable, sheet: Sheet) {
   (@is_narrow, @best) = (false, highest(@wide))
 }
 
+// A place for `select` to put some of the scores.
+pub fn Scores.empty() -> Scores { Scores { size: 0, narrow: [], lookups: [] } }
+
+// Takes the scores of some of the candidates, in the order given, as if there were no others.
+pub fn Scores.select(edit self, everyone: Scores, candidates: [Size]) {
+  (@size, @is_narrow) = (candidates.size, everyone.is_narrow)
+  @best = if @is_narrow {
+    gather(everyone.narrow, candidates, edit @narrow)
+  } else {
+    gather(everyone.wide, candidates, edit @wide)
+  }
+}
+
+// Returns the highest of them.
+simd fn gather<T: Lane>(scores: [T], candidates: [Size], edit found: List<T>) -> u32 {
+  found.clear()
+  found.grow_by(candidates.size.round_up(lanes), T.from_score(0))
+  edit own = found[..candidates.size]
+  for at, candidate in candidates { own[at] = scores[candidate] }
+
+  var best = T.from_score(0)
+  for score in found { best = max(best, score) }
+  best.score()
+}
+
 // Adds up the pairs in runs that can't exceed a byte. `sums` is only a place to work in.
 fn add_in_runs(
   by_pairs: PairTable,

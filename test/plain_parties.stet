@@ -1,5 +1,5 @@
 // The slow and obvious version of parties. It calls none of the package's code.
-import compass/parties { PartyCount, PartyMatch, PartyOptions, PartyRanking }
+import compass/parties { Member, PartyCount, PartyMatch, PartyOptions, PartyRanking }
 import compass/questionnaire { Candidate, Questionnaire, Voter }
 import ./plain
 
@@ -23,6 +23,16 @@ fn ranks(lineup: Lineup, all_scores: [Int]) -> List<Int?> {
   })
 }
 
+fn closest(own: [Int], all_scores: [Int], places: Int) -> List<Member> {
+  own_ranks = plain.ranks(own.map(at => all_scores[at]))
+  List
+    .filled_by(own.size, i => {
+      Member { candidate: own[i], rank: own_ranks[i], score: u32(all_scores[own[i]]) }
+    })
+    .filter(member => member.rank <= places)
+    .sorted_by(member => (member.rank, member.candidate))
+}
+
 pub fn ranking(
   form: Questionnaire,
   field: [Candidate],
@@ -42,6 +52,7 @@ pub fn ranking(
       rank,
       total: own.sum(at => all_scores[at]),
       candidates: own.size,
+      closest: closest(own, all_scores, options.closest),
     })
   }
 
