@@ -24,8 +24,14 @@ BadParties is Shown {
   }
 }
 
-// How many places a ranking of parties has, and how many each party's closest candidates have.
-pub data PartyOptions { places: Places = 10, closest: Places = 3 }
+pub data PartyOptions {
+  places: Places = 10,  // For the parties.
+  closest: Places = 3,  // The places for each party's closest candidates.
+  reasons: Size = 3,    // How many of each kind come with each party.
+}
+
+pub type PartyReason = slate.PartyReason
+pub type PartyReasons = slate.PartyReasons
 
 // A candidate, their rank within their party, and their score.
 pub type Member = Leader
@@ -38,6 +44,7 @@ pub data PartyMatch {
   total: Int,
   candidates: Size,
   closest: List<Member>,  // The best is first, and tied ones are in the candidates' order.
+  reasons: PartyReasons,
 }
 
 // The best match is first, and tied ones are in number order. `best_possible` is the score of an
@@ -75,7 +82,7 @@ pub fn Parties.rank(self, voter: Voter, options: PartyOptions = PartyOptions {})
 }
 
 // The buffers that a ranking is worked out in.
-type Desk { everyone: Scores, members: Scores, picked: Picked }
+type Desk { everyone: Scores, members: Scores, picked: Picked, reasons: List<PartyReason> = [] }
 
 fn Desk.new(parties: Parties) -> Desk {
   Desk {
@@ -99,6 +106,7 @@ fn Desk.rank(edit self, parties: Parties, sheet: Sheet, options: PartyOptions) -
       total: average.total,
       candidates: average.candidates,
       closest: @closest(slate, options.closest),
+      reasons: slate.explain(sheet, options.reasons, edit @reasons),
     })
   }
 

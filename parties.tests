@@ -80,6 +80,38 @@ test "a tie among the closest candidates is kept whole" {
     == [[(3, 1, 4)], [(5, 1, 4), (7, 1, 4)]]
 }
 
+// Each party's agreements, disagreements and unclear questions, as question:points.
+fn reasons_of(ranking: PartyRanking?) -> List<(Text, Text, Text)> {
+  matches_of(ranking).map(found => {
+    why = found.reasons
+    (written(why.agreements), written(why.disagreements), written(why.unclear))
+  })
+}
+
+fn written(reasons: [PartyReason]) -> Text {
+  reasons.map(reason => "{reason.question}:{reason.points}").join(" ")
+}
+
+test "a party comes with its main agreements, disagreements and unclear questions" {
+  expect reasons_of(town().rank(voter_a()))
+    == [("0:20 1:9 2:8", "", ""), ("0:14", "2:4", "1:5"), ("", "0:8 1:3 2:2", "")]
+  expect reasons_of(town().rank(voter_a(), PartyOptions { reasons: 1 }))
+    == [("0:20", "", ""), ("0:14", "2:4", "1:5"), ("", "0:8", "")]
+}
+
+test "a majority is of all the party's candidates, and not of those who answered" {
+  expect reasons_of(town_with_a_silent_candidate().rank(voter_a()))[1] == ("2:8", "", "0:12 1:7")
+
+  // Two of the three who answered are on one side, but that's only half of the party.
+  parties = Parties.new(five_point(["40", "40", "04", "--"]), 1, [0, 0, 0, 0])
+  expect reasons_of(parties.rank(voter_of("44"))) == [("", "", "1:12 0:8")]
+}
+
+test "a question that the voter skipped is no reason" {
+  expect reasons_of(town().rank(voter_of("4-3")))
+    == [("0:10 2:8", "", ""), ("0:7", "2:4", ""), ("", "0:4 2:2", "")]
+}
+
 test "too few answers give no ranking, and answers that don't fit fail" {
   expect town().rank(voter_of("4--")) is none
   expect town().rank(voter_of("453")) fails :off_scale(1)
@@ -99,9 +131,11 @@ test "parties that have nobody take no room, however many there are" {
   expect table_of(parties.rank(voter_of("4"))) == [(7, 1, 4, 1), (count - 1, 1, 4, 1)]
 }
 
-test "totals are exact beyond 32 bits" {
+test "totals are exact beyond 32 bits, and reasons beyond 16" {
   (parties, voter) = largest_parties()
-  expect table_of(parties.rank(voter)) == [(1, 1, 8_522_826_750, 2), (0, 2, 8_522_761_725, 2)]
+  ranking = parties.rank(voter)
+  expect table_of(ranking) == [(1, 1, 8_522_826_750, 2), (0, 2, 8_522_761_725, 2)]
+  expect reasons_of(ranking)[1] == ("1:130050 2:130050 3:130050", "", "0:65025")
 }
 
 test "averages are compared exactly, where floats would tie and 64 bits would overflow" {
@@ -113,16 +147,18 @@ test "averages are compared exactly, where floats would tie and 64 bits would ov
 
 type SomePlaces = Int where 1 <= it <= 12
 type SomeClosest = Int where 1 <= it <= 40
+type FewReasons = Int where 0 <= it <= 9
 
 test "rankings equal the plain version's" (
   seed: u32,
   places: SomePlaces,
   closest: SomeClosest,
+  reasons: FewReasons,
   is_long: Bool,
 ) {
   election = if is_long { any_long_election(seed) } else { any_election(seed) }
   lineup = any_lineup(seed, election.field.size)
-  (parties, options) = (parties_of(election, lineup), PartyOptions { places, closest })
+  (parties, options) = (parties_of(election, lineup), PartyOptions { places, closest, reasons })
   for voter in election.voters {
     expect parties.rank(voter, options)
       == plain_parties.ranking(election.form, election.field, lineup, voter, options)

@@ -4,14 +4,29 @@ import ../questionnaire { Candidate, Questionnaire }
 import ../scale { Choice, Scale }
 import ./sheet { Sheet, table_size }
 
+// What more than half of a party's candidates say to a voter's answer.
+pub type Stance = agreement | disagreement | unclear
+
+// `points` includes the voter's weight. For an agreement it's what all the party's candidates
+// earned, and otherwise what they lost against an ideal answer.
+pub data PartyReason { question: Size, points: Int }
+
+// Each list has the most points first, and equal ones in the questionnaire's order.
+pub data PartyReasons {
+  agreements: List<PartyReason> = [],     // More than half of all the party's candidates agree.
+  disagreements: List<PartyReason> = [],  // More than half of them answered, and disagree.
+  unclear: List<PartyReason> = [],        // Neither, because they're split or too many skipped.
+}
+
 // A party that has candidates.
 pub type Slate {
   pub readonly party: Size,
   pub readonly members: List<Size>,  // Their positions in the field, in order.
   questions: Size,
   choices: Size,
-  // What they earn together before the weight, by question and then by the voter's choice.
-  points: List<Int>,
+  // Both are by question and then by the voter's choice.
+  points: List<Int>,  // What the candidates earn together, before the weight.
+  stances: List<Stance>,
 }
 
 // Returns a slate for each party that has candidates, in number order. The others take no room.
@@ -35,7 +50,11 @@ fn Slate.new(
     joint_points(form.scale, field, members, cell / choices, u8(cell % choices))
   })
 
-  Slate { party, members, questions, choices, points }
+  stances = List.filled_by(points.size, cell => {
+    joint_stance(form.scale, field, members, cell / choices, u8(cell % choices))
+  })
+
+  Slate { party, members, questions, choices, points, stances }
 }
 
 fn joint_points(
@@ -48,6 +67,30 @@ fn joint_points(
   members.sum(at => Int(scale.points(mine, field[at].choices[question])))
 }
 
+fn joint_stance(
+  scale: Scale,
+  field: [Candidate],
+  members: [Size],
+  question: Size,
+  mine: Choice,
+) -> Stance {
+  agree = members.count(at => {
+    field[at].choices[question] is some(theirs) and scale.is_same_side(mine, theirs)
+  })
+
+  disagree = members.count(at => {
+    field[at].choices[question] is some(theirs) and not scale.is_same_side(mine, theirs)
+  })
+
+  if 2 * agree > members.size {
+    :agreement
+  } else if 2 * disagree > members.size {
+    :disagreement
+  } else {
+    :unclear
+  }
+}
+
 // What the candidates together earn on one question.
 pub inline fn Slate.earned(self, sheet: Sheet, question: Size) -> Int {
   Int(sheet.weights[question]) * @points[question * @choices + sheet.choices[question]]
@@ -58,4 +101,39 @@ pub fn Slate.total(self, sheet: Sheet) -> Int {
   var total = 0
   for question in 0..@questions { total += @earned(sheet, question) }
   total
+}
+
+// Returns at most `limit` reasons of each kind. `all` is only a place to work in.
+pub fn Slate.explain(self, sheet: Sheet, limit: Size, edit all: List<PartyReason>) -> PartyReasons {
+  if limit == 0 { return PartyReasons {} }
+
+  PartyReasons {
+    agreements: @main_reasons(sheet, :agreement, limit, edit all),
+    disagreements: @main_reasons(sheet, :disagreement, limit, edit all),
+    unclear: @main_reasons(sheet, :unclear, limit, edit all),
+  }
+}
+
+fn Slate.main_reasons(
+  self,
+  sheet: Sheet,
+  kind: Stance,
+  limit: Size,
+  edit all: List<PartyReason>,
+) -> List<PartyReason> {
+  all.clear()
+  for question in 0..@questions {
+    stance = @stances[question * @choices + sheet.choices[question]]
+    if sheet.weights[question] > 0 and stance == kind {
+      all.push(PartyReason { question, points: @reason_points(sheet, question, kind) })
+    }
+  }
+
+  all.sort_by_int(reason => -reason.points)
+  copy all.first_items(limit)
+}
+
+inline fn Slate.reason_points(self, sheet: Sheet, question: Size, kind: Stance) -> Int {
+  earned = @earned(sheet, question)
+  if kind is :agreement { earned } else { @members.size * sheet.most[question] - earned }
 }

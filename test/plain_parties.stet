@@ -1,5 +1,7 @@
 // The slow and obvious version of parties. It calls none of the package's code.
-import compass/parties { Member, PartyCount, PartyMatch, PartyOptions, PartyRanking }
+import compass/parties {
+  Member, PartyCount, PartyMatch, PartyOptions, PartyRanking, PartyReason, PartyReasons,
+}
 import compass/questionnaire { Candidate, Questionnaire, Voter }
 import ./plain
 
@@ -33,6 +35,41 @@ fn closest(own: [Int], all_scores: [Int], places: Int) -> List<Member> {
     .sorted_by(member => (member.rank, member.candidate))
 }
 
+// Puts together what `plain.reasons` says of each candidate.
+fn reasons(form: Questionnaire, voter: Voter, own: [Candidate], limit: Size) -> PartyReasons {
+  each_own = own.map(candidate => plain.reasons(form, voter, candidate))
+  var agree = List.filled(form.questions, 0), disagree = List.filled(form.questions, 0)
+  for (agreements, disagreements, _) in each_own {
+    for (question, _) in agreements { agree[question] += 1 }
+    for (question, _) in disagreements { disagree[question] += 1 }
+  }
+
+  var why = PartyReasons {}
+  for question, entry in voter.answers {
+    answer = entry else continue
+    row = form.scale.rows[answer.choice].map(points => Int(points) * answer.weight)
+    earned = own.map(candidate => candidate.choices[question].map(choice => row[choice]) else 0)
+    lost = earned.sum(points => row.sorted()[row.size - 1] - points)
+    if agree[question] > own.size / 2 {
+      why.agreements.push(PartyReason { question, points: earned.sum() })
+    } else if disagree[question] > own.size / 2 {
+      why.disagreements.push(PartyReason { question, points: lost })
+    } else {
+      why.unclear.push(PartyReason { question, points: lost })
+    }
+  }
+
+  PartyReasons {
+    agreements: main_of(why.agreements, limit),
+    disagreements: main_of(why.disagreements, limit),
+    unclear: main_of(why.unclear, limit),
+  }
+}
+
+fn main_of(all: [PartyReason], limit: Size) -> List<PartyReason> {
+  copy all.sorted_by(reason => (-reason.points, reason.question)).first_items(limit)
+}
+
 pub fn ranking(
   form: Questionnaire,
   field: [Candidate],
@@ -53,6 +90,7 @@ pub fn ranking(
       total: own.sum(at => all_scores[at]),
       candidates: own.size,
       closest: closest(own, all_scores, options.closest),
+      reasons: reasons(form, voter, own.map(at => field[at]), options.reasons),
     })
   }
 
