@@ -2,7 +2,8 @@
 
 pub module
 
-import ./compass { Compass, Places }
+import parallel
+import ./compass { BadVoter, Compass, Places, part_size }
 import ./engine/leaders { Leader, Picked }
 import ./engine/scores { Scores }
 import ./engine/sheet { Sheet }
@@ -79,6 +80,44 @@ pub fn Parties.rank(self, voter: Voter, options: PartyOptions = PartyOptions {})
 
   var desk = Desk.new(self)
   desk.rank(self, sheet, options)
+}
+
+// Ranks a batch on all cores.
+pub fn Parties.rank_all(
+  self,
+  voters: [Voter],
+  options: PartyOptions = PartyOptions {},
+) -> List<PartyRanking?> fails BadVoter {
+  size = part_size(voters)
+  var all = List<PartyRanking?>.filled(voters.size, none)
+  var faults = List<BadVoter?>.filled(voters.size.ceil_div(size), none)
+  parallel.each_index(faults.size, part => {
+    @rank_part(voters, part * size, options, edit all.chunk_up_to(part, size)) catch fault {
+      faults[part] = fault
+    }
+  })
+
+  @compass.refuse_first(voters, size, faults)
+  all
+}
+
+fn Parties.rank_part(
+  self,
+  voters: [Voter],
+  start: Size,
+  options: PartyOptions,
+  edit part: [PartyRanking?],
+) fails BadVoter {
+  require start + part.size <= voters.size
+
+  var sheet = @compass.table.blank_sheet(), desk = Desk.new(self)
+  for at in 0..part.size {
+    if @compass.read_voter(voters, start + at, edit sheet) {
+      part[at] = desk.rank(self, sheet, options)
+    } else {
+      part[at] = none
+    }
+  }
 }
 
 // The buffers that a ranking is worked out in.

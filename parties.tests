@@ -1,7 +1,7 @@
 import random
 import ./helpers {
-  any_election, any_lineup, any_long_election, five_point, largest_parties, parties_of, town,
-  voter_a, voter_of,
+  any_election, any_lineup, any_long_election, each_pair_of_kinds, five_point, in_one_part,
+  largest_parties, parties_of, town, voter_a, voter_of,
 }
 import ./test/plain { Election }
 import ./test/plain_parties { Lineup }
@@ -159,10 +159,28 @@ test "rankings equal the plain version's" (
   election = if is_long { any_long_election(seed) } else { any_election(seed) }
   lineup = any_lineup(seed, election.field.size)
   (parties, options) = (parties_of(election, lineup), PartyOptions { places, closest, reasons })
-  for voter in election.voters {
-    expect parties.rank(voter, options)
-      == plain_parties.ranking(election.form, election.field, lineup, voter, options)
+  batch = parties.rank_all(in_one_part(election).voters, options)
+  for at, voter in election.voters {
+    expected = plain_parties.ranking(election.form, election.field, lineup, voter, options)
+    expect parties.rank(voter, options) == expected
+    expect batch[at] == expected
   }
+}
+
+test "a voter's parties in a batch don't depend on who came before" {
+  election = each_pair_of_kinds()
+  lineup = Lineup { count: 3, party_of: [2, 0, 2, 2, none, 2] }
+  options = PartyOptions { closest: each(1, 4) }
+  expect parties_of(election, lineup).rank_all(election.voters, options)
+    == election.voters.map(voter => {
+      plain_parties.ranking(election.form, election.field, lineup, voter, options)
+    })
+}
+
+test "a batch names the first voter whose answers don't fit" {
+  voters = [voter_a(), voter_of("453"), voter_of("41")]
+  expect town().rank_all(voters) fails BadVoter { voter: 1, problem: :off_scale(1) }
+  expect town().rank_all([]).is_empty()
 }
 
 test "reordering candidates and renumbering parties changes no rank" (
