@@ -2,7 +2,7 @@
 
 pub module
 
-part proofs/audit
+part party_sways, proofs/audit
 
 import parallel
 import ./compass { BadCandidate, BadVoter, Compass, Places, part_size, sheet_gives_scores }
@@ -11,6 +11,9 @@ import ./engine/leaders { Cutoff, reaching_is_placing }
 import ./engine/removal { Removals }
 import ./engine/scores { Scores }
 import ./engine/sheet { Sheet, block }
+import ./engine/slate { Slate }
+import ./engine/standings { Average }
+import ./parties { Parties }
 import ./proved { SwayCounts, TrialCounts, count_above, omitting }
 import ./questionnaire { Answer, Candidate, Questionnaire, Voter }
 import ./scale { Choice, Scale }
@@ -518,9 +521,7 @@ fn sway_part(
   claim terminates
 
   form = compass.questionnaire
-
-  // If every question had to be answered, then every remaining one has to be.
-  still_needed = max(min(form.min_answers, form.questions - 1), 1)
+  needed = still_needed(form)
   var sways = blank_sways(compass, proof_only(places)), removals = Removals.new(form.questions)
   var sheet = compass.table.blank_sheet(), scores = Scores.new(compass.table)
   for at in start..end {
@@ -534,8 +535,8 @@ fn sway_part(
       continue
     }
 
-    proof sheet_gives_sways(compass, voter, sheet, still_needed, places)
-    if sheet.answered - 1 < still_needed {
+    proof sheet_gives_sways(compass, voter, sheet, needed, places)
+    if sheet.answered - 1 < needed {
       count_unranked(sheet, edit sways)
     } else {
       scores.fill(compass.table, sheet)
@@ -547,6 +548,10 @@ fn sway_part(
 
   sways
 }
+
+// How many answers a voter needs once a question is removed. If every question had to be answered,
+// then every remaining one has to be.
+fn still_needed(form: Questionnaire) -> Int { max(min(form.min_answers, form.questions - 1), 1) }
 
 // Counts a voter who has no answer to spare.
 fn count_unranked(sheet: Sheet, edit sways: [Sway]) {

@@ -14,6 +14,16 @@ pub fn averages(slates: [Slate], sheet: Sheet) -> List<Average> {
   slates.map(slate => Average { total: slate.total(sheet), candidates: slate.members.size })
 }
 
+// There has to be one.
+pub inline fn highest(all: [Average]) -> Average {
+  var best = all[0]
+  for average in all[1..] {
+    if average.beats(best) { best = average }
+  }
+
+  best
+}
+
 // `at` is a position in the list of averages.
 pub data Standing { at: Size, rank: Size }
 

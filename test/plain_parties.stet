@@ -1,9 +1,10 @@
 // The slow and obvious version of parties. It calls none of the package's code.
+import compass/audit { PartyAudit, PartySway }
 import compass/parties {
   Member, PartyCount, PartyMatch, PartyOptions, PartyRanking, PartyReason, PartyReasons,
 }
 import compass/questionnaire { Candidate, Questionnaire, Voter }
-import ./plain
+import ./plain { Election }
 
 pub data Lineup { count: PartyCount, party_of: List<Int?> }
 
@@ -102,4 +103,46 @@ pub fn ranking(
     matches: matches.sorted_by(found => (found.rank, found.party)),
     best_possible: u32(best_possible),
   }
+}
+
+// Really removes the question from everyone's answers, and ranks the parties again.
+fn sway(election: Election, lineup: Lineup, question: Size) -> PartySway {
+  questions = max(election.form.questions - 1, 1)
+  min_answers = min(election.form.min_answers, questions)
+  form = Questionnaire { scale: election.form.scale, questions, min_answers }
+  zeros = List.filled(lineup.count, 0)
+  var field = copy election.field, counts = PartySway { question, gained: zeros, lost: zeros }
+  for edit candidate in field { _ = candidate.choices.remove(question) }
+  for voter in election.voters {
+    before = plain.scores(election.form, election.field, voter) else continue
+    var shorter = copy voter
+    _ = shorter.answers.remove(question)
+    after = plain.scores(form, field, shorter) else {
+      counts.unranked += 1
+      continue
+    }
+
+    (was, now) = (ranks(lineup, before), ranks(lineup, after))
+    for party in 0..lineup.count {
+      counts.gained[party] += Int(was[party] != 1 and now[party] == 1)
+      counts.lost[party] += Int(was[party] == 1 and now[party] != 1)
+    }
+  }
+
+  counts
+}
+
+pub fn audit_of(election: Election, lineup: Lineup) -> PartyAudit {
+  all_ranks = election.voters
+    .filter_map(voter => plain.scores(election.form, election.field, voter))
+    .map(all_scores => ranks(lineup, all_scores))
+  sways = List
+    .filled_by(election.form.questions, question => sway(election, lineup, question))
+    .sorted_by(found => {
+      net = List.filled_by(lineup.count, party => found.gained[party] - found.lost[party]).sorted()
+      (min(net[0], -net[net.size - 1]), -(found.gained + found.lost).sum(), found.question)
+    })
+
+  first = List.filled_by(lineup.count, party => all_ranks.count(own => own[party] == 1))
+  PartyAudit { voters: all_ranks.size, first, sways }
 }
