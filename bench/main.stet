@@ -3,12 +3,14 @@ import compass { Compass, Options }
 import random
 import compass/audit
 import compass/made_up { Population }
+import compass/parties { Parties }
 import compass/questionnaire { Candidate, Questionnaire }
 import compass/scale { Scale }
 import ../test/plain
 
 const questions = 30
 const candidates = 2500
+const party_count = 10
 const voter_count = 1_000_000
 const batch_size = 10_000
 
@@ -56,4 +58,12 @@ fn main() {
 
   time("fence-sitters", () => audit.fence_sitters(nation, voters).sum(sitter => sitter.trial.wins))
   time("question sway", () => audit.question_sway(nation, voters).sum(sway => sway.dropped))
+
+  party_of: List<Int?> = List.filled_by(candidates, candidate => candidate % party_count)
+  by_party = Parties.new(nation, party_count, party_of)
+  time("parties, with reasons", () => {
+    batches.sum(batch => by_party.rank_all(batch).sum(ranking => ranking?.matches[0].party else 0))
+  })
+
+  time("party sway", () => audit.party_sway(by_party, voters).sways[0].gained.sum())
 }

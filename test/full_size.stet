@@ -3,9 +3,11 @@ import compass { BadVoter, Compass, Options, Reason }
 import random
 import compass/audit
 import compass/made_up { Population }
+import compass/parties { Parties, PartyOptions }
 import compass/questionnaire { Candidate, QuestionCount, Questionnaire, Weight }
 import compass/scale { ChoiceCount, Scale }
 import ./plain { Election }
+import ./plain_parties { Lineup }
 
 data Shape { choices: ChoiceCount, questions: QuestionCount, candidates: Size, max_weight: Weight }
 data Mismatch { what: Text }
@@ -67,6 +69,35 @@ fn check_audit(election: Election) {
   check(audit.question_sway(tested, election.voters) == plain.sways(election, 10), "sways")
 }
 
+// The parties are of very different sizes, and the last has nobody.
+fn lineup_of(election: Election) -> Lineup {
+  var rng = random.new(8)
+  party_of: List<Int?> = election.field.map(_ => {
+    if rng.chance(0.05) { none } else { rng.below(1 + rng.below(10)) }
+  })
+
+  Lineup { count: 11, party_of }
+}
+
+fn parties_of(election: Election) -> Parties {
+  lineup = lineup_of(election)
+  Parties.new(Compass.new(election.form, election.field), lineup.count, lineup.party_of)
+}
+
+fn check_party_rankings(election: Election) {
+  lineup = lineup_of(election)
+  expected = election.voters.map(voter => {
+    plain_parties.ranking(election.form, election.field, lineup, voter, PartyOptions {})
+  })
+
+  check(parties_of(election).rank_all(election.voters) == expected, "parties")
+}
+
+fn check_party_audit(election: Election) {
+  expected = plain_parties.audit_of(election, lineup_of(election))
+  check(audit.party_sway(parties_of(election), election.voters) == expected, "the party audit")
+}
+
 // Only a built program shares a batch among threads, where a later part can fail first.
 fn check_large_batch(shape: Shape) {
   election = election_of(shape, 0)
@@ -76,12 +107,28 @@ fn check_large_batch(shape: Shape) {
   check(voters == plain.voters(election.form, election.field, population), "made-up voters")
   check(tested.rank_all(voters) == voters.map(voter => tested.rank(voter)), "a batch's rankings")
 
+  by_party = parties_of(election)
+  rankings = voters.map(voter => by_party.rank(voter))
+  check(by_party.rank_all(voters) == rankings, "a batch's parties")
+  firsts = List.filled_by(by_party.count, party => {
+    rankings.filter_map(ranking => ranking).count(ranking => {
+      ranking.matches.any(found => found.party == party and found.rank == 1)
+    })
+  })
+
+  check(audit.party_sway(by_party, voters).first == firsts, "a batch's first parties")
+
   first = 1263  // The last voter of a part.
   for at in first..voters.size { voters[at].answers.clear() }
   check(at_fault(() => tested.score_all(voters).size) == first, "the fault in scores")
   check(at_fault(() => tested.rank_all(voters).size) == first, "the fault in rankings")
   check(at_fault(() => audit.fence_sitters(tested, voters).size) == first, "the fault in trials")
   check(at_fault(() => audit.question_sway(tested, voters).size) == first, "the fault in sways")
+  check(at_fault(() => by_party.rank_all(voters).size) == first, "the fault in parties")
+  check(
+    at_fault(() => audit.party_sway(by_party, voters).first.size) == first,
+    "the fault in the party audit",
+  )
 }
 
 fn at_fault<E>(call: fn() -> Size fails BadVoter | E) -> Size? fails E {
@@ -104,6 +151,15 @@ fn main() {
   check_rankings(election_of(sliders, 100))
   check_audit(election_of(sliders, 20))
   check_rankings(
+    election_of(Shape { ..nation, questions: 65_535, candidates: 40, max_weight: 255 }, 3)
+  )
+
+  for shape in [nation, longer, sliders] {
+    check_party_rankings(election_of(shape, 100))
+    check_party_audit(election_of(shape, 100))
+  }
+
+  check_party_rankings(
     election_of(Shape { ..nation, questions: 65_535, candidates: 40, max_weight: 255 }, 3)
   )
 }
