@@ -1,5 +1,5 @@
 # compass
-A Stet package for an election questionnaire. It matches voters' answers to candidates, explains each match, and tells the editors whether the scoring favors fence-sitters and which questions sway the result. It does no input or output.
+A Stet package for an election questionnaire. It matches voters' answers to candidates and parties, and explains each match. It tells the editors whether the scoring favors fence-sitters, which questions sway the result, and which parties each question helps or hurts. It does no input or output.
 
 ## Using it
 Add this folder to your project with `stet add DIR vote/compass`.
@@ -8,6 +8,7 @@ Add this folder to your project with `stet add DIR vote/compass`.
 import vote/compass { Compass }
 import vote/compass/audit
 import vote/compass/made_up { Population }
+import vote/compass/parties { Parties }
 import vote/compass/questionnaire { Answer, Candidate, Questionnaire, Voter }
 import vote/compass/scale { Scale }
 
@@ -31,6 +32,18 @@ fn main() {
   }
 
   Console.print("question {audit.question_sway(town, voters, places: 1)[0].question} sways most")
+
+  by_party = Parties.new(town, 2, [0, 1])  // Each candidate's party, or none for an independent.
+  if by_party.rank(voter) is some(ranking) {
+    for found in ranking.matches {
+      Console.print("{found.rank}. party {found.party}, {found.total} from {found.candidates}")
+    }
+  }
+
+  for sway in audit.party_sway(by_party, voters).sways {
+    // A question hurts the parties that gain by its removal.
+    if sway.gained[0] > sway.lost[0] { Console.print("question {sway.question} hurts party 0") }
+  }
 }
 ```
 
@@ -47,14 +60,24 @@ demo/main.stet is a longer example, which also prints the reasons for each match
 | `audit.fence_sitters(compass, voters)` | How a candidate who answers in the middle, skips, or does both would fare |
 | `audit.try_candidates(compass, artificial, voters)` | The same for artificial candidates of your own |
 | `audit.question_sway(compass, voters)` | What removing each question would change, with the largest change first |
+| `Parties.new(compass, count, party_of)` | The compass with each candidate's party, or none for an independent |
+| Its `rank(voter)`, `rank_all(voters)` | The top 10 parties, each with its 3 closest candidates and its 3 main agreements, disagreements and unclear questions. `PartyOptions` changes all three numbers |
+| `audit.party_sway(parties, voters)` | How many voters put each party first, and how many each would gain and lose without each question |
 
 A score adds up the voter's weight times the scale's points, over the questions that both answered. Ranks go 1, 2, 2, 4, and a tie is never cut, so a top 10 may hold more than ten. A voter with too few answers gets `none`. Answers that don't fit the questionnaire make the call fail.
 
-Stet doesn't interpolate another package's records if they hold lists, so print the fields of a `Ranking` or a `Match`, or use `trace` while you debug.
+Stet doesn't interpolate another package's records if they hold lists, so print the fields of a ranking, a match or a party audit, or use `trace` while you debug.
 
-Choices, questions and candidates are counted from 0, and the package never sees a name. Tied candidates come in input order, so shuffle them before you show them. A scale has 2 to 256 choices, a weight is 1 to 255, and there can be 65,535 questions.
+Choices, questions, candidates and parties are counted from 0, and the package never sees a name. Tied candidates come in input order, so shuffle them before you show them. A scale has 2 to 256 choices, a weight is 1 to 255, and there can be 65,535 questions.
 
 An audit is only as realistic as its voters, and its verdict has no margin for chance. So use a large batch, try several values of `loyalty`, and read the counts. Give it the number of `places` that voters really heed. The default is 10, and in a smaller field everyone is recommended, so the verdict rests on wins and losses alone. A skip earns nothing, so if `middle_or_skip` is favored, that's for its middle answers.
+
+### Parties
+A party's score is the average of all its candidates' scores. You get it as their `total` and the number of `candidates`, and averages are compared exactly, so round one only to show it. A question is an agreement or a disagreement if more than half of all the party's candidates make it so, and is otherwise unclear. A reason's points are those of all its candidates together.
+
+**A question hurts the parties that gain by its removal.** The audit's `gained` counts the voters who would newly put a party first without the question, and `lost` those who no longer would. So the question hurts a party whose `gained` is above its `lost`, and helps one whose `lost` is higher. The question with the largest such difference comes first. A tie for first place counts for each party in it, so the gains and losses needn't balance.
+
+The audit fails as the others do, except that it fails with `audit.NoPartyCandidates` if no party has a candidate. Made-up voters lean toward candidates, so with any `loyalty`, a party with more candidates has more voters who lean its way.
 
 ## Speed
 Scoring puts a candidate in each vector lane, and batches use all cores. These times are for four cores of a 2.7 GHz Xeon with AVX-512, and vary by about a third between runs. To repeat them, build a file in bench/, as in `stet build bench/election.stet -o tmp/election`, and run it.
