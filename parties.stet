@@ -7,7 +7,7 @@ import ./compass { BadVoter, Compass, Places, part_size }
 import ./engine/leaders { Leader, Picked }
 import ./engine/scores { Scores }
 import ./engine/sheet { Sheet }
-import ./engine/slate { Slate }
+import ./engine/slate { Slate, are_in_range, are_slates }
 import ./engine/standings
 import ./questionnaire { BadAnswers, Voter }
 
@@ -22,6 +22,17 @@ BadParties is Shown {
       :wrong_size(size) => "each candidate needs a party or none, but there are {size} in all"
       :out_of_range(candidate) => "candidate {candidate}: there is no such party"
     }
+  }
+}
+
+// True if this is the first thing that's wrong with the list.
+pub spec fn BadParties.is_true_of(self, party_of: [Int?], candidates: Int, count: Int) -> Bool {
+  match self {
+    :wrong_size(size) => size == party_of.size and size != candidates
+    :out_of_range(at) => party_of.size == candidates
+      and party_of.get(at) is some(some(party))
+      and not (0 <= party < count)
+      and are_in_range(party_of[..at], count)
   }
 }
 
@@ -59,15 +70,23 @@ pub type Parties {
   pub readonly party_of: List<Int?>,      // By candidate. It's none for an independent.
   internal readonly slates: List<Slate>,  // The parties that have candidates, in number order.
 }
+  claim @party_of.size == @compass.candidates.size, are_in_range(@party_of, @count)
+  claim are_slates(@slates, @compass.questionnaire, @compass.candidates, @party_of, @count)
 
 // `party_of` has each candidate's party, counted from 0, or none for an independent.
 pub fn Parties.new(take compass: Compass, count: PartyCount, take party_of: List<Int?>) -> Parties
     fails BadParties {
+  claim succeeds == (party_of.size == compass.candidates.size and are_in_range(party_of, count))
+  claim if fails problem { problem.is_true_of(party_of, compass.candidates.size, count) }
+  claim if succeeds {
+    identical(result.compass, compass) and result.count == count and result.party_of == party_of
+  }
+
   if party_of.size != compass.candidates.size { fail :wrong_size(party_of.size) }
   stray = party_of.find_where(entry => entry is some(party) and not (0 <= party < count))
   if stray is some(candidate) { fail :out_of_range(candidate) }
 
-  slates = slate.group(compass.questionnaire, compass.candidates, party_of)
+  slates = slate.group(compass.questionnaire, compass.candidates, party_of, proof_only(count))
   Parties { compass, count, party_of, slates }
 }
 

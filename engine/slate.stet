@@ -1,5 +1,6 @@
 // Treats a party's candidates as one. A score is a sum over the questions, so a party's total can
 // be too, and then it takes no longer to work out for a large party than for a small one.
+import ../proved_parties
 import ../questionnaire { Candidate, Questionnaire }
 import ../scale { Choice, Scale }
 import ./sheet { Sheet, table_size }
@@ -22,21 +23,73 @@ pub data PartyReasons {
 pub type Slate {
   pub readonly party: Size,
   pub readonly members: List<Size>,  // Their positions in the field, in order.
-  questions: Size,
+  pub readonly questions: Size,
   choices: Size,
   // Both are by question and then by the voter's choice.
   points: List<Int>,  // What the candidates earn together, before the weight.
   stances: List<Stance>,
+  pub readonly scale: ProofOnly<Scale>,
+  pub readonly field: ProofOnly<List<Candidate>>,
+}
+
+pub spec fn are_in_range(party_of: [Int?], count: Int) -> Bool {
+  every entry in party_of {
+    if entry is some(party) { 0 <= party < count }
+  }
+}
+
+pub spec fn are_slates(
+  slates: [Slate],
+  form: Questionnaire,
+  field: [Candidate],
+  party_of: [Int?],
+  count: Int,
+) -> Bool {
+  running = proved_parties.running(party_of, count)
+  slates.size == running.size and every at, slate in slates {
+    slate.party == running[at]
+      and slate.members == proved_parties.members(party_of, slate.party)
+      and slate.scale == form.scale
+      and slate.questions == form.questions
+      and slate.field == field
+  }
+}
+
+spec fn members_before(party_of: [Int?], party: Int, end: Int) -> [Int] {
+  range_list(0, end).filter(at => (party_of.get(at) else none) == party)
 }
 
 // Returns a slate for each party that has candidates, in number order. The others take no room.
-pub fn group(form: Questionnaire, field: [Candidate], party_of: [Int?]) -> List<Slate> {
+pub fn group(
+  form: Questionnaire,
+  field: [Candidate],
+  party_of: [Int?],
+  count: ProofOnly<Size>,
+) -> List<Slate> {
+  proved require party_of.size == field.size, are_in_range(party_of, count)
+  proved require every candidate in field { form.fits_candidate(candidate) }
+  claim are_slates(result, form, field, party_of, count)
+
   var members = Map<Int, List<Size>>()
   for candidate, entry in party_of {
+    invariant every party, found in members {
+      0 <= party < count and found.size > 0 and found == members_before(party_of, party, candidate)
+    }
+
+    invariant every party in 0..count {
+      members.has(party) or members_before(party_of, party, candidate).size == 0
+    }
+
     if entry is some(party) { members.get_or_insert(party, []).push(candidate) }
   }
 
-  members.keys().sorted().map(party => Slate.new(form, field, party, members[party]))
+  running = members.keys().sorted()
+  prove every party in 0..count {
+    members_before(party_of, party, party_of.size) == proved_parties.members(party_of, party)
+  }
+
+  proof same_members_sorted(running, proved_parties.running(party_of, count), (a, b) => a < b)
+  running.map(party => Slate.new(form, field, party, members[party]))
 }
 
 fn Slate.new(
@@ -45,6 +98,9 @@ fn Slate.new(
   party: Size,
   take members: List<Size>,
 ) -> Slate {
+  claim result.party == party, result.members == members, result.questions == form.questions
+  claim result.scale == form.scale, result.field == field
+
   (questions, choices) = (form.questions, form.scale.choices)
   points = List.filled_by(table_size(questions, choices), cell => {
     joint_points(form.scale, field, members, cell / choices, u8(cell % choices))
@@ -54,7 +110,16 @@ fn Slate.new(
     joint_stance(form.scale, field, members, cell / choices, u8(cell % choices))
   })
 
-  Slate { party, members, questions, choices, points, stances }
+  Slate {
+    party,
+    members,
+    questions,
+    choices,
+    points,
+    stances,
+    scale: proof_only(form.scale),
+    field: proof_only(field),
+  }
 }
 
 fn joint_points(
