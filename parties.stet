@@ -2,13 +2,17 @@
 
 pub module
 
+part proofs/parties
+
 import parallel
-import ./compass { BadVoter, Compass, Places, part_size }
+import ./compass { BadVoter, Compass, Places, part_size, sheet_gives_scores }
 import ./engine/leaders { Leader, Picked }
 import ./engine/scores { Scores }
 import ./engine/sheet { Sheet }
 import ./engine/slate { Slate, are_in_range, are_slates }
-import ./engine/standings
+import ./engine/standings { Average, Standing }
+import ./proved
+import ./proved_parties
 import ./questionnaire { BadAnswers, Voter }
 
 pub type PartyCount = Size where it >= 1
@@ -93,12 +97,64 @@ pub fn Parties.new(take compass: Compass, count: PartyCount, take party_of: List
 // Returns the voter's best parties, or none for too few answers.
 pub fn Parties.rank(self, voter: Voter, options: PartyOptions = PartyOptions {}) -> PartyRanking?
     fails BadAnswers {
+  spec form = @compass.questionnaire
+
+  claim succeeds == form.fits_voter(voter)
+  claim if fails problem { form.is_problem(voter.choices(), problem) }
+  claim if succeeds { (result is none) == form.is_too_few(voter) }
+  claim if succeeds { @is_ranking(voter, options, result) }
+
   var sheet = @compass.table.blank_sheet()
   sheet.read(@compass.questionnaire, voter)
   if sheet.answered < @compass.questionnaire.min_answers { return none }
 
   var desk = Desk.new(self)
-  desk.rank(self, sheet, options)
+  desk.rank(self, sheet, options, proof_only(voter))
+}
+
+// The voter's score for every candidate.
+pub spec fn Parties.scores(self, voter: Voter) -> [Int] {
+  proved.scores(@compass.questionnaire.scale, voter, @compass.candidates)
+}
+
+// True if `ranking` is what this voter has to be given.
+pub spec fn Parties.is_ranking(
+  self,
+  voter: Voter,
+  options: PartyOptions,
+  ranking: PartyRanking?,
+) -> Bool {
+  opaque
+  form = @compass.questionnaire
+  found = ranking else return form.is_too_few(voter)
+  not form.is_too_few(voter)
+    and found.best_possible == voter.answers.sum(entry => proved.at_stake(form.scale, entry))
+    and @are_best(@scores(voter), options.places, found.matches)
+}
+
+// True if `matches` has every party that has candidates and is within the places, and no other,
+// with its own total and rank. The order is strict, so none comes twice.
+pub spec fn Parties.are_best(self, all: [Int], places: Int, matches: [PartyMatch]) -> Bool {
+  (every found in matches {
+    found.party < @count
+      and found.candidates == proved_parties.size(@party_of, found.party)
+      and found.candidates > 0
+      and found.total == proved_parties.total(@party_of, all, found.party)
+      and found.rank == proved_parties.rank(@party_of, @count, all, found.party)
+      and found.rank <= places
+  })
+    and (every party in proved_parties.running(@party_of, @count) {
+      if proved_parties.rank(@party_of, @count, all, party) <= places {
+        any found in matches { found.party == party }
+      }
+    })
+    and every j, later in matches {
+      every earlier in matches[..j] {
+        not proved_parties.outscores(@party_of, all, later.party, earlier.party)
+          and (proved_parties.outscores(@party_of, all, earlier.party, later.party)
+            or earlier.party < later.party)
+      }
+    }
 }
 
 // Ranks a batch on all cores.
@@ -107,10 +163,23 @@ pub fn Parties.rank_all(
   voters: [Voter],
   options: PartyOptions = PartyOptions {},
 ) -> List<PartyRanking?> fails BadVoter {
+  claim succeeds == @compass.fits(voters, 0, voters.size)
+  claim if fails fault { @compass.is_first_fault(voters, 0, voters.size, fault) }
+  claim if succeeds {
+    result.size == voters.size
+      and every at, voter in voters { @is_ranking(voter, options, result[at]) }
+  }
+
   size = part_size(voters)
   var all = List<PartyRanking?>.filled(voters.size, none)
   var faults = List<BadVoter?>.filled(voters.size.ceil_div(size), none)
   parallel.each_index(faults.size, part => {
+    spec done = min(part * size, voters.size)
+
+    invariant if @compass.fits(voters, 0, done) {
+      every at in 0..done { @is_ranking(voters[at], options, all[at]) }
+    }
+
     @rank_part(voters, part * size, options, edit all.chunk_up_to(part, size)) catch fault {
       faults[part] = fault
     }
@@ -129,10 +198,22 @@ fn Parties.rank_part(
 ) fails BadVoter {
   require start + part.size <= voters.size
 
+  claim part.size == old part.size
+  claim succeeds == @compass.fits(voters, start, start + part.size)
+  claim if fails fault {
+    @compass.is_first_fault(voters, start, start + part.size, fault)
+  }
+
+  claim if succeeds {
+    every at, ranking in part { @is_ranking(voters[start + at], options, ranking) }
+  }
+
   var sheet = @compass.table.blank_sheet(), desk = Desk.new(self)
   for at in 0..part.size {
+    invariant every done in 0..at { @is_ranking(voters[start + done], options, part[done]) }
+
     if @compass.read_voter(voters, start + at, edit sheet) {
-      part[at] = desk.rank(self, sheet, options)
+      part[at] = desk.rank(self, sheet, options, proof_only(voters[start + at]))
     } else {
       part[at] = none
     }
@@ -150,13 +231,28 @@ fn Desk.new(parties: Parties) -> Desk {
   }
 }
 
-fn Desk.rank(edit self, parties: Parties, sheet: Sheet, options: PartyOptions) -> PartyRanking {
+fn Desk.rank(
+  edit self,
+  parties: Parties,
+  sheet: Sheet,
+  options: PartyOptions,
+  voter: ProofOnly<Voter>,
+) -> PartyRanking {
+  spec form = parties.compass.questionnaire
+
+  proved require @everyone.is_for(parties.compass.table), sheet.holds(form.scale, voter)
+  proved require form.fits_voter(voter), not form.is_too_few(voter)
+  claim @everyone.is_for(parties.compass.table), parties.is_ranking(voter, options, result)
+
+  proof slates_give_totals(parties, voter, sheet)
   @everyone.fill(parties.compass.table, sheet)
   averages = standings.averages(parties.slates, sheet)
   listed = standings.find(averages, options.places)
   var matches = List<PartyMatch>()
   matches.reserve_exact(listed.size)
-  for standing in listed {
+  for done, standing in listed {
+    invariant parties.are_of(matches, listed[..done], averages)
+
     (slate, average) = (parties.slates[standing.at], averages[standing.at])
     matches.push(PartyMatch {
       party: slate.party,
@@ -168,6 +264,14 @@ fn Desk.rank(edit self, parties: Parties, sheet: Sheet, options: PartyOptions) -
     })
   }
 
+  proof standings_are_best(
+    parties,
+    parties.scores(voter),
+    options.places,
+    averages,
+    listed,
+    matches,
+  )
   PartyRanking { matches, best_possible: sheet.best_possible }
 }
 

@@ -1,5 +1,8 @@
 // What a party's score and rank mean, in terms of its candidates' scores in proved.stet. Nothing
 // here is built into a program. party_laws.stet has the laws that follow.
+import ./proved
+import ./questionnaire { Candidate }
+import ./scale { Choice, Scale }
 
 // The positions of a party's candidates.
 pub spec fn members(party_of: [Int?], party: Int) -> [Int] {
@@ -33,4 +36,36 @@ pub spec fn running(party_of: [Int?], count: Int) -> [Int] {
   }
 
   range_list(0, count).filter(party => size(party_of, party) > 0)
+}
+
+// `all` is one voter's score for every candidate.
+pub spec fn total(party_of: [Int?], all: [Int], party: Int) -> Int {
+  members(party_of, party).sum(at => all.get(at) else 0)
+}
+
+// True if `a` has a higher average than `b`. It's false if either has no candidates.
+pub spec fn outscores(party_of: [Int?], all: [Int], a: Int, b: Int) -> Bool {
+  total(party_of, all, a) * size(party_of, b) > total(party_of, all, b) * size(party_of, a)
+}
+
+// Tied parties share the best of their places, as in 1, 2, 2, 4.
+pub spec fn rank(party_of: [Int?], count: Int, all: [Int], party: Int) -> Int {
+  1 + running(party_of, count).count(other => outscores(party_of, all, other, party))
+}
+
+// What a party's candidates together earn on a question from a voter who chose `mine`, before the
+// weight. `own` is their positions in the field.
+pub spec fn joint_points(
+  scale: Scale,
+  field: [Candidate],
+  own: [Int],
+  question: Int,
+  mine: Int,
+) -> Int {
+  own.sum(at => proved.points(scale, mine, choice_of(field, at, question)))
+}
+
+pub spec fn choice_of(field: [Candidate], at: Int, question: Int) -> Choice? {
+  candidate = field.get(at) else return none
+  candidate.choices.get(question) else none
 }

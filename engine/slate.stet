@@ -1,9 +1,12 @@
 // Treats a party's candidates as one. A score is a sum over the questions, so a party's total can
 // be too, and then it takes no longer to work out for a large party than for a small one.
+part proofs/slate
+
+import ../proved
 import ../proved_parties
 import ../questionnaire { Candidate, Questionnaire }
 import ../scale { Choice, Scale }
-import ./sheet { Sheet, table_size }
+import ./sheet { Sheet, choices_at, is_on_scale, table_size }
 
 // What more than half of a party's candidates say to a voter's answer.
 pub type Stance = agreement | disagreement | unclear
@@ -31,6 +34,19 @@ pub type Slate {
   pub readonly scale: ProofOnly<Scale>,
   pub readonly field: ProofOnly<List<Candidate>>,
 }
+  claim @members.size > 0, @choices == @scale.choices, @points.size == @questions * @choices
+  claim has_points(@points, @scale, @field, @members)
+
+pub spec fn Slate.takes(self, sheet: Sheet) -> Bool { sheet.is_filled(@scale, @questions) }
+
+pub spec fn Slate.joint_earned(self, sheet: Sheet, question: Int) -> Int {
+  @members.sum(at => sheet.earned(@scale, choices_at(@field, at), question))
+}
+
+// What the candidates have earned together before the question `end`.
+pub spec fn Slate.subtotal(self, sheet: Sheet, end: Int) -> Int {
+  @members.sum(at => sheet.subtotal(@scale, choices_at(@field, at), end))
+}
 
 pub spec fn are_in_range(party_of: [Int?], count: Int) -> Bool {
   every entry in party_of {
@@ -53,10 +69,6 @@ pub spec fn are_slates(
       and slate.questions == form.questions
       and slate.field == field
   }
-}
-
-spec fn members_before(party_of: [Int?], party: Int, end: Int) -> [Int] {
-  range_list(0, end).filter(at => (party_of.get(at) else none) == party)
 }
 
 // Returns a slate for each party that has candidates, in number order. The others take no room.
@@ -98,6 +110,7 @@ fn Slate.new(
   party: Size,
   take members: List<Size>,
 ) -> Slate {
+  proved require members.size > 0, are_in(field, members, form.scale, form.questions)
   claim result.party == party, result.members == members, result.questions == form.questions
   claim result.scale == form.scale, result.field == field
 
@@ -129,6 +142,9 @@ fn joint_points(
   question: Size,
   mine: Choice,
 ) -> Int {
+  proved require mine < scale.choices, is_on_scale(field, scale)
+  claim result == proved_parties.joint_points(scale, field, members, question, mine)
+
   members.sum(at => Int(scale.points(mine, field[at].choices[question])))
 }
 
@@ -158,18 +174,33 @@ fn joint_stance(
 
 // What the candidates together earn on one question.
 pub inline fn Slate.earned(self, sheet: Sheet, question: Size) -> Int {
+  proved require @takes(sheet), question < @questions
+  claim result == @joint_earned(sheet, question)
+
+  proof cell_is_right(self, question, sheet.choices[question])
+  proof weight_scales_points(self, sheet, question)
   Int(sheet.weights[question]) * @points[question * @choices + sheet.choices[question]]
 }
 
 // The sum of the candidates' scores.
 pub fn Slate.total(self, sheet: Sheet) -> Int {
+  proved require @takes(sheet)
+  claim result == @subtotal(sheet, @questions)
+
   var total = 0
-  for question in 0..@questions { total += @earned(sheet, question) }
+  for question in 0..@questions {
+    invariant total == @subtotal(sheet, question)
+
+    total += @earned(sheet, question)
+  }
+
   total
 }
 
 // Returns at most `limit` reasons of each kind. `all` is only a place to work in.
 pub fn Slate.explain(self, sheet: Sheet, limit: Size, edit all: List<PartyReason>) -> PartyReasons {
+  proved require @takes(sheet)
+
   if limit == 0 { return PartyReasons {} }
 
   PartyReasons {
@@ -186,6 +217,8 @@ fn Slate.main_reasons(
   limit: Size,
   edit all: List<PartyReason>,
 ) -> List<PartyReason> {
+  proved require @takes(sheet)
+
   all.clear()
   for question in 0..@questions {
     stance = @stances[question * @choices + sheet.choices[question]]
@@ -199,6 +232,8 @@ fn Slate.main_reasons(
 }
 
 inline fn Slate.reason_points(self, sheet: Sheet, question: Size, kind: Stance) -> Int {
+  proved require @takes(sheet), question < @questions
+
   earned = @earned(sheet, question)
   if kind is :agreement { earned } else { @members.size * sheet.most[question] - earned }
 }

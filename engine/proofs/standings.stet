@@ -1,0 +1,62 @@
+// Why sorting by exact averages gives the ranks.
+part of standings
+
+// Whatever comes between two averages is above the lower or below the higher.
+pub proof fn averages_are_ordered(a: Average, b: Average, c: Average) {
+  require a.candidates > 0, b.candidates > 0, c.candidates > 0, a.is_above(c)
+
+  claim a.is_above(b) or b.is_above(c)
+
+  scaling_keeps_order(a.total * c.candidates, c.total * a.candidates, b.candidates)
+  scaling_keeps_order(a.total * b.candidates, b.total * a.candidates, c.candidates)
+  scaling_keeps_order(b.total * c.candidates, c.total * b.candidates, a.candidates)
+}
+
+proof fn all_are_ordered(all: [Average]) {
+  require have_candidates(all)
+
+  claim every a in all {
+    every b in all {
+      every c in all { not a.is_above(c) or a.is_above(b) or b.is_above(c) }
+    }
+  } by {
+    if a.is_above(c) { averages_are_ordered(a, b, c) }
+  }
+}
+
+// True if `order` has each position once, with the best average first, and tied ones in order.
+spec fn is_best_first(order: [Size], all: [Average]) -> Bool {
+  is_permutation(order, range_list(0, all.size))
+    and order.size == all.size
+    and (every at in order { at < all.size })
+    and every j in 0..order.size {
+      every i in 0..j { is_before(all, order[i], order[j]) }
+    }
+}
+
+// The first of those who tie comes after all who beat them, and the rest share that rank.
+proof fn sorted_ranks(order: [Size], all: [Average], position: Int) {
+  require have_candidates(all), is_best_first(order, all), 0 <= position < order.size
+
+  spec own = all[order[position]]
+
+  claim rank_of(all, own)
+    == if position == 0 or all[order[position - 1]].is_above(own) {
+      position + 1
+    } else {
+      rank_of(all, all[order[position - 1]])
+    }
+
+  claim every later in order[position..] { rank_of(all, all[later]) >= rank_of(all, own) }
+
+  all_are_ordered(all)
+  prove all.count(other => other.is_above(own))
+    == range_list(0, all.size).count(at => all.get(at) is some(other) and other.is_above(own))
+  prove all.count(other => other.is_above(own))
+    == order.count(at => all.get(at) is some(other) and other.is_above(own))
+  if position == 0 or all[order[position - 1]].is_above(own) {
+    prove order[..position].count(at => all.get(at) is some(other) and other.is_above(own))
+      == position
+    prove order[position..].count(at => all.get(at) is some(other) and other.is_above(own)) == 0
+  }
+}
