@@ -9,7 +9,7 @@ import ./compass { BadVoter, Compass, Places, part_size, sheet_gives_scores }
 import ./engine/leaders { Leader, Picked }
 import ./engine/scores { Scores }
 import ./engine/sheet { Sheet }
-import ./engine/slate { Slate, are_in_range, are_slates }
+import ./engine/slate { Slate, are_in_range, are_slates, explains }
 import ./engine/standings { Average, Standing }
 import ./proved
 import ./proved_parties
@@ -130,6 +130,45 @@ pub spec fn Parties.is_ranking(
   not form.is_too_few(voter)
     and found.best_possible == voter.answers.sum(entry => proved.at_stake(form.scale, entry))
     and @are_best(@scores(voter), options.places, found.matches)
+    and every entry in found.matches { @has_details(voter, options, entry) }
+}
+
+pub spec fn Parties.has_details(
+  self,
+  voter: Voter,
+  options: PartyOptions,
+  found: PartyMatch,
+) -> Bool {
+  (scale, own) = (@compass.questionnaire.scale, proved_parties.members(@party_of, found.party))
+  @are_closest(@scores(voter), found.party, options.closest, found.closest)
+    and explains(found.reasons, scale, voter, @compass.candidates, own, options.reasons)
+}
+
+// True if `closest` has the party's candidates who are within the places and nobody else, with
+// their own score and rank, once each and best first.
+pub spec fn Parties.are_closest(
+  self,
+  all: [Int],
+  party: Int,
+  places: Int,
+  closest: [Member],
+) -> Bool {
+  opaque
+  (every member in closest {
+    @party_of.get(member.candidate) is some(some(theirs))
+      and theirs == party
+      and all.get(member.candidate) == member.score
+      and member.rank == proved_parties.rank_within(@party_of, all, party, member.score)
+      and member.rank <= places
+  })
+    and (every at in proved_parties.members(@party_of, party) {
+      if proved_parties.rank_within(@party_of, all, party, all.get(at) else 0) <= places {
+        any member in closest { member.candidate == at }
+      }
+    })
+    and every j in 0..closest.size {
+      every i in 0..j { closest[i].is_before(closest[j]) }
+    }
 }
 
 // True if `matches` has every party that has candidates and is within the places, and no other,
@@ -244,6 +283,7 @@ fn Desk.rank(
   proved require form.fits_voter(voter), not form.is_too_few(voter)
   claim @everyone.is_for(parties.compass.table), parties.is_ranking(voter, options, result)
 
+  proof sheet_gives_scores(parties.compass, voter, sheet)
   proof slates_give_totals(parties, voter, sheet)
   @everyone.fill(parties.compass.table, sheet)
   averages = standings.averages(parties.slates, sheet)
@@ -252,6 +292,10 @@ fn Desk.rank(
   matches.reserve_exact(listed.size)
   for done, standing in listed {
     invariant parties.are_of(matches, listed[..done], averages)
+    invariant every found in matches { parties.has_details(voter, options, found) }
+    invariant @everyone.is_for(parties.compass.table),
+      @everyone.is_filled(),
+      @everyone.all == parties.scores(voter)
 
     (slate, average) = (parties.slates[standing.at], averages[standing.at])
     matches.push(PartyMatch {
@@ -259,8 +303,8 @@ fn Desk.rank(
       rank: standing.rank,
       total: average.total,
       candidates: average.candidates,
-      closest: @closest(slate, options.closest),
-      reasons: slate.explain(sheet, options.reasons, edit @reasons),
+      closest: @closest(slate, options.closest, proof_only(parties)),
+      reasons: slate.explain(sheet, options.reasons, edit @reasons, voter),
     })
   }
 
@@ -275,10 +319,22 @@ fn Desk.rank(
   PartyRanking { matches, best_possible: sheet.best_possible }
 }
 
-fn Desk.closest(edit self, slate: Slate, places: Places) -> List<Member> {
+fn Desk.closest(
+  edit self,
+  slate: Slate,
+  places: Places,
+  parties: ProofOnly<Parties>,
+) -> List<Member> {
+  proved require @everyone.is_filled(), @everyone.size == parties.party_of.size
+  proved require slate.members == proved_parties.members(parties.party_of, slate.party)
+  claim parties.are_closest(@everyone.all, slate.party, places, result)
+  claim identical(@everyone, old @everyone)
+
   @members.select(@everyone, slate.members)
   var found = List<Member>()
   leaders.find(@members, places, edit @picked, edit found)
+  spec within = found
   for edit member in found { member.candidate = slate.members[member.candidate] }
+  proof leaders_are_closest(parties, @everyone.all, slate, places, within, found)
   found
 }

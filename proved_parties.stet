@@ -1,7 +1,8 @@
 // What a party's score and rank mean, in terms of its candidates' scores in proved.stet. Nothing
 // here is built into a program. party_laws.stet has the laws that follow.
+import ./engine/slate { Stance }
 import ./proved
-import ./questionnaire { Candidate }
+import ./questionnaire { Candidate, Voter }
 import ./scale { Choice, Scale }
 
 // The positions of a party's candidates.
@@ -68,4 +69,64 @@ pub spec fn joint_points(
 pub spec fn choice_of(field: [Candidate], at: Int, question: Int) -> Choice? {
   candidate = field.get(at) else return none
   candidate.choices.get(question) else none
+}
+
+// The rank among a party's candidates of one who has this score.
+pub spec fn rank_within(party_of: [Int?], all: [Int], party: Int, score: Int) -> Int {
+  1 + members(party_of, party).count(at => (all.get(at) else 0) > score)
+}
+
+// What more than half of the candidates at the positions `own` say to a voter who chose `mine`.
+pub spec fn stance(
+  scale: Scale,
+  field: [Candidate],
+  own: [Int],
+  question: Int,
+  mine: Int,
+) -> Stance {
+  agree = own.count(at => proved.kind_of(scale, mine, choice_of(field, at, question)) is :agreement)
+  disagree =
+    own.count(at => proved.kind_of(scale, mine, choice_of(field, at, question)) is :disagreement)
+  if 2 * agree > own.size {
+    :agreement
+  } else if 2 * disagree > own.size {
+    :disagreement
+  } else {
+    :unclear
+  }
+}
+
+// A question's points as a reason of this kind, or none if it isn't one. An agreement counts for
+// what the candidates earned, and the others for what they lost.
+pub spec fn reason(
+  scale: Scale,
+  voter: Voter,
+  field: [Candidate],
+  own: [Int],
+  kind: Stance,
+  question: Int,
+) -> Int? {
+  given = (voter.answers.get(question) else none) else return none
+  if stance(scale, field, own, question, given.choice) != kind { return none }
+
+  won = own.sum(at => proved.earned(scale, given, choice_of(field, at, question)))
+  if kind is :agreement { won } else { own.size * proved.at_stake(scale, given) - won }
+}
+
+pub spec fn reasons(
+  scale: Scale,
+  voter: Voter,
+  field: [Candidate],
+  own: [Int],
+  kind: Stance,
+) -> [Int?] {
+  opaque
+
+  claim result.size == voter.answers.size
+  claim every question, points in result {
+    points == reason(scale, voter, field, own, kind, question)
+  }
+
+  range_list(0, voter.answers.size)
+    .map(question => reason(scale, voter, field, own, kind, question))
 }

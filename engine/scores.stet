@@ -3,6 +3,7 @@ part proofs/scores
 
 import cpu/simd512
 import ./lane { Lane }
+import ./leaders { scores_of }
 import ./pairs { Lookup, PairTable, full, lanes }
 import ./points { PointsTable }
 import ./sheet { Sheet, choices_at, earns_at_most, skips_add_nothing }
@@ -90,6 +91,10 @@ pub fn Scores.empty() -> Scores { Scores { size: 0, narrow: [], lookups: [] } }
 
 // Takes the scores of some of the candidates, in the order given, as if there were no others.
 pub fn Scores.select(edit self, everyone: Scores, candidates: [Size]) {
+  proved require everyone.is_filled(), every at in candidates { at < everyone.size }
+  claim @is_filled(), @all == scores_of(everyone.all, candidates)
+
+  @all = proof_only(scores_of(everyone.all, candidates))
   (@size, @is_narrow) = (candidates.size, everyone.is_narrow)
   @best = if @is_narrow {
     gather(everyone.narrow, candidates, edit @narrow)
@@ -100,6 +105,15 @@ pub fn Scores.select(edit self, everyone: Scores, candidates: [Size]) {
 
 // Returns the highest of them.
 simd fn gather<T: Lane>(scores: [T], candidates: [Size], edit found: List<T>) -> u32 {
+  proved require every at in candidates { at < scores.size }
+  claim found.size == candidates.size.round_up(lanes)
+  claim every at, lane in found {
+    lane.score() == if at < candidates.size { scores[candidates[at]].score() } else { 0 }
+  }
+
+  claim every lane in found { lane.score() <= result }
+  claim result == 0 or any lane in found { lane.score() == result }
+
   found.clear()
   found.grow_by(candidates.size.round_up(lanes), T.from_score(0))
   edit own = found[..candidates.size]

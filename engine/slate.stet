@@ -4,7 +4,7 @@ part proofs/slate
 
 import ../proved
 import ../proved_parties
-import ../questionnaire { Candidate, Questionnaire }
+import ../questionnaire { Candidate, Questionnaire, Voter }
 import ../scale { Choice, Scale }
 import ./sheet { Sheet, choices_at, is_on_scale, table_size }
 
@@ -36,6 +36,7 @@ pub type Slate {
 }
   claim @members.size > 0, @choices == @scale.choices, @points.size == @questions * @choices
   claim has_points(@points, @scale, @field, @members)
+  claim @stances.size == @points.size, has_stances(@stances, @scale, @field, @members)
 
 pub spec fn Slate.takes(self, sheet: Sheet) -> Bool { sheet.is_filled(@scale, @questions) }
 
@@ -155,6 +156,9 @@ fn joint_stance(
   question: Size,
   mine: Choice,
 ) -> Stance {
+  proved require mine < scale.choices, is_on_scale(field, scale)
+  claim result == proved_parties.stance(scale, field, members, question, mine)
+
   agree = members.count(at => {
     field[at].choices[question] is some(theirs) and scale.is_same_side(mine, theirs)
   })
@@ -197,16 +201,63 @@ pub fn Slate.total(self, sheet: Sheet) -> Int {
   total
 }
 
+pub spec fn PartyReason.beats(self, question: Int, points: Int) -> Bool {
+  @points > points or (@points == points and @question < question)
+}
+
+// True if `found` has the best `limit` of the `offered` reasons in order, or all if they're fewer.
+pub spec fn are_main(found: [PartyReason], offered: [Int?], limit: Int) -> Bool {
+  found.size <= limit
+    and (every reason in found {
+      offered.get(reason.question) is some(some(points)) and points == reason.points
+    })
+    and (every j in 0..found.size {
+      every i in 0..j { found[i].beats(found[j].question, found[j].points) }
+    })
+    and every question, entry in offered {
+      if entry is some(points) {
+        (any reason in found { reason.question == question })
+          or (found.size == limit and every reason in found { reason.beats(question, points) })
+      }
+    }
+}
+
+// The same for all three kinds, for the candidates at the positions `own`.
+pub spec fn explains(
+  why: PartyReasons,
+  scale: Scale,
+  voter: Voter,
+  field: [Candidate],
+  own: [Int],
+  limit: Int,
+) -> Bool {
+  opaque
+  are_main(why.agreements, proved_parties.reasons(scale, voter, field, own, :agreement), limit)
+    and are_main(
+      why.disagreements,
+      proved_parties.reasons(scale, voter, field, own, :disagreement),
+      limit,
+    )
+    and are_main(why.unclear, proved_parties.reasons(scale, voter, field, own, :unclear), limit)
+}
+
 // Returns at most `limit` reasons of each kind. `all` is only a place to work in.
-pub fn Slate.explain(self, sheet: Sheet, limit: Size, edit all: List<PartyReason>) -> PartyReasons {
-  proved require @takes(sheet)
+pub fn Slate.explain(
+  self,
+  sheet: Sheet,
+  limit: Size,
+  edit all: List<PartyReason>,
+  voter: ProofOnly<Voter>,
+) -> PartyReasons {
+  proved require sheet.holds(@scale, voter), voter.answers.size == @questions
+  claim explains(result, @scale, voter, @field, @members, limit)
 
   if limit == 0 { return PartyReasons {} }
 
   PartyReasons {
-    agreements: @main_reasons(sheet, :agreement, limit, edit all),
-    disagreements: @main_reasons(sheet, :disagreement, limit, edit all),
-    unclear: @main_reasons(sheet, :unclear, limit, edit all),
+    agreements: @main_reasons(sheet, :agreement, limit, edit all, voter),
+    disagreements: @main_reasons(sheet, :disagreement, limit, edit all, voter),
+    unclear: @main_reasons(sheet, :unclear, limit, edit all, voter),
   }
 }
 
@@ -216,11 +267,17 @@ fn Slate.main_reasons(
   kind: Stance,
   limit: Size,
   edit all: List<PartyReason>,
+  voter: ProofOnly<Voter>,
 ) -> List<PartyReason> {
-  proved require @takes(sheet)
+  proved require sheet.holds(@scale, voter), voter.answers.size == @questions
+  claim are_main(result, @offers(voter, kind), limit)
 
   all.clear()
   for question in 0..@questions {
+    invariant are_offered(all, @offers(voter, kind), question)
+
+    proof cell_is_right(self, question, sheet.choices[question])
+    proof sheet_gives_reason(self, sheet, voter, kind, question)
     stance = @stances[question * @choices + sheet.choices[question]]
     if sheet.weights[question] > 0 and stance == kind {
       all.push(PartyReason { question, points: @reason_points(sheet, question, kind) })
@@ -228,11 +285,16 @@ fn Slate.main_reasons(
   }
 
   all.sort_by_int(reason => -reason.points)
+  prove every j in 0..all.size {
+    every i in 0..j { all[i].beats(all[j].question, all[j].points) }
+  }
+
   copy all.first_items(limit)
 }
 
 inline fn Slate.reason_points(self, sheet: Sheet, question: Size, kind: Stance) -> Int {
   proved require @takes(sheet), question < @questions
+  claim result == @points_as(sheet, question, kind)
 
   earned = @earned(sheet, question)
   if kind is :agreement { earned } else { @members.size * sheet.most[question] - earned }
