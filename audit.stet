@@ -2,7 +2,7 @@
 
 pub module
 
-part party_sways, proofs/audit
+part party_sways, proofs/audit, proofs/party_sways
 
 import parallel
 import ./compass { BadCandidate, BadVoter, Compass, Places, part_size, sheet_gives_scores }
@@ -10,11 +10,11 @@ import ./engine/lane
 import ./engine/leaders { Cutoff, reaching_is_placing }
 import ./engine/removal { Removals }
 import ./engine/scores { Scores }
-import ./engine/sheet { Sheet, block }
-import ./engine/slate { Slate }
+import ./engine/sheet { Sheet, block, choices_at }
 import ./engine/standings { Average }
-import ./parties { Parties }
+import ./parties { Parties, averages_give_ranks, slates_give_totals }
 import ./proved { SwayCounts, TrialCounts, count_above, omitting }
+import ./proved_parties
 import ./questionnaire { Answer, Candidate, Questionnaire, Voter }
 import ./scale { Choice, Scale }
 

@@ -23,10 +23,80 @@ pub data PartyAudit {
   sways: List<PartySway>,
 }
 
+// True if the party has rank 1 for this voter.
+pub spec fn puts_first(parties: Parties, voter: Voter, party: Int) -> Bool {
+  not parties.compass.questionnaire.is_too_few(voter)
+    and proved_parties.is_first(parties.party_of, parties.count, parties.scores(voter), party)
+}
+
+pub spec fn scores_without(parties: Parties, voter: Voter, question: Int) -> [Int] {
+  compass = parties.compass
+  proved_parties.scores_without(compass.questionnaire.scale, voter, compass.candidates, question)
+}
+
+// 1 if the party would gain this voter by the question's removal, -1 if it would lose them, and
+// otherwise 0.
+pub spec fn shift(parties: Parties, voter: Voter, question: Int, party: Int) -> Int {
+  opaque
+  form = parties.compass.questionnaire
+  if form.is_too_few(voter) or proved_parties.is_left_unranked(form, question, voter) { return 0 }
+
+  after = scores_without(parties, voter, question)
+  Int(proved_parties.is_first(parties.party_of, parties.count, after, party))
+    - Int(puts_first(parties, voter, party))
+}
+
+// True if these are the counts for what these voters would be shown, with the question removed.
+pub spec fn PartySway.is_of(self, parties: Parties, voters: [Voter]) -> Bool {
+  opaque
+  form = parties.compass.questionnaire
+  @unranked == voters.count(voter => proved_parties.is_left_unranked(form, @question, voter))
+    and @gained.size == parties.count
+    and @lost.size == parties.count
+    and every party in 0..parties.count {
+      @gained[party] == voters.count(voter => shift(parties, voter, @question, party) > 0)
+        and @lost[party] == voters.count(voter => shift(parties, voter, @question, party) < 0)
+    }
+}
+
+pub spec fn PartyAudit.has_firsts_of(self, parties: Parties, voters: [Voter]) -> Bool {
+  @voters == voters.count(voter => not parties.compass.questionnaire.is_too_few(voter))
+    and @first.size == parties.count
+    and every party, found in @first {
+      found == voters.count(voter => puts_first(parties, voter, party))
+    }
+}
+
+pub spec fn has_party_candidates(parties: Parties) -> Bool {
+  any entry in parties.party_of { entry is not none }
+}
+
 // Removes each question in turn. The one with the largest difference between a party's gained and
 // lost comes first. Among equals it's the one with the most gained and lost in all.
 pub fn party_sway(parties: Parties, voters: [Voter]) -> PartyAudit
     fails BadVoter | NoPartyCandidates | NothingToAudit {
+  spec compass = parties.compass
+
+  claim succeeds == (has_party_candidates(parties) and can_audit(compass, voters))
+  claim (fails NoPartyCandidates) != has_party_candidates(parties)
+  claim if fails BadVoter(fault) { compass.is_first_fault(voters, 0, voters.size, fault) }
+  claim if fails NothingToAudit(why) {
+    why is :no_ranked_voters and why.is_true_of(compass, voters)
+  }
+
+  claim if succeeds {
+    result.has_firsts_of(parties, voters)
+      and every sway in result.sways { sway.is_of(parties, voters) }
+  }
+
+  claim if succeeds {
+    result.sways.size == compass.questionnaire.questions
+      and every question in 0..result.sways.size {
+        any sway in result.sways { sway.question == question }
+      }
+  }
+
+  proof candidates_make_slates(parties)
   if parties.slates.is_empty() { fail NoPartyCandidates {} }
 
   // Each part has counts for every party. With at least as many voters as that in a part, they take
@@ -35,6 +105,12 @@ pub fn party_sway(parties: Parties, voters: [Voter]) -> PartyAudit
   var faults = List<BadVoter?>.filled(voters.size.ceil_div(size), none)
   var subtotals = List.filled(faults.size, PartyAudit { first: [], sways: [] })
   parallel.each_index(faults.size, part => {
+    invariant subtotals.size == faults.size, compass.are_faults(voters, size, faults, part)
+    invariant every done in 0..part {
+      faults[done] is not none
+        or subtotals[done].is_in_order_of(parties, part_of(voters, size, done))
+    }
+
     (start, end) = (part * size, min(part * size + size, voters.size))
     subtotals[part] = party_sway_part(parties, voters, start, end) catch fault {
       faults[part] = fault
@@ -45,12 +121,29 @@ pub fn party_sway(parties: Parties, voters: [Voter]) -> PartyAudit
   parties.compass.refuse_first(voters, size, faults)
   refuse_if_none_is_ranked(parties.compass.questionnaire, voters)
   var totals = PartyAudit.blank(parties)
-  for subtotal in subtotals { totals.add(subtotal) }
+  for part, subtotal in subtotals {
+    spec done = voters[..min(part * size, voters.size)]
+
+    invariant totals.is_in_order_of(parties, done)
+
+    spec more = part_of(voters, size, part)
+    prove faults[part] is none, done + more == voters[..min(part * size + size, voters.size)]
+    spec before = totals
+    totals.add(subtotal)
+    proof audits_add_up(before, subtotal, totals, parties, done, more)
+  }
+
   sort_by_difference(edit totals.sways)
   totals
 }
 
 fn sort_by_difference(edit sways: List<PartySway>) {
+  proved require every question, sway in sways { sway.question == question }
+  claim sways.size == old sways.size, every sway in sways { (old sways).has(sway) }
+  claim every question in 0..sways.size {
+    any sway in sways { sway.question == question }
+  }
+
   sways.sort_by(sway => (-sway.largest_difference(), -sway.moves()))
 }
 
@@ -63,6 +156,8 @@ fn PartySway.largest_difference(self) -> Int {
 fn PartySway.moves(self) -> Int { @gained.sum() + @lost.sum() }
 
 fn PartyAudit.blank(parties: Parties) -> PartyAudit {
+  claim result.is_in_order_of(parties, [])
+
   zeros = List.filled(parties.count, 0)
   sways = List.filled_by(parties.compass.questionnaire.questions, question => {
     PartySway { question, gained: zeros, lost: zeros }
@@ -75,63 +170,178 @@ fn PartyAudit.blank(parties: Parties) -> PartyAudit {
 fn party_sway_part(parties: Parties, voters: [Voter], start: Size, end: Size) -> PartyAudit
     fails BadVoter {
   require start <= end <= voters.size
+  proved require not parties.slates.is_empty()
+
+  claim succeeds == parties.compass.fits(voters, start, end)
+  claim if fails fault { parties.compass.is_first_fault(voters, start, end, fault) }
+  claim if succeeds { result.is_in_order_of(parties, voters[start..end]) }
 
   var counts = PartyAudit.blank(parties), sheet = parties.compass.table.blank_sheet()
   for at in start..end {
-    if parties.compass.read_voter(voters, at, edit sheet) { counts.record(parties, sheet) }
+    invariant counts.is_in_order_of(parties, voters[start..at])
+
+    spec (done, voter) = (voters[start..at], voters[at])
+    prove voters[start..at + 1] == done + [voter]
+    if parties.compass.read_voter(voters, at, edit sheet) {
+      counts.record(parties, sheet, proof_only(done), proof_only(voter))
+    } else {
+      proof too_few_count_for_no_party(counts, parties, done, voter)
+    }
   }
 
   counts
 }
 
 // Counts a voter who has enough answers.
-fn PartyAudit.record(edit self, parties: Parties, sheet: Sheet) {
-  slates = parties.slates
-  before = standings.averages(slates, sheet)
+fn PartyAudit.record(
+  edit self,
+  parties: Parties,
+  sheet: Sheet,
+  done: ProofOnly<List<Voter>>,
+  voter: ProofOnly<Voter>,
+) {
+  spec form = parties.compass.questionnaire
+
+  proved require not parties.slates.is_empty(), @is_in_order_of(parties, done)
+  proved require sheet.holds(form.scale, voter), form.fits_voter(voter), not form.is_too_few(voter)
+  claim @is_in_order_of(parties, done + [voter])
+
+  proof slates_give_totals(parties, voter, sheet)
+  before = standings.averages(parties.slates, sheet)
   best = standings.highest(before)
+  proof highest_are_first(parties, before, parties.scores(voter), best)
   was_first = before.map(average => not best.beats(average))
   @voters += 1
-  for at, slate in slates { @first[slate.party] += Int(was_first[at]) }
+  count_first(parties, was_first, edit @first, voter)
 
   has_spare = sheet.answered > still_needed(parties.compass.questionnaire)
   var after = copy before
   for question, edit sway in @sways {
-    if sheet.weights[question] == 0 { continue }
+    invariant every at, counted in @sways {
+      counted.question == at
+        and counted.is_of(parties, if at < question { done + [voter] } else { done })
+    }
 
-    if has_spare {
-      for at, slate in slates {
+    invariant after.size == before.size,
+      every at, average in after { average.candidates == before[at].candidates }
+
+    spec was = sway
+    prove sway.gained.size == parties.count, sway.lost.size == parties.count
+    proof sheet_gives_unranked(form, voter, sheet, question)
+    if sheet.weights[question] == 0 {
+      proof a_skip_shifts_nothing(parties, voter, sheet, question)
+    } else if has_spare {
+      for at, slate in parties.slates {
+        invariant after.size == before.size,
+          every i, average in after {
+            average.candidates == before[i].candidates
+              and (i >= at
+                or average.total
+                  == before[i].total - parties.slates[i].joint_earned(sheet, question))
+          }
+
         after[at].total = before[at].total - slate.earned(sheet, question)
       }
 
-      sway.record(slates, was_first, after)
+      proof totals_lose_a_term(parties, voter, sheet, question)
+      sway.record(parties, was_first, after, voter)
     } else {
       sway.unranked += 1
     }
+
+    proof sway_counts_one_more(was, sway, parties, done, voter)
   }
+}
+
+// `was_first` is by slate, and `counts` by party.
+fn count_first(parties: Parties, was_first: [Bool], edit counts: [Int], voter: ProofOnly<Voter>) {
+  proved require are_first(was_first, parties, voter), counts.size == parties.count
+  claim counts.size == old counts.size
+  claim every party, count in counts {
+    count == (old counts)[party] + Int(is_first(parties, parties.scores(voter), party))
+  }
+
+  for at, slate in parties.slates {
+    invariant every party, count in counts {
+      count
+        == (old counts)[party]
+          + Int(is_counted(parties, at, party) and is_first(parties, parties.scores(voter), party))
+    }
+
+    proof only_slates_are_first(parties, parties.scores(voter), at)
+    counts[slate.party] += Int(was_first[at])
+  }
+
+  proof only_slates_are_first(parties, parties.scores(voter), parties.slates.size)
 }
 
 // Both lists are by slate. `after` has the averages without this question.
-fn PartySway.record(edit self, slates: [Slate], was_first: [Bool], after: [Average]) {
+fn PartySway.record(
+  edit self,
+  parties: Parties,
+  was_first: [Bool],
+  after: [Average],
+  voter: ProofOnly<Voter>,
+) {
+  spec form = parties.compass.questionnaire
+  spec all = scores_without(parties, voter, old @question)
+
+  proved require not parties.slates.is_empty(),
+    @gained.size == parties.count,
+    @lost.size == parties.count
+  proved require are_first(was_first, parties, voter), parties.are_averages(after, all)
+  proved require not form.is_too_few(voter),
+    not proved_parties.is_left_unranked(form, @question, voter)
+  claim @adds(old self, parties, voter)
+
   best = standings.highest(after)
-  for at, slate in slates {
-    is_first = not best.beats(after[at])
-    if is_first and not was_first[at] { @gained[slate.party] += 1 }
-    if was_first[at] and not is_first { @lost[slate.party] += 1 }
+  proof highest_are_first(parties, after, all, best)
+  prove every party in 0..parties.count {
+    shift(parties, voter, @question, party)
+      == Int(is_first(parties, all, party)) - Int(is_first(parties, parties.scores(voter), party))
   }
+
+  for at, slate in parties.slates {
+    invariant every party in 0..parties.count {
+      moves = if is_counted(parties, at, party) {
+        shift(parties, voter, @question, party)
+      } else {
+        0
+      }
+
+      @gained[party] == (old @gained)[party] + Int(moves > 0)
+        and @lost[party] == (old @lost)[party] + Int(moves < 0)
+    }
+
+    proof only_slates_are_first(parties, parties.scores(voter), at)
+    proof only_slates_are_first(parties, all, at)
+    now_first = not best.beats(after[at])
+    if now_first and not was_first[at] { @gained[slate.party] += 1 }
+    if was_first[at] and not now_first { @lost[slate.party] += 1 }
+  }
+
+  proof only_slates_are_first(parties, parties.scores(voter), parties.slates.size)
+  proof only_slates_are_first(parties, all, parties.slates.size)
 }
 
 fn PartyAudit.add(edit self, more: PartyAudit) {
+  claim @is_sum(old self, more)
+
   @voters += more.voters
   add_by_party(edit @first, more.first)
   for question, edit sway in @sways { sway.add(more.sways[question]) }
 }
 
 fn PartySway.add(edit self, more: PartySway) {
+  claim @is_sum(old self, more)
+
   @unranked += more.unranked
   add_by_party(edit @gained, more.gained)
   add_by_party(edit @lost, more.lost)
 }
 
 fn add_by_party(edit counts: [Int], more: [Int]) {
+  claim are_sums(counts, old counts, more)
+
   for party, edit count in counts { count += more[party] }
 }

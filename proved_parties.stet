@@ -1,8 +1,8 @@
 // What a party's score and rank mean, in terms of its candidates' scores in proved.stet. Nothing
 // here is built into a program. party_laws.stet has the laws that follow.
 import ./engine/slate { Stance }
-import ./proved
-import ./questionnaire { Candidate, Voter }
+import ./proved { omitting }
+import ./questionnaire { Candidate, Questionnaire, Voter }
 import ./scale { Choice, Scale }
 
 // The positions of a party's candidates.
@@ -129,4 +129,26 @@ pub spec fn reasons(
 
   range_list(0, voter.answers.size)
     .map(question => reason(scale, voter, field, own, kind, question))
+}
+
+pub spec fn is_first(party_of: [Int?], count: Int, all: [Int], party: Int) -> Bool {
+  opaque
+
+  claim if result { running(party_of, count).has(party) }
+
+  running(party_of, count).has(party) and rank(party_of, count, all, party) == 1
+}
+
+// True if the voter has enough answers with this question, and too few without it. If every
+// question had to be answered, then every remaining one has to be.
+pub spec fn is_left_unranked(form: Questionnaire, question: Int, voter: Voter) -> Bool {
+  opaque
+  left = omitting(voter.answers, question).count(entry => entry is not none)
+  not form.is_too_few(voter) and left < min(form.min_answers, max(form.questions - 1, 1))
+}
+
+// Really removes the question from everyone's answers, and scores everyone again.
+pub spec fn scores_without(scale: Scale, voter: Voter, field: [Candidate], question: Int) -> [Int] {
+  shorter = Voter { answers: omitting(voter.answers, question) }
+  field.map(candidate => proved.score(scale, shorter, omitting(candidate.choices, question)))
 }

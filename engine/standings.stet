@@ -37,11 +37,20 @@ pub fn averages(slates: [Slate], sheet: Sheet) -> List<Average> {
   slates.map(slate => Average { total: slate.total(sheet), candidates: slate.members.size })
 }
 
-// There has to be one.
+pub spec fn is_highest(best: Average, all: [Average]) -> Bool {
+  all.has(best) and every other in all { not other.is_above(best) }
+}
+
 pub inline fn highest(all: [Average]) -> Average {
+  proved require all.size > 0, have_candidates(all)
+  claim is_highest(result, all)
+
+  proof all_are_ordered(all)
   var best = all[0]
-  for average in all[1..] {
-    if average.beats(best) { best = average }
+  for at in 1..all.size {
+    invariant is_highest(best, all[..at])
+
+    if all[at].beats(best) { best = all[at] }
   }
 
   best

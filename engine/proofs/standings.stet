@@ -60,3 +60,13 @@ proof fn sorted_ranks(order: [Size], all: [Average], position: Int) {
     prove order[position..].count(at => all.get(at) is some(other) and other.is_above(own)) == 0
   }
 }
+
+pub proof fn highest_is_first(all: [Average], best: Average, own: Average) {
+  require have_candidates(all), is_highest(best, all), all.has(own)
+
+  claim (rank_of(all, own) == 1) != best.is_above(own)
+
+  prove every other in all { not other.is_above(own) or best.is_above(own) } by {
+    if other.is_above(own) { averages_are_ordered(other, best, own) }
+  }
+}
