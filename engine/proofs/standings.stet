@@ -1,15 +1,16 @@
 // Why sorting by exact averages gives the ranks.
 part of standings
 
-// Whatever comes between two averages is above the lower or below the higher.
-pub proof fn averages_are_ordered(a: Average, b: Average, c: Average) {
-  require a.candidates > 0, b.candidates > 0, c.candidates > 0, a.is_above(c)
+// If the first fraction is above the third, it's above the second, or the second is above the
+// third.
+pub proof fn fractions_are_ordered(a: Int, a_size: Int, b: Int, b_size: Int, c: Int, c_size: Int) {
+  require a_size > 0, b_size > 0, c_size > 0
 
-  claim a.is_above(b) or b.is_above(c)
+  claim if a * c_size > c * a_size { a * b_size > b * a_size or b * c_size > c * b_size }
 
-  scaling_keeps_order(a.total * c.candidates, c.total * a.candidates, b.candidates)
-  scaling_keeps_order(a.total * b.candidates, b.total * a.candidates, c.candidates)
-  scaling_keeps_order(b.total * c.candidates, c.total * b.candidates, a.candidates)
+  scaling_keeps_order(a * c_size, c * a_size, b_size)
+  scaling_keeps_order(a * b_size, b * a_size, c_size)
+  scaling_keeps_order(b * c_size, c * b_size, a_size)
 }
 
 proof fn all_are_ordered(all: [Average]) {
@@ -20,7 +21,7 @@ proof fn all_are_ordered(all: [Average]) {
       every c in all { not a.is_above(c) or a.is_above(b) or b.is_above(c) }
     }
   } by {
-    if a.is_above(c) { averages_are_ordered(a, b, c) }
+    fractions_are_ordered(a.total, a.candidates, b.total, b.candidates, c.total, c.candidates)
   }
 }
 
@@ -66,7 +67,5 @@ pub proof fn highest_is_first(all: [Average], best: Average, own: Average) {
 
   claim (rank_of(all, own) == 1) != best.is_above(own)
 
-  prove every other in all { not other.is_above(own) or best.is_above(own) } by {
-    if other.is_above(own) { averages_are_ordered(other, best, own) }
-  }
+  all_are_ordered(all)
 }
