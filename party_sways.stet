@@ -71,6 +71,25 @@ pub spec fn has_party_candidates(parties: Parties) -> Bool {
   any entry in parties.party_of { entry is not none }
 }
 
+// The largest difference, either way, between the gained and lost of a party before `end`.
+pub spec fn PartySway.difference(self, end: Int) -> Int {
+  decreases end
+
+  if end <= 0 { return 0 }
+  net = (@gained.get(end - 1) else 0) - (@lost.get(end - 1) else 0)
+  max(@difference(end - 1), max(net, -net))
+}
+
+pub spec fn PartySway.is_before(self, other: PartySway) -> Bool {
+  lead = @difference(@gained.size) - other.difference(other.gained.size)
+  more_moves = @gained.sum() + @lost.sum() - other.gained.sum() - other.lost.sum()
+  lead > 0 or (lead == 0 and (more_moves > 0 or (more_moves == 0 and @question < other.question)))
+}
+
+pub spec fn is_by_difference(sways: [PartySway]) -> Bool {
+  every at in 1..sways.size { sways[at - 1].is_before(sways[at]) }
+}
+
 // Removes each question in turn. The one with the largest difference between a party's gained and
 // lost comes first. Among equals it's the one with the most gained and lost in all.
 pub fn party_sway(parties: Parties, voters: [Voter]) -> PartyAudit
@@ -95,6 +114,8 @@ pub fn party_sway(parties: Parties, voters: [Voter]) -> PartyAudit
         any sway in result.sways { sway.question == question }
       }
   }
+
+  claim if succeeds { is_by_difference(result.sways) }
 
   proof candidates_make_slates(parties)
   if parties.slates.is_empty() { fail NoPartyCandidates {} }
@@ -144,12 +165,21 @@ fn sort_by_difference(edit sways: List<PartySway>) {
     any sway in sways { sway.question == question }
   }
 
+  claim is_by_difference(sways)
+
   sways.sort_by(sway => (-sway.largest_difference(), -sway.moves()))
 }
 
 fn PartySway.largest_difference(self) -> Int {
+  claim result == @difference(@gained.size)
+
   var largest = 0
-  for party, gained in @gained { largest = max(largest, (gained - @lost[party]).abs()) }
+  for party, gained in @gained {
+    invariant largest == @difference(party)
+
+    largest = max(largest, (gained - @lost[party]).abs())
+  }
+
   largest
 }
 
