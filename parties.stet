@@ -86,6 +86,9 @@ pub fn Parties.new(take compass: Compass, count: PartyCount, take party_of: List
     identical(result.compass, compass) and result.count == count and result.party_of == party_of
   }
 
+  claim never panics
+  claim terminates
+
   if party_of.size != compass.candidates.size { fail :wrong_size(party_of.size) }
   stray = party_of.find_where(entry => entry is some(party) and not (0 <= party < count))
   if stray is some(candidate) { fail :out_of_range(candidate) }
@@ -103,6 +106,10 @@ pub fn Parties.rank(self, voter: Voter, options: PartyOptions = PartyOptions {})
   claim if fails problem { form.is_problem(voter.choices(), problem) }
   claim if succeeds { (result is none) == form.is_too_few(voter) }
   claim if succeeds { @is_ranking(voter, options, result) }
+  claim terminates
+
+  // Only a total can overflow, and that takes 2^31 candidates in one party.
+  claim never panics except [Slate.earned, Slate.total, Slate.reason_points]
 
   var sheet = @compass.table.blank_sheet()
   sheet.read(@compass.questionnaire, voter)
@@ -246,6 +253,9 @@ fn Parties.rank_part(
   claim if succeeds {
     every at, ranking in part { @is_ranking(voters[start + at], options, ranking) }
   }
+
+  claim never panics except [Slate.earned, Slate.total, Slate.reason_points]
+  claim terminates
 
   var sheet = @compass.table.blank_sheet(), desk = Desk.new(self)
   for at in 0..part.size {

@@ -205,6 +205,7 @@ fn party_sway_part(parties: Parties, voters: [Voter], start: Size, end: Size) ->
   claim succeeds == parties.compass.fits(voters, start, end)
   claim if fails fault { parties.compass.is_first_fault(voters, start, end, fault) }
   claim if succeeds { result.is_in_order_of(parties, voters[start..end]) }
+  claim terminates
 
   var counts = PartyAudit.blank(parties), sheet = parties.compass.table.blank_sheet()
   for at in start..end {
