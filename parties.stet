@@ -259,6 +259,7 @@ fn Parties.rank_part(
 
   var sheet = @compass.table.blank_sheet(), desk = Desk.new(self)
   for at in 0..part.size {
+    // Each voter's ranking is right, whatever the one before left in the buffers.
     invariant every done in 0..at { @is_ranking(voters[start + done], options, part[done]) }
 
     if @compass.read_voter(voters, start + at, edit sheet) {

@@ -3,7 +3,6 @@
 part proofs/party_laws
 
 import ./audit
-import ./engine/standings { fractions_are_ordered }
 import ./laws { evades }
 import ./parties { Parties, PartyMatch, PartyOptions, PartyRanking }
 import ./proved { omitting }
@@ -50,7 +49,6 @@ pub proof fn skipping_gains_a_party_nothing(
     candid.compass.candidates[who],
     evasive.compass.candidates[who],
   )
-  prove only_lowers(was, now, who)
   prove every party in running(party_of, candid.count) {
     if party_of[who] == party {
       total(party_of, now, party) <= total(party_of, was, party)
@@ -60,7 +58,6 @@ pub proof fn skipping_gains_a_party_nothing(
         and rank(party_of, candid.count, now, party) <= rank(party_of, candid.count, was, party)
     }
   } by {
-    lower_score_lowers_total(party_of, was, now, who, party)
     lower_score_lowers_rank(party_of, candid.count, was, now, who, party)
   }
 }
@@ -84,7 +81,6 @@ pub proof fn party_ranks_follow_averages(
     }
   } by {
     ranks_follow_averages(party_of, parties.count, all, a.party, b.party)
-    ranks_follow_averages(party_of, parties.count, all, b.party, a.party)
   }
 
   claim every found in ranking.matches {
@@ -140,8 +136,8 @@ pub proof fn the_audit_counts_what_is_shown(
       0
     }
 
-  first_is_shown(parties, voter, options, before, party)
   prove audit.scores_without(parties, voter, question) == shorter.scores(same_voter)
+
   if after is some(now) { first_is_shown(shorter, same_voter, options, now, party) }
 }
 

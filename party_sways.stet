@@ -174,12 +174,7 @@ fn PartySway.largest_difference(self) -> Int {
   claim result == @difference(@gained.size)
 
   var largest = 0
-  for party, gained in @gained {
-    invariant largest == @difference(party)
-
-    largest = max(largest, (gained - @lost[party]).abs())
-  }
-
+  for party, gained in @gained { largest = max(largest, (gained - @lost[party]).abs()) }
   largest
 }
 
@@ -209,10 +204,10 @@ fn party_sway_part(parties: Parties, voters: [Voter], start: Size, end: Size) ->
 
   var counts = PartyAudit.blank(parties), sheet = parties.compass.table.blank_sheet()
   for at in start..end {
+    // The counts are right for the voters so far, and each pass adds one.
     invariant counts.is_in_order_of(parties, voters[start..at])
 
     spec (done, voter) = (voters[start..at], voters[at])
-    prove voters[start..at + 1] == done + [voter]
     if parties.compass.read_voter(voters, at, edit sheet) {
       counts.record(parties, sheet, proof_only(done), proof_only(voter))
     } else {
@@ -252,9 +247,6 @@ fn PartyAudit.record(
       counted.question == at
         and counted.is_of(parties, if at < question { done + [voter] } else { done })
     }
-
-    invariant after.size == before.size,
-      every at, average in after { average.candidates == before[at].candidates }
 
     spec was = sway
     prove sway.gained.size == parties.count, sway.lost.size == parties.count
@@ -299,11 +291,8 @@ fn count_first(parties: Parties, was_first: [Bool], edit counts: [Int], voter: P
           + Int(is_counted(parties, at, party) and is_first(parties, parties.scores(voter), party))
     }
 
-    proof only_slates_are_first(parties, parties.scores(voter), at)
     counts[slate.party] += Int(was_first[at])
   }
-
-  proof only_slates_are_first(parties, parties.scores(voter), parties.slates.size)
 }
 
 // Both lists are by slate. `after` has the averages without this question.
@@ -345,7 +334,6 @@ fn PartySway.record(
     }
 
     proof only_slates_are_first(parties, parties.scores(voter), at)
-    proof only_slates_are_first(parties, all, at)
     now_first = not best.beats(after[at])
     if now_first and not was_first[at] { @gained[slate.party] += 1 }
     if was_first[at] and not now_first { @lost[slate.party] += 1 }

@@ -181,7 +181,6 @@ pub inline fn Slate.earned(self, sheet: Sheet, question: Size) -> Int {
   proved require @takes(sheet), question < @questions
   claim result == @joint_earned(sheet, question)
 
-  proof cell_is_right(self, question, sheet.choices[question])
   proof weight_scales_points(self, sheet, question)
   Int(sheet.weights[question]) * @points[question * @choices + sheet.choices[question]]
 }
@@ -276,7 +275,6 @@ fn Slate.main_reasons(
   for question in 0..@questions {
     invariant are_offered(all, @offers(voter, kind), question)
 
-    proof cell_is_right(self, question, sheet.choices[question])
     proof sheet_gives_reason(self, sheet, voter, kind, question)
     stance = @stances[question * @choices + sheet.choices[question]]
     if sheet.weights[question] > 0 and stance == kind {

@@ -45,11 +45,8 @@ pub inline fn highest(all: [Average]) -> Average {
   proved require all.size > 0, have_candidates(all)
   claim is_highest(result, all)
 
-  proof all_are_ordered(all)
   var best = all[0]
   for at in 1..all.size {
-    invariant is_highest(best, all[..at])
-
     if all[at].beats(best) { best = all[at] }
   }
 
@@ -116,6 +113,8 @@ fn best_first(all: [Average]) -> List<Size> {
 
   var order = List<Size>.filled_by(all.size, at => at)
   prove order == range_list(0, all.size)
+
+  // Comparing by cross-multiplication is a valid order, since every party here has candidates.
   proof all_are_ordered(all)
   order.sort_with((a, b) => all[a].beats(all[b]))
   order

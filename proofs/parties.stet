@@ -85,10 +85,4 @@ proof fn leaders_are_closest(
     }
 
   claim parties.are_closest(all, slate.party, places, closest)
-
-  own = leaders.scores_of(all, slate.members)
-  prove every score in own {
-    proved_parties.rank_within(parties.party_of, all, slate.party, score)
-      == 1 + proved.count_above(own, score)
-  }
 }

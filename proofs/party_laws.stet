@@ -34,18 +34,7 @@ proof fn lower_score_lowers_rank(
     (did, does) = (outscores(party_of, was, other, party), outscores(party_of, now, other, party))
     if party_of[who] == party { does or not did } else { did or not does }
   } by {
-    lower_score_lowers_total(party_of, was, now, who, party)
     lower_score_lowers_total(party_of, was, now, who, other)
-    scaling_keeps_order(
-      total(party_of, now, party),
-      total(party_of, was, party),
-      size(party_of, other),
-    )
-    scaling_keeps_order(
-      total(party_of, now, other),
-      total(party_of, was, other),
-      size(party_of, party),
-    )
   }
 }
 
@@ -64,15 +53,6 @@ proof fn ranks_follow_averages(party_of: [Int?], count: Int, all: [Int], a: Int,
     not outscores(party_of, all, other, a)
       or outscores(party_of, all, other, b)
       or outscores(party_of, all, b, a)
-  } by {
-    fractions_are_ordered(
-      total(party_of, all, other),
-      size(party_of, other),
-      total(party_of, all, b),
-      size(party_of, b),
-      total(party_of, all, a),
-      size(party_of, a),
-    )
   }
 }
 

@@ -8,8 +8,6 @@ spec fn is_first(parties: Parties, all: [Int], party: Int) -> Bool {
 proof fn candidates_make_slates(parties: Parties) {
   claim parties.slates.is_empty() != has_party_candidates(parties)
 
-  if parties.slates.first() is some(slate) { prove parties.party_of[slate.members[0]] is not none }
-
   prove every at, entry in parties.party_of {
     if entry is some(party) {
       proved_parties.members(parties.party_of, party).has(at)
@@ -147,9 +145,7 @@ proof fn too_few_count_for_no_party(
 
   claim counts.is_in_order_of(parties, done + [voter])
 
-  prove every sway in counts.sways { sway.is_of(parties, done + [voter]) } by {
-    sway_counts_one_more(sway, sway, parties, done, voter)
-  }
+  prove every sway in counts.sways { sway.is_of(parties, done + [voter]) }
 }
 
 // The counts are right, and the questions haven't been sorted yet.

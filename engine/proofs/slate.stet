@@ -31,20 +31,6 @@ spec fn has_stances(stances: [Stance], scale: Scale, field: [Candidate], members
   }
 }
 
-proof fn cell_is_right(slate: Slate, question: Int, mine: Int) {
-  require 0 <= question < slate.questions, 0 <= mine < slate.choices
-
-  spec cell = question * slate.choices + mine
-
-  claim 0 <= cell < slate.points.size
-  claim slate.points[cell]
-    == proved_parties.joint_points(slate.scale, slate.field, slate.members, question, mine)
-  claim slate.stances[cell]
-    == proved_parties.stance(slate.scale, slate.field, slate.members, question, mine)
-
-  prove cell / slate.choices == question, cell % slate.choices == mine
-}
-
 proof fn weight_scales_points(slate: Slate, sheet: Sheet, question: Int) {
   require 0 <= question < sheet.weights.size, sheet.choices.size == sheet.weights.size
 

@@ -1,18 +1,6 @@
 // Why sorting by exact averages gives the ranks.
 part of standings
 
-// If the first fraction is above the third, it's above the second, or the second is above the
-// third.
-pub proof fn fractions_are_ordered(a: Int, a_size: Int, b: Int, b_size: Int, c: Int, c_size: Int) {
-  require a_size > 0, b_size > 0, c_size > 0
-
-  claim if a * c_size > c * a_size { a * b_size > b * a_size or b * c_size > c * b_size }
-
-  scaling_keeps_order(a * c_size, c * a_size, b_size)
-  scaling_keeps_order(a * b_size, b * a_size, c_size)
-  scaling_keeps_order(b * c_size, c * b_size, a_size)
-}
-
 proof fn all_are_ordered(all: [Average]) {
   require have_candidates(all)
 
@@ -20,8 +8,6 @@ proof fn all_are_ordered(all: [Average]) {
     every b in all {
       every c in all { not a.is_above(c) or a.is_above(b) or b.is_above(c) }
     }
-  } by {
-    fractions_are_ordered(a.total, a.candidates, b.total, b.candidates, c.total, c.candidates)
   }
 }
 
@@ -53,8 +39,6 @@ proof fn sorted_ranks(order: [Size], all: [Average], position: Int) {
   all_are_ordered(all)
   prove all.count(other => other.is_above(own))
     == range_list(0, all.size).count(at => all.get(at) is some(other) and other.is_above(own))
-  prove all.count(other => other.is_above(own))
-    == order.count(at => all.get(at) is some(other) and other.is_above(own))
   if position == 0 or all[order[position - 1]].is_above(own) {
     prove order[..position].count(at => all.get(at) is some(other) and other.is_above(own))
       == position
@@ -66,6 +50,4 @@ pub proof fn highest_is_first(all: [Average], best: Average, own: Average) {
   require have_candidates(all), is_highest(best, all), all.has(own)
 
   claim (rank_of(all, own) == 1) != best.is_above(own)
-
-  all_are_ordered(all)
 }
