@@ -3,6 +3,8 @@ import ./helpers {
   any_election, any_lineup, any_long_election, each_pair_of_kinds, five_point, in_one_part,
   largest_parties, parties_of, town, voter_a, voter_of,
 }
+import ./questionnaire { Candidate, Questionnaire }
+import ./scale { Scale }
 import ./test/plain { Election }
 import ./test/plain_parties { Lineup }
 
@@ -110,6 +112,19 @@ test "a majority is of all the party's candidates, and not of those who answered
 test "a question that the voter skipped is no reason" {
   expect reasons_of(town().rank(voter_of("4-3")))
     == [("0:10 2:8", "", ""), ("0:7", "2:4", ""), ("", "0:4 2:2", "")]
+}
+
+test "by default there are ten parties, with three candidates and three reasons of each kind" {
+  // Each candidate scores a point less than the one before, and each party has four of them.
+  field = List.filled_by(48, at => {
+    Candidate { choices: List<u8?>.filled_by(48, question => u8(question >= at)) }
+  })
+
+  compass = Compass.new(Questionnaire.new(Scale.by_distance(2), 48), field)
+  parties = Parties.new(compass, 12, List<Int?>.filled_by(48, at => at / 4))
+  matches = matches_of(parties.rank(voter_of("1".repeat(48))))
+  expect matches.size == 10
+  expect matches.all(found => found.closest.size == 3 and found.reasons.agreements.size == 3)
 }
 
 test "too few answers give no ranking, and answers that don't fit fail" {
