@@ -99,6 +99,8 @@ The fastest code is for a scale of up to 7 choices, with points and weights of u
 
 A compass takes about questions × (choices + 2) × candidates bytes, with the candidates rounded up to a multiple of 128, and up to 20 KB for tables.
 
+With the 2,500 candidates in ten parties, ranking the parties for a million voters takes 2.5 s, and the party audit 0.6 s. That's bench/main.stet on four cores of an AMD EPYC, where the top 10 candidates take 0.6 s. Both grow with the parties that have candidates, so with 2,500 parties of one, they take 5 s and 15 s for 100,000 voters. Each such party takes 9 × questions × choices bytes. A voter's ten parties take about 3 KB, so rank a million voters in batches.
+
 ## What's proved, and what's tested
 The proofs are about the vector code itself, for every scale, field and voter, and for single calls and batches alike. They tie it to the plain definitions in proved.stet, by way of the spec functions that the public calls' claims name, such as `is_ranking`. Those are what to read.
 
@@ -117,7 +119,7 @@ Proved of those results, in laws.stet:
 - An agreement is always a question that both answered, on the same side or both in the middle.
 - A ranking is never empty if there's a candidate.
 
-Proved of the audits, for the calls that return:
+Proved of the audits of candidates, for the calls that return:
 - Every count is what you'd get by really adding the candidate or removing the question, and ranking everyone again.
 - Each tactic that suits the scale is tried once, with the answers that its name says.
 - Each question is reported once. They're in order of the recommendations dropped and added, and none comes below one that it beats on some count and matches or beats on all. Those with the same counts come in the questionnaire's order.
@@ -126,13 +128,29 @@ Proved of the audits, for the calls that return:
 
 It's also proved that a compass is refused exactly when a candidate's answers don't fit, naming the first and what's wrong, that a scale has the points that it was asked for, and that the default minimum is half of the questions, rounded up. The made-up voters are as many as were asked for, their answers fit the questionnaire, and making them always ends and never panics.
 
+Proved of parties, for the calls that return, against the plain definitions in proved_parties.stet:
+- A list of parties is refused exactly when its length is wrong or a party is out of range, with the real length or the first candidate at fault.
+- A ranking lists every party that has candidates and is within the places, and no other, in order, with its exact total, number of candidates and rank. Its closest candidates and its reasons are the right ones, in order, and as many as were asked for if there are that many.
+- Too few answers, and answers that don't fit, are treated exactly as for candidates, singly and in a batch.
+- Every count in the party audit is what you'd get by really removing the question and ranking the parties again. Each question is reported once, in order of its largest difference, then all its gains and losses, then its number.
+- The party audit fails exactly when no party has a candidate, someone's answers don't fit, or no voter is ranked, and the reason that it gives is true.
+
+Proved of those results, in party_laws.stet:
+- When one of its candidates skips questions, a party never gets a higher score, a better rank or a place on the list, and never pushes another party down or off it.
+- Equal averages share a rank, a higher average gets a better one, and a tie is never cut.
+- What the party audit counts for a voter is what `rank` shows them, with the question and in a questionnaire made without it.
+- An agreement is always a question on which more than half of the party's candidates answered on the voter's side, or with the voter in the middle.
+
 Only tested:
+- That reordering the candidates or renumbering the parties changes no party's rank, and the defaults in `PartyOptions`.
 - Just where `is_favored` draws its line between those cases.
 - The wording of a refusal.
 - Which answers and weights the made-up voters give. They're compared with ones drawn one at a time from `random`.
 - The order of two questions that drop and add equally, where each is ahead on some count.
-- That the compiled vector instructions and real threads do what the source says. test/optimized.sh compares them with test/plain.stet at full size, with and without AVX-512.
+- That the compiled vector instructions and real threads do what the source says. test/optimized.sh compares them with test/plain.stet and test/plain_parties.stet at full size, with and without AVX-512.
 
 Making a compass, and the vector code that counts each part of an audit's batch, are proved to end. They're also proved not to panic, outside the few small functions that work out a table's size or add to a count. To overflow those takes billions of candidates or about 2^63 pairs of a voter and a candidate. That isn't proved of the code that splits an audit's batch and adds up its parts, or of `is_favored`, whose indexes and arithmetic are checked at run time. The random numbers are meant to wrap.
 
-The lemmas are in proofs/ and engine/proofs/. The tests also compare all the results with test/plain.stet on generated elections, whose voters share a batch's buffers.
+Setting up parties is proved to end and not to panic. So is ranking them for one voter or for one part of a batch, outside the three small functions that add up a party's points, which only overflow with billions of candidates in one party. That relies on std's word that a sort only compares the items that it was given. Counting a part of the party audit is proved to end. That audit's indexes and arithmetic, and those that split a batch of party rankings, are checked at run time.
+
+The lemmas are in proofs/ and engine/proofs/. The tests also compare all the results with the plain versions on generated elections, whose voters share a batch's buffers.
