@@ -1,7 +1,7 @@
 # Notes
 
 ## Open questions about the spec
-None.
+- **Is it right that a candidate who skipped a deal-breaker is ruled out too?** The ticket only rules out those who disagree, and a skip isn't a disagreement. But then a candidate could get back on the list by skipping the question, which breaks rule 3 and SPEC.md. So they're ruled out, and counted with the others. The cost is that a voter doesn't see someone who agrees but left it blank. To keep them in, the owner would have to make an exception to rule 3.
 
 ## Rules that must always hold
 1. My score for a candidate is exactly what the plain sum gives, however it's computed.
@@ -13,6 +13,8 @@ None.
 7. A party never gains when one of its candidates skips a question: not in score, not in rank, and not by being listed.
 8. Parties with equal averages share a rank, whatever their sizes, their numbers or the candidates' order.
 9. The party audit reports what voters would really be shown with that question removed.
+10. I'm never recommended a candidate who disagrees with me on one of my deal-breakers.
+11. Deal-breakers change no candidate's score or reasons, and with none I get the same matches as from a ranking without them.
 
 ## Other rules
 - The editors choose a table of points for each pair of answers, and the usual one, by distance, is built in. A skip earns nothing.
@@ -30,6 +32,12 @@ None.
 - First places don't count toward that verdict. With fewer candidates than places, everyone is recommended, so only wins and losses decide.
 - Removing a question keeps the minimum number of answers, unless that's more than the questions that remain. Voters who fall below it are counted apart.
 - Questions are listed by the recommendations that their removal drops and adds. Among equals, the one that changes more first places comes first, then more voters' recommendations, then more unranked voters, and then the earlier question.
+
+### Deal-breakers
+- Only a single voter's ranking of candidates takes deal-breakers. They're question numbers, whose order doesn't affect the ranking, and one given twice counts once.
+- A candidate who disagrees with the voter on any deal-breaker, or skipped one, is ruled out. The rest are ranked among themselves, with the usual places, ties and reasons.
+- The ranking says how many of the whole field were ruled out, whatever the places. If all were, it's empty.
+- The call fails first for answers that don't fit, and then for the first number in the list that isn't a question that the voter answered, which includes a negative one. Only then do too few answers give no ranking.
 
 ### Parties
 - There is at least one party. A list of the candidates' parties is refused for its length first, and otherwise for the first candidate whose party is out of range, which includes a negative one.
