@@ -2,7 +2,7 @@
 
 pub module
 
-part batches, proofs/compass
+part batches, deal_breakers, proofs/compass
 
 import parallel
 import ./engine/leaders { Leader, Picked }
