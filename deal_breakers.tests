@@ -1,4 +1,6 @@
-import ./helpers { candidate_of, five_point, voter_of }
+import random
+import ./helpers { any_election, any_long_election, candidate_of, five_point, voter_of }
+import ./test/plain
 import ./scale { Scale }
 
 fn village() -> Compass { five_point(["4031", "1130", "314-", "2130", "4330", "3022"]) }
@@ -88,4 +90,75 @@ test "ties stay whole in a large field" {
   second = List.filled_by(500, i => (5 * i + 3, 501, 119))
   expect outcome(compass.shortlist(voter, [29])) == (first, 1500)
   expect outcome(compass.shortlist(voter, [29], Options { places: 501 })) == (first + second, 1500)
+}
+
+test "a field with no candidates gives an empty ranking" {
+  compass = Compass.new(Questionnaire.new(Scale.by_distance(5), 1), [])
+  expect outcome(compass.shortlist(voter_of("4"), [0])) == ([], 0)
+}
+
+test "the default is ten places, and three reasons of each kind" {
+  compass =
+    five_point(List.filled_by(12, at => "4".repeat(12 - at) + "0".repeat(at)).map(row => row[..]))
+  found = compass.shortlist(voter_of("4".repeat(12)), [0]) else panic("no ranking")
+  expect found.matches.size == 10
+  expect found.matches[9].reasons.disagreements.size == 3
+}
+
+// Up to three of the questions that the voter answered, in any order and perhaps with repeats.
+fn any_deal_breakers(edit rng: random.Rng, voter: Voter) -> List<Int> {
+  answered =
+    List.filled_by(voter.answers.size, at => at).filter(at => voter.answers[at] is not none)
+  if answered.is_empty() { return [] }
+  List.filled_by(rng.below(4), _ => answered[rng.below(answered.size)])
+}
+
+type UpToForty = Int where 1 <= it <= 40
+
+test "shortlists equal the plain version's" (seed: u32, places: UpToForty, is_long: Bool) {
+  election = if is_long { any_long_election(seed) } else { any_election(seed) }
+  compass = Compass.new(election.form, election.field)
+  var rng = random.stream(seed, 1)
+  for voter in election.voters {
+    deal_breakers = any_deal_breakers(edit rng, voter)
+    options = Options { places, reasons: rng.below(6) }
+    expect compass.shortlist(voter, deal_breakers, options)
+      == plain.shortlist(election.form, election.field, voter, deal_breakers, options)
+  }
+}
+
+test "deal-breakers change no score or reason, and an empty list changes nothing" (seed: u32) {
+  election = any_election(seed)
+  compass = Compass.new(election.form, election.field)
+  everyone = Options { places: election.field.size + 1 }
+  var rng = random.stream(seed, 1)
+  for voter in election.voters {
+    expect compass.shortlist(voter, [])?.matches == compass.rank(voter)?.matches
+
+    ranking = compass.rank(voter, everyone) else continue
+    found = compass.shortlist(voter, any_deal_breakers(edit rng, voter)) else panic("no ranking")
+    expect found.best_possible == ranking.best_possible
+    for kept in found.matches {
+      expect ranking.matches.any(usual => Match { ..usual, rank: kept.rank } == kept)
+    }
+  }
+}
+
+test "nobody gains by skipping a deal-breaker or another question" (seed: u32, who: u16) {
+  election = any_election(seed)
+  if election.field.is_empty() { return }
+
+  (evader, voter) = (who % election.field.size, election.voters[0])
+  var rng = random.stream(seed, 1), evasive = copy election.field
+  deal_breakers = any_deal_breakers(edit rng, voter)
+  skipped = deal_breakers.get(rng.below(2)) else rng.below(election.form.questions)
+  evasive[evader].choices[skipped] = none
+  before = Compass.new(election.form, election.field).shortlist(voter, deal_breakers) else return
+  after =
+    Compass.new(election.form, evasive).shortlist(voter, deal_breakers) else panic("no ranking")
+  if after.matches.first_where(found => found.candidate == evader) is some(now) {
+    expect before.matches.any(was => {
+      was.candidate == evader and was.rank <= now.rank and was.score >= now.score
+    })
+  }
 }

@@ -4,7 +4,7 @@ import random
 import compass/audit
 import compass/made_up { Population }
 import compass/parties { Parties, PartyOptions }
-import compass/questionnaire { Candidate, QuestionCount, Questionnaire, Weight }
+import compass/questionnaire { Answer, Candidate, QuestionCount, Questionnaire, Voter, Weight }
 import compass/scale { ChoiceCount, Scale }
 import ./plain { Election }
 import ./plain_parties { Lineup }
@@ -59,6 +59,30 @@ fn check_rankings(election: Election) {
     check(listed(why.disagreements) == disagreements.first_items(3), "disagreements")
     check(listed(why.unanswered) == unanswered.first_items(3), "unanswered questions")
   }
+}
+
+// The voters have from none to three deal-breakers.
+fn check_shortlists(election: Election) {
+  tested = Compass.new(election.form, election.field)
+  for at, voter in election.voters {
+    answered = List
+      .filled_by(voter.answers.size, question => question)
+      .filter(question => voter.answers[question] is not none)
+    deal_breakers = answered.last_items(at % 4)
+    expected = plain.shortlist(election.form, election.field, voter, deal_breakers, Options {})
+    check(tested.shortlist(voter, deal_breakers) == expected, "shortlists")
+  }
+}
+
+// Every question is a deal-breaker many times over, and the last one alone rules anybody out.
+fn check_most_deal_breakers() {
+  form = Questionnaire.new(Scale.by_distance(5), 65_535)
+  var field = List.filled(40, Candidate { choices: List<u8?>.filled(form.questions, 4) })
+  for at in 0..field.size { field[at].choices[form.questions - 1] = u8(at % 5) }
+  voter = Voter { answers: List<Answer?>.filled(form.questions, Answer { choice: 4, weight: 255 }) }
+  deal_breakers = List.filled_by(16 * form.questions, at => at % form.questions)
+  found = Compass.new(form, field).shortlist(voter, deal_breakers)
+  check(found?.ruled_out == 24 and found?.matches.size == 16, "the most deal-breakers")
 }
 
 fn check_audit(election: Election) {
@@ -154,7 +178,9 @@ fn main() {
     election_of(Shape { ..nation, questions: 65_535, candidates: 40, max_weight: 255 }, 3)
   )
 
+  check_most_deal_breakers()
   for shape in [nation, longer, sliders] {
+    check_shortlists(election_of(shape, 100))
     check_party_rankings(election_of(shape, 100))
     check_party_audit(election_of(shape, 100))
   }

@@ -1,4 +1,5 @@
 // The slow and obvious version that the package is compared with. It calls none of its code.
+import compass { Match, Options, Reason, Reasons, Shortlist }
 import random
 import compass/audit { Sway, Trial }
 import compass/made_up { Population }
@@ -64,6 +65,43 @@ pub fn reasons(
 
 fn most_first(found: Listed) -> Listed {
   found.sorted_by(((question, points)) => (-points, question))
+}
+
+// Really takes out whoever disagrees on a deal-breaker or skipped one, and ranks the rest.
+pub fn shortlist(
+  form: Questionnaire,
+  field: [Candidate],
+  voter: Voter,
+  deal_breakers: [Int],
+  options: Options,
+) -> Shortlist? {
+  left = List.filled_by(field.size, at => at).filter(at => {
+    (_, disagreements, unanswered) = reasons(form, voter, field[at])
+    not (disagreements + unanswered).any(((question, _)) => deal_breakers.has(question))
+  })
+
+  all_scores = try scores(form, left.map(at => field[at]), voter)
+  all_ranks = ranks(all_scores)
+  matches = recommended(all_scores, options.places).sorted_by(i => all_ranks[i]).map(i => {
+    (agreements, disagreements, unanswered) = reasons(form, voter, field[left[i]])
+    why = Reasons {
+      agreements: main_reasons(agreements, options.reasons),
+      disagreements: main_reasons(disagreements, options.reasons),
+      unanswered: main_reasons(unanswered, options.reasons),
+    }
+
+    Match { candidate: left[i], rank: all_ranks[i], score: u32(all_scores[i]), reasons: why }
+  })
+
+  best_possible = voter.answers.filter_map(entry => entry).sum(answer => {
+    Int(answer.weight) * form.scale.rows[answer.choice].sorted()[form.scale.choices - 1]
+  })
+
+  Shortlist { matches, best_possible: u32(best_possible), ruled_out: field.size - left.size }
+}
+
+fn main_reasons(all: Listed, limit: Size) -> List<Reason> {
+  all.first_items(limit).map(((question, points)) => Reason { question, points: u16(points) })
 }
 
 // Really adds the newcomer to the field, and ranks everyone again.
