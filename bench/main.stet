@@ -56,6 +56,13 @@ fn main() {
     })
   }
 
+  time("shortlists, 1% of them", () => {
+    voters[..voter_count / 100].sum(voter => {
+      answered = List.filled_by(questions, at => at).filter(at => voter.answers[at] is not none)
+      nation.shortlist(voter, answered.first_items(2))?.ruled_out else 0
+    })
+  })
+
   time("fence-sitters", () => audit.fence_sitters(nation, voters).sum(sitter => sitter.trial.wins))
   time("question sway", () => audit.question_sway(nation, voters).sum(sway => sway.dropped))
 
