@@ -2,7 +2,7 @@
 
 pub module
 
-part batches, deal_breakers, proofs/compass
+part batches, deal_breakers, proofs/compass, proofs/deal_breakers
 
 import parallel
 import ./engine/leaders { Leader, Picked }

@@ -10,6 +10,20 @@ BadDealBreaker is Shown {
   }
 }
 
+pub spec fn BadDealBreaker.is_first_in(self, deal_breakers: [Int], voter: Voter) -> Bool {
+  not is_answered(voter, @question) and any at, question in deal_breakers {
+    question == @question and are_answered(voter, deal_breakers[..at])
+  }
+}
+
+pub spec fn is_answered(voter: Voter, question: Int) -> Bool {
+  0 <= question < voter.answers.size and voter.answers[question] is not none
+}
+
+pub spec fn are_answered(voter: Voter, questions: [Int]) -> Bool {
+  every question in questions { is_answered(voter, question) }
+}
+
 // The same as a Ranking, of the candidates who are left. `ruled_out` counts all the others.
 pub data Shortlist { matches: List<Match>, best_possible: u32, ruled_out: Size }
 
@@ -21,6 +35,15 @@ pub fn Compass.shortlist(
   deal_breakers: [Int],
   options: Options = Options {},
 ) -> Shortlist? fails BadAnswers | BadDealBreaker {
+  claim succeeds == (@questionnaire.fits_voter(voter) and are_answered(voter, deal_breakers))
+  claim (fails BadAnswers) != @questionnaire.fits_voter(voter)
+  claim if fails BadAnswers(problem) { @questionnaire.is_problem(voter.choices(), problem) }
+  claim if fails BadDealBreaker(fault) { fault.is_first_in(deal_breakers, voter) }
+  claim if succeeds { (result is none) == @questionnaire.is_too_few(voter) }
+  claim if succeeds { @is_shortlist(voter, deal_breakers, options, result) }
+  claim terminates
+  claim never panics
+
   var sheet = @table.blank_sheet()
   sheet.read(@questionnaire, voter)
   stray = deal_breakers.find_where(question => voter.answers.get(question) is not some(some(_)))
@@ -28,19 +51,76 @@ pub fn Compass.shortlist(
   if sheet.answered < @questionnaire.min_answers { return none }
 
   left = @find_left(voter, deal_breakers)
-  Shortlist {
-    matches: @rank_among(left, sheet, options),
-    best_possible: sheet.best_possible,
-    ruled_out: @candidates.size - left.size,
-  }
+  matches = @rank_among(left, sheet, options, proof_only(voter))
+  proof best_among_are_shortlisted(self, voter, deal_breakers, options.places, left, matches)
+  Shortlist { matches, best_possible: sheet.best_possible, ruled_out: @candidates.size - left.size }
+}
+
+// True if `shortlist` is what this voter has to be given.
+pub spec fn Compass.is_shortlist(
+  self,
+  voter: Voter,
+  deal_breakers: [Int],
+  options: Options,
+  shortlist: Shortlist?,
+) -> Bool {
+  opaque
+  scale = @questionnaire.scale
+  found = shortlist else return @questionnaire.is_too_few(voter)
+  not @questionnaire.is_too_few(voter)
+    and found.best_possible == voter.answers.sum(entry => proved.at_stake(scale, entry))
+    and found.ruled_out
+      == @candidates.count(candidate => proved.is_ruled_out(scale, voter, deal_breakers, candidate))
+    and @are_best_left(voter, deal_breakers, options.places, found.matches)
+    and every entry in found.matches { @has_main_reasons(voter, options.reasons, entry) }
+}
+
+// The same as `are_best`, among those who aren't ruled out.
+pub spec fn Compass.are_best_left(
+  self,
+  voter: Voter,
+  deal_breakers: [Int],
+  places: Int,
+  matches: [Match],
+) -> Bool {
+  scale = @questionnaire.scale
+  (every found in matches {
+    @candidates.get(found.candidate) is some(candidate)
+      and not proved.is_ruled_out(scale, voter, deal_breakers, candidate)
+      and found.score == proved.score(scale, voter, candidate.choices)
+      and found.rank == proved.shortlist_rank(scale, voter, deal_breakers, @candidates, candidate)
+      and found.rank <= places
+  })
+    and (every at, candidate in @candidates {
+      if not proved.is_ruled_out(scale, voter, deal_breakers, candidate)
+          and proved.shortlist_rank(scale, voter, deal_breakers, @candidates, candidate) <= places {
+        any found in matches { found.candidate == at }
+      }
+    })
+    and every j, later in matches {
+      every earlier in matches[..j] {
+        earlier.score > later.score
+          or (earlier.score == later.score and earlier.candidate < later.candidate)
+      }
+    }
 }
 
 // The positions of the candidates who aren't ruled out, in order.
 fn Compass.find_left(self, voter: Voter, deal_breakers: [Int]) -> List<Size> {
+  proved require @questionnaire.fits_voter(voter), are_answered(voter, deal_breakers)
+  claim result == @positions_left(voter, deal_breakers, @candidates.size)
+
   questions = Set.of(deal_breakers)
-  List<Size>.filled_by(@candidates.size, at => at).filter(at => {
-    questions.all(question => @agrees(voter, @candidates[at], question))
-  })
+  var left = List<Size>()
+  for at, candidate in @candidates {
+    invariant left == @positions_left(voter, deal_breakers, at)
+
+    passes = questions.all(question => @agrees(voter, candidate, question))
+    prove passes != proved.is_ruled_out(@questionnaire.scale, voter, deal_breakers, candidate)
+    if passes { left.push(at) }
+  }
+
+  left
 }
 
 // A skip mustn't pass, or a candidate who disagrees could get back on the list by skipping.
@@ -51,7 +131,21 @@ fn Compass.agrees(self, voter: Voter, candidate: Candidate, question: Int) -> Bo
 }
 
 // Ranks the candidates at the positions `left`, as if there were no others.
-fn Compass.rank_among(self, left: [Size], sheet: Sheet, options: Options) -> List<Match> {
+fn Compass.rank_among(
+  self,
+  left: [Size],
+  sheet: Sheet,
+  options: Options,
+  voter: ProofOnly<Voter>,
+) -> List<Match> {
+  proved require sheet.holds(@table.scale, voter), @questionnaire.fits_voter(voter)
+  proved require every j, at in left {
+    at < @candidates.size and every earlier in left[..j] { earlier < at }
+  }
+
+  claim @are_best_among(voter, left, options.places, result)
+  claim every found in result { @has_main_reasons(voter, options.reasons, found) }
+
   var everyone = Scores.new(@table), theirs = Scores.empty()
   everyone.fill(@table, sheet)
   theirs.select(everyone, left)
@@ -59,5 +153,12 @@ fn Compass.rank_among(self, left: [Size], sheet: Sheet, options: Options) -> Lis
   var picked = Picked.new(), found = List<Leader>()
   leaders.find(theirs, options.places, edit picked, edit found)
   for edit leader in found { leader.candidate = left[leader.candidate] }
-  reasons.explain_all(@questionnaire.scale, @table, @candidates, sheet, found, options.reasons)
+  matches =
+    reasons.explain_all(@questionnaire.scale, @table, @candidates, sheet, found, options.reasons)
+  proof sheet_gives_scores(self, voter, sheet)
+  prove every entry in matches { @has_main_reasons(voter, options.reasons, entry) } by {
+    sheet_gives_reasons(self, voter, sheet, options.reasons, entry)
+  }
+
+  matches
 }

@@ -191,6 +191,34 @@ pub spec fn reasons(scale: Scale, voter: Voter, choices: [Choice?], kind: Kind) 
   })
 }
 
+// Anything but an agreement on a deal-breaker rules a candidate out, and that includes a skip.
+pub spec fn is_ruled_out(
+  scale: Scale,
+  voter: Voter,
+  deal_breakers: [Int],
+  candidate: Candidate,
+) -> Bool {
+  any question in deal_breakers {
+    voter.answers.get(question) is some(some(mine))
+      and kind_of(scale, mine.choice, candidate.choices.get(question) else none) != :agreement
+  }
+}
+
+// A candidate's rank among those who aren't ruled out.
+pub spec fn shortlist_rank(
+  scale: Scale,
+  voter: Voter,
+  deal_breakers: [Int],
+  field: [Candidate],
+  candidate: Candidate,
+) -> Int {
+  own = score(scale, voter, candidate.choices)
+  1 + field.count(other => {
+    not is_ruled_out(scale, voter, deal_breakers, other)
+      and score(scale, voter, other.choices) > own
+  })
+}
+
 // True if `evasive` has the answers of `candid`, apart from any that it skips.
 pub spec fn only_skips(candid: Candidate, evasive: Candidate) -> Bool {
   evasive.choices.size == candid.choices.size and every question, choice in evasive.choices {
