@@ -1,0 +1,145 @@
+// The rules in NOTES.md, for the shortlists that a caller gets. Nothing here is built into a
+// program.
+part proofs/deal_breaker_laws
+
+import ./compass { Compass, Match, Options, Ranking, Reason, Shortlist, are_answered }
+import ./engine/reasons { are_main, beats }
+import ./proved { is_ruled_out, shortlist_rank }
+import ./questionnaire { Voter }
+
+// True if both answered, on the same side or both in the middle. This doesn't use `proved.side` or
+// `is_ruled_out`, so that a slip there can't hide.
+pub spec fn is_on_my_side(compass: Compass, voter: Voter, who: Int, question: Int) -> Bool {
+  top = compass.questionnaire.scale.choices - 1
+  voter.answers.get(question) is some(some(mine))
+    and compass.candidates.get(who) is some(candidate)
+    and candidate.choices.get(question) is some(some(theirs))
+    and (2 * Int(mine.choice) < top) == (2 * Int(theirs) < top)
+    and (2 * Int(mine.choice) > top) == (2 * Int(theirs) > top)
+}
+
+// True if the same candidate is in `matches`, with a rank and a score that are at least as good.
+pub spec fn does_as_well(matches: [Match], other: Match) -> Bool {
+  any found in matches {
+    found.candidate == other.candidate and found.rank <= other.rank and found.score >= other.score
+  }
+}
+
+// I'm never recommended a candidate who is against me on a deal-breaker, or won't say. Nor am I
+// told of an agreement that isn't one.
+pub proof fn the_shortlisted_are_on_my_side(
+  compass: Compass,
+  voter: Voter,
+  deal_breakers: [Int],
+  options: Options,
+  shortlist: Shortlist,
+) {
+  require are_answered(voter, deal_breakers)
+  require compass.is_shortlist(voter, deal_breakers, options, shortlist)
+
+  claim every found in shortlist.matches {
+    every question in deal_breakers { is_on_my_side(compass, voter, found.candidate, question) }
+  }
+
+  claim every found in shortlist.matches {
+    every reason in found.reasons.agreements {
+      is_on_my_side(compass, voter, found.candidate, reason.question)
+    }
+  }
+}
+
+// Deal-breakers never cost me a recommended candidate who is on my side of them all.
+pub proof fn those_on_my_side_lose_nothing(
+  compass: Compass,
+  voter: Voter,
+  deal_breakers: [Int],
+  options: Options,
+  ranking: Ranking,
+  shortlist: Shortlist,
+) {
+  require compass.is_ranking(voter, options, ranking)
+  require compass.is_shortlist(voter, deal_breakers, options, shortlist)
+
+  claim every found in ranking.matches {
+    if (every question in deal_breakers {
+      is_on_my_side(compass, voter, found.candidate, question)
+    }) {
+      does_as_well(shortlist.matches, found)
+    }
+  }
+}
+
+// The usual ranking may have any number of places, so this covers everyone who's shortlisted.
+pub proof fn deal_breakers_change_no_score_or_reason(
+  compass: Compass,
+  voter: Voter,
+  deal_breakers: [Int],
+  options: Options,
+  usual_options: Options,
+  ranking: Ranking,
+  shortlist: Shortlist,
+) {
+  require usual_options.reasons == options.reasons,
+    compass.is_ranking(voter, usual_options, ranking)
+  require compass.is_shortlist(voter, deal_breakers, options, shortlist)
+
+  claim shortlist.best_possible == ranking.best_possible
+  claim every found in shortlist.matches {
+    every usual in ranking.matches {
+      if usual.candidate == found.candidate {
+        usual.score == found.score and usual.reasons == found.reasons
+      }
+    }
+  } by {
+    reasons_are_unique(compass, voter, options.reasons, usual, found)
+  }
+}
+
+// The deal-breakers' order doesn't matter, and nor does giving one twice.
+pub proof fn only_the_set_of_deal_breakers_matters(
+  compass: Compass,
+  voter: Voter,
+  deal_breakers: [Int],
+  reordered: [Int],
+  options: Options,
+  shortlist: Shortlist,
+  other: Shortlist,
+) {
+  require every question in deal_breakers { reordered.has(question) }
+  require every question in reordered { deal_breakers.has(question) }
+  require compass.is_shortlist(voter, deal_breakers, options, shortlist)
+  require compass.is_shortlist(voter, reordered, options, other)
+
+  claim other == shortlist
+
+  scale = compass.questionnaire.scale
+  prove every candidate in compass.candidates {
+    is_ruled_out(scale, voter, deal_breakers, candidate)
+      == is_ruled_out(scale, voter, reordered, candidate)
+  }
+
+  prove every candidate in compass.candidates {
+    shortlist_rank(scale, voter, deal_breakers, compass.candidates, candidate)
+      == shortlist_rank(scale, voter, reordered, compass.candidates, candidate)
+  }
+
+  prove compass.are_best_left(voter, deal_breakers, options.places, other.matches)
+  matches_are_unique(compass, voter, deal_breakers, options, shortlist.matches, other.matches)
+}
+
+pub proof fn no_deal_breakers_change_nothing(
+  compass: Compass,
+  voter: Voter,
+  options: Options,
+  ranking: Ranking,
+  shortlist: Shortlist,
+) {
+  require compass.is_ranking(voter, options, ranking),
+    compass.is_shortlist(voter, [], options, shortlist)
+
+  claim shortlist.matches == ranking.matches, shortlist.ruled_out == 0
+
+  prove compass.are_best_left(voter, [], options.places, ranking.matches)
+
+  matches_are_unique(compass, voter, [], options, shortlist.matches, ranking.matches)
+}
