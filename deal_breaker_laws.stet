@@ -4,6 +4,7 @@ part proofs/deal_breaker_laws
 
 import ./compass { Compass, Match, Options, Ranking, Reason, Shortlist, are_answered }
 import ./engine/reasons { are_main, beats }
+import ./laws { evades }
 import ./proved { is_ruled_out, shortlist_rank }
 import ./questionnaire { Voter }
 
@@ -16,6 +17,15 @@ pub spec fn is_on_my_side(compass: Compass, voter: Voter, who: Int, question: In
     and candidate.choices.get(question) is some(some(theirs))
     and (2 * Int(mine.choice) < top) == (2 * Int(theirs) < top)
     and (2 * Int(mine.choice) > top) == (2 * Int(theirs) > top)
+}
+
+pub spec fn is_on_my_side_of_all(
+  compass: Compass,
+  voter: Voter,
+  who: Int,
+  questions: [Int],
+) -> Bool {
+  every question in questions { is_on_my_side(compass, voter, who, question) }
 }
 
 // True if the same candidate is in `matches`, with a rank and a score that are at least as good.
@@ -38,7 +48,7 @@ pub proof fn the_shortlisted_are_on_my_side(
   require compass.is_shortlist(voter, deal_breakers, options, shortlist)
 
   claim every found in shortlist.matches {
-    every question in deal_breakers { is_on_my_side(compass, voter, found.candidate, question) }
+    is_on_my_side_of_all(compass, voter, found.candidate, deal_breakers)
   }
 
   claim every found in shortlist.matches {
@@ -61,9 +71,7 @@ pub proof fn those_on_my_side_lose_nothing(
   require compass.is_shortlist(voter, deal_breakers, options, shortlist)
 
   claim every found in ranking.matches {
-    if (every question in deal_breakers {
-      is_on_my_side(compass, voter, found.candidate, question)
-    }) {
+    if is_on_my_side_of_all(compass, voter, found.candidate, deal_breakers) {
       does_as_well(shortlist.matches, found)
     }
   }
@@ -142,4 +150,101 @@ pub proof fn no_deal_breakers_change_nothing(
   prove compass.are_best_left(voter, [], options.places, ranking.matches)
 
   matches_are_unique(compass, voter, [], options, shortlist.matches, ranking.matches)
+}
+
+// A candidate who is shortlisted after skipping would have been anyway, and at least as highly. And
+// every rival who would have been shortlisted still is. This would be false if skipping a
+// deal-breaker didn't rule a candidate out.
+pub proof fn skipping_gains_nothing_with_deal_breakers(
+  candid: Compass,
+  evasive: Compass,
+  who: Int,
+  voter: Voter,
+  deal_breakers: [Int],
+  options: Options,
+  before: Shortlist,
+  after: Shortlist,
+) {
+  require evades(candid, evasive, who)
+  require candid.is_shortlist(voter, deal_breakers, options, before)
+  require evasive.is_shortlist(voter, deal_breakers, options, after)
+
+  claim every found in after.matches {
+    if found.candidate == who { does_as_well(before.matches, found) }
+  }
+
+  claim every found in before.matches {
+    if found.candidate != who { does_as_well(after.matches, found) }
+  }
+
+  (scale, was, now) = (candid.questionnaire.scale, candid.candidates, evasive.candidates)
+  prove was == was[..who] + [was[who]] + was[who + 1..],
+    now == was[..who] + [now[who]] + was[who + 1..]
+  proved.skipping_never_raises_a_score(scale, voter, was[who], now[who])
+  prove if is_ruled_out(scale, voter, deal_breakers, was[who]) {
+    is_ruled_out(scale, voter, deal_breakers, now[who])
+  }
+
+  prove shortlist_rank(scale, voter, deal_breakers, now, now[who])
+    >= shortlist_rank(scale, voter, deal_breakers, was, was[who])
+  prove every rival in was {
+    shortlist_rank(scale, voter, deal_breakers, now, rival)
+      <= shortlist_rank(scale, voter, deal_breakers, was, rival)
+  }
+}
+
+// Equal scores share a rank, and a higher one gets a better rank. Nobody on my side of the
+// deal-breakers is left out who has as high a score as someone who's listed, so a tie is never cut.
+pub proof fn shortlists_follow_scores(
+  compass: Compass,
+  voter: Voter,
+  deal_breakers: [Int],
+  options: Options,
+  shortlist: Shortlist,
+  scores: List<u32>,
+) {
+  require compass.is_shortlist(voter, deal_breakers, options, shortlist),
+    compass.are_scores(voter, scores)
+
+  claim every a in shortlist.matches {
+    every b in shortlist.matches {
+      (a.score == b.score) == (a.rank == b.rank) and (a.score > b.score) == (a.rank < b.rank)
+    }
+  }
+
+  claim every found in shortlist.matches {
+    every at, score in scores {
+      if score >= found.score and is_on_my_side_of_all(compass, voter, at, deal_breakers) {
+        any other in shortlist.matches { other.candidate == at }
+      }
+    }
+  }
+}
+
+// Wherever a candidate is moved to in the input, they're still listed, with the same rank and
+// score.
+pub proof fn shortlists_ignore_input_order(
+  compass: Compass,
+  shuffled: Compass,
+  voter: Voter,
+  deal_breakers: [Int],
+  options: Options,
+  shortlist: Shortlist,
+  other: Shortlist,
+) {
+  require shuffled.questionnaire == compass.questionnaire,
+    is_permutation(compass.candidates, shuffled.candidates)
+  require compass.is_shortlist(voter, deal_breakers, options, shortlist)
+  require shuffled.is_shortlist(voter, deal_breakers, options, other)
+
+  claim other.ruled_out == shortlist.ruled_out
+  claim every found in shortlist.matches {
+    every at, candidate in shuffled.candidates {
+      if candidate == compass.candidates[found.candidate] {
+        any moved in other.matches {
+          moved.candidate == at and moved.rank == found.rank and moved.score == found.score
+        }
+      }
+    }
+  }
 }
