@@ -3,7 +3,7 @@
 part proofs/deal_breaker_laws
 
 import ./compass { Compass, Match, Options, Ranking, Reason, Shortlist, are_answered }
-import ./engine/reasons { are_main, beats }
+import ./engine/reasons { are_main }
 import ./laws { evades }
 import ./proved { is_ruled_out, shortlist_rank }
 import ./questionnaire { Voter }
@@ -131,7 +131,6 @@ pub proof fn only_the_set_of_deal_breakers_matters(
       == shortlist_rank(scale, voter, reordered, compass.candidates, candidate)
   }
 
-  prove compass.are_best_left(voter, deal_breakers, options.places, other.matches)
   matches_are_unique(compass, voter, deal_breakers, options, shortlist.matches, other.matches)
 }
 
@@ -146,8 +145,6 @@ pub proof fn no_deal_breakers_change_nothing(
     compass.is_shortlist(voter, [], options, shortlist)
 
   claim shortlist.matches == ranking.matches, shortlist.ruled_out == 0
-
-  prove compass.are_best_left(voter, [], options.places, ranking.matches)
 
   matches_are_unique(compass, voter, [], options, shortlist.matches, ranking.matches)
 }

@@ -113,6 +113,7 @@ fn Compass.find_left(self, voter: Voter, deal_breakers: [Int]) -> List<Size> {
   questions = Set.of(deal_breakers)
   var left = List<Size>()
   for at, candidate in @candidates {
+    // The list is right for the candidates so far.
     invariant left == @positions_left(voter, deal_breakers, at)
 
     passes = questions.all(question => @agrees(voter, candidate, question))

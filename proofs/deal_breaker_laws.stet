@@ -5,24 +5,6 @@ proof fn main_reasons_are_unique(a: [Reason], b: [Reason], offered: [Int?], limi
   require are_main(a, offered, limit), are_main(b, offered, limit)
 
   claim a == b
-
-  same_up_to(a, b, offered, limit, min(a.size, b.size))
-  if a.size < b.size { prove not a.has(b[a.size]) }
-  if b.size < a.size { prove not b.has(a[b.size]) }
-}
-
-proof fn same_up_to(a: [Reason], b: [Reason], offered: [Int?], limit: Int, end: Int) {
-  require are_main(a, offered, limit), are_main(b, offered, limit), 0 <= end <= min(a.size, b.size)
-  decreases end
-
-  claim every at in 0..end { a[at] == b[at] }
-
-  if end > 0 {
-    same_up_to(a, b, offered, limit, end - 1)
-    (mine, theirs) = (a[end - 1], b[end - 1])
-    prove not beats(mine, theirs.question, theirs.points)
-    prove not beats(theirs, mine.question, mine.points)
-  }
 }
 
 proof fn reasons_are_unique(compass: Compass, voter: Voter, limit: Int, a: Match, b: Match) {
