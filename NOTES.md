@@ -34,10 +34,8 @@
 - Questions are listed by the recommendations that their removal drops and adds. Among equals, the one that changes more first places comes first, then more voters' recommendations, then more unranked voters, and then the earlier question.
 
 ### Deal-breakers
-- Only a single voter's ranking of candidates takes deal-breakers. They're question numbers, whose order doesn't affect the ranking, and one given twice counts once.
-- A candidate who disagrees with the voter on any deal-breaker, or skipped one, is ruled out. The rest are ranked among themselves, with the usual places, ties and reasons.
-- The ranking says how many of the whole field were ruled out, whatever the places. If all were, it's empty.
-- The call fails first for answers that don't fit, and then for the first number in the list that isn't a question that the voter answered, which includes a negative one. Only then do too few answers give no ranking.
+- A deal-breaker that's negative, or past the last question, is refused like one that the voter skipped.
+- The scale's sides decide who is ruled out, even with a table of points that rewards the other side.
 
 ### Parties
 - There is at least one party. A list of the candidates' parties is refused for its length first, and otherwise for the first candidate whose party is out of range, which includes a negative one.

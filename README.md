@@ -1,5 +1,5 @@
 # compass
-A Stet package for an election questionnaire. It matches voters' answers to candidates and parties, and explains each match. It tells the editors whether the scoring favors fence-sitters, which questions sway the result, and which parties each question helps or hurts. It does no input or output.
+A Stet package for an election questionnaire. It matches voters' answers to candidates and parties, and explains each match. A voter can name deal-breakers. It tells the editors whether the scoring favors fence-sitters, which questions sway the result, and which parties each question helps or hurts. It does no input or output.
 
 ## Using it
 Add this folder to your project with `stet add DIR vote/compass`.
@@ -24,6 +24,11 @@ fn main() {
     for found in ranking.matches {
       Console.print("{found.rank}. candidate {found.candidate}, {found.score} points")
     }
+  }
+
+  if town.shortlist(voter, [0]) is some(shortlist) {  // Question 0 is a deal-breaker.
+    Console.print("{shortlist.ruled_out} ruled out for disagreeing or not answering")
+    for found in shortlist.matches { Console.print("{found.rank}. candidate {found.candidate}") }
   }
 
   voters = made_up.voters(town, Population { size: 10_000 })
@@ -55,6 +60,7 @@ demo/main.stet is a longer example, which also prints the reasons for each match
 | `Questionnaire.new(scale, questions)` | A questionnaire where a voter has to answer half. Set `min_answers` for another limit |
 | `Compass.new(questionnaire, candidates)` | The candidates, ready for scoring. Make one for each district |
 | `rank(voter)`, `rank_all(voters)` | The top 10, each with its 3 main agreements, disagreements and unanswered questions. `Options` changes both numbers |
+| `shortlist(voter, deal_breakers)` | The same as `rank`, among those who agree with the voter on every deal-breaker, and how many were ruled out. It takes `Options` too |
 | `scores(voter)`, `score_all(voters)` | Every candidate's score |
 | `made_up.voters(compass, population)` | Voters drawn from a seed, who lean toward a candidate as much as you choose |
 | `audit.fence_sitters(compass, voters)` | How a candidate who answers in the middle, skips, or does both would fare |
@@ -66,11 +72,18 @@ demo/main.stet is a longer example, which also prints the reasons for each match
 
 A score adds up the voter's weight times the scale's points, over the questions that both answered. Ranks go 1, 2, 2, 4, and a tie is never cut, so a top 10 may hold more than ten. A voter with too few answers gets `none`. Answers that don't fit the questionnaire make the call fail.
 
-Stet doesn't interpolate another package's records if they hold lists, so print the fields of a ranking, a match or a party audit, or use `trace` while you debug.
+Stet doesn't interpolate another package's records if they hold lists, so print the fields of a ranking, a shortlist, a match or a party audit, or use `trace` while you debug.
 
 Choices, questions, candidates and parties are counted from 0, and the package never sees a name. Tied candidates come in input order, so shuffle them before you show them. A scale has 2 to 256 choices, a weight is 1 to 255, and there can be 65,535 questions.
 
 An audit is only as realistic as its voters, and its verdict has no margin for chance. So use a large batch, try several values of `loyalty`, and read the counts. Give it the number of `places` that voters really heed. The default is 10, and in a smaller field everyone is recommended, so the verdict rests on wins and losses alone. A skip earns nothing, so if `middle_or_skip` is favored, that's for its middle answers.
+
+### Deal-breakers
+`shortlist` takes one voter and a list of question numbers, in any order and with any repeats. It rules out every candidate who disagrees with the voter on one of them, and the middle disagrees with a voter who took a side. The rest are ranked among themselves from 1, with their usual scores and reasons. `ruled_out` counts the whole field, whatever the places, and if everyone is ruled out, `matches` is empty. Batches, parties and the audits take no deal-breakers.
+
+**A candidate who skipped a deal-breaker is ruled out too,** and is counted in `ruled_out`. Otherwise anyone who disagrees could stay on the list by not answering. So don't tell the voter that all of them disagree.
+
+Answers that don't fit make the call fail, as they do `rank`. After that, it fails with `BadDealBreaker`, whose `question` is the first number in the list that isn't a question that the voter answered. Only then does a voter with too few answers get `none`.
 
 ### Parties
 A party's score is the average of all its candidates' scores. You get it as their `total` and the number of `candidates`, and averages are compared exactly, so round one only to show it. A question is an agreement or a disagreement if more than half of all the party's candidates make it so, and is otherwise unclear. A reason's points are those of all its candidates together.
@@ -101,6 +114,8 @@ A compass takes about questions × (choices + 2) × candidates bytes, with the c
 
 With the 2,500 candidates in ten parties, ranking the parties for a million voters takes 2.5 s, and the party audit 0.6 s. That's bench/main.stet on four cores of an AMD EPYC, where the top 10 candidates take 0.6 s. Both grow with the parties that have candidates, so with 2,500 parties of one, they take 5 s and 15 s for 100,000 voters. Each such party takes 9 × questions × choices bytes. A voter's ten parties take about 3 KB, so rank a million voters in batches.
 
+On that machine, a shortlist of the 2,500 candidates with two deal-breakers takes 13 µs on one core. Its time grows with the candidates times the different deal-breakers, so with 65,535 of those it takes 0.8 s.
+
 ## What's proved, and what's tested
 The proofs are about the vector code itself, for every scale, field and voter, and for single calls and batches alike. They tie it to the plain definitions in proved.stet, by way of the spec functions that the public calls' claims name, such as `is_ranking`. Those are what to read.
 
@@ -117,7 +132,18 @@ Proved of those results, in laws.stet:
 - Equal scores share a rank, a higher score gets a better one, and a tie is never cut.
 - The candidates' order changes nobody's score or rank, or who is listed.
 - An agreement is always a question that both answered, on the same side or both in the middle.
-- A ranking is never empty if there's a candidate.
+- A ranking without deal-breakers is never empty if there's a candidate.
+
+Proved of `shortlist`:
+- It lists everyone who isn't ruled out and is within the places among those, and nobody else, once each and best first, with the right score, rank and reasons. `ruled_out` and `best_possible` are exact.
+- It fails exactly when the answers don't fit, or else a deal-breaker isn't a question that the voter answered, and it gives the first such number. Otherwise a voter gets no result exactly when they have too few answers.
+- It always ends and never panics, unless memory runs out.
+
+Proved of its results, in deal_breaker_laws.stet:
+- Everyone who's listed answered every deal-breaker, on the voter's side or with the voter in the middle. A candidate who did, and whom `rank` recommends, is still listed, at least as highly.
+- Deal-breakers change no score or reason, and with none the matches are those of `rank`. Their order and repeats change nothing in a shortlist.
+- By skipping questions, deal-breakers included, a candidate never gets a higher score, a better rank or a place on the list, and never pushes a rival down or off it.
+- As in any ranking, equal scores share a rank, a tie is never cut, the candidates' order changes nobody's rank or who is listed, and an agreement is always a real one.
 
 Proved of the audits of candidates, for the calls that return:
 - Every count is what you'd get by really adding the candidate or removing the question, and ranking everyone again.
