@@ -117,66 +117,64 @@ With the 2,500 candidates in ten parties, ranking the parties for a million vote
 On that machine, a shortlist of the 2,500 candidates with two deal-breakers takes 13 µs on one core. Its time grows with the candidates times the different deal-breakers, so with 65,535 of those it takes 0.8 s.
 
 ## What's proved, and what's tested
-The proofs are about the vector code itself, for every scale, field and voter, and for single calls and batches alike. They tie it to the plain definitions in proved.stet, by way of the spec functions that the public calls' claims name, such as `is_ranking`. Those are what to read.
+The proofs are about the vector code itself, for every scale, field and voter, and for single calls and batches alike. They tie it to the plain definitions in proved.stet and proved_parties.stet. To check one, read the public call's claims, and the spec functions that they name, such as `is_ranking`.
 
-Proved of `scores`, `score_all`, `rank` and `rank_all`:
-- Every score is exactly the plain sum. No addition wraps, and a sum that fills a byte is worked out again.
-- A ranking lists everyone within the places and nobody else, once each and best first, with their own score and rank. Its `best_possible` is an ideal candidate's score.
+All of them assume that memory doesn't run out, that work shared among cores gives what a plain loop would, and that Stet's own libraries do what they say, not all of which is proved. They say what a call gives if it returns, and "Ending and panics" says which calls are sure to return.
+
+### Setting up
+- A scale has the points that it was asked for, and the default minimum is half of the questions, rounded up.
+- A compass is refused exactly when a candidate's answers don't fit. The failure names the first such candidate, and what's wrong.
+- A list of parties is refused exactly when its length is wrong or a party is out of range. The failure gives the real length, or the first candidate at fault.
+- There are as many made-up voters as were asked for, and their answers fit the questionnaire.
+
+### Scores and rankings of candidates
+- Every score is exactly the plain sum.
+- A ranking lists everyone within the places and nobody else, once each and best first, with their own score and rank. It's never empty if there's a candidate, and its `best_possible` is an ideal candidate's score.
 - Each match has its main reasons of each kind, with the right points and in order, and as many as were asked for if there are that many.
-- A voter gets no result exactly when they have too few answers.
 - A call fails exactly when a voter's answers are off the scale or of the wrong length, and a batch names the first such voter. The failure gives the real length, or the first question that's off the scale.
-- These calls always end and never panic, unless memory runs out.
+- Otherwise, a voter gets no result exactly when they have too few answers.
 
-Proved of those results, in laws.stet:
-- By skipping questions, a candidate never gets a higher score, a better rank or a recommendation, and never pushes a rival down or off the list.
+These rules hold with deal-breakers (deal_breaker_laws.stet) and without (laws.stet):
+- By skipping questions, a candidate never gets a higher score, a better rank or a place on the list, and never pushes a rival down or off it.
 - Equal scores share a rank, a higher score gets a better one, and a tie is never cut.
-- The candidates' order changes nobody's score or rank, or who is listed.
+- The candidates' order changes nobody's score or rank, or who is listed. It does decide which of two tied candidates comes first.
 - An agreement is always a question that both answered, on the same side or both in the middle.
-- A ranking without deal-breakers is never empty if there's a candidate.
 
-Proved of `shortlist`:
-- It lists everyone who isn't ruled out and is within the places among those, and nobody else, once each and best first, with the right score, rank and reasons. `ruled_out` and `best_possible` are exact.
-- It fails exactly when the answers don't fit, or else a deal-breaker isn't a question that the voter answered, and it gives the first such number. Otherwise a voter gets no result exactly when they have too few answers.
-- It always ends and never panics, unless memory runs out.
+### Shortlists
+- A candidate is ruled out exactly when they disagree with the voter on a deal-breaker, or skipped one. Nobody who's ruled out is listed, and `ruled_out` counts them all.
+- Of the rest, a shortlist has everyone within the places and nobody else, once each and best first, ranked among themselves. So one whom `rank` recommends is still listed, at least as highly.
+- Deal-breakers change no score, no reason and no `best_possible`, and with none the matches are those of `rank`. Their order and repeats change nothing in a shortlist.
+- The call fails exactly when the answers don't fit, or else when a deal-breaker isn't a question that the voter answered, and then it gives the first such number. Otherwise, a voter gets no result exactly when they have too few answers.
 
-Proved of its results, in deal_breaker_laws.stet:
-- Everyone who's listed answered every deal-breaker, on the voter's side or with the voter in the middle. A candidate who did, and whom `rank` recommends, is still listed, at least as highly.
-- Deal-breakers change no score or reason, and with none the matches are those of `rank`. Their order and repeats change nothing in a shortlist.
-- By skipping questions, deal-breakers included, a candidate never gets a higher score, a better rank or a place on the list, and never pushes a rival down or off it.
-- As in any ranking, equal scores share a rank, a tie is never cut, the candidates' order changes nobody's rank or who is listed, and an agreement is always a real one.
-
-Proved of the audits of candidates, for the calls that return:
-- Every count is what you'd get by really adding the candidate or removing the question, and ranking everyone again.
-- Each tactic that suits the scale is tried once, with the answers that its name says.
-- Each question is reported once. They're in order of the recommendations dropped and added, and none comes below one that it beats on some count and matches or beats on all. Those with the same counts come in the questionnaire's order.
-- An artificial candidate who answers nothing is never called favored, and no candidate becomes favored by skipping. One who beats every real candidate for every ranked voter is always called favored.
-- An audit fails exactly when someone's answers don't fit, or there are no candidates or no ranked voters. The reason that it gives is true, and a voter or an artificial candidate that it names is the first at fault.
-
-It's also proved that a compass is refused exactly when a candidate's answers don't fit, naming the first and what's wrong, that a scale has the points that it was asked for, and that the default minimum is half of the questions, rounded up. The made-up voters are as many as were asked for, their answers fit the questionnaire, and making them always ends and never panics.
-
-Proved of parties, for the calls that return, against the plain definitions in proved_parties.stet:
-- A list of parties is refused exactly when its length is wrong or a party is out of range, with the real length or the first candidate at fault.
+### Rankings of parties
 - A ranking lists every party that has candidates and is within the places, and no other, in order, with its exact total, number of candidates and rank. Its closest candidates and its reasons are the right ones, in order, and as many as were asked for if there are that many.
-- Too few answers, and answers that don't fit, are treated exactly as for candidates, singly and in a batch.
-- Every count in the party audit is what you'd get by really removing the question and ranking the parties again. Each question is reported once, in order of its largest difference, then all its gains and losses, then its number.
-- The party audit fails exactly when no party has a candidate, someone's answers don't fit, or no voter is ranked, and the reason that it gives is true.
+- Too few answers, and answers that don't fit, are treated exactly as for candidates.
 
-Proved of those results, in party_laws.stet:
+And, in party_laws.stet:
 - When one of its candidates skips questions, a party never gets a higher score, a better rank or a place on the list, and never pushes another party down or off it.
 - Equal averages share a rank, a higher average gets a better one, and a tie is never cut.
-- What the party audit counts for a voter is what `rank` shows them, with the question and in a questionnaire made without it.
-- An agreement is always a question on which more than half of the party's candidates answered on the voter's side, or with the voter in the middle.
+- An agreement is always a question on which more than half of the party's candidates agree with the voter: both answered on the same side, or both in the middle.
 
-Only tested:
-- That reordering the candidates or renumbering the parties changes no party's rank, and the defaults in `PartyOptions`.
-- Just where `is_favored` draws its line between those cases.
-- The wording of a refusal.
+### Audits
+What's proved is that the counts are right for the voters that you pass in. Whether a fence-sitter would be favored by other voters isn't, and in a close case the verdict is down to chance.
+- Every count is what you'd get by really adding the candidate or removing the question, and ranking the candidates or parties again. For parties, the counts are also proved to match what `rank` shows each voter, with the question and in a questionnaire made without it.
+- Each tactic that suits the scale is tried once, with the answers that its name says. `middle_or_skip` skips every second question, and on a scale with no middle it gives the choice just below.
+- An artificial candidate who answers nothing is never called favored, and none becomes favored by skipping. One who beats every real candidate for every ranked voter is always called favored.
+- `question_sway` reports each question once, with the most recommendations dropped and added first. A question never comes below one that it beats on some count and trails on none.
+- `party_sway` reports each question once, in order of its largest difference, then all its gains and losses, then its number.
+- An audit fails exactly when someone's answers don't fit, no voter is ranked, or there are no candidates (for `party_sway`, none in a party). The reason that it gives is true, and a voter or an artificial candidate that it names is the first at fault.
+
+### Ending and panics
+- Scoring and ranking candidates, shortlists, making up voters and setting up parties always end and never panic.
+- Making a compass and ranking one voter's parties always end. They could only panic by an overflow that takes billions of candidates.
+- For the audits and for batches of party rankings, only the work on each part of a batch is proved to end. Except in the party audit, that work could only panic by an overflow that takes billions of candidates, or about 2^63 pairs of a voter and a candidate. The other indexes and arithmetic in those calls, and in `is_favored`, are checked at run time.
+
+### Only tested
+- Whether `is_favored` is true, outside the cases under "Audits".
+- The rest of `question_sway`'s order among questions that drop and add equally. That those with the same counts keep the questionnaire's order is proved only where they come next to each other.
+- That reordering the candidates or renumbering the parties changes no party's rank.
+- The defaults in `Options` and `PartyOptions`, and the wording of a refusal.
 - Which answers and weights the made-up voters give. They're compared with ones drawn one at a time from `random`.
-- The order of two questions that drop and add equally, where each is ahead on some count.
 - That the compiled vector instructions and real threads do what the source says. test/optimized.sh compares them with test/plain.stet and test/plain_parties.stet at full size, with and without AVX-512.
-
-Making a compass, and the vector code that counts each part of an audit's batch, are proved to end. They're also proved not to panic, outside the few small functions that work out a table's size or add to a count. To overflow those takes billions of candidates or about 2^63 pairs of a voter and a candidate. That isn't proved of the code that splits an audit's batch and adds up its parts, or of `is_favored`, whose indexes and arithmetic are checked at run time. The random numbers are meant to wrap.
-
-Setting up parties is proved to end and not to panic. So is ranking them for one voter or for one part of a batch, outside the three small functions that add up a party's points, which only overflow with billions of candidates in one party. That relies on std's word that a sort only compares the items that it was given. Counting a part of the party audit is proved to end. That audit's indexes and arithmetic, and those that split a batch of party rankings, are checked at run time.
 
 The lemmas are in proofs/ and engine/proofs/. The tests also compare all the results with the plain versions on generated elections, whose voters share a batch's buffers.
