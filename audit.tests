@@ -31,6 +31,40 @@ test "a trial counts what the voters would be shown" {
   ]
 }
 
+// Each voter copies one of these, and the middle is as near to them as the average candidate is.
+const corners: [Str; 4] = ["0000", "4444", "0044", "4400"]
+
+fn corner_voters() -> List<Voter> { corners.map(choices => voter_of(choices)) }
+
+test "candidates who answered nothing don't make a fence-sitter favored" {
+  var field = corners.map(candidate_of)
+  (blanks, at) = (each(0, 1, 3), each(0..=4))
+  for _ in 0..blanks { field.insert(at, candidate_of("----")) }
+
+  compass = Compass.new(five_point(corners).questionnaire, field)
+  found = fence_sitters(compass, corner_voters())
+  expect not found.any(sitter => sitter.trial.is_favored())
+  expect found == fence_sitters(five_point(corners), corner_voters())
+  expect found[0].trial
+    == Trial { voters: 4, rivals: 4, recommended: 4, rivals_recommended: 16, wins: 4, losses: 4 }
+  expect try_candidates(compass, [candidate_of("2222")], corner_voters()) == [found[0].trial]
+}
+
+test "one answer is enough to be a rival" {
+  middle = fence_sitters(five_point(corners + ["0---"]), corner_voters())[0].trial
+  expect (middle.rivals, middle.wins, middle.losses) == (5, 8, 4)
+  expect middle.is_favored()
+}
+
+test "with no rival, trials fail as with no candidates, and questions are still audited" {
+  compass = five_point(["----", "----"])
+  voters = each(corner_voters(), [], [voter_of("9---")])
+  expect fence_sitters(compass, voters) fails :no_candidates
+  expect try_candidates(compass, [candidate_of("2222")], voters) fails :no_candidates
+  expect try_candidates(compass, [candidate_of("2")], voters) fails BadCandidate { .. }
+  expect question_sway(compass, corner_voters()) == List.filled_by(4, question => Sway { question })
+}
+
 test "being exactly average isn't being favored, and either advantage is" {
   average = Trial {
     voters: 9,
