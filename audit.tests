@@ -150,6 +150,20 @@ test "trials equal the plain version's" (seed: u32, places: SomePlaces, is_long:
     == [plain.trial(election, twin, places)]
 }
 
+test "blank candidates change no trial" (seed: u32, places: SomePlaces, spots: List<u8>) {
+  election = any_election(seed)
+  if not has_something_to_audit(election) { return }
+
+  var field = copy election.field
+  blank = fence_sitter(election.form, :skips_all)
+  for spot in spots { field.insert(spot % (field.size + 1), blank) }
+
+  (without, padded) =
+    (Compass.new(election.form, election.field), Compass.new(election.form, field))
+  expect fence_sitters(padded, election.voters, places)
+    == fence_sitters(without, election.voters, places)
+}
+
 // More voters than parts, so that each part adds up several.
 fn crowded_election() -> Election {
   compass = five_point(["0044", "44-0", "0404", "1313", "3-31", "0044", "2104"])

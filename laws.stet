@@ -176,6 +176,25 @@ pub proof fn agreements_are_real(
   }
 }
 
+// Real candidates who answered nothing can be added or removed, anywhere in the list, and a trial
+// stays the same. So does its verdict, which reads only the trial.
+pub proof fn blank_candidates_change_no_trial(
+  compass: Compass,
+  other: Compass,
+  newcomer: Candidate,
+  voters: [Voter],
+  places: Int,
+  before: Trial,
+  after: Trial,
+) {
+  require other.questionnaire == compass.questionnaire
+  require proved.rivals(other.candidates) == proved.rivals(compass.candidates)
+  require before.is_of(compass, newcomer, voters, places),
+    after.is_of(other, newcomer, voters, places)
+
+  claim after == before
+}
+
 // An audit never says that the scoring favors a candidate who answers nothing.
 pub proof fn silence_is_never_favored(
   compass: Compass,

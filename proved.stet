@@ -53,6 +53,15 @@ pub spec fn rank(scale: Scale, voter: Voter, field: [Candidate], candidate: Cand
   1 + field.count(other => score(scale, voter, other.choices) > own)
 }
 
+// One answer is enough to be a rival in a trial.
+pub spec fn is_rival(candidate: Candidate) -> Bool {
+  any choice in candidate.choices { choice is not none }
+}
+
+pub spec fn rivals(field: [Candidate]) -> [Candidate] {
+  field.filter(candidate => is_rival(candidate))
+}
+
 // What one voter adds to the trial of a newcomer. audit.stet says what each count is.
 pub spec data TrialCounts {
   voters: Int = 0,
