@@ -2,6 +2,7 @@
 
 ## Open questions about the spec
 - **Is it right that a candidate who skipped a deal-breaker is ruled out too?** The ticket only rules out those who disagree, and a skip isn't a disagreement. But then a candidate could get back on the list by skipping the question, which breaks rule 3 and SPEC.md. So they're ruled out, and counted with the others. The cost is that a voter doesn't see someone who agrees but left it blank. To keep them in, the owner would have to make an exception to rule 3.
+- **Should made-up voters stop leaning toward candidates who answered nothing?** For the same voters, such a candidate changes no trial (rule 12). But `made_up.voters` can pick one as a favorite, and that voter then answers at random, which suits the middle. Take the candidates `0 0 0 0`, `4 4 4 4`, `0 0 4 4` and `4 4 0 0`, and 10,000 voters with `loyalty` 100. Always-middle has 17,950 wins and 17,950 losses. Add a blank candidate and make up the voters again, and it has 20,451 and 15,580, and is favored. Changing whom they lean toward would also change the audits of questions that use those voters, which have to keep their answers. So the voters stay as they are, and the README tells editors to make them up without the blank candidates.
 
 ## Rules that must always hold
 1. My score for a candidate is exactly what the plain sum gives, however it's computed.
@@ -9,12 +10,13 @@
 3. A candidate never gains by skipping a question: not in score, not in rank, and not by being recommended.
 4. If I answered too few questions I get no ranking, and if I answered enough I get one.
 5. I'm never told that I agree with a candidate who took another side, or who didn't answer.
-6. The audit reports what voters would really be shown, with that candidate added or that question removed.
+6. The audit reports what voters would really be shown, with that candidate added or that question removed. A trial counts only its rivals: the real candidates who answered something.
 7. A party never gains when one of its candidates skips a question: not in score, not in rank, and not by being listed.
 8. Parties with equal averages share a rank, whatever their sizes, their numbers or the candidates' order.
 9. The party audit reports what voters would really be shown with that question removed.
 10. I'm never recommended a candidate who disagrees with me on one of my deal-breakers.
 11. Deal-breakers change no candidate's score or reasons, and with none I get the same matches as from a ranking without them.
+12. For the same voters, adding or removing real candidates who answered nothing never changes a trial's counts or verdict.
 
 ## Other rules
 - The editors choose a table of points for each pair of answers, and the usual one, by distance, is built in. A skip earns nothing.

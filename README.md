@@ -76,7 +76,12 @@ Stet doesn't interpolate another package's records if they hold lists, so print 
 
 Choices, questions, candidates and parties are counted from 0, and the package never sees a name. Tied candidates come in input order, so shuffle them before you show them. A scale has 2 to 256 choices, a weight is 1 to 255, and there can be 65,535 questions.
 
+### Fence-sitters
 An audit is only as realistic as its voters, and its verdict has no margin for chance. So use a large batch, try several values of `loyalty`, and read the counts. Give it the number of `places` that voters really heed. The default is 10, and in a smaller field everyone is recommended, so the verdict rests on wins and losses alone. A skip earns nothing, so if `middle_or_skip` is favored, that's for its middle answers.
+
+A trial sets an artificial candidate against its `rivals`, the real candidates who answered at least one question. Those who answered nothing are in none of its counts, and with no rival it fails with `no_candidates`. **One answer is enough to be a rival,** and a fence-sitter easily beats someone who gave only a few, which can tip the verdict. Rankings, shortlists and the audits of questions still include everyone.
+
+`made_up.voters` includes everyone too, and a voter who leans toward a blank candidate answers at random, which suits the middle. So make up the voters for a trial from a compass without the blank candidates.
 
 ### Deal-breakers
 `shortlist` takes one voter and a list of question numbers, in any order and with any repeats. It rules out every candidate who disagrees with the voter on one of them, and the middle disagrees with a voter who took a side. The rest are ranked among themselves from 1, with their usual scores and reasons. `ruled_out` counts the whole field, whatever the places, and if everyone is ruled out, `matches` is empty. Batches, parties and the audits take no deal-breakers.
@@ -158,11 +163,12 @@ And, in party_laws.stet:
 ### Audits
 What's proved is that the counts are right for the voters that you pass in. Whether a fence-sitter would be favored by other voters isn't, and in a close case the verdict is down to chance.
 - Every count is what you'd get by really adding the candidate or removing the question, and ranking the candidates or parties again. For parties, the counts are also proved to match what `rank` shows each voter, with the question and in a questionnaire made without it.
+- A trial counts only the real candidates who answered something. Adding or removing the others, anywhere in the list, changes none of its counts, and so doesn't change its verdict.
 - Each tactic that suits the scale is tried once, with the answers that its name says. `middle_or_skip` skips every second question, and on a scale with no middle it gives the choice just below.
-- An artificial candidate who answers nothing is never called favored, and none becomes favored by skipping. One who beats every real candidate for every ranked voter is always called favored.
+- An artificial candidate who answers nothing is never called favored, and none becomes favored by skipping. One who beats every rival for every ranked voter is always called favored.
 - `question_sway` reports each question once, with the most recommendations dropped and added first. A question never comes below one that it beats on some count and trails on none.
 - `party_sway` reports each question once, in order of its largest difference, then all its gains and losses, then its number.
-- An audit fails exactly when someone's answers don't fit, no voter is ranked, or there are no candidates (for `party_sway`, none in a party). The reason that it gives is true, and a voter or an artificial candidate that it names is the first at fault.
+- An audit fails exactly when someone's answers don't fit, no voter is ranked, or there are no candidates (for a trial, none who answered, and for `party_sway`, none in a party). The reason that it gives is true, and a voter or an artificial candidate that it names is the first at fault.
 
 ### Ending and panics
 - Scoring and ranking candidates, shortlists, making up voters and setting up parties always end and never panic.

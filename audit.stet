@@ -18,7 +18,8 @@ import ./proved_parties
 import ./questionnaire { Answer, Candidate, Questionnaire, Voter }
 import ./scale { Choice, Scale }
 
-// An audit of nothing would find no bias, which would read as a clean result.
+// An audit of nothing would find no bias, which would read as a clean result. A trial also fails
+// with `no_candidates` if none of them answered a question.
 pub type NothingToAudit = no_candidates | no_ranked_voters
 
 NothingToAudit is Shown {
@@ -39,10 +40,15 @@ pub spec fn NothingToAudit.is_true_of(self, compass: Compass, voters: [Voter]) -
   }
 }
 
-// How an artificial candidate fares when it alone is added to the real ones.
+pub spec fn NothingToAudit.is_true_of_trial(self, compass: Compass, voters: [Voter]) -> Bool {
+  if has_rival(compass) { @is_true_of(compass, voters) } else { self is :no_candidates }
+}
+
+// How an artificial candidate fares when it alone is added to the real ones. Those who answered
+// nothing aren't its rivals, and aren't counted anywhere.
 pub data Trial {
   voters: Int,  // Those with enough answers to be ranked. The others aren't counted anywhere.
-  rivals: Int,  // The real candidates.
+  rivals: Int,  // The real candidates who answered at least one question.
   first: Int = 0,  // The voters who rank it first, alone or tied.
   recommended: Int = 0,  // The voters who are recommended it.
   rivals_recommended: Int = 0,  // The same, added up over its rivals.
@@ -60,7 +66,7 @@ pub spec fn Trial.is_of(
 ) -> Bool {
   opaque
   (form, field) = (compass.questionnaire, compass.candidates)
-  @rivals == field.size
+  @rivals == proved.rivals(field).size
     and @voters == voters.sum(voter => proved.trial(form, field, newcomer, places, voter).voters)
     and @first == voters.sum(voter => proved.trial(form, field, newcomer, places, voter).first)
     and @recommended
@@ -76,6 +82,8 @@ pub spec fn can_audit(compass: Compass, voters: [Voter]) -> Bool {
     and compass.fits(voters, 0, voters.size)
     and any voter in voters { not compass.questionnaire.is_too_few(voter) }
 }
+
+pub spec fn has_rival(compass: Compass) -> Bool { not proved.rivals(compass.candidates).is_empty() }
 
 pub fn Trial.is_recommended_more_than_average(self) -> Bool {
   @recommended * @rivals > @rivals_recommended
@@ -121,9 +129,9 @@ pub data FenceSitter { tactic: Tactic, trial: Trial }
 // Tries each way of sitting on the fence that the scale allows.
 pub fn fence_sitters(compass: Compass, voters: [Voter], places: Places = 10) -> List<FenceSitter>
     fails BadVoter | NothingToAudit {
-  claim succeeds == can_audit(compass, voters)
+  claim succeeds == (has_rival(compass) and can_audit(compass, voters))
   claim if fails BadVoter(fault) { compass.is_first_fault(voters, 0, voters.size, fault) }
-  claim if fails NothingToAudit(why) { why.is_true_of(compass, voters) }
+  claim if fails NothingToAudit(why) { why.is_true_of_trial(compass, voters) }
   claim if succeeds {
     every found in result {
       found.trial.is_of(compass, fence_sitter(compass.questionnaire, found.tactic), voters, places)
@@ -180,15 +188,16 @@ pub fn try_candidates(
   places: Places = 10,
 ) -> List<Trial> fails BadCandidate | BadVoter | NothingToAudit {
   claim succeeds
-    == (can_audit(compass, voters)
+    == (has_rival(compass)
+      and can_audit(compass, voters)
       and every newcomer in artificial { compass.questionnaire.fits_candidate(newcomer) })
   claim if fails BadCandidate(fault) { fault.is_first_in(artificial, compass.questionnaire) }
   claim if fails BadVoter(fault) { compass.is_first_fault(voters, 0, voters.size, fault) }
-  claim if fails NothingToAudit(why) { why.is_true_of(compass, voters) }
+  claim if fails NothingToAudit(why) { why.is_true_of_trial(compass, voters) }
   claim if succeeds { are_trials(result, compass, artificial, voters, places) }
 
   newcomers = Compass.new(compass.questionnaire, artificial)
-  if compass.candidates.is_empty() { fail NothingToAudit.no_candidates }
+  if compass.rivals == 0 { fail NothingToAudit.no_candidates }
 
   size = part_size(voters)
   var faults = List<BadVoter?>.filled(voters.size.ceil_div(size), none)
@@ -255,7 +264,7 @@ pub spec fn are_trials(
 fn blank_trials(compass: Compass, newcomers: Compass, places: ProofOnly<Int>) -> List<Trial> {
   claim are_trials(result, compass, newcomers.candidates, [], places)
 
-  List.filled(newcomers.candidates.size, Trial { voters: 0, rivals: compass.candidates.size })
+  List.filled(newcomers.candidates.size, Trial { voters: 0, rivals: compass.rivals })
 }
 
 // Counts the voters from `start` up to `end`.
@@ -281,7 +290,8 @@ fn try_part(
 
   var trials = blank_trials(compass, newcomers, proof_only(places))
   var sheet = compass.table.blank_sheet()
-  var rivals = Scores.new(compass.table), own = Scores.new(newcomers.table)
+  var field = Scores.new(compass.table), own = Scores.new(newcomers.table)
+  blanks = compass.candidates.size - compass.rivals
   for at in start..end {
     invariant are_trials(trials, compass, newcomers.candidates, voters[start..at], places)
 
@@ -296,10 +306,11 @@ fn try_part(
       continue
     }
 
-    rivals.fill(compass.table, sheet)
+    field.fill(compass.table, sheet)
     own.fill(newcomers.table, sheet)
     proof sheet_gives_scores(newcomers, voter, sheet)
-    cutoff = leaders.cutoff(rivals, places)
+    proof blanks_score_nothing(compass, voter)
+    cutoff = leaders.cutoff(field, places)
     for newcomer in 0..trials.size {
       invariant every i, trial in trials {
         trial.is_of(
@@ -311,7 +322,7 @@ fn try_part(
       }
 
       spec (before, candidate) = (trials[newcomer], newcomers.candidates[newcomer])
-      trials[newcomer].record(own.of(newcomer), rivals, cutoff, places)
+      trials[newcomer].record(own.of(newcomer), field, blanks, cutoff, places)
       proof scores_give_trial(compass, candidate, places, voter)
       proof counts_one_more(before, trials[newcomer], compass, candidate, done, voter, places)
     }
@@ -320,20 +331,25 @@ fn try_part(
   trials
 }
 
-// Counts one voter. `cutoff` is that of the rivals, before the newcomer joins them. A newcomer who
+// Counts one voter. `cutoff` is that of the field, before the newcomer joins it. A newcomer who
 // beats it moves those who are at it down by one rank, and can't push out anyone higher.
-fn Trial.record(edit self, own: u32, rivals: Scores, cutoff: Cutoff, places: Size) {
-  proved require rivals.is_filled(), cutoff.is_last_place(rivals.all, places)
-  claim @adds(old self, trial_by_scores(rivals.all, own, places))
+//
+// `blanks` of the field answered nothing. They score 0, so they change nobody's rank, and only have
+// to be taken out of a count that includes that score.
+fn Trial.record(edit self, own: u32, field: Scores, blanks: Size, cutoff: Cutoff, places: Size) {
+  proved require field.is_filled(), cutoff.is_last_place(field.all, places)
+  proved require blanks == 0 or field.all.has(0)
+  claim @adds(old self, trial_by_scores(field.all, blanks, own, places))
 
-  proof pushes_out_the_last(rivals.all, own, cutoff, places)
-  (higher, lower) = leaders.count_around(rivals, own)
+  proof pushes_out_the_last(field.all, blanks, own, cutoff, places)
+  (higher, lower) = leaders.count_around(field, own)
   pushes_out = (own > cutoff.score) & (cutoff.above + 1 == places)
+  reaching = cutoff.reaching - blanks * Int(cutoff.score == 0)
   @voters += 1
   @first += Int(higher == 0)
   @recommended += Int(higher < places)
-  @rivals_recommended += if pushes_out { cutoff.above } else { cutoff.reaching }
-  @wins += lower
+  @rivals_recommended += if pushes_out { cutoff.above } else { reaching }
+  @wins += lower - blanks * Int(own > 0)
   @losses += higher
 }
 

@@ -136,7 +136,7 @@ test "an audit refuses bad input, and having nothing to count" {
 
 test "trials equal the plain version's" (seed: u32, places: SomePlaces, is_long: Bool) {
   election = in_one_part(if is_long { any_long_election(seed) } else { any_election(seed) })
-  if not has_something_to_audit(election) { return }
+  if not has_something_to_audit(election) or plain.rivals_in(election.field).is_empty() { return }
 
   compass = Compass.new(election.form, election.field)
   found = fence_sitters(compass, election.voters, places)
@@ -152,16 +152,31 @@ test "trials equal the plain version's" (seed: u32, places: SomePlaces, is_long:
 
 test "blank candidates change no trial" (seed: u32, places: SomePlaces, spots: List<u8>) {
   election = any_election(seed)
-  if not has_something_to_audit(election) { return }
-
   var field = copy election.field
   blank = fence_sitter(election.form, :skips_all)
   for spot in spots { field.insert(spot % (field.size + 1), blank) }
 
   (without, padded) =
     (Compass.new(election.form, election.field), Compass.new(election.form, field))
-  expect fence_sitters(padded, election.voters, places)
-    == fence_sitters(without, election.voters, places)
+  if plain.rivals_in(field).is_empty() {
+    expect fence_sitters(padded, election.voters, places) fails :no_candidates
+  } else if has_something_to_audit(election) {
+    expect fence_sitters(padded, election.voters, places)
+      == fence_sitters(without, election.voters, places)
+  }
+}
+
+test "a rival who scores nothing is counted, and a blank candidate who ties with it isn't" {
+  compass = five_point(["--", "4-", "--", "-0", "44"])
+  election = Election {
+    form: compass.questionnaire,
+    field: compass.candidates,
+    voters: [voter_of(each("0-", "04", "44", "2-"))],
+  }
+
+  (newcomer, places) = (candidate_of(each("--", "4-", "22", "04")), each(1..=6))
+  expect try_candidates(compass, [newcomer], election.voters, places)
+    == [plain.trial(election, newcomer, places)]
 }
 
 // More voters than parts, so that each part adds up several.

@@ -54,10 +54,11 @@ pub type Compass {
   pub readonly questionnaire: Questionnaire,
   pub readonly candidates: List<Candidate>,
   internal readonly table: PointsTable,
+  internal readonly rivals: Size,  // The candidates who answered at least one question.
 }
   claim every candidate in @candidates { @questionnaire.fits_candidate(candidate) }
   claim @table.scale == @questionnaire.scale, @table.questions == @questionnaire.questions
-  claim @table.field == @candidates
+  claim @table.field == @candidates, @rivals == proved.rivals(@candidates).size
 
 pub fn Compass.new(take questionnaire: Questionnaire, take candidates: List<Candidate>) -> Compass
     fails BadCandidate {
@@ -77,7 +78,8 @@ pub fn Compass.new(take questionnaire: Questionnaire, take candidates: List<Cand
   }
 
   table = PointsTable.new(questionnaire.scale, questionnaire.questions, candidates)
-  Compass { questionnaire, candidates, table }
+  rivals = candidates.count(candidate => candidate.choices.any(choice => choice is not none))
+  Compass { questionnaire, candidates, table, rivals }
 }
 
 // Returns every candidate's score, in the candidates' order, or none for too few answers.

@@ -6,6 +6,7 @@ import ./audit { Trial }
 import ./compass { Compass, Match, Options, Ranking }
 import ./proved { TrialCounts, only_skips }
 import ./questionnaire { Candidate, Voter }
+import ./scale { Scale }
 
 // True if the two differ only in that the candidate at `who` skips more questions in `evasive`.
 pub spec fn evades(candid: Compass, evasive: Compass, who: Int) -> Bool {
@@ -193,6 +194,13 @@ pub proof fn blank_candidates_change_no_trial(
     after.is_of(other, newcomer, voters, places)
 
   claim after == before
+
+  prove every voter in voters {
+    proved.trial(other.questionnaire, other.candidates, newcomer, places, voter)
+      == proved.trial(compass.questionnaire, compass.candidates, newcomer, places, voter)
+  } by {
+    only_rivals_count(compass, other, newcomer, places, voter)
+  }
 }
 
 // An audit never says that the scoring favors a candidate who answers nothing.
@@ -209,18 +217,19 @@ pub proof fn silence_is_never_favored(
   claim not trial.is_favored()
 
   (form, field) = (compass.questionnaire, compass.candidates)
+  rivals = proved.rivals(field).size
   prove every voter in voters {
     counts = proved.trial(form, field, silent, places, voter)
     counts.wins == 0
       and counts.losses >= 0
-      and counts.recommended * field.size <= counts.rivals_recommended
+      and counts.recommended * rivals <= counts.rivals_recommended
   } by {
     silence_wins_nothing(compass, silent, places, voter)
   }
 
   sum_le(
     voters,
-    voter => proved.trial(form, field, silent, places, voter).recommended * field.size,
+    voter => proved.trial(form, field, silent, places, voter).recommended * rivals,
     voter => proved.trial(form, field, silent, places, voter).rivals_recommended,
   )
   prove trial.wins <= trial.losses
@@ -262,7 +271,7 @@ pub proof fn skipping_earns_no_favor(
     after.rivals_recommended >= before.rivals_recommended
 }
 
-// And an audit never clears a candidate whom every ranked voter puts ahead of all the real ones.
+// And an audit never clears a candidate whom every ranked voter puts ahead of all its rivals.
 pub proof fn a_sure_winner_is_favored(
   compass: Compass,
   winner: Candidate,
@@ -272,9 +281,10 @@ pub proof fn a_sure_winner_is_favored(
 ) {
   spec form = compass.questionnaire
 
-  require audit.can_audit(compass, voters), trial.is_of(compass, winner, voters, places)
+  require audit.has_rival(compass), audit.can_audit(compass, voters)
+  require trial.is_of(compass, winner, voters, places)
   require every voter in voters {
-    form.is_too_few(voter) or every rival in compass.candidates {
+    form.is_too_few(voter) or every rival in proved.rivals(compass.candidates) {
       proved.score(form.scale, voter, rival.choices)
         < proved.score(form.scale, voter, winner.choices)
     }
@@ -284,8 +294,7 @@ pub proof fn a_sure_winner_is_favored(
 
   prove every voter in voters {
     counts = proved.trial(form, compass.candidates, winner, places, voter)
-    counts.losses == 0
-      and counts.wins == if form.is_too_few(voter) { 0 } else { compass.candidates.size }
+    counts.losses == 0 and counts.wins == if form.is_too_few(voter) { 0 } else { trial.rivals }
   }
 
   prove trial.losses == 0, trial.wins > 0

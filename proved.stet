@@ -72,7 +72,7 @@ pub spec data TrialCounts {
   losses: Int = 0,
 }
 
-// Really adds the newcomer to the field, and ranks everyone again.
+// Really adds the newcomer to the field, and ranks everyone again. Only its rivals are counted.
 pub spec fn trial(
   form: Questionnaire,
   field: [Candidate],
@@ -89,9 +89,9 @@ pub spec fn trial(
     voters: 1,
     first: Int(rank(scale, voter, joined, newcomer) == 1),
     recommended: Int(rank(scale, voter, joined, newcomer) <= places),
-    rivals_recommended: field.count(rival => rank(scale, voter, joined, rival) <= places),
-    wins: field.count(rival => score(scale, voter, rival.choices) < own),
-    losses: field.count(rival => score(scale, voter, rival.choices) > own),
+    rivals_recommended: rivals(field).count(rival => rank(scale, voter, joined, rival) <= places),
+    wins: rivals(field).count(rival => score(scale, voter, rival.choices) < own),
+    losses: rivals(field).count(rival => score(scale, voter, rival.choices) > own),
   }
 }
 
@@ -232,6 +232,27 @@ pub spec fn shortlist_rank(
 pub spec fn only_skips(candid: Candidate, evasive: Candidate) -> Bool {
   evasive.choices.size == candid.choices.size and every question, choice in evasive.choices {
     choice is none or choice == candid.choices[question]
+  }
+}
+
+// Those who aren't rivals all score 0, so a count by score has either all of them or none.
+pub proof fn counts_only_rivals(
+  scale: Scale,
+  voter: Voter,
+  field: [Candidate],
+  is_counted: fn(Int) -> Bool,
+) {
+  decreases field.size
+
+  claim rivals(field).count(rival => is_counted(score(scale, voter, rival.choices)))
+    == scores(scale, voter, field).count(is_counted)
+      - if is_counted(0) { field.size - rivals(field).size } else { 0 }
+
+  if field.last() is some(last) {
+    earlier = field[..field.size - 1]
+    counts_only_rivals(scale, voter, earlier, is_counted)
+    prove field == earlier + [last]
+    prove is_rival(last) or score(scale, voter, last.choices) == 0
   }
 }
 

@@ -61,17 +61,26 @@ proof fn counts_one_more(
   claim after.is_of(compass, newcomer, done + [voter], places)
 }
 
+// True if a real candidate with this score is within the places, once the newcomer has joined.
+spec fn stays_placed(all: [Int], own: Int, places: Int, score: Int) -> Bool {
+  count_above(all, score) + Int(own > score) < places
+}
+
+// How many rivals are. `blanks` of the scores are the zeros of those who aren't rivals.
+spec fn rivals_placed(all: [Int], blanks: Int, own: Int, places: Int) -> Int {
+  all.count(score => stays_placed(all, own, places, score))
+    - if stays_placed(all, own, places, 0) { blanks } else { 0 }
+}
+
 // The same as `proved.trial`, from the scores alone.
-spec fn trial_by_scores(rivals: [Int], own: Int, places: Int) -> TrialCounts {
+spec fn trial_by_scores(all: [Int], blanks: Int, own: Int, places: Int) -> TrialCounts {
   TrialCounts {
     voters: 1,
-    first: Int(count_above(rivals, own) == 0),
-    recommended: Int(count_above(rivals, own) < places),
-    rivals_recommended: rivals.count(
-      score => count_above(rivals, score) + Int(own > score) < places
-    ),
-    wins: rivals.size - count_above(rivals, own - 1),
-    losses: count_above(rivals, own),
+    first: Int(count_above(all, own) == 0),
+    recommended: Int(count_above(all, own) < places),
+    rivals_recommended: rivals_placed(all, blanks, own, places),
+    wins: all.size - count_above(all, own - 1) - if own > 0 { blanks } else { 0 },
+    losses: count_above(all, own),
   }
 }
 
@@ -97,19 +106,38 @@ proof fn scores_give_trial(compass: Compass, newcomer: Candidate, places: Int, v
 
   require not form.is_too_few(voter)
 
-  claim proved.trial(form, field, newcomer, places, voter) == trial_by_scores(all, own, places)
+  claim proved.trial(form, field, newcomer, places, voter)
+    == trial_by_scores(all, field.size - compass.rivals, own, places)
 
   ranks_with_newcomer(form.scale, voter, field, newcomer, newcomer)
-  prove every rival in field {
+  prove every rival in proved.rivals(field) {
     (proved.rank(form.scale, voter, field + [newcomer], rival) <= places)
-      == (count_above(all, proved.score(form.scale, voter, rival.choices))
-          + Int(own > proved.score(form.scale, voter, rival.choices))
-        < places)
+      == stays_placed(all, own, places, proved.score(form.scale, voter, rival.choices))
+  } by {
+    ranks_with_newcomer(form.scale, voter, field, newcomer, rival)
   }
+
+  proved.counts_only_rivals(
+    form.scale,
+    voter,
+    field,
+    score => stays_placed(all, own, places, score),
+  )
+  proved.counts_only_rivals(form.scale, voter, field, score => score < own)
+  proved.counts_only_rivals(form.scale, voter, field, score => score > own)
 }
 
-proof fn pushes_out_the_last(all: [Int], own: Int, last: Cutoff, places: Int) {
-  require last.is_last_place(all, places)
+proof fn blanks_score_nothing(compass: Compass, voter: Voter) {
+  spec (scale, field) = (compass.questionnaire.scale, compass.candidates)
+
+  claim compass.rivals == field.size or proved.scores(scale, voter, field).has(0)
+
+  proved.counts_only_rivals(scale, voter, field, score => score == 0)
+}
+
+proof fn pushes_out_the_last(all: [Int], blanks: Int, own: Int, last: Cutoff, places: Int) {
+  require last.is_last_place(all, places), every score in all { score >= 0 }
+  require blanks == 0 or all.has(0)
 
   spec floor = if own > last.score and last.above + 1 == places {
     last.score + 1
@@ -117,12 +145,10 @@ proof fn pushes_out_the_last(all: [Int], own: Int, last: Cutoff, places: Int) {
     Int(last.score)
   }
 
-  claim all.count(score => count_above(all, score) + Int(own > score) < places)
-    == count_above(all, floor - 1)
+  claim rivals_placed(all, blanks, own, places)
+    == count_above(all, floor - 1) - if floor == 0 { blanks } else { 0 }
 
-  prove every at, score in all {
-    (count_above(all, score) + Int(own > score) < places) == (score > floor - 1)
-  } by {
+  prove every at, score in all { stays_placed(all, own, places, score) == (score > floor - 1) } by {
     reaching_is_placing(all, last.score, places, at)
   }
 }

@@ -93,6 +93,21 @@ fn check_audit(election: Election) {
   check(audit.question_sway(tested, election.voters) == plain.sways(election, 10), "sways")
 }
 
+// Every seventh candidate answered nothing. With a place for everyone, voters are shown them too.
+fn check_blank_candidates(election: Election) {
+  var padded = copy election
+  for at in 0..padded.field.size by 7 {
+    padded.field[at].choices = List<u8?>.filled(padded.form.questions, none)
+  }
+
+  tested = Compass.new(padded.form, padded.field)
+  twins = padded.field[1..2]
+  for places in [10, padded.field.size] {
+    trials = audit.try_candidates(tested, twins, padded.voters, places)
+    check(trials == [plain.trial(padded, twins[0], places)], "trials with blank candidates")
+  }
+}
+
 // The parties are of very different sizes, and the last has nobody.
 fn lineup_of(election: Election) -> Lineup {
   var rng = random.new(8)
@@ -180,6 +195,7 @@ fn main() {
 
   check_most_deal_breakers()
   for shape in [nation, longer, sliders] {
+    check_blank_candidates(election_of(shape, 20))
     check_shortlists(election_of(shape, 100))
     check_party_rankings(election_of(shape, 100))
     check_party_audit(election_of(shape, 100))

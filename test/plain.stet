@@ -104,21 +104,28 @@ fn main_reasons(all: Listed, limit: Size) -> List<Reason> {
   all.first_items(limit).map(((question, points)) => Reason { question, points: u16(points) })
 }
 
-// Really adds the newcomer to the field, and ranks everyone again.
+// The positions of the candidates who answered something.
+pub fn rivals_in(field: [Candidate]) -> List<Int> {
+  List
+    .filled_by(field.size, at => at)
+    .filter(at => not field[at].choices.filter_map(entry => entry).is_empty())
+}
+
+// Really adds the newcomer to the field, and ranks everyone again. Only its rivals are counted.
 pub fn trial(election: Election, newcomer: Candidate, places: Int) -> Trial {
-  rivals = election.field.size
+  rivals = rivals_in(election.field)
   field = election.field + [newcomer]
-  var counts = Trial { voters: 0, rivals }
+  var counts = Trial { voters: 0, rivals: rivals.size }
   for voter in election.voters {
     all_scores = scores(election.form, field, voter) else continue
     all_ranks = ranks(all_scores)
-    own = all_ranks[rivals]
+    (own, theirs) = (all_ranks[election.field.size], rivals.map(at => all_ranks[at]))
     counts.voters += 1
     counts.first += Int(own == 1)
     counts.recommended += Int(own <= places)
-    counts.rivals_recommended += all_ranks[..rivals].count(rank => rank <= places)
-    counts.wins += all_ranks.count(rank => rank > own)
-    counts.losses += all_ranks.count(rank => rank < own)
+    counts.rivals_recommended += theirs.count(rank => rank <= places)
+    counts.wins += theirs.count(rank => rank > own)
+    counts.losses += theirs.count(rank => rank < own)
   }
 
   counts
