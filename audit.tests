@@ -65,6 +65,20 @@ test "with no rival, trials fail as with no candidates, and questions are still 
   expect question_sway(compass, corner_voters()) == List.filled_by(4, question => Sway { question })
 }
 
+fn crowd_of(groups: [(Size, Str)]) -> List<Voter> {
+  groups.flat_map(((size, choices)) => List.filled(size, voter_of(choices)))
+}
+
+// Each of three candidates is copied by `loyal` voters, and `undecided` more answer in the middle.
+fn near_the_top(loyal: Size, undecided: Size, places: Places = 10) -> List<Trial> {
+  voters = crowd_of([(loyal, "443"), (loyal, "434"), (loyal, "344"), (undecided, "222")])
+  fence_sitters(five_point(["443", "434", "344"]), voters, places).map(found => found.trial)
+}
+
+test "a fence-sitter who takes the most first places is favored, whatever the places" {
+  expect near_the_top(18, 46, each(1, 2, 3, 4, 10))[0].is_favored()
+}
+
 test "being exactly average isn't being favored, and either advantage is" {
   average = Trial {
     voters: 9,
