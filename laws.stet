@@ -271,6 +271,25 @@ pub proof fn skipping_earns_no_favor(
     after.rivals_recommended >= before.rivals_recommended
 }
 
+// An audit never clears a candidate whose first places are more than a tenth above the average
+// rival's, whatever the number of places.
+pub proof fn first_places_count(
+  compass: Compass,
+  newcomer: Candidate,
+  voters: [Voter],
+  places: Int,
+  trial: Trial,
+) {
+  spec (form, field) = (compass.questionnaire, compass.candidates)
+  spec own = voters.sum(voter => proved.trial(form, field, newcomer, places, voter).first)
+  spec theirs = voters.sum(voter => proved.trial(form, field, newcomer, places, voter).rivals_first)
+
+  require trial.is_of(compass, newcomer, voters, places)
+  require 10 * own * proved.rivals(field).size > 11 * theirs
+
+  claim trial.is_favored()
+}
+
 // And an audit never clears a candidate whom every ranked voter puts ahead of all its rivals.
 pub proof fn a_sure_winner_is_favored(
   compass: Compass,

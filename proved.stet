@@ -66,6 +66,7 @@ pub spec fn rivals(field: [Candidate]) -> [Candidate] {
 pub spec data TrialCounts {
   voters: Int = 0,
   first: Int = 0,
+  rivals_first: Int = 0,
   recommended: Int = 0,
   rivals_recommended: Int = 0,
   wins: Int = 0,
@@ -88,6 +89,7 @@ pub spec fn trial(
   TrialCounts {
     voters: 1,
     first: Int(rank(scale, voter, joined, newcomer) == 1),
+    rivals_first: rivals(field).count(rival => rank(scale, voter, joined, rival) == 1),
     recommended: Int(rank(scale, voter, joined, newcomer) <= places),
     rivals_recommended: rivals(field).count(rival => rank(scale, voter, joined, rival) <= places),
     wins: rivals(field).count(rival => score(scale, voter, rival.choices) < own),
