@@ -30,8 +30,7 @@
 - One voter whose answers don't fit fails the whole batch, and the failure names the first such voter.
 - An audit leaves out voters with too few answers. It fails if that leaves none, or if there are no candidates.
 - Each artificial candidate is added to the real ones alone. A scale with no middle is tried with the choice on each side of it. That includes a yes-or-no scale, where those fence-sitters always say no or always say yes.
-- The scoring favors a fence-sitter when it's recommended more often than the average real candidate, or beats real candidates more often than it loses to them. The audit returns the counts, so editors can draw another line.
-- First places don't count toward that verdict. With fewer candidates than places, everyone is recommended, so only wins and losses decide.
+- The scoring favors a fence-sitter when it comes first or is recommended more often than the average real candidate, or beats real candidates more often than it loses to them. The audit returns the counts, so editors can draw another line.
 - Removing a question keeps the minimum number of answers, unless that's more than the questions that remain. Voters who fall below it are counted apart.
 - Questions are listed by the recommendations that their removal drops and adds. Among equals, the one that changes more first places comes first, then more voters' recommendations, then more unranked voters, and then the earlier question.
 

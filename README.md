@@ -77,7 +77,7 @@ Stet doesn't interpolate another package's records if they hold lists, so print 
 Choices, questions, candidates and parties are counted from 0, and the package never sees a name. Tied candidates come in input order, so shuffle them before you show them. A scale has 2 to 256 choices, a weight is 1 to 255, and there can be 65,535 questions.
 
 ### Fence-sitters
-An audit is only as realistic as its voters, and its verdict has no margin for chance. So use a large batch, try several values of `loyalty`, and read the counts. Give it the number of `places` that voters really heed. The default is 10, and in a smaller field everyone is recommended, so the verdict rests on wins and losses alone. A skip earns nothing, so if `middle_or_skip` is favored, that's for its middle answers.
+An audit is only as realistic as its voters, and its verdict has no margin for chance. So use a large batch, try several values of `loyalty`, and read the counts. Give it the number of `places` that voters really heed. The default is 10, and in a smaller field everyone is recommended, so the verdict rests on first places, wins and losses. A skip earns nothing, so if `middle_or_skip` is favored, that's for its middle answers.
 
 A trial sets an artificial candidate against its `rivals`, the real candidates who answered at least one question. Those who answered nothing are in none of its counts, and with no rival it fails with `no_candidates`. **One answer is enough to be a rival,** and a fence-sitter easily beats someone who gave only a few, which can tip the verdict. Rankings, shortlists and the audits of questions still include everyone.
 

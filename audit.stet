@@ -50,6 +50,7 @@ pub data Trial {
   voters: Int,  // Those with enough answers to be ranked. The others aren't counted anywhere.
   rivals: Int,  // The real candidates who answered at least one question.
   first: Int = 0,  // The voters who rank it first, alone or tied.
+  rivals_first: Int = 0,  // The same, added up over its rivals.
   recommended: Int = 0,  // The voters who are recommended it.
   rivals_recommended: Int = 0,  // The same, added up over its rivals.
   wins: Int = 0,  // The pairs of a voter and a rival in which it has the higher score.
@@ -69,6 +70,8 @@ pub spec fn Trial.is_of(
   @rivals == proved.rivals(field).size
     and @voters == voters.sum(voter => proved.trial(form, field, newcomer, places, voter).voters)
     and @first == voters.sum(voter => proved.trial(form, field, newcomer, places, voter).first)
+    and @rivals_first
+      == voters.sum(voter => proved.trial(form, field, newcomer, places, voter).rivals_first)
     and @recommended
       == voters.sum(voter => proved.trial(form, field, newcomer, places, voter).recommended)
     and @rivals_recommended
@@ -85,6 +88,8 @@ pub spec fn can_audit(compass: Compass, voters: [Voter]) -> Bool {
 
 pub spec fn has_rival(compass: Compass) -> Bool { not proved.rivals(compass.candidates).is_empty() }
 
+pub fn Trial.is_first_more_than_average(self) -> Bool { @first * @rivals > @rivals_first }
+
 pub fn Trial.is_recommended_more_than_average(self) -> Bool {
   @recommended * @rivals > @rivals_recommended
 }
@@ -93,7 +98,7 @@ pub fn Trial.is_recommended_more_than_average(self) -> Bool {
 pub fn Trial.is_ranked_above_average(self) -> Bool { @wins > @losses }
 
 pub fn Trial.is_favored(self) -> Bool {
-  @is_recommended_more_than_average() or @is_ranked_above_average()
+  @is_first_more_than_average() or @is_recommended_more_than_average() or @is_ranked_above_average()
 }
 
 // A scale with no middle gets the two choices on either side of it. `middle_or_skip` skips every
@@ -310,7 +315,7 @@ fn try_part(
     own.fill(newcomers.table, sheet)
     proof sheet_gives_scores(newcomers, voter, sheet)
     proof blanks_score_nothing(compass, voter)
-    cutoff = leaders.cutoff(field, places)
+    (top, cutoff) = (leaders.top(field), leaders.cutoff(field, places))
     for newcomer in 0..trials.size {
       invariant every i, trial in trials {
         trial.is_of(
@@ -322,7 +327,7 @@ fn try_part(
       }
 
       spec (before, candidate) = (trials[newcomer], newcomers.candidates[newcomer])
-      trials[newcomer].record(own.of(newcomer), field, blanks, cutoff, places)
+      trials[newcomer].record(own.of(newcomer), field, blanks, top, cutoff, places)
       proof scores_give_trial(compass, candidate, places, voter)
       proof counts_one_more(before, trials[newcomer], compass, candidate, done, voter, places)
     }
@@ -331,26 +336,39 @@ fn try_part(
   trials
 }
 
-// Counts one voter. `cutoff` is that of the field, before the newcomer joins it. A newcomer who
-// beats it moves those who are at it down by one rank, and can't push out anyone higher.
-//
-// `blanks` of the field answered nothing. They score 0, so they change nobody's rank, and only have
-// to be taken out of a count that includes that score.
-fn Trial.record(edit self, own: u32, field: Scores, blanks: Size, cutoff: Cutoff, places: Size) {
-  proved require field.is_filled(), cutoff.is_last_place(field.all, places)
-  proved require blanks == 0 or field.all.has(0)
+// Counts one voter. `top` and `cutoff` are the first and last places before the newcomer joins the
+// field. `blanks` of the field answered nothing. They score 0, so they change nobody's rank, and
+// only have to be taken out of a count that includes that score.
+fn Trial.record(
+  edit self,
+  own: u32,
+  field: Scores,
+  blanks: Size,
+  top: Cutoff,
+  cutoff: Cutoff,
+  places: Size,
+) {
+  proved require field.is_filled(), blanks == 0 or field.all.has(0)
+  proved require top.is_last_place(field.all, 1), cutoff.is_last_place(field.all, places)
   claim @adds(old self, trial_by_scores(field.all, blanks, own, places))
 
+  proof pushes_out_the_last(field.all, blanks, own, top, 1)
   proof pushes_out_the_last(field.all, blanks, own, cutoff, places)
   (higher, lower) = leaders.count_around(field, own)
-  pushes_out = (own > cutoff.score) & (cutoff.above + 1 == places)
-  reaching = cutoff.reaching - blanks * Int(cutoff.score == 0)
   @voters += 1
   @first += Int(higher == 0)
+  @rivals_first += rivals_within(1, top, own, blanks)
   @recommended += Int(higher < places)
-  @rivals_recommended += if pushes_out { cutoff.above } else { reaching }
+  @rivals_recommended += rivals_within(places, cutoff, own, blanks)
   @wins += lower - blanks * Int(own > 0)
   @losses += higher
+}
+
+// How many rivals stay within the places. A newcomer who beats the last of them moves those who are
+// at it down by one rank, and can't push out anyone higher.
+inline fn rivals_within(places: Size, last: Cutoff, own: u32, blanks: Size) -> Int {
+  pushes_out = (own > last.score) & (last.above + 1 == places)
+  if pushes_out { last.above } else { last.reaching - blanks * Int(last.score == 0) }
 }
 
 fn Trial.add(edit self, more: Trial) {
@@ -358,6 +376,7 @@ fn Trial.add(edit self, more: Trial) {
 
   @voters += more.voters
   @first += more.first
+  @rivals_first += more.rivals_first
   @recommended += more.recommended
   @rivals_recommended += more.rivals_recommended
   @wins += more.wins

@@ -23,6 +23,7 @@ test "a trial counts what the voters would be shown" {
       voters: 3,
       rivals: 3,
       first: 2,
+      rivals_first: 2,
       recommended: 2,
       rivals_recommended: 4,
       wins: 6,
@@ -45,8 +46,16 @@ test "candidates who answered nothing don't make a fence-sitter favored" {
   found = fence_sitters(compass, corner_voters())
   expect not found.any(sitter => sitter.trial.is_favored())
   expect found == fence_sitters(five_point(corners), corner_voters())
-  expect found[0].trial
-    == Trial { voters: 4, rivals: 4, recommended: 4, rivals_recommended: 16, wins: 4, losses: 4 }
+  expect found[0].trial == Trial {
+    voters: 4,
+    rivals: 4,
+    rivals_first: 4,
+    recommended: 4,
+    rivals_recommended: 16,
+    wins: 4,
+    losses: 4,
+  }
+
   expect try_candidates(compass, [candidate_of("2222")], corner_voters()) == [found[0].trial]
 }
 
@@ -75,14 +84,44 @@ fn near_the_top(loyal: Size, undecided: Size, places: Places = 10) -> List<Trial
   fence_sitters(five_point(["443", "434", "344"]), voters, places).map(found => found.trial)
 }
 
+// Whether it leads in first places, in recommendations and in wins.
+fn leads(trial: Trial) -> (Bool, Bool, Bool) {
+  (
+    trial.is_first_more_than_average(),
+    trial.is_recommended_more_than_average(),
+    trial.is_ranked_above_average(),
+  )
+}
+
 test "a fence-sitter who takes the most first places is favored, whatever the places" {
   expect near_the_top(18, 46, each(1, 2, 3, 4, 10))[0].is_favored()
 }
 
-test "being exactly average isn't being favored, and either advantage is" {
+test "first places alone can decide, and the rivals' are counted with the newcomer in the field" {
+  trials = near_the_top(18, 46)
+  (middle, silent) = (trials[0], trials[2])
+  expect middle == Trial {
+    voters: 100,
+    rivals: 3,
+    first: 46,
+    rivals_first: 54,
+    recommended: 100,
+    rivals_recommended: 300,
+    wins: 138,
+    losses: 162,
+  }
+
+  expect leads(middle) == (true, false, false)
+  expect (silent.first, silent.rivals_first) == (0, 192)
+  expect not silent.is_favored()
+}
+
+test "being exactly average isn't being favored, and any advantage is" {
   average = Trial {
     voters: 9,
     rivals: 4,
+    first: 1,
+    rivals_first: 4,
     recommended: 2,
     rivals_recommended: 8,
     wins: 5,
@@ -90,6 +129,7 @@ test "being exactly average isn't being favored, and either advantage is" {
   }
 
   expect not average.is_favored()
+  expect Trial { ..average, first: 2 }.is_favored()
   expect Trial { ..average, recommended: 3 }.is_favored()
   expect Trial { ..average, wins: 6 }.is_favored()
 }
@@ -294,8 +334,17 @@ test "the audits are exact at the largest possible score" {
   close.choices[65_534] = 0
   compass = Compass.new(form, [ideal, close])
   voters = [Voter { answers: List<Answer?>.filled(65_535, Answer { choice: 1, weight: 255 }) }]
-  expect try_candidates(compass, [ideal], voters, 1)
-    == [Trial { voters: 1, rivals: 2, first: 1, recommended: 1, rivals_recommended: 1, wins: 1 }]
+  expect try_candidates(compass, [ideal], voters, 1) == [
+    Trial {
+      voters: 1,
+      rivals: 2,
+      first: 1,
+      rivals_first: 1,
+      recommended: 1,
+      rivals_recommended: 1,
+      wins: 1,
+    },
+  ]
   expect question_sway(compass, voters, 1).first_items(2) == [
     Sway { question: 65_534, new_first: 1, new_recommendations: 1, added: 1 },
     Sway { question: 0 },

@@ -222,6 +222,7 @@ pub proof fn silence_is_never_favored(
     counts = proved.trial(form, field, silent, places, voter)
     counts.wins == 0
       and counts.losses >= 0
+      and counts.first * rivals <= counts.rivals_first
       and counts.recommended * rivals <= counts.rivals_recommended
   } by {
     silence_wins_nothing(compass, silent, places, voter)
@@ -229,10 +230,16 @@ pub proof fn silence_is_never_favored(
 
   sum_le(
     voters,
+    voter => proved.trial(form, field, silent, places, voter).first * rivals,
+    voter => proved.trial(form, field, silent, places, voter).rivals_first,
+  )
+  sum_le(
+    voters,
     voter => proved.trial(form, field, silent, places, voter).recommended * rivals,
     voter => proved.trial(form, field, silent, places, voter).rivals_recommended,
   )
   prove trial.wins <= trial.losses
+  prove trial.first * trial.rivals <= trial.rivals_first
   prove trial.recommended * trial.rivals <= trial.rivals_recommended
 }
 
@@ -260,6 +267,8 @@ pub proof fn skipping_earns_no_favor(
     )
     now.wins <= was.wins
       and now.losses >= was.losses
+      and now.first <= was.first
+      and now.rivals_first >= was.rivals_first
       and now.recommended <= was.recommended
       and now.rivals_recommended >= was.rivals_recommended
   } by {
@@ -267,6 +276,7 @@ pub proof fn skipping_earns_no_favor(
   }
 
   prove after.wins <= before.wins, after.losses >= before.losses
+  prove after.first <= before.first, after.rivals_first >= before.rivals_first
   prove after.recommended <= before.recommended,
     after.rivals_recommended >= before.rivals_recommended
 }

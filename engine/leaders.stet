@@ -44,6 +44,24 @@ pub fn cutoff(scores: Scores, places: Size) -> Cutoff {
   if found.score == 0 { Cutoff { ..found, reaching: scores.size } } else { found }
 }
 
+// The same as the cutoff for one place, without the search.
+pub simd fn top(scores: Scores) -> Cutoff {
+  proved require scores.is_filled(), scores.size >= 1
+  claim result.is_last_place(scores.all, 1)
+
+  simd512.enable()
+  proof counts_skip_padding(scores)
+  reaching = if scores.best == 0 {
+    scores.size
+  } else if scores.is_narrow {
+    count_from(scores.narrow, scores.best).reaching
+  } else {
+    count_from(scores.wide, scores.best).reaching
+  }
+
+  Cutoff { score: scores.best, above: 0, reaching }
+}
+
 spec fn values<T: Lane>(buffer: [T]) -> [Int] {
   opaque
 

@@ -10,6 +10,7 @@ spec fn Trial.counts(self) -> TrialCounts {
   TrialCounts {
     voters: @voters,
     first: @first,
+    rivals_first: @rivals_first,
     recommended: @recommended,
     rivals_recommended: @rivals_recommended,
     wins: @wins,
@@ -21,6 +22,7 @@ spec fn Trial.adds(self, before: Trial, more: TrialCounts) -> Bool {
   @rivals == before.rivals
     and @voters == before.voters + more.voters
     and @first == before.first + more.first
+    and @rivals_first == before.rivals_first + more.rivals_first
     and @recommended == before.recommended + more.recommended
     and @rivals_recommended == before.rivals_recommended + more.rivals_recommended
     and @wins == before.wins + more.wins
@@ -77,6 +79,7 @@ spec fn trial_by_scores(all: [Int], blanks: Int, own: Int, places: Int) -> Trial
   TrialCounts {
     voters: 1,
     first: Int(count_above(all, own) == 0),
+    rivals_first: rivals_placed(all, blanks, own, 1),
     recommended: Int(count_above(all, own) < places),
     rivals_recommended: rivals_placed(all, blanks, own, places),
     wins: all.size - count_above(all, own - 1) - if own > 0 { blanks } else { 0 },
@@ -99,6 +102,29 @@ proof fn ranks_with_newcomer(
       + Int(proved.score(scale, voter, newcomer.choices) > own)
 }
 
+proof fn scores_place_rivals(
+  scale: Scale,
+  voter: Voter,
+  field: [Candidate],
+  newcomer: Candidate,
+  places: Int,
+) {
+  spec (all, rivals) = (proved.scores(scale, voter, field), proved.rivals(field))
+  spec own = proved.score(scale, voter, newcomer.choices)
+
+  claim rivals.count(rival => proved.rank(scale, voter, field + [newcomer], rival) <= places)
+    == rivals_placed(all, field.size - rivals.size, own, places)
+
+  prove every rival in rivals {
+    (proved.rank(scale, voter, field + [newcomer], rival) <= places)
+      == stays_placed(all, own, places, proved.score(scale, voter, rival.choices))
+  } by {
+    ranks_with_newcomer(scale, voter, field, newcomer, rival)
+  }
+
+  proved.counts_only_rivals(scale, voter, field, score => stays_placed(all, own, places, score))
+}
+
 proof fn scores_give_trial(compass: Compass, newcomer: Candidate, places: Int, voter: Voter) {
   spec (form, field) = (compass.questionnaire, compass.candidates)
   spec all = proved.scores(form.scale, voter, field)
@@ -110,19 +136,12 @@ proof fn scores_give_trial(compass: Compass, newcomer: Candidate, places: Int, v
     == trial_by_scores(all, field.size - compass.rivals, own, places)
 
   ranks_with_newcomer(form.scale, voter, field, newcomer, newcomer)
-  prove every rival in proved.rivals(field) {
-    (proved.rank(form.scale, voter, field + [newcomer], rival) <= places)
-      == stays_placed(all, own, places, proved.score(form.scale, voter, rival.choices))
-  } by {
-    ranks_with_newcomer(form.scale, voter, field, newcomer, rival)
-  }
-
-  proved.counts_only_rivals(
-    form.scale,
-    voter,
-    field,
-    score => stays_placed(all, own, places, score),
-  )
+  scores_place_rivals(form.scale, voter, field, newcomer, 1)
+  scores_place_rivals(form.scale, voter, field, newcomer, places)
+  prove proved.rivals(field)
+      .count(rival => proved.rank(form.scale, voter, field + [newcomer], rival) == 1)
+    == proved.rivals(field)
+      .count(rival => proved.rank(form.scale, voter, field + [newcomer], rival) <= 1)
   proved.counts_only_rivals(form.scale, voter, field, score => score < own)
   proved.counts_only_rivals(form.scale, voter, field, score => score > own)
 }

@@ -42,13 +42,14 @@ proof fn only_rivals_count(
   }
 }
 
-// A newcomer with no points beats nobody, and is only recommended if everyone is.
+// A newcomer with no points beats nobody, and is only first or recommended if everyone is.
 proof fn silence_wins_nothing(compass: Compass, silent: Candidate, places: Int, voter: Voter) {
   spec counts = trial_of(compass, silent, places, voter)
 
   require every choice in silent.choices { choice is none }
 
   claim counts.wins == 0, counts.losses >= 0
+  claim counts.first * proved.rivals(compass.candidates).size <= counts.rivals_first
   claim counts.recommended * proved.rivals(compass.candidates).size <= counts.rivals_recommended
 
   (scale, joined) = (compass.questionnaire.scale, compass.candidates + [silent])
@@ -75,6 +76,7 @@ proof fn skipping_wins_no_more(
   require only_skips(candid, evasive)
 
   claim after.wins <= before.wins, after.losses >= before.losses
+  claim after.first <= before.first, after.rivals_first >= before.rivals_first
   claim after.recommended <= before.recommended,
     after.rivals_recommended >= before.rivals_recommended
 

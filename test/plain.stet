@@ -122,6 +122,7 @@ pub fn trial(election: Election, newcomer: Candidate, places: Int) -> Trial {
     (own, theirs) = (all_ranks[election.field.size], rivals.map(at => all_ranks[at]))
     counts.voters += 1
     counts.first += Int(own == 1)
+    counts.rivals_first += theirs.count(rank => rank == 1)
     counts.recommended += Int(own <= places)
     counts.rivals_recommended += theirs.count(rank => rank <= places)
     counts.wins += theirs.count(rank => rank > own)
