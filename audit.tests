@@ -116,6 +116,51 @@ test "first places alone can decide, and the rivals' are counted with the newcom
   expect not silent.is_favored()
 }
 
+test "a fair yes-or-no questionnaire favors no fence-sitter" {
+  form = Questionnaire.new(Scale.by_distance(2), 2)
+  compass = Compass.new(form, ["00", "01", "10", "11"].map(candidate_of))
+  seed = each(0..100)
+  found = fence_sitters(compass, made_up.voters(compass, Population { size: 10_000, seed }))
+  if seed == 0 {
+    below = found[0].trial
+    expect (below.first, below.rivals_first) == (2954, 11_691)
+    expect (below.wins, below.losses) == (13_318, 13_269)
+  }
+
+  expect not found.any(sitter => sitter.trial.is_favored())
+}
+
+test "a lead in first places has to be more than a tenth" {
+  (at_the_line, over) = (near_the_top(20, 22)[0], near_the_top(20, 23)[0])
+  expect (at_the_line.first, at_the_line.rivals_first) == (22, 60)
+  expect not at_the_line.is_favored()
+  expect (over.first, over.rivals_first) == (23, 60)
+  expect over.is_favored()
+}
+
+test "a lead in recommendations has to be more than a tenth" {
+  compass = five_point(["0", "0", "1", "4"])
+  at_the_line = fence_sitters(compass, crowd_of([(29, "0"), (22, "4")]), 2)[0].trial
+  expect (at_the_line.first, at_the_line.recommended, at_the_line.rivals_recommended) == (0, 22, 80)
+  expect (at_the_line.wins, at_the_line.losses) == (95, 109)
+  expect not at_the_line.is_favored()
+
+  over = fence_sitters(compass, crowd_of([(29, "0"), (23, "4")]), 2)[0].trial
+  expect (over.recommended, over.rivals_recommended, over.wins, over.losses) == (23, 81, 98, 110)
+  expect over.is_favored() and leads(over) == (false, true, false)
+}
+
+test "a lead in wins has to be more than a tenth" {
+  compass = five_point(["4"])
+  at_the_line = fence_sitters(compass, crowd_of([(10, "4"), (11, "2")]))[0].trial
+  expect (at_the_line.first, at_the_line.rivals_first) == (11, 10)
+  expect (at_the_line.wins, at_the_line.losses) == (11, 10)
+  expect not at_the_line.is_favored()
+
+  over = fence_sitters(compass, crowd_of([(10, "4"), (12, "2")]))[0].trial
+  expect over.is_favored() and leads(over) == (true, false, true)
+}
+
 test "being exactly average isn't being favored, and any advantage is" {
   average = Trial {
     voters: 9,
