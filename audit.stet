@@ -88,16 +88,34 @@ pub spec fn can_audit(compass: Compass, voters: [Voter]) -> Bool {
 
 pub spec fn has_rival(compass: Compass) -> Bool { not proved.rivals(compass.candidates).is_empty() }
 
-pub fn Trial.is_first_more_than_average(self) -> Bool { @first * @rivals > @rivals_first }
+// True if `own` is more than a tenth above `usual`. A lead of precisely a tenth isn't enough.
+pub spec fn leads_by_margin(own: Int, usual: Int) -> Bool { 10 * (own - usual) > usual }
+
+pub fn Trial.is_first_more_than_average(self) -> Bool {
+  claim result == leads_by_margin(@first * @rivals, @rivals_first)
+
+  @first * @rivals > @rivals_first
+}
 
 pub fn Trial.is_recommended_more_than_average(self) -> Bool {
+  claim result == leads_by_margin(@recommended * @rivals, @rivals_recommended)
+
   @recommended * @rivals > @rivals_recommended
 }
 
 // The average real candidate wins exactly as often as it loses.
-pub fn Trial.is_ranked_above_average(self) -> Bool { @wins > @losses }
+pub fn Trial.is_ranked_above_average(self) -> Bool {
+  claim result == leads_by_margin(@wins, @losses)
+
+  @wins > @losses
+}
 
 pub fn Trial.is_favored(self) -> Bool {
+  claim result
+    == (leads_by_margin(@first * @rivals, @rivals_first)
+      or leads_by_margin(@recommended * @rivals, @rivals_recommended)
+      or leads_by_margin(@wins, @losses))
+
   @is_first_more_than_average() or @is_recommended_more_than_average() or @is_ranked_above_average()
 }
 
