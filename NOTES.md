@@ -17,6 +17,8 @@
 10. I'm never recommended a candidate who disagrees with me on one of my deal-breakers.
 11. Deal-breakers change no candidate's score or reasons, and with none I get the same matches as from a ranking without them.
 12. For the same voters, adding or removing real candidates who answered nothing never changes a trial's counts or verdict.
+13. A candidate is called favored exactly when it leads by more than a tenth in first places, recommendations or wins.
+14. An artificial candidate who answers nothing is never called favored, none becomes favored by skipping, and one who beats every rival for every ranked voter always is.
 
 ## Other rules
 - The editors choose a table of points for each pair of answers, and the usual one, by distance, is built in. A skip earns nothing.
@@ -30,7 +32,6 @@
 - One voter whose answers don't fit fails the whole batch, and the failure names the first such voter.
 - An audit leaves out voters with too few answers. It fails if that leaves none, or if there are no candidates.
 - Each artificial candidate is added to the real ones alone. A scale with no middle is tried with the choice on each side of it. That includes a yes-or-no scale, where those fence-sitters always say no or always say yes.
-- The scoring favors a fence-sitter when it comes first or is recommended more often than the average real candidate, or beats real candidates more often than it loses to them. The audit returns the counts, so editors can draw another line.
 - Removing a question keeps the minimum number of answers, unless that's more than the questions that remain. Voters who fall below it are counted apart.
 - Questions are listed by the recommendations that their removal drops and adds. Among equals, the one that changes more first places comes first, then more voters' recommendations, then more unranked voters, and then the earlier question.
 

@@ -77,7 +77,17 @@ Stet doesn't interpolate another package's records if they hold lists, so print 
 Choices, questions, candidates and parties are counted from 0, and the package never sees a name. Tied candidates come in input order, so shuffle them before you show them. A scale has 2 to 256 choices, a weight is 1 to 255, and there can be 65,535 questions.
 
 ### Fence-sitters
-An audit is only as realistic as its voters, and its verdict has no margin for chance. So use a large batch, try several values of `loyalty`, and read the counts. Give it the number of `places` that voters really heed. The default is 10, and in a smaller field everyone is recommended, so the verdict rests on first places, wins and losses. A skip earns nothing, so if `middle_or_skip` is favored, that's for its middle answers.
+`is_favored()` is true if any of these is, and you can ask a trial about each alone:
+
+| Method | True if |
+|-|-|
+| `is_first_more_than_average()` | Its `first` places are more than a tenth above the average rival's, which is `rivals_first` over `rivals` |
+| `is_recommended_more_than_average()` | `recommended` is more than a tenth above the average rival's, which is `rivals_recommended` over `rivals` |
+| `is_ranked_above_average()` | Its `wins` are more than a tenth above its `losses` |
+
+The rivals' counts are added up with the artificial candidate in the field, and a tie for first place counts for everyone in it. The comparison is exact, so a lead of precisely a tenth isn't enough.
+
+**This is no statistical test.** Small counts can still cross the line by chance, and a real lead of a tenth or less shows only in the counts. An audit is also only as realistic as its voters. So use a large batch, try several values of `loyalty`, and read the counts. Give it the number of `places` that voters really heed. The default is 10, and in a smaller field everyone is recommended, so the verdict rests on first places, wins and losses. A skip earns nothing, so if `middle_or_skip` is favored, that's for its middle answers.
 
 A trial sets an artificial candidate against its `rivals`, the real candidates who answered at least one question. Those who answered nothing are in none of its counts, and with no rival it fails with `no_candidates`. **One answer is enough to be a rival,** and a fence-sitter easily beats someone who gave only a few, which can tip the verdict. Rankings, shortlists and the audits of questions still include everyone.
 
@@ -165,6 +175,7 @@ What's proved is that the counts are right for the voters that you pass in. Whet
 - Every count is what you'd get by really adding the candidate or removing the question, and ranking the candidates or parties again. For parties, the counts are also proved to match what `rank` shows each voter, with the question and in a questionnaire made without it.
 - A trial counts only the real candidates who answered something. Adding or removing the others, anywhere in the list, changes none of its counts, and so doesn't change its verdict.
 - Each tactic that suits the scale is tried once, with the answers that its name says. `middle_or_skip` skips every second question, and on a scale with no middle it gives the choice just below.
+- A candidate is called favored exactly when it leads by more than a tenth in first places, recommendations or wins. Each of the three methods is true exactly when its own count does.
 - An artificial candidate who answers nothing is never called favored, and none becomes favored by skipping. One who beats every rival for every ranked voter is always called favored.
 - `question_sway` reports each question once, with the most recommendations dropped and added first. A question never comes below one that it beats on some count and trails on none.
 - `party_sway` reports each question once, in order of its largest difference, then all its gains and losses, then its number.
@@ -172,11 +183,12 @@ What's proved is that the counts are right for the voters that you pass in. Whet
 
 ### Ending and panics
 - Scoring and ranking candidates, shortlists, making up voters and setting up parties always end and never panic.
+- `is_favored` never panics, whatever the counts.
 - Making a compass and ranking one voter's parties always end. They could only panic by an overflow that takes billions of candidates.
-- For the audits and for batches of party rankings, only the work on each part of a batch is proved to end. Except in the party audit, that work could only panic by an overflow that takes billions of candidates, or about 2^63 pairs of a voter and a candidate. The other indexes and arithmetic in those calls, and in `is_favored`, are checked at run time.
+- For the audits and for batches of party rankings, only the work on each part of a batch is proved to end. Except in the party audit, that work could only panic by an overflow that takes billions of candidates, or about 2^63 pairs of a voter and a candidate. The other indexes and arithmetic in those calls are checked at run time.
 
 ### Only tested
-- Whether `is_favored` is true, outside the cases under "Audits".
+- That the margin clears a fair questionnaire. One is tried, with 10,000 made-up voters from each of 100 seeds.
 - The rest of `question_sway`'s order among questions that drop and add equally. That those with the same counts keep the questionnaire's order is proved only where they come next to each other.
 - That reordering the candidates or renumbering the parties changes no party's rank.
 - The defaults in `Options` and `PartyOptions`, and the wording of a refusal.

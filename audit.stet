@@ -91,30 +91,36 @@ pub spec fn has_rival(compass: Compass) -> Bool { not proved.rivals(compass.cand
 // True if `own` is more than a tenth above `usual`. A lead of precisely a tenth isn't enough.
 pub spec fn leads_by_margin(own: Int, usual: Int) -> Bool { 10 * (own - usual) > usual }
 
+// Rounding down changes no answer, since `own` is whole. Multiplying it by 10 could overflow.
+fn is_clear_lead(own: i128, usual: Int) -> Bool { own > (11 * i128(usual)).floor_div(10) }
+
 pub fn Trial.is_first_more_than_average(self) -> Bool {
   claim result == leads_by_margin(@first * @rivals, @rivals_first)
 
-  @first * @rivals > @rivals_first
+  is_clear_lead(i128(@first) * @rivals, @rivals_first)
 }
 
 pub fn Trial.is_recommended_more_than_average(self) -> Bool {
   claim result == leads_by_margin(@recommended * @rivals, @rivals_recommended)
 
-  @recommended * @rivals > @rivals_recommended
+  is_clear_lead(i128(@recommended) * @rivals, @rivals_recommended)
 }
 
 // The average real candidate wins exactly as often as it loses.
 pub fn Trial.is_ranked_above_average(self) -> Bool {
   claim result == leads_by_margin(@wins, @losses)
 
-  @wins > @losses
+  is_clear_lead(@wins, @losses)
 }
 
+// True if it leads by more than a tenth in first places, recommendations or wins. This is no
+// statistical test, so small counts can cross the line by chance.
 pub fn Trial.is_favored(self) -> Bool {
   claim result
     == (leads_by_margin(@first * @rivals, @rivals_first)
       or leads_by_margin(@recommended * @rivals, @rivals_recommended)
       or leads_by_margin(@wins, @losses))
+  claim never panics
 
   @is_first_more_than_average() or @is_recommended_more_than_average() or @is_ranked_above_average()
 }

@@ -179,6 +179,15 @@ test "being exactly average isn't being favored, and any advantage is" {
   expect Trial { ..average, wins: 6 }.is_favored()
 }
 
+test "the margin is exact for the largest counts" {
+  (tenth, most) = (Int.max_value() / 11, Int.max_value())
+  at_the_line = Trial { voters: most, rivals: 1, wins: 11 * tenth, losses: 10 * tenth }
+  expect not at_the_line.is_favored()
+  expect Trial { ..at_the_line, wins: 11 * tenth + 1 }.is_favored()
+  expect leads(Trial { voters: most, rivals: most, first: most, recommended: most })
+    == (true, true, false)
+}
+
 fn favored_tactics(scale: Scale, field: [Str], loyalty: made_up.Percent) -> List<Tactic> {
   compass = Compass.new(Questionnaire.new(scale, field[0].size), field.map(candidate_of))
   voters = made_up.voters(compass, Population { size: 400, loyalty })

@@ -222,6 +222,8 @@ pub proof fn silence_is_never_favored(
     counts = proved.trial(form, field, silent, places, voter)
     counts.wins == 0
       and counts.losses >= 0
+      and counts.rivals_first >= 0
+      and counts.rivals_recommended >= 0
       and counts.first * rivals <= counts.rivals_first
       and counts.recommended * rivals <= counts.rivals_recommended
   } by {
@@ -238,7 +240,7 @@ pub proof fn silence_is_never_favored(
     voter => proved.trial(form, field, silent, places, voter).recommended * rivals,
     voter => proved.trial(form, field, silent, places, voter).rivals_recommended,
   )
-  prove trial.wins <= trial.losses
+  prove trial.wins == 0, trial.losses >= 0, trial.rivals_first >= 0, trial.rivals_recommended >= 0
   prove trial.first * trial.rivals <= trial.rivals_first
   prove trial.recommended * trial.rivals <= trial.rivals_recommended
 }
@@ -279,25 +281,6 @@ pub proof fn skipping_earns_no_favor(
   prove after.first <= before.first, after.rivals_first >= before.rivals_first
   prove after.recommended <= before.recommended,
     after.rivals_recommended >= before.rivals_recommended
-}
-
-// An audit never clears a candidate whose first places are more than a tenth above the average
-// rival's, whatever the number of places.
-pub proof fn first_places_count(
-  compass: Compass,
-  newcomer: Candidate,
-  voters: [Voter],
-  places: Int,
-  trial: Trial,
-) {
-  spec (form, field) = (compass.questionnaire, compass.candidates)
-  spec own = voters.sum(voter => proved.trial(form, field, newcomer, places, voter).first)
-  spec theirs = voters.sum(voter => proved.trial(form, field, newcomer, places, voter).rivals_first)
-
-  require trial.is_of(compass, newcomer, voters, places)
-  require 10 * own * proved.rivals(field).size > 11 * theirs
-
-  claim trial.is_favored()
 }
 
 // And an audit never clears a candidate whom every ranked voter puts ahead of all its rivals.

@@ -48,7 +48,10 @@ proof fn silence_wins_nothing(compass: Compass, silent: Candidate, places: Int, 
 
   require every choice in silent.choices { choice is none }
 
-  claim counts.wins == 0, counts.losses >= 0
+  claim counts.wins == 0,
+    counts.losses >= 0,
+    counts.rivals_first >= 0,
+    counts.rivals_recommended >= 0
   claim counts.first * proved.rivals(compass.candidates).size <= counts.rivals_first
   claim counts.recommended * proved.rivals(compass.candidates).size <= counts.rivals_recommended
 
