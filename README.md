@@ -127,9 +127,23 @@ The fastest code is for a scale of up to 7 choices, with points and weights of u
 
 A compass takes about questions × (choices + 2) × candidates bytes, with the candidates rounded up to a multiple of 128, and up to 20 KB for tables.
 
-With the 2,500 candidates in ten parties, ranking the parties for a million voters takes 2.5 s, and the party audit 0.6 s. That's bench/main.stet on four cores of an AMD EPYC, where the top 10 candidates take 0.6 s. Both grow with the parties that have candidates, so with 2,500 parties of one, they take 5 s and 15 s for 100,000 voters. Each such party takes 9 × questions × choices bytes. A voter's ten parties take about 3 KB, so rank a million voters in batches.
+With the 2,500 candidates in ten parties, ranking the parties for a million voters takes 2.5 s, and the party audit 0.6 s. That's bench/main.stet on four cores of an AMD EPYC, where the top 10 candidates take 0.6 s. Both grow with the parties that have candidates, so with 2,500 parties of one, they take 5 s and 15 s for 100,000 voters. Each such party takes 9 × questions × choices bytes.
 
 On that machine, a shortlist of the 2,500 candidates with two deal-breakers takes 13 µs on one core. Its time grows with the candidates times the different deal-breakers, so with 65,535 of those it takes 0.8 s.
+
+### Sizing a batch of rankings
+**Ties are never cut, so a ranking's size depends on the answers, and not just on the places.** If candidates give their party's answers, a top 10 holds at least a whole party, and each party's 3 closest are all its candidates. Fewer places don't help. These figures are measured, for the default options, 30 questions and 2,500 candidates in ten parties.
+
+| Memory for one voter | `Compass.rank_all` | `Parties.rank_all` |
+|-|-:|-:|
+| With few ties | 2.5 KB | 3 KB |
+| If all candidates give their party's answers | 41 KB | 68 KB |
+| To allow, in any field | 300 bytes for each entry in `matches` | 400 bytes for each entry in `matches`, and 55 for each in its `closest` |
+| So if all 2,500 tie, allow | 750 KB | 140 KB |
+
+The allowances include a list's spare room, which can double its size. For each reason of a kind beyond the default 3, add 50 bytes to a match.
+
+Divide the memory that you can spare by the figure for one voter, and drop each batch's rankings before you make the next. The safe figure is the one where every candidate ties, so here a gigabyte holds 1,300 voters' candidates, or 7,000 voters' parties. For larger batches, first rank a sample of your voters and count those entries. Include some who gave the fewest answers allowed, since they tend to have the most ties. The audits keep no rankings, so they need no batches.
 
 ## What's proved, and what's tested
 The proofs are about the vector code itself, for every scale, field and voter, and for single calls and batches alike. They tie it to the plain definitions in proved.stet and proved_parties.stet. To check one, read the public call's claims, and the spec functions that they name, such as `is_ranking`.
