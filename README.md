@@ -105,7 +105,11 @@ A party's score is the average of all its candidates' scores. You get it as thei
 
 **A question hurts the parties that gain by its removal.** The audit's `gained` counts the voters who would newly put a party first without the question, and `lost` those who no longer would. So the question hurts a party whose `gained` is above its `lost`, and helps one whose `lost` is higher. The question with the largest such difference comes first. A tie for first place counts for each party in it, so the gains and losses needn't balance.
 
-The audit fails as the others do, except that it fails with `audit.NoPartyCandidates` if no party has a candidate. Made-up voters lean toward candidates, so with any `loyalty`, a party with more candidates has more voters who lean its way.
+The audit fails as the others do, except that it fails with `audit.NoPartyCandidates` if no party has a candidate.
+
+**The average can favor a very small party.** A large party's candidates differ, so its average is seldom a voter's best, while a party of one has nothing to even it out. Take a party of one and four of 100, on 30 questions, where each candidate gives their party's answer half the time and otherwise a random one. Among made-up voters with no loyalty, the party of one comes first for 32%, and each other for about 17%. That's over many such elections, and a single one can be far from it.
+
+To see this in your own election, give `audit.party_sway` voters made up with `loyalty: 0`. Its `first` has each party's first places, out of `voters`, so set those beside the parties' sizes. The audit gives no verdict on them, and its `sways` don't show it. Any other `loyalty` can hide it, since made-up voters lean toward candidates, and a party with more candidates then has more voters who lean its way.
 
 ## Speed
 Scoring puts a candidate in each vector lane, and batches use all cores. These times are for four cores of a 2.7 GHz Xeon with AVX-512, and vary by about a third between runs. To repeat them, build a file in bench/, as in `stet build bench/election.stet -o tmp/election`, and run it.

@@ -1,3 +1,4 @@
+import random
 import ./compass { parts }
 import ./helpers {
   any_election, any_lineup, any_long_election, candidate_of, each_pair_of_kinds, five_point,
@@ -416,6 +417,27 @@ test "the party audit counts first places, and what each party gains and loses" 
       PartySway { question: 1, unranked: 1, gained: [0, 0, 1, 0], lost: [0, 1, 0, 0] },
     ],
   }
+}
+
+// The README warns of this, and tells editors where to look.
+test "the party audit's first places show that the average favors a party of one" {
+  var rng = random.new(1), first = List.filled(5, 0)
+  form = Questionnaire.new(Scale.by_distance(5), 30)
+  party_of: List<Int?> = List.filled_by(401, at => at.ceil_div(100))
+  for seed in 0..40 {
+    lines = List.filled_by(5, _ => List.filled_by(30, _ => rng.below(5)))
+    field = List.filled_by(party_of.size, at => {
+      choices: List<u8?> =
+        lines[at.ceil_div(100)].map(line => u8(if rng.chance(0.5) { line } else { rng.below(5) }))
+      Candidate { choices }
+    })
+
+    parties = Parties.new(Compass.new(copy form, field), 5, copy party_of)
+    voters = made_up.voters(parties.compass, Population { size: 100, seed, loyalty: 0 })
+    for party, count in party_sway(parties, voters).first { first[party] += count }
+  }
+
+  expect first[1..].all(large => 2 * first[0] > 3 * large)
 }
 
 test "questions go by one party's difference either way, then by all moves, then in order" {
