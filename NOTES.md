@@ -1,13 +1,12 @@
 # Notes
 
 ## Open questions about the spec
-- **Is it right that a candidate who skipped a deal-breaker is ruled out too?** The ticket only rules out those who disagree, and a skip isn't a disagreement. But then a candidate could get back on the list by skipping the question, which breaks rule 3 and SPEC.md. So they're ruled out, and counted with the others. The cost is that a voter doesn't see someone who agrees but left it blank. To keep them in, the owner would have to make an exception to rule 3.
 - **Should made-up voters stop leaning toward candidates who answered nothing?** For the same voters, such a candidate changes no trial (rule 12). But `made_up.voters` can pick one as a favorite, and that voter then answers at random, which suits the middle. Take the candidates `0 0 0 0`, `4 4 4 4`, `0 0 4 4` and `4 4 0 0`, and 10,000 voters with `loyalty` 100. Always-middle has 17,950 wins and 17,950 losses. Add a blank candidate and make up the voters again, and it has 20,451 and 15,580, and is favored. Changing whom they lean toward would also change the audits of questions that use those voters, which have to keep their answers. So the voters stay as they are, and the README tells editors to make them up without the blank candidates.
 
 ## Rules that must always hold
 1. My score for a candidate is exactly what the plain sum gives, however it's computed.
 2. Candidates with equal scores share a rank. Neither a name nor a place in the input changes a rank, or who is recommended.
-3. A candidate never gains by skipping a question: not in score, not in rank, and not by being recommended.
+3. A candidate never gains by skipping a question: not in score, not in rank, and not by being recommended. There is no exception, so one who skipped a deal-breaker is ruled out.
 4. If I answered too few questions I get no ranking, and if I answered enough I get one.
 5. I'm never told that I agree with a candidate who took another side, or who didn't answer.
 6. The audit reports what voters would really be shown, with that candidate added or that question removed. A trial counts only its rivals: the real candidates who answered something.
