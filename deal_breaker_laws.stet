@@ -75,6 +75,15 @@ pub proof fn those_on_my_side_lose_nothing(
       does_as_well(shortlist.matches, found)
     }
   }
+
+  // They aren't ruled out, and ruling out others can only move them up.
+  (scale, field) = (compass.questionnaire.scale, compass.candidates)
+  prove every found in ranking.matches {
+    if is_on_my_side_of_all(compass, voter, found.candidate, deal_breakers) {
+      not is_ruled_out(scale, voter, deal_breakers, field[found.candidate])
+        and shortlist_rank(scale, voter, deal_breakers, field, field[found.candidate]) <= found.rank
+    }
+  }
 }
 
 // The usual ranking may have any number of places, so this covers everyone who's shortlisted.
