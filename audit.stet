@@ -376,8 +376,10 @@ fn Trial.record(
   proved require top.is_last_place(field.all, 1), cutoff.is_last_place(field.all, places)
   claim @adds(old self, trial_by_scores(field.all, blanks, own, places))
 
+  // `rivals_within` is right for the first place, and for all the places.
   proof pushes_out_the_last(field.all, blanks, own, top, 1)
   proof pushes_out_the_last(field.all, blanks, own, cutoff, places)
+
   (higher, lower) = leaders.count_around(field, own)
   @voters += 1
   @first += Int(higher == 0)

@@ -253,7 +253,6 @@ pub proof fn counts_only_rivals(
   if field.last() is some(last) {
     earlier = field[..field.size - 1]
     counts_only_rivals(scale, voter, earlier, is_counted)
-    prove field == earlier + [last]
     prove is_rival(last) or score(scale, voter, last.choices) == 0
   }
 }

@@ -118,8 +118,6 @@ proof fn scores_place_rivals(
   prove every rival in rivals {
     (proved.rank(scale, voter, field + [newcomer], rival) <= places)
       == stays_placed(all, own, places, proved.score(scale, voter, rival.choices))
-  } by {
-    ranks_with_newcomer(scale, voter, field, newcomer, rival)
   }
 
   proved.counts_only_rivals(scale, voter, field, score => stays_placed(all, own, places, score))
@@ -150,8 +148,6 @@ proof fn blanks_score_nothing(compass: Compass, voter: Voter) {
   spec (scale, field) = (compass.questionnaire.scale, compass.candidates)
 
   claim compass.rivals == field.size or proved.scores(scale, voter, field).has(0)
-
-  proved.counts_only_rivals(scale, voter, field, score => score == 0)
 }
 
 proof fn pushes_out_the_last(all: [Int], blanks: Int, own: Int, last: Cutoff, places: Int) {
