@@ -60,6 +60,18 @@ test "candidates who answered nothing don't make a fence-sitter favored" {
   expect try_candidates(compass, [candidate_of("2222")], corner_voters()) == [found[0].trial]
 }
 
+test "voters who are made up with a blank candidate in the field can change the verdict" {
+  (answering, padded) = (five_point(corners), five_point(corners + ["----"]))
+  population = Population { size: 10_000, loyalty: 100 }
+  voters = made_up.voters(answering, population)
+  middle = fence_sitters(answering, voters)[0].trial
+  expect (middle.wins, middle.losses, middle.is_favored()) == (17_950, 17_950, false)
+  expect fence_sitters(padded, voters)[0].trial == middle
+
+  again = fence_sitters(padded, made_up.voters(padded, population))[0].trial
+  expect (again.wins, again.losses, again.is_favored()) == (20_451, 15_580, true)
+}
+
 test "one answer is enough to be a rival" {
   middle = fence_sitters(five_point(corners + ["0---"]), corner_voters())[0].trial
   expect (middle.rivals, middle.wins, middle.losses) == (5, 8, 4)
@@ -243,6 +255,11 @@ test "an audit refuses bad input, and having nothing to count" {
   expect try_candidates(compass, [candidate_of("2")], [voter_of("04")]) fails BadCandidate { .. }
 }
 
+test "a refusal says why there's nothing to audit" {
+  expect "{NothingToAudit.no_candidates}" == "there are no candidates to audit"
+  expect "{NothingToAudit.no_ranked_voters}" == "none of the voters has enough answers to be ranked"
+}
+
 test "trials equal the plain version's" (seed: u32, places: SomePlaces, is_long: Bool) {
   election = in_one_part(if is_long { any_long_election(seed) } else { any_election(seed) })
   if not has_something_to_audit(election) or plain.rivals_in(election.field).is_empty() { return }
@@ -318,6 +335,16 @@ test "the question that decides the winner comes first when everyone is recommen
     Sway { question: 1, unranked: 1 },
     Sway { question: 2, unranked: 1 },
     Sway { question: 0 },
+  ]
+}
+
+test "a question that decides for voters with no answer to spare shows only in unranked" {
+  voters = crowd_of([(99, "40--"), (1, "-000")])
+  expect question_sway(five_point(["4000", "0040"]), voters, 1) == [
+    Sway { question: 2, new_first: 1, new_recommendations: 1, added: 1 },
+    Sway { question: 0, unranked: 99 },
+    Sway { question: 1, unranked: 99 },
+    Sway { question: 3 },
   ]
 }
 
@@ -415,6 +442,19 @@ test "the party audit counts first places, and what each party gains and loses" 
       PartySway { question: 2, gained: [2, 0, 0, 0], lost: [0, 1, 1, 0] },
       PartySway { question: 0, unranked: 1, gained: [1, 0, 0, 0], lost: [0, 1, 0, 0] },
       PartySway { question: 1, unranked: 1, gained: [0, 0, 1, 0], lost: [0, 1, 0, 0] },
+    ],
+  }
+}
+
+test "a question that's asked twice can show no sway" {
+  parties = Parties.new(five_point(["444", "000"]), 2, [0, 1])
+  expect party_sway(parties, crowd_of([(99, "442"), (1, "224")])) == PartyAudit {
+    voters: 100,
+    first: [100, 0],
+    sways: [
+      PartySway { question: 2, gained: [0, 1], lost: [0, 0] },
+      PartySway { question: 0, gained: [0, 0], lost: [0, 0] },
+      PartySway { question: 1, gained: [0, 0], lost: [0, 0] },
     ],
   }
 }

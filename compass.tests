@@ -102,6 +102,17 @@ test "equal scores share a rank, and a tie for the last place is kept whole" {
   expect standings(compass.rank(voter, Options { places: each(2, 3) })) == [(2, 1), (1, 2), (3, 2)]
 }
 
+test "a blank candidate is listed in a small field, even first" {
+  reasons = Reasons {
+    unanswered: [Reason { question: 2, points: 4 }, Reason { question: 3, points: 4 }],
+  }
+
+  expect five_point(["00--", "----"]).rank(voter_of("--44")) == Ranking {
+    matches: List.filled_by(2, candidate => Match { candidate, rank: 1, score: 0, reasons }),
+    best_possible: 8,
+  }
+}
+
 test "the best possible score counts only what the voter answered" {
   expect five_point(["444"]).rank(voter_of("0-2", [3, 9, 2]))?.best_possible == 20
 }

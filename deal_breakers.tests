@@ -1,6 +1,7 @@
 import random
 import ./helpers { any_election, any_long_election, candidate_of, five_point, voter_of }
 import ./test/plain
+import ./questionnaire { Answer }
 import ./scale { Scale }
 
 fn village() -> Compass { five_point(["4031", "1130", "314-", "2130", "4330", "3022"]) }
@@ -81,6 +82,26 @@ test "a scale with no middle has two sides" {
   form = Questionnaire.new(Scale.by_distance(4), 1)
   compass = Compass.new(form, ["0", "1", "2", "3"].map(candidate_of))
   expect outcome(compass.shortlist(voter_of("2"), [0])) == ([(2, 1, 3), (3, 2, 2)], 2)
+}
+
+test "a slider's middle is one choice wide" {
+  compass = Compass.new(Questionnaire.new(Scale.by_distance(101), 2), [
+    Candidate { choices: [49, 100] },
+    Candidate { choices: [51, 100] },
+    Candidate { choices: [50, 0] },
+  ])
+
+  voter = Voter { answers: [Answer { choice: 50 }, Answer { choice: 100 }] }
+  expect compass.scores(voter) == [199, 199, 100]
+  expect compass.shortlist(voter, [0])?.best_possible == 200
+  expect outcome(compass.shortlist(voter, [0])) == ([(2, 1, 100)], 2)
+}
+
+test "the scale's sides decide who is ruled out, even if its table rewards the other side" {
+  form = Questionnaire.new(Scale.of_table([[0, 5], [5, 0]]), 2)
+  compass = Compass.new(form, ["00", "10", "11"].map(candidate_of))
+  expect compass.scores(voter_of("11")) == [10, 5, 0]
+  expect outcome(compass.shortlist(voter_of("11"), [0])) == ([(1, 1, 5), (2, 2, 0)], 1)
 }
 
 test "ties stay whole in a large field" {

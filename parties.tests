@@ -51,6 +51,12 @@ test "a candidate who skipped everything still counts toward the average" {
     == [(2, 1, 21, 2), (0, 2, 25, 3), (1, 3, 3, 1)]
 }
 
+test "a blank candidate lowers their party's average, unless they're given no party" {
+  (compass, voter) = (five_point(["44", "--", "32"]), voter_of("44"))
+  expect table_of(Parties.new(compass, 2, [0, 0, 1]).rank(voter)) == [(1, 1, 5, 1), (0, 2, 8, 2)]
+  expect table_of(Parties.new(compass, 2, [0, none, 1]).rank(voter)) == [(0, 1, 8, 1), (1, 2, 5, 1)]
+}
+
 fn tied_parties() -> Parties {
   compass = five_point(["3", "3", "4", "4", "3", "4", "3", "4", "3"])
   Parties.new(compass, 3, [0, 0, 0, 1, 1, 2, 2, 2, 2])

@@ -29,6 +29,12 @@ test "a table has to be square, with 2 to 256 rows" {
   expect Scale.of_table([[1, 0], [1]]) fails :not_square(1)
 }
 
+test "a refusal says what's wrong with the table" {
+  expect "{BadTable.wrong_size(1)}" == "a table of points needs 2 to 256 rows, and this has 1"
+  expect "{BadTable.not_square(1)}"
+    == "row 1 of the table of points needs one entry for each choice"
+}
+
 // For each choice, the choices that are on its side.
 fn sides(choices: ChoiceCount) -> List<List<u8>> {
   scale = Scale.by_distance(choices)
