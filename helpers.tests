@@ -1,6 +1,7 @@
 // Short ways to write answers in tests, and whole elections that are drawn from a seed.
 import random
 import ./compass { Compass, parts }
+import ./made_up { Population }
 import ./parties { Parties }
 import ./questionnaire { Answer, Candidate, QuestionCount, Questionnaire, Voter }
 import ./scale { Scale }
@@ -54,6 +55,22 @@ pub fn each_pair_of_kinds() -> Election {
   kinds = voters_of_each_kind()
   voters = [kinds[each(0..kinds.size)], kinds[each(0..kinds.size)]]
   in_one_part(Election { form: compass.questionnaire, field: compass.candidates, voters })
+}
+
+pub fn has_something_to_audit(election: Election) -> Bool {
+  not election.field.is_empty()
+    and election.voters.any(voter => election.form.has_enough_answers(voter))
+}
+
+pub fn crowd_of(groups: [(Size, Str)]) -> List<Voter> {
+  groups.flat_map(((size, choices)) => List.filled(size, voter_of(choices)))
+}
+
+// More voters than parts, so that each part adds up several.
+pub fn crowded_election() -> Election {
+  compass = five_point(["0044", "44-0", "0404", "1313", "3-31", "0044", "2104"])
+  voters = made_up.voters(compass, Population { size: 3 * parts + 1, skipping: 30 })
+  Election { form: compass.questionnaire, field: compass.candidates, voters }
 }
 
 // Short scales make ties, and heavy weights with large points overflow 8 or 16 bits. The fields'

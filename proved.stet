@@ -62,7 +62,7 @@ pub spec fn rivals(field: [Candidate]) -> [Candidate] {
   field.filter(candidate => is_rival(candidate))
 }
 
-// What one voter adds to the trial of a newcomer. audit.stet says what each count is.
+// What one voter adds to the trial of a newcomer. trials.stet says what each count is.
 pub spec data TrialCounts {
   voters: Int = 0,
   first: Int = 0,
@@ -97,7 +97,7 @@ pub spec fn trial(
   }
 }
 
-// What one voter adds to the sway of a question. audit.stet says what each count is.
+// What one voter adds to the sway of a question. question_sways.stet says what each count is.
 pub spec data SwayCounts {
   unranked: Int = 0,
   new_first: Int = 0,

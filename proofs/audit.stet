@@ -1,225 +1,9 @@
-// Why the audits' shortcuts count what the definitions in proved.stet do.
+// What the proofs of several audits share.
 part of audit
 
 spec fn part_of(voters: [Voter], size: Int, part: Int) -> [Voter] {
   start = max(min(part * size, voters.size), 0)
   voters[start..max(min(part * size + size, voters.size), start)]
-}
-
-spec fn Trial.counts(self) -> TrialCounts {
-  TrialCounts {
-    voters: @voters,
-    first: @first,
-    rivals_first: @rivals_first,
-    recommended: @recommended,
-    rivals_recommended: @rivals_recommended,
-    wins: @wins,
-    losses: @losses,
-  }
-}
-
-spec fn Trial.adds(self, before: Trial, more: TrialCounts) -> Bool {
-  @rivals == before.rivals
-    and @voters == before.voters + more.voters
-    and @first == before.first + more.first
-    and @rivals_first == before.rivals_first + more.rivals_first
-    and @recommended == before.recommended + more.recommended
-    and @rivals_recommended == before.rivals_recommended + more.rivals_recommended
-    and @wins == before.wins + more.wins
-    and @losses == before.losses + more.losses
-}
-
-proof fn trials_add_up(
-  a: Trial,
-  b: Trial,
-  both: Trial,
-  compass: Compass,
-  newcomer: Candidate,
-  done: [Voter],
-  more: [Voter],
-  places: Int,
-) {
-  require a.is_of(compass, newcomer, done, places), b.is_of(compass, newcomer, more, places)
-  require both.adds(a, b.counts())
-
-  claim both.is_of(compass, newcomer, done + more, places)
-}
-
-proof fn counts_one_more(
-  before: Trial,
-  after: Trial,
-  compass: Compass,
-  newcomer: Candidate,
-  done: [Voter],
-  voter: Voter,
-  places: Int,
-) {
-  require before.is_of(compass, newcomer, done, places)
-  require after.adds(
-    before,
-    proved.trial(compass.questionnaire, compass.candidates, newcomer, places, voter),
-  )
-
-  claim after.is_of(compass, newcomer, done + [voter], places)
-}
-
-// True if a real candidate with this score is within the places, once the newcomer has joined.
-spec fn stays_placed(all: [Int], own: Int, places: Int, score: Int) -> Bool {
-  count_above(all, score) + Int(own > score) < places
-}
-
-// How many rivals are. `blanks` of the scores are the zeros of those who aren't rivals.
-spec fn rivals_placed(all: [Int], blanks: Int, own: Int, places: Int) -> Int {
-  all.count(score => stays_placed(all, own, places, score))
-    - if stays_placed(all, own, places, 0) { blanks } else { 0 }
-}
-
-// The same as `proved.trial`, from the scores alone.
-spec fn trial_by_scores(all: [Int], blanks: Int, own: Int, places: Int) -> TrialCounts {
-  TrialCounts {
-    voters: 1,
-    first: Int(count_above(all, own) == 0),
-    rivals_first: rivals_placed(all, blanks, own, 1),
-    recommended: Int(count_above(all, own) < places),
-    rivals_recommended: rivals_placed(all, blanks, own, places),
-    wins: all.size - count_above(all, own - 1) - if own > 0 { blanks } else { 0 },
-    losses: count_above(all, own),
-  }
-}
-
-proof fn ranks_with_newcomer(
-  scale: Scale,
-  voter: Voter,
-  field: [Candidate],
-  newcomer: Candidate,
-  candidate: Candidate,
-) {
-  spec own = proved.score(scale, voter, candidate.choices)
-
-  claim proved.rank(scale, voter, field + [newcomer], candidate)
-    == 1
-      + count_above(proved.scores(scale, voter, field), own)
-      + Int(proved.score(scale, voter, newcomer.choices) > own)
-}
-
-proof fn scores_place_rivals(
-  scale: Scale,
-  voter: Voter,
-  field: [Candidate],
-  newcomer: Candidate,
-  places: Int,
-) {
-  spec (all, rivals) = (proved.scores(scale, voter, field), proved.rivals(field))
-  spec own = proved.score(scale, voter, newcomer.choices)
-
-  claim rivals.count(rival => proved.rank(scale, voter, field + [newcomer], rival) <= places)
-    == rivals_placed(all, field.size - rivals.size, own, places)
-
-  prove every rival in rivals {
-    (proved.rank(scale, voter, field + [newcomer], rival) <= places)
-      == stays_placed(all, own, places, proved.score(scale, voter, rival.choices))
-  }
-
-  proved.counts_only_rivals(scale, voter, field, score => stays_placed(all, own, places, score))
-}
-
-proof fn scores_give_trial(compass: Compass, newcomer: Candidate, places: Int, voter: Voter) {
-  spec (form, field) = (compass.questionnaire, compass.candidates)
-  spec all = proved.scores(form.scale, voter, field)
-  spec own = proved.score(form.scale, voter, newcomer.choices)
-
-  require not form.is_too_few(voter)
-
-  claim proved.trial(form, field, newcomer, places, voter)
-    == trial_by_scores(all, field.size - compass.rivals, own, places)
-
-  ranks_with_newcomer(form.scale, voter, field, newcomer, newcomer)
-  scores_place_rivals(form.scale, voter, field, newcomer, 1)
-  scores_place_rivals(form.scale, voter, field, newcomer, places)
-  prove proved.rivals(field)
-      .count(rival => proved.rank(form.scale, voter, field + [newcomer], rival) == 1)
-    == proved.rivals(field)
-      .count(rival => proved.rank(form.scale, voter, field + [newcomer], rival) <= 1)
-  proved.counts_only_rivals(form.scale, voter, field, score => score < own)
-  proved.counts_only_rivals(form.scale, voter, field, score => score > own)
-}
-
-proof fn blanks_score_nothing(compass: Compass, voter: Voter) {
-  spec (scale, field) = (compass.questionnaire.scale, compass.candidates)
-
-  claim compass.rivals == field.size or proved.scores(scale, voter, field).has(0)
-}
-
-proof fn pushes_out_the_last(all: [Int], blanks: Int, own: Int, last: Cutoff, places: Int) {
-  require last.is_last_place(all, places), every score in all { score >= 0 }
-  require blanks == 0 or all.has(0)
-
-  spec floor = if own > last.score and last.above + 1 == places {
-    last.score + 1
-  } else {
-    Int(last.score)
-  }
-
-  claim rivals_placed(all, blanks, own, places)
-    == count_above(all, floor - 1) - if floor == 0 { blanks } else { 0 }
-
-  prove every at, score in all { stays_placed(all, own, places, score) == (score > floor - 1) } by {
-    reaching_is_placing(all, last.score, places, at)
-  }
-}
-
-spec fn Sway.counts(self) -> SwayCounts {
-  SwayCounts {
-    unranked: @unranked,
-    new_first: @new_first,
-    new_recommendations: @new_recommendations,
-    dropped: @dropped,
-    added: @added,
-  }
-}
-
-spec fn are_sways(sways: [Sway], compass: Compass, voters: [Voter], places: Int) -> Bool {
-  sways.size == compass.questionnaire.questions and every question, sway in sways {
-    sway.question == question and sway.is_of(compass, voters, places)
-  }
-}
-
-// The same while some of the counts are still in `removals`.
-spec fn are_split(
-  sways: [Sway],
-  removals: Removals,
-  compass: Compass,
-  voters: [Voter],
-  places: Int,
-) -> Bool {
-  sways.size == compass.questionnaire.questions and every question, sway in sways {
-    sway.question == question
-      and sway.counts().plus(removals.of(question)) == total_sway(compass, voters, question, places)
-  }
-}
-
-spec fn sway_of(compass: Compass, voter: Voter, question: Int, places: Int) -> SwayCounts {
-  proved.sway(compass.questionnaire, compass.candidates, question, places, voter)
-}
-
-proof fn sways_add_up(compass: Compass, done: [Voter], more: [Voter], question: Int, places: Int) {
-  claim total_sway(compass, done + more, question, places)
-    == total_sway(compass, done, question, places).plus(total_sway(compass, more, question, places))
-}
-
-proof fn one_more_sways(compass: Compass, done: [Voter], voter: Voter, places: Int) {
-  claim every question in 0..compass.questionnaire.questions {
-    total_sway(compass, done + [voter], question, places)
-      == total_sway(compass, done, question, places).plus(sway_of(compass, voter, question, places))
-  }
-}
-
-proof fn too_few_sway_nothing(compass: Compass, voter: Voter, places: Int) {
-  require compass.questionnaire.is_too_few(voter)
-
-  claim every question in 0..compass.questionnaire.questions {
-    sway_of(compass, voter, question, places) == SwayCounts {}
-  }
 }
 
 spec fn earned_before(scale: Scale, answers: [Answer?], choices: [Choice?], end: Int) -> Int {
@@ -248,68 +32,5 @@ proof fn omitting_takes_out_a_term(
 
   if end > 0 {
     omitting_takes_out_a_term(scale, answers, choices, question, end - 1)
-  }
-}
-
-proof fn sheet_gives_sway(
-  compass: Compass,
-  voter: Voter,
-  sheet: Sheet,
-  needed: Int,
-  question: Int,
-  places: Int,
-) {
-  spec (form, table) = (compass.questionnaire, compass.table)
-
-  require sheet.holds(form.scale, voter), form.fits_voter(voter), not form.is_too_few(voter)
-  require needed == max(min(form.min_answers, form.questions - 1), 1),
-    0 <= question < form.questions
-
-  claim sway_of(compass, voter, question, places)
-    == if sheet.answered - 1 < needed {
-      SwayCounts { unranked: Int(sheet.weights[question] > 0) }
-    } else {
-      proved.change(table.scores(sheet), table.scores_without(sheet, question), places)
-    }
-
-  sheet_gives_scores(compass, voter, sheet)
-  shorter = Voter { answers: omitting(voter.answers, question) }
-  prove every at, candidate in compass.candidates {
-    table.scores_without(sheet, question)[at]
-      == proved.score(form.scale, shorter, omitting(candidate.choices, question))
-  } by {
-    omitting_takes_out_a_term(
-      form.scale,
-      voter.answers,
-      candidate.choices,
-      question,
-      form.questions - 1,
-    )
-  }
-
-  prove table.scores_without(sheet, question) == compass.candidates.map(
-    candidate => proved.score(form.scale, shorter, omitting(candidate.choices, question))
-  )
-  if sheet.weights[question] == 0 {
-    prove table.scores_without(sheet, question) == table.scores(sheet)
-    prove proved.change(table.scores(sheet), table.scores(sheet), places) == SwayCounts {}
-  }
-}
-
-proof fn sheet_gives_sways(compass: Compass, voter: Voter, sheet: Sheet, needed: Int, places: Int) {
-  spec (form, table) = (compass.questionnaire, compass.table)
-
-  require sheet.holds(form.scale, voter), form.fits_voter(voter), not form.is_too_few(voter)
-  require needed == max(min(form.min_answers, form.questions - 1), 1)
-
-  claim every question in 0..form.questions {
-    sway_of(compass, voter, question, places)
-      == if sheet.answered - 1 < needed {
-        SwayCounts { unranked: Int(sheet.weights[question] > 0) }
-      } else {
-        proved.change(table.scores(sheet), table.scores_without(sheet, question), places)
-      }
-  } by {
-    sheet_gives_sway(compass, voter, sheet, needed, question, places)
   }
 }

@@ -1,0 +1,365 @@
+// Tells the editors how a fence-sitter, or any other artificial candidate, would fare.
+part of audit
+
+// How an artificial candidate fares when it alone is added to the real ones. Those who answered
+// nothing aren't its rivals, and aren't counted anywhere.
+pub data Trial {
+  voters: Int,  // Those with enough answers to be ranked. The others aren't counted anywhere.
+  rivals: Int,  // The real candidates who answered at least one question.
+  first: Int = 0,  // The voters who rank it first, alone or tied.
+  rivals_first: Int = 0,  // The same, added up over its rivals.
+  recommended: Int = 0,  // The voters who are recommended it.
+  rivals_recommended: Int = 0,  // The same, added up over its rivals.
+  wins: Int = 0,  // The pairs of a voter and a rival in which it has the higher score.
+  losses: Int = 0,  // Those in which it has the lower.
+}
+
+// True if these are the counts for what these voters would be shown, with the newcomer added.
+pub spec fn Trial.is_of(
+  self,
+  compass: Compass,
+  newcomer: Candidate,
+  voters: [Voter],
+  places: Int,
+) -> Bool {
+  opaque
+  (form, field) = (compass.questionnaire, compass.candidates)
+  @rivals == proved.rivals(field).size
+    and @voters == voters.sum(voter => proved.trial(form, field, newcomer, places, voter).voters)
+    and @first == voters.sum(voter => proved.trial(form, field, newcomer, places, voter).first)
+    and @rivals_first
+      == voters.sum(voter => proved.trial(form, field, newcomer, places, voter).rivals_first)
+    and @recommended
+      == voters.sum(voter => proved.trial(form, field, newcomer, places, voter).recommended)
+    and @rivals_recommended
+      == voters.sum(voter => proved.trial(form, field, newcomer, places, voter).rivals_recommended)
+    and @wins == voters.sum(voter => proved.trial(form, field, newcomer, places, voter).wins)
+    and @losses == voters.sum(voter => proved.trial(form, field, newcomer, places, voter).losses)
+}
+
+pub spec fn has_rival(compass: Compass) -> Bool { not proved.rivals(compass.candidates).is_empty() }
+
+pub spec fn NothingToAudit.is_true_of_trial(self, compass: Compass, voters: [Voter]) -> Bool {
+  if has_rival(compass) { @is_true_of(compass, voters) } else { self is :no_candidates }
+}
+
+// True if `own` is more than a tenth above `usual`. A lead of precisely a tenth isn't enough.
+pub spec fn leads_by_margin(own: Int, usual: Int) -> Bool { 10 * (own - usual) > usual }
+
+// Rounding down changes no answer, since `own` is whole. Multiplying it by 10 could overflow.
+fn is_clear_lead(own: i128, usual: Int) -> Bool { own > (11 * i128(usual)).floor_div(10) }
+
+pub fn Trial.is_first_more_than_average(self) -> Bool {
+  claim result == leads_by_margin(@first * @rivals, @rivals_first)
+
+  is_clear_lead(i128(@first) * @rivals, @rivals_first)
+}
+
+pub fn Trial.is_recommended_more_than_average(self) -> Bool {
+  claim result == leads_by_margin(@recommended * @rivals, @rivals_recommended)
+
+  is_clear_lead(i128(@recommended) * @rivals, @rivals_recommended)
+}
+
+// The average real candidate wins exactly as often as it loses.
+pub fn Trial.is_ranked_above_average(self) -> Bool {
+  claim result == leads_by_margin(@wins, @losses)
+
+  is_clear_lead(@wins, @losses)
+}
+
+// True if it leads by more than a tenth in first places, recommendations or wins. This is no
+// statistical test, so small counts can cross the line by chance.
+pub fn Trial.is_favored(self) -> Bool {
+  claim result
+    == (leads_by_margin(@first * @rivals, @rivals_first)
+      or leads_by_margin(@recommended * @rivals, @rivals_recommended)
+      or leads_by_margin(@wins, @losses))
+  claim never panics
+
+  @is_first_more_than_average() or @is_recommended_more_than_average() or @is_ranked_above_average()
+}
+
+// A scale with no middle gets the two choices on either side of it. `middle_or_skip` skips every
+// second question, and gives the middle, or the choice just below it, to the rest. If it's favored,
+// that's for those answers, since it would do at least as well without its skips.
+pub type Tactic = always_middle | just_below_middle | just_above_middle | middle_or_skip | skips_all
+
+pub spec fn Tactic.suits(self, scale: Scale) -> Bool {
+  has_middle = any choice in 0..scale.choices { proved.side(scale, choice) == 0 }
+  match self {
+    :always_middle => has_middle
+    :just_below_middle | :just_above_middle => not has_middle
+    :middle_or_skip | :skips_all => true
+  }
+}
+
+// True if this is the tactic's answer to a question, on a scale that it suits.
+pub spec fn Tactic.gives(self, scale: Scale, question: Int, entry: Choice?) -> Bool {
+  skips = self is :skips_all or (self is :middle_or_skip and question % 2 == 1)
+  choice = entry else return skips
+  (lower, own, higher) =
+    (proved.side(scale, choice - 1), proved.side(scale, choice), proved.side(scale, choice + 1))
+  not skips and match self {
+    :always_middle => own == 0
+    :just_below_middle => own < 0 < higher
+    :just_above_middle => lower < 0 < own
+    :middle_or_skip | :skips_all => own <= 0 < higher
+  }
+}
+
+pub data FenceSitter { tactic: Tactic, trial: Trial }
+
+// Tries each way of sitting on the fence that the scale allows.
+pub fn fence_sitters(compass: Compass, voters: [Voter], places: Places = 10) -> List<FenceSitter>
+    fails BadVoter | NothingToAudit {
+  claim succeeds == (has_rival(compass) and can_audit(compass, voters))
+  claim if fails BadVoter(fault) { compass.is_first_fault(voters, 0, voters.size, fault) }
+  claim if fails NothingToAudit(why) { why.is_true_of_trial(compass, voters) }
+  claim if succeeds {
+    every found in result {
+      found.trial.is_of(compass, fence_sitter(compass.questionnaire, found.tactic), voters, places)
+    }
+  }
+
+  claim if succeeds {
+    every tactic: Tactic {
+      result.count(found => found.tactic == tactic)
+        == Int(tactic.suits(compass.questionnaire.scale))
+    }
+  }
+
+  form = compass.questionnaire
+  tactics: List<Tactic> = if form.scale.choices % 2 == 1 {
+    [:always_middle, :middle_or_skip, :skips_all]
+  } else {
+    [:just_below_middle, :just_above_middle, :middle_or_skip, :skips_all]
+  }
+
+  prove (proved.side(form.scale, form.scale.choices / 2) == 0) == (form.scale.choices % 2 == 1)
+  sitters = tactics.map(tactic => fence_sitter(form, tactic))
+  trials = try_candidates(compass, sitters, voters, places) catch BadCandidate(_) {
+    panic("a fence-sitter is made to fit the questionnaire")
+  }
+
+  List.filled_by(tactics.size, at => FenceSitter { tactic: tactics[at], trial: trials[at] })
+}
+
+fn fence_sitter(form: Questionnaire, tactic: Tactic) -> Candidate {
+  claim form.fits_candidate(result)
+  claim if tactic.suits(form.scale) {
+    every question, entry in result.choices { tactic.gives(form.scale, question, entry) }
+  }
+
+  (below, above) = (u8((form.scale.choices - 1) / 2), u8(form.scale.choices / 2))
+  choices: List<Choice?> = List.filled_by(form.questions, question => {
+    match tactic {
+      :always_middle | :just_below_middle => below
+      :just_above_middle => above
+      :middle_or_skip => if question % 2 == 0 { below } else { none }
+      :skips_all => none
+    }
+  })
+
+  Candidate { choices }
+}
+
+// Returns a trial for each of the editors' own artificial candidates. They don't meet each other.
+pub fn try_candidates(
+  compass: Compass,
+  artificial: [Candidate],
+  voters: [Voter],
+  places: Places = 10,
+) -> List<Trial> fails BadCandidate | BadVoter | NothingToAudit {
+  claim succeeds
+    == (has_rival(compass)
+      and can_audit(compass, voters)
+      and every newcomer in artificial { compass.questionnaire.fits_candidate(newcomer) })
+  claim if fails BadCandidate(fault) { fault.is_first_in(artificial, compass.questionnaire) }
+  claim if fails BadVoter(fault) { compass.is_first_fault(voters, 0, voters.size, fault) }
+  claim if fails NothingToAudit(why) { why.is_true_of_trial(compass, voters) }
+  claim if succeeds { are_trials(result, compass, artificial, voters, places) }
+
+  newcomers = Compass.new(compass.questionnaire, artificial)
+  if compass.rivals == 0 { fail NothingToAudit.no_candidates }
+
+  size = part_size(voters)
+  var faults = List<BadVoter?>.filled(voters.size.ceil_div(size), none)
+  var subtotals = List.filled(faults.size, List<Trial>())
+  parallel.each_index(faults.size, part => {
+    invariant subtotals.size == faults.size, compass.are_faults(voters, size, faults, part)
+    invariant every done in 0..part {
+      faults[done] is not none
+        or are_trials(subtotals[done], compass, artificial, part_of(voters, size, done), places)
+    }
+
+    (start, end) = (part * size, min(part * size + size, voters.size))
+    subtotals[part] = try_part(compass, newcomers, voters, start, end, places) catch fault {
+      faults[part] = fault
+      []
+    }
+  })
+
+  compass.refuse_first(voters, size, faults)
+  refuse_if_none_is_ranked(compass.questionnaire, voters)
+  var totals = blank_trials(compass, newcomers, proof_only(places))
+  for part, trials in subtotals {
+    spec done = voters[..min(part * size, voters.size)]
+
+    invariant are_trials(totals, compass, artificial, done, places)
+
+    spec more = part_of(voters, size, part)
+    prove faults[part] is none, done + more == voters[..min(part * size + size, voters.size)]
+    for newcomer, trial in trials {
+      invariant totals.size == artificial.size
+      invariant every at, total in totals {
+        total.is_of(compass, artificial[at], if at < newcomer { done + more } else { done }, places)
+      }
+
+      spec before = totals[newcomer]
+      totals[newcomer].add(trial)
+      proof trials_add_up(
+        before,
+        trial,
+        totals[newcomer],
+        compass,
+        artificial[newcomer],
+        done,
+        more,
+        places,
+      )
+    }
+  }
+
+  totals
+}
+
+pub spec fn are_trials(
+  trials: [Trial],
+  compass: Compass,
+  artificial: [Candidate],
+  voters: [Voter],
+  places: Int,
+) -> Bool {
+  trials.size == artificial.size
+    and every at, trial in trials { trial.is_of(compass, artificial[at], voters, places) }
+}
+
+fn blank_trials(compass: Compass, newcomers: Compass, places: ProofOnly<Int>) -> List<Trial> {
+  claim are_trials(result, compass, newcomers.candidates, [], places)
+
+  List.filled(newcomers.candidates.size, Trial { voters: 0, rivals: compass.rivals })
+}
+
+// Counts the voters from `start` up to `end`.
+fn try_part(
+  compass: Compass,
+  newcomers: Compass,
+  voters: [Voter],
+  start: Size,
+  end: Size,
+  places: Places,
+) -> List<Trial> fails BadVoter {
+  require start <= end <= voters.size
+  proved require newcomers.questionnaire == compass.questionnaire, not compass.candidates.is_empty()
+
+  claim succeeds == compass.fits(voters, start, end)
+  claim if fails fault { compass.is_first_fault(voters, start, end, fault) }
+  claim if succeeds {
+    are_trials(result, compass, newcomers.candidates, voters[start..end], places)
+  }
+
+  claim never panics except [Trial.record]  // Its counts hold 2^63 pairs of a voter and a rival.
+  claim terminates
+
+  var trials = blank_trials(compass, newcomers, proof_only(places))
+  var sheet = compass.table.blank_sheet()
+  var field = Scores.new(compass.table), own = Scores.new(newcomers.table)
+  blanks = compass.candidates.size - compass.rivals
+  for at in start..end {
+    invariant are_trials(trials, compass, newcomers.candidates, voters[start..at], places)
+
+    spec (done, voter) = (voters[start..at], voters[at])
+    if not compass.read_voter(voters, at, edit sheet) {
+      prove every newcomer, trial in trials {
+        trial.is_of(compass, newcomers.candidates[newcomer], done + [voter], places)
+      } by {
+        counts_one_more(trial, trial, compass, newcomers.candidates[newcomer], done, voter, places)
+      }
+
+      continue
+    }
+
+    field.fill(compass.table, sheet)
+    own.fill(newcomers.table, sheet)
+    proof sheet_gives_scores(newcomers, voter, sheet)
+    proof blanks_score_nothing(compass, voter)
+    (top, cutoff) = (leaders.top(field), leaders.cutoff(field, places))
+    for newcomer in 0..trials.size {
+      invariant every i, trial in trials {
+        trial.is_of(
+          compass,
+          newcomers.candidates[i],
+          if i < newcomer { done + [voter] } else { done },
+          places,
+        )
+      }
+
+      spec (before, candidate) = (trials[newcomer], newcomers.candidates[newcomer])
+      trials[newcomer].record(own.of(newcomer), field, blanks, top, cutoff, places)
+      proof scores_give_trial(compass, candidate, places, voter)
+      proof counts_one_more(before, trials[newcomer], compass, candidate, done, voter, places)
+    }
+  }
+
+  trials
+}
+
+// Counts one voter. `top` and `cutoff` are the first and last places before the newcomer joins the
+// field. `blanks` of the field answered nothing. They score 0, so they change nobody's rank, and
+// only have to be taken out of a count that includes that score.
+fn Trial.record(
+  edit self,
+  own: u32,
+  field: Scores,
+  blanks: Size,
+  top: Cutoff,
+  cutoff: Cutoff,
+  places: Size,
+) {
+  proved require field.is_filled(), blanks == 0 or field.all.has(0)
+  proved require top.is_last_place(field.all, 1), cutoff.is_last_place(field.all, places)
+  claim @adds(old self, trial_by_scores(field.all, blanks, own, places))
+
+  // `rivals_within` is right for the first place, and for all the places.
+  proof pushes_out_the_last(field.all, blanks, own, top, 1)
+  proof pushes_out_the_last(field.all, blanks, own, cutoff, places)
+
+  (higher, lower) = leaders.count_around(field, own)
+  @voters += 1
+  @first += Int(higher == 0)
+  @rivals_first += rivals_within(1, top, own, blanks)
+  @recommended += Int(higher < places)
+  @rivals_recommended += rivals_within(places, cutoff, own, blanks)
+  @wins += lower - blanks * Int(own > 0)
+  @losses += higher
+}
+
+// How many rivals stay within the places. A newcomer who beats the last of them moves those who are
+// at it down by one rank, and can't push out anyone higher.
+inline fn rivals_within(places: Size, last: Cutoff, own: u32, blanks: Size) -> Int {
+  pushes_out = (own > last.score) & (last.above + 1 == places)
+  if pushes_out { last.above } else { last.reaching - blanks * Int(last.score == 0) }
+}
+
+fn Trial.add(edit self, more: Trial) {
+  claim @adds(old self, more.counts())
+
+  @voters += more.voters
+  @first += more.first
+  @rivals_first += more.rivals_first
+  @recommended += more.recommended
+  @rivals_recommended += more.rivals_recommended
+  @wins += more.wins
+  @losses += more.losses
+}
