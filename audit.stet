@@ -48,11 +48,89 @@ pub spec fn can_audit(compass: Compass, voters: [Voter]) -> Bool {
     and any voter in voters { not compass.questionnaire.is_too_few(voter) }
 }
 
-fn refuse_if_none_is_ranked(form: Questionnaire, voters: [Voter]) fails NothingToAudit {
-  claim succeeds == any voter in voters { not form.is_too_few(voter) }
-  claim if fails why { why is :no_ranked_voters }
+// What an audit has to supply for `count_batch` to do the rest.
+trait Counter {
+  type Counts: Owned + Copy
 
-  if not voters.any(voter => form.has_enough_answers(voter)) { fail :no_ranked_voters }
+  compass(self) -> read Compass
+
+  // True if these are the right counts for these voters.
+  spec are_counts(self, counts: Self.Counts, voters: [Voter]) -> Bool
+
+  blank(self) -> Self.Counts
+    claim @are_counts(result, [])
+
+  // Counts the voters from `start` up to `end`, on one core.
+  count(self, voters: [Voter], start: Size, end: Size) -> Self.Counts fails BadVoter
+    require start <= end <= voters.size
+    claim succeeds == @compass().fits(voters, start, end)
+    claim if fails fault { @compass().is_first_fault(voters, start, end, fault) }
+    claim if succeeds { @are_counts(result, voters[start..end]) }
+    claim terminates
+
+  // Adds the counts of the `next` voters to those of the ones that are `done`.
+  add(
+    self,
+    edit totals: Self.Counts,
+    more: Self.Counts,
+    done: ProofOnly<List<Voter>>,
+    next: ProofOnly<List<Voter>>,
+  )
+    proved require @are_counts(totals, done), @are_counts(more, next)
+    claim @are_counts(totals, done + next)
+}
+
+// Counts a batch on all cores, in parts of `size` voters, and adds the parts up.
+fn count_batch<C: Counter>(counter: C, voters: [Voter], size: Size) -> C.Counts
+    fails BadVoter | NothingToAudit {
+  proved require size >= 1, not counter.compass().candidates.is_empty()
+  claim succeeds == can_audit(counter.compass(), voters)
+  claim if fails BadVoter(fault) {
+    counter.compass().is_first_fault(voters, 0, voters.size, fault)
+  }
+
+  claim if fails NothingToAudit(why) {
+    why is :no_ranked_voters and why.is_true_of(counter.compass(), voters)
+  }
+
+  claim if succeeds { counter.are_counts(result, voters) }
+
+  compass = counter.compass()
+  var faults = List<BadVoter?>.filled(voters.size.ceil_div(size), none)
+  var subtotals = List<C.Counts?>.filled(faults.size, none)
+  parallel.each_index(faults.size, part => {
+    invariant subtotals.size == faults.size, compass.are_faults(voters, size, faults, part)
+    invariant every done in 0..part {
+      faults[done] is not none
+        or (subtotals[done] is some(counts)
+          and counter.are_counts(counts, part_of(voters, size, done)))
+    }
+
+    (start, end) = (part * size, min(part * size + size, voters.size))
+    subtotals[part] = counter.count(voters, start, end) catch fault {
+      faults[part] = fault
+      none
+    }
+  })
+
+  compass.refuse_first(voters, size, faults)
+  if not voters.any(voter => compass.questionnaire.has_enough_answers(voter)) {
+    fail NothingToAudit.no_ranked_voters
+  }
+
+  var totals = counter.blank()
+  for part, subtotal in subtotals {
+    spec done = voters[..min(part * size, voters.size)]
+
+    invariant counter.are_counts(totals, done)
+
+    spec next = part_of(voters, size, part)
+    prove faults[part] is none, done + next == voters[..min(part * size + size, voters.size)]
+    more = subtotal else panic("a part that has no fault has counts")
+    counter.add(edit totals, more, proof_only(done), proof_only(next))
+  }
+
+  totals
 }
 
 // How many answers a voter needs once a question is removed. If every question had to be answered,

@@ -123,37 +123,7 @@ pub fn party_sway(parties: Parties, voters: [Voter]) -> PartyAudit
   // Each part has counts for every party. With at least as many voters as that in a part, they take
   // no more than a few times the memory of the batch.
   size = max(part_size(voters), parties.count)
-  var faults = List<BadVoter?>.filled(voters.size.ceil_div(size), none)
-  var subtotals = List.filled(faults.size, PartyAudit { first: [], sways: [] })
-  parallel.each_index(faults.size, part => {
-    invariant subtotals.size == faults.size, compass.are_faults(voters, size, faults, part)
-    invariant every done in 0..part {
-      faults[done] is not none
-        or subtotals[done].is_in_order_of(parties, part_of(voters, size, done))
-    }
-
-    (start, end) = (part * size, min(part * size + size, voters.size))
-    subtotals[part] = party_sway_part(parties, voters, start, end) catch fault {
-      faults[part] = fault
-      PartyAudit { first: [], sways: [] }
-    }
-  })
-
-  parties.compass.refuse_first(voters, size, faults)
-  refuse_if_none_is_ranked(parties.compass.questionnaire, voters)
-  var totals = PartyAudit.blank(parties)
-  for part, subtotal in subtotals {
-    spec done = voters[..min(part * size, voters.size)]
-
-    invariant totals.is_in_order_of(parties, done)
-
-    spec more = part_of(voters, size, part)
-    prove faults[part] is none, done + more == voters[..min(part * size + size, voters.size)]
-    spec before = totals
-    totals.add(subtotal)
-    proof audits_add_up(before, subtotal, totals, parties, done, more)
-  }
-
+  var totals = count_batch(PartyCounter { parties }, voters, size)
   sort_by_difference(edit totals.sways)
   totals
 }
@@ -180,42 +150,55 @@ fn PartySway.largest_difference(self) -> Int {
 
 fn PartySway.moves(self) -> Int { @gained.sum() + @lost.sum() }
 
-fn PartyAudit.blank(parties: Parties) -> PartyAudit {
-  claim result.is_in_order_of(parties, [])
+// Counts first places, and a sway for each question in the questionnaire's order.
+type PartyCounter { parties: read Parties }
+  claim not @parties.slates.is_empty()
 
-  zeros = List.filled(parties.count, 0)
-  sways = List.filled_by(parties.compass.questionnaire.questions, question => {
-    PartySway { question, gained: zeros, lost: zeros }
-  })
+PartyCounter is Counter {
+  fn compass(self) -> read Compass { @parties.compass }
 
-  PartyAudit { first: zeros, sways }
-}
-
-// Counts the voters from `start` up to `end`.
-fn party_sway_part(parties: Parties, voters: [Voter], start: Size, end: Size) -> PartyAudit
-    fails BadVoter {
-  require start <= end <= voters.size
-  proved require not parties.slates.is_empty()
-
-  claim succeeds == parties.compass.fits(voters, start, end)
-  claim if fails fault { parties.compass.is_first_fault(voters, start, end, fault) }
-  claim if succeeds { result.is_in_order_of(parties, voters[start..end]) }
-  claim terminates
-
-  var counts = PartyAudit.blank(parties), sheet = parties.compass.table.blank_sheet()
-  for at in start..end {
-    // The counts are right for the voters so far, and each pass adds one.
-    invariant counts.is_in_order_of(parties, voters[start..at])
-
-    spec (done, voter) = (voters[start..at], voters[at])
-    if parties.compass.read_voter(voters, at, edit sheet) {
-      counts.record(parties, sheet, proof_only(done), proof_only(voter))
-    } else {
-      proof too_few_count_for_no_party(counts, parties, done, voter)
-    }
+  spec fn are_counts(self, counts: PartyAudit, voters: [Voter]) -> Bool {
+    counts.is_in_order_of(@parties, voters)
   }
 
-  counts
+  fn blank(self) -> PartyAudit {
+    zeros = List.filled(@parties.count, 0)
+    sways = List.filled_by(@parties.compass.questionnaire.questions, question => {
+      PartySway { question, gained: zeros, lost: zeros }
+    })
+
+    PartyAudit { first: zeros, sways }
+  }
+
+  fn count(self, voters: [Voter], start: Size, end: Size) -> PartyAudit fails BadVoter {
+    var counts = Counter.blank(self), sheet = @parties.compass.table.blank_sheet()
+    for at in start..end {
+      // The counts are right for the voters so far, and each pass adds one.
+      invariant counts.is_in_order_of(@parties, voters[start..at])
+
+      spec (done, voter) = (voters[start..at], voters[at])
+      if @parties.compass.read_voter(voters, at, edit sheet) {
+        counts.record(@parties, sheet, proof_only(done), proof_only(voter))
+      } else {
+        proof too_few_count_for_no_party(counts, @parties, done, voter)
+      }
+    }
+
+    counts
+  }
+
+  fn add(
+    self,
+    edit totals: PartyAudit,
+    more: PartyAudit,
+    done: ProofOnly<List<Voter>>,
+    next: ProofOnly<List<Voter>>,
+  ) {
+    totals.voters += more.voters
+    add_by_party(edit totals.first, more.first)
+    for question, edit sway in totals.sways { sway.add(more.sways[question]) }
+    proof audits_add_up(old totals, more, totals, @parties, done, next)
+  }
 }
 
 // Counts a voter who has enough answers.
@@ -341,14 +324,6 @@ fn PartySway.record(
 
   proof only_slates_are_first(parties, parties.scores(voter), parties.slates.size)
   proof only_slates_are_first(parties, all, parties.slates.size)
-}
-
-fn PartyAudit.add(edit self, more: PartyAudit) {
-  claim @is_sum(old self, more)
-
-  @voters += more.voters
-  add_by_party(edit @first, more.first)
-  for question, edit sway in @sways { sway.add(more.sways[question]) }
 }
 
 fn PartySway.add(edit self, more: PartySway) {

@@ -78,44 +78,7 @@ pub fn question_sway(compass: Compass, voters: [Voter], places: Places = 10) -> 
 
   if compass.candidates.is_empty() { fail NothingToAudit.no_candidates }
 
-  size = part_size(voters)
-  var faults = List<BadVoter?>.filled(voters.size.ceil_div(size), none)
-  var subtotals = List.filled(faults.size, List<Sway>())
-  parallel.each_index(faults.size, part => {
-    invariant every done in 0..part {
-      faults[done] is not none
-        or are_sways(subtotals[done], compass, part_of(voters, size, done), places)
-    }
-
-    (start, end) = (part * size, min(part * size + size, voters.size))
-    subtotals[part] = sway_part(compass, voters, start, end, places) catch fault {
-      faults[part] = fault
-      []
-    }
-  })
-
-  compass.refuse_first(voters, size, faults)
-  refuse_if_none_is_ranked(compass.questionnaire, voters)
-  var totals = blank_sways(compass, proof_only(places))
-  for part, sways in subtotals {
-    spec done = voters[..min(part * size, voters.size)]
-
-    invariant are_sways(totals, compass, done, places)
-
-    spec more = part_of(voters, size, part)
-    prove faults[part] is none, done + more == voters[..min(part * size + size, voters.size)]
-    for question, sway in sways {
-      invariant every at, total in totals {
-        total.question == at
-          and total.is_of(compass, if at < question { done + more } else { done }, places)
-      }
-
-      proof sways_add_up(compass, done, more, question, places)
-      totals[question].add(sway)
-    }
-  }
-
-  largest_first(totals)
+  largest_first(count_batch(SwayCounter { real: compass, places }, voters, part_size(voters)))
 }
 
 fn largest_first(take sways: List<Sway>) -> List<Sway> {
@@ -135,64 +98,78 @@ fn largest_first(take sways: List<Sway>) -> List<Sway> {
   sways
 }
 
-fn blank_sways(compass: Compass, places: ProofOnly<Int>) -> List<Sway> {
-  claim are_sways(result, compass, [], places)
+// Counts a sway for each question, in the questionnaire's order.
+type SwayCounter { real: read Compass, places: Places }
+  claim not @real.candidates.is_empty()
 
-  List.filled_by(compass.questionnaire.questions, question => Sway { question })
-}
+SwayCounter is Counter {
+  fn compass(self) -> read Compass { @real }
 
-// Counts the voters from `start` up to `end`.
-fn sway_part(
-  compass: Compass,
-  voters: [Voter],
-  start: Size,
-  end: Size,
-  places: Places,
-) -> List<Sway> fails BadVoter {
-  require start <= end <= voters.size
-  proved require not compass.candidates.is_empty()
-
-  claim succeeds == compass.fits(voters, start, end)
-  claim if fails fault { compass.is_first_fault(voters, start, end, fault) }
-  claim if succeeds { are_sways(result, compass, voters[start..end], places) }
-
-  // Only a count can overflow, and that takes 2^32 candidates, or 2^63 pairs of one and a voter.
-  claim never panics except [
-    count_unranked,
-    Sway.record,
-    removal.Changes.add,
-    lane.as_count,
-    lane.add_counts,
-  ]
-  claim terminates
-
-  form = compass.questionnaire
-  needed = still_needed(form)
-  var sways = blank_sways(compass, proof_only(places)), removals = Removals.new(form.questions)
-  var sheet = compass.table.blank_sheet(), scores = Scores.new(compass.table)
-  for at in start..end {
-    invariant are_split(sways, removals, compass, voters[start..at], places)
-
-    spec (done, voter) = (voters[start..at], voters[at])
-    prove voters[start..at + 1] == done + [voter]
-    proof one_more_sways(compass, done, voter, places)
-    if not compass.read_voter(voters, at, edit sheet) {
-      proof too_few_sway_nothing(compass, voter, places)
-      continue
-    }
-
-    proof sheet_gives_sways(compass, voter, sheet, needed, places)
-    if sheet.answered - 1 < needed {
-      count_unranked(sheet, edit sways)
-    } else {
-      scores.fill(compass.table, sheet)
-      removals.add(compass.table, sheet, scores, places)
-    }
+  spec fn are_counts(self, sways: List<Sway>, voters: [Voter]) -> Bool {
+    are_sways(sways, @real, voters, @places)
   }
 
-  for edit sway in sways { sway.record(removals) }
+  fn blank(self) -> List<Sway> {
+    List.filled_by(@real.questionnaire.questions, question => Sway { question })
+  }
 
-  sways
+  fn count(self, voters: [Voter], start: Size, end: Size) -> List<Sway> fails BadVoter {
+    // Only a count can overflow, and that takes 2^32 candidates, or 2^63 pairs of one and a voter.
+    claim never panics except [
+      count_unranked,
+      Sway.record,
+      removal.Changes.add,
+      lane.as_count,
+      lane.add_counts,
+    ]
+
+    (compass, places) = (@real, @places)
+    form = compass.questionnaire
+    needed = still_needed(form)
+    var sways = Counter.blank(self), removals = Removals.new(form.questions)
+    var sheet = compass.table.blank_sheet(), scores = Scores.new(compass.table)
+    for at in start..end {
+      invariant are_split(sways, removals, compass, voters[start..at], places)
+
+      spec (done, voter) = (voters[start..at], voters[at])
+      prove voters[start..at + 1] == done + [voter]
+      proof one_more_sways(compass, done, voter, places)
+      if not compass.read_voter(voters, at, edit sheet) {
+        proof too_few_sway_nothing(compass, voter, places)
+        continue
+      }
+
+      proof sheet_gives_sways(compass, voter, sheet, needed, places)
+      if sheet.answered - 1 < needed {
+        count_unranked(sheet, edit sways)
+      } else {
+        scores.fill(compass.table, sheet)
+        removals.add(compass.table, sheet, scores, places)
+      }
+    }
+
+    for edit sway in sways { sway.record(removals) }
+
+    sways
+  }
+
+  fn add(
+    self,
+    edit totals: List<Sway>,
+    more: List<Sway>,
+    done: ProofOnly<List<Voter>>,
+    next: ProofOnly<List<Voter>>,
+  ) {
+    for question, sway in more {
+      invariant every at, total in totals {
+        total.question == at
+          and total.is_of(@real, if at < question { done + next } else { done }, @places)
+      }
+
+      proof sways_add_up(@real, done, next, question, @places)
+      totals[question].add(sway)
+    }
+  }
 }
 
 // Counts a voter who has no answer to spare.

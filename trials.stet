@@ -183,55 +183,7 @@ pub fn try_candidates(
   newcomers = Compass.new(compass.questionnaire, artificial)
   if compass.rivals == 0 { fail NothingToAudit.no_candidates }
 
-  size = part_size(voters)
-  var faults = List<BadVoter?>.filled(voters.size.ceil_div(size), none)
-  var subtotals = List.filled(faults.size, List<Trial>())
-  parallel.each_index(faults.size, part => {
-    invariant subtotals.size == faults.size, compass.are_faults(voters, size, faults, part)
-    invariant every done in 0..part {
-      faults[done] is not none
-        or are_trials(subtotals[done], compass, artificial, part_of(voters, size, done), places)
-    }
-
-    (start, end) = (part * size, min(part * size + size, voters.size))
-    subtotals[part] = try_part(compass, newcomers, voters, start, end, places) catch fault {
-      faults[part] = fault
-      []
-    }
-  })
-
-  compass.refuse_first(voters, size, faults)
-  refuse_if_none_is_ranked(compass.questionnaire, voters)
-  var totals = blank_trials(compass, newcomers, proof_only(places))
-  for part, trials in subtotals {
-    spec done = voters[..min(part * size, voters.size)]
-
-    invariant are_trials(totals, compass, artificial, done, places)
-
-    spec more = part_of(voters, size, part)
-    prove faults[part] is none, done + more == voters[..min(part * size + size, voters.size)]
-    for newcomer, trial in trials {
-      invariant totals.size == artificial.size
-      invariant every at, total in totals {
-        total.is_of(compass, artificial[at], if at < newcomer { done + more } else { done }, places)
-      }
-
-      spec before = totals[newcomer]
-      totals[newcomer].add(trial)
-      proof trials_add_up(
-        before,
-        trial,
-        totals[newcomer],
-        compass,
-        artificial[newcomer],
-        done,
-        more,
-        places,
-      )
-    }
-  }
-
-  totals
+  count_batch(TrialCounter { real: compass, newcomers, places }, voters, part_size(voters))
 }
 
 pub spec fn are_trials(
@@ -245,74 +197,105 @@ pub spec fn are_trials(
     and every at, trial in trials { trial.is_of(compass, artificial[at], voters, places) }
 }
 
-fn blank_trials(compass: Compass, newcomers: Compass, places: ProofOnly<Int>) -> List<Trial> {
-  claim are_trials(result, compass, newcomers.candidates, [], places)
+// Counts a trial for each of the newcomers.
+type TrialCounter { real: read Compass, newcomers: read Compass, places: Places }
+  claim @newcomers.questionnaire == @real.questionnaire, not @real.candidates.is_empty()
 
-  List.filled(newcomers.candidates.size, Trial { voters: 0, rivals: compass.rivals })
-}
+TrialCounter is Counter {
+  fn compass(self) -> read Compass { @real }
 
-// Counts the voters from `start` up to `end`.
-fn try_part(
-  compass: Compass,
-  newcomers: Compass,
-  voters: [Voter],
-  start: Size,
-  end: Size,
-  places: Places,
-) -> List<Trial> fails BadVoter {
-  require start <= end <= voters.size
-  proved require newcomers.questionnaire == compass.questionnaire, not compass.candidates.is_empty()
-
-  claim succeeds == compass.fits(voters, start, end)
-  claim if fails fault { compass.is_first_fault(voters, start, end, fault) }
-  claim if succeeds {
-    are_trials(result, compass, newcomers.candidates, voters[start..end], places)
+  spec fn are_counts(self, trials: List<Trial>, voters: [Voter]) -> Bool {
+    are_trials(trials, @real, @newcomers.candidates, voters, @places)
   }
 
-  claim never panics except [Trial.record]  // Its counts hold 2^63 pairs of a voter and a rival.
-  claim terminates
-
-  var trials = blank_trials(compass, newcomers, proof_only(places))
-  var sheet = compass.table.blank_sheet()
-  var field = Scores.new(compass.table), own = Scores.new(newcomers.table)
-  blanks = compass.candidates.size - compass.rivals
-  for at in start..end {
-    invariant are_trials(trials, compass, newcomers.candidates, voters[start..at], places)
-
-    spec (done, voter) = (voters[start..at], voters[at])
-    if not compass.read_voter(voters, at, edit sheet) {
-      prove every newcomer, trial in trials {
-        trial.is_of(compass, newcomers.candidates[newcomer], done + [voter], places)
-      } by {
-        counts_one_more(trial, trial, compass, newcomers.candidates[newcomer], done, voter, places)
-      }
-
-      continue
-    }
-
-    field.fill(compass.table, sheet)
-    own.fill(newcomers.table, sheet)
-    proof sheet_gives_scores(newcomers, voter, sheet)
-    proof blanks_score_nothing(compass, voter)
-    (top, cutoff) = (leaders.top(field), leaders.cutoff(field, places))
-    for newcomer in 0..trials.size {
-      invariant every i, trial in trials {
-        trial.is_of(
-          compass,
-          newcomers.candidates[i],
-          if i < newcomer { done + [voter] } else { done },
-          places,
-        )
-      }
-
-      spec (before, candidate) = (trials[newcomer], newcomers.candidates[newcomer])
-      trials[newcomer].record(own.of(newcomer), field, blanks, top, cutoff, places)
-      proof scores_give_trial(compass, candidate, places, voter)
-      proof counts_one_more(before, trials[newcomer], compass, candidate, done, voter, places)
-    }
+  fn blank(self) -> List<Trial> {
+    List.filled(@newcomers.candidates.size, Trial { voters: 0, rivals: @real.rivals })
   }
 
-  trials
+  fn count(self, voters: [Voter], start: Size, end: Size) -> List<Trial> fails BadVoter {
+    claim never panics except [Trial.record]  // Its counts hold 2^63 pairs of a voter and a rival.
+
+    (compass, newcomers, places) = (@real, @newcomers, @places)
+    var trials = Counter.blank(self)
+    var sheet = compass.table.blank_sheet()
+    var field = Scores.new(compass.table), own = Scores.new(newcomers.table)
+    blanks = compass.candidates.size - compass.rivals
+    for at in start..end {
+      invariant are_trials(trials, compass, newcomers.candidates, voters[start..at], places)
+
+      spec (done, voter) = (voters[start..at], voters[at])
+      if not compass.read_voter(voters, at, edit sheet) {
+        prove every newcomer, trial in trials {
+          trial.is_of(compass, newcomers.candidates[newcomer], done + [voter], places)
+        } by {
+          counts_one_more(
+            trial,
+            trial,
+            compass,
+            newcomers.candidates[newcomer],
+            done,
+            voter,
+            places,
+          )
+        }
+
+        continue
+      }
+
+      field.fill(compass.table, sheet)
+      own.fill(newcomers.table, sheet)
+      proof sheet_gives_scores(newcomers, voter, sheet)
+      proof blanks_score_nothing(compass, voter)
+      (top, cutoff) = (leaders.top(field), leaders.cutoff(field, places))
+      for newcomer in 0..trials.size {
+        invariant every i, trial in trials {
+          trial.is_of(
+            compass,
+            newcomers.candidates[i],
+            if i < newcomer { done + [voter] } else { done },
+            places,
+          )
+        }
+
+        spec (before, candidate) = (trials[newcomer], newcomers.candidates[newcomer])
+        trials[newcomer].record(own.of(newcomer), field, blanks, top, cutoff, places)
+        proof scores_give_trial(compass, candidate, places, voter)
+        proof counts_one_more(before, trials[newcomer], compass, candidate, done, voter, places)
+      }
+    }
+
+    trials
+  }
+
+  fn add(
+    self,
+    edit totals: List<Trial>,
+    more: List<Trial>,
+    done: ProofOnly<List<Voter>>,
+    next: ProofOnly<List<Voter>>,
+  ) {
+    spec artificial = @newcomers.candidates
+
+    for newcomer, trial in more {
+      invariant totals.size == artificial.size
+      invariant every at, total in totals {
+        total.is_of(@real, artificial[at], if at < newcomer { done + next } else { done }, @places)
+      }
+
+      spec before = totals[newcomer]
+      totals[newcomer].add(trial)
+      proof trials_add_up(
+        before,
+        trial,
+        totals[newcomer],
+        @real,
+        artificial[newcomer],
+        done,
+        next,
+        @places,
+      )
+    }
+  }
 }
 
 // Counts one voter. `top` and `cutoff` are the first and last places before the newcomer joins the
