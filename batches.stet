@@ -15,46 +15,25 @@ pub fn Compass.score_all(self, voters: [Voter]) -> List<List<u32>?> fails BadVot
   claim never panics
   claim terminates
 
-  size = part_size(voters)
-  var all = List<List<u32>?>.filled(voters.size, none)
-  var faults = List<BadVoter?>.filled(voters.size.ceil_div(size), none)
-  parallel.each_index(faults.size, part => {
-    spec done = min(part * size, voters.size)
-
-    invariant if @fits(voters, 0, done) {
-      every at in 0..done { @are_scores(voters[at], all[at]) }
-    }
-
-    @score_part(voters, part * size, edit all.chunk_up_to(part, size)) catch fault {
-      faults[part] = fault
-    }
-  })
-
-  @refuse_first(voters, size, faults)
-  all
+  run_batch(ScoringJob { source: self }, voters)
 }
 
-fn Compass.score_part(self, voters: [Voter], start: Size, edit part: [List<u32>?]) fails BadVoter {
-  require start + part.size <= voters.size
+type ScoringJob { source: read Compass }
 
-  claim part.size == old part.size
-  claim succeeds == @fits(voters, start, start + part.size)
-  claim if fails fault { @is_first_fault(voters, start, start + part.size, fault) }
-  claim if succeeds {
-    every at, scores in part { @are_scores(voters[start + at], scores) }
+ScoringJob is Job {
+  fn compass(self) -> read Compass { @source }
+
+  spec fn is_result(self, voter: Voter, scores: List<u32>) -> Bool {
+    @source.are_scores(voter, scores)
   }
 
-  var sheet = @table.blank_sheet(), found = Scores.new(@table)
-  for at in 0..part.size {
-    invariant every done in 0..at { @are_scores(voters[start + done], part[done]) }
+  spec fn is_ready(self, scores: Scores) -> Bool { scores.is_for(@source.table) }
+  fn new_buffers(self) -> Scores { Scores.new(@source.table) }
 
-    if @read_voter(voters, start + at, edit sheet) {
-      found.fill(@table, sheet)
-      proof sheet_gives_scores(self, voters[start + at], sheet)
-      part[at] = found.list()
-    } else {
-      part[at] = none
-    }
+  fn run(self, edit scores: Scores, sheet: Sheet, voter: ProofOnly<Voter>) -> List<u32> {
+    scores.fill(@source.table, sheet)
+    proof sheet_gives_scores(@source, voter, sheet)
+    scores.list()
   }
 }
 
@@ -71,43 +50,110 @@ pub fn Compass.rank_all(self, voters: [Voter], options: Options = Options {}) ->
   claim never panics
   claim terminates
 
+  run_batch(RankingJob { source: self, options }, voters)
+}
+
+type RankingJob { source: read Compass, options: Options }
+
+RankingJob is Job {
+  fn compass(self) -> read Compass { @source }
+
+  spec fn is_result(self, voter: Voter, ranking: Ranking) -> Bool {
+    @source.is_ranking(voter, @options, ranking)
+  }
+
+  spec fn is_ready(self, desk: Desk) -> Bool { desk.scores.is_for(@source.table) }
+  fn new_buffers(self) -> Desk { Desk.new(@source) }
+
+  fn run(self, edit desk: Desk, sheet: Sheet, voter: ProofOnly<Voter>) -> Ranking {
+    desk.rank(@source, sheet, @options, voter)
+  }
+}
+
+// What a call that gives each voter a result has to supply for `run_batch` to do the rest.
+internal trait Job {
+  type Result: Owned + Copy
+  type Buffers
+
+  compass(self) -> read Compass
+
+  // True if this is what a voter with enough answers has to be given.
+  spec is_result(self, voter: Voter, found: Self.Result) -> Bool
+
+  // True if these were made for this job, whatever an earlier voter left in them.
+  spec is_ready(self, buffers: Self.Buffers) -> Bool
+
+  new_buffers(self) -> Self.Buffers
+    claim @is_ready(result)
+
+  // Works out the result of the voter whose answers are on the sheet.
+  run(self, edit buffers: Self.Buffers, sheet: Sheet, voter: ProofOnly<Voter>) -> Self.Result
+    proved require @is_ready(buffers), sheet.holds(@compass().questionnaire.scale, voter)
+    proved require @compass().questionnaire.fits_voter(voter),
+      not @compass().questionnaire.is_too_few(voter)
+    claim @is_ready(buffers), @is_result(voter, result)
+}
+
+// True if the voter got their result, or none for too few answers.
+internal spec fn is_served<J: Job>(job: J, voter: Voter, entry: J.Result?) -> Bool {
+  found = entry else return job.compass().questionnaire.is_too_few(voter)
+  job.is_result(voter, found)
+}
+
+// Runs a job on all cores. The audits' `count_batch` has a loop much like this one. They're apart
+// for speed: here each part writes straight into the one list that's returned.
+internal fn run_batch<J: Job>(job: J, voters: [Voter]) -> List<J.Result?> fails BadVoter {
+  claim succeeds == job.compass().fits(voters, 0, voters.size)
+  claim if fails fault { job.compass().is_first_fault(voters, 0, voters.size, fault) }
+  claim if succeeds {
+    result.size == voters.size and every at, voter in voters { is_served(job, voter, result[at]) }
+  }
+
   size = part_size(voters)
-  var all = List<Ranking?>.filled(voters.size, none)
+  var all = List<J.Result?>.filled(voters.size, none)
   var faults = List<BadVoter?>.filled(voters.size.ceil_div(size), none)
   parallel.each_index(faults.size, part => {
     spec done = min(part * size, voters.size)
 
-    invariant if @fits(voters, 0, done) {
-      every at in 0..done { @is_ranking(voters[at], options, all[at]) }
+    invariant if job.compass().fits(voters, 0, done) {
+      every at in 0..done { is_served(job, voters[at], all[at]) }
     }
 
-    @rank_part(voters, part * size, options, edit all.chunk_up_to(part, size)) catch fault {
+    run_part(job, voters, part * size, edit all.chunk_up_to(part, size)) catch fault {
       faults[part] = fault
     }
   })
 
-  @refuse_first(voters, size, faults)
+  job.compass().refuse_first(voters, size, faults)
   all
 }
 
-fn Compass.rank_part(self, voters: [Voter], start: Size, options: Options, edit part: [Ranking?])
-    fails BadVoter {
+fn run_part<J: Job>(job: J, voters: [Voter], start: Size, edit part: [J.Result?]) fails BadVoter {
   require start + part.size <= voters.size
 
   claim part.size == old part.size
-  claim succeeds == @fits(voters, start, start + part.size)
-  claim if fails fault { @is_first_fault(voters, start, start + part.size, fault) }
-  claim if succeeds {
-    every at, ranking in part { @is_ranking(voters[start + at], options, ranking) }
+  claim succeeds == job.compass().fits(voters, start, start + part.size)
+  claim if fails fault {
+    job.compass().is_first_fault(voters, start, start + part.size, fault)
   }
 
-  var sheet = @table.blank_sheet(), desk = Desk.new(self)
-  for at in 0..part.size {
-    // Each voter's ranking is right, whatever the one before left in the buffers.
-    invariant every done in 0..at { @is_ranking(voters[start + done], options, part[done]) }
+  claim if succeeds {
+    every at, entry in part { is_served(job, voters[start + at], entry) }
+  }
 
-    if @read_voter(voters, start + at, edit sheet) {
-      part[at] = desk.rank(self, sheet, options, proof_only(voters[start + at]))
+  // Only a party's total can overflow. `Parties.rank_all` can't claim this itself, since a claim
+  // about a parallel loop can have no exceptions.
+  claim never panics except [Slate.earned, Slate.total, Slate.reason_points]
+  claim terminates
+
+  compass = job.compass()
+  var sheet = compass.table.blank_sheet(), buffers = job.new_buffers()
+  for at in 0..part.size {
+    // Each voter's result is right, whatever the one before left in the buffers.
+    invariant every done in 0..at { is_served(job, voters[start + done], part[done]) }
+
+    if compass.read_voter(voters, start + at, edit sheet) {
+      part[at] = job.run(edit buffers, sheet, proof_only(voters[start + at]))
     } else {
       part[at] = none
     }

@@ -10,6 +10,7 @@ import ./engine/points { PointsTable }
 import ./engine/reasons
 import ./engine/scores { Scores }
 import ./engine/sheet { Sheet, adds_up_to_score, has_the_reasons, table_size }
+import ./engine/slate { Slate }
 import ./proved
 import ./questionnaire { BadAnswers, Candidate, Questionnaire, Voter }
 

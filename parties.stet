@@ -4,8 +4,7 @@ pub module
 
 part proofs/parties
 
-import parallel
-import ./compass { BadVoter, Compass, Places, part_size, sheet_gives_scores }
+import ./compass { BadVoter, Compass, Job, Places, run_batch, sheet_gives_scores }
 import ./engine/leaders { Leader, Picked }
 import ./engine/scores { Scores }
 import ./engine/sheet { Sheet }
@@ -216,57 +215,23 @@ pub fn Parties.rank_all(
       and every at, voter in voters { @is_ranking(voter, options, result[at]) }
   }
 
-  size = part_size(voters)
-  var all = List<PartyRanking?>.filled(voters.size, none)
-  var faults = List<BadVoter?>.filled(voters.size.ceil_div(size), none)
-  parallel.each_index(faults.size, part => {
-    spec done = min(part * size, voters.size)
-
-    invariant if @compass.fits(voters, 0, done) {
-      every at in 0..done { @is_ranking(voters[at], options, all[at]) }
-    }
-
-    @rank_part(voters, part * size, options, edit all.chunk_up_to(part, size)) catch fault {
-      faults[part] = fault
-    }
-  })
-
-  @compass.refuse_first(voters, size, faults)
-  all
+  run_batch(RankingJob { parties: self, options }, voters)
 }
 
-fn Parties.rank_part(
-  self,
-  voters: [Voter],
-  start: Size,
-  options: PartyOptions,
-  edit part: [PartyRanking?],
-) fails BadVoter {
-  require start + part.size <= voters.size
+type RankingJob { parties: read Parties, options: PartyOptions }
 
-  claim part.size == old part.size
-  claim succeeds == @compass.fits(voters, start, start + part.size)
-  claim if fails fault {
-    @compass.is_first_fault(voters, start, start + part.size, fault)
+RankingJob is Job {
+  fn compass(self) -> read Compass { @parties.compass }
+
+  spec fn is_result(self, voter: Voter, ranking: PartyRanking) -> Bool {
+    @parties.is_ranking(voter, @options, ranking)
   }
 
-  claim if succeeds {
-    every at, ranking in part { @is_ranking(voters[start + at], options, ranking) }
-  }
+  spec fn is_ready(self, desk: Desk) -> Bool { desk.everyone.is_for(@parties.compass.table) }
+  fn new_buffers(self) -> Desk { Desk.new(@parties) }
 
-  claim never panics except [Slate.earned, Slate.total, Slate.reason_points]
-  claim terminates
-
-  var sheet = @compass.table.blank_sheet(), desk = Desk.new(self)
-  for at in 0..part.size {
-    // Each voter's ranking is right, whatever the one before left in the buffers.
-    invariant every done in 0..at { @is_ranking(voters[start + done], options, part[done]) }
-
-    if @compass.read_voter(voters, start + at, edit sheet) {
-      part[at] = desk.rank(self, sheet, options, proof_only(voters[start + at]))
-    } else {
-      part[at] = none
-    }
+  fn run(self, edit desk: Desk, sheet: Sheet, voter: ProofOnly<Voter>) -> PartyRanking {
+    desk.rank(@parties, sheet, @options, voter)
   }
 }
 

@@ -78,7 +78,7 @@ pub fn question_sway(compass: Compass, voters: [Voter], places: Places = 10) -> 
 
   if compass.candidates.is_empty() { fail NothingToAudit.no_candidates }
 
-  largest_first(count_batch(SwayCounter { real: compass, places }, voters, part_size(voters)))
+  largest_first(count_batch(SwayCounter { source: compass, places }, voters, part_size(voters)))
 }
 
 fn largest_first(take sways: List<Sway>) -> List<Sway> {
@@ -99,18 +99,18 @@ fn largest_first(take sways: List<Sway>) -> List<Sway> {
 }
 
 // Counts a sway for each question, in the questionnaire's order.
-type SwayCounter { real: read Compass, places: Places }
-  claim not @real.candidates.is_empty()
+type SwayCounter { source: read Compass, places: Places }
+  claim not @source.candidates.is_empty()
 
 SwayCounter is Counter {
-  fn compass(self) -> read Compass { @real }
+  fn compass(self) -> read Compass { @source }
 
   spec fn are_counts(self, sways: List<Sway>, voters: [Voter]) -> Bool {
-    are_sways(sways, @real, voters, @places)
+    are_sways(sways, @source, voters, @places)
   }
 
   fn blank(self) -> List<Sway> {
-    List.filled_by(@real.questionnaire.questions, question => Sway { question })
+    List.filled_by(@source.questionnaire.questions, question => Sway { question })
   }
 
   fn count(self, voters: [Voter], start: Size, end: Size) -> List<Sway> fails BadVoter {
@@ -123,7 +123,7 @@ SwayCounter is Counter {
       lane.add_counts,
     ]
 
-    (compass, places) = (@real, @places)
+    (compass, places) = (@source, @places)
     form = compass.questionnaire
     needed = still_needed(form)
     var sways = Counter.blank(self), removals = Removals.new(form.questions)
@@ -163,10 +163,10 @@ SwayCounter is Counter {
     for question, sway in more {
       invariant every at, total in totals {
         total.question == at
-          and total.is_of(@real, if at < question { done + next } else { done }, @places)
+          and total.is_of(@source, if at < question { done + next } else { done }, @places)
       }
 
-      proof sways_add_up(@real, done, next, question, @places)
+      proof sways_add_up(@source, done, next, question, @places)
       totals[question].add(sway)
     }
   }

@@ -183,7 +183,7 @@ pub fn try_candidates(
   newcomers = Compass.new(compass.questionnaire, artificial)
   if compass.rivals == 0 { fail NothingToAudit.no_candidates }
 
-  count_batch(TrialCounter { real: compass, newcomers, places }, voters, part_size(voters))
+  count_batch(TrialCounter { source: compass, newcomers, places }, voters, part_size(voters))
 }
 
 pub spec fn are_trials(
@@ -198,24 +198,24 @@ pub spec fn are_trials(
 }
 
 // Counts a trial for each of the newcomers.
-type TrialCounter { real: read Compass, newcomers: read Compass, places: Places }
-  claim @newcomers.questionnaire == @real.questionnaire, not @real.candidates.is_empty()
+type TrialCounter { source: read Compass, newcomers: read Compass, places: Places }
+  claim @newcomers.questionnaire == @source.questionnaire, not @source.candidates.is_empty()
 
 TrialCounter is Counter {
-  fn compass(self) -> read Compass { @real }
+  fn compass(self) -> read Compass { @source }
 
   spec fn are_counts(self, trials: List<Trial>, voters: [Voter]) -> Bool {
-    are_trials(trials, @real, @newcomers.candidates, voters, @places)
+    are_trials(trials, @source, @newcomers.candidates, voters, @places)
   }
 
   fn blank(self) -> List<Trial> {
-    List.filled(@newcomers.candidates.size, Trial { voters: 0, rivals: @real.rivals })
+    List.filled(@newcomers.candidates.size, Trial { voters: 0, rivals: @source.rivals })
   }
 
   fn count(self, voters: [Voter], start: Size, end: Size) -> List<Trial> fails BadVoter {
     claim never panics except [Trial.record]  // Its counts hold 2^63 pairs of a voter and a rival.
 
-    (compass, newcomers, places) = (@real, @newcomers, @places)
+    (compass, newcomers, places) = (@source, @newcomers, @places)
     var trials = Counter.blank(self)
     var sheet = compass.table.blank_sheet()
     var field = Scores.new(compass.table), own = Scores.new(newcomers.table)
@@ -279,7 +279,12 @@ TrialCounter is Counter {
     for newcomer, trial in more {
       invariant totals.size == artificial.size
       invariant every at, total in totals {
-        total.is_of(@real, artificial[at], if at < newcomer { done + next } else { done }, @places)
+        total.is_of(
+          @source,
+          artificial[at],
+          if at < newcomer { done + next } else { done },
+          @places,
+        )
       }
 
       spec before = totals[newcomer]
@@ -288,7 +293,7 @@ TrialCounter is Counter {
         before,
         trial,
         totals[newcomer],
-        @real,
+        @source,
         artificial[newcomer],
         done,
         next,
