@@ -201,6 +201,11 @@ pub proof fn blank_candidates_change_no_trial(
   } by {
     only_rivals_count(compass, other, newcomer, places, voter)
   }
+
+  prove after.voters == before.voters, after.wins == before.wins, after.losses == before.losses
+  prove after.first == before.first, after.rivals_first == before.rivals_first
+  prove after.recommended == before.recommended,
+    after.rivals_recommended == before.rivals_recommended
 }
 
 // An audit never says that the scoring favors a candidate who answers nothing.

@@ -73,6 +73,18 @@ pub spec data TrialCounts {
   losses: Int = 0,
 }
 
+pub spec fn TrialCounts.plus(self, more: TrialCounts) -> TrialCounts {
+  TrialCounts {
+    voters: @voters + more.voters,
+    first: @first + more.first,
+    rivals_first: @rivals_first + more.rivals_first,
+    recommended: @recommended + more.recommended,
+    rivals_recommended: @rivals_recommended + more.rivals_recommended,
+    wins: @wins + more.wins,
+    losses: @losses + more.losses,
+  }
+}
+
 // Really adds the newcomer to the field, and ranks everyone again. Only its rivals are counted.
 pub spec fn trial(
   form: Questionnaire,

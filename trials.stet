@@ -22,19 +22,33 @@ pub spec fn Trial.is_of(
   voters: [Voter],
   places: Int,
 ) -> Bool {
+  @rivals == proved.rivals(compass.candidates).size
+    and @counts() == total_trial(compass, newcomer, voters, places)
+}
+
+spec fn total_trial(
+  compass: Compass,
+  newcomer: Candidate,
+  voters: [Voter],
+  places: Int,
+) -> TrialCounts {
   opaque
   (form, field) = (compass.questionnaire, compass.candidates)
-  @rivals == proved.rivals(field).size
-    and @voters == voters.sum(voter => proved.trial(form, field, newcomer, places, voter).voters)
-    and @first == voters.sum(voter => proved.trial(form, field, newcomer, places, voter).first)
-    and @rivals_first
-      == voters.sum(voter => proved.trial(form, field, newcomer, places, voter).rivals_first)
-    and @recommended
-      == voters.sum(voter => proved.trial(form, field, newcomer, places, voter).recommended)
-    and @rivals_recommended
-      == voters.sum(voter => proved.trial(form, field, newcomer, places, voter).rivals_recommended)
-    and @wins == voters.sum(voter => proved.trial(form, field, newcomer, places, voter).wins)
-    and @losses == voters.sum(voter => proved.trial(form, field, newcomer, places, voter).losses)
+  TrialCounts {
+    voters: voters.sum(voter => proved.trial(form, field, newcomer, places, voter).voters),
+    first: voters.sum(voter => proved.trial(form, field, newcomer, places, voter).first),
+    rivals_first: voters.sum(
+      voter => proved.trial(form, field, newcomer, places, voter).rivals_first
+    ),
+    recommended: voters.sum(
+      voter => proved.trial(form, field, newcomer, places, voter).recommended
+    ),
+    rivals_recommended: voters.sum(
+      voter => proved.trial(form, field, newcomer, places, voter).rivals_recommended
+    ),
+    wins: voters.sum(voter => proved.trial(form, field, newcomer, places, voter).wins),
+    losses: voters.sum(voter => proved.trial(form, field, newcomer, places, voter).losses),
+  }
 }
 
 pub spec fn has_rival(compass: Compass) -> Bool { not proved.rivals(compass.candidates).is_empty() }
@@ -224,23 +238,9 @@ TrialCounter is Counter {
       invariant are_trials(trials, compass, newcomers.candidates, voters[start..at], places)
 
       spec (done, voter) = (voters[start..at], voters[at])
-      if not compass.read_voter(voters, at, edit sheet) {
-        prove every newcomer, trial in trials {
-          trial.is_of(compass, newcomers.candidates[newcomer], done + [voter], places)
-        } by {
-          counts_one_more(
-            trial,
-            trial,
-            compass,
-            newcomers.candidates[newcomer],
-            done,
-            voter,
-            places,
-          )
-        }
-
-        continue
-      }
+      prove voters[start..at + 1] == done + [voter]
+      proof one_more_trials(compass, newcomers.candidates, done, voter, places)
+      if not compass.read_voter(voters, at, edit sheet) { continue }
 
       field.fill(compass.table, sheet)
       own.fill(newcomers.table, sheet)
@@ -257,10 +257,8 @@ TrialCounter is Counter {
           )
         }
 
-        spec (before, candidate) = (trials[newcomer], newcomers.candidates[newcomer])
+        proof scores_give_trial(compass, newcomers.candidates[newcomer], places, voter)
         trials[newcomer].record(own.of(newcomer), field, blanks, top, cutoff, places)
-        proof scores_give_trial(compass, candidate, places, voter)
-        proof counts_one_more(before, trials[newcomer], compass, candidate, done, voter, places)
       }
     }
 
@@ -287,18 +285,8 @@ TrialCounter is Counter {
         )
       }
 
-      spec before = totals[newcomer]
+      proof trials_add_up(@source, artificial[newcomer], done, next, @places)
       totals[newcomer].add(trial)
-      proof trials_add_up(
-        before,
-        trial,
-        totals[newcomer],
-        @source,
-        artificial[newcomer],
-        done,
-        next,
-        @places,
-      )
     }
   }
 }
@@ -317,7 +305,8 @@ fn Trial.record(
 ) {
   proved require field.is_filled(), blanks == 0 or field.all.has(0)
   proved require top.is_last_place(field.all, 1), cutoff.is_last_place(field.all, places)
-  claim @adds(old self, trial_by_scores(field.all, blanks, own, places))
+  claim @rivals == old @rivals
+  claim @counts() == (old self).counts().plus(trial_by_scores(field.all, blanks, own, places))
 
   // `rivals_within` is right for the first place, and for all the places.
   proof pushes_out_the_last(field.all, blanks, own, top, 1)
@@ -341,7 +330,7 @@ inline fn rivals_within(places: Size, last: Cutoff, own: u32, blanks: Size) -> I
 }
 
 fn Trial.add(edit self, more: Trial) {
-  claim @adds(old self, more.counts())
+  claim @rivals == old @rivals, @counts() == (old self).counts().plus(more.counts())
 
   @voters += more.voters
   @first += more.first

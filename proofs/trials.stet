@@ -13,49 +13,32 @@ spec fn Trial.counts(self) -> TrialCounts {
   }
 }
 
-spec fn Trial.adds(self, before: Trial, more: TrialCounts) -> Bool {
-  @rivals == before.rivals
-    and @voters == before.voters + more.voters
-    and @first == before.first + more.first
-    and @rivals_first == before.rivals_first + more.rivals_first
-    and @recommended == before.recommended + more.recommended
-    and @rivals_recommended == before.rivals_recommended + more.rivals_recommended
-    and @wins == before.wins + more.wins
-    and @losses == before.losses + more.losses
-}
-
 proof fn trials_add_up(
-  a: Trial,
-  b: Trial,
-  both: Trial,
   compass: Compass,
   newcomer: Candidate,
   done: [Voter],
   more: [Voter],
   places: Int,
 ) {
-  require a.is_of(compass, newcomer, done, places), b.is_of(compass, newcomer, more, places)
-  require both.adds(a, b.counts())
-
-  claim both.is_of(compass, newcomer, done + more, places)
+  claim total_trial(compass, newcomer, done + more, places)
+    == total_trial(compass, newcomer, done, places)
+      .plus(total_trial(compass, newcomer, more, places))
 }
 
-proof fn counts_one_more(
-  before: Trial,
-  after: Trial,
+proof fn one_more_trials(
   compass: Compass,
-  newcomer: Candidate,
+  artificial: [Candidate],
   done: [Voter],
   voter: Voter,
   places: Int,
 ) {
-  require before.is_of(compass, newcomer, done, places)
-  require after.adds(
-    before,
-    proved.trial(compass.questionnaire, compass.candidates, newcomer, places, voter),
-  )
+  spec (form, field) = (compass.questionnaire, compass.candidates)
 
-  claim after.is_of(compass, newcomer, done + [voter], places)
+  claim every newcomer in artificial {
+    total_trial(compass, newcomer, done + [voter], places)
+      == total_trial(compass, newcomer, done, places)
+        .plus(proved.trial(form, field, newcomer, places, voter))
+  }
 }
 
 // True if a real candidate with this score is within the places, once the newcomer has joined.
