@@ -233,7 +233,6 @@ TrialCounter is Counter {
     var trials = Counter.blank(self)
     var sheet = compass.table.blank_sheet()
     var field = Scores.new(compass.table), own = Scores.new(newcomers.table)
-    blanks = compass.candidates.size - compass.rivals
     for at in start..end {
       invariant are_trials(trials, compass, newcomers.candidates, voters[start..at], places)
 
@@ -246,7 +245,7 @@ TrialCounter is Counter {
       own.fill(newcomers.table, sheet)
       proof sheet_gives_scores(newcomers, voter, sheet)
       proof blanks_score_nothing(compass, voter)
-      (top, cutoff) = (leaders.top(field), leaders.cutoff(field, places))
+      contest = Contest.new(field, compass.rivals, places)
       for newcomer in 0..trials.size {
         invariant every i, trial in trials {
           trial.is_of(
@@ -258,7 +257,7 @@ TrialCounter is Counter {
         }
 
         proof scores_give_trial(compass, newcomers.candidates[newcomer], places, voter)
-        trials[newcomer].record(own.of(newcomer), field, blanks, top, cutoff, places)
+        trials[newcomer].record(contest, own.of(newcomer))
       }
     }
 
@@ -291,42 +290,54 @@ TrialCounter is Counter {
   }
 }
 
-// Counts one voter. `top` and `cutoff` are the first and last places before the newcomer joins the
-// field. `blanks` of the field answered nothing. They score 0, so they change nobody's rank, and
-// only have to be taken out of a count that includes that score.
-fn Trial.record(
-  edit self,
-  own: u32,
-  field: Scores,
-  blanks: Size,
-  top: Cutoff,
-  cutoff: Cutoff,
-  places: Size,
-) {
-  proved require field.is_filled(), blanks == 0 or field.all.has(0)
-  proved require top.is_last_place(field.all, 1), cutoff.is_last_place(field.all, places)
-  claim @rivals == old @rivals
-  claim @counts() == (old self).counts().plus(trial_by_scores(field.all, blanks, own, places))
+// One voter's scores for the real candidates, which each newcomer is set against in turn.
+type Contest {
+  field: read Scores,
+  rivals: Size,  // The rest of the field answered nothing, and so scores 0.
+  places: Places,
+  first: Cutoff,  // The first and last places, before a newcomer joins.
+  last: Cutoff,
+}
+  claim @field.is_filled(), @rivals == @field.size or @field.all.has(0)
+  claim @first.is_last_place(@field.all, 1), @last.is_last_place(@field.all, @places)
 
-  // `rivals_within` is right for the first place, and for all the places.
-  proof pushes_out_the_last(field.all, blanks, own, top, 1)
-  proof pushes_out_the_last(field.all, blanks, own, cutoff, places)
+inline fn Contest.new(field: Scores, rivals: Size, places: Places) -> Contest {
+  proved require field.is_filled(), field.size >= 1, rivals == field.size or field.all.has(0)
 
-  (higher, lower) = leaders.count_around(field, own)
-  @voters += 1
-  @first += Int(higher == 0)
-  @rivals_first += rivals_within(1, top, own, blanks)
-  @recommended += Int(higher < places)
-  @rivals_recommended += rivals_within(places, cutoff, own, blanks)
-  @wins += lower - blanks * Int(own > 0)
-  @losses += higher
+  Contest { field, rivals, places, first: leaders.top(field), last: leaders.cutoff(field, places) }
+}
+
+// This is the only count that a blank candidate could get into. Its 0 is above no score, and only
+// reaches a score of 0, which every rival reaches too.
+inline fn Contest.rivals_reaching(self, cutoff: Cutoff) -> Size {
+  if cutoff.score == 0 { @rivals } else { cutoff.reaching }
 }
 
 // How many rivals stay within the places. A newcomer who beats the last of them moves those who are
 // at it down by one rank, and can't push out anyone higher.
-inline fn rivals_within(places: Size, last: Cutoff, own: u32, blanks: Size) -> Int {
+inline fn Contest.rivals_within(self, places: Size, last: Cutoff, own: u32) -> Size {
+  proved require last.is_last_place(@field.all, places)
+  claim result == rivals_placed(@field.all, @rivals, own, places)
+
+  proof pushes_out_the_last(@field.all, @rivals, own, last, places)
   pushes_out = (own > last.score) & (last.above + 1 == places)
-  if pushes_out { last.above } else { last.reaching - blanks * Int(last.score == 0) }
+  if pushes_out { last.above } else { @rivals_reaching(last) }
+}
+
+// Counts one voter, who gives the newcomer the score `own`.
+fn Trial.record(edit self, contest: Contest, own: u32) {
+  spec counts = trial_by_scores(contest.field.all, contest.rivals, own, contest.places)
+
+  claim @rivals == old @rivals, @counts() == (old self).counts().plus(counts)
+
+  around = leaders.count_around(contest.field, own)
+  @voters += 1
+  @first += Int(around.above == 0)
+  @rivals_first += contest.rivals_within(1, contest.first, own)
+  @recommended += Int(around.above < contest.places)
+  @rivals_recommended += contest.rivals_within(contest.places, contest.last, own)
+  @wins += contest.rivals - contest.rivals_reaching(around)
+  @losses += around.above
 }
 
 fn Trial.add(edit self, more: Trial) {

@@ -8,7 +8,7 @@ import ./lane { Lane, fits }
 import ./pairs { lanes }
 import ./scores { Scores }
 
-// The score in last place, how many candidates beat it, and how many reach it.
+// A score, such as the one in last place, with how many candidates beat it and how many reach it.
 pub data Cutoff { score: u32, above: Size, reaching: Size }
 
 pub data Leader { candidate: Size, rank: Size, score: u32 }
@@ -155,15 +155,14 @@ inline fn count_from<T: Lane>(scores: [T], score: u32) -> Cutoff {
   Cutoff { score, above, reaching }
 }
 
-// Returns how many of the scores are higher than `own`, and how many are lower.
-pub simd fn count_around(scores: Scores, own: u32) -> (Size, Size) {
+// Counts the scores that beat `own`, and those that reach it.
+pub simd fn count_around(scores: Scores, own: u32) -> Cutoff {
   proved require scores.is_filled()
-  claim result.0 == count_above(scores.all, own)
-  claim result.1 == scores.size - count_above(scores.all, own - 1)
+  claim result.score == own, result.counts(scores.all)
 
   simd512.enable()
   proof counts_skip_padding(scores)
-  if own > scores.best { return (0, scores.size) }
+  if own > scores.best { return Cutoff { score: own, above: 0, reaching: 0 } }
 
   found = if scores.is_narrow {
     count_from(scores.narrow, own)
@@ -171,7 +170,7 @@ pub simd fn count_around(scores: Scores, own: u32) -> (Size, Size) {
     count_from(scores.wide, own)
   }
 
-  (found.above, if own == 0 { 0 } else { scores.size - found.reaching })
+  if own == 0 { Cutoff { ..found, reaching: scores.size } } else { found }
 }
 
 // The candidates before `end` whose score is at least `floor`, in their input order.

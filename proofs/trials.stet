@@ -46,21 +46,21 @@ spec fn stays_placed(all: [Int], own: Int, places: Int, score: Int) -> Bool {
   count_above(all, score) + Int(own > score) < places
 }
 
-// How many rivals are. `blanks` of the scores are the zeros of those who aren't rivals.
-spec fn rivals_placed(all: [Int], blanks: Int, own: Int, places: Int) -> Int {
+// How many of the `rivals` are. The other scores are the zeros of those who answered nothing.
+spec fn rivals_placed(all: [Int], rivals: Int, own: Int, places: Int) -> Int {
   all.count(score => stays_placed(all, own, places, score))
-    - if stays_placed(all, own, places, 0) { blanks } else { 0 }
+    - if stays_placed(all, own, places, 0) { all.size - rivals } else { 0 }
 }
 
 // The same as `proved.trial`, from the scores alone.
-spec fn trial_by_scores(all: [Int], blanks: Int, own: Int, places: Int) -> TrialCounts {
+spec fn trial_by_scores(all: [Int], rivals: Int, own: Int, places: Int) -> TrialCounts {
   TrialCounts {
     voters: 1,
     first: Int(count_above(all, own) == 0),
-    rivals_first: rivals_placed(all, blanks, own, 1),
+    rivals_first: rivals_placed(all, rivals, own, 1),
     recommended: Int(count_above(all, own) < places),
-    rivals_recommended: rivals_placed(all, blanks, own, places),
-    wins: all.size - count_above(all, own - 1) - if own > 0 { blanks } else { 0 },
+    rivals_recommended: rivals_placed(all, rivals, own, places),
+    wins: if own > 0 { rivals - count_above(all, own - 1) } else { 0 },
     losses: count_above(all, own),
   }
 }
@@ -91,7 +91,7 @@ proof fn scores_place_rivals(
   spec own = proved.score(scale, voter, newcomer.choices)
 
   claim rivals.count(rival => proved.rank(scale, voter, field + [newcomer], rival) <= places)
-    == rivals_placed(all, field.size - rivals.size, own, places)
+    == rivals_placed(all, rivals.size, own, places)
 
   prove every rival in rivals {
     (proved.rank(scale, voter, field + [newcomer], rival) <= places)
@@ -109,7 +109,7 @@ proof fn scores_give_trial(compass: Compass, newcomer: Candidate, places: Int, v
   require not form.is_too_few(voter)
 
   claim proved.trial(form, field, newcomer, places, voter)
-    == trial_by_scores(all, field.size - compass.rivals, own, places)
+    == trial_by_scores(all, compass.rivals, own, places)
 
   ranks_with_newcomer(form.scale, voter, field, newcomer, newcomer)
   scores_place_rivals(form.scale, voter, field, newcomer, 1)
@@ -118,6 +118,8 @@ proof fn scores_give_trial(compass: Compass, newcomer: Candidate, places: Int, v
       .count(rival => proved.rank(form.scale, voter, field + [newcomer], rival) == 1)
     == proved.rivals(field)
       .count(rival => proved.rank(form.scale, voter, field + [newcomer], rival) <= 1)
+  prove all.count(score => score < own) == all.size - count_above(all, own - 1)
+  prove own >= 0, every score in all { score >= 0 }
   proved.counts_only_rivals(form.scale, voter, field, score => score < own)
   proved.counts_only_rivals(form.scale, voter, field, score => score > own)
 }
@@ -128,9 +130,9 @@ proof fn blanks_score_nothing(compass: Compass, voter: Voter) {
   claim compass.rivals == field.size or proved.scores(scale, voter, field).has(0)
 }
 
-proof fn pushes_out_the_last(all: [Int], blanks: Int, own: Int, last: Cutoff, places: Int) {
+proof fn pushes_out_the_last(all: [Int], rivals: Int, own: Int, last: Cutoff, places: Int) {
   require last.is_last_place(all, places), every score in all { score >= 0 }
-  require blanks == 0 or all.has(0)
+  require rivals == all.size or all.has(0)
 
   spec floor = if own > last.score and last.above + 1 == places {
     last.score + 1
@@ -138,8 +140,8 @@ proof fn pushes_out_the_last(all: [Int], blanks: Int, own: Int, last: Cutoff, pl
     Int(last.score)
   }
 
-  claim rivals_placed(all, blanks, own, places)
-    == count_above(all, floor - 1) - if floor == 0 { blanks } else { 0 }
+  claim rivals_placed(all, rivals, own, places)
+    == if floor == 0 { rivals } else { count_above(all, floor - 1) }
 
   prove every at, score in all { stays_placed(all, own, places, score) == (score > floor - 1) } by {
     reaching_is_placing(all, last.score, places, at)
