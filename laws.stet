@@ -298,7 +298,7 @@ pub proof fn a_sure_winner_is_favored(
 ) {
   spec form = compass.questionnaire
 
-  require audit.has_rival(compass), audit.can_audit(compass, voters)
+  require audit.trial_refusal(compass, voters) is none, compass.fits(voters, 0, voters.size)
   require trial.is_of(compass, winner, voters, places)
   require every voter in voters {
     form.is_too_few(voter) or every rival in proved.rivals(compass.candidates) {

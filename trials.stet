@@ -51,10 +51,20 @@ spec fn total_trial(
   }
 }
 
+// Why a trial would have nothing to count, or none if it has something. Voters whose answers don't
+// fit are refused for that, and never passed off as having too few.
+pub spec fn trial_refusal(compass: Compass, voters: [Voter]) -> NothingToAudit? {
+  if proved.rivals(compass.candidates).is_empty() { return :no_candidates }
+  if not compass.fits(voters, 0, voters.size) { return none }
+  if every voter in voters { compass.questionnaire.is_too_few(voter) } { return :no_ranked_voters }
+  none
+}
+
+// Nothing here needs these two. They're public, so a caller's own claims may name them.
 pub spec fn has_rival(compass: Compass) -> Bool { not proved.rivals(compass.candidates).is_empty() }
 
 pub spec fn NothingToAudit.is_true_of_trial(self, compass: Compass, voters: [Voter]) -> Bool {
-  if has_rival(compass) { @is_true_of(compass, voters) } else { self is :no_candidates }
+  trial_refusal(compass, voters) == self
 }
 
 // True if `own` is more than a tenth above `usual`. A lead of precisely a tenth isn't enough.
@@ -127,9 +137,10 @@ pub data FenceSitter { tactic: Tactic, trial: Trial }
 // Tries each way of sitting on the fence that the scale allows.
 pub fn fence_sitters(compass: Compass, voters: [Voter], places: Places = 10) -> List<FenceSitter>
     fails BadVoter | NothingToAudit {
-  claim succeeds == (has_rival(compass) and can_audit(compass, voters))
+  claim succeeds
+    == (trial_refusal(compass, voters) is none and compass.fits(voters, 0, voters.size))
   claim if fails BadVoter(fault) { compass.is_first_fault(voters, 0, voters.size, fault) }
-  claim if fails NothingToAudit(why) { why.is_true_of_trial(compass, voters) }
+  claim if fails NothingToAudit(why) { trial_refusal(compass, voters) == why }
   claim if succeeds {
     every found in result {
       found.trial.is_of(compass, fence_sitter(compass.questionnaire, found.tactic), voters, places)
@@ -186,12 +197,12 @@ pub fn try_candidates(
   places: Places = 10,
 ) -> List<Trial> fails BadCandidate | BadVoter | NothingToAudit {
   claim succeeds
-    == (has_rival(compass)
-      and can_audit(compass, voters)
+    == (trial_refusal(compass, voters) is none
+      and compass.fits(voters, 0, voters.size)
       and every newcomer in artificial { compass.questionnaire.fits_candidate(newcomer) })
   claim if fails BadCandidate(fault) { fault.is_first_in(artificial, compass.questionnaire) }
   claim if fails BadVoter(fault) { compass.is_first_fault(voters, 0, voters.size, fault) }
-  claim if fails NothingToAudit(why) { why.is_true_of_trial(compass, voters) }
+  claim if fails NothingToAudit(why) { trial_refusal(compass, voters) == why }
   claim if succeeds { are_trials(result, compass, artificial, voters, places) }
 
   newcomers = Compass.new(compass.questionnaire, artificial)
