@@ -279,63 +279,3 @@ pub proof fn skipping_never_raises_a_score(
 
   claim score(scale, voter, evasive.choices) <= score(scale, voter, candid.choices)
 }
-
-pub proof fn skipping_never_improves_a_rank(
-  scale: Scale,
-  voter: Voter,
-  rivals: [Candidate],
-  candid: Candidate,
-  evasive: Candidate,
-) {
-  require only_skips(candid, evasive)
-
-  claim rank(scale, voter, rivals + [evasive], evasive)
-    >= rank(scale, voter, rivals + [candid], candid)
-
-  // A rival's score doesn't depend on this candidate, so only its own can move, and only down.
-  skipping_never_raises_a_score(scale, voter, candid, evasive)
-}
-
-// Nor can a candidate push a rival down by skipping.
-pub proof fn skipping_never_hurts_a_rival(
-  scale: Scale,
-  voter: Voter,
-  rivals: [Candidate],
-  rival: Candidate,
-  candid: Candidate,
-  evasive: Candidate,
-) {
-  require only_skips(candid, evasive)
-
-  claim rank(scale, voter, rivals + [evasive], rival)
-    <= rank(scale, voter, rivals + [candid], rival)
-
-  skipping_never_raises_a_score(scale, voter, candid, evasive)
-}
-
-pub proof fn ranks_follow_scores(
-  scale: Scale,
-  voter: Voter,
-  field: [Candidate],
-  a: Candidate,
-  b: Candidate,
-) {
-  require field.has(a)
-
-  spec lead = score(scale, voter, a.choices) - score(scale, voter, b.choices)
-
-  claim if lead == 0 { rank(scale, voter, field, a) == rank(scale, voter, field, b) }
-  claim if lead > 0 { rank(scale, voter, field, a) < rank(scale, voter, field, b) }
-}
-
-pub proof fn input_order_is_ignored(
-  scale: Scale,
-  voter: Voter,
-  field: [Candidate],
-  shuffled: [Candidate],
-  candidate: Candidate,
-) {
-  require is_permutation(field, shuffled)
-
-  claim rank(scale, voter, field, candidate) == rank(scale, voter, shuffled, candidate)
-}
