@@ -1,6 +1,6 @@
-// What a score, a rank, a reason and the audits' counts mean, and the laws that follow. Nothing
-// here is built into a program. The fast code's claims refer to these definitions, and laws.stet
-// carries the laws over to what a caller gets.
+// What a score, a rank, a reason and the audits' counts mean, and two lemmas about them. Nothing
+// here is built into a program. The fast code's claims refer to these definitions, and the laws
+// files say what follows for what a caller gets.
 import ./questionnaire { Answer, Candidate, Questionnaire, Voter }
 import ./scale { Choice, Scale }
 

@@ -1,5 +1,5 @@
 // What one voter adds to a trial, for the laws about its verdict.
-part of laws
+part of trial_laws
 
 spec fn trial_of(compass: Compass, newcomer: Candidate, places: Int, voter: Voter) -> TrialCounts {
   proved.trial(compass.questionnaire, compass.candidates, newcomer, places, voter)
