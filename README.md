@@ -168,7 +168,7 @@ All of them assume that memory doesn't run out, that work shared among cores giv
 - Otherwise, a voter gets no result exactly when they have too few answers.
 
 These rules hold with deal-breakers (deal_breaker_laws.stet) and without (laws.stet):
-- By skipping questions, a candidate never gets a higher score, a better rank or a place on the list, and never pushes a rival down or off it.
+- By skipping questions, a candidate never gets a higher score, a better rank or a place on the list, and never pushes anyone else down or off it.
 - Equal scores share a rank, a higher score gets a better one, and a tie is never cut.
 - The candidates' order changes nobody's score or rank, or who is listed. It does decide which of two tied candidates comes first.
 - An agreement is always a question that both answered, on the same side or both in the middle.

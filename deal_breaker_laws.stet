@@ -4,7 +4,7 @@ part proofs/deal_breaker_laws
 
 import ./compass { Compass, Match, Options, Ranking, Reason, Shortlist, are_answered }
 import ./engine/reasons { are_main }
-import ./laws { evades }
+import ./laws { does_as_well, evades }
 import ./proved { is_ruled_out, shortlist_rank }
 import ./questionnaire { Voter }
 
@@ -26,13 +26,6 @@ pub spec fn is_on_my_side_of_all(
   questions: [Int],
 ) -> Bool {
   every question in questions { is_on_my_side(compass, voter, who, question) }
-}
-
-// True if the same candidate is in `matches`, with a rank and a score that are at least as good.
-pub spec fn does_as_well(matches: [Match], other: Match) -> Bool {
-  any found in matches {
-    found.candidate == other.candidate and found.rank <= other.rank and found.score >= other.score
-  }
 }
 
 // I'm never recommended a candidate who is against me on a deal-breaker, or won't say. Nor am I
@@ -72,7 +65,7 @@ pub proof fn those_on_my_side_lose_nothing(
 
   claim every found in ranking.matches {
     if is_on_my_side_of_all(compass, voter, found.candidate, deal_breakers) {
-      does_as_well(shortlist.matches, found)
+      does_as_well(shortlist.matches, found.candidate, found)
     }
   }
 
@@ -159,7 +152,7 @@ pub proof fn no_deal_breakers_change_nothing(
 }
 
 // A candidate who is shortlisted after skipping would have been anyway, and at least as highly. And
-// every rival who would have been shortlisted still is. This would be false if skipping a
+// every other candidate who would have been shortlisted still is. This would be false if skipping a
 // deal-breaker didn't rule a candidate out.
 pub proof fn skipping_gains_nothing_with_deal_breakers(
   candid: Compass,
@@ -176,11 +169,11 @@ pub proof fn skipping_gains_nothing_with_deal_breakers(
   require evasive.is_shortlist(voter, deal_breakers, options, after)
 
   claim every found in after.matches {
-    if found.candidate == who { does_as_well(before.matches, found) }
+    if found.candidate == who { does_as_well(before.matches, who, found) }
   }
 
   claim every found in before.matches {
-    if found.candidate != who { does_as_well(after.matches, found) }
+    if found.candidate != who { does_as_well(after.matches, found.candidate, found) }
   }
 
   (scale, was, now) = (candid.questionnaire.scale, candid.candidates, evasive.candidates)
@@ -193,9 +186,9 @@ pub proof fn skipping_gains_nothing_with_deal_breakers(
 
   prove shortlist_rank(scale, voter, deal_breakers, now, now[who])
     >= shortlist_rank(scale, voter, deal_breakers, was, was[who])
-  prove every rival in was {
-    shortlist_rank(scale, voter, deal_breakers, now, rival)
-      <= shortlist_rank(scale, voter, deal_breakers, was, rival)
+  prove every other in was {
+    shortlist_rank(scale, voter, deal_breakers, now, other)
+      <= shortlist_rank(scale, voter, deal_breakers, was, other)
   }
 }
 

@@ -15,9 +15,9 @@ pub spec fn evades(candid: Compass, evasive: Compass, who: Int) -> Bool {
     }
 }
 
-// True if `ranking` lists this candidate, with a rank and a score that are at least as good.
-pub spec fn does_as_well(ranking: Ranking, candidate: Int, other: Match) -> Bool {
-  any found in ranking.matches {
+// True if this candidate is in `matches`, with a rank and a score at least as good as `other`'s.
+pub spec fn does_as_well(matches: [Match], candidate: Int, other: Match) -> Bool {
+  any found in matches {
     found.candidate == candidate and found.rank <= other.rank and found.score >= other.score
   }
 }
@@ -44,7 +44,7 @@ pub proof fn skipping_raises_no_score(
 }
 
 // A candidate who is recommended after skipping would have been anyway, and at least as highly. And
-// every rival who would have been recommended still is.
+// every other candidate who would have been recommended still is.
 pub proof fn skipping_gains_nothing(
   candid: Compass,
   evasive: Compass,
@@ -58,11 +58,11 @@ pub proof fn skipping_gains_nothing(
   require candid.is_ranking(voter, options, before), evasive.is_ranking(voter, options, after)
 
   claim every found in after.matches {
-    if found.candidate == who { does_as_well(before, who, found) }
+    if found.candidate == who { does_as_well(before.matches, who, found) }
   }
 
   claim every found in before.matches {
-    if found.candidate != who { does_as_well(after, found.candidate, found) }
+    if found.candidate != who { does_as_well(after.matches, found.candidate, found) }
   }
 
   (scale, was, now) = (candid.questionnaire.scale, candid.candidates, evasive.candidates)
@@ -70,8 +70,8 @@ pub proof fn skipping_gains_nothing(
     now == was[..who] + [now[who]] + was[who + 1..]
   proved.skipping_never_raises_a_score(scale, voter, was[who], now[who])
   prove proved.rank(scale, voter, now, now[who]) >= proved.rank(scale, voter, was, was[who])
-  prove every rival in was {
-    proved.rank(scale, voter, now, rival) <= proved.rank(scale, voter, was, rival)
+  prove every other in was {
+    proved.rank(scale, voter, now, other) <= proved.rank(scale, voter, was, other)
   }
 }
 
@@ -94,7 +94,7 @@ pub proof fn rankings_follow_scores(
 
   claim every found in ranking.matches {
     every at, score in scores {
-      if score >= found.score { does_as_well(ranking, at, found) }
+      if score >= found.score { does_as_well(ranking.matches, at, found) }
     }
   }
 }
