@@ -1,8 +1,8 @@
 // What holds of several audits.
-import ./helpers { candidate_of, each_pair_of_kinds, five_point, has_something_to_audit, voter_of }
+import ./helpers {
+  candidate_of, each_pair_of_kinds, five_point, has_something_to_audit, largest_election, voter_of,
+}
 import ./test/plain
-
-type SomePlaces = Int where 1 <= it <= 40
 
 test "an audit refuses bad input, and having nothing to count" {
   compass = five_point(["04"])
@@ -35,13 +35,9 @@ test "what a voter adds to an audit doesn't depend on who came before" {
 }
 
 test "the audits are exact at the largest possible score" {
-  form = Questionnaire.new(Scale.of_table([[255, 0], [0, 255]]), 65_535)
-  ideal = Candidate { choices: List<u8?>.filled(65_535, 1) }
-  var close = copy ideal
-  close.choices[65_534] = 0
-  compass = Compass.new(form, [ideal, close])
-  voters = [Voter { answers: List<Answer?>.filled(65_535, Answer { choice: 1, weight: 255 }) }]
-  expect try_candidates(compass, [ideal], voters, 1) == [
+  (compass, voter) = largest_election([none, 65_534])
+  ideal = compass.candidates[0]
+  expect try_candidates(compass, [ideal], [voter], 1) == [
     Trial {
       voters: 1,
       rivals: 2,
@@ -52,7 +48,7 @@ test "the audits are exact at the largest possible score" {
       wins: 1,
     },
   ]
-  expect question_sway(compass, voters, 1).first_items(2) == [
+  expect question_sway(compass, [voter], 1).first_items(2) == [
     Sway { question: 65_534, new_first: 1, new_recommendations: 1, added: 1 },
     Sway { question: 0 },
   ]

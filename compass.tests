@@ -1,9 +1,9 @@
 import random
 import ./helpers {
-  any_election, any_long_election, candidate_of, each_pair_of_kinds, five_point, in_one_part,
-  voter_of,
+  FewReasons, SomePlaces, any_election, candidate_of, each_pair_of_kinds, five_point, in_one_part,
+  largest_election, voter_of,
 }
-import ./test/plain
+import ./test/plain { listed }
 import ./questionnaire { Answer }
 import ./scale { Scale }
 
@@ -44,7 +44,7 @@ test "the first voter at fault is named, whichever parts of a batch the faults a
 }
 
 test "scores equal the plain version's" (seed: u32, is_long: Bool) {
-  election = in_one_part(if is_long { any_long_election(seed) } else { any_election(seed) })
+  election = in_one_part(any_election(seed, is_long))
   batch = Compass.new(election.form, election.field).score_all(election.voters)
   for at, voter in election.voters {
     scores = batch[at].map(row => row.map(score => Int(score)))
@@ -82,9 +82,7 @@ test "scores are exact on both sides of the 16-bit limit" {
 }
 
 test "the largest possible score is exact" {
-  form = Questionnaire.new(Scale.of_table([[255, 0], [0, 255]]), 65_535)
-  compass = Compass.new(form, [Candidate { choices: List<u8?>.filled(65_535, 1) }])
-  voter = Voter { answers: List<Answer?>.filled(65_535, Answer { choice: 1, weight: 255 }) }
+  (compass, voter) = largest_election([none])
   expect compass.scores(voter) == [4_261_413_375]
 }
 
@@ -132,10 +130,8 @@ test "the winner is found at every position in the field" {
   }
 }
 
-type SomePlaces = Int where 1 <= it <= 40
-
 test "rankings equal the plain version's" (seed: u32, places: SomePlaces, is_long: Bool) {
-  election = in_one_part(if is_long { any_long_election(seed) } else { any_election(seed) })
+  election = in_one_part(any_election(seed, is_long))
   batch = Compass.new(election.form, election.field).rank_all(election.voters, Options { places })
   for at, voter in election.voters {
     scores = plain.scores(election.form, election.field, voter) else {
@@ -187,10 +183,6 @@ fn match_of(ranking: Ranking, candidate: Size) -> Match {
   ranking.matches.first_where(entry => entry.candidate == candidate) else panic("it isn't ranked")
 }
 
-fn listed(found: [Reason]) -> List<(Int, Int)> {
-  found.map(reason => (Int(reason.question), Int(reason.points)))
-}
-
 test "a match comes with its main agreements, disagreements and unanswered questions" {
   voter = voter_of("0440124-", [1, 3, 1, 2, 1, 1, 2, 5])
   ranking = five_point(["030422-4"]).rank(voter, Options { reasons: 2 }) else panic("no ranking")
@@ -206,10 +198,8 @@ test "a candidate in the middle doesn't agree with a voter who took a side" {
   expect listed(ranking.matches[0].reasons.disagreements) == [(0, 1), (1, 1)]
 }
 
-type FewReasons = Int where 0 <= it <= 9
-
 test "reasons equal the plain version's" (seed: u32, limit: FewReasons, is_long: Bool) {
-  election = if is_long { any_long_election(seed) } else { any_election(seed) }
+  election = any_election(seed, is_long)
   compass = Compass.new(election.form, election.field)
   options = Options { places: 2, reasons: limit }
   batch = compass.rank_all(in_one_part(election).voters, options)

@@ -1,5 +1,5 @@
 import random
-import ./helpers { any_election, any_long_election, candidate_of, five_point, voter_of }
+import ./helpers { SomePlaces, any_election, candidate_of, five_point, voter_of }
 import ./test/plain
 import ./questionnaire { Answer }
 import ./scale { Scale }
@@ -134,10 +134,8 @@ fn any_deal_breakers(edit rng: random.Rng, voter: Voter) -> List<Int> {
   List.filled_by(rng.below(4), _ => answered[rng.below(answered.size)])
 }
 
-type UpToForty = Int where 1 <= it <= 40
-
-test "shortlists equal the plain version's" (seed: u32, places: UpToForty, is_long: Bool) {
-  election = if is_long { any_long_election(seed) } else { any_election(seed) }
+test "shortlists equal the plain version's" (seed: u32, places: SomePlaces, is_long: Bool) {
+  election = any_election(seed, is_long)
   compass = Compass.new(election.form, election.field)
   var rng = random.stream(seed, 1)
   for voter in election.voters {

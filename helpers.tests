@@ -8,6 +8,9 @@ import ./scale { Scale }
 import ./test/plain { Election }
 import ./test/plain_parties { Lineup }
 
+pub type SomePlaces = Int where 1 <= it <= 40
+pub type FewReasons = Int where 0 <= it <= 9
+
 // Each character is a question: a digit, or "-" for a skip.
 pub fn candidate_of(choices: Str) -> Candidate {
   Candidate { choices: choices.bytes.map(digit => if digit == '-' { none } else { digit - '0' }) }
@@ -74,21 +77,19 @@ pub fn crowded_election() -> Election {
 }
 
 // Short scales make ties, and heavy weights with large points overflow 8 or 16 bits. The fields'
-// sizes lie on both sides of a vector's width and of a tile's.
-pub fn any_election(seed: u32) -> Election {
+// sizes lie on both sides of a vector's width and of a tile's. A long election has fewer candidates
+// and more questions, and there it's their number that lies on both sides of a vector's width.
+pub fn any_election(seed: u32, is_long: Bool = false) -> Election {
   var rng = random.new(seed)
-  questions = rng.between(1, 8)
-  size = pick(edit rng, [0, 1, 2, 3, 5, 9, 20, 31, 32, 33, 64, 70, 127, 128, 129, 260])
-  election_of(edit rng, questions, size)
-}
-
-// One with more questions, whose number lies on both sides of a vector's width, and fewer
-// candidates.
-pub fn any_long_election(seed: u32) -> Election {
-  var rng = random.new(seed)
-  questions = pick(edit rng, [15, 30, 31, 32, 33, 50, 65, 127, 128])
-  size = pick(edit rng, [1, 2, 7, 17, 24])
-  election_of(edit rng, questions, size)
+  if is_long {
+    questions = pick(edit rng, [15, 30, 31, 32, 33, 50, 65, 127, 128])
+    size = pick(edit rng, [1, 2, 7, 17, 24])
+    election_of(edit rng, questions, size)
+  } else {
+    questions = rng.between(1, 8)
+    size = pick(edit rng, [0, 1, 2, 3, 5, 9, 20, 31, 32, 33, 64, 70, 127, 128, 129, 260])
+    election_of(edit rng, questions, size)
+  }
 }
 
 fn election_of(edit rng: random.Rng, questions: QuestionCount, size: Size) -> Election {
@@ -146,11 +147,19 @@ pub fn parties_of(election: Election, lineup: Lineup) -> Parties {
   Parties.new(Compass.new(election.form, election.field), lineup.count, lineup.party_of)
 }
 
-// Every question is worth the most that one can be, and candidate 3 alone gets one wrong.
-pub fn largest_parties() -> (Parties, Voter) {
+// The most questions, each worth the most that one can be to this voter. There's a candidate for
+// each entry of `mistakes`, who gets only that question wrong, if any.
+pub fn largest_election(mistakes: [Size?]) -> (Compass, Voter) {
   form = Questionnaire.new(Scale.of_table([[255, 0], [0, 255]]), 65_535)
-  var field = List.filled(4, Candidate { choices: List<u8?>.filled(65_535, 1) })
-  field[3].choices[0] = 0
-  voter = Voter { answers: List<Answer?>.filled(65_535, Answer { choice: 1, weight: 255 }) }
-  (Parties.new(Compass.new(form, field), 2, [1, 1, 0, 0]), voter)
+  field = mistakes.map(wrong => {
+    Candidate { choices: List<u8?>.filled_by(form.questions, question => u8(question != wrong)) }
+  })
+
+  answers = List<Answer?>.filled(form.questions, Answer { choice: 1, weight: 255 })
+  (Compass.new(form, field), Voter { answers })
+}
+
+pub fn largest_parties() -> (Parties, Voter) {
+  (compass, voter) = largest_election([none, none, none, 0])
+  (Parties.new(compass, 2, [1, 1, 0, 0]), voter)
 }

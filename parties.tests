@@ -1,6 +1,6 @@
 import random
 import ./helpers {
-  any_election, any_lineup, any_long_election, each_pair_of_kinds, five_point, in_one_part,
+  FewReasons, SomePlaces, any_election, any_lineup, each_pair_of_kinds, five_point, in_one_part,
   largest_parties, parties_of, town, voter_a, voter_of,
 }
 import ./questionnaire { Candidate, Questionnaire }
@@ -166,18 +166,17 @@ test "averages are compared exactly, where floats would tie and 64 bits would ov
   expect higher.beats(lower) and not lower.beats(higher)
 }
 
-type SomePlaces = Int where 1 <= it <= 12
-type SomeClosest = Int where 1 <= it <= 40
-type FewReasons = Int where 0 <= it <= 9
+// Most lineups have few parties, so more places than this would seldom leave one out.
+type PartyPlaces = Int where 1 <= it <= 12
 
 test "rankings equal the plain version's" (
   seed: u32,
-  places: SomePlaces,
-  closest: SomeClosest,
+  places: PartyPlaces,
+  closest: SomePlaces,
   reasons: FewReasons,
   is_long: Bool,
 ) {
-  election = if is_long { any_long_election(seed) } else { any_election(seed) }
+  election = any_election(seed, is_long)
   lineup = any_lineup(seed, election.field.size)
   (parties, options) = (parties_of(election, lineup), PartyOptions { places, closest, reasons })
   batch = parties.rank_all(in_one_part(election).voters, options)
@@ -206,7 +205,7 @@ test "a batch names the first voter whose answers don't fit" {
 
 test "reordering candidates and renumbering parties changes no rank" (
   seed: u32,
-  places: SomePlaces,
+  places: PartyPlaces,
 ) {
   election = any_election(seed)
   lineup = any_lineup(seed, election.field.size)
@@ -229,7 +228,7 @@ test "reordering candidates and renumbering parties changes no rank" (
 
 test "a party gains nothing when one of its candidates skips a question" (
   seed: u32,
-  places: SomePlaces,
+  places: PartyPlaces,
   who: u16,
   which: u8,
 ) {

@@ -1,6 +1,6 @@
 import random
 import ./helpers {
-  any_election, any_lineup, any_long_election, candidate_of, crowd_of, crowded_election, five_point,
+  any_election, any_lineup, candidate_of, crowd_of, crowded_election, five_point,
   has_something_to_audit, in_one_part, largest_parties, parties_of, town, voter_a, voter_of,
 }
 import ./made_up { Population }
@@ -91,7 +91,7 @@ test "the party audit keeps the minimum number of answers as the other one does"
 }
 
 test "the party audit equals the plain version's" (seed: u32, is_long: Bool) {
-  election = in_one_part(if is_long { any_long_election(seed) } else { any_election(seed) })
+  election = in_one_part(any_election(seed, is_long))
   lineup = any_lineup(seed, election.field.size)
   if not has_something_to_audit(election) or lineup.party_of.all(entry => entry is none) { return }
 

@@ -1,5 +1,5 @@
 import ./helpers {
-  any_election, any_long_election, candidate_of, crowd_of, crowded_election, five_point,
+  SomePlaces, any_election, candidate_of, crowd_of, crowded_election, five_point,
   has_something_to_audit, in_one_part, voter_of,
 }
 import ./made_up { Population }
@@ -227,7 +227,7 @@ test "each tactic gives its own answers" {
 }
 
 test "trials equal the plain version's" (seed: u32, places: SomePlaces, is_long: Bool) {
-  election = in_one_part(if is_long { any_long_election(seed) } else { any_election(seed) })
+  election = in_one_part(any_election(seed, is_long))
   if not has_something_to_audit(election) or plain.rivals_in(election.field).is_empty() { return }
 
   compass = Compass.new(election.form, election.field)

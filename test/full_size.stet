@@ -1,12 +1,12 @@
 // Compares the package with the plain version on elections of real size, and at the limits.
-import compass { BadVoter, Compass, Options, Reason }
+import compass { BadVoter, Compass, Options }
 import random
 import compass/audit
 import compass/made_up { Population }
 import compass/parties { Parties, PartyOptions }
 import compass/questionnaire { Answer, Candidate, QuestionCount, Questionnaire, Voter, Weight }
 import compass/scale { ChoiceCount, Scale }
-import ./plain { Election }
+import ./plain { Election, listed }
 import ./plain_parties { Lineup }
 
 data Shape { choices: ChoiceCount, questions: QuestionCount, candidates: Size, max_weight: Weight }
@@ -29,10 +29,6 @@ fn election_of(shape: Shape, voter_count: Size) -> Election {
 
 fn check(is_same: Bool, what: Str) {
   if not is_same { fail Mismatch { what } }
-}
-
-fn listed(found: [Reason]) -> plain.Listed {
-  found.map(reason => (Int(reason.question), Int(reason.points)))
 }
 
 fn check_rankings(election: Election) {

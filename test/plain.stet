@@ -35,6 +35,11 @@ pub fn recommended(all_scores: [Int], places: Int) -> List<Int> {
 // Questions with their points, most points first.
 pub type Listed = List<(Int, Int)>
 
+// The package's reasons in that form, to compare with these.
+pub fn listed(found: [Reason]) -> Listed {
+  found.map(reason => (Int(reason.question), Int(reason.points)))
+}
+
 // All the agreements, disagreements and unanswered questions.
 pub fn reasons(
   form: Questionnaire,
