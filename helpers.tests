@@ -132,7 +132,7 @@ pub fn town(field: [Str] = town_field) -> Parties {
 
 const town_field: [Str; 7] = ["403", "41-", "041", "302", "413", "233", "4-0"]
 
-pub fn voter_a() -> Voter { voter_of("413", [2]) }
+pub fn town_voter() -> Voter { voter_of("413", [2]) }
 
 // Few parties make large ones, and many make ties and parties that have nobody.
 pub fn any_lineup(seed: u32, candidates: Size) -> Lineup {

@@ -1,7 +1,7 @@
 import random
 import ./helpers {
   FewReasons, SomePlaces, any_election, any_lineup, each_pair_of_kinds, five_point, in_one_part,
-  largest_parties, parties_of, town, voter_a, voter_of,
+  largest_parties, parties_of, town, town_voter, voter_of,
 }
 import ./questionnaire { Candidate, Questionnaire }
 import ./scale { Scale }
@@ -37,7 +37,7 @@ fn table_of(ranking: PartyRanking?) -> List<(Int, Int, Int, Int)> {
 }
 
 test "parties are ranked by their candidates' average, and one that has nobody isn't" {
-  ranking = town().rank(voter_a())
+  ranking = town().rank(town_voter())
   expect ranking?.best_possible == 16
   expect table_of(ranking) == [(0, 1, 37, 3), (2, 2, 21, 2), (1, 3, 3, 1)]
 }
@@ -47,7 +47,7 @@ fn town_with_a_silent_candidate() -> Parties {
 }
 
 test "a candidate who skipped everything still counts toward the average" {
-  expect table_of(town_with_a_silent_candidate().rank(voter_a()))
+  expect table_of(town_with_a_silent_candidate().rank(town_voter()))
     == [(2, 1, 21, 2), (0, 2, 25, 3), (1, 3, 3, 1)]
 }
 
@@ -77,9 +77,9 @@ fn closest_of(ranking: PartyRanking?) -> List<List<(Int, Int, Int)>> {
 }
 
 test "a party comes with its closest candidates, and an independent appears nowhere" {
-  expect closest_of(town().rank(voter_a()))
+  expect closest_of(town().rank(town_voter()))
     == [[(0, 1, 15), (1, 2, 12), (5, 3, 10)], [(3, 1, 12), (6, 2, 9)], [(2, 1, 3)]]
-  expect closest_of(town_with_a_silent_candidate().rank(voter_a()))[1]
+  expect closest_of(town_with_a_silent_candidate().rank(town_voter()))[1]
     == [(0, 1, 15), (5, 2, 10), (1, 3, 0)]
 }
 
@@ -101,14 +101,14 @@ fn written(reasons: [PartyReason]) -> Text {
 }
 
 test "a party comes with its main agreements, disagreements and unclear questions" {
-  expect reasons_of(town().rank(voter_a()))
+  expect reasons_of(town().rank(town_voter()))
     == [("0:20 1:9 2:8", "", ""), ("0:14", "2:4", "1:5"), ("", "0:8 1:3 2:2", "")]
-  expect reasons_of(town().rank(voter_a(), PartyOptions { reasons: 1 }))
+  expect reasons_of(town().rank(town_voter(), PartyOptions { reasons: 1 }))
     == [("0:20", "", ""), ("0:14", "2:4", "1:5"), ("", "0:8", "")]
 }
 
 test "a majority is of all the party's candidates, and not of those who answered" {
-  expect reasons_of(town_with_a_silent_candidate().rank(voter_a()))[1] == ("2:8", "", "0:12 1:7")
+  expect reasons_of(town_with_a_silent_candidate().rank(town_voter()))[1] == ("2:8", "", "0:12 1:7")
 
   // Two of the three who answered are on one side, but that's only half of the party.
   parties = Parties.new(five_point(["40", "40", "04", "--"]), 1, [0, 0, 0, 0])
@@ -142,8 +142,8 @@ test "too few answers give no ranking, and answers that don't fit fail" {
 test "if no party has a candidate, the ranking is empty" {
   empty = PartyRanking { matches: [], best_possible: 16 }
   compass = town().compass
-  expect Parties.new(compass, 4, List<Int?>.filled(7, none)).rank(voter_a()) == empty
-  expect Parties.new(Compass.new(compass.questionnaire, []), 1, []).rank(voter_a()) == empty
+  expect Parties.new(compass, 4, List<Int?>.filled(7, none)).rank(town_voter()) == empty
+  expect Parties.new(Compass.new(compass.questionnaire, []), 1, []).rank(town_voter()) == empty
 }
 
 test "parties that have nobody take no room, however many there are" {
@@ -198,7 +198,7 @@ test "a voter's parties in a batch don't depend on who came before" {
 }
 
 test "a batch names the first voter whose answers don't fit" {
-  voters = [voter_a(), voter_of("453"), voter_of("41")]
+  voters = [town_voter(), voter_of("453"), voter_of("41")]
   expect town().rank_all(voters) fails BadVoter { voter: 1, problem: :off_scale(1) }
   expect town().rank_all([]).is_empty()
 }

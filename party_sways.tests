@@ -1,13 +1,13 @@
 import random
 import ./helpers {
   any_election, any_lineup, candidate_of, crowd_of, crowded_election, five_point,
-  has_something_to_audit, in_one_part, largest_parties, parties_of, town, voter_a, voter_of,
+  has_something_to_audit, in_one_part, largest_parties, parties_of, town, town_voter, voter_of,
 }
 import ./made_up { Population }
 import ./test/plain_parties { Lineup }
 
 test "the party audit counts first places, and what each party gains and loses" {
-  voters = [voter_a()] + ["04-", "300", "4--", "134", "440"].map(choices => voter_of(choices))
+  voters = [town_voter()] + ["04-", "300", "4--", "134", "440"].map(choices => voter_of(choices))
   expect party_sway(town(), voters) == PartyAudit {
     voters: 5,
     first: [1, 3, 1, 0],
@@ -68,14 +68,14 @@ test "questions go by one party's difference either way, then by all moves, then
 }
 
 test "the party audit refuses bad input, and having nothing to count" {
-  bad = [voter_a(), voter_of("453"), voter_of("41")]
+  bad = [town_voter(), voter_of("453"), voter_of("41")]
   expect party_sway(town(), bad) fails BadVoter { voter: 1, problem: :off_scale(1) }
   expect party_sway(town(), [voter_of("4--")]) fails :no_ranked_voters
   expect party_sway(town(), []) fails :no_ranked_voters
   expect party_sway(town(), [voter_of("9--")]) fails BadVoter { voter: 0, .. }
 
   independents = Parties.new(town().compass, 4, List<Int?>.filled(7, none))
-  expect party_sway(independents, [voter_a()]) fails NoPartyCandidates {}
+  expect party_sway(independents, [town_voter()]) fails NoPartyCandidates {}
   expect party_sway(independents, bad) fails NoPartyCandidates {}
   expect party_sway(independents, []) fails NoPartyCandidates {}
   expect "{NoPartyCandidates {}}" == "no party has a candidate to audit"

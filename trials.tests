@@ -159,7 +159,7 @@ test "a lead in wins has to be more than a tenth" {
   expect over.is_favored() and leads(over) == (true, false, true)
 }
 
-test "being exactly average isn't being favored, and any advantage is" {
+test "being exactly average isn't being favored, and a clear lead in any one count is" {
   average = Trial {
     voters: 9,
     rivals: 4,
