@@ -1,11 +1,11 @@
 // Times each call on an election of national size.
 import compass { Compass, Options }
-import random
 import compass/audit
 import compass/made_up { Population }
 import compass/parties { Parties }
-import compass/questionnaire { Candidate, Questionnaire }
+import compass/questionnaire { Questionnaire }
 import compass/scale { Scale }
+import ../test/fields { random_field }
 import ../test/plain
 
 const questions = 30
@@ -15,16 +15,8 @@ const voter_count = 1_000_000
 const batch_size = 10_000
 
 fn national_compass() -> Compass {
-  var rng = random.new(1)
-  field = List.filled_by(candidates, _ => {
-    choices: List<u8?> = List.filled_by(questions, _ => {
-      if rng.chance(0.05) { none } else { u8(rng.below(5)) }
-    })
-
-    Candidate { choices }
-  })
-
-  Compass.new(Questionnaire.new(Scale.by_distance(5), questions), field)
+  form = Questionnaire.new(Scale.by_distance(5), questions)
+  Compass.new(form, random_field(form, candidates, 1))
 }
 
 // Prints what `work` returns too, so that the compiler can't drop it.

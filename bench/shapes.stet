@@ -1,11 +1,11 @@
 // Times elections that are tiny or unusual, so that tuning for the usual one can't quietly slow
 // them.
 import compass { Compass, Options }
-import random
 import compass/audit
 import compass/made_up { Population }
-import compass/questionnaire { Candidate, QuestionCount, Questionnaire, Weight }
+import compass/questionnaire { QuestionCount, Questionnaire, Weight }
 import compass/scale { ChoiceCount, Scale }
+import ../test/fields { random_field }
 
 data Shape {
   name: Text,
@@ -53,16 +53,9 @@ fn timed<T: Owned, E>(shape: Shape, edit line: Text, label: Str, work: fn() -> T
 
 fn main() {
   for shape in shapes {
-    var rng = random.new(1), line = shape.name.pad_end(25)
+    var line = shape.name.pad_end(25)
     form = Questionnaire.new(Scale.by_distance(shape.choices), shape.questions)
-    field = List.filled_by(shape.candidates, _ => {
-      choices: List<u8?> = List.filled_by(shape.questions, _ => {
-        if rng.chance(0.05) { none } else { u8(rng.below(shape.choices)) }
-      })
-
-      Candidate { choices }
-    })
-
+    field = random_field(form, shape.candidates, 1)
     town = timed(shape, edit line, "new", () => Compass.new(copy form, copy field))
     population = Population { size: shape.voters, max_weight: shape.max_weight }
     voters = timed(shape, edit line, "voters", () => made_up.voters(town, population))

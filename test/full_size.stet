@@ -6,6 +6,7 @@ import compass/made_up { Population }
 import compass/parties { Parties, PartyOptions }
 import compass/questionnaire { Answer, Candidate, QuestionCount, Questionnaire, Voter, Weight }
 import compass/scale { ChoiceCount, Scale }
+import ./fields { random_field }
 import ./plain { Election, listed }
 import ./plain_parties { Lineup }
 
@@ -13,16 +14,8 @@ data Shape { choices: ChoiceCount, questions: QuestionCount, candidates: Size, m
 data Mismatch { what: Text }
 
 fn election_of(shape: Shape, voter_count: Size) -> Election {
-  var rng = random.new(7)
   form = Questionnaire.new(Scale.by_distance(shape.choices), shape.questions)
-  field = List.filled_by(shape.candidates, _ => {
-    choices: List<u8?> = List.filled_by(shape.questions, _ => {
-      if rng.chance(0.05) { none } else { u8(rng.below(shape.choices)) }
-    })
-
-    Candidate { choices }
-  })
-
+  field = random_field(form, shape.candidates, 7)
   population = Population { size: voter_count, max_weight: shape.max_weight }
   Election { form, field, voters: made_up.voters(Compass.new(form, field), population) }
 }
