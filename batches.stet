@@ -160,6 +160,7 @@ fn run_part<J: Job>(job: J, voters: [Voter], start: Size, edit part: [J.Result?]
   }
 }
 
+// How many voters each part of this batch has. The last may have fewer.
 internal fn part_size(voters: [Voter]) -> Size { max(voters.size.ceil_div(parts), 1) }
 
 // True if the answers of the voters from `start` up to `end` fit the questionnaire.

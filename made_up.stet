@@ -5,7 +5,7 @@ pub module
 import random
 import cpu/simd512
 import ./compass { Compass }
-import ./engine/streams { Streams, lanes }
+import ./engine/streams { Streams, stream_lanes }
 import ./questionnaire { Answer, Candidate, Questionnaire, Voter, Weight }
 
 pub type Percent = Int where 0 <= it <= 100
@@ -32,16 +32,16 @@ pub fn voters(compass: Compass, population: Population) -> List<Voter> {
   // Sorting them is what makes their order not matter.
   field = compass.candidates.map(leads_of).sorted()
   var all = List.filled(population.size, Voter { answers: [] })
-  all.parallel_chunks(part_size, (start, edit part) => {
-    var drawn = List.filled(compass.questionnaire.questions, [u16(0); lanes])
-    for at in 0..part.size by lanes {
+  all.parallel_chunks(voters_per_chunk, (start, edit part) => {
+    var drawn = List.filled(compass.questionnaire.questions, [u16(0); stream_lanes])
+    for at in 0..part.size by stream_lanes {
       fill_group(
         compass.questionnaire,
         field,
         population,
         start + at,
         edit drawn,
-        edit part[at..min(at + lanes, part.size)],
+        edit part[at..min(at + stream_lanes, part.size)],
       )
     }
   })
@@ -49,7 +49,8 @@ pub fn voters(compass: Compass, population: Population) -> List<Voter> {
   all
 }
 
-const part_size = 16 * lanes
+// A core makes up this many voters at a time. It's a whole number of groups, so no lane is wasted.
+const voters_per_chunk = 16 * stream_lanes
 
 // A candidate's answers, where 0 is a skip and anything else is one more than the choice.
 type Leads = List<u16>
@@ -99,19 +100,19 @@ simd fn fill_group(
   field: [Leads],
   population: Population,
   start: Size,
-  edit drawn: [[u16; lanes]],
+  edit drawn: [[u16; stream_lanes]],
   edit group: [Voter],
 ) {
-  require group.size <= lanes
-  proved require start + lanes <= 1 << 56
+  require group.size <= stream_lanes
+  proved require start + stream_lanes <= 1 << 56
   proved require are_on_scale(field, form), drawn.size == form.questions
 
   claim drawn.size == old drawn.size, group.size == old group.size
   claim every voter in group { form.fits_voter(voter) }
 
   simd512.enable()
-  var generators = [random.new(0); lanes]
-  for k in 0..lanes {
+  var generators = [random.new(0); stream_lanes]
+  for k in 0..stream_lanes {
     invariant every row in drawn {
       every j in 0..k { row[j] <= form.scale.choices }
     }
@@ -129,7 +130,7 @@ simd fn fill_group(
   (skipping, loyalty) = (u64(population.skipping), u64(population.loyalty))
   for question, edit row in drawn {
     invariant every at, held in drawn {
-      every k in 0..lanes {
+      every k in 0..stream_lanes {
         if at < question {
           held[k] % 256 < form.scale.choices
         } else {
@@ -146,7 +147,7 @@ simd fn fill_group(
       k => (skips[k] >= skipping) & ((loyal[k] >= loyalty) | (u64(leads[k]) == 0)),
     )
     weights = draws.below(u64(population.max_weight), k => skips[k] >= skipping)
-    for k in 0..lanes {
+    for k in 0..stream_lanes {
       invariant every j in 0..k { row[j] % 256 < form.scale.choices }
 
       lead = u64(leads[k])

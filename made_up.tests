@@ -41,15 +41,15 @@ test "voters with no loyalty use the whole scale, and skip as often as asked" {
 
 test "made-up voters equal the plain version's" (seed: u32, size: u8, shape: Population) {
   election = any_election(seed)
-  population = Population { ..shape, size: size % (3 * lanes) }
+  population = Population { ..shape, size: size % (3 * stream_lanes) }
   expect voters(Compass.new(election.form, election.field), population)
     == plain.voters(election.form, election.field, population)
 }
 
-test "they do so across the parts of a batch, and on the longest scale" {
+test "they do so across the chunks that cores take, and on the longest scale" {
   form = Questionnaire.new(Scale.by_distance(256), 2)
   field = [Candidate { choices: [255, none] }, Candidate { choices: [0, 254] }]
-  population = Population { size: 2 * part_size + 1, max_weight: u8(each(1, 255)) }
+  population = Population { size: 2 * voters_per_chunk + 1, max_weight: u8(each(1, 255)) }
   expect voters(Compass.new(form, field), population) == plain.voters(form, field, population)
 }
 

@@ -1,5 +1,9 @@
 // Lets one text of vector code run on bytes, which is four times as fast, and on whole scores.
 
+// Scores are worked out and searched in groups of this many candidates. That many bytes fill a
+// 512-bit vector, and a 64-bit mask has a bit for each.
+pub const score_lanes = 64
+
 pub trait Lane: Number {
   from_score(score: Int) -> Self  // It has to fit.
   score(self) -> u32

@@ -4,8 +4,7 @@ part proofs/leaders
 import masks
 import cpu/simd512
 import ../proved { count_above }
-import ./lane { Lane, fits }
-import ./pairs { lanes }
+import ./lane { Lane, fits, score_lanes }
 import ./scores { Scores }
 
 // A score, such as the one in last place, with how many candidates beat it and how many reach it.
@@ -74,7 +73,7 @@ spec fn values<T: Lane>(buffer: [T]) -> [Int] {
 // than the nth best of all. It's nearly always the same. One more pass shows whether it is, so the
 // answer doesn't rest on that guess.
 simd fn cutoff_in<T: Lane>(scores: [T], best: u32, places: Size) -> Cutoff {
-  proved require scores.size % lanes == 0, 1 <= places <= scores.size
+  proved require scores.size % score_lanes == 0, 1 <= places <= scores.size
   proved require count_above(values(scores), best) == 0, fits<T>(best)
   claim result.is_last_place(values(scores), places)
 
@@ -99,10 +98,10 @@ inline fn guess_cutoff<T: Lane>(scores: [T], best: u32, places: Size) -> u32 {
   proved require fits<T>(best)
   claim result <= best
 
-  var top = [[T.from_score(0); lanes]; 2]
-  for start in 0..scores.size - lanes + 1 by lanes {
-    group = scores[start..][..lanes]
-    for k in 0..lanes {
+  var top = [[T.from_score(0); score_lanes]; 2]
+  for start in 0..scores.size - score_lanes + 1 by score_lanes {
+    group = scores[start..][..score_lanes]
+    for k in 0..score_lanes {
       top[1][k] = max(top[1][k], min(top[0][k], group[k]))
       top[0][k] = max(top[0][k], group[k])
     }
@@ -131,23 +130,23 @@ inline fn last_where(low: u32, high: u32, passes: fn(u32) -> Bool) -> u32 {
 
 // The padding counts as reaching a score of 0.
 inline fn count_from<T: Lane>(scores: [T], score: u32) -> Cutoff {
-  proved require scores.size % lanes == 0, fits<T>(score)
+  proved require scores.size % score_lanes == 0, fits<T>(score)
   claim result.score == score, result.counts(values(scores))
 
   floor = T.from_score(score)
   var above = 0, reaching = 0
-  for group in 0..scores.size / lanes {
+  for group in 0..scores.size / score_lanes {
     // A mask's bits count its group, so these count all the groups so far.
-    invariant above == count_above(values(scores)[..group * lanes], score)
+    invariant above == count_above(values(scores)[..group * score_lanes], score)
 
     // To reach a score is to beat the one below it.
-    invariant reaching == count_above(values(scores)[..group * lanes], score - 1)
+    invariant reaching == count_above(values(scores)[..group * score_lanes], score - 1)
 
-    row = scores[group * lanes..][..lanes]
+    row = scores[group * score_lanes..][..score_lanes]
     higher = masks.bitmask_x64(k => row[k] > floor)
     as_high = masks.bitmask_x64(k => row[k] >= floor)
-    proof mask_counts(higher, values(scores), group * lanes, score)
-    proof mask_counts(as_high, values(scores), group * lanes, score - 1)
+    proof mask_counts(higher, values(scores), group * score_lanes, score)
+    proof mask_counts(as_high, values(scores), group * score_lanes, score - 1)
     above += higher.count_ones()
     reaching += as_high.count_ones()
   }
@@ -218,7 +217,7 @@ pub fn Picked.fill(edit self, scores: Scores, floor: u32) {
 // How many a group holds can't be predicted. So this writes four at a time, whether or not there
 // are that many, and the next group overwrites the rest.
 simd fn pick<T: Lane>(scores: [T], score: u32, edit room: List<Size>) -> Size {
-  proved require scores.size % lanes == 0, fits<T>(score)
+  proved require scores.size % score_lanes == 0, fits<T>(score)
   claim result == picks(values(scores), score, scores.size).size
   claim begins(room, picks(values(scores), score, scores.size))
 
@@ -226,14 +225,14 @@ simd fn pick<T: Lane>(scores: [T], score: u32, edit room: List<Size>) -> Size {
   spec all = values(scores)
   floor = T.from_score(score)
   var size: Size = 0
-  for group in 0..scores.size / lanes {
-    invariant size == picks(all, score, group * lanes).size,
-      begins(room, picks(all, score, group * lanes))
+  for group in 0..scores.size / score_lanes {
+    invariant size == picks(all, score, group * score_lanes).size,
+      begins(room, picks(all, score, group * score_lanes))
 
-    if room.size < size + lanes + 4 { room.grow_to(2 * size + lanes + 4, 0) }
+    if room.size < size + score_lanes + 4 { room.grow_to(2 * size + score_lanes + 4, 0) }
 
-    start = group * lanes
-    row = scores[start..][..lanes]
+    start = group * score_lanes
+    row = scores[start..][..score_lanes]
     var found = masks.bitmask_x64(k => row[k] >= floor), at = size
     spec var next = 0
     spec first = size
@@ -242,16 +241,16 @@ simd fn pick<T: Lane>(scores: [T], score: u32, edit room: List<Size>) -> Size {
     size += found.count_ones()
     loop {
       invariant is_picking(all, score, start, next, found, room, at)
-      decreases first + lanes - at
+      decreases first + score_lanes - at
 
       for j in 0..4 {
         invariant is_picking(all, score, start, next, found, room, at + j)
-        invariant found == 0 or at + j <= first + next, room.size >= first + lanes + 4
+        invariant found == 0 or at + j <= first + next, room.size >= first + score_lanes + 4
 
         spec before = room
         room[at + j] = start + masks.first_set_bit(found)
         proof picks_one(all, score, start, next, found, before, room, at + j)
-        spec next = min(masks.first_set_bit(found) + 1, lanes)
+        spec next = min(masks.first_set_bit(found) + 1, score_lanes)
         found = masks.clear_first_set_bit(found)
       }
 
@@ -259,7 +258,7 @@ simd fn pick<T: Lane>(scores: [T], score: u32, edit room: List<Size>) -> Size {
       at += 4
     }
 
-    proof picks_none(all, score, start + next, start + lanes)
+    proof picks_none(all, score, start + next, start + score_lanes)
   }
 
   size
@@ -277,9 +276,9 @@ spec fn is_picking(
   at: Int,
 ) -> Bool {
   done = picks(all, floor, start + next)
-  0 <= start <= all.size - lanes
-    and 0 <= next <= lanes
-    and (every k in 0..lanes { has_bit(found, k) == (k >= next and all[start + k] >= floor) })
+  0 <= start <= all.size - score_lanes
+    and 0 <= next <= score_lanes
+    and (every k in 0..score_lanes { has_bit(found, k) == (k >= next and all[start + k] >= floor) })
     and begins(room, done)
     and done.size <= at
     and (found == 0 or done.size == at)

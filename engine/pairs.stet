@@ -9,10 +9,9 @@ import cpu/simd512
 import ../proved
 import ../questionnaire { Candidate }
 import ../scale { Scale }
-import ./lane { Lane }
+import ./lane { Lane, score_lanes }
 import ./sheet { Sheet, block, choices_at, is_on_scale, table_size }
 
-pub const lanes = 64
 pub const full = 255
 
 // A candidate's answer is its choice, or `skipped`. So a short scale has at most 7 choices.
@@ -32,7 +31,7 @@ pub type Lookup = [u8; codes * codes]
 pub type PairTable {
   pub readonly max_weight: u8,  // Up to this, one pair's points stay below `full`.
   pub readonly pairs: Size,
-  answers: List<[PairCode; lanes]>,  // For each group of 64 candidates, a row for each pair.
+  answers: List<[PairCode; score_lanes]>,  // For each group of 64 candidates, a row for each pair.
   // Each question's half of a Lookup, by the voter's weight and then choice.
   as_first: List<Lookup>,
   as_second: List<Lookup>,
@@ -64,15 +63,20 @@ spec fn pair_code_at(field: [Candidate], at: Int, pair: Int) -> Int {
   code_at(field, at, 2 * pair) * codes + code_at(field, at, 2 * pair + 1)
 }
 
-spec fn are_answers(answers: [[PairCode; lanes]], field: [Candidate], pairs: Int) -> Bool {
+spec fn are_answers(answers: [[PairCode; score_lanes]], field: [Candidate], pairs: Int) -> Bool {
   opaque
   pairs >= 1
-    and answers.size == field.size.ceil_div(lanes) * pairs
+    and answers.size == field.size.ceil_div(score_lanes) * pairs
     and every at, row in answers { is_pair_row(row, field, at / pairs, at % pairs) }
 }
 
-spec fn is_pair_row(row: [PairCode; lanes], field: [Candidate], group: Int, pair: Int) -> Bool {
-  every k in 0..lanes { row[k] == pair_code_at(field, group * lanes + k, pair) }
+spec fn is_pair_row(
+  row: [PairCode; score_lanes],
+  field: [Candidate],
+  group: Int,
+  pair: Int,
+) -> Bool {
+  every k in 0..score_lanes { row[k] == pair_code_at(field, group * score_lanes + k, pair) }
 }
 
 // What a candidate's Code earns from a voter with this weight and choice.
@@ -133,7 +137,7 @@ pub fn PairTable.new(scale: Scale, questions: Size, field: [Candidate]) -> PairT
 
   pairs = questions.ceil_div(2)
   answers = List.filled_by(
-    table_size(field.size.ceil_div(lanes), pairs),
+    table_size(field.size.ceil_div(score_lanes), pairs),
     at => pair_row(field, at / pairs, at % pairs),
   )
   max_weight = min(max_factor, (full / 2) / max(top_points, 1))
@@ -191,11 +195,11 @@ fn top_points_of(scale: Scale) -> u8 {
 }
 
 // The answers of one group of candidates to one pair of questions.
-fn pair_row(field: [Candidate], group: Size, pair: Size) -> [PairCode; lanes] {
+fn pair_row(field: [Candidate], group: Size, pair: Size) -> [PairCode; score_lanes] {
   claim is_pair_row(result, field, group, pair)
 
-  var row = [PairCode(skipped * codes + skipped); lanes]
-  for k, candidate in field[group * lanes..].first_items(lanes) {
+  var row = [PairCode(skipped * codes + skipped); score_lanes]
+  for k, candidate in field[group * score_lanes..].first_items(score_lanes) {
     row[k] = code_of(candidate, 2 * pair) * codes + code_of(candidate, 2 * pair + 1)
   }
 
@@ -378,14 +382,14 @@ spec fn PairTable.are_sums(
   lookups: [Lookup],
   sums: [u8],
   end: Int,
-  best: [u8; lanes],
+  best: [u8; score_lanes],
 ) -> Bool {
   0 <= end <= sums.size
     and (every at in 0..end {
       sums[at] == min(@total(first, lookups, lookups.size, at), full)
-        and sums[at] <= best[at % lanes]
+        and sums[at] <= best[at % score_lanes]
     })
-    and every k in 0..lanes {
+    and every k in 0..score_lanes {
       best[k] == 0 or any at in 0..end { sums[at] == best[k] }
     }
 }
@@ -393,30 +397,30 @@ spec fn PairTable.are_sums(
 // Gives each candidate the sum of `lookups`, which are for the pairs from `first` on, and returns
 // the highest sum. `sums` is padded to whole groups, and the padding gets 0.
 pub simd fn PairTable.add_up(self, first: Size, lookups: [Lookup], edit sums: [u8]) -> u8 {
-  proved require sums.size == @field.size.round_up(lanes), first + lookups.size <= @pairs
+  proved require sums.size == @field.size.round_up(score_lanes), first + lookups.size <= @pairs
   claim sums.size == old sums.size
   claim every at, sum in sums { sum == min(@total(first, lookups, lookups.size, at), full) }
   claim every sum in sums { sum <= result }
   claim result == 0 or sums.has(result)
 
   simd512.enable()
-  groups = sums.size / lanes
-  var best = [u8(0); lanes], group: Size = 0
+  groups = sums.size / score_lanes
+  var best = [u8(0); score_lanes], group: Size = 0
   while group + 4 <= groups {
-    invariant group <= groups, @are_sums(first, lookups, sums, group * lanes, best)
+    invariant group <= groups, @are_sums(first, lookups, sums, group * score_lanes, best)
 
     @add_groups<4>(group, first, lookups, edit sums, edit best)
     group += 4
   }
 
   for last in group..groups {
-    invariant @are_sums(first, lookups, sums, last * lanes, best)
+    invariant @are_sums(first, lookups, sums, last * score_lanes, best)
 
     @add_groups<1>(last, first, lookups, edit sums, edit best)
   }
 
   var highest = u8(0)
-  for k in 0..lanes {
+  for k in 0..score_lanes {
     invariant every j in 0..k { best[j] <= highest }
     invariant highest == 0 or any j in 0..k { best[j] == highest }
 
@@ -432,13 +436,13 @@ inline fn PairTable.add_groups<n>(
   first: Size,
   lookups: [Lookup],
   edit sums: [u8],
-  edit best: [u8; lanes],
+  edit best: [u8; score_lanes],
 ) {
-  proved require group + n <= @field.size.ceil_div(lanes), first + lookups.size <= @pairs
-  proved require @are_sums(first, lookups, sums, group * lanes, best)
-  claim sums.size == old sums.size, @are_sums(first, lookups, sums, (group + n) * lanes, best)
+  proved require group + n <= @field.size.ceil_div(score_lanes), first + lookups.size <= @pairs
+  proved require @are_sums(first, lookups, sums, group * score_lanes, best)
+  claim sums.size == old sums.size, @are_sums(first, lookups, sums, (group + n) * score_lanes, best)
 
-  var totals = [[u8(0); lanes]; n]
+  var totals = [[u8(0); score_lanes]; n]
   rows = @answers[group * @pairs + first..]
   for pair in 0..lookups.size {
     invariant every i in 0..n { @are_totals(first, lookups, pair, group + i, totals[i]) }
@@ -453,9 +457,9 @@ inline fn PairTable.add_groups<n>(
       proof answers_are_right(self, group + j, first + pair)
       prove is_pair_row(row, @field, group + j, first + pair)
       spec before = totals
-      for k in 0..lanes {
+      for k in 0..score_lanes {
         invariant every i in 0..n { i == j or totals[i] == before[i] }
-        invariant every m in 0..lanes {
+        invariant every m in 0..score_lanes {
           totals[j][m]
             == if m < k { min(before[j][m] + lookup[row[m]], full) } else { before[j][m] }
         }
@@ -468,10 +472,11 @@ inline fn PairTable.add_groups<n>(
   }
 
   for j in 0..n {
-    invariant sums.size == old sums.size, @are_sums(first, lookups, sums, (group + j) * lanes, best)
+    invariant sums.size == old sums.size,
+      @are_sums(first, lookups, sums, (group + j) * score_lanes, best)
 
     spec (sums_before, best_before) = (sums, best)
-    store(totals[j], (group + j) * lanes, edit sums, edit best)
+    store(totals[j], (group + j) * score_lanes, edit sums, edit best)
     proof one_more_group(
       self,
       first,
@@ -492,23 +497,28 @@ spec fn PairTable.are_totals(
   lookups: [Lookup],
   count: Int,
   group: Int,
-  totals: [u8; lanes],
+  totals: [u8; score_lanes],
 ) -> Bool {
-  every k in 0..lanes {
-    totals[k] == min(@total(first, lookups, count, group * lanes + k), full)
+  every k in 0..score_lanes {
+    totals[k] == min(@total(first, lookups, count, group * score_lanes + k), full)
   }
 }
 
-inline fn store(totals: [u8; lanes], start: Size, edit sums: [u8], edit best: [u8; lanes]) {
-  claim sums.size == old sums.size, start + lanes <= sums.size
+inline fn store(
+  totals: [u8; score_lanes],
+  start: Size,
+  edit sums: [u8],
+  edit best: [u8; score_lanes],
+) {
+  claim sums.size == old sums.size, start + score_lanes <= sums.size
   claim every at in 0..start { sums[at] == (old sums)[at] }
-  claim every k in 0..lanes {
+  claim every k in 0..score_lanes {
     sums[start + k] == totals[k] and best[k] == max((old best)[k], totals[k])
   }
 
-  edit out = sums[start..][..lanes]
-  for k in 0..lanes { out[k] = totals[k] }
-  for k in 0..lanes { best[k] = max(best[k], totals[k]) }
+  edit out = sums[start..][..score_lanes]
+  for k in 0..score_lanes { out[k] = totals[k] }
+  for k in 0..score_lanes { best[k] = max(best[k], totals[k]) }
 }
 
 // The Lookups of a run of pairs add up to what the candidate earns on those questions.

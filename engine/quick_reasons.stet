@@ -11,12 +11,13 @@ import ./pairs { code_of, codes, skipped }
 import ./reasons { Match, Reason, Reasons, are_explained, are_main, are_of, explains, match_of }
 import ./sheet { Sheet, choices_at, earns_at_most, is_on_scale }
 
-const lanes = 16
+// This many matches are explained at once. Their 16-bit keys fill a 256-bit vector.
+const match_lanes = 16
 
 // A reason as one number. From the top, it has two bits for its kind, seven for its points, and
 // seven that count down from 127 with the question. So within a kind, a larger key comes first.
 type Key = u16
-type Keys = [Key; lanes]
+type Keys = [Key; match_lanes]
 
 const max_questions = 127  // So that no key's last seven bits are 0.
 const max_points = 127
@@ -110,7 +111,7 @@ inline fn keys_for(scale: Scale, weight: u8, mine: Choice) -> Keys {
 
   claim if mine < scale.choices { are_keys_for(result, scale, weight, mine) }
 
-  var by_theirs = [Key(0); lanes]
+  var by_theirs = [Key(0); match_lanes]
   if weight == 0 or mine >= scale.choices { return by_theirs }
 
   most = scale.best_points(mine) * weight
@@ -141,7 +142,7 @@ inline fn reason_of(key: Key) -> Reason {
 }
 
 // What one pass found for each kind: how many reasons, and their keys from the best down.
-type Pass { counts: [[u16; lanes]; 3], keys: [[Keys; per_pass]; 3] }
+type Pass { counts: [[u16; match_lanes]; 3], keys: [[Keys; per_pass]; 3] }
 
 pub spec fn ReasonTable.takes(self, sheet: Sheet) -> Bool {
   sheet.is_filled(@scale, @questions) and sheet.max_weight <= @max_weight
@@ -166,7 +167,7 @@ pub inline fn ReasonTable.explain(
     invariant are_explained(matches, @scale, sheet, @field, @questions, limit)
 
     spec start = matches.size
-    group = leaders[matches.size..].first_items(lanes)
+    group = leaders[matches.size..].first_items(match_lanes)
     first = @pass(sheet, group, none, proof_only(0))
     later = if limit > per_pass { @later_passes(sheet, group, first, limit) } else { [] }
     for k, leader in group {
@@ -189,7 +190,7 @@ fn ReasonTable.later_passes(
   limit: Size,
 ) -> List<Pass> {
   proved require @takes(sheet), every leader in group { leader.candidate < @field.size }
-  proved require @is_pass(sheet, group, first, 0), group.size <= lanes
+  proved require @is_pass(sheet, group, first, 0), group.size <= match_lanes
   claim @are_passes(sheet, group, first, result, limit)
 
   var passes = List<Pass>()
@@ -209,7 +210,7 @@ fn ReasonTable.later_passes(
 
 // True if any list of the first `size` matches got all that a pass can give.
 fn Pass.may_have_more(self, size: Size) -> Bool {
-  require size <= lanes
+  require size <= match_lanes
 
   claim result != @is_last(size)
 
@@ -229,7 +230,7 @@ inline fn ReasonTable.reasons_of(
 ) -> Reasons {
   proved require @takes(sheet),
     limit >= 1,
-    k < group.size <= lanes,
+    k < group.size <= match_lanes,
     group[k].candidate < @field.size
   proved require @are_passes(sheet, group, first, later, limit)
   claim explains(result, @scale, sheet, choices_at(@field, group[k].candidate), @questions, limit)
@@ -265,7 +266,7 @@ inline fn listed(
   limit: Size,
   all: ProofOnly<List<Int>>,
 ) -> List<Reason> {
-  proved require kind < 3, k < lanes, limit >= 1, covers(first, later, kind, k, all, limit)
+  proved require kind < 3, k < match_lanes, limit >= 1, covers(first, later, kind, k, all, limit)
   claim coding(kind).spells(result, all, min(limit, all.size))
 
   size = min(Int(first.counts[kind][k]), limit)
@@ -297,7 +298,7 @@ simd fn ReasonTable.pass(
   previous: read Pass?,
   number: ProofOnly<Int>,
 ) -> Pass {
-  require group.size <= lanes
+  require group.size <= match_lanes
   proved require @takes(sheet), every leader in group { leader.candidate < @field.size }
   proved require if previous is some(last) {
     number >= 1 and @is_pass(sheet, group, last, number - 1)
@@ -327,18 +328,18 @@ simd fn ReasonTable.pass(
 
 inline fn ceilings_after(previous: read Pass?) -> [Keys; 3] {
   claim every kind in 0..3 {
-    every k in 0..lanes {
+    every k in 0..match_lanes {
       result[kind][k]
         == if previous is some(last) { last.ceiling(kind, k) } else { coding(kind).top }
     }
   }
 
-  var ceilings = [[Key(0); lanes]; 3]
-  for kind in 0..3 { ceilings[kind] = [kinds[kind] + kind_span; lanes] }
+  var ceilings = [[Key(0); match_lanes]; 3]
+  for kind in 0..3 { ceilings[kind] = [kinds[kind] + kind_span; match_lanes] }
   if previous is some(last) {
     for kind in 0..3 {
-      var row = [Key(0); lanes]
-      for k in 0..lanes {
+      var row = [Key(0); match_lanes]
+      for k in 0..match_lanes {
         row[k] = if last.counts[kind][k] == per_pass {
           last.keys[kind][per_pass - 1][k] -% 1
         } else {
@@ -362,13 +363,13 @@ inline fn ReasonTable.nearest_to(
   sheet: Sheet,
   group: [Leader],
 ) -> [Nearest; 3] {
-  require group.size <= lanes
+  require group.size <= match_lanes
   proved require @takes(sheet), every leader in group { leader.candidate < @field.size }
 
   claim @have_seen(result, ceilings, sheet, group, @words * per_word)
 
-  var nearest = [[[Key.max_value(); lanes]; per_pass]; 3]
-  var words = [[u16(0); lanes]; 32]
+  var nearest = [[[Key.max_value(); match_lanes]; per_pass]; 3]
+  var words = [[u16(0); match_lanes]; 32]
   for k, leader in group {
     invariant every m in 0..k { @has_words(words, m, group[m].candidate, @words) }
 
@@ -386,8 +387,8 @@ inline fn ReasonTable.nearest_to(
       question = word * per_word + j
       by_theirs = @keys[Int(weights[question]) * codes + choices[question]]
       order = Key(max_questions - question)
-      var keys = [Key(0); lanes]
-      for k in 0..lanes { keys[k] = by_theirs[(answers[k] >> (4 * j)) & 15] | order }
+      var keys = [Key(0); match_lanes]
+      for k in 0..match_lanes { keys[k] = by_theirs[(answers[k] >> (4 * j)) & 15] | order }
       prove every k in 0..group.size {
         keys[k] == @keys_of(sheet, group[k].candidate)[question]
       } by {
@@ -416,12 +417,12 @@ inline fn ReasonTable.nearest_to(
 }
 
 inline fn with_keys(nearest: Nearest, ceilings: Keys, keys: Keys) -> Nearest {
-  claim every k in 0..lanes {
+  claim every k in 0..match_lanes {
     lane_of(result, k) == with_distance(lane_of(nearest, k), distance(ceilings[k], keys[k]))
   }
 
-  var first = [Key(0); lanes], second = [Key(0); lanes], third = [Key(0); lanes]
-  for k in 0..lanes {
+  var first = [Key(0); match_lanes], second = [Key(0); match_lanes], third = [Key(0); match_lanes]
+  for k in 0..match_lanes {
     away = ceilings[k] -% keys[k]
     third[k] = min(nearest[2][k], max(nearest[1][k], away))
     second[k] = min(nearest[1][k], max(nearest[0][k], away))
@@ -433,7 +434,7 @@ inline fn with_keys(nearest: Nearest, ceilings: Keys, keys: Keys) -> Nearest {
 
 inline fn pass_of(ceilings: [Keys; 3], nearest: [Nearest; 3]) -> Pass {
   claim every kind in 0..3 {
-    every k in 0..lanes { result.is_from(kind, k, ceilings[kind][k], nearest[kind]) }
+    every k in 0..match_lanes { result.is_from(kind, k, ceilings[kind][k], nearest[kind]) }
   }
 
   (a, b, c) = (
@@ -445,15 +446,15 @@ inline fn pass_of(ceilings: [Keys; 3], nearest: [Nearest; 3]) -> Pass {
 }
 
 // Returns how many of the distances lead to a key of the ceiling's kind, and where they lead.
-inline fn keys_at(ceilings: Keys, nearest: Nearest) -> ([u16; lanes], [Keys; per_pass]) {
-  claim every k in 0..lanes {
+inline fn keys_at(ceilings: Keys, nearest: Nearest) -> ([u16; match_lanes], [Keys; per_pass]) {
+  claim every k in 0..match_lanes {
     result.0[k] == count_within(lane_of(nearest, k), ceilings[k] % (kind_span + 1))
       and every i in 0..per_pass { result.1[i][k] == distance(ceilings[k], nearest[i][k]) }
   }
 
-  var counts = [u16(0); lanes]
-  var first = [Key(0); lanes], second = [Key(0); lanes], third = [Key(0); lanes]
-  for k in 0..lanes {
+  var counts = [u16(0); match_lanes]
+  var first = [Key(0); match_lanes], second = [Key(0); match_lanes], third = [Key(0); match_lanes]
+  for k in 0..match_lanes {
     reach = ceilings[k] & kind_span
     counts[k] =
       u16(nearest[0][k] <= reach) + u16(nearest[1][k] <= reach) + u16(nearest[2][k] <= reach)

@@ -67,7 +67,8 @@ pub spec fn explains(
 // never 0, since the last question is 65,534, and so 0 can stand for no reason.
 type Key = u32
 
-const lanes = 16
+// The search for the largest key takes this many at a time, which fill a 512-bit vector.
+const key_lanes = 16
 
 fn key_of(question: Size, points: u16) -> Key {
   proved require question < 65_535
@@ -150,7 +151,7 @@ fn explain(
   proved require table.takes(sheet), table.has_terms(sheet, terms, sheet.weights.size)
   claim explains(result, scale, sheet, candidate.choices, table.questions, limit)
 
-  size = terms.size.round_up(lanes)
+  size = terms.size.round_up(key_lanes)
   var keys = List.filled(3 * size, Key(0))
   for i, term in terms {
     invariant every j in 0..size {
@@ -236,7 +237,7 @@ inline fn keys_of(
 
 // A few passes that each find the next largest key are much faster than a sort.
 simd fn largest(keys: [Key], limit: Size) -> List<Reason> {
-  require keys.size % lanes == 0
+  require keys.size % key_lanes == 0
 
   spec all = descending(numbers(keys), 0, coding().top)
 
@@ -263,14 +264,14 @@ simd fn largest(keys: [Key], limit: Size) -> List<Reason> {
 
 // Returns 0 if there's none.
 inline fn largest_up_to(keys: [Key], ceiling: Key) -> Key {
-  proved require keys.size % lanes == 0
+  proved require keys.size % key_lanes == 0
   claim result <= ceiling, result == 0 or keys.has(result)
   claim every key in keys { key <= result or key > ceiling }
 
-  var best = [u32(0); lanes]
-  for start in 0..keys.size by lanes {
-    block = keys[start..][..lanes]
-    for k in 0..lanes {
+  var best = [u32(0); key_lanes]
+  for start in 0..keys.size by key_lanes {
+    block = keys[start..][..key_lanes]
+    for k in 0..key_lanes {
       best[k] = max(best[k], if block[k] <= ceiling { block[k] } else { 0 })
     }
   }

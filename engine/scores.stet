@@ -2,9 +2,9 @@
 part proofs/scores
 
 import cpu/simd512
-import ./lane { Lane }
+import ./lane { Lane, score_lanes }
 import ./leaders { scores_of }
-import ./pairs { Lookup, PairTable, full, lanes }
+import ./pairs { Lookup, PairTable, codes, full }
 import ./points { PointsTable }
 import ./sheet { Sheet, choices_at, earns_at_most, skips_add_nothing }
 
@@ -13,7 +13,7 @@ pub type Scores {
   pub readonly size: Size,
   pub readonly best: u32 = 0,
   // The scores are in `narrow` if they're known to fit in bytes, and otherwise in `wide`. Either is
-  // padded with zeros to whole groups of `lanes`.
+  // padded with zeros to whole groups of `score_lanes`.
   pub readonly is_narrow: Bool = true,
   pub readonly narrow: List<u8>,
   pub readonly wide: List<u32> = [],
@@ -24,7 +24,7 @@ pub type Scores {
 // True if these were made for this table, whatever they've been filled with since.
 pub spec fn Scores.is_for(self, table: PointsTable) -> Bool {
   @size == table.candidates
-    and @narrow.size == @size.round_up(lanes)
+    and @narrow.size == @size.round_up(score_lanes)
     and if table.by_pairs is some(by_pairs) { @lookups.size == by_pairs.pairs } else { true }
 }
 
@@ -38,7 +38,7 @@ pub spec fn Scores.is_filled(self) -> Bool {
 
 pub spec fn is_padded<T: Lane>(buffer: [T], all: [Int]) -> Bool {
   buffer.size >= all.size
-    and buffer.size % lanes == 0
+    and buffer.size % score_lanes == 0
     and every at, lane in buffer { lane.score() == (all.get(at) else 0) }
 }
 
@@ -50,8 +50,8 @@ pub fn Scores.new(table: PointsTable) -> Scores {
 
   Scores {
     size: table.candidates,
-    narrow: List.filled(table.candidates.round_up(lanes), u8(0)),
-    lookups: List.filled(table.by_pairs?.pairs else 0, [u8(0); lanes]),
+    narrow: List.filled(table.candidates.round_up(score_lanes), u8(0)),
+    lookups: List.filled(table.by_pairs?.pairs else 0, [u8(0); codes * codes]),
   }
 }
 
@@ -106,7 +106,7 @@ pub fn Scores.select(edit self, everyone: Scores, candidates: [Size]) {
 // Returns the highest of them.
 simd fn gather<T: Lane>(scores: [T], candidates: [Size], edit found: List<T>) -> u32 {
   proved require every at in candidates { at < scores.size }
-  claim found.size == candidates.size.round_up(lanes)
+  claim found.size == candidates.size.round_up(score_lanes)
   claim every at, lane in found {
     lane.score() == if at < candidates.size { scores[candidates[at]].score() } else { 0 }
   }
@@ -115,7 +115,7 @@ simd fn gather<T: Lane>(scores: [T], candidates: [Size], edit found: List<T>) ->
   claim result == 0 or any lane in found { lane.score() == result }
 
   found.clear()
-  found.grow_by(candidates.size.round_up(lanes), T.from_score(0))
+  found.grow_by(candidates.size.round_up(score_lanes), T.from_score(0))
   edit own = found[..candidates.size]
   for at, candidate in candidates { own[at] = scores[candidate] }
 
@@ -136,7 +136,7 @@ fn add_in_runs(
   proved require sheet.is_filled(by_pairs.scale, questions), by_pairs.takes(sheet)
   proved require by_pairs.is_prepared(sheet, lookups), lookups.size == by_pairs.pairs
   proved require lookups.size == questions.ceil_div(2),
-    sums.size == by_pairs.field.size.round_up(lanes)
+    sums.size == by_pairs.field.size.round_up(score_lanes)
   claim sums.size == old sums.size, scores.size == sums.size
   claim every at, score in scores { score == earned_before(by_pairs, sheet, at, questions) }
 
@@ -180,7 +180,7 @@ simd fn add_run(
   proved require by_pairs.is_prepared(sheet, lookups),
     start <= end <= lookups.size,
     lookups.size == by_pairs.pairs
-  proved require sums.size == by_pairs.field.size.round_up(lanes), scores.size == sums.size
+  proved require sums.size == by_pairs.field.size.round_up(score_lanes), scores.size == sums.size
   proved require every at, score in scores {
     score == earned_before(by_pairs, sheet, at, 2 * start)
       and earned_before(by_pairs, sheet, at, 2 * end) - score <= full

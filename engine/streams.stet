@@ -4,9 +4,10 @@
 // That's xoshiro256**, whose arithmetic wraps, and the top half of the draw times n.
 import random
 
-pub const lanes = 16
+// This many generators run at once.
+pub const stream_lanes = 16
 
-pub type Row = [u64; lanes]
+pub type Row = [u64; stream_lanes]
 pub type Bound = u64 where 1 <= it <= 256
 
 pub type Streams {
@@ -19,14 +20,14 @@ pub type Streams {
 const doubt = 256
 
 pub inline fn Streams.new(generators: [random.Rng]) -> Streams {
-  require generators.size == lanes
+  require generators.size == stream_lanes
 
-  var state = [[u64(0); lanes]; 4]
+  var state = [[u64(0); stream_lanes]; 4]
   for k, rng in generators {
     (state[0][k], state[1][k], state[2][k], state[3][k]) = rng.stand_in()
   }
 
-  Streams { state, nearest: [u64.max_value(); lanes] }
+  Streams { state, nearest: [u64.max_value(); stream_lanes] }
 }
 
 // If so, the lane's numbers may not be its generator's, and have to be drawn again from that.
@@ -34,10 +35,10 @@ pub inline fn Streams.is_in_doubt(self, lane: Size) -> Bool { @nearest[lane] <= 
 
 // Draws a number below `n` in each lane that wants one. The other lanes' numbers mean nothing.
 pub inline fn Streams.below(edit self, n: Bound, is_wanted: fn(Size) -> Bool) -> Row {
-  claim every k in 0..lanes { result[k] < n }
+  claim every k in 0..stream_lanes { result[k] < n }
 
-  var numbers = [u64(0); lanes]
-  for k in 0..lanes {
+  var numbers = [u64(0); stream_lanes]
+  for k in 0..stream_lanes {
     (a, b, c, d) = (@state[0][k], @state[1][k], @state[2][k], @state[3][k])
     product = (((b *% 5).rotate_left(7) *% 9) >> 32) * u64(u32(n))
     numbers[k] = product >> 32

@@ -22,20 +22,21 @@ proof fn counts_skip_padding(scores: Scores) {
 }
 
 proof fn bits_are_counted(mask: u64, row: [Int], own: Int) {
-  require row.size == lanes, every k in 0..lanes { has_bit(mask, k) == (row[k] > own) }
+  require row.size == score_lanes, every k in 0..score_lanes { has_bit(mask, k) == (row[k] > own) }
 
   claim mask.count_ones() == count_above(row, own)
 
-  prove mask.count_ones() == range_list(0, lanes).count(k => has_bit(mask, k))
+  prove mask.count_ones() == range_list(0, score_lanes).count(k => has_bit(mask, k))
 }
 
 proof fn mask_counts(mask: u64, all: [Int], start: Int, own: Int) {
-  require 0 <= start <= all.size - lanes
-  require every k in 0..lanes { has_bit(mask, k) == (all[start + k] > own) }
+  require 0 <= start <= all.size - score_lanes
+  require every k in 0..score_lanes { has_bit(mask, k) == (all[start + k] > own) }
 
-  claim count_above(all[..start + lanes], own) == count_above(all[..start], own) + mask.count_ones()
+  claim count_above(all[..start + score_lanes], own)
+    == count_above(all[..start], own) + mask.count_ones()
 
-  bits_are_counted(mask, all[start..start + lanes], own)
+  bits_are_counted(mask, all[start..start + score_lanes], own)
 }
 
 proof fn picks_size(all: [Int], floor: Int, end: Int) {
@@ -91,7 +92,7 @@ proof fn picks_one(
     all,
     floor,
     start,
-    min(masks.first_set_bit(found) + 1, lanes),
+    min(masks.first_set_bit(found) + 1, score_lanes),
     masks.clear_first_set_bit(found),
     room,
     at + 1,

@@ -12,7 +12,7 @@ proof fn halves_are_right(table: PairTable, weight: Int, choice: Int) {
 }
 
 proof fn answers_are_right(table: PairTable, group: Int, pair: Int) {
-  require 0 <= group < table.field.size.ceil_div(lanes), 0 <= pair < table.pairs
+  require 0 <= group < table.field.size.ceil_div(score_lanes), 0 <= pair < table.pairs
 
   spec at = group * table.pairs + pair
 
@@ -24,21 +24,21 @@ proof fn one_more_group(
   first: Int,
   lookups: [Lookup],
   group: Int,
-  totals: [u8; lanes],
+  totals: [u8; score_lanes],
   sums_before: [u8],
-  best_before: [u8; lanes],
+  best_before: [u8; score_lanes],
   sums: [u8],
-  best: [u8; lanes],
+  best: [u8; score_lanes],
 ) {
-  require table.are_sums(first, lookups, sums_before, group * lanes, best_before)
+  require table.are_sums(first, lookups, sums_before, group * score_lanes, best_before)
   require table.are_totals(first, lookups, lookups.size, group, totals)
-  require (group + 1) * lanes <= sums.size
-  require every at in 0..group * lanes { sums[at] == sums_before[at] }
-  require every k in 0..lanes {
-    sums[group * lanes + k] == totals[k] and best[k] == max(best_before[k], totals[k])
+  require (group + 1) * score_lanes <= sums.size
+  require every at in 0..group * score_lanes { sums[at] == sums_before[at] }
+  require every k in 0..score_lanes {
+    sums[group * score_lanes + k] == totals[k] and best[k] == max(best_before[k], totals[k])
   }
 
-  claim table.are_sums(first, lookups, sums, (group + 1) * lanes, best)
+  claim table.are_sums(first, lookups, sums, (group + 1) * score_lanes, best)
 }
 
 pub proof fn PairTable.stays_light(self, weight: Int, choice: Int) {

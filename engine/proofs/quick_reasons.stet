@@ -60,12 +60,12 @@ spec fn are_keys(keys: [Keys], scale: Scale, size: Int) -> Bool {
 
 spec fn ReasonTable.has_words(
   self,
-  words: [[u16; lanes]; 32],
+  words: [[u16; match_lanes]; 32],
   k: Int,
   at: Int,
   count: Int,
 ) -> Bool {
-  0 <= k < lanes
+  0 <= k < match_lanes
     and count <= 32
     and every word in 0..count { is_word(words[word][k], choices_at(@field, at), word) }
 }
@@ -210,7 +210,7 @@ spec fn ReasonTable.have_seen(
   group: [Leader],
   count: Int,
 ) -> Bool {
-  group.size <= lanes and every k in 0..group.size {
+  group.size <= match_lanes and every k in 0..group.size {
     every kind in 0..3 {
       lane_of(nearest[kind], k)
         == smallest(@keys_of(sheet, group[k].candidate), ceilings[kind][k], count)
@@ -250,7 +250,7 @@ spec fn count_within(three: (Int, Int, Int), reach: Int) -> Int {
 
 spec fn Pass.is_from(self, kind: Int, k: Int, ceiling: Int, nearest: Nearest) -> Bool {
   0 <= kind < 3
-    and 0 <= k < lanes
+    and 0 <= k < match_lanes
     and @counts[kind][k] == count_within(lane_of(nearest, k), ceiling % (kind_span + 1))
     and every i in 0..per_pass { @keys[kind][i][k] == distance(ceiling, nearest[i][k]) }
 }
@@ -258,14 +258,14 @@ spec fn Pass.is_from(self, kind: Int, k: Int, ceiling: Int, nearest: Nearest) ->
 // True if pass `number`, counting from 0, has its three of `all`, or as many as are left.
 spec fn Pass.has_keys(self, kind: Int, k: Int, all: [Int], number: Int) -> Bool {
   0 <= kind < 3
-    and 0 <= k < lanes
+    and 0 <= k < match_lanes
     and number >= 0
     and @counts[kind][k] == max(min(all.size - number * per_pass, per_pass), 0)
     and every i in 0..Int(@counts[kind][k]) { @keys[kind][i][k] == all[number * per_pass + i] }
 }
 
 spec fn Pass.ceiling(self, kind: Int, k: Int) -> Int {
-  require 0 <= kind < 3, 0 <= k < lanes
+  require 0 <= kind < 3, 0 <= k < match_lanes
 
   if @counts[kind][k] == per_pass {
     distance(@keys[kind][per_pass - 1][k], 1)
@@ -283,7 +283,7 @@ spec fn ReasonTable.is_pass(self, sheet: Sheet, group: [Leader], pass: Pass, num
 }
 
 spec fn Pass.is_last(self, size: Int) -> Bool {
-  every k in 0..min(size, lanes) {
+  every k in 0..min(size, match_lanes) {
     @counts[0][k] != per_pass and @counts[1][k] != per_pass and @counts[2][k] != per_pass
   }
 }
