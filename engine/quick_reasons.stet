@@ -22,18 +22,25 @@ type Keys = [Key; match_lanes]
 const max_questions = 127  // So that no key's last seven bits are 0.
 const max_points = 127
 
+// Where each kind of reason is, in an array that has an entry for each kind.
+const agreement = 0
+const disagreement = 1
+const unanswered = 2
+const kind_count = 3
+
 // The lowest key that each kind could have. Questions that the voter skipped are below them all.
-const agreement = Key(3) << 14
-const disagreement = Key(2) << 14
-const unanswered = Key(1) << 14
-const kinds = [agreement, disagreement, unanswered]
+const agreement_base = Key(3) << 14
+const disagreement_base = Key(2) << 14
+const unanswered_base = Key(1) << 14
+const bases = [agreement_base, disagreement_base, unanswered_base]
 const kind_span = (Key(1) << 14) - 1
 
-// One pass over the questions finds this many reasons of each kind.
+// One pass over the questions finds this many reasons of each kind: a first, a second and a third.
 const per_pass = 3
 
-// A word holds a candidate's answers to this many questions.
+// A word holds a candidate's answers to this many questions, in four bits each.
 const per_word = 4
+const max_words = (max_questions + per_word - 1) / per_word
 
 pub type ReasonTable {
   words: Size,
@@ -115,24 +122,24 @@ inline fn keys_for(scale: Scale, weight: u8, mine: Choice) -> Keys {
   if weight == 0 or mine >= scale.choices { return by_theirs }
 
   most = scale.best_points(mine) * weight
-  by_theirs[skipped] = key_of(unanswered, most)
+  by_theirs[skipped] = key_of(unanswered_base, most)
   for theirs, points in scale.rows[mine] {
     by_theirs[theirs] = if scale.is_same_side(mine, u8(theirs)) {
-      key_of(agreement, points * weight)
+      key_of(agreement_base, points * weight)
     } else {
-      key_of(disagreement, most - points * weight)
+      key_of(disagreement_base, most - points * weight)
     }
   }
 
   by_theirs
 }
 
-fn key_of(kind: Key, points: u8) -> Key {
+fn key_of(base: Key, points: u8) -> Key {
   require points <= max_points
 
-  claim if kind % (kind_span + 1) == 0 { result == kind + 128 * points }
+  claim if base % (kind_span + 1) == 0 { result == base + 128 * points }
 
-  kind | (Key(points) << 7)
+  base | (Key(points) << 7)
 }
 
 inline fn reason_of(key: Key) -> Reason {
@@ -142,7 +149,7 @@ inline fn reason_of(key: Key) -> Reason {
 }
 
 // What one pass found for each kind: how many reasons, and their keys from the best down.
-type Pass { counts: [[u16; match_lanes]; 3], keys: [[Keys; per_pass]; 3] }
+type Pass { counts: [[u16; match_lanes]; kind_count], keys: [[Keys; per_pass]; kind_count] }
 
 pub spec fn ReasonTable.takes(self, sheet: Sheet) -> Bool {
   sheet.is_filled(@scale, @questions) and sheet.max_weight <= @max_weight
@@ -214,9 +221,9 @@ fn Pass.may_have_more(self, size: Size) -> Bool {
 
   claim result != @is_last(size)
 
-  @counts[0][..size].has(per_pass)
-    or @counts[1][..size].has(per_pass)
-    or @counts[2][..size].has(per_pass)
+  @counts[agreement][..size].has(per_pass)
+    or @counts[disagreement][..size].has(per_pass)
+    or @counts[unanswered][..size].has(per_pass)
 }
 
 inline fn ReasonTable.reasons_of(
@@ -237,21 +244,42 @@ inline fn ReasonTable.reasons_of(
 
   spec at = group[k].candidate
   proof {
-    passes_cover(self, sheet, group, first, later, limit, 0, k)
-    passes_cover(self, sheet, group, first, later, limit, 1, k)
-    passes_cover(self, sheet, group, first, later, limit, 2, k)
+    passes_cover(self, sheet, group, first, later, limit, agreement, k)
+    passes_cover(self, sheet, group, first, later, limit, disagreement, k)
+    passes_cover(self, sheet, group, first, later, limit, unanswered, k)
   }
 
   why = Reasons {
-    agreements: listed(first, later, 0, k, limit, proof_only(@ranked(sheet, at, 0))),
-    disagreements: listed(first, later, 1, k, limit, proof_only(@ranked(sheet, at, 1))),
-    unanswered: listed(first, later, 2, k, limit, proof_only(@ranked(sheet, at, 2))),
+    agreements: listed(
+      first,
+      later,
+      agreement,
+      k,
+      limit,
+      proof_only(@ranked(sheet, at, agreement)),
+    ),
+    disagreements: listed(
+      first,
+      later,
+      disagreement,
+      k,
+      limit,
+      proof_only(@ranked(sheet, at, disagreement)),
+    ),
+    unanswered: listed(
+      first,
+      later,
+      unanswered,
+      k,
+      limit,
+      proof_only(@ranked(sheet, at, unanswered)),
+    ),
   }
 
   proof {
-    keys_give_main(self, sheet, at, 0, why.agreements, limit)
-    keys_give_main(self, sheet, at, 1, why.disagreements, limit)
-    keys_give_main(self, sheet, at, 2, why.unanswered, limit)
+    keys_give_main(self, sheet, at, agreement, why.agreements, limit)
+    keys_give_main(self, sheet, at, disagreement, why.disagreements, limit)
+    keys_give_main(self, sheet, at, unanswered, why.unanswered, limit)
   }
 
   why
@@ -266,7 +294,10 @@ inline fn listed(
   limit: Size,
   all: ProofOnly<List<Int>>,
 ) -> List<Reason> {
-  proved require kind < 3, k < match_lanes, limit >= 1, covers(first, later, kind, k, all, limit)
+  proved require kind < kind_count,
+    k < match_lanes,
+    limit >= 1,
+    covers(first, later, kind, k, all, limit)
   claim coding(kind).spells(result, all, min(limit, all.size))
 
   size = min(Int(first.counts[kind][k]), limit)
@@ -313,7 +344,7 @@ simd fn ReasonTable.pass(
   nearest = @nearest_to(ceilings, sheet, group)
   found = pass_of(ceilings, nearest)
   prove every k in 0..group.size {
-    every kind in 0..3 {
+    every kind in 0..kind_count {
       found.has_keys(kind, k, @ranked(sheet, group[k].candidate, kind), number)
     }
   } by {
@@ -326,24 +357,24 @@ simd fn ReasonTable.pass(
   found
 }
 
-inline fn ceilings_after(previous: read Pass?) -> [Keys; 3] {
-  claim every kind in 0..3 {
+inline fn ceilings_after(previous: read Pass?) -> [Keys; kind_count] {
+  claim every kind in 0..kind_count {
     every k in 0..match_lanes {
       result[kind][k]
         == if previous is some(last) { last.ceiling(kind, k) } else { coding(kind).top }
     }
   }
 
-  var ceilings = [[Key(0); match_lanes]; 3]
-  for kind in 0..3 { ceilings[kind] = [kinds[kind] + kind_span; match_lanes] }
+  var ceilings = [[Key(0); match_lanes]; kind_count]
+  for kind in 0..kind_count { ceilings[kind] = [bases[kind] + kind_span; match_lanes] }
   if previous is some(last) {
-    for kind in 0..3 {
+    for kind in 0..kind_count {
       var row = [Key(0); match_lanes]
       for k in 0..match_lanes {
         row[k] = if last.counts[kind][k] == per_pass {
           last.keys[kind][per_pass - 1][k] -% 1
         } else {
-          kinds[kind]
+          bases[kind]
         }
       }
 
@@ -354,22 +385,22 @@ inline fn ceilings_after(previous: read Pass?) -> [Keys; 3] {
   ceilings
 }
 
-// The three smallest distances in each lane, for each kind.
+// One kind's three smallest distances in each lane, from the smallest up.
 type Nearest = [Keys; per_pass]
 
 inline fn ReasonTable.nearest_to(
   self,
-  ceilings: [Keys; 3],
+  ceilings: [Keys; kind_count],
   sheet: Sheet,
   group: [Leader],
-) -> [Nearest; 3] {
+) -> [Nearest; kind_count] {
   require group.size <= match_lanes
   proved require @takes(sheet), every leader in group { leader.candidate < @field.size }
 
   claim @have_seen(result, ceilings, sheet, group, @words * per_word)
 
-  var nearest = [[[Key.max_value(); match_lanes]; per_pass]; 3]
-  var words = [[u16(0); match_lanes]; 32]
+  var nearest = [[[Key.max_value(); match_lanes]; per_pass]; kind_count]
+  var words = [[u16(0); match_lanes]; max_words]
   for k, leader in group {
     invariant every m in 0..k { @has_words(words, m, group[m].candidate, @words) }
 
@@ -397,12 +428,12 @@ inline fn ReasonTable.nearest_to(
 
       spec before = nearest
       nearest = [
-        with_keys(nearest[0], ceilings[0], keys),
-        with_keys(nearest[1], ceilings[1], keys),
-        with_keys(nearest[2], ceilings[2], keys),
+        with_keys(nearest[agreement], ceilings[agreement], keys),
+        with_keys(nearest[disagreement], ceilings[disagreement], keys),
+        with_keys(nearest[unanswered], ceilings[unanswered], keys),
       ]
       prove every k in 0..group.size {
-        every kind in 0..3 {
+        every kind in 0..kind_count {
           lane_of(nearest[kind], k)
             == smallest(@keys_of(sheet, group[k].candidate), ceilings[kind][k], question + 1)
         }
@@ -432,15 +463,15 @@ inline fn with_keys(nearest: Nearest, ceilings: Keys, keys: Keys) -> Nearest {
   [first, second, third]
 }
 
-inline fn pass_of(ceilings: [Keys; 3], nearest: [Nearest; 3]) -> Pass {
-  claim every kind in 0..3 {
+inline fn pass_of(ceilings: [Keys; kind_count], nearest: [Nearest; kind_count]) -> Pass {
+  claim every kind in 0..kind_count {
     every k in 0..match_lanes { result.is_from(kind, k, ceilings[kind][k], nearest[kind]) }
   }
 
   (a, b, c) = (
-    keys_at(ceilings[0], nearest[0]),
-    keys_at(ceilings[1], nearest[1]),
-    keys_at(ceilings[2], nearest[2]),
+    keys_at(ceilings[agreement], nearest[agreement]),
+    keys_at(ceilings[disagreement], nearest[disagreement]),
+    keys_at(ceilings[unanswered], nearest[unanswered]),
   )
   Pass { counts: [a.0, b.0, c.0], keys: [a.1, b.1, c.1] }
 }

@@ -125,6 +125,8 @@ pub fn Removals.add(edit self, table: PointsTable, sheet: Sheet, scores: Scores,
 
     edit changes = @changes[at]
     is_counted = may_fit_bytes and case.count(at, edit @narrow, edit changes)
+
+    // `count` claims that it only gives up on bytes, so the wide count always succeeds.
     if not is_counted { _ = case.count(at, edit @wide, edit changes) }
   }
 }

@@ -2,14 +2,20 @@
 part of quick_reasons
 
 spec fn kind_at(kind: Int) -> Kind {
-  if kind == 0 { :agreement } else if kind == 1 { :disagreement } else { :unanswered }
+  if kind == agreement {
+    :agreement
+  } else if kind == disagreement {
+    :disagreement
+  } else {
+    :unanswered
+  }
 }
 
 spec fn base_of(kind: Kind) -> Int {
   match kind {
-    :agreement => agreement
-    :disagreement => disagreement
-    :unanswered => unanswered
+    :agreement => agreement_base
+    :disagreement => disagreement_base
+    :unanswered => unanswered_base
   }
 }
 
@@ -60,13 +66,13 @@ spec fn are_keys(keys: [Keys], scale: Scale, size: Int) -> Bool {
 
 spec fn ReasonTable.has_words(
   self,
-  words: [[u16; match_lanes]; 32],
+  words: [[u16; match_lanes]; max_words],
   k: Int,
   at: Int,
   count: Int,
 ) -> Bool {
   0 <= k < match_lanes
-    and count <= 32
+    and count <= max_words
     and every word in 0..count { is_word(words[word][k], choices_at(@field, at), word) }
 }
 
@@ -131,7 +137,9 @@ proof fn key_is_right(table: ReasonTable, sheet: Sheet, at: Int, word: Int, j: I
 // True if the keys are different 16-bit numbers, and none is a kind's base.
 spec fn are_distinct(keys: [Int]) -> Bool {
   every j, key in keys {
-    0 <= key < 65_536 and key % 128 == max_questions - j and (key % 128 > 0 or key < unanswered)
+    0 <= key < 65_536
+      and key % 128 == max_questions - j
+      and (key % 128 > 0 or key < unanswered_base)
   }
 }
 
@@ -141,7 +149,9 @@ proof fn keys_fit(table: ReasonTable, sheet: Sheet, at: Int) {
   claim are_distinct(table.keys_of(sheet, at))
 
   prove every j, key in table.keys_of(sheet, at) {
-    0 <= key < 65_536 and key % 128 == max_questions - j and (key % 128 > 0 or key < unanswered)
+    0 <= key < 65_536
+      and key % 128 == max_questions - j
+      and (key % 128 > 0 or key < unanswered_base)
   } by {
     points_fit(table, sheet, at, j)
   }
@@ -204,14 +214,14 @@ spec fn smallest(keys: [Int], ceiling: Int, count: Int) -> (Int, Int, Int) {
 
 spec fn ReasonTable.have_seen(
   self,
-  nearest: [Nearest; 3],
-  ceilings: [Keys; 3],
+  nearest: [Nearest; kind_count],
+  ceilings: [Keys; kind_count],
   sheet: Sheet,
   group: [Leader],
   count: Int,
 ) -> Bool {
   group.size <= match_lanes and every k in 0..group.size {
-    every kind in 0..3 {
+    every kind in 0..kind_count {
       lane_of(nearest[kind], k)
         == smallest(@keys_of(sheet, group[k].candidate), ceilings[kind][k], count)
     }
@@ -249,7 +259,7 @@ spec fn count_within(three: (Int, Int, Int), reach: Int) -> Int {
 }
 
 spec fn Pass.is_from(self, kind: Int, k: Int, ceiling: Int, nearest: Nearest) -> Bool {
-  0 <= kind < 3
+  0 <= kind < kind_count
     and 0 <= k < match_lanes
     and @counts[kind][k] == count_within(lane_of(nearest, k), ceiling % (kind_span + 1))
     and every i in 0..per_pass { @keys[kind][i][k] == distance(ceiling, nearest[i][k]) }
@@ -257,7 +267,7 @@ spec fn Pass.is_from(self, kind: Int, k: Int, ceiling: Int, nearest: Nearest) ->
 
 // True if pass `number`, counting from 0, has its three of `all`, or as many as are left.
 spec fn Pass.has_keys(self, kind: Int, k: Int, all: [Int], number: Int) -> Bool {
-  0 <= kind < 3
+  0 <= kind < kind_count
     and 0 <= k < match_lanes
     and number >= 0
     and @counts[kind][k] == max(min(all.size - number * per_pass, per_pass), 0)
@@ -265,7 +275,7 @@ spec fn Pass.has_keys(self, kind: Int, k: Int, all: [Int], number: Int) -> Bool 
 }
 
 spec fn Pass.ceiling(self, kind: Int, k: Int) -> Int {
-  require 0 <= kind < 3, 0 <= k < match_lanes
+  require 0 <= kind < kind_count, 0 <= k < match_lanes
 
   if @counts[kind][k] == per_pass {
     distance(@keys[kind][per_pass - 1][k], 1)
@@ -276,7 +286,7 @@ spec fn Pass.ceiling(self, kind: Int, k: Int) -> Int {
 
 spec fn ReasonTable.is_pass(self, sheet: Sheet, group: [Leader], pass: Pass, number: Int) -> Bool {
   every k in 0..group.size {
-    every kind in 0..3 {
+    every kind in 0..kind_count {
       pass.has_keys(kind, k, @ranked(sheet, group[k].candidate, kind), number)
     }
   }
@@ -284,7 +294,9 @@ spec fn ReasonTable.is_pass(self, sheet: Sheet, group: [Leader], pass: Pass, num
 
 spec fn Pass.is_last(self, size: Int) -> Bool {
   every k in 0..min(size, match_lanes) {
-    @counts[0][k] != per_pass and @counts[1][k] != per_pass and @counts[2][k] != per_pass
+    @counts[agreement][k] != per_pass
+      and @counts[disagreement][k] != per_pass
+      and @counts[unanswered][k] != per_pass
   }
 }
 
@@ -320,7 +332,9 @@ proof fn passes_cover(
   kind: Int,
   k: Int,
 ) {
-  require table.are_passes(sheet, group, first, later, limit), 0 <= kind < 3, 0 <= k < group.size
+  require table.are_passes(sheet, group, first, later, limit),
+    0 <= kind < kind_count,
+    0 <= k < group.size
 
   claim covers(first, later, kind, k, table.ranked(sheet, group[k].candidate, kind), limit)
 }
@@ -341,7 +355,7 @@ proof fn ceiling_follows(last: Pass, keys: [Int], kind: Int, k: Int, number: Int
   claim leaves(keys, kind, last.ceiling(kind, k), number + 1)
 
   if last.counts[kind][k] == per_pass {
-    goes_on_after(keys, coding(kind).base, coding(kind).top, number * per_pass + 2)
+    goes_on_after(keys, coding(kind).base, coding(kind).top, number * per_pass + per_pass - 1)
   }
 }
 
@@ -368,7 +382,7 @@ proof fn nearest_are_next(
 
 proof fn smallest_come_first(keys: [Int], base: Int, ceiling: Int, a: Int, b: Int, c: Int) {
   require are_distinct(keys), (a, b, c) == smallest(keys, ceiling, keys.size)
-  require base >= unanswered, base % 128 == 0, base <= ceiling < 65_536
+  require base >= unanswered_base, base % 128 == 0, base <= ceiling < 65_536
 
   spec rest = descending(keys, base, ceiling)
 
