@@ -140,20 +140,13 @@ fn Compass.rank_among(
   voter: ProofOnly<Voter>,
 ) -> List<Match> {
   proved require sheet.holds(@table.scale, voter), @questionnaire.fits_voter(voter)
-  proved require every j, at in left {
-    at < @candidates.size and every earlier in left[..j] { earlier < at }
-  }
-
+  proved require leaders.are_in_order(left, @candidates.size)
   claim @are_best_among(voter, left, options.places, result)
   claim every found in result { @has_main_reasons(voter, options.reasons, found) }
 
-  var everyone = Scores.new(@table), theirs = Scores.empty()
+  var everyone = Scores.new(@table), theirs = Scores.empty(), picked = Picked.new()
   everyone.fill(@table, sheet)
-  theirs.select(everyone, left)
-
-  var picked = Picked.new(), found = List<Leader>()
-  leaders.find(theirs, options.places, edit picked, edit found)
-  for edit leader in found { leader.candidate = left[leader.candidate] }
+  found = leaders.find_among(everyone, left, options.places, edit theirs, edit picked)
   matches =
     reasons.explain_all(@questionnaire.scale, @table, @candidates, sheet, found, options.reasons)
   proof sheet_gives_scores(self, voter, sheet)

@@ -306,11 +306,7 @@ fn Desk.closest(
   claim parties.are_closest(@everyone.all, slate.party, places, result)
   claim identical(@everyone, old @everyone)
 
-  @members.select(@everyone, slate.members)
-  var found = List<Member>()
-  leaders.find(@members, places, edit @picked, edit found)
-  spec within = found
-  for edit member in found { member.candidate = slate.members[member.candidate] }
-  proof leaders_are_closest(parties, @everyone.all, slate, places, within, found)
+  found = leaders.find_among(@everyone, slate.members, places, edit @members, edit @picked)
+  proof leaders_are_closest(parties, @everyone.all, slate, places, found)
   found
 }

@@ -308,7 +308,7 @@ spec fn are_ranked(leaders: [Leader], all: [Int], picked: [Size]) -> Bool {
 
 pub spec fn scores_of(all: [Int], picked: [Size]) -> [Int] { picked.map(at => all.get(at) else 0) }
 
-spec fn are_in_order(picked: [Size], size: Int) -> Bool {
+pub spec fn are_in_order(picked: [Size], size: Int) -> Bool {
   every j in 0..picked.size {
     picked[j] < size and every i in 0..j { picked[i] < picked[j] }
   }
@@ -438,4 +438,44 @@ pub inline fn find(scores: Scores, places: Size, edit picked: Picked, edit leade
   proof picks_are(scores.all, last.score, scores.size)
   rank(scores, picked.candidates(), edit leaders)
   proof ranked_are_leaders(leaders, scores.all, picked.candidates(), last, places)
+}
+
+// The same as `are_leaders`, among those at the positions `chosen`, as if there were no others.
+pub spec fn are_leaders_among(leaders: [Leader], all: [Int], chosen: [Size], places: Int) -> Bool {
+  theirs = scores_of(all, chosen)
+  (every leader in leaders {
+    chosen.has(leader.candidate)
+      and all.get(leader.candidate) == leader.score
+      and leader.rank == 1 + count_above(theirs, leader.score)
+      and leader.rank <= places
+  })
+    and (every i, at in chosen {
+      if count_above(theirs, theirs[i]) < places {
+        any leader in leaders { leader.candidate == at }
+      }
+    })
+    and every j in 0..leaders.size {
+      every i in 0..j { leaders[i].is_before(leaders[j]) }
+    }
+}
+
+// Finds the leaders among the candidates at the positions `chosen`, and gives their positions in
+// the whole field. `theirs` and `picked` are only places to work in.
+pub inline fn find_among(
+  everyone: Scores,
+  chosen: [Size],
+  places: Size,
+  edit theirs: Scores,
+  edit picked: Picked,
+) -> List<Leader> {
+  require places >= 1
+  proved require everyone.is_filled(), are_in_order(chosen, everyone.size)
+
+  claim are_leaders_among(result, everyone.all, chosen, places)
+
+  theirs.select(everyone, chosen)
+  var found = List<Leader>()
+  find(theirs, places, edit picked, edit found)
+  for edit leader in found { leader.candidate = chosen[leader.candidate] }
+  found
 }

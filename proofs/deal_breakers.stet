@@ -18,24 +18,8 @@ spec fn Compass.are_best_among(
   matches: [Match],
 ) -> Bool {
   all = proved.scores(@questionnaire.scale, voter, @candidates)
-  theirs = leaders.scores_of(all, left)
-  (every found in matches {
-    left.has(found.candidate)
-      and all.get(found.candidate) == found.score
-      and found.rank == 1 + proved.count_above(theirs, found.score)
-      and found.rank <= places
-  })
-    and (every i, at in left {
-      if proved.count_above(theirs, theirs[i]) < places {
-        any found in matches { found.candidate == at }
-      }
-    })
-    and every j, later in matches {
-      every earlier in matches[..j] {
-        earlier.score > later.score
-          or (earlier.score == later.score and earlier.candidate < later.candidate)
-      }
-    }
+  found = matches.map(m => Leader { candidate: m.candidate, rank: m.rank, score: m.score })
+  leaders.are_leaders_among(found, all, left, places)
 }
 
 proof fn best_among_are_shortlisted(
@@ -50,4 +34,12 @@ proof fn best_among_are_shortlisted(
   require compass.are_best_among(voter, left, places, matches)
 
   claim compass.are_best_left(voter, deal_breakers, places, matches)
+
+  // Counting the higher scores of those who are left gives a rank among them.
+  (scale, field) = (compass.questionnaire.scale, compass.candidates)
+  theirs = leaders.scores_of(proved.scores(scale, voter, field), left)
+  prove every candidate in field {
+    proved.shortlist_rank(scale, voter, deal_breakers, field, candidate)
+      == 1 + proved.count_above(theirs, proved.score(scale, voter, candidate.choices))
+  }
 }

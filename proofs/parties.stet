@@ -65,24 +65,16 @@ proof fn standings_are_best(
   averages_give_ranks(parties, averages, all)
 }
 
-// `found` is by position among the party's candidates, and `closest` by position in the field.
 proof fn leaders_are_closest(
   parties: Parties,
   all: [Int],
   slate: Slate,
   places: Int,
   found: [Member],
-  closest: [Member],
 ) {
   require slate.members == proved_parties.members(parties.party_of, slate.party)
   require all.size == parties.party_of.size
-  require leaders.are_leaders(found, leaders.scores_of(all, slate.members), places)
-  require closest.size == found.size,
-    every i, member in closest {
-      slate.members.get(found[i].candidate) == member.candidate
-        and member.rank == found[i].rank
-        and member.score == found[i].score
-    }
+  require leaders.are_leaders_among(found, all, slate.members, places)
 
-  claim parties.are_closest(all, slate.party, places, closest)
+  claim parties.are_closest(all, slate.party, places, found)
 }
