@@ -99,7 +99,6 @@ fn count_batch<C: Counter>(counter: C, voters: [Voter], size: Size) -> C.Counts
   var faults = List<BadVoter?>.filled(voters.size.ceil_div(size), none)
   var subtotals = List<C.Counts?>.filled(faults.size, none)
   parallel.each_index(faults.size, part => {
-    invariant subtotals.size == faults.size, compass.are_faults(voters, size, faults, part)
     invariant every done in 0..part {
       faults[done] is not none
         or (subtotals[done] is some(counts)
@@ -122,10 +121,10 @@ fn count_batch<C: Counter>(counter: C, voters: [Voter], size: Size) -> C.Counts
   for part, subtotal in subtotals {
     spec done = voters[..min(part * size, voters.size)]
 
+    // The totals are right for the parts so far, and each pass adds one.
     invariant counter.are_counts(totals, done)
 
     spec next = part_of(voters, size, part)
-    prove faults[part] is none, done + next == voters[..min(part * size + size, voters.size)]
     more = subtotal else panic("a part that has no fault has counts")
     counter.add(edit totals, more, proof_only(done), proof_only(next))
   }

@@ -128,11 +128,6 @@ pub proof fn only_the_set_of_deal_breakers_matters(
       == is_ruled_out(scale, voter, reordered, candidate)
   }
 
-  prove every candidate in compass.candidates {
-    shortlist_rank(scale, voter, deal_breakers, compass.candidates, candidate)
-      == shortlist_rank(scale, voter, reordered, compass.candidates, candidate)
-  }
-
   matches_are_unique(compass, voter, deal_breakers, options, shortlist.matches, other.matches)
 }
 
@@ -177,8 +172,6 @@ pub proof fn skipping_gains_nothing_with_deal_breakers(
   }
 
   (scale, was, now) = (candid.questionnaire.scale, candid.candidates, evasive.candidates)
-  prove was == was[..who] + [was[who]] + was[who + 1..],
-    now == was[..who] + [now[who]] + was[who + 1..]
   proved.skipping_never_raises_a_score(scale, voter, was[who], now[who])
   prove if is_ruled_out(scale, voter, deal_breakers, was[who]) {
     is_ruled_out(scale, voter, deal_breakers, now[who])

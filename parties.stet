@@ -306,7 +306,5 @@ fn Desk.closest(
   claim parties.are_closest(@everyone.all, slate.party, places, result)
   claim identical(@everyone, old @everyone)
 
-  found = leaders.find_among(@everyone, slate.members, places, edit @members, edit @picked)
-  proof leaders_are_closest(parties, @everyone.all, slate, places, found)
-  found
+  leaders.find_among(@everyone, slate.members, places, edit @members, edit @picked)
 }

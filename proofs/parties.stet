@@ -64,17 +64,3 @@ proof fn standings_are_best(
 
   averages_give_ranks(parties, averages, all)
 }
-
-proof fn leaders_are_closest(
-  parties: Parties,
-  all: [Int],
-  slate: Slate,
-  places: Int,
-  found: [Member],
-) {
-  require slate.members == proved_parties.members(parties.party_of, slate.party)
-  require all.size == parties.party_of.size
-  require leaders.are_leaders_among(found, all, slate.members, places)
-
-  claim parties.are_closest(all, slate.party, places, found)
-}
